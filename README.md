@@ -1,0 +1,6 @@
+# Will This Part Fit
+
+A full-screen terminal program for a parts counter.
+
+    stet build
+    tmp/main demo

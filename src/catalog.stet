@@ -1,0 +1,12 @@
+// What the distributor knows about its parts.
+
+pub type PartId = index of Catalog.parts
+
+pub data Part {
+  number: Text,  // as the catalog prints it
+  key: Text,     // the number's `search_key`, which no other part has
+  description: Text = "",
+  is_discontinued: Bool = false,
+}
+
+pub data Catalog { parts: List<Part> = [], ids_by_key: Map<Text, PartId> = Map() }

@@ -1,0 +1,46 @@
+// Turns the catalog's files into a Catalog, or lists their mistakes.
+import io
+import ./catalog { Catalog, Part, PartId }
+import ./sheet { Mistake, Sheet }
+import ./spelling { search_key }
+
+// The text of each file.
+pub data Files { parts: Text }
+
+pub data Refused { problems: List<Text> }
+
+pub fn from_folder(folder: Path) -> Catalog {
+  from_files(Files { parts: read_sheet(folder, :parts) })
+}
+
+fn read_sheet(folder: Path, sheet: Sheet) -> Text {
+  io.read_text("{folder}/{sheet.file}") catch e { fail Refused { problems: [e.unquoted()] } }
+}
+
+pub fn from_files(files: Files) -> Catalog {
+  var catalog = Catalog {}, problems = List<Text>()
+  Sheet.parts.each_row(files.parts, edit problems, row => add_part(edit catalog, row.cells))
+  if not problems.is_empty() { fail Refused { problems } }
+  catalog
+}
+
+fn add_part(edit catalog: Catalog, cells: [Text]) {
+  [number, description, status] = cells else panic("a row has a cell for each column")
+  key = search_key(number)
+  if key.is_empty() {
+    fail Mistake { message: "a part number needs a letter or a digit" }
+  }
+
+  if catalog.ids_by_key.get(key) is some(earlier) {
+    fail Mistake { message: "{number} is already listed, as {catalog.parts[earlier].number}" }
+  }
+
+  is_discontinued = match status.lower_ascii() {
+    "" | "current" => false
+    "discontinued" => true
+    else => fail Mistake { message: "the status has to be current, discontinued or blank" }
+  }
+
+  catalog.parts.push(Part { number, key, description, is_discontinued })
+  catalog.ids_by_key[key] = PartId.at(catalog.parts, catalog.parts.size - 1)
+}

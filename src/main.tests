@@ -1,0 +1,59 @@
+// These tests run the real main on a fake terminal. Time is simulated, so waiting takes no time.
+import sockets { FakeSignals }
+import system { FakeDisk, FakeEnv, FakeLog, FakeStdin, FakeStdout }
+import unix { FakeTerminal }
+import ./samples
+
+fn disk_with_demo() -> FakeDisk {
+  var disk = FakeDisk.new()
+  files = samples.demo_files()
+  disk.write_file("shop/parts.csv", files.parts)
+  disk
+}
+
+with Env = FakeEnv { vars: Map(), arguments: ["shop"] },
+  Fs, Disk = disk_with_demo(),
+  Log = FakeLog.new(),
+  Signals = FakeSignals.new(),
+  Stdin = FakeStdin { input: [], stays_open: true },
+  Stdout, Console = FakeStdout.new(),
+  Terminal = FakeTerminal.new()
+
+test "q quits, and the terminal is put back" {
+  // If the q were lost, the program would rightly keep running.
+  run_as_written()
+  Stdin.after(2s, "q")
+  expect main() == 0 and Terminal.mode is :normal
+  expect Stdout.out.contains("BP-4410")
+}
+
+test "Ctrl-C isn't a success" {
+  run_as_written()
+  Stdin.after(1s, "\x03")
+  expect main() == 130
+}
+
+test "the terminal is put back after SIGTERM" {
+  run_as_written()  // If the signal were lost, the program would rightly keep running.
+  Signals.after(1s, :term)
+  _ = main()
+  expect Terminal.mode is :normal and Signals.exit_signal == :term
+}
+
+test "it says so if there's no terminal" {
+  Terminal.attached = false
+  expect main() == 1 and Log.lines.any(line => line.contains("can't use the terminal"))
+}
+
+test "a catalog with a mistake is refused before the screen opens" {
+  run_as_written()
+  Fs.write_file("shop/parts.csv", "number,description,status\nA,,\nA,,\n")
+  expect main() == 1 and Stdout.out.is_empty()
+  expect Log.lines == ["partfit: parts.csv, line 3: A is already listed, as A"]
+}
+
+test "a missing file is named" {
+  run_as_written()
+  _ = Fs.files.swap_remove("shop/parts.csv")
+  expect main() == 1 and Log.lines == ["partfit: shop/parts.csv: no such file or folder"]
+}

@@ -1,0 +1,16 @@
+// Catalogs that the tests share.
+import ./catalog { Catalog }
+import ./load { Files }
+import ./sheet { Sheet }
+
+const demo_parts: Str = embed "../demo/parts.csv"
+
+pub fn demo_files() -> Files { Files { parts: demo_parts } }
+
+pub fn demo() -> Catalog { load.from_files(demo_files()) }
+
+fn with_headings(sheet: Sheet, rows: [Text]) -> Text {
+  "{sheet.columns.join(",")}\n{rows.join("\n")}"
+}
+
+pub fn files_with(parts: [Text] = []) -> Files { Files { parts: with_headings(:parts, parts) } }

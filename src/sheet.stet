@@ -1,0 +1,41 @@
+// Reads the rows of one of the catalog's CSV files, and collects what's wrong with them.
+import csv
+import unicode
+import ./spelling { search_key }
+
+// `columns` are the headings that a file must have.
+pub table Sheet | file: Str   | columns: List<Text> {
+  parts         | "parts.csv" | ["number", "description", "status"]
+}
+
+// What's wrong with one row.
+pub data Mistake { message: Text }
+
+pub data Row { line: Size, cells: List<Text> }
+
+// Calls `read` with each row, whose cells are trimmed and in the order of the sheet's columns.
+pub fn Sheet.each_row(self, text: Str, edit problems: List<Text>, read: fn(Row) fails Mistake) {
+  {
+    var reader = csv.named_reader(text, csv.guess_separator(text))
+    reader.rename_columns(search_key)
+    positions = @find_columns(reader.names) catch mistake {
+      return problems.push("{@file}, line 1: {mistake.message}")
+    }
+
+    while reader.next() {
+      if reader.row.all(cell => cell.is_blank()) { continue }
+      cells: List<Text> = positions.map(position => copy unicode.trim(reader.row[position]))
+      read(Row { line: reader.line, cells }) catch mistake {
+        problems.push("{@file}, line {reader.line}: {mistake.message}")
+      }
+    }
+  } catch e {
+    problems.push("{@file}, line {e.line}: {e.kind.message()}")
+  }
+}
+
+fn Sheet.find_columns(self, headings: [Text]) -> List<Size> {
+  @columns.map(column => {
+    headings.find(search_key(column)) else fail Mistake { message: "there's no {column} column" }
+  })
+}

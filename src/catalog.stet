@@ -2,11 +2,14 @@
 
 pub type PartId = index of Catalog.parts
 
+pub type Stock = Int where it >= 0
+
 pub data Part {
   number: Text,  // as the catalog prints it
   key: Text,     // the number's `search_key`, which no other part has
   description: Text = "",
   is_discontinued: Bool = false,
+  stock: Stock = 0,
 }
 
 pub data Catalog { parts: List<Part> = [], ids_by_key: Map<Text, PartId> = Map() }

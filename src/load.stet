@@ -1,16 +1,16 @@
 // Turns the catalog's files into a Catalog, or lists their mistakes.
 import io
-import ./catalog { Catalog, Part, PartId }
+import ./catalog { Catalog, Part, PartId, Stock }
 import ./sheet { Mistake, Sheet }
 import ./spelling { search_key }
 
 // The text of each file.
-pub data Files { parts: Text }
+pub data Files { parts: Text, stock: Text }
 
 pub data Refused { problems: List<Text> }
 
 pub fn from_folder(folder: Path) -> Catalog {
-  from_files(Files { parts: read_sheet(folder, :parts) })
+  from_files(Files { parts: read_sheet(folder, :parts), stock: read_sheet(folder, :stock) })
 }
 
 fn read_sheet(folder: Path, sheet: Sheet) -> Text {
@@ -20,6 +20,15 @@ fn read_sheet(folder: Path, sheet: Sheet) -> Text {
 pub fn from_files(files: Files) -> Catalog {
   var catalog = Catalog {}, problems = List<Text>()
   Sheet.parts.each_row(files.parts, edit problems, row => add_part(edit catalog, row.cells))
+
+  // Each part that was lost would be reported again by the files that refer to it.
+  if not problems.is_empty() { fail Refused { problems } }
+
+  var counted = Set<PartId>()
+  Sheet.stock.each_row(files.stock, edit problems, row => {
+    add_stock(edit catalog, edit counted, row.cells)
+  })
+
   if not problems.is_empty() { fail Refused { problems } }
   catalog
 }
@@ -43,4 +52,21 @@ fn add_part(edit catalog: Catalog, cells: [Text]) {
 
   catalog.parts.push(Part { number, key, description, is_discontinued })
   catalog.ids_by_key[key] = PartId.at(catalog.parts, catalog.parts.size - 1)
+}
+
+fn find_part(catalog: Catalog, number: Str) -> PartId {
+  catalog.ids_by_key.get(search_key(number))
+    else fail Mistake { message: "\"{number}\" isn't in {Sheet.parts.file}" }
+}
+
+fn add_stock(edit catalog: Catalog, edit counted: Set<PartId>, cells: [Text]) {
+  [number, quantity] = cells else panic("a row has a cell for each column")
+  id = find_part(catalog, number)
+  if not counted.add(id) {
+    fail Mistake { message: "the stock of {number} is already given" }
+  }
+
+  stock = if quantity.to_int() is some(count) { Stock.of(count) } else { none }
+  catalog.parts[id].stock = stock
+    else fail Mistake { message: "the quantity has to be a whole number, 0 or more" }
 }

@@ -25,3 +25,19 @@ test "a file that isn't the expected table is refused" {
   expect problems_in(files_with(parts: ["A,,", "B"])) is [problem]
     and problem.starts_with("parts.csv, line 3: ")
 }
+
+test "stock is matched to its part however the number is punctuated" {
+  catalog = from_files(files_with(parts: ["A-1,,", "B,,"], stock: ["a.1,7"]))
+  expect catalog.parts.map(part => part.stock) == [7, 0]
+}
+
+test "each mistake in the stock is reported" {
+  stock: List<Text> = ["A,1", "A,1", "Z,1", "B,-1", "C,99999999999999999999", "D,"]
+  expect problems_in(files_with(parts: ["A,,", "B,,", "C,,", "D,,"], stock: stock)) == [
+    "stock.csv, line 3: the stock of A is already given",
+    `stock.csv, line 4: "Z" isn't in parts.csv`,
+    "stock.csv, line 5: the quantity has to be a whole number, 0 or more",
+    "stock.csv, line 6: the quantity has to be a whole number, 0 or more",
+    "stock.csv, line 7: the quantity has to be a whole number, 0 or more",
+  ]
+}

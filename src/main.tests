@@ -8,6 +8,7 @@ fn disk_with_demo() -> FakeDisk {
   var disk = FakeDisk.new()
   files = samples.demo_files()
   disk.write_file("shop/parts.csv", files.parts)
+  disk.write_file("shop/stock.csv", files.stock)
   disk
 }
 

@@ -4,8 +4,9 @@ import ./load { Files }
 import ./sheet { Sheet }
 
 const demo_parts: Str = embed "../demo/parts.csv"
+const demo_stock: Str = embed "../demo/stock.csv"
 
-pub fn demo_files() -> Files { Files { parts: demo_parts } }
+pub fn demo_files() -> Files { Files { parts: demo_parts, stock: demo_stock } }
 
 pub fn demo() -> Catalog { load.from_files(demo_files()) }
 
@@ -13,4 +14,6 @@ fn with_headings(sheet: Sheet, rows: [Text]) -> Text {
   "{sheet.columns.join(",")}\n{rows.join("\n")}"
 }
 
-pub fn files_with(parts: [Text] = []) -> Files { Files { parts: with_headings(:parts, parts) } }
+pub fn files_with(parts: [Text] = [], stock: [Text] = []) -> Files {
+  Files { parts: with_headings(:parts, parts), stock: with_headings(:stock, stock) }
+}

@@ -6,6 +6,7 @@ import ./spelling { search_key }
 // `columns` are the headings that a file must have.
 pub table Sheet | file: Str   | columns: List<Text> {
   parts         | "parts.csv" | ["number", "description", "status"]
+  stock         | "stock.csv" | ["number", "quantity"]
 }
 
 // What's wrong with one row.

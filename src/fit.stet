@@ -1,0 +1,131 @@
+// Decides whether a part fits a car, of which only some details may be known.
+import time { Date }
+
+// A detail, such as the engine, or one of its values. Different spellings have the same Name.
+pub type Name = distinct Text
+
+// The days from `first` to `last`, both included.
+pub data Period { first: Date, last: Date } where first <= last
+
+pub type Choice = one_of(List<Name>) | none_of(List<Name>)
+pub type Condition = built(Period) | detail(Name, Choice)
+
+// A part fits a car that meets every condition of one of its listings.
+pub data Listing { conditions: List<Condition> }
+
+// "Something else" keeps the values that it ruled out, since a later catalog may ask about others.
+pub type Answer = exactly(Name) | other_than(List<Name>)
+
+// What the caller has said so far. The car was built on some day in `built`.
+pub data Car { built: Period? = none, answers: Map<Name, Answer> = Map() }
+
+pub type Verdict = fits | depends | does_not_fit
+
+pub fn Condition.verdict(self, car: Car) -> Verdict {
+  claim if result == :fits { is_answered(self, car) }
+  claim every real: RealCar {
+    if could_be(car, real) {
+      (result != :fits or meets(real, self)) and (result != :does_not_fit or not meets(real, self))
+    }
+  }
+
+  match self {
+    :built(allowed) => period_verdict(allowed, car.built else return :depends)
+    :detail(name, choice) => choice_verdict(choice, car.answers.get(name) else return :depends)
+  }
+}
+
+fn period_verdict(allowed: Period, built: Period) -> Verdict {
+  if allowed.first <= built.first and built.last <= allowed.last { return :fits }
+  if built.last < allowed.first or allowed.last < built.first { return :does_not_fit }
+  :depends
+}
+
+fn choice_verdict(choice: Choice, answer: Answer) -> Verdict {
+  is_met = match choice {
+    :one_of(values) => answer.is_among(values) else return :depends
+    :none_of(values) => not (answer.is_among(values) else return :depends)
+  }
+
+  if is_met { :fits } else { :does_not_fit }
+}
+
+// Returns none if the answer doesn't say.
+fn Answer.is_among(self, values: [Name]) -> Bool? {
+  match self {
+    :exactly(value) => values.has(value)
+    :other_than(ruled_out) => if values.all(value => ruled_out.has(value)) { false } else { none }
+  }
+}
+
+pub fn Listing.verdict(self, car: Car) -> Verdict {
+  claim (result == :fits) == every each in @conditions { each.verdict(car) == :fits }
+  claim (result == :does_not_fit) == any each in @conditions { each.verdict(car) == :does_not_fit }
+
+  if @conditions.any(condition => condition.verdict(car) == :does_not_fit) { return :does_not_fit }
+  if @conditions.all(condition => condition.verdict(car) == :fits) { :fits } else { :depends }
+}
+
+// The verdict on a part that has these listings.
+pub fn verdict(listings: [Listing], car: Car) -> Verdict {
+  claim (result == :fits) == any listing in listings { listing.verdict(car) == :fits }
+  claim (result == :does_not_fit)
+    == every listing in listings { listing.verdict(car) == :does_not_fit }
+
+  // A part only fits by a listing in which every condition has been answered.
+  claim if result == :fits {
+    any listing in listings {
+      every each in listing.conditions { is_answered(each, car) }
+    }
+  }
+
+  // Whatever the missing details turn out to be, the mechanic wasn't misled.
+  claim every real: RealCar {
+    if result == :fits and could_be(car, real) { really_fits(listings, real) }
+  }
+
+  claim every real: RealCar {
+    if result == :does_not_fit and could_be(car, real) { not really_fits(listings, real) }
+  }
+
+  if listings.any(listing => listing.verdict(car) == :fits) { return :fits }
+  if listings.any(listing => listing.verdict(car) == :depends) { :depends } else { :does_not_fit }
+}
+
+// The car in the workshop, with the details that the caller didn't give.
+data RealCar { built: Date, details: Map<Name, Name> }
+
+spec fn is_answered(condition: Condition, car: Car) -> Bool {
+  match condition {
+    :built(_) => car.built is not none
+    :detail(name, _) => car.answers.has(name)
+  }
+}
+
+spec fn has_one_of(real: RealCar, name: Name, values: [Name]) -> Bool {
+  real.details.get(name) is some(value) and values.has(value)
+}
+
+spec fn could_be(car: Car, real: RealCar) -> Bool {
+  (if car.built is some(period) { period.first <= real.built <= period.last } else { true })
+    and every name, answer in car.answers {
+      match answer {
+        :exactly(value) => real.details.get(name) == some(value)
+        :other_than(values) => not has_one_of(real, name, values)
+      }
+    }
+}
+
+spec fn meets(real: RealCar, condition: Condition) -> Bool {
+  match condition {
+    :built(period) => period.first <= real.built <= period.last
+    :detail(name, :one_of(values)) => has_one_of(real, name, values)
+    :detail(name, :none_of(values)) => not has_one_of(real, name, values)
+  }
+}
+
+spec fn really_fits(listings: [Listing], real: RealCar) -> Bool {
+  any listing in listings {
+    every condition in listing.conditions { meets(real, condition) }
+  }
+}

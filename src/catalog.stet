@@ -1,4 +1,6 @@
 // What the distributor knows about its parts.
+import ./fit { Listing }
+import ./spelling { Spellings }
 
 pub type PartId = index of Catalog.parts
 
@@ -10,6 +12,11 @@ pub data Part {
   description: Text = "",
   is_discontinued: Bool = false,
   stock: Stock = 0,
+  listings: List<Listing> = [],
 }
 
-pub data Catalog { parts: List<Part> = [], ids_by_key: Map<Text, PartId> = Map() }
+pub data Catalog {
+  parts: List<Part> = [],
+  ids_by_key: Map<Text, PartId> = Map(),
+  spellings: Spellings = Spellings.new(),
+}

@@ -4,8 +4,16 @@ import time { Date }
 // A detail, such as the engine, or one of its values. Different spellings have the same Name.
 pub type Name = distinct Text
 
+// The make and model are a detail like any other.
+pub const vehicle = Name("vehicle")
+
 // The days from `first` to `last`, both included.
 pub data Period { first: Date, last: Date } where first <= last
+
+pub const all_time = Period {
+  first: Date { year: 0, month: 1, day: 1 },
+  last: Date { year: 9999, month: 12, day: 31 },
+}
 
 pub type Choice = one_of(List<Name>) | none_of(List<Name>)
 pub type Condition = built(Period) | detail(Name, Choice)

@@ -1,16 +1,21 @@
 // Turns the catalog's files into a Catalog, or lists their mistakes.
 import io
 import ./catalog { Catalog, Part, PartId, Stock }
+import ./listings
 import ./sheet { Mistake, Sheet }
 import ./spelling { search_key }
 
 // The text of each file.
-pub data Files { parts: Text, stock: Text }
+pub data Files { parts: Text, stock: Text, fitment: Text }
 
 pub data Refused { problems: List<Text> }
 
 pub fn from_folder(folder: Path) -> Catalog {
-  from_files(Files { parts: read_sheet(folder, :parts), stock: read_sheet(folder, :stock) })
+  from_files(Files {
+    parts: read_sheet(folder, :parts),
+    stock: read_sheet(folder, :stock),
+    fitment: read_sheet(folder, :fitment),
+  })
 }
 
 fn read_sheet(folder: Path, sheet: Sheet) -> Text {
@@ -29,6 +34,7 @@ pub fn from_files(files: Files) -> Catalog {
     add_stock(edit catalog, edit counted, row.cells)
   })
 
+  Sheet.fitment.each_row(files.fitment, edit problems, row => add_listing(edit catalog, row.cells))
   if not problems.is_empty() { fail Refused { problems } }
   catalog
 }
@@ -69,4 +75,11 @@ fn add_stock(edit catalog: Catalog, edit counted: Set<PartId>, cells: [Text]) {
   stock = if quantity.to_int() is some(count) { Stock.of(count) } else { none }
   catalog.parts[id].stock = stock
     else fail Mistake { message: "the quantity has to be a whole number, 0 or more" }
+}
+
+fn add_listing(edit catalog: Catalog, cells: [Text]) {
+  [number, vehicles, from, to, details] = cells else panic("a row has a cell for each column")
+  id = find_part(catalog, number)
+  listing = listings.read(edit catalog.spellings, vehicles, from, to, details)
+  catalog.parts[id].listings.push(listing)
 }

@@ -41,3 +41,15 @@ test "each mistake in the stock is reported" {
     "stock.csv, line 7: the quantity has to be a whole number, 0 or more",
   ]
 }
+
+test "each row of the fitment is another listing for its part" {
+  catalog = from_files(files_with(parts: ["A,,", "B,,"], fitment: ["B,Vela,,,", "b,Kite,,,ABS=no"]))
+  expect catalog.parts.map(part => part.listings.size) == [0, 2]
+}
+
+test "a column that could hide a condition is refused" {
+  fitment = "number,vehicle,built from,built to,conditions,engine\nA,Vela,,,,diesel"
+  expect problems_in(Files { ..files_with(parts: ["A,,"]), fitment }) == [
+    "fitment.csv, line 1: the only columns can be number, vehicle, built from, built to, conditions",
+  ]
+}

@@ -9,6 +9,7 @@ fn disk_with_demo() -> FakeDisk {
   files = samples.demo_files()
   disk.write_file("shop/parts.csv", files.parts)
   disk.write_file("shop/stock.csv", files.stock)
+  disk.write_file("shop/fitment.csv", files.fitment)
   disk
 }
 

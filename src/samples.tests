@@ -5,8 +5,11 @@ import ./sheet { Sheet }
 
 const demo_parts: Str = embed "../demo/parts.csv"
 const demo_stock: Str = embed "../demo/stock.csv"
+const demo_fitment: Str = embed "../demo/fitment.csv"
 
-pub fn demo_files() -> Files { Files { parts: demo_parts, stock: demo_stock } }
+pub fn demo_files() -> Files {
+  Files { parts: demo_parts, stock: demo_stock, fitment: demo_fitment }
+}
 
 pub fn demo() -> Catalog { load.from_files(demo_files()) }
 
@@ -14,6 +17,10 @@ fn with_headings(sheet: Sheet, rows: [Text]) -> Text {
   "{sheet.columns.join(",")}\n{rows.join("\n")}"
 }
 
-pub fn files_with(parts: [Text] = [], stock: [Text] = []) -> Files {
-  Files { parts: with_headings(:parts, parts), stock: with_headings(:stock, stock) }
+pub fn files_with(parts: [Text] = [], stock: [Text] = [], fitment: [Text] = []) -> Files {
+  Files {
+    parts: with_headings(:parts, parts),
+    stock: with_headings(:stock, stock),
+    fitment: with_headings(:fitment, fitment),
+  }
 }

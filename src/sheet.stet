@@ -3,10 +3,12 @@ import csv
 import unicode
 import ./spelling { search_key }
 
-// `columns` are the headings that a file must have.
-pub table Sheet | file: Str   | columns: List<Text> {
-  parts         | "parts.csv" | ["number", "description", "status"]
-  stock         | "stock.csv" | ["number", "quantity"]
+// `columns` are the headings that a file must have. A strict file may have no others, since they
+// could hold conditions that would be ignored.
+pub table Sheet | file: Str     | is_strict: Bool | columns: List<Text> {
+  parts         | "parts.csv"   | false           | ["number", "description", "status"]
+  stock         | "stock.csv"   | false           | ["number", "quantity"]
+  fitment       | "fitment.csv" | true            | ["number", "vehicle", "built from", "built to", "conditions"]
 }
 
 // What's wrong with one row.
@@ -36,6 +38,10 @@ pub fn Sheet.each_row(self, text: Str, edit problems: List<Text>, read: fn(Row) 
 }
 
 fn Sheet.find_columns(self, headings: [Text]) -> List<Size> {
+  if @is_strict and headings.size > @columns.size {
+    fail Mistake { message: "the only columns can be {@columns.join(", ")}" }
+  }
+
   @columns.map(column => {
     headings.find(search_key(column)) else fail Mistake { message: "there's no {column} column" }
   })

@@ -1,6 +1,7 @@
 // When two pieces of text count as the same thing.
 import text_search
 import unicode
+import ./fit { Name }
 
 // Keeps only the letters and digits, in lower case, so "BP-44 10" and "bp4410" have the same key.
 pub fn search_key(text: Str) -> Text {
@@ -11,3 +12,22 @@ pub fn search_key(text: Str) -> Text {
 
   key
 }
+
+// Ignores case and spaces. Punctuation counts, since a 1.6 isn't a 16 and a Ka+ isn't a Ka.
+pub fn name_of(text: Str) -> Name { Name(unicode.words(unicode.name_key(text)).join("")) }
+
+// How the catalog first spelled each Name.
+pub type Spellings { by_name: Map<Name, Text> }
+
+pub fn Spellings.new() -> Spellings {
+  Spellings { by_name: Map.of_pairs([(fit.vehicle, "Vehicle")]) }
+}
+
+pub fn Spellings.add(edit self, text: Str) -> Name {
+  name = name_of(text)
+  if not @by_name.has(name) { @by_name[name] = text }
+  name
+}
+
+// An answer can outlast the catalog that spelled it, and is then shown in its plain form.
+pub fn Spellings.of(self, name: Name) -> Text { @by_name.get(name) else Text(name) }

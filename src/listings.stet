@@ -1,0 +1,72 @@
+// Reads a listing from the cells of a row in the fitment file. What isn't understood is refused,
+// since a condition that was skipped or misread could make a part fit.
+import time { Date }
+import unicode
+import ./fit { Condition, Listing, Name, Period, vehicle }
+import ./sheet { Mistake }
+import ./spelling { Spellings }
+
+const any_vehicle = "*"
+
+// These are signs of an operator or a separator that conditions don't have.
+const reserved = ascii_set("=<>!,")
+
+pub fn read(edit spellings: Spellings, vehicles: Str, from: Str, to: Str, details: Str) -> Listing {
+  var conditions = List<Condition>()
+  if vehicles.is_empty() {
+    fail Mistake { message: "name a vehicle, or write * for any" }
+  }
+
+  if vehicles != any_vehicle {
+    conditions.push(:detail(vehicle, :one_of(read_values(edit spellings, vehicles))))
+  }
+
+  if not (from.is_empty() and to.is_empty()) { conditions.push(:built(read_period(from, to))) }
+  for text in details.split(';') {
+    if not text.is_blank() { conditions.push(read_detail(edit spellings, text.trim())) }
+  }
+
+  Listing { conditions }
+}
+
+fn read_period(from: Str, to: Str) -> Period {
+  first = if from.is_empty() { fit.all_time.first } else { read_day(from) }
+  last = if to.is_empty() { fit.all_time.last } else { read_day(to) }
+  if last < first {
+    fail Mistake { message: "the build dates end before they begin" }
+  }
+
+  Period { first, last }
+}
+
+fn read_day(text: Str) -> Date {
+  Date.parse(text) else fail Mistake { message: "\"{text}\" isn't a day such as 2014-03-17" }
+}
+
+// Reads "Engine = 1.2 | 1.6" or "Engine != 2.0".
+fn read_detail(edit spellings: Spellings, text: Str) -> Condition {
+  (before, after) = text.cut('=')
+  name = before.trim_suffix("!")
+  if after is not some(listed)
+      or name.find_in(reserved) is not none
+      or listed.find_in(reserved) is not none {
+    fail Mistake { message: "\"{text}\" isn't like \"Engine = 1.2 | 1.6\" or \"Engine != 2.0\"" }
+  }
+
+  detail = read_name(edit spellings, name)
+  values = read_values(edit spellings, listed)
+  :detail(detail, if before.ends_with("!") { :none_of(values) } else { :one_of(values) })
+}
+
+fn read_values(edit spellings: Spellings, text: Str) -> List<Name> {
+  text.split('|').map(value => read_name(edit spellings, value))
+}
+
+fn read_name(edit spellings: Spellings, text: Str) -> Name {
+  name = unicode.trim(text)
+  if name.is_empty() {
+    fail Mistake { message: "a vehicle, a detail or a value is blank" }
+  }
+
+  spellings.add(name)
+}

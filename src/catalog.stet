@@ -10,6 +10,7 @@ pub data Part {
   number: Text,  // as the catalog prints it
   key: Text,     // the number's `search_key`, which no other part has
   description: Text = "",
+  description_key: Text = "",
   is_discontinued: Bool = false,
   stock: Stock = 0,
   listings: List<Listing> = [],

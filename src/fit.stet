@@ -74,6 +74,13 @@ pub fn Listing.verdict(self, car: Car) -> Verdict {
   if @conditions.all(condition => condition.verdict(car) == :fits) { :fits } else { :depends }
 }
 
+// Whether this listing could be for the car's vehicle, whatever its other conditions say.
+pub fn Listing.allows_vehicle(self, car: Car) -> Bool {
+  not @conditions.any(condition => {
+    condition is :detail(name, _) and name == vehicle and condition.verdict(car) == :does_not_fit
+  })
+}
+
 // The verdict on a part that has these listings.
 pub fn verdict(listings: [Listing], car: Car) -> Verdict {
   claim (result == :fits) == any listing in listings { listing.verdict(car) == :fits }

@@ -56,7 +56,14 @@ fn add_part(edit catalog: Catalog, cells: [Text]) {
     else => fail Mistake { message: "the status has to be current, discontinued or blank" }
   }
 
-  catalog.parts.push(Part { number, key, description, is_discontinued })
+  catalog.parts.push(Part {
+    number,
+    key,
+    description,
+    description_key: search_key(description),
+    is_discontinued,
+  })
+
   catalog.ids_by_key[key] = PartId.at(catalog.parts, catalog.parts.size - 1)
 }
 

@@ -7,8 +7,15 @@ fn problems_in(files: Files) -> List<Text> {
 
 test "parts are read as a spreadsheet saves them" {
   parts = "\u{feff}Status;Price;Description; Number\r\nDiscontinued;9;Pads; BP-1 \r\n;;;\r\n"
-  expect from_files(Files { ..files_with(), parts }).parts
-    == [Part { number: "BP-1", key: "bp1", description: "Pads", is_discontinued: true }]
+  expect from_files(Files { ..files_with(), parts }).parts == [
+    Part {
+      number: "BP-1",
+      key: "bp1",
+      description: "Pads",
+      description_key: "pads",
+      is_discontinued: true,
+    },
+  ]
 }
 
 test "each mistake in the parts is reported with its line" {

@@ -1,7 +1,9 @@
-// Catalogs that the tests share.
+// Catalogs and cars that the tests share.
 import ./catalog { Catalog }
+import ./fit { Car }
 import ./load { Files }
 import ./sheet { Sheet }
+import ./spelling { name_of }
 
 const demo_parts: Str = embed "../demo/parts.csv"
 const demo_stock: Str = embed "../demo/stock.csv"
@@ -23,4 +25,19 @@ pub fn files_with(parts: [Text] = [], stock: [Text] = [], fitment: [Text] = []) 
     stock: with_headings(:stock, stock),
     fitment: with_headings(:fitment, fitment),
   }
+}
+
+pub fn car(details: [(Str, Str)]) -> Car {
+  Car {
+    answers: Map.of(
+      details,
+      ((detail, value)) => (name_of(detail), fit.Answer.exactly(name_of(value))),
+    ),
+  }
+}
+
+pub fn vela(details: [(Str, Str)] = []) -> Car {
+  var known = car(details)
+  known.answers[fit.vehicle] = :exactly(name_of("Norda Vela"))
+  known
 }

@@ -1,0 +1,76 @@
+// Matches a part number that was only partly legible.
+import ./spelling { search_key }
+
+// From the closest to the least close.
+pub type Closeness = exact | partial | look_alike
+
+// A number matches if it has these pieces in order. A none stands for one unreadable character.
+pub type Pattern { pieces: List<List<Char?>>, plain_key: Text? }
+
+// A ? is one unreadable character, and a * is any number of them. Other punctuation is ignored.
+pub fn Pattern.new(typed: Str) -> Pattern {
+  has_gaps = typed.has('?') or typed.has('*')
+  Pattern {
+    pieces: typed.split('*').map(read_piece),
+    plain_key: if has_gaps { none } else { search_key(typed) },
+  }
+}
+
+fn read_piece(typed: Str) -> List<Char?> {
+  var piece = List<Char?>()
+  for at, legible in typed.split('?').list() {
+    if at > 0 { piece.push(none) }
+    for char in search_key(legible).chars { piece.push(char) }
+  }
+
+  piece
+}
+
+pub fn Pattern.is_empty(self) -> Bool { @pieces is [[]] }
+
+// `key` is the `search_key` of a part's number.
+pub fn Pattern.closeness(self, key: Str) -> Closeness? {
+  chars = key.char_list()
+  if not @occurs_in(chars, (a, b) => shape(a) == shape(b)) { return none }
+  if not @occurs_in(chars, (a, b) => a == b) { return :look_alike }
+  if @pieces is [only] and only.size == chars.size { :exact } else { :partial }
+}
+
+// A pattern with gaps was read from a part, so it's only meant for numbers.
+pub fn Pattern.is_in_description(self, key: Str) -> Bool {
+  @plain_key is some(typed) and key.contains(typed)
+}
+
+fn Pattern.occurs_in(self, chars: [Char], is_same: fn(Char, Char) -> Bool) -> Bool {
+  var start = 0
+  for piece in @pieces {
+    while not starts_with(chars[start..], piece, is_same) {
+      if start == chars.size { return false }
+      start += 1
+    }
+
+    start += piece.size
+  }
+
+  true
+}
+
+fn starts_with(chars: [Char], piece: [Char?], is_same: fn(Char, Char) -> Bool) -> Bool {
+  if chars.size < piece.size { return false }
+  for at, typed in piece {
+    if typed is some(char) and not is_same(char, chars[at]) { return false }
+  }
+
+  true
+}
+
+// Characters that are mistaken for each other on a worn casting have the same shape.
+table shape(char: Char) -> Char {
+  'o' or 'q' => '0'
+  'i' or 'l' => '1'
+  'z'        => '2'
+  's'        => '5'
+  'g'        => '6'
+  'b'        => '8'
+  else       => char
+}

@@ -107,6 +107,26 @@ pub fn verdict(listings: [Listing], car: Car) -> Verdict {
   if listings.any(listing => listing.verdict(car) == :depends) { :depends } else { :does_not_fit }
 }
 
+pub type Question = build_date | detail(Name)
+
+// Returns what to ask the caller in order to settle a part that has these listings.
+pub fn open_questions(listings: [Listing], car: Car) -> List<Question> {
+  var questions = List<Question>()
+  if verdict(listings, car) != :depends { return questions }
+  for listing in listings {
+    if listing.verdict(car) != :depends { continue }
+    for condition in listing.conditions {
+      if condition.verdict(car) != :depends { continue }
+      _ = questions.push_unique(match condition {
+        :built(_) => :build_date
+        :detail(name, _) => :detail(name)
+      })
+    }
+  }
+
+  questions
+}
+
 // The car in the workshop, with the details that the caller didn't give.
 data RealCar { built: Date, details: Map<Name, Name> }
 

@@ -1,9 +1,9 @@
 // Catalogs and cars that the tests share.
-import ./catalog { Catalog }
+import ./catalog { Catalog, PartId }
 import ./fit { Car }
 import ./load { Files }
 import ./sheet { Sheet }
-import ./spelling { name_of }
+import ./spelling { name_of, search_key }
 
 const demo_parts: Str = embed "../demo/parts.csv"
 const demo_stock: Str = embed "../demo/stock.csv"
@@ -40,4 +40,8 @@ pub fn vela(details: [(Str, Str)] = []) -> Car {
   var known = car(details)
   known.answers[fit.vehicle] = :exactly(name_of("Norda Vela"))
   known
+}
+
+pub fn id_of(catalog: Catalog, number: Str) -> PartId {
+  catalog.ids_by_key.get(search_key(number)) else panic("{number} isn't in the catalog")
 }

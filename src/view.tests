@@ -1,13 +1,43 @@
 // A Session runs the view with no terminal.
+import extra/tui { Frame }
 import ./samples
 
-// Returns the text on the screen after these keys are typed.
-fn screen_after(keys: Str) -> Text {
-  var app = App.new(samples.demo()), session = ui.Session.new((80, 24))
-  session.send_keys(keys)
-  session.render((edit provider) => with ui.View = edit provider { show(edit app) }).text()
+const down = "\x1b[B"
+
+fn render(edit session: ui.Session, edit app: App) -> Frame {
+  session.render((edit provider) => with ui.View = edit provider { show(edit app) })
 }
 
-test "the screen lists the parts" {
-  expect screen_after("").contains("BP-4410  Front brake pads")
+fn frame_after(keys: Str) -> Frame {
+  var app = App.new(samples.demo()), session = ui.Session.new((80, 24), looks.theme)
+  session.send_keys(keys, uses_alt: false)
+  render(edit session, edit app)
+}
+
+fn squeezed(line: Str) -> Text { line.words().list().join(" ") }
+
+// Returns the lines on the screen after these keys are typed, without their padding.
+fn lines_after(keys: Str) -> List<Text> { frame_after(keys).text().lines().map(squeezed) }
+
+fn selected_after(keys: Str) -> Text { squeezed(ui.highlighted_text(frame_after(keys))) }
+
+test "the results narrow as a number is typed" {
+  lines = lines_after("/bp 4?")
+  expect lines.has("✓ Fits: 0 ? Depends on a detail: 2 ✗ Doesn't fit: 0")
+  expect lines.has("? BP-4410 Front brake pads, 280 mm needs Vehicle, build date 12 in stock")
+}
+
+test "a look-alike is marked" {
+  expect lines_after("/8P44IO").any(line => line.starts_with("? BP-4410 ≈"))
+}
+
+test "a command's letter is just a letter while a number is being typed" {
+  expect lines_after("/qvq").has("Number qvq")
+  expect lines_after("/qvq").any(line => line.starts_with("No part matches."))
+}
+
+test "the arrows move the selection, and Tab goes to the next group" {
+  expect selected_after("/bp\r{down}").starts_with("? BP-4520")
+  expect selected_after("\t").starts_with("? BP-4410")
+  expect selected_after("\t\t").starts_with("✓ BT 12.40")
 }

@@ -1,0 +1,63 @@
+// The search results, in their three groups.
+import unicode
+import extra/term_ui as ui
+import extra/tui { Style }
+import ./app { App }
+import ./catalog { Part }
+import ./fit { Verdict }
+import ./looks
+import ./lookup { Lookup }
+import ./search { Hit }
+import ./wording
+
+pub fn show(edit app: App) {
+  hits = app.lookup.hits
+  ui.row(
+    gap: 3,
+    () => for verdict in Verdict.all {
+      count = group_end(hits.value, Int(verdict)) - group_end(hits.value, Int(verdict) - 1)
+      style = if count == 0 { looks.muted } else { Style { color: looks.color(verdict) } }
+      ui.label("{looks.mark(verdict)} {looks.title(verdict)}: {count.with_commas()}", style: style)
+    },
+  )
+
+  ui.separator()
+  if hits.is_empty() {
+    ui.text("No part matches. Type ? for a character that can't be read, or * for several.")
+    return ui.spacer()
+  }
+
+  app.selected = ui.list("results", hits.size, app.selected, takes_focus: false, row => {
+    hit = hits[row]
+    if row == 0 or hits[row - 1].verdict != hit.verdict { heading(hit.verdict, is_first: row == 0) }
+    hit_row(app.lookup, hit, is_selected: row == app.selected)
+  })
+}
+
+fn group_end(hits: [Hit], group: Int) -> Size {
+  hits.partition_point(hit => Int(hit.verdict) <= group)
+}
+
+fn heading(verdict: Verdict, is_first: Bool) {
+  if not is_first { ui.label("") }
+  ui.label(looks.title(verdict), style: Style { color: looks.color(verdict), bold: true })
+}
+
+fn hit_row(lookup: Lookup, hit: Hit, is_selected: Bool) {
+  part = lookup.catalog.parts[hit.part]
+  reason = wording.reason(lookup.catalog.spellings, lookup.car, part)
+  tint = if is_selected { looks.plain } else { Style { color: looks.color(hit.verdict) } }
+  number = if hit.closeness == :look_alike { "{part.number} ≈" } else { part.number }
+  ui.row(gap: 1, style: if is_selected { looks.selected } else { looks.plain }, () => {
+    ui.label(" {looks.mark(hit.verdict)}", style: tint, width: :fixed(2))
+    ui.label(unicode.pad_end(number, 12), style: looks.strong)
+    ui.label(part.description, width: :fill)
+    ui.label(reason, style: tint, width: :fill)
+    ui.label(availability(part), align: :right, width: :fixed(12))
+  })
+}
+
+fn availability(part: Part) -> Text {
+  if part.stock > 0 { return "{part.stock} in stock" }
+  if part.is_discontinued { "discontinued" } else { "out of stock" }
+}

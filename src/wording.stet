@@ -1,0 +1,54 @@
+// Puts conditions and answers into the clerk's words.
+import ./catalog { Part }
+import ./fit { Car, Condition, Name, Period, Question }
+import ./spelling { Spellings }
+
+pub fn condition(spellings: Spellings, stated: Condition) -> Text {
+  match stated {
+    :built(period) => "built {limits(period)}"
+    :detail(name, :one_of(values)) if name == fit.vehicle => alternatives(spellings, values)
+    :detail(name, :one_of(values)) => "{spellings.of(name)}: {alternatives(spellings, values)}"
+    :detail(name, :none_of(values)) => "{spellings.of(name)}: not {alternatives(spellings, values)}"
+  }
+}
+
+fn alternatives(spellings: Spellings, values: [Name]) -> Text {
+  values.map(value => spellings.of(value)).join(" or ")
+}
+
+fn limits(period: Period) -> Text {
+  if period.first == fit.all_time.first { return "up to {period.last}" }
+  if period.last == fit.all_time.last { return "from {period.first}" }
+  "{period.first} to {period.last}"
+}
+
+pub fn needs(spellings: Spellings, car: Car, questions: [Question]) -> Text {
+  names: List<Text> = questions.map(question => match question {
+    :build_date => if car.built is none { "build date" } else { "day of build" }
+    :detail(name) => spellings.of(name)
+  })
+
+  "needs {names.join(", ")}"
+}
+
+// Says what's missing or what's wrong. It's empty for a part that fits.
+pub fn reason(spellings: Spellings, car: Car, part: Part) -> Text {
+  match fit.verdict(part.listings, car) {
+    :fits => ""
+    :depends => needs(spellings, car, fit.open_questions(part.listings, car))
+    :does_not_fit => objection(spellings, car, part)
+  }
+}
+
+fn objection(spellings: Spellings, car: Car, part: Part) -> Text {
+  if part.listings.is_empty() { return "no fitting data" }
+  var failed = List<Text>()
+  for listing in part.listings {
+    if not listing.allows_vehicle(car) { continue }
+    unmet = listing.conditions.first_where(each => each.verdict(car) == :does_not_fit)
+      else panic("each listing of a part that doesn't fit has a condition that fails")
+    _ = failed.push_unique(condition(spellings, unmet))
+  }
+
+  if failed.is_empty() { "not for this vehicle" } else { "for {failed.join(", or ")}" }
+}

@@ -1,0 +1,35 @@
+// A car's build date, as exactly as the caller knows it.
+import time { Date }
+import ./fit { Period }
+
+const separators = ascii_set("-/. ")
+
+// Reads 2014, 2014-03, 03/2014 or 2014-03-17. A date such as 3/4/2014 or 03/14 is refused, since
+// people mean different things by it.
+pub fn read(typed: Str) -> Period? {
+  fields = typed.split_in(separators).filter(field => not field.is_empty())
+  match fields {
+    [year] => Period { first: try day(year, "1", "1"), last: try day(year, "12", "31") }
+    [year, month] if year.size == 4 => whole_month(try day(year, month, "1"))
+    [month, year] => whole_month(try day(year, month, "1"))
+    [year, month, number] => {
+      date = try day(year, month, number)
+      Period { first: date, last: date }
+    }
+    else => none
+  }
+}
+
+fn day(year: Str, month: Str, number: Str) -> Date? {
+  if year.size != 4 { return none }
+  Date.of(try year.parse_digits(10), try month.parse_digits(10), try number.parse_digits(10))
+}
+
+fn whole_month(first: Date) -> Period { Period { first, last: first.year_month().last_day() } }
+
+// Writes a period that came from `read`.
+pub fn text(period: Period) -> Text {
+  if period.first == period.last { return "{period.first}" }
+  if period.first.month == period.last.month { return "{period.first.year_month()}" }
+  period.first.year.zero_pad(4)
+}

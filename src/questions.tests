@@ -1,0 +1,38 @@
+import ./build_date
+import ./samples { demo, vela }
+import ./spelling { name_of }
+
+const engine = Name("engine")
+
+test "only the details and values that matter for the vehicle are offered" {
+  van = samples.car([("Vehicle", "Norda T-40 Van")])
+  expect all(demo(), van) == [:detail(fit.vehicle), :build_date, :detail(engine)]
+  expect values(demo(), van, engine) == [name_of("2.0 diesel")]
+  expect values(demo(), van, fit.vehicle).size == 3
+}
+
+test "a vehicle is found whatever the spaces, punctuation and order of words" {
+  vehicles = values(demo(), Car {}, fit.vehicle)
+  typed = each("t40", "T 40", "nordat40van", "van, norda", "t.4-0")
+  expect choices(fit.vehicle, vehicles, typed) == [:exactly(name_of("Norda T-40 Van"))]
+}
+
+test "the closest name is the first choice" {
+  vehicles = ["Astor Kadett", "Ka+", "Ka"].map(name_of)
+  expect choices(fit.vehicle, vehicles, "ka")[0] == :exactly(Name("ka"))
+}
+
+test "a detail can be unknown, or something that isn't listed" {
+  diesel = name_of("diesel")
+  expect choices(engine, [diesel], "") == [none, :exactly(diesel), :other_than([diesel])]
+}
+
+test "changing the vehicle forgets the other details, but giving it for the first time doesn't" {
+  (kite, norda) = (Answer.exactly(name_of("Astor Kite")), Answer.exactly(name_of("Norda Vela")))
+  car = Car { ..vela([("ABS", "yes")]), built: build_date.read("2014") }
+  expect with_answer(car, fit.vehicle, kite) == samples.car([("Vehicle", "Astor Kite")])
+  expect with_answer(car, fit.vehicle, none) == Car {}
+  expect with_answer(car, fit.vehicle, norda) == car
+  expect with_answer(samples.car([("ABS", "yes")]), fit.vehicle, norda) == vela([("ABS", "yes")])
+  expect with_answer(vela([("ABS", "yes")]), name_of("ABS"), none) == vela()
+}

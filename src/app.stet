@@ -1,13 +1,25 @@
 // The state of the interface, and what the clerk can do to it.
+import ./build_date
 import ./catalog { Catalog }
-import ./fit { Car }
+import ./fit { Answer, Car, Name, Period, Question }
 import ./lookup { Lookup }
+import ./questions
 import ./search { Hit }
+
+// What is taking the clerk's keys.
+pub type Prompt =
+  | closed
+  | number
+  | details(List<Question>)
+  | build_date
+  | detail(Name, values: Frozen<List<Name>>)
 
 pub data App {
   lookup: Lookup,
   selected: Size = 0,  // a position in the lookup's hits
-  is_typing: Bool = false,
+  prompt: Prompt = :closed,
+  draft: Text = "",  // typed into a dialog
+  choice: Size = 0,  // selected in a dialog
 }
 
 pub fn App.new(take catalog: Catalog) -> App {
@@ -25,4 +37,48 @@ pub fn App.search(edit self, typed: Str) {
 pub fn App.select_next_group(edit self) {
   current = @selected_hit() else return
   @selected = @lookup.hits.find_where(hit => Int(hit.verdict) > Int(current.verdict)) else 0
+}
+
+pub fn App.new_call(edit self) { self = App { lookup: Lookup(@lookup.catalog, Car {}, "") } }
+
+fn App.open_dialog(edit self, take prompt: Prompt) { (@prompt, @draft, @choice) = (prompt, "", 0) }
+
+pub fn App.list_details(edit self) {
+  @open_dialog(:details(questions.all(@lookup.catalog.value, @lookup.car)))
+}
+
+pub fn App.ask(edit self, question: Question) {
+  match question {
+    :build_date => {
+      @open_dialog(:build_date)
+      if @lookup.car.built is some(period) { @draft = build_date.text(period) }
+    }
+    :detail(name) => {
+      values = questions.values(@lookup.catalog.value, @lookup.car, name)
+      @open_dialog(:detail(name, Frozen.of(values)))
+    }
+  }
+}
+
+// The first thing that the selected part depends on.
+pub fn App.next_question(self) -> Question? {
+  part = @lookup.catalog.parts[(try @selected_hit()).part]
+  fit.open_questions(part.listings, @lookup.car).first()
+}
+
+pub fn App.set_build_date(edit self, built: Period?) { @set_car(Car { ..@lookup.car, built }) }
+
+pub fn App.set_detail(edit self, name: Name, answer: Answer?) {
+  @set_car(questions.with_answer(@lookup.car, name, answer))
+
+  // With no number typed, another vehicle brings another list, which starts at its top.
+  if name == fit.vehicle and @lookup.typed.is_empty() { @selected = 0 }
+}
+
+// The selection follows its part into whichever group that now belongs to.
+fn App.set_car(edit self, take car: Car) {
+  part = @selected_hit()?.part
+  @lookup = Lookup(@lookup.catalog, car, @lookup.typed)
+  @selected = @lookup.hits.find_where(hit => hit.part == part) else 0
+  @prompt = :closed
 }

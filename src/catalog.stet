@@ -5,6 +5,10 @@ import ./spelling { Spellings }
 pub type PartId = index of Catalog.parts
 
 pub type Stock = Int where it >= 0
+pub type Quantity = Int where it >= 1
+
+// One `replaced` part is replaced by all of `new_parts` together, and never the other way round.
+pub data Notice { name: Text, replaced: PartId, new_parts: Map<PartId, Quantity> }
 
 pub data Part {
   number: Text,  // as the catalog prints it
@@ -14,6 +18,7 @@ pub data Part {
   is_discontinued: Bool = false,
   stock: Stock = 0,
   listings: List<Listing> = [],
+  notices: List<Notice> = [],  // each is a separate way to replace this part
 }
 
 pub data Catalog {

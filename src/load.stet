@@ -1,12 +1,12 @@
 // Turns the catalog's files into a Catalog, or lists their mistakes.
 import io
-import ./catalog { Catalog, Part, PartId, Stock }
+import ./catalog { Catalog, Notice, Part, PartId, Quantity, Stock }
 import ./listings
 import ./sheet { Mistake, Sheet }
 import ./spelling { search_key }
 
 // The text of each file.
-pub data Files { parts: Text, stock: Text, fitment: Text }
+pub data Files { parts: Text, stock: Text, fitment: Text, replacements: Text }
 
 pub data Refused { problems: List<Text> }
 
@@ -15,6 +15,7 @@ pub fn from_folder(folder: Path) -> Catalog {
     parts: read_sheet(folder, :parts),
     stock: read_sheet(folder, :stock),
     fitment: read_sheet(folder, :fitment),
+    replacements: read_sheet(folder, :replacements),
   })
 }
 
@@ -24,17 +25,23 @@ fn read_sheet(folder: Path, sheet: Sheet) -> Text {
 
 pub fn from_files(files: Files) -> Catalog {
   var catalog = Catalog {}, problems = List<Text>()
-  Sheet.parts.each_row(files.parts, edit problems, row => add_part(edit catalog, row.cells))
+  Sheet.parts.each_row(files.parts, edit problems, cells => add_part(edit catalog, cells))
 
   // Each part that was lost would be reported again by the files that refer to it.
   if not problems.is_empty() { fail Refused { problems } }
 
   var counted = Set<PartId>()
-  Sheet.stock.each_row(files.stock, edit problems, row => {
-    add_stock(edit catalog, edit counted, row.cells)
+  Sheet.stock.each_row(files.stock, edit problems, cells => {
+    add_stock(edit catalog, edit counted, cells)
   })
 
-  Sheet.fitment.each_row(files.fitment, edit problems, row => add_listing(edit catalog, row.cells))
+  Sheet.fitment.each_row(files.fitment, edit problems, cells => add_listing(edit catalog, cells))
+  Sheet.replacements.each_row(
+    files.replacements,
+    edit problems,
+    cells => add_replacement(edit catalog, cells),
+  )
+
   if not problems.is_empty() { fail Refused { problems } }
   catalog
 }
@@ -89,4 +96,33 @@ fn add_listing(edit catalog: Catalog, cells: [Text]) {
   id = find_part(catalog, number)
   listing = listings.read(edit catalog.spellings, vehicles, from, to, details)
   catalog.parts[id].listings.push(listing)
+}
+
+// Rows with the same notice and the same old number make up one kit.
+fn add_replacement(edit catalog: Catalog, cells: [Text]) {
+  [name, old_number, new_number, count] = cells else panic("a row has a cell for each column")
+  key = search_key(name)
+  if key.is_empty() { fail Mistake { message: "a notice needs a name" } }
+
+  (replaced, new_part) = (find_part(catalog, old_number), find_part(catalog, new_number))
+  if replaced == new_part {
+    fail Mistake { message: "{old_number} can't replace itself" }
+  }
+
+  quantity = (if count.to_int() is some(number) { Quantity.of(number) } else { none })
+    else fail Mistake { message: "the quantity has to be a whole number, 1 or more" }
+
+  edit notices = catalog.parts[replaced].notices
+  edit notice = notices.first_where(each => search_key(each.name) == key)
+    else return notices.push(Notice {
+      name,
+      replaced,
+      new_parts: Map.of_pairs([(new_part, quantity)]),
+    })
+
+  if notice.new_parts.has(new_part) {
+    fail Mistake { message: "{name} already has {new_number} for {old_number}" }
+  }
+
+  notice.new_parts[new_part] = quantity
 }

@@ -60,3 +60,35 @@ test "a column that could hide a condition is refused" {
     "fitment.csv, line 1: the only columns can be number, vehicle, built from, built to, conditions",
   ]
 }
+
+test "rows of one notice make a kit, even if they're apart, and another notice is an alternative" {
+  catalog = from_files(files_with(parts: ["A,,", "B,,", "C,,"], replacements: [
+    "N-1,A,B,1", "N-2,A,C,1", "N-1,B,C,1", "n1,a,C,4",
+  ]))
+  kits = catalog.parts.map(part => part.notices.map(notice => notice.new_parts.values()))
+  expect "{kits}" == "[[[1, 4], [1]], [[1]], []]"
+}
+
+test "each mistake in the replacements is reported" {
+  replacements: List<Text> = ["N,A,B,1", "N,A,B,2", ",A,B,1", "M,A,a,1", "M,A,Z,1", "M,A,B,0"]
+  expect problems_in(files_with(parts: ["A,,", "B,,"], replacements: replacements)) == [
+    "replacements.csv, line 3: N already has B for A",
+    "replacements.csv, line 4: a notice needs a name",
+    "replacements.csv, line 5: A can't replace itself",
+    `replacements.csv, line 6: "Z" isn't in parts.csv`,
+    "replacements.csv, line 7: the quantity has to be a whole number, 1 or more",
+  ]
+}
+
+test "any text in a file is loaded or refused" (sheet: Sheet, rows: List<List<Text>>) {
+  var files = samples.demo_files()
+  extra = rows.map(row => row.join(",")).join("\n")
+  match sheet {
+    :parts => files.parts += extra
+    :stock => files.stock += extra
+    :fitment => files.fitment += extra
+    :replacements => files.replacements += extra
+  }
+
+  expect problems_in(files).all(problem => problem.starts_with("{sheet.file}, line "))
+}

@@ -10,6 +10,7 @@ fn disk_with_demo() -> FakeDisk {
   disk.write_file("shop/parts.csv", files.parts)
   disk.write_file("shop/stock.csv", files.stock)
   disk.write_file("shop/fitment.csv", files.fitment)
+  disk.write_file("shop/replacements.csv", files.replacements)
   disk
 }
 

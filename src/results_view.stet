@@ -49,10 +49,10 @@ fn hit_row(lookup: Lookup, hit: Hit, is_selected: Bool) {
   tint = if is_selected { looks.plain } else { Style { color: looks.color(hit.verdict) } }
   number = if hit.closeness == :look_alike { "{part.number} ≈" } else { part.number }
   ui.row(gap: 1, style: if is_selected { looks.selected } else { looks.plain }, () => {
-    ui.label(" {looks.mark(hit.verdict)}", style: tint, width: :fixed(2))
-    ui.label(unicode.pad_end(number, 12), style: looks.strong)
+    ui.label(looks.mark(hit.verdict), style: tint)
+    ui.label(unicode.pad_end(number, 11), style: looks.strong)
     ui.label(part.description, width: :fill)
-    ui.label(reason, style: tint, width: :fill)
+    if not reason.is_empty() { ui.label(reason, style: tint, width: :percent(35)) }
     ui.label(availability(part), align: :right, width: :fixed(12))
   })
 }

@@ -8,9 +8,15 @@ import ./spelling { name_of, search_key }
 const demo_parts: Str = embed "../demo/parts.csv"
 const demo_stock: Str = embed "../demo/stock.csv"
 const demo_fitment: Str = embed "../demo/fitment.csv"
+const demo_replacements: Str = embed "../demo/replacements.csv"
 
 pub fn demo_files() -> Files {
-  Files { parts: demo_parts, stock: demo_stock, fitment: demo_fitment }
+  Files {
+    parts: demo_parts,
+    stock: demo_stock,
+    fitment: demo_fitment,
+    replacements: demo_replacements,
+  }
 }
 
 pub fn demo() -> Catalog { load.from_files(demo_files()) }
@@ -19,11 +25,17 @@ fn with_headings(sheet: Sheet, rows: [Text]) -> Text {
   "{sheet.columns.join(",")}\n{rows.join("\n")}"
 }
 
-pub fn files_with(parts: [Text] = [], stock: [Text] = [], fitment: [Text] = []) -> Files {
+pub fn files_with(
+  parts: [Text] = [],
+  stock: [Text] = [],
+  fitment: [Text] = [],
+  replacements: [Text] = [],
+) -> Files {
   Files {
     parts: with_headings(:parts, parts),
     stock: with_headings(:stock, stock),
     fitment: with_headings(:fitment, fitment),
+    replacements: with_headings(:replacements, replacements),
   }
 }
 

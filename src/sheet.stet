@@ -5,19 +5,18 @@ import ./spelling { search_key }
 
 // `columns` are the headings that a file must have. A strict file may have no others, since they
 // could hold conditions that would be ignored.
-pub table Sheet | file: Str     | is_strict: Bool | columns: List<Text> {
-  parts         | "parts.csv"   | false           | ["number", "description", "status"]
-  stock         | "stock.csv"   | false           | ["number", "quantity"]
-  fitment       | "fitment.csv" | true            | ["number", "vehicle", "built from", "built to", "conditions"]
+pub table Sheet | file: Str          | is_strict: Bool | columns: List<Text> {
+  parts         | "parts.csv"        | false           | ["number", "description", "status"]
+  stock         | "stock.csv"        | false           | ["number", "quantity"]
+  fitment       | "fitment.csv"      | true            | ["number", "vehicle", "built from", "built to", "conditions"]
+  replacements  | "replacements.csv" | true            | ["notice", "old", "new", "quantity"]
 }
 
 // What's wrong with one row.
 pub data Mistake { message: Text }
 
-pub data Row { line: Size, cells: List<Text> }
-
-// Calls `read` with each row, whose cells are trimmed and in the order of the sheet's columns.
-pub fn Sheet.each_row(self, text: Str, edit problems: List<Text>, read: fn(Row) fails Mistake) {
+// Calls `read` with the cells of each row, trimmed and in the order of the sheet's columns.
+pub fn Sheet.each_row(self, text: Str, edit problems: List<Text>, read: fn([Text]) fails Mistake) {
   {
     var reader = csv.named_reader(text, csv.guess_separator(text))
     reader.rename_columns(search_key)
@@ -28,7 +27,7 @@ pub fn Sheet.each_row(self, text: Str, edit problems: List<Text>, read: fn(Row) 
     while reader.next() {
       if reader.row.all(cell => cell.is_blank()) { continue }
       cells: List<Text> = positions.map(position => copy unicode.trim(reader.row[position]))
-      read(Row { line: reader.line, cells }) catch mistake {
+      read(cells) catch mistake {
         problems.push("{@file}, line {reader.line}: {mistake.message}")
       }
     }

@@ -1,15 +1,24 @@
 // The frame of the screen, and the keys that work on it.
 import extra/term_ui as ui
 import ./app { App }
+import ./car_view
+import ./fit
 import ./looks
 import ./results_view
+import ./wording
 
 pub fn show(edit app: App) {
   ui.label("Will This Part Fit", style: looks.strong)
+  field("Car", () => {
+    car = wording.whole_car(app.lookup.catalog.spellings, app.lookup.car)
+    ui.text(car, style: looks.strong, width: :fill)
+  })
+
   search_line(edit app)
   results_view.show(edit app)
   ui.separator()
-  if app.is_typing { typing_keys(edit app) } else { result_keys(edit app) }
+  if app.prompt is :number { typing_keys(edit app) } else { result_keys(edit app) }
+  car_view.show(edit app)
 }
 
 fn field(name: Str, value: fn()) {
@@ -21,24 +30,32 @@ fn field(name: Str, value: fn()) {
 
 fn search_line(edit app: App) {
   field("Number", () => {
-    if not app.is_typing { return ui.label(app.lookup.typed, style: looks.strong) }
+    if app.prompt is not :number { return ui.label(app.lookup.typed, style: looks.strong) }
     var typed = copy app.lookup.typed
-    if ui.text_input("number", edit typed) { app.is_typing = false }
+    if ui.text_input("number", edit typed) { app.prompt = :closed }
     if typed != app.lookup.typed { app.search(typed) }
   })
 }
 
 fn typing_keys(edit app: App) {
   ui.label("? one unreadable character   * several   ≈ marks a look-alike   Enter done")
-  if ui.is_pressed(:escape) { app.is_typing = false }
+  if ui.is_pressed(:escape) { app.prompt = :closed }
 }
 
 fn result_keys(edit app: App) {
   if ui.is_pressed(:char('/'), help: "number") {
     app.search("")
-    app.is_typing = true
+    app.prompt = :number
   }
 
+  if ui.is_pressed(:char('v'), help: "vehicle") { app.ask(:detail(fit.vehicle)) }
+  if ui.is_pressed(:char('b'), help: "built") { app.ask(:build_date) }
+  if ui.is_pressed(:char('d'), help: "details") { app.list_details() }
+  if app.next_question() is some(question) and ui.is_pressed(:char('a'), help: "answer") {
+    app.ask(question)
+  }
+
+  if ui.is_pressed(:char('n'), help: "new call") { app.new_call() }
   if ui.is_pressed(:tab) { app.select_next_group() }
   if ui.is_pressed(:char('q'), help: "quit") { ui.quit() }
   ui.key_help()

@@ -1,6 +1,7 @@
 // Puts conditions and answers into the clerk's words.
+import ./build_date
 import ./catalog { Part }
-import ./fit { Car, Condition, Name, Period, Question }
+import ./fit { Answer, Car, Condition, Name, Period, Question }
 import ./spelling { Spellings }
 
 pub fn condition(spellings: Spellings, stated: Condition) -> Text {
@@ -20,6 +21,38 @@ fn limits(period: Period) -> Text {
   if period.first == fit.all_time.first { return "up to {period.last}" }
   if period.last == fit.all_time.last { return "from {period.first}" }
   "{period.first} to {period.last}"
+}
+
+pub fn answer(spellings: Spellings, given: Answer?) -> Text {
+  match given {
+    none => "not known"
+    some(:exactly(value)) => spellings.of(value)
+    some(:other_than(_)) => "something else"
+  }
+}
+
+// What the caller has said in answer to a question.
+pub fn known(spellings: Spellings, car: Car, question: Question) -> Text {
+  match question {
+    :build_date => "Built: {car.built.map(build_date.text) else "not known"}"
+    :detail(name) => "{spellings.of(name)}: {answer(spellings, car.answers.get(name))}"
+  }
+}
+
+pub fn whole_car(spellings: Spellings, car: Car) -> Text {
+  var facts: List<Text> = [
+    match car.answers.get(fit.vehicle) {
+      none => "Vehicle not known"
+      some(given) => answer(spellings, given)
+    },
+  ]
+
+  if car.built is not none { facts.push(known(spellings, car, :build_date)) }
+  for name, _ in car.answers {
+    if name != fit.vehicle { facts.push(known(spellings, car, :detail(name))) }
+  }
+
+  facts.join(" · ")
 }
 
 pub fn needs(spellings: Spellings, car: Car, questions: [Question]) -> Text {

@@ -30,6 +30,7 @@ fn main() {
   io.save("shop/parts.csv", "number,description,status\nBP-1,Brake pads,\n")
   io.save("shop/stock.csv", "number,quantity\nBP-1,3\n")
   io.save("shop/fitment.csv", "number,vehicle,built from,built to,conditions\nBP-1,Vela,,,\n")
+  io.save("shop/replacements.csv", "notice,old,new,quantity\n")
   :started(child) = exec.start("{program} shop", options) else panic("it didn't start")
   terminal = Exec.stream(child, :input) else panic("it has no terminal")
   var screen = tui.Pane.new(80, 24, 0)

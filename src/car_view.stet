@@ -1,0 +1,73 @@
+// The dialogs in which the clerk describes the car.
+import extra/term_ui as ui
+import extra/tui { Style }
+import ./app { App }
+import ./build_date
+import ./fit { Name, Question }
+import ./looks
+import ./questions
+import ./wording
+
+const max_list_rows = 10
+
+pub fn show(edit app: App) {
+  match app.prompt {
+    :closed | :number => {}
+    :details(asked) => details_dialog(edit app, asked)
+    :build_date => build_date_dialog(edit app)
+    :detail(name, values) => detail_dialog(edit app, name, copy values)
+  }
+}
+
+fn details_dialog(edit app: App, asked: [Question]) {
+  ui.dialog("details", "Build details", () => {
+    app.choice = pick(
+      app.choice,
+      asked.size,
+      row => wording.known(app.lookup.catalog.spellings, app.lookup.car, asked[row]),
+    )
+    if ui.is_pressed(:enter, help: "change") { app.ask(asked[app.choice]) }
+    cancel_key(edit app)
+  })
+}
+
+fn build_date_dialog(edit app: App) {
+  ui.dialog("built", "Build date", () => {
+    is_entered = ui.text_input("date", edit app.draft, placeholder: "not known")
+    built = build_date.read(app.draft)
+    is_valid = built is not none or app.draft.is_blank()
+    style = if is_valid { looks.muted } else { Style { color: :yellow } }
+    ui.text("Type 2014, 2014-03 or 2014-03-17: as much as the caller is sure of.", style: style)
+    if is_entered and is_valid { app.set_build_date(built) }
+    cancel_key(edit app)
+  })
+}
+
+fn detail_dialog(edit app: App, name: Name, take values: Frozen<List<Name>>) {
+  catalog = app.lookup.catalog
+  ui.dialog("detail {Text(name)}", catalog.spellings.of(name), () => {
+    is_entered = ui.text_input("filter", edit app.draft, placeholder: "type to narrow the list")
+    if ui.has_changed("filter text", app.draft) { app.choice = 0 }
+    choices = questions.choices(name, values.value, app.draft)
+    app.choice =
+      pick(app.choice, choices.size, row => wording.answer(catalog.spellings, choices[row]))
+    if choices.is_empty() {
+      ui.label("Nothing in the catalog matches.", style: looks.muted)
+    }
+
+    if is_entered and choices.get(app.choice) is some(answer) { app.set_detail(name, answer) }
+    cancel_key(edit app)
+  })
+}
+
+fn pick(selected: Size, count: Size, text: fn(Size) -> Text) -> Size {
+  height = ui.Length.fixed(min(count, max_list_rows))
+  ui.list("choices", count, selected, takes_focus: false, height: height, row => {
+    ui.label(text(row), style: if row == selected { looks.selected } else { looks.plain })
+  })
+}
+
+fn cancel_key(edit app: App) {
+  if ui.is_pressed(:escape, help: "cancel") { app.prompt = :closed }
+  ui.key_help()
+}

@@ -18,7 +18,7 @@ pub data Part {
   is_discontinued: Bool = false,
   stock: Stock = 0,
   listings: List<Listing> = [],
-  notices: List<Notice> = [],  // each is a separate way to replace this part
+  notices: List<Frozen<Notice>> = [],  // each is a separate way to replace this part
 }
 
 pub data Catalog {

@@ -4,14 +4,14 @@ import ./catalog { Catalog, Notice, PartId, Quantity, Stock }
 // `parts` is what one of `opened` has become by following `notices` in order.
 pub type Kit {
   pub readonly opened: PartId,
-  pub readonly notices: List<Notice>,
+  pub readonly notices: List<Frozen<Notice>>,
   pub readonly parts: Map<PartId, Quantity>,
 }
   // Each notice was entered by its old number, and each part came from a notice's new numbers.
   claim every at, notice in @notices { is_reached(@opened, @notices[..at], notice.replaced) }
   claim every part, _ in @parts { is_reached(@opened, @notices, part) }
 
-spec fn is_reached(opened: PartId, notices: [Notice], part: PartId) -> Bool {
+spec fn is_reached(opened: PartId, notices: [Frozen<Notice>], part: PartId) -> Bool {
   part == opened or any notice in notices { notice.new_parts.has(part) }
 }
 
@@ -28,7 +28,7 @@ pub fn Kit.new(opened: PartId) -> Kit {
 
 // Returns the kit with all of its `notice.replaced` exchanged for the new parts, or none if a
 // quantity would be too large to count.
-pub fn Kit.following(self, notice: Notice) -> Kit? {
+pub fn Kit.following(self, notice: Frozen<Notice>) -> Kit? {
   require @parts.has(notice.replaced)
 
   claim if result is some(next) {

@@ -113,16 +113,14 @@ fn add_replacement(edit catalog: Catalog, cells: [Text]) {
     else fail Mistake { message: "the quantity has to be a whole number, 1 or more" }
 
   edit notices = catalog.parts[replaced].notices
-  edit notice = notices.first_where(each => search_key(each.name) == key)
-    else return notices.push(Notice {
-      name,
-      replaced,
-      new_parts: Map.of_pairs([(new_part, quantity)]),
-    })
+  at = notices.find_where(each => search_key(each.name) == key) else notices.size
+  if at == notices.size {
+    notices.push(Frozen.of(Notice { name, replaced, new_parts: Map() }))
+  }
 
-  if notice.new_parts.has(new_part) {
+  if notices[at].new_parts.has(new_part) {
     fail Mistake { message: "{name} already has {new_number} for {old_number}" }
   }
 
-  notice.new_parts[new_part] = quantity
+  notices[at].edit_value(notice => notice.new_parts[new_part] = quantity)
 }

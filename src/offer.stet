@@ -1,0 +1,68 @@
+// A kit, judged against the car and the stock.
+import ./catalog { Catalog }
+import ./fit { Car, Question, Verdict }
+import ./kit { Kit }
+
+// From the best to the worst.
+pub type Standing = ready | to_confirm | not_in_stock | does_not_fit
+
+pub table standing_of(verdict: Verdict, is_in_stock: Bool) -> Standing {
+  :does_not_fit | _     => :does_not_fit
+  _             | false => :not_in_stock
+  :depends      | true  => :to_confirm
+  :fits         | true  => :ready
+}
+
+pub type Offer { pub readonly kit: Kit, pub readonly verdict: Verdict, pub readonly sets: Int }
+
+pub fn Offer.new(catalog: Catalog, car: Car, take kit: Kit) -> Offer {
+  claim identical(result.kit, kit) and is_honest(result, catalog, car)
+
+  // Whatever is said to be ready can be taken off the shelf, and goes on the car.
+  claim if result.standing() == :ready {
+    every part, quantity in kit.parts {
+      quantity <= catalog.parts[part].stock
+        and fit.verdict(catalog.parts[part].listings, car) == :fits
+    }
+  }
+
+  verdicts = kit.parts.map((part, _) => fit.verdict(catalog.parts[part].listings, car))
+  verdict: Verdict = if verdicts.has(:does_not_fit) {
+    :does_not_fit
+  } else if verdicts.has(:depends) {
+    :depends
+  } else {
+    :fits
+  }
+
+  Offer { sets: kit.complete_sets(catalog), kit, verdict }
+}
+
+// The verdict comes from the parts in the box alone, and the quantity is that of complete sets.
+pub spec fn is_honest(offer: Offer, catalog: Catalog, car: Car) -> Bool {
+  (every part, _ in offer.kit.parts { Int(part) < catalog.parts.size })
+    and (offer.verdict == :fits) == (every part, _ in offer.kit.parts {
+      fit.verdict(catalog.parts[part].listings, car) == :fits
+    })
+    and (offer.verdict == :does_not_fit) == (any part, _ in offer.kit.parts {
+      fit.verdict(catalog.parts[part].listings, car) == :does_not_fit
+    })
+    and (every part, quantity in offer.kit.parts {
+      offer.sets * quantity <= catalog.parts[part].stock
+    })
+    and (any part, quantity in offer.kit.parts {
+      (offer.sets + 1) * quantity > catalog.parts[part].stock
+    })
+}
+
+pub fn Offer.standing(self) -> Standing { standing_of(@verdict, @sets > 0) }
+
+pub fn Offer.open_questions(self, catalog: Catalog, car: Car) -> List<Question> {
+  if @verdict != :depends { return [] }
+  var questions = Set<Question>()
+  for part, _ in @kit.parts {
+    questions.extend(fit.open_questions(catalog.parts[part].listings, car))
+  }
+
+  questions.keys()
+}

@@ -1,0 +1,145 @@
+// Follows a number through its replacement notices to every kit that could be shipped for it.
+//
+// Each number in a kit is either shipped as it is or replaced by one of its notices, so the choices
+// multiply. They're tried in order of the best that they could lead to, and so if there are too
+// many to list, it's the worst that are left out.
+import ./catalog { Catalog, Notice, PartId, Quantity }
+import ./fit { Car }
+import ./kit { Kit }
+import ./offer { Offer, Standing, standing_of }
+
+const max_offers = 100
+const max_steps = 20_000
+
+// The offers are alternatives that may draw on the same stock, so their sets don't add up.
+pub data Supply { offers: List<Offer>, is_complete: Bool }
+
+// A kit in which the numbers in `kept` will be shipped as they are, and the rest are undecided.
+type Draft { kit: Kit, kept: List<PartId>, outlook: Standing, serial: Size }
+
+// Of equally promising drafts the newest goes first, so that one is finished before others begin.
+fn goes_first(a: Draft, b: Draft) -> Bool {
+  (Int(a.outlook), -a.serial) < (Int(b.outlook), -b.serial)
+}
+
+pub fn follow(catalog: Catalog, car: Car, opened: PartId) -> Supply {
+  survey = Survey(catalog, car, opened)
+  var drafts = Heap<Draft>(), seen = Set<List<(PartId, Quantity, Bool)>>()
+  var offers = List<Offer>(), has_overflowed = false, steps = 0
+  drafts.push(Draft { kit: Kit(opened), kept: [], outlook: :ready, serial: 0 }, goes_first)
+  while offers.size < max_offers and steps < max_steps {
+    steps += 1
+    draft = drafts.pop(goes_first) else break
+    part = survey.next_to_decide(draft) else {
+      offers.push(Offer(catalog, car, draft.kit))
+      continue
+    }
+
+    (choices, is_too_large) = decide(catalog, draft, part)
+    has_overflowed = has_overflowed or is_too_large
+    for (kit, kept) in take choices {
+      // Several routes can lead to the same parts.
+      if not seen.add(kit.parts.map((id, quantity) => (id, quantity, kept.has(id))).sorted()) {
+        continue
+      }
+
+      outlook = survey.outlook(kit.parts, kept)
+      drafts.push(Draft { kit, kept, outlook, serial: seen.size }, goes_first)
+    }
+  }
+
+  offers.sort_by(offer => (Int(offer.standing()), offer.kit.notices.size, -offer.sets))
+  Supply { offers, is_complete: drafts.is_empty() and not has_overflowed }
+}
+
+// Returns each way to deal with one number in a draft, and whether one was too large to count.
+fn decide(catalog: Catalog, draft: Draft, id: PartId) -> (List<(Kit, List<PartId>)>, Bool) {
+  part = catalog.parts[id]
+  notices = part.notices.filter(notice => not leads_back(draft.kit, notice.value))
+  var choices = List<(Kit, List<PartId>)>(), is_too_large = false
+  for notice in reverse notices {
+    if draft.kit.following(notice) is some(kit) {
+      choices.push((kit, draft.kept))
+    } else {
+      is_too_large = true
+    }
+  }
+
+  if notices.is_empty() or part.stock >= draft.kit.parts[id] {
+    choices.push((draft.kit, draft.kept + [id]))
+  }
+
+  (choices, is_too_large)
+}
+
+// Notices can form a loop, as when two numbers are each said to replace the other.
+fn leads_back(kit: Kit, notice: Notice) -> Bool {
+  kit.notices.any(earlier => notice.new_parts.has(earlier.replaced))
+}
+
+// What's known in advance about each number that the opened one leads to.
+type Survey { catalog: read Catalog, numbers: Map<PartId, Surveyed> }
+
+type Surveyed {
+  // Unless they're in a loop, a number is higher than all that replace it.
+  height: Size,
+  verdict: fit.Verdict,
+  // The best that its notices could lead to. It's none if there are no notices.
+  if_replaced: Standing?,
+}
+
+fn Survey.new(catalog: Catalog, car: Car, opened: PartId) -> Survey {
+  var survey = Survey { catalog, numbers: Map() }
+  for height, id in newest_first(catalog, opened) {
+    part = catalog.parts[id]
+    if_replaced =
+      part.notices.map(notice => survey.outlook(notice.new_parts, [])).min_by(each => Int(each))
+    survey.numbers[id] = Surveyed { height, verdict: fit.verdict(part.listings, car), if_replaced }
+  }
+
+  survey
+}
+
+// Lists the numbers that `opened` leads to, each after those that replace it.
+fn newest_first(catalog: Catalog, opened: PartId) -> List<PartId> {
+  var order = List<PartId>()
+  var entered = Set<PartId>()
+  var stack: List<(PartId, Bool)> = [(opened, false)]
+  while stack.pop() is some((id, is_leaving)) {
+    if is_leaving {
+      order.push(id)
+    } else if entered.add(id) {
+      stack.push((id, true))
+      for notice in catalog.parts[id].notices {
+        for new_part, _ in notice.new_parts { stack.push((new_part, false)) }
+      }
+    }
+  }
+
+  order
+}
+
+// Taking the highest first means that a number is decided once, when its whole quantity is known.
+fn Survey.next_to_decide(self, draft: Draft) -> PartId? {
+  undecided = draft.kit.parts.keys()
+    .filter(id => @numbers[id].if_replaced is not none and not draft.kept.has(id))
+  undecided.max_by(id => @numbers[id].height)
+}
+
+// The best standing that these parts could end up with.
+fn Survey.outlook(self, parts: Map<PartId, Quantity>, kept: [PartId]) -> Standing {
+  var worst = Standing.ready
+  for id, quantity in parts {
+    // A number that's still being surveyed is part of a loop, and could lead anywhere.
+    number = @numbers.get(id) else continue
+    is_in_stock = @catalog.parts[id].stock >= quantity
+    var best = standing_of(number.verdict, is_in_stock)
+    if number.if_replaced is some(replaced) and not kept.has(id) {
+      if not is_in_stock or Int(replaced) < Int(best) { best = replaced }
+    }
+
+    if Int(best) > Int(worst) { worst = best }
+  }
+
+  worst
+}

@@ -32,7 +32,7 @@ pub fn Kit.following(self, notice: Frozen<Notice>) -> Kit? {
   require @parts.has(notice.replaced)
 
   claim if result is some(next) {
-    next.opened == @opened and next.notices == @notices + [notice]
+    next.opened == @opened and identical(next.notices, @notices + [notice])
   }
 
   // Quantities multiply along a chain, and add up where two branches need the same part.

@@ -23,11 +23,19 @@ fn goes_first(a: Draft, b: Draft) -> Bool {
 }
 
 pub fn follow(catalog: Catalog, car: Car, opened: PartId) -> Supply {
+  claim every each in result.offers { offer.is_honest(each, catalog, car) }
+  claim every each in result.offers { comes_from(each.kit, catalog, opened) }
+
   survey = Survey(catalog, car, opened)
   var drafts = Heap<Draft>(), seen = Set<List<(PartId, Quantity, Bool)>>()
   var offers = List<Offer>(), has_overflowed = false, steps = 0
   drafts.push(Draft { kit: Kit(opened), kept: [], outlook: :ready, serial: 0 }, goes_first)
   while offers.size < max_offers and steps < max_steps {
+    invariant every each in drafts.items() { comes_from(each.kit, catalog, opened) }
+    invariant every each in offers {
+      offer.is_honest(each, catalog, car) and comes_from(each.kit, catalog, opened)
+    }
+
     steps += 1
     draft = drafts.pop(goes_first) else break
     part = survey.next_to_decide(draft) else {
@@ -35,9 +43,11 @@ pub fn follow(catalog: Catalog, car: Car, opened: PartId) -> Supply {
       continue
     }
 
-    (choices, is_too_large) = decide(catalog, draft, part)
+    (choices, is_too_large) = decide(catalog, draft, part, survey.closes_loop(part))
     has_overflowed = has_overflowed or is_too_large
-    for (kit, kept) in take choices {
+    for (kit, kept) in choices {
+      invariant every each in drafts.items() { comes_from(each.kit, catalog, opened) }
+
       // Several routes can lead to the same parts.
       if not seen.add(kit.parts.map((id, quantity) => (id, quantity, kept.has(id))).sorted()) {
         continue
@@ -48,12 +58,28 @@ pub fn follow(catalog: Catalog, car: Car, opened: PartId) -> Supply {
     }
   }
 
-  offers.sort_by(offer => (Int(offer.standing()), offer.kit.notices.size, -offer.sets))
+  offers.sort_by(each => (Int(each.standing()), each.kit.notices.size, -each.sets))
   Supply { offers, is_complete: drafts.is_empty() and not has_overflowed }
 }
 
+// A Kit's own claims add that each of those notices was followed from its old number.
+spec fn comes_from(kit: Kit, catalog: Catalog, opened: PartId) -> Bool {
+  kit.opened == opened and every notice in kit.notices {
+    any part in catalog.parts { part.notices.has(notice) }
+  }
+}
+
 // Returns each way to deal with one number in a draft, and whether one was too large to count.
-fn decide(catalog: Catalog, draft: Draft, id: PartId) -> (List<(Kit, List<PartId>)>, Bool) {
+fn decide(
+  catalog: Catalog,
+  draft: Draft,
+  id: PartId,
+  closes_loop: Bool,
+) -> (List<(Kit, List<PartId>)>, Bool) {
+  claim if comes_from(draft.kit, catalog, draft.kit.opened) {
+    every choice in result.0 { comes_from(choice.0, catalog, draft.kit.opened) }
+  }
+
   part = catalog.parts[id]
   notices = part.notices.filter(notice => not leads_back(draft.kit, notice.value))
   var choices = List<(Kit, List<PartId>)>(), is_too_large = false
@@ -65,7 +91,8 @@ fn decide(catalog: Catalog, draft: Draft, id: PartId) -> (List<(Kit, List<PartId
     }
   }
 
-  if notices.is_empty() or part.stock >= draft.kit.parts[id] {
+  // A number that's out of stock is still listed if the trail ends there.
+  if notices.is_empty() or closes_loop or part.stock >= draft.kit.parts[id] {
     choices.push((draft.kit, draft.kept + [id]))
   }
 
@@ -117,6 +144,12 @@ fn newest_first(catalog: Catalog, opened: PartId) -> List<PartId> {
   }
 
   order
+}
+
+fn Survey.closes_loop(self, id: PartId) -> Bool {
+  @catalog.parts[id].notices.any(notice => {
+    notice.new_parts.any((new_part, _) => @numbers[new_part].height > @numbers[id].height)
+  })
 }
 
 // Taking the highest first means that a number is decided once, when its whole quantity is known.

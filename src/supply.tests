@@ -58,6 +58,11 @@ test "a loop is followed once around" {
     == ["not_in_stock 0: 1 B"]
 }
 
+test "a loop that's entered at two places still shows where it ends" {
+  catalog = catalog_of([("A", 0), ("B", 0), ("C", 0)], ["N,A,B,1", "M,A,C,1", "L,B,C,1", "K,C,B,1"])
+  expect offers_for(catalog, Car {}, "A") is [only] and only.starts_with("not_in_stock")
+}
+
 test "two routes to the same part make one offer" {
   catalog = catalog_of([("A", 0), ("B", 0), ("C", 1)], ["N,A,B,1", "M,A,C,1", "L,B,C,1"])
   expect offers_for(catalog, Car {}, "A") == ["ready 1: 1 C"]
@@ -80,4 +85,112 @@ test "a kit that's too large to count isn't passed over in silence" {
   catalog = catalog_of([("A", 0), ("B", 0), ("C", 1)], ["N,A,B,5000000000", "M,B,C,5000000000"])
   supply = follow(catalog, Car {}, id_of(catalog, "A"))
   expect supply.offers.is_empty() and not supply.is_complete
+}
+
+// A small catalog, and a slow model of it that's written from the spec and shares no code with
+// `follow`. Its parts are P0 to P4, and the clerk opens P0.
+type Position = Int where 0 <= it <= 4
+type Few = Int where 1 <= it <= 3
+type Fitting = any_car | with_abs | never_listed
+data ModelPart { stock: u8, fitting: Fitting }
+data Link { is_second_notice: Bool, from: Position, to: Position, quantity: Few }
+
+fn stock_of(part: ModelPart) -> Int { part.stock % 8 }
+
+fn without_repeats(links: [Link]) -> List<Link> {
+  Map
+    .of(
+      links.filter(link => link.from != link.to),
+      link => ((link.is_second_notice, link.from, link.to), link),
+    )
+    .values()
+}
+
+// `plan` says for each part whether it's shipped (0), or replaced by its first or second notice.
+// Returns false if the plan names a notice that doesn't exist, or goes round in a loop.
+fn pick(links: [Link], plan: [Int], part: Int, count: Int, depth: Int, edit box: [Int]) -> Bool {
+  if plan[part] == 0 {
+    box[part] += count
+    return true
+  }
+
+  kit = links.filter(link => link.from == part and link.is_second_notice == (plan[part] == 2))
+  if kit.is_empty() or depth == 5 { return false }
+  for link in kit {
+    if not pick(links, plan, link.to, count * link.quantity, depth + 1, edit box) { return false }
+  }
+
+  true
+}
+
+// Every box that's in stock at least once, in the words of `describe`.
+fn model_offers(parts: [ModelPart], links: [Link]) -> Set<Text> {
+  var found = Set<Text>()
+  for code in 0..243 {
+    var box = [0; 5]
+    if not pick(links, List.filled_by(5, at => code / 3.pow(at) % 3), 0, 1, 0, edit box) {
+      continue
+    }
+
+    used = [0, 1, 2, 3, 4].filter(at => box[at] > 0)
+    var sets = 0
+    while used.all(at => box[at] * (sets + 1) <= stock_of(parts[at])) { sets += 1 }
+
+    var standing = "ready"
+    if used.any(at => parts[at].fitting == :with_abs) { standing = "to_confirm" }
+    if used.any(at => parts[at].fitting == :never_listed) { standing = "does_not_fit" }
+    contents = used.map(at => "{box[at]} P{at}").sorted().join(", ")
+    if sets > 0 { _ = found.add("{standing} {sets}: {contents}") }
+  }
+
+  found
+}
+
+fn real_offers(parts: [ModelPart], links: [Link]) -> Set<Text> {
+  var numbers = List<Text>(), stock = List<Text>(), fitment = List<Text>()
+  for at, part in parts {
+    numbers.push("P{at},,")
+    stock.push("P{at},{stock_of(part)}")
+    if part.fitting == :any_car { fitment.push("P{at},*,,,") }
+    if part.fitting == :with_abs { fitment.push("P{at},*,,,ABS=yes") }
+  }
+
+  rows = links.map(link => "N{link.is_second_notice},P{link.from},P{link.to},{link.quantity}")
+  offers =
+    offers_for(load.from_files(samples.files_with(numbers, stock, fitment, rows)), Car {}, "P0")
+  expect not offers.is_empty()
+  Set.of(offers.filter(text => not text.contains(" 0:")))
+}
+
+test "without loops, the offers in stock are exactly the model's" (
+  parts: [ModelPart; 5],
+  drawn: List<Link>,
+) {
+  links = without_repeats(drawn.map(link => Link {
+    ..link,
+    from: min(link.from, link.to),
+    to: max(link.from, link.to),
+  }))
+
+  expect real_offers(parts, links) == model_offers(parts, links)
+}
+
+test "with loops, each offer in stock is one of the model's" (
+  parts: [ModelPart; 5],
+  drawn: List<Link>,
+) {
+  links = without_repeats(drawn)
+  expect model_offers(parts, links).has_all(real_offers(parts, links))
+}
+
+test "with loops of single parts, everything in stock is still reached" (
+  parts: [ModelPart; 5],
+  drawn: List<Link>,
+) {
+  links = without_repeats(
+    Map
+      .of(drawn, link => ((link.is_second_notice, link.from), Link { ..link, quantity: 1 }))
+      .values()
+  )
+  expect real_offers(parts, links) == model_offers(parts, links)
 }

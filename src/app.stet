@@ -60,10 +60,18 @@ pub fn App.ask(edit self, question: Question) {
   }
 }
 
-// The first thing that the selected part depends on.
+// The first thing that the selected part depends on, or the best offers for an opened one.
 pub fn App.next_question(self) -> Question? {
-  part = @lookup.catalog.parts[(try @selected_hit()).part]
-  fit.open_questions(part.listings, @lookup.car).first()
+  if @lookup.opened is some(page) {
+    for offer in page.supply.offers {
+      if offer.open_questions(@lookup.catalog.value, @lookup.car).first() is some(question) {
+        return question
+      }
+    }
+  }
+
+  part = try (@lookup.opened?.part else @selected_hit()?.part)
+  fit.open_questions(@lookup.catalog.parts[part].listings, @lookup.car).first()
 }
 
 pub fn App.set_build_date(edit self, built: Period?) { @set_car(Car { ..@lookup.car, built }) }
@@ -77,8 +85,9 @@ pub fn App.set_detail(edit self, name: Name, answer: Answer?) {
 
 // The selection follows its part into whichever group that now belongs to.
 fn App.set_car(edit self, take car: Car) {
-  part = @selected_hit()?.part
+  (part, opened) = (@selected_hit()?.part, @lookup.opened?.part)
   @lookup = Lookup(@lookup.catalog, car, @lookup.typed)
   @selected = @lookup.hits.find_where(hit => hit.part == part) else 0
+  if opened is some(id) { @lookup.open(id) }
   @prompt = :closed
 }

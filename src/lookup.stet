@@ -1,7 +1,11 @@
 // One caller's search: what they've said, and the parts that it finds.
-import ./catalog { Catalog }
+import ./catalog { Catalog, PartId }
 import ./fit { Car }
+import ./offer
 import ./search { Hit }
+import ./supply { Supply }
+
+pub data Opened { part: PartId, supply: Frozen<Supply> }
 
 // The interface copies its state at each key, so whatever is large is shared through a Frozen.
 pub type Lookup {
@@ -9,14 +13,24 @@ pub type Lookup {
   pub readonly car: Car,
   pub readonly typed: Text,
   pub readonly hits: Frozen<List<Hit>>,
+  pub readonly opened: Opened? = none,
 }
   // No result is left over from an earlier car or catalog.
   claim every hit in @hits.value {
     Int(hit.part) < @catalog.parts.size
       and hit.verdict == fit.verdict(@catalog.parts[hit.part].listings, @car)
   }
+  claim if @opened is some(page) {
+    every each in page.supply.offers { offer.is_honest(each, @catalog.value, @car) }
+  }
 
 pub fn Lookup.new(take catalog: Frozen<Catalog>, take car: Car, take typed: Text) -> Lookup {
   hits = Frozen.of(search.find(catalog.value, car, typed))
   Lookup { catalog, car, typed, hits }
 }
+
+pub fn Lookup.open(edit self, part: PartId) {
+  @opened = Opened { part, supply: Frozen.of(supply.follow(@catalog.value, @car, part)) }
+}
+
+pub fn Lookup.close(edit self) { @opened = none }

@@ -3,7 +3,6 @@ import unicode
 import extra/term_ui as ui
 import extra/tui { Style }
 import ./app { App }
-import ./catalog { Part }
 import ./fit { Verdict }
 import ./looks
 import ./lookup { Lookup }
@@ -47,17 +46,14 @@ fn hit_row(lookup: Lookup, hit: Hit, is_selected: Bool) {
   part = lookup.catalog.parts[hit.part]
   reason = wording.reason(lookup.catalog.spellings, lookup.car, part)
   tint = if is_selected { looks.plain } else { Style { color: looks.color(hit.verdict) } }
-  number = if hit.closeness == :look_alike { "{part.number} ≈" } else { part.number }
+  var number = copy part.number
+  if hit.closeness == :look_alike { number += " ≈" }
+  if not part.notices.is_empty() { number += " →" }
   ui.row(gap: 1, style: if is_selected { looks.selected } else { looks.plain }, () => {
     ui.label(looks.mark(hit.verdict), style: tint)
     ui.label(unicode.pad_end(number, 11), style: looks.strong)
     ui.label(part.description, width: :fill)
     if not reason.is_empty() { ui.label(reason, style: tint, width: :percent(35)) }
-    ui.label(availability(part), align: :right, width: :fixed(12))
+    ui.label(wording.stock(part), align: :right, width: :fixed(12))
   })
-}
-
-fn availability(part: Part) -> Text {
-  if part.stock > 0 { return "{part.stock} in stock" }
-  if part.is_discontinued { "discontinued" } else { "out of stock" }
 }

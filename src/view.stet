@@ -4,6 +4,7 @@ import ./app { App }
 import ./car_view
 import ./fit
 import ./looks
+import ./part_view
 import ./results_view
 import ./wording
 
@@ -15,9 +16,15 @@ pub fn show(edit app: App) {
   })
 
   search_line(edit app)
-  results_view.show(edit app)
+  if app.lookup.opened is some(page) {
+    part = app.lookup.catalog.parts[page.part]
+    part_view.show(app.lookup.catalog.value, app.lookup.car, part, page.supply.value)
+  } else {
+    results_view.show(edit app)
+  }
+
   ui.separator()
-  if app.prompt is :number { typing_keys(edit app) } else { result_keys(edit app) }
+  if app.prompt is :number { typing_keys(edit app) } else { commands(edit app) }
   car_view.show(edit app)
 }
 
@@ -42,7 +49,14 @@ fn typing_keys(edit app: App) {
   if ui.is_pressed(:escape) { app.prompt = :closed }
 }
 
-fn result_keys(edit app: App) {
+fn commands(edit app: App) {
+  if app.lookup.opened is not none {
+    if ui.is_pressed(:escape, help: "back") { app.lookup.close() }
+  } else if app.selected_hit() is some(hit) {
+    if ui.is_pressed(:enter, help: "open") { app.lookup.open(hit.part) }
+    if ui.is_pressed(:tab) { app.select_next_group() }
+  }
+
   if ui.is_pressed(:char('/'), help: "number") {
     app.search("")
     app.prompt = :number
@@ -55,8 +69,7 @@ fn result_keys(edit app: App) {
     app.ask(question)
   }
 
-  if ui.is_pressed(:char('n'), help: "new call") { app.new_call() }
-  if ui.is_pressed(:tab) { app.select_next_group() }
+  if ui.is_pressed(:char('n'), help: "new") { app.new_call() }
   if ui.is_pressed(:char('q'), help: "quit") { ui.quit() }
   ui.key_help()
 }

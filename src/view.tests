@@ -3,6 +3,7 @@ import extra/tui { Frame }
 import ./samples
 
 const down = "\x1b[B"
+const scrollbar = "┃"
 const escape = "\x1b"
 const erase_line = "\x15"
 
@@ -16,7 +17,7 @@ fn frame_after(keys: Str) -> Frame {
   render(edit session, edit app)
 }
 
-fn squeezed(line: Str) -> Text { line.words().list().join(" ") }
+fn squeezed(line: Str) -> Text { line.trim_suffix(scrollbar).words().list().join(" ") }
 
 // Returns the lines on the screen after these keys are typed, without their padding.
 fn lines_after(keys: Str) -> List<Text> { frame_after(keys).text().lines().map(squeezed) }
@@ -73,4 +74,41 @@ test "a stray Enter, a cancel, a bad date and an unlisted value all answer nothi
 
 test "a new call forgets the car and the number" {
   expect lines_after("vvela\rb2014\r/bp\rn") == lines_after("")
+}
+
+test "an old number can't ship until the detail that its replacement needs is answered" {
+  call = "vvela\r/hb5ooo\r\r"
+  before = lines_after(call)
+  expect before.has("✓ This number fits.") and before.has("In stock, but depends on a detail")
+  expect before.has("needs ABS") and not before.has("Can ship today")
+
+  lines = lines_after("{call}ayes\r")
+  at = lines.find("Can ship today") else panic("nothing can ship")
+  expect lines[at + 1..at + 7] == [
+    "3 complete sets",
+    "✓ 1 × HB-5100 Front hub flange 5 in stock",
+    "✓ 5 × BT 12.40 Flange bolt M12 x 40 17 in stock",
+    "✓ 1 × WB-6150 Wheel bearing with ABS ring 8 in stock",
+    "N-207: HB-5000 → HB-5100 + WB-6100 + 4 × BT 12.40",
+    "N-230: WB-6100 → WB-6150 + BT 12.40",
+  ]
+}
+
+test "an opened number is judged again for another vehicle" {
+  lines = lines_after("vvela\r/hb5000\r\rayes\rvkite\r")
+  expect lines.has("Nothing that fits can be shipped today.") and not lines.has("Can ship today")
+}
+
+test "a number with no replacement says so, and marks each of its conditions" {
+  lines = lines_after("vkite\rb2011\r/cl9\r\r")
+  expect lines.has("CL-9001 Clutch cable discontinued, with no replacement")
+  expect lines.join("|").contains("✓ Astor Kite|✗ built up to 2009-06-30|? Gearbox: manual|")
+}
+
+test "Escape goes back to the same results" {
+  expect selected_after("/bp\r{down}\r{escape}").starts_with("? BP-4520")
+}
+
+test "an answer scrolls back to the best offer" {
+  expect lines_after("vvela\r/hb5000\r\r{down.repeat(5)}ayes\r").has("Can ship today")
 }

@@ -80,8 +80,20 @@ fn objection(spellings: Spellings, car: Car, part: Part) -> Text {
     if not listing.allows_vehicle(car) { continue }
     unmet = listing.conditions.first_where(each => each.verdict(car) == :does_not_fit)
       else panic("each listing of a part that doesn't fit has a condition that fails")
-    _ = failed.push_unique(condition(spellings, unmet))
+    text = if unmet is :built(period) {
+      "cars {limits(period)}"
+    } else {
+      condition(spellings, unmet)
+    }
+
+    _ = failed.push_unique(text)
   }
 
   if failed.is_empty() { "not for this vehicle" } else { "for {failed.join(", or ")}" }
+}
+
+pub fn stock(part: Part) -> Text {
+  if part.stock > 0 { return "{part.stock} in stock" }
+  if not part.notices.is_empty() { return "replaced" }
+  if part.is_discontinued { "discontinued" } else { "out of stock" }
 }

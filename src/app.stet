@@ -1,6 +1,6 @@
 // The state of the interface, and what the clerk can do to it.
 import ./build_date
-import ./catalog { Catalog }
+import ./catalog { Catalog, PartId }
 import ./fit { Answer, Car, Name, Period, Question }
 import ./lookup { Lookup }
 import ./questions
@@ -10,6 +10,7 @@ import ./search { Hit }
 pub type Prompt =
   | closed
   | number
+  | problems
   | details(List<Question>)
   | build_date
   | detail(Name, values: Frozen<List<Name>>)
@@ -18,8 +19,10 @@ pub data App {
   lookup: Lookup,
   selected: Size = 0,  // a position in the lookup's hits
   prompt: Prompt = :closed,
-  draft: Text = "",  // typed into a dialog
-  choice: Size = 0,  // selected in a dialog
+  draft: Text = "",           // typed into a dialog
+  choice: Size = 0,           // selected in a dialog
+  problems: List<Text> = [],  // why the last reload failed, until one succeeds
+  is_reloaded: Bool = false,  // for a moment after one succeeds
 }
 
 pub fn App.new(take catalog: Catalog) -> App {
@@ -28,10 +31,12 @@ pub fn App.new(take catalog: Catalog) -> App {
 
 pub fn App.selected_hit(self) -> Hit? { @lookup.hits.get(@selected) }
 
-// Selects the closest number, in whichever group, so that Enter doesn't open a mere look-alike.
+// The closest number is selected whatever its group, so that Enter doesn't open a mere look-alike.
+fn App.closest_hit(self) -> Size { @lookup.hits.find_min_by(hit => hit.distance()) else 0 }
+
 pub fn App.search(edit self, typed: Str) {
   @lookup = Lookup(@lookup.catalog, @lookup.car, typed)
-  @selected = @lookup.hits.find_min_by(hit => hit.distance()) else 0
+  @selected = @closest_hit()
 }
 
 pub fn App.select_next_group(edit self) {
@@ -39,7 +44,9 @@ pub fn App.select_next_group(edit self) {
   @selected = @lookup.hits.find_where(hit => Int(hit.verdict) > Int(current.verdict)) else 0
 }
 
-pub fn App.new_call(edit self) { self = App { lookup: Lookup(@lookup.catalog, Car {}, "") } }
+pub fn App.new_call(edit self) {
+  self = App { lookup: Lookup(@lookup.catalog, Car {}, ""), problems: @problems }
+}
 
 fn App.open_dialog(edit self, take prompt: Prompt) { (@prompt, @draft, @choice) = (prompt, "", 0) }
 
@@ -83,11 +90,29 @@ pub fn App.set_detail(edit self, name: Name, answer: Answer?) {
   if name == fit.vehicle and @lookup.typed.is_empty() { @selected = 0 }
 }
 
-// The selection follows its part into whichever group that now belongs to.
-fn App.set_car(edit self, take car: Car) {
-  (part, opened) = (@selected_hit()?.part, @lookup.opened?.part)
-  @lookup = Lookup(@lookup.catalog, car, @lookup.typed)
-  @selected = @lookup.hits.find_where(hit => hit.part == part) else 0
+fn App.set_car(edit self, take car: Car) { @search_again(@lookup.catalog, car) }
+
+pub fn App.replace_catalog(edit self, take catalog: Catalog) {
+  @search_again(Frozen.of(catalog), @lookup.car)
+  @problems.clear()
+  @is_reloaded = true
+}
+
+pub fn App.keep_catalog(edit self, take problems: List<Text>) {
+  (@problems, @prompt, @is_reloaded) = (problems, :problems, false)
+}
+
+// The selection follows its part into whichever group that now belongs to. Parts are matched by
+// number, since an id only has a meaning in its own catalog.
+fn App.search_again(edit self, take catalog: Frozen<Catalog>, take car: Car) {
+  selected = same_part(@lookup.catalog.value, @selected_hit()?.part, catalog.value)
+  opened = same_part(@lookup.catalog.value, @lookup.opened?.part, catalog.value)
+  @lookup = Lookup(catalog, car, @lookup.typed)
+  @selected = @lookup.hits.find_where(hit => hit.part == selected) else @closest_hit()
   if opened is some(id) { @lookup.open(id) }
   @prompt = :closed
+}
+
+fn same_part(before: Catalog, id: PartId?, after: Catalog) -> PartId? {
+  after.ids_by_key.get(before.parts[try id].key)
 }

@@ -23,11 +23,11 @@ Options is cli.Cli { folder as "FOLDER" }
 const time_to_stop = 5s
 
 // Takes over the terminal, runs the view until it ends, and then puts the terminal back.
-fn run_on_screen(edit app: App) -> ui.Ending {
+fn run_on_screen(edit app: App, folder: Path) -> ui.Ending {
   (ending, received) = terminal.full_screen(time_to_stop, screen => with ScreenIo = screen.io() {
     options = ui.Options { theme: looks.theme, uses_alt: false }
     ui.run(edit app, options, (edit draft, edit provider) => with ui.View = edit provider {
-      view.show(edit draft)
+      view.show(edit draft, folder)
     })
   })
 
@@ -38,13 +38,14 @@ fn run_on_screen(edit app: App) -> ui.Ending {
 
 fn main() -> u8 {
   options = cli.read<Options>("partfit") catch e { return cli.report(e) }
-  catalog = load.from_folder(options.folder.path()) catch refused {
+  folder = options.folder.path()
+  catalog = load.from_folder(folder) catch refused {
     for problem in refused.problems { Log.line("partfit: {system.unquoted_line(problem)}") }
     return 1
   }
 
   var app = App.new(catalog)
-  ending = run_on_screen(edit app) catch e {
+  ending = run_on_screen(edit app, folder) catch e {
     return io.report(1, "partfit: can't use the terminal: {e}")
   }
 

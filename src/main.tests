@@ -1,21 +1,11 @@
 // These tests run the real main on a fake terminal. Time is simulated, so waiting takes no time.
 import sockets { FakeSignals }
-import system { FakeDisk, FakeEnv, FakeLog, FakeStdin, FakeStdout }
+import system { FakeEnv, FakeLog, FakeStdin, FakeStdout }
 import unix { FakeTerminal }
 import ./samples
 
-fn disk_with_demo() -> FakeDisk {
-  var disk = FakeDisk.new()
-  files = samples.demo_files()
-  disk.write_file("shop/parts.csv", files.parts)
-  disk.write_file("shop/stock.csv", files.stock)
-  disk.write_file("shop/fitment.csv", files.fitment)
-  disk.write_file("shop/replacements.csv", files.replacements)
-  disk
-}
-
 with Env = FakeEnv { vars: Map(), arguments: ["shop"] },
-  Fs, Disk = disk_with_demo(),
+  Fs, Disk = samples.disk_with_demo(),
   Log = FakeLog.new(),
   Signals = FakeSignals.new(),
   Stdin = FakeStdin { input: [], stays_open: true },

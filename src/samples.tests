@@ -1,4 +1,5 @@
 // Catalogs and cars that the tests share.
+import system { FakeDisk }
 import ./catalog { Catalog, PartId }
 import ./fit { Car }
 import ./load { Files }
@@ -56,4 +57,15 @@ pub fn vela(details: [(Str, Str)] = []) -> Car {
 
 pub fn id_of(catalog: Catalog, number: Str) -> PartId {
   catalog.ids_by_key.get(search_key(number)) else panic("{number} isn't in the catalog")
+}
+
+// The files are in the folder shop.
+pub fn disk_with_demo() -> FakeDisk {
+  var disk = FakeDisk.new()
+  files = demo_files()
+  disk.write_file("shop/parts.csv", files.parts)
+  disk.write_file("shop/stock.csv", files.stock)
+  disk.write_file("shop/fitment.csv", files.fitment)
+  disk.write_file("shop/replacements.csv", files.replacements)
+  disk
 }

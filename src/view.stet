@@ -1,15 +1,20 @@
 // The frame of the screen, and the keys that work on it.
 import extra/term_ui as ui
+import extra/tui { Style }
 import ./app { App }
 import ./car_view
 import ./fit
+import ./load
 import ./looks
 import ./part_view
 import ./results_view
 import ./wording
 
-pub fn show(edit app: App) {
-  ui.label("Will This Part Fit", style: looks.strong)
+const news_time = 3s
+
+// `folder` is where the catalog is reloaded from.
+pub fn show(edit app: App, folder: Path) {
+  title_row(edit app)
   field("Car", () => {
     car = wording.whole_car(app.lookup.catalog.spellings, app.lookup.car)
     ui.text(car, style: looks.strong, width: :fill)
@@ -24,8 +29,25 @@ pub fn show(edit app: App) {
   }
 
   ui.separator()
-  if app.prompt is :number { typing_keys(edit app) } else { commands(edit app) }
+  if app.prompt is :number { typing_keys(edit app) } else { commands(edit app, folder) }
   car_view.show(edit app)
+  if app.prompt is :problems { problems_dialog(edit app) }
+}
+
+fn title_row(edit app: App) {
+  ui.row(gap: 2, () => {
+    ui.label("Will This Part Fit", style: looks.strong)
+    if not app.problems.is_empty() {
+      ui.label("Reload failed: data is old", style: Style { color: :red })
+    }
+
+    if app.is_reloaded {
+      ui.label("Reloaded", style: Style { color: :green })
+      if ui.after("reloaded", news_time) { app.is_reloaded = false }
+    }
+
+    ui.label("n new call  r reload  q quit", style: looks.muted, align: :right, width: :fill)
+  })
 }
 
 fn field(name: Str, value: fn()) {
@@ -49,7 +71,7 @@ fn typing_keys(edit app: App) {
   if ui.is_pressed(:escape) { app.prompt = :closed }
 }
 
-fn commands(edit app: App) {
+fn commands(edit app: App, folder: Path) {
   if app.lookup.opened is not none {
     if ui.is_pressed(:escape, help: "back") { app.lookup.close() }
   } else if app.selected_hit() is some(hit) {
@@ -69,7 +91,22 @@ fn commands(edit app: App) {
     app.ask(question)
   }
 
-  if ui.is_pressed(:char('n'), help: "new") { app.new_call() }
-  if ui.is_pressed(:char('q'), help: "quit") { ui.quit() }
+  if ui.is_pressed(:char('n')) { app.new_call() }
+  if ui.is_pressed(:char('r')) { reload(edit app, folder) }
+  if ui.is_pressed(:char('q')) { ui.quit() }
   ui.key_help()
+}
+
+fn reload(edit app: App, folder: Path) {
+  catalog = load.from_folder(folder) catch refused { return app.keep_catalog(refused.problems) }
+  app.replace_catalog(catalog)
+}
+
+fn problems_dialog(edit app: App) {
+  title = "Not reloaded: the earlier catalog is still in use"
+  ui.dialog("problems", title, width: :percent(90), height: :percent(60), () => {
+    ui.scroll_list("problems", app.problems.size, row => ui.text(app.problems[row]))
+    if ui.is_pressed(:escape, help: "close") { app.prompt = :closed }
+    ui.key_help()
+  })
 }

@@ -7,8 +7,10 @@ const scrollbar = "┃"
 const escape = "\x1b"
 const erase_line = "\x15"
 
+with Fs, Disk = samples.disk_with_demo()
+
 fn render(edit session: ui.Session, edit app: App) -> Frame {
-  session.render((edit provider) => with ui.View = edit provider { show(edit app) })
+  session.render((edit provider) => with ui.View = edit provider { show(edit app, "shop") })
 }
 
 fn frame_after(keys: Str) -> Frame {
@@ -111,4 +113,52 @@ test "Escape goes back to the same results" {
 
 test "an answer scrolls back to the best offer" {
   expect lines_after("vvela\r/hb5000\r\r{down.repeat(5)}ayes\r").has("Can ship today")
+}
+
+fn rewrite(file: Str, from: Str, to: Str) {
+  Fs.write_file("shop/{file}", Fs.files["shop/{file}"].replace(from, to))
+}
+
+test "a reload keeps the call and the opened number, even if the rows have moved" {
+  run_as_written()
+  rewrite("stock.csv", "BT 12.40,17", "BT 12.40,9")
+  rewrite("parts.csv", "status\n", "status\nAA-1,New part,\n")
+  lines = lines_after("vvela\r/hb5000\r\rayes\rr")
+  expect lines[0].contains("Reloaded") and lines.has("HB-5000 Front hub with bearing replaced")
+  expect lines.join("|").contains("Can ship today|1 complete set|")
+}
+
+test "a condition that a reload adds has to be answered" {
+  run_as_written()
+  rewrite("fitment.csv", "GK-3021,Norda Vela,,,", "GK-3021,Norda Vela,,,Engine != hybrid")
+  call = "vvela\r/wp3020\ra{down.repeat(4)}\r/gk\r"
+  expect lines_after(call).has("Car Norda Vela · Engine: something else")
+  expect selected_after(call).starts_with("✓ GK-3021")
+  expect selected_after("{call}r").starts_with("? GK-3021")
+}
+
+test "a reload that fails changes nothing, and goes on saying so" {
+  run_as_written()
+  rewrite("stock.csv", "BP-4410,12", "BP-4410,99\nBP-4520,many")
+  expect lines_after("r").any(line => line.contains("stock.csv, line 3: the quantity"))
+  expect lines_after("r{escape}n")[0].contains("Reload failed")
+  expect selected_after("r{escape}/4410\r").ends_with("12 in stock")
+}
+
+test "any keys on any screen leave the interface working" (
+  choices: List<u8>,
+  columns: u8,
+  rows: u8,
+) {
+  var app = App.new(samples.demo()), session = ui.Session.new((80, 24), looks.theme)
+  _ = render(edit session, edit app)
+  for choice in choices.first_items(40) {
+    events = session.active_events()
+    session.send_event(events[choice % events.size])
+    _ = render(edit session, edit app)
+    expect app.lookup.hits.is_empty() or app.selected_hit() is not none
+  }
+
+  session.resize((Int(columns), Int(rows)))
+  _ = render(edit session, edit app)
 }

@@ -1,43 +1,18 @@
-// Types into the built program, PROGRAM, on a terminal of its own, and checks what it draws.
-//
-// Keep this to starting, a key or two and quitting. Test whole screens with a ui.Session.
-import exec
-import io
-import net
-import settings
-import tasks
-import extra/tui
-
-// Plays the program's output on `screen`, which is a terminal emulator, until that shows `text`.
-fn wait_for(terminal: net.Conn, edit screen: tui.Pane, text: Str) {
-  while not screen.frame(0).text().contains(text) {
-    output = tasks.limit_waits(10s, () => terminal.next()) catch _ { none }
-    _ = screen.push(output else panic("it didn't show {text}, but {screen.frame(0).text()}"))
-  }
-}
+// Takes one call on the built program, from a smudged old number to a kit that can ship.
+import ./counter
 
 fn main() {
-  program = settings.program("PROGRAM") else panic("PROGRAM isn't set")
-  options = exec.Start {
-    input: :terminal,
-    output: :terminal,
-    rows: 24,
-    columns: 80,
-    input_permit: exec.any_input(),
-  }
+  counter.write_catalog(
+    "CA-10,Caliper,discontinued\nCA-20,New caliper,\nBT-1,Bolt,\n",
+    "CA-20,5\nBT-1,7\n",
+    "CA-10,Vela,,,\nCA-20,Vela,2014-03-17,,\nBT-1,*,,,\n",
+    "N-1,CA-10,CA-20,1\nN-1,CA-10,BT-1,2\n",
+  )
 
-  io.make_folders("shop")
-  io.save("shop/parts.csv", "number,description,status\nBP-1,Brake pads,\n")
-  io.save("shop/stock.csv", "number,quantity\nBP-1,3\n")
-  io.save("shop/fitment.csv", "number,vehicle,built from,built to,conditions\nBP-1,Vela,,,\n")
-  io.save("shop/replacements.csv", "notice,old,new,quantity\n")
-  :started(child) = exec.start("{program} shop", options) else panic("it didn't start")
-  terminal = Exec.stream(child, :input) else panic("it has no terminal")
-  var screen = tui.Pane.new(80, 24, 0)
-  wait_for(terminal, edit screen, "Brake pads")
-  terminal.add("q".bytes)
-
-  // Read to the end, since it can't end while the terminal's buffer is full.
-  while tasks.limit_waits(10s, () => terminal.next()) is not none {}
-  if not exec.wait_for_end(child) is :exited(0) { panic("it didn't end cleanly") }
+  counter.play([
+    ("", "New caliper"),
+    ("vvela\rb2014-03\r/ca io\r\r", "needs day of build"),
+    ("a-17\r", "Can ship today"),
+    ("", "3 complete sets"),
+  ])
 }

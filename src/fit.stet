@@ -31,6 +31,7 @@ pub type Verdict = fits | depends | does_not_fit
 
 pub fn Condition.verdict(self, car: Car) -> Verdict {
   claim if result == :fits { is_answered(self, car) }
+  claim if is_answered_exactly(self, car) { result != :depends }
   claim every real: RealCar {
     if could_be(car, real) {
       (result != :fits or meets(real, self)) and (result != :does_not_fit or not meets(real, self))
@@ -134,6 +135,13 @@ spec fn is_answered(condition: Condition, car: Car) -> Bool {
   match condition {
     :built(_) => car.built is not none
     :detail(name, _) => car.answers.has(name)
+  }
+}
+
+spec fn is_answered_exactly(condition: Condition, car: Car) -> Bool {
+  match condition {
+    :built(_) => car.built is some(period) and period.first == period.last
+    :detail(name, _) => car.answers.get(name) is some(:exactly(_))
   }
 }
 

@@ -26,6 +26,15 @@ pub fn follow(catalog: Catalog, car: Car, opened: PartId) -> Supply {
   claim every each in result.offers { offer.is_honest(each, catalog, car) }
   claim every each in result.offers { comes_from(each.kit, catalog, opened) }
 
+  // Whoever asks for the newest number is never handed an older one.
+  claim if (every part in catalog.parts {
+    every notice in part.notices { notice.replaced != opened }
+  }) {
+    every each in result.offers {
+      every id, _ in each.kit.parts { id == opened }
+    }
+  }
+
   survey = Survey(catalog, car, opened)
   var drafts = Heap<Draft>(), seen = Set<List<(PartId, Quantity, Bool)>>()
   var offers = List<Offer>(), has_overflowed = false, steps = 0

@@ -47,7 +47,8 @@ pub fn from_files(files: Files) -> Catalog {
 }
 
 fn add_part(edit catalog: Catalog, cells: [Text]) {
-  [number, description, status] = cells else panic("a row has a cell for each column")
+  [number, described, status] = cells else panic("a row has a cell for each column")
+  description = described.words().list().join(" ")
   key = search_key(number)
   if key.is_empty() {
     fail Mistake { message: "a part number needs a letter or a digit" }

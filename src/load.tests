@@ -18,6 +18,11 @@ test "parts are read as a spreadsheet saves them" {
   ]
 }
 
+test "a description is put on one line" {
+  expect from_files(files_with(parts: ["A,\"Pads,\r\nfront\","])).parts[0].description
+    == "Pads, front"
+}
+
 test "each mistake in the parts is reported with its line" {
   expect problems_in(files_with(parts: ["A-1,,", "a 1,,", "--,,", "B,,gone"])) == [
     "parts.csv, line 3: a 1 is already listed, as A-1",

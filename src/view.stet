@@ -76,7 +76,7 @@ fn commands(edit app: App, folder: Path) {
     if ui.is_pressed(:escape, help: "back") { app.lookup.close() }
   } else if app.selected_hit() is some(hit) {
     if ui.is_pressed(:enter, help: "open") { app.lookup.open(hit.part) }
-    if ui.is_pressed(:tab) { app.select_next_group() }
+    if ui.is_pressed(:tab, help: "next group") { app.select_next_group() }
   }
 
   if ui.is_pressed(:char('/'), help: "number") {

@@ -14,3 +14,21 @@
 5. The quantity that I'm promised is the number of complete sets in stock, even when two branches of a kit need the same part.
 6. Spaces and punctuation never stop me from finding a number or a vehicle.
 7. A catalog with a mistake in it is refused whole, so a lost line can't make a part fit or a kit look complete.
+
+## Other rules
+- A part with no row in fitment.csv is put under "Doesn't fit", as "no fitting data". So a kit's bolts need a row too, which can be for any vehicle.
+- With no number typed, the results are the parts listed for the vehicle. A typed number also finds parts for other vehicles.
+- The closest number is selected whichever group it's in, so that Enter doesn't open a look-alike.
+- Two numbers that differ only in case, accents, spaces or punctuation are the same part, and can't both be in parts.csv.
+- In fitment.csv, vehicles, details and values ignore case and spaces, but not punctuation: a 1.6 isn't a 16.
+- A second stock row for a part, or a second row for it in one kit, is a mistake and isn't added up. So is a notice that replaces a number by itself.
+- fitment.csv and replacements.csv can't have extra columns, which could hold conditions. The other two files can.
+- A build date such as 3/4/2014 or 03/14 is refused as ambiguous.
+- Changing or clearing the vehicle forgets the car's other details.
+- "Something else" rules out only the values that were listed when it was chosen.
+- Offers are alternatives that may share stock, so their quantities don't add up. Old and new stock of one component aren't mixed to make a set.
+- Among offers in one group, those reached by fewer notices come first, and then those with more sets.
+- A replaced number with too little stock only shows in the trail of notices.
+- Notices may form a loop. One that leads back to a number that the kit has already replaced isn't followed.
+- Nested alternatives multiply, so the search stops at 100 offers or 20,000 steps, trying the most shippable first. The screen says so when it stops early, or when a quantity is too large to count.
+- The stock is as it was at the last load. A reload keeps the call. If it fails, the earlier catalog stays in use, and the title row says so until one succeeds.

@@ -1,6 +1,49 @@
 # Will This Part Fit
 
-A full-screen terminal program for a parts counter.
+A full-screen terminal program for a parts counter. It sorts parts into those that fit a car, those that don't, and those that depend on a detail the caller hasn't given yet. Opening an old number follows its replacements to what can be shipped today.
 
     stet build
     tmp/main demo
+
+## A call to try
+The mechanic has a Norda Vela built in March 2014, and a caliper stamped something like "CA 1I8…".
+
+1. Press `v`, type `vela` and Enter. Press `b`, type `2014-03` and Enter.
+2. Press `/`, type `ca 1i8?` and Enter. Press Enter again to open CA-1180.
+3. Both of its replacements need the day of build, since the brakes changed on the 17th. Press `a`, add `-20` and Enter: 3 complete sets can ship today.
+
+| Key | |
+|-|-|
+| `/` | Search by number or description, ignoring case, spaces and punctuation. `?` is one unreadable character and `*` is several. |
+| `v`, `b`, `d` | Choose the vehicle, give the build date (year, month or day), or change any detail |
+| `a` | Answer what the selected or opened part depends on |
+| Arrows, Tab | Move, or go to the next group |
+| Enter, Esc | Open a number, and go back |
+| `n`, `r`, `q` | New call, reload the files, quit |
+
+`→` marks a number that has been replaced. `≈` marks one that only looks like what was typed (0/O/Q, 1/I/L, 2/Z, 5/S, 6/G, 8/B).
+
+## The catalog
+The folder has four UTF-8 CSV files, which the program only reads. demo/ has an example of each. A mistake is reported with its file and line.
+
+| File | Columns | |
+|-|-|-|
+| parts.csv | number, description, status | Every number, old ones too. The status is `current`, `discontinued` or blank. |
+| stock.csv | number, quantity | A part that's left out has none. |
+| fitment.csv | number, vehicle, built from, built to, conditions | A part fits if all of one row is met. The vehicle is a name, several joined by `\|`, or `*` for any. Dates are days such as `2014-03-17`, are included, and may be blank. Conditions look like `ABS = yes; Engine = 1.2 \| 1.6; Gearbox != manual`. |
+| replacements.csv | notice, old, new, quantity | Rows with the same notice and old number make one kit. Different notices are alternatives. |
+
+## What's proved
+These hold for the catalog as it was loaded and the answers as they were recorded.
+
+- A part only fits if every condition of one of its rows is answered and met. However the missing details turn out, neither "fits" nor "doesn't fit" was wrong. An exact answer always settles its condition.
+- An offered kit is reached from the opened number by the catalog's notices, each followed from old to new. A number that no notice replaces is only offered as itself.
+- A kit fits exactly when all of its parts fit, whatever the old number does.
+- Following a notice multiplies quantities, and adds them up for a shared part. A kit's quantity is exactly the number of complete sets in stock.
+- The verdicts and quantities that the screen is drawn from are never left over from an earlier car or catalog.
+
+## What's only tested
+Reading the files and typed dates, matching numbers and vehicles, and the screen and its keys. So is finding every kit that's in stock, which is compared with a slow model on small catalogs. The scripts in test/ type into the built program, once with 200,000 parts and 600,000 fitting rows, which load in about a second and take about 450 MB.
+
+## The code
+The rules are in src/fit.stet, kit.stet, offer.stet and supply.stet, and searching is in search.stet and pattern.stet. load.stet reads the files, app.stet has the state of the interface, and the view files draw it. NOTES.md has the open questions and the finer rules.

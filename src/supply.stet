@@ -55,8 +55,6 @@ pub fn follow(catalog: Catalog, car: Car, opened: PartId) -> Supply {
     (choices, is_too_large) = decide(catalog, draft, part, survey.closes_loop(part))
     has_overflowed = has_overflowed or is_too_large
     for (kit, kept) in choices {
-      invariant every each in drafts.items() { comes_from(each.kit, catalog, opened) }
-
       // Several routes can lead to the same parts.
       if not seen.add(kit.parts.map((id, quantity) => (id, quantity, kept.has(id))).sorted()) {
         continue

@@ -62,7 +62,11 @@ pub fn App.ask(edit self, question: Question) {
     }
     :detail(name) => {
       values = questions.values(@lookup.catalog.value, @lookup.car, name)
+      current = questions.choices(name, values, "").find(@lookup.car.answers.get(name))
       @open_dialog(:detail(name, Frozen.of(values)))
+
+      // Starting on the current answer means that a stray Enter changes nothing.
+      @choice = current else 0
     }
   }
 }

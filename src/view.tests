@@ -2,6 +2,7 @@
 import extra/tui { Frame }
 import ./samples
 
+const up = "\x1b[A"
 const down = "\x1b[B"
 const scrollbar = "┃"
 const escape = "\x1b"
@@ -65,13 +66,17 @@ test "the selection follows its part to another group" {
 test "a detail is answered from a list, and taking it back takes back the fit" {
   call = "vvela\r/7702\ra{down}\r"
   expect selected_after(call).starts_with("✓ BP-7702")
-  expect selected_after("{call}d{down.repeat(4)}\r\r").starts_with("? BP-7702")
+  expect selected_after("{call}d{down.repeat(4)}\r{up}\r").starts_with("? BP-7702")
   expect selected_after("vvela\r/4520\rb2015\rb{erase_line}\r").starts_with("? BP-4520")
 }
 
 test "a stray Enter, a cancel, a bad date and an unlisted value all answer nothing" {
   keys = each("a\r", "adisc{escape}", "b03/14\r{escape}", "azzz\r{escape}")
   expect lines_after("vvela\r/7702\r{keys}").has("Car Norda Vela")
+}
+
+test "a stray Enter keeps an answer that was already given" {
+  expect lines_after("vvela\rb2014\rv\rb\rd\r\r").has("Car Norda Vela · Built: 2014")
 }
 
 test "a new call forgets the car and the number" {

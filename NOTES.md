@@ -1,10 +1,7 @@
 # Notes
 
 ## Open questions about the spec
-- **Does a number in the middle of a chain have to fit?** Taken as no. If A is replaced by B and B by C, then C is judged by its own conditions, whatever those of A and B say. Only what would go in the box has to fit.
-- **May the leftover stock of a replaced number be shipped?** Taken as yes, if it fits. So a recalled part has to be taken out of the stock file.
-- **What if a part is listed twice for a car, and only one listing is fully answered?** It fits. Listings are alternatives, so a question in another one can't change the answer.
-- **What does "up to March 2014" mean in a fitting condition?** It could be the whole month or some day in it, and a guess would ship the wrong brakes. So the catalog has to give the day. The caller doesn't.
+None.
 
 ## Rules that must always hold
 1. I'm never told that a part fits while one of its conditions is unanswered. A car built in the month of a change isn't put on either side of it.
@@ -16,6 +13,10 @@
 7. A catalog with a mistake in it is refused whole, so a lost line can't make a part fit or a kit look complete.
 
 ## Other rules
+- Only the parts that ship have to fit. If A is replaced by B and B by C, then C is judged by its own conditions, whatever those of A and B say.
+- The leftover stock of a replaced number may ship if it fits. So a recalled part has to be taken out of the stock file.
+- One fully met fitting row is enough, even if another row for the part is unanswered.
+- The catalog gives changeover dates to the day, so "up to March 2014" is refused. The caller may give only a month or a year.
 - A part with no row in fitment.csv is put under "Doesn't fit", as "no fitting data". So a kit's bolts need a row too, which can be for any vehicle.
 - With no number typed, the results are the parts listed for the vehicle. A typed number also finds parts for other vehicles.
 - The closest number is selected whichever group it's in, so that Enter doesn't open a look-alike.

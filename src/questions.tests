@@ -1,6 +1,7 @@
 import ./build_date
 import ./samples { demo, vela }
 import ./spelling { name_of }
+import ./wording
 
 const engine = Name("engine")
 
@@ -20,6 +21,34 @@ test "a vehicle is found whatever the spaces, punctuation and order of words" {
 test "the closest name is the first choice" {
   vehicles = ["Astor Kadett", "Ka+", "Ka"].map(name_of)
   expect choices(fit.vehicle, vehicles, "ka")[0] == :exactly(Name("ka"))
+}
+
+// The list as the clerk reads it, on a call about a Renault Clio.
+fn list_for(catalog: Catalog, detail: Name, typed: Str) -> List<Text> {
+  listed = values(catalog, samples.car([("Vehicle", "Renault Clio")]), detail)
+  choices(detail, listed, typed).map(answer => wording.answer(catalog.spellings, answer))
+}
+
+fn vehicles_for(typed: Str) -> List<Text> { list_for(samples.similar_names(), fit.vehicle, typed) }
+
+fn engines_for(typed: Str) -> List<Text> { list_for(samples.similar_names(), engine, typed) }
+
+test "a name that has what was typed in one piece comes before one that has only its words" {
+  expect vehicles_for(each("Tesla Model S", "model s")) == ["Tesla Model S", "Tesla Model 3"]
+  expect vehicles_for(each("mercedes c class", "c class"))
+    == ["Mercedes C-Class", "Mercedes A-Class", "Mercedes E-Class"]
+  expect engines_for(each("1.6 16V", "16 16v")) == ["1.6 16V", "1.4 16V"]
+}
+
+test "punctuation decides between names that match equally well without it" {
+  expect vehicles_for(each("Ford Ka+", "ka+")) == ["Ford Ka+", "Ford Ka"]
+  expect vehicles_for(each("ford ka", "ka")) == ["Ford Ka", "Ford Ka+"]
+  expect engines_for("1.6") == ["1.6 8V", "1.6 16V", "1.4 16V"]
+}
+
+test "words match in any order, and names that tie stay in theirs" {
+  expect vehicles_for("clio renault") == ["Renault Clio"]
+  expect vehicles_for("class") == ["Mercedes A-Class", "Mercedes C-Class", "Mercedes E-Class"]
 }
 
 test "a detail can be unknown, or something that isn't listed" {

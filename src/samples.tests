@@ -40,6 +40,37 @@ pub fn files_with(
   }
 }
 
+// Has pads for each vehicle, and a Renault Clio's belt for each engine.
+pub fn pads_and_belts(vehicles: [Text], engines: [Text]) -> Catalog {
+  var parts = List<Text>(), fitment = List<Text>()
+  for at, vehicle in vehicles {
+    parts.push("P{at},Pads for {vehicle},")
+    fitment.push("P{at},{vehicle},,,")
+  }
+
+  for at, engine in engines {
+    parts.push("B{at},Belt for {engine},")
+    fitment.push("B{at},Renault Clio,,,Engine = {engine}")
+  }
+
+  load.from_files(files_with(parts: parts, fitment: fitment))
+}
+
+pub fn similar_names() -> Catalog {
+  vehicles: List<Text> = [
+    "Mercedes A-Class",
+    "Mercedes C-Class",
+    "Mercedes E-Class",
+    "Tesla Model 3",
+    "Tesla Model S",
+    "Ford Ka",
+    "Ford Ka+",
+    "Renault Clio",
+  ]
+
+  pads_and_belts(vehicles, ["1.4 16V", "1.6 16V", "1.6 8V"])
+}
+
 pub fn car(details: [(Str, Str)]) -> Car {
   Car {
     answers: Map.of(

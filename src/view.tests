@@ -1,5 +1,6 @@
 // A Session runs the view with no terminal.
 import extra/tui { Frame }
+import ./catalog { Catalog }
 import ./samples
 
 const up = "\x1b[A"
@@ -77,6 +78,51 @@ test "a stray Enter, a cancel, a bad date and an unlisted value all answer nothi
 
 test "a stray Enter keeps an answer that was already given" {
   expect lines_after("vvela\rb2014\rv\rb\rd\r\r").has("Car Norda Vela · Built: 2014")
+}
+
+// Returns the car, and the descriptions of the parts that fit it, after these keys are typed.
+fn outcome(catalog: Catalog, keys: Str) -> (Text, List<Text>) {
+  var app = App.new(catalog), session = ui.Session.new((80, 24), looks.theme)
+  session.send_keys(keys, uses_alt: false)
+  _ = render(edit session, edit app)
+  fitting = app.lookup.hits.filter(hit => hit.verdict == :fits)
+  (
+    wording.whole_car(catalog.spellings, app.lookup.car),
+    fitting.map(hit => catalog.parts[hit.part].description),
+  )
+}
+
+test "Enter records the vehicle that was typed, and only its pads fit" {
+  (typed, vehicle) = each(
+    ("Tesla Model S", "Tesla Model S"),
+    ("model s", "Tesla Model S"),
+    ("Ford Ka+", "Ford Ka+"),
+    ("ka+", "Ford Ka+"),
+    ("ford ka", "Ford Ka"),
+    ("ka", "Ford Ka"),
+    ("mercedes c class", "Mercedes C-Class"),
+    ("c class", "Mercedes C-Class"),
+  )
+
+  expect outcome(samples.similar_names(), "v{typed}\r") == (vehicle, ["Pads for {vehicle}"])
+}
+
+test "Enter records the engine that was typed or moved to, and only its belt fits" {
+  keys = each("1.6 16V", "16 16v", "1.6{down}")
+  expect outcome(samples.similar_names(), "vRenault Clio\r/belt\ra{keys}\r")
+    == ("Renault Clio · Engine: 1.6 16V", ["Belt for 1.6 16V"])
+}
+
+test "Enter with nothing typed leaves the vehicle not known" {
+  expect outcome(samples.similar_names(), "v\r") == ("Vehicle not known", [])
+}
+
+// These differ only in an accent, have no letter or digit, or have a letter with two small forms.
+test "an odd value that's typed in full is recorded" {
+  engines: List<Text> = ["Elan", "Élan", "+", "-", "½", "¾", "ϑ1"]
+  engine = engines[each(0..engines.size)]
+  expect outcome(samples.pads_and_belts([], engines), "vclio\ra{engine}\r")
+    == ("Renault Clio · Engine: {engine}", ["Belt for {engine}"])
 }
 
 test "a new call forgets the car and the number" {

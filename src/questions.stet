@@ -1,7 +1,7 @@
 // What the clerk can ask about a car, and the answers to choose from.
 import ./catalog { Catalog }
 import ./fit { Answer, Car, Name, Question }
-import ./spelling { search_key }
+import ./spelling { name_of, search_key }
 
 // Calls `visit` with each detail and its values, in the listings for the car's vehicle.
 fn each_detail(catalog: Catalog, car: Car, visit: fn(Name, [Name])) {
@@ -39,6 +39,11 @@ pub fn values(catalog: Catalog, car: Car, detail: Name) -> List<Name> {
 // The choices to show for what has been typed, where none is "not known". That one comes first, so
 // that a stray Enter answers nothing.
 pub fn choices(detail: Name, listed: [Name], typed: Str) -> List<Answer?> {
+  // A name that's typed in full is the first choice, whatever else is listed.
+  claim if name_of(typed) != Name("") and listed.has(name_of(typed)) {
+    result.size > 0 and result[0] == some(:exactly(name_of(typed)))
+  }
+
   words = typed.words().map(search_key).filter(word => not word.is_empty())
   var matching = listed.filter(value => {
     key = search_key(Text(value))

@@ -1,6 +1,5 @@
 import ./build_date
-import ./samples { demo, vela }
-import ./spelling { name_of }
+import ./samples { Spelled, demo, spell, vela }
 import ./wording
 
 const engine = Name("engine")
@@ -49,6 +48,40 @@ test "punctuation decides between names that match equally well without it" {
 test "words match in any order, and names that tie stay in theirs" {
   expect vehicles_for("clio renault") == ["Renault Clio"]
   expect vehicles_for("class") == ["Mercedes A-Class", "Mercedes C-Class", "Mercedes E-Class"]
+}
+
+// A slow model of the list, for text that's made of Letters.
+fn model_name(text: Str) -> Text { text.replace(" ", "").lower_ascii() }
+fn model_unaccented(text: Str) -> Text { model_name(text).replace("é", "e") }
+fn model_bare(text: Str) -> Text { model_unaccented(text).replace(".", "").replace("+", "") }
+
+fn model_order(names: [Text], typed: Str) -> List<Text> {
+  (bare, punctuated) = (model_bare(typed), model_unaccented(typed))
+  found =
+    names.filter(name => typed.words().all(word => model_bare(name).contains(model_bare(word))))
+  ties = found.sorted_by(name => (if bare.is_empty() { 0 } else { name.size }, name[..]))
+  groups = ties.filter(name => name == model_name(typed))
+    + ties.filter(name => model_unaccented(name) == punctuated)
+    + ties.filter(name => model_bare(name) == bare)
+    + ties.filter(name => model_unaccented(name).contains(punctuated))
+    + ties.filter(name => model_bare(name).contains(bare))
+    + ties
+
+  Set.of(groups).keys()
+}
+
+test "the names and their order agree with a slow model" (drawn: List<Spelled>, other: Spelled) {
+  texts = drawn.first_items(12).map(letters => spell(letters)).filter(text => not text.is_blank())
+  names = Set.of(texts.map(text => model_name(text))).keys().sorted()
+  for typed in texts + [spell(other)] {
+    if typed.is_blank() { continue }
+    var shown = List<Text>()
+    for answer in choices(engine, names.map(name => Name(name)), typed) {
+      if answer is some(:exactly(name)) { shown.push(Text(name)) }
+    }
+
+    expect shown == model_order(names, typed)
+  }
 }
 
 test "a detail can be unknown, or something that isn't listed" {

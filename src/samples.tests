@@ -71,6 +71,21 @@ pub fn similar_names() -> Catalog {
   pads_and_belts(vehicles, ["1.4 16V", "1.6 16V", "1.6 8V"])
 }
 
+// With so few characters, drawn names are often alike.
+pub table Letter | text: Str {
+  small_e        | "e"
+  capital_e      | "E"
+  accented_e     | "é"
+  one            | "1"
+  dot            | "."
+  plus           | "+"
+  space          | " "
+}
+
+pub type Spelled = List<Letter> where 1 <= it.size <= 5
+
+pub fn spell(letters: [Letter]) -> Text { letters.map(letter => letter.text).join("") }
+
 pub fn car(details: [(Str, Str)]) -> Car {
   Car {
     answers: Map.of(

@@ -1,7 +1,8 @@
 // A Session runs the view with no terminal.
 import extra/tui { Frame }
 import ./catalog { Catalog }
-import ./samples
+import ./samples { Letter, Spelled, spell }
+import ./spelling { name_of }
 
 const up = "\x1b[A"
 const down = "\x1b[B"
@@ -123,6 +124,60 @@ test "an odd value that's typed in full is recorded" {
   engine = engines[each(0..engines.size)]
   expect outcome(samples.pads_and_belts([], engines), "vclio\ra{engine}\r")
     == ("Renault Clio · Engine: {engine}", ["Belt for {engine}"])
+}
+
+fn spell_all(drawn: [Spelled]) -> List<Text> {
+  drawn.map(letters => spell(letters)).filter(text => not text.is_blank())
+}
+
+test "whatever is listed, each name that's typed in full is recorded" (drawn: List<Spelled>) {
+  names = spell_all(drawn.first_items(6))
+  catalog = samples.pads_and_belts(names, names)
+  for name in names {
+    shown = catalog.spellings.of(name_of(name))
+    expect outcome(catalog, "v{name}\r").0 == shown
+    expect outcome(catalog, "vclio\r/belt\ra{name}\r").0 == "Renault Clio · Engine: {shown}"
+  }
+}
+
+type Press = letter(Letter) | backspace | up | down | page_down | enter
+
+fn keys_of(press: Press) -> Str {
+  match press {
+    :letter(letter) => letter.text
+    :backspace => "\x7f"
+    :up => up
+    :down => down
+    :page_down => "\x1b[6~"
+    :enter => "\r"
+  }
+}
+
+// There are enough engines for the list to scroll. It's opened again after each answer.
+test "Enter records the highlighted answer, however fast the keys come" (
+  drawn: List<Spelled>,
+  presses: List<Press>,
+) {
+  engines = spell_all(drawn.first_items(6)) + List.filled_by(12, at => "{at}.1 e")
+  catalog = samples.pads_and_belts([], engines)
+  reopen = "d{down}{down}\r"
+  var app = App.new(catalog), session = ui.Session.new((80, 24), looks.theme)
+  var keys = "vclio\r/no such part\r{reopen}"  // No result is highlighted behind the list.
+  session.send_keys(keys, uses_alt: false)
+  for press in presses.first_items(12) + [:enter] {
+    highlighted = squeezed(ui.highlighted_text(render(edit session, edit app)))
+    session.send_keys(keys_of(press), uses_alt: false)
+    keys.add(keys_of(press))
+    _ = render(edit session, edit app)
+    expect (app.prompt is :closed) == (press == :enter and not highlighted.is_empty())
+    if app.prompt is :closed {
+      recorded = wording.answer(catalog.spellings, app.lookup.car.answers.get(name_of("Engine")))
+      expect squeezed(recorded) == highlighted
+      expect outcome(catalog, keys).0 == wording.whole_car(catalog.spellings, app.lookup.car)
+      session.send_keys(reopen, uses_alt: false)
+      keys.add(reopen)
+    }
+  }
 }
 
 test "a new call forgets the car and the number" {

@@ -1,4 +1,5 @@
 // What the clerk can ask about a car, and the answers to choose from.
+import text_search
 import ./catalog { Catalog }
 import ./fit { Answer, Car, Name, Question }
 import ./spelling { name_of, search_key }
@@ -36,30 +37,66 @@ pub fn values(catalog: Catalog, car: Car, detail: Name) -> List<Name> {
   found.keys().sorted()
 }
 
-// The choices to show for what has been typed, where none is "not known". That one comes first, so
-// that a stray Enter answers nothing.
+// The choices to show for what has been typed, best first, where none is "not known". With nothing
+// typed that one comes first, so that a stray Enter answers nothing.
 pub fn choices(detail: Name, listed: [Name], typed: Str) -> List<Answer?> {
   // A name that's typed in full is the first choice, whatever else is listed.
   claim if name_of(typed) != Name("") and listed.has(name_of(typed)) {
     result.size > 0 and result[0] == some(:exactly(name_of(typed)))
   }
 
+  typed_name = name_of(typed)
   words = typed.words().map(search_key).filter(word => not word.is_empty())
   var matching = listed.filter(value => {
     key = search_key(Text(value))
-    words.all(word => key.contains(word))
+
+    // The words can miss a name that's typed in full, since a Name turns ϑ into θ and they don't.
+    value == typed_name or words.all(word => key.contains(word))
   })
 
-  if not words.is_empty() {
-    // Someone who types "Ka" means the Ka, and not the Ka+ or the Kadett.
+  var answers = List<Answer?>()
+  if words.is_empty() {
+    answers.push(none)
+  } else {
+    // Someone who types "Ka" is likelier to mean the Ford Ka than the Astor Kadett.
     matching.sort_by(value => Text(value).size)
-    return matching.map(value => some(:exactly(value)))
   }
 
-  var answers: List<Answer?> = [none]
-  for value in matching { answers.push(:exactly(value)) }
-  if detail != fit.vehicle { answers.push(:other_than(copy listed)) }
+  prove if listed.has(typed_name) { matching.has(typed_name) }
+  answers.append(matching.map(value => some(:exactly(value))))
+  if words.is_empty() and detail != fit.vehicle { answers.push(:other_than(copy listed)) }
+  prove if listed.has(typed_name) { answers.has(some(:exactly(typed_name))) }
+  if typed_name != Name("") {
+    typed_forms = Forms(typed_name)
+    answers.sort_by(answer => Int(rank(answer, typed_forms)))
+  }
+
   answers
+}
+
+// A name, then the same without its accents, and then without its punctuation too.
+data Forms { name: Name, punctuated: Text, bare: Text }
+
+fn Forms.new(name: Name) -> Forms {
+  Forms { name, punctuated: text_search.fold(Text(name)), bare: search_key(Text(name)) }
+}
+
+// How well a name matches what was typed, from best to worst.
+type Rank = same_name | whole_with_punctuation | whole | piece_with_punctuation | piece | scattered
+
+fn rank(answer: Answer?, typed: Forms) -> Rank {
+  claim (result == :same_name) == (answer == some(:exactly(typed.name)))
+
+  // The other answers are only listed if no letter or digit was typed, and then every name is at
+  // least a `piece`. The tie keeps "not known" ahead of names that lack the typed punctuation.
+  some(:exactly(name)) = answer else return :piece
+  if name == typed.name { return :same_name }
+
+  listed = Forms(name)
+  if listed.punctuated == typed.punctuated { return :whole_with_punctuation }
+  if listed.bare == typed.bare { return :whole }
+  if listed.punctuated.contains(typed.punctuated) { return :piece_with_punctuation }
+  if listed.bare.contains(typed.bare) { :piece } else { :scattered }
 }
 
 // Returns the car with this answer. Another vehicle is another car, so nothing else is carried

@@ -50,6 +50,18 @@ test "words match in any order, and names that tie stay in theirs" {
   expect vehicles_for("class") == ["Mercedes A-Class", "Mercedes C-Class", "Mercedes E-Class"]
 }
 
+test "an accent that isn't typed doesn't stop the punctuation from counting" {
+  catalog = samples.pads_and_belts(["Citroën C4", "Citroën C4+"], [])
+  typed = each("citroen c4+", "en c4+")
+  expect list_for(catalog, fit.vehicle, typed) == ["Citroën C4+", "Citroën C4"]
+}
+
+test "punctuation alone keeps every choice, and only picks a name that has it" {
+  expect vehicles_for("+")[..2] == ["Ford Ka+", "not known"]
+  expect vehicles_for("?") == vehicles_for("")
+  expect engines_for("?") == ["not known", "1.4 16V", "1.6 16V", "1.6 8V", "something else"]
+}
+
 // A slow model of the list, for text that's made of Letters.
 fn model_name(text: Str) -> Text { text.replace(" ", "").lower_ascii() }
 fn model_unaccented(text: Str) -> Text { model_name(text).replace("é", "e") }

@@ -1,7 +1,7 @@
 # Notes
 
 ## Open questions about the spec
-None.
+- **What should punctuation alone, such as `?` or `+`, highlight in a list?** Every name matches it, so a stray key and Enter could record any vehicle. Taken as: the whole list stays, and "not known" is highlighted unless a name has that punctuation, or has no letter or digit itself.
 
 ## Rules that must always hold
 1. I'm never told that a part fits while one of its conditions is unanswered. A car built in the month of a change isn't put on either side of it.
@@ -11,6 +11,8 @@ None.
 5. The quantity that I'm promised is the number of complete sets in stock, even when two branches of a kit need the same part.
 6. Spaces and punctuation never stop me from finding a number or a vehicle.
 7. A catalog with a mistake in it is refused whole, so a lost line can't make a part fit or a kit look complete.
+8. If I type a listed vehicle or value in full and press Enter, that is the one recorded, whatever else the catalog lists.
+9. The answer recorded is always the one that was highlighted.
 
 ## Other rules
 - Only the parts that ship have to fit. If A is replaced by B and B by C, then C is judged by its own conditions, whatever those of A and B say.
@@ -22,6 +24,7 @@ None.
 - The closest number is selected whichever group it's in, so that Enter doesn't open a look-alike.
 - Two numbers that differ only in case, accents, spaces or punctuation are the same part, and can't both be in parts.csv.
 - In fitment.csv, vehicles, details and values ignore case and spaces, but not punctuation: a 1.6 isn't a 16.
+- Accents don't count in the list of vehicles or values, except that of two names that differ only in them, the one that's typed exactly comes first.
 - A second stock row for a part, or a second row for it in one kit, is a mistake and isn't added up. So is a notice that replaces a number by itself.
 - fitment.csv and replacements.csv can't have extra columns, which could hold conditions. The other two files can.
 - A build date such as 3/4/2014 or 03/14 is refused as ambiguous.

@@ -23,6 +23,17 @@ The mechanic has a Norda Vela built in March 2014, and a caliper stamped somethi
 
 `→` marks a number that has been replaced. `≈` marks one that only looks like what was typed (0/O/Q, 1/I/L, 2/Z, 5/S, 6/G, 8/B).
 
+## Choosing a vehicle or a detail
+Typing narrows the list to the names that have each word you typed. Case and spaces never count. The order is:
+
+1. A name that is, whole, what you typed, ignoring punctuation.
+2. Names that contain what you typed in one piece, ignoring punctuation.
+3. The other matches.
+
+Within each of the first two groups, names for which that also holds with the punctuation counted come first. Remaining ties go to the shorter name, and then by the alphabet. The first name is highlighted, and Enter records the highlighted one.
+
+So a listed name that's typed in full is always the one recorded. Part of a name can't always settle which is meant: `1.6` highlights 1.6 8V, though the car may be a 1.6 16V. Look at the highlight before you press Enter, or type the rest.
+
 ## The catalog
 The folder has four UTF-8 CSV files, which the program only reads. demo/ has an example of each. A mistake is reported with its file and line.
 
@@ -36,6 +47,7 @@ The folder has four UTF-8 CSV files, which the program only reads. demo/ has an 
 ## What's proved
 These hold for the catalog as it was loaded and the answers as they were recorded.
 
+- A vehicle or value in a list is its first choice when it's typed in full, whatever else is listed. Which spellings count as the same name, and that Enter records the choice, are only tested.
 - A part only fits if every condition of one of its rows is answered and met. However the missing details turn out, neither "fits" nor "doesn't fit" was wrong. An exact answer always settles its condition.
 - An offered kit is reached from the opened number by the catalog's notices, each followed from old to new. A number that no notice replaces is only offered as itself.
 - A kit fits exactly when all of its parts fit, whatever the old number does.
@@ -43,7 +55,7 @@ These hold for the catalog as it was loaded and the answers as they were recorde
 - The verdicts and quantities that the screen is drawn from are never left over from an earlier car or catalog.
 
 ## What's only tested
-Reading the files and typed dates, matching numbers and vehicles, and the screen and its keys. So is finding every kit that's in stock, which is compared with a slow model on small catalogs. The scripts in test/ type into the built program, once with 200,000 parts and 600,000 fitting rows, which load in about a second and take about 450 MB.
+Reading the files and typed dates, matching numbers and vehicles, and the screen and its keys. So are the rest of a list's order and finding every kit that's in stock, which are compared with slow models on small catalogs. The scripts in test/ type into the built program, once with 200,000 parts and 600,000 fitting rows, which load in about a second and take about 450 MB.
 
 ## The code
-The rules are in src/fit.stet, kit.stet, offer.stet and supply.stet, and searching is in search.stet and pattern.stet. load.stet reads the files, app.stet has the state of the interface, and the view files draw it. NOTES.md has the open questions and the finer rules.
+The rules are in src/fit.stet, kit.stet, offer.stet and supply.stet, and searching is in search.stet and pattern.stet. questions.stet has the lists of vehicles and values. load.stet reads the files, app.stet has the state of the interface, and the view files draw it. NOTES.md has the open questions and the finer rules.

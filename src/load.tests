@@ -1,3 +1,6 @@
+import random
+import ./fit { Listing }
+import ./paper { Item, Paper, Row, plain }
 import ./samples { files_with }
 
 fn problems_in(files: Files) -> List<Text> {
@@ -96,4 +99,79 @@ test "any text in a file is loaded or refused" (sheet: Sheet, rows: List<List<Te
   }
 
   expect problems_in(files).all(problem => problem.starts_with("{sheet.file}, line "))
+}
+
+// What a part says, in a form that doesn't depend on the order of a file's rows.
+data Facts {
+  description: Text,
+  is_discontinued: Bool,
+  stock: Int,
+  listings: List<List<Text>>,
+  notices: List<Text>,
+}
+
+fn written_conditions(row: Row) -> List<Text> {
+  var texts = List<Text>()
+  if not row.vehicles.is_empty() { texts.push("vehicle is {row.vehicles.map(plain)}") }
+  if row.from != "" or row.to != "" {
+    from = if row.from == "" { "0000-01-01" } else { row.from }
+    texts.push("{from} to {if row.to == "" { "9999-12-31" } else { row.to }}")
+  }
+
+  for demand in row.demands {
+    verb = if demand.is_excluded { "isn't" } else { "is" }
+    texts.push("{plain(demand.detail)} {verb} {demand.values.map(plain)}")
+  }
+
+  texts
+}
+
+fn written_facts(written: Paper, item: Item) -> Facts {
+  notices = item.swaps.map(swap => {
+    new_parts = swap.new_parts.map((at, quantity) => "{quantity} {written.parts[at].number}")
+    "{swap.name}: {item.number} by {new_parts.sorted()}"
+  })
+
+  Facts {
+    description: item.description,
+    is_discontinued: item.is_discontinued,
+    stock: item.stock,
+    listings: item.rows.map(written_conditions).sorted(),
+    notices: notices.sorted(),
+  }
+}
+
+fn loaded_conditions(listing: Listing) -> List<Text> {
+  listing.conditions.map(condition => match condition {
+    :built(period) => "{period.first} to {period.last}"
+    :detail(name, :one_of(values)) => "{Text(name)} is {values.map(value => Text(value))}"
+    :detail(name, :none_of(values)) => "{Text(name)} isn't {values.map(value => Text(value))}"
+  })
+}
+
+fn loaded_facts(catalog: Catalog, part: Part) -> Facts {
+  notices = part.notices.map(notice => {
+    new_parts = notice.new_parts.map((id, quantity) => "{quantity} {catalog.parts[id].number}")
+    "{notice.name}: {catalog.parts[notice.replaced].number} by {new_parts.sorted()}"
+  })
+
+  Facts {
+    description: part.description,
+    is_discontinued: part.is_discontinued,
+    stock: part.stock,
+    listings: part.listings.map(loaded_conditions).sorted(),
+    notices: notices.sorted(),
+  }
+}
+
+test "a valid catalog loads as it was written, however it was saved" (seed: u64) {
+  var rng = random.new(seed)
+  written = paper.draw(edit rng, has_loops: true)
+  catalog = from_files(written.files(edit rng))
+  expect catalog.parts.size == written.parts.size
+  for item in written.parts {
+    part = catalog.parts[samples.id_of(catalog, item.number)]
+    expect part.number == item.number
+    expect loaded_facts(catalog, part) == written_facts(written, item)
+  }
 }

@@ -175,3 +175,50 @@ test "a valid catalog loads as it was written, however it was saved" (seed: u64)
     expect loaded_facts(catalog, part) == written_facts(written, item)
   }
 }
+
+// Each has a column's position, and something that mustn't be written there.
+table slips(sheet: Sheet) -> List<(Int, Text)> {
+  :parts        => [(0, ""), (0, "-"), (2, "gone")]
+  :stock        => [(0, ""), (0, "ZZ"), (1, ""), (1, "-1"), (1, "2.5"), (1, "1,000"), (1, "3 boxes")]
+  :fitment      => [(0, ""), (0, "ZZ"), (1, ""), (1, "Ka|"), (2, "2014-03"), (3, "2014-02-30"), (4, "ABS"), (4, "ABS = no; kW > 90"), (4, "ABS = no\nEngine = 16")]
+  :replacements => [(0, ""), (1, ""), (1, "ZZ"), (2, ""), (2, "ZZ"), (3, ""), (3, "0"), (3, "1.5")]
+}
+
+test "one mistake in any row refuses the whole catalog" (seed: u64) {
+  var rng = random.new(seed)
+  for sheet in Sheet.all {
+    var tables = paper.draw(edit rng, has_loops: true).tables(edit rng)
+    edit cells = match sheet {
+      :parts => tables.parts
+      :stock => tables.stock
+      :fitment => tables.fitment
+      :replacements => tables.replacements
+    }
+
+    if cells.size == 1 { continue }
+    row = rng.between(1, cells.size - 1)
+    if sheet != :fitment and rng.chance(0.2) {
+      cells.push(cells[row])
+    } else {
+      (column, slip) = paper.one_of(edit rng, slips(sheet))
+      cells[row][column] = slip
+    }
+
+    expect problems_in(tables.files(edit rng)) is [problem]
+      and problem.starts_with("{sheet.file}, line ")
+  }
+}
+
+test "a kit's row that isn't valid CSV is never just skipped" {
+  row = each("N,A,C", "N,A,C,1,", "N,A,\"C,1", "N,A,C\",1", "N,A,C,1\rN,B,C,1")
+  replacements: List<Text> = ["N,A,B,1", row, "M,B,C,1"]
+  expect problems_in(files_with(parts: ["A,,", "B,,", "C,,"], replacements: replacements))
+      is [problem]
+    and problem.starts_with("replacements.csv, line 3: ")
+}
+
+test "of two columns with one heading, neither is guessed at" {
+  stock = "number,quantity,Quantity\nA,1,9"
+  expect problems_in(Files { ..files_with(parts: ["A,,"]), stock }) is [problem]
+    and problem.starts_with("stock.csv, line 1: ")
+}

@@ -9,6 +9,8 @@ pub type Pattern { pieces: List<List<Char?>>, plain_key: Text? }
 
 // A ? is one unreadable character, and a * is any number of them. Other punctuation is ignored.
 pub fn Pattern.new(typed: Str) -> Pattern {
+  claim if not typed.has('?') and not typed.has('*') { result.is_just(search_key(typed)) }
+
   has_gaps = typed.has('?') or typed.has('*')
   Pattern {
     pieces: typed.split('*').map(read_piece),
@@ -17,19 +19,35 @@ pub fn Pattern.new(typed: Str) -> Pattern {
 }
 
 fn read_piece(typed: Str) -> List<Char?> {
+  claim if not typed.has('?') { is_spelled(result, search_key(typed).char_list()) }
+
   var piece = List<Char?>()
   for at, legible in typed.split('?').list() {
+    invariant if at == 0 { piece.is_empty() }
+    invariant if at > 0 and not typed.has('?') { is_spelled(piece, search_key(typed).char_list()) }
+
     if at > 0 { piece.push(none) }
-    for char in search_key(legible).chars { piece.push(char) }
+    piece.append(search_key(legible).char_list().map(char => some(char)))
   }
 
   piece
+}
+
+// Whether the pattern is this key, with no gaps.
+pub spec fn Pattern.is_just(self, key: Str) -> Bool {
+  @pieces.size == 1 and is_spelled(@pieces[0], key.char_list())
+}
+
+spec fn is_spelled(piece: [Char?], chars: [Char]) -> Bool {
+  piece.size == chars.size and every at, char in chars { piece[at] == some(char) }
 }
 
 pub fn Pattern.is_empty(self) -> Bool { @pieces is [[]] }
 
 // `key` is the `search_key` of a part's number.
 pub fn Pattern.closeness(self, key: Str) -> Closeness? {
+  claim if @is_just(key) { result == :exact }
+
   chars = key.char_list()
   if not @occurs_in(chars, (a, b) => shape(a) == shape(b)) { return none }
   if not @occurs_in(chars, (a, b) => a == b) { return :look_alike }
@@ -42,6 +60,8 @@ pub fn Pattern.is_in_description(self, key: Str) -> Bool {
 }
 
 fn Pattern.occurs_in(self, chars: [Char], is_same: fn(Char, Char) -> Bool) -> Bool {
+  claim if @pieces.size == 1 and starts_with(chars, @pieces[0], is_same) { result }
+
   var start = 0
   for piece in @pieces {
     while not starts_with(chars[start..], piece, is_same) {
@@ -56,6 +76,8 @@ fn Pattern.occurs_in(self, chars: [Char], is_same: fn(Char, Char) -> Bool) -> Bo
 }
 
 fn starts_with(chars: [Char], piece: [Char?], is_same: fn(Char, Char) -> Bool) -> Bool {
+  claim if is_spelled(piece, chars) and (every char in chars { is_same(char, char) }) { result }
+
   if chars.size < piece.size { return false }
   for at, typed in piece {
     if typed is some(char) and not is_same(char, chars[at]) { return false }

@@ -2,6 +2,7 @@
 import ./catalog { Catalog, Part, PartId }
 import ./fit { Car, Verdict }
 import ./pattern { Closeness, Pattern }
+import ./spelling { search_key }
 
 // `closeness` is none for a part that wasn't found by its number.
 pub data Hit { part: PartId, verdict: Verdict, closeness: Closeness? }
@@ -17,9 +18,50 @@ pub fn find(catalog: Catalog, car: Car, typed: Str) -> List<Hit> {
     hit.verdict == fit.verdict(catalog.parts[hit.part].listings, car)
   }
 
+  // Each part that matches is listed once, in its group, and no other part is.
+  claim every id: PartId, part in catalog.parts {
+    is_listed(result, id) == is_match(part, car, Pattern(typed))
+  }
+
+  claim every i in 0..result.size {
+    every j in 0..i {
+      result[j].part != result[i].part and Int(result[j].verdict) <= Int(result[i].verdict)
+    }
+  }
+
+  // With no number typed, no part that might go on the car is hidden.
+  claim if Pattern(typed).is_empty() {
+    every id: PartId, part in catalog.parts {
+      if fit.verdict(part.listings, car) != :does_not_fit { is_listed(result, id) }
+    }
+  }
+
+  // A number that's typed in full is an exact match, however it's punctuated and whatever the car.
+  claim if not typed.has('?') and not typed.has('*') and not search_key(typed).is_empty() {
+    every id: PartId, part in catalog.parts {
+      if part.key == search_key(typed) {
+        any hit in result { hit.part == id and hit.closeness == :exact }
+      }
+    }
+  }
+
   pattern = Pattern(typed)
   var hits = List<Hit>()
   for id: PartId, part in catalog.parts {
+    invariant every hit in hits {
+      Int(hit.part) < Int(id)
+        and is_match(catalog.parts[hit.part], car, pattern)
+        and (pattern.is_empty() or hit.closeness == pattern.closeness(catalog.parts[hit.part].key))
+    }
+
+    invariant every earlier: PartId, each in catalog.parts {
+      if Int(earlier) < Int(id) and is_match(each, car, pattern) { is_listed(hits, earlier) }
+    }
+
+    invariant every i in 0..hits.size {
+      every j in 0..i { hits[j].part != hits[i].part }
+    }
+
     closeness = if pattern.is_empty() { none } else { pattern.closeness(part.key) }
     is_hit = if pattern.is_empty() {
       is_listed_for_vehicle(part, car)
@@ -38,4 +80,18 @@ pub fn find(catalog: Catalog, car: Car, typed: Str) -> List<Hit> {
 
 fn is_listed_for_vehicle(part: Part, car: Car) -> Bool {
   not car.answers.has(fit.vehicle) or part.listings.any(listing => listing.allows_vehicle(car))
+}
+
+pub spec fn is_listed(hits: [Hit], id: PartId) -> Bool {
+  any hit in hits { hit.part == id }
+}
+
+// A typed number finds a part whatever the car is.
+spec fn is_match(part: Part, car: Car, pattern: Pattern) -> Bool {
+  if not pattern.is_empty() {
+    return pattern.closeness(part.key) is not none
+      or pattern.is_in_description(part.description_key)
+  }
+
+  not car.answers.has(fit.vehicle) or any listing in part.listings { listing.allows_vehicle(car) }
 }

@@ -21,9 +21,9 @@ pub data Item {
 
 pub data Paper { parts: List<Item> }
 
-const vehicles: List<Text> = ["Ka", "Ka+", "Škoda T-40"]
+pub const vehicles: List<Text> = ["Ka", "Ka+", "Škoda T-40"]
 
-const details: List<(Text, List<Text>)> = [
+pub const details: List<(Text, List<Text>)> = [
   ("Engine", ["1.6", "16", "2.0 diesel"]),
   ("Rear brakes", ["disc", "drum"]),
 ]

@@ -22,6 +22,17 @@ test "characters that look alike match, but less closely" {
   expect closeness("BP-4470", "BP-4410") is none
 }
 
+test "only the characters that README.md lists look alike" {
+  groups: List<Text> = ["0OQ", "1IL", "2Z", "5S", "6G", "8B"]
+  chars = "0123456789ABCDEFGHIJKLMNOPQRSTUVWXYZ".char_list().map(char => "{char}")
+  for typed in chars {
+    for printed in chars {
+      is_alike = groups.any(group => group.contains(typed) and group.contains(printed))
+      expect (closeness(typed, printed) == :look_alike) == (is_alike and typed != printed)
+    }
+  }
+}
+
 test "punctuation alone is an empty pattern" {
   expect Pattern(" -/").is_empty() and not Pattern("?").is_empty() and not Pattern("*").is_empty()
 }

@@ -1,4 +1,7 @@
+import random
+import ./caller
 import ./load
+import ./paper
 import ./samples { vela }
 
 fn found(car: Car, typed: Str) -> List<Text> {
@@ -29,4 +32,23 @@ test "a description matches too, though a ? or * is only for numbers" {
 test "closer numbers come first within a group" {
   catalog = load.from_files(samples.files_with(parts: ["X,for 10,", "IO,,", "100,,", "1-0,,"]))
   expect find(catalog, Car {}, "10").map(hit => Int(hit.part)) == [3, 2, 1, 0]
+}
+
+test "the parts found, their groups and their order agree with a slow model" (seed: u64) {
+  var rng = random.new(seed)
+  written = paper.draw(edit rng, has_loops: false)
+  catalog = load.from_files(written.files(edit rng))
+  for _ in 0..10 {
+    (asking, typed) = (caller.draw(edit rng), caller.smudged_number(edit rng, written))
+    var expected = List<(Int, Int, Text)>()
+    for item in written.parts {
+      how = asking.finds(typed, item) else continue
+      expected.push((Int(asking.on_part(item)), Int(how), item.number))
+    }
+
+    shown: List<(Int, Int, Text)> = find(catalog, asking.car(), typed)
+      .map(hit => (Int(hit.verdict), hit.distance(), catalog.parts[hit.part].number))
+    expect shown.sorted() == expected.sorted()
+    expect shown.map(((group, distance, _)) => (group, distance)).is_sorted()
+  }
 }

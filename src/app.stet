@@ -109,6 +109,15 @@ pub fn App.keep_catalog(edit self, take problems: List<Text>) {
 // The selection follows its part into whichever group that now belongs to. Parts are matched by
 // number, since an id only has a meaning in its own catalog.
 fn App.search_again(edit self, take catalog: Frozen<Catalog>, take car: Car) {
+  claim identical(@lookup.catalog, catalog) and identical(@lookup.car, car)
+  claim @lookup.typed == old @lookup.typed
+
+  // An opened number stays open for as long as it's listed, and no other takes its place.
+  claim @lookup.opened?.part == match old @lookup.opened {
+    none => none
+    some(page) => catalog.ids_by_key.get((old @lookup).catalog.parts[page.part].key)
+  }
+
   selected = same_part(@lookup.catalog.value, @selected_hit()?.part, catalog.value)
   opened = same_part(@lookup.catalog.value, @lookup.opened?.part, catalog.value)
   @lookup = Lookup(catalog, car, @lookup.typed)

@@ -26,3 +26,9 @@ pub data Catalog {
   ids_by_key: Map<Text, PartId> = Map(),
   spellings: Spellings = Spellings.new(),
 }
+
+// A number's key leads to its own part and to no other.
+pub spec fn Catalog.is_indexed(self) -> Bool {
+  (every key, id in @ids_by_key { Int(id) < @parts.size and @parts[id].key == key })
+    and every id: PartId, part in @parts { @ids_by_key.get(part.key) == id }
+}

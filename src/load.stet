@@ -24,6 +24,11 @@ fn read_sheet(folder: Path, sheet: Sheet) -> Text {
 }
 
 pub fn from_files(files: Files) -> Catalog {
+  claim if succeeds { result.is_indexed() }
+  claim if succeeds {
+    every part in result.parts { part.key == search_key(part.number) }
+  }
+
   var catalog = Catalog {}, problems = List<Text>()
   Sheet.parts.each_row(files.parts, edit problems, cells => add_part(edit catalog, cells))
 

@@ -24,12 +24,29 @@ pub type Lookup {
     every each in page.supply.offers { offer.is_honest(each, @catalog.value, @car) }
   }
 
+  // Nothing is added or dropped, so all that's claimed of `find` and `follow` holds here too.
+  claim @hits.value == search.find(@catalog.value, @car, @typed)
+  claim if @opened is some(page) {
+    identical(page.supply.value, supply.follow(@catalog.value, @car, page.part))
+  }
+
+  // The offers on a page are those of its own number.
+  claim if @opened is some(page) {
+    every each in page.supply.offers { each.kit.opened == page.part }
+  }
+
 pub fn Lookup.new(take catalog: Frozen<Catalog>, take car: Car, take typed: Text) -> Lookup {
+  claim identical(result.catalog, catalog) and identical(result.car, car) and result.typed == typed
+  claim result.opened is none
+
   hits = Frozen.of(search.find(catalog.value, car, typed))
   Lookup { catalog, car, typed, hits }
 }
 
 pub fn Lookup.open(edit self, part: PartId) {
+  claim @opened?.part == part
+  claim identical(@catalog, old @catalog) and identical(@car, old @car) and @typed == old @typed
+
   @opened = Opened { part, supply: Frozen.of(supply.follow(@catalog.value, @car, part)) }
 }
 

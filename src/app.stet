@@ -35,6 +35,8 @@ pub fn App.selected_hit(self) -> Hit? { @lookup.hits.get(@selected) }
 fn App.closest_hit(self) -> Size { @lookup.hits.find_min_by(hit => hit.distance()) else 0 }
 
 pub fn App.search(edit self, typed: Str) {
+  claim identical(@lookup.car, old @lookup.car) and @lookup.typed == typed
+
   @lookup = Lookup(@lookup.catalog, @lookup.car, typed)
   @selected = @closest_hit()
 }
@@ -45,6 +47,8 @@ pub fn App.select_next_group(edit self) {
 }
 
 pub fn App.new_call(edit self) {
+  claim @lookup.car.built is none and @lookup.car.answers.is_empty() and @lookup.opened is none
+
   self = App { lookup: Lookup(@lookup.catalog, Car {}, ""), problems: @problems }
 }
 
@@ -85,9 +89,15 @@ pub fn App.next_question(self) -> Question? {
   fit.open_questions(@lookup.catalog.parts[part].listings, @lookup.car).first()
 }
 
-pub fn App.set_build_date(edit self, built: Period?) { @set_car(Car { ..@lookup.car, built }) }
+pub fn App.set_build_date(edit self, built: Period?) {
+  claim @lookup.car.built == built and @lookup.car.answers == old @lookup.car.answers
+
+  @set_car(Car { ..@lookup.car, built })
+}
 
 pub fn App.set_detail(edit self, name: Name, answer: Answer?) {
+  claim identical(@lookup.car, questions.with_answer(old @lookup.car, name, answer))
+
   @set_car(questions.with_answer(@lookup.car, name, answer))
 
   // With no number typed, another vehicle brings another list, which starts at its top.
@@ -97,12 +107,16 @@ pub fn App.set_detail(edit self, name: Name, answer: Answer?) {
 fn App.set_car(edit self, take car: Car) { @search_again(@lookup.catalog, car) }
 
 pub fn App.replace_catalog(edit self, take catalog: Catalog) {
+  claim identical(@lookup.catalog.value, catalog) and identical(@lookup.car, old @lookup.car)
+
   @search_again(Frozen.of(catalog), @lookup.car)
   @problems.clear()
   @is_reloaded = true
 }
 
 pub fn App.keep_catalog(edit self, take problems: List<Text>) {
+  claim identical(@lookup, old @lookup) and @problems == problems
+
   (@problems, @prompt, @is_reloaded) = (problems, :problems, false)
 }
 

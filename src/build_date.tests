@@ -18,3 +18,18 @@ test "a date is shown as exactly as it was given" {
   typed = each("2014", "2014-03", "2014-03-17")
   expect read(typed).map(text) == typed
 }
+
+type Year = Int where 1886 <= it <= 9999
+
+test "a typed date means every day that the car could have been built on" (year: Year) {
+  mark = each("-", "/", ".", " ")
+  is_leap = year % 4 == 0 and (year % 100 != 0 or year % 400 == 0)
+  expect days("{year}") == "{year}-01-01 {year}-12-31"
+  for at, length in [31, if is_leap { 29 } else { 28 }, 31, 30, 31, 30, 31, 31, 30, 31, 30, 31] {
+    (number, month) = (at + 1, "{year}-{(at + 1).zero_pad(2)}")
+    expect days("{year}{mark}{number}") == "{month}-01 {month}-{length}"
+    expect days("{number}{mark}{year}") == "{month}-01 {month}-{length}"
+    expect days("{year}{mark}{number}{mark}{length}") == "{month}-{length} {month}-{length}"
+    expect days("{year}{mark}{number}{mark}{length + 1}") is none
+  }
+}

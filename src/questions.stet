@@ -45,6 +45,11 @@ pub fn choices(detail: Name, listed: [Name], typed: Str) -> List<Answer?> {
     result.size > 0 and result[0] == some(:exactly(name_of(typed)))
   }
 
+  // "Something else" rules out the values that were listed, and no others.
+  claim every answer in result {
+    if answer is some(:other_than(ruled_out)) { ruled_out == listed }
+  }
+
   typed_name = name_of(typed)
   words = typed.words().map(search_key).filter(word => not word.is_empty())
   var matching = listed.filter(value => {
@@ -102,6 +107,15 @@ fn rank(answer: Answer?, typed: Forms) -> Rank {
 // Returns the car with this answer. Another vehicle is another car, so nothing else is carried
 // over.
 pub fn with_answer(car: Car, detail: Name, answer: Answer?) -> Car {
+  claim result.answers.get(detail) == answer
+  claim if detail == fit.vehicle and car.answers.has(detail) and car.answers.get(detail) != answer {
+    result.built is none and every name, _ in result.answers { name == detail }
+  } else {
+    result.built == car.built and every name: Name {
+      name == detail or result.answers.get(name) == car.answers.get(name)
+    }
+  }
+
   is_another_car = detail == fit.vehicle and car.answers.get(detail) is some(was) and answer != was
   var next = if is_another_car { Car {} } else { car }
   if answer is some(given) {

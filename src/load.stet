@@ -29,6 +29,9 @@ pub fn from_files(files: Files) -> Catalog {
     every part in result.parts { part.key == search_key(part.number) }
   }
 
+  // No row is passed over because it has a mistake.
+  claim if succeeds { sheet.read_row never failed _ }
+
   var catalog = Catalog {}, problems = List<Text>()
   Sheet.parts.each_row(files.parts, edit problems, cells => add_part(edit catalog, cells))
 

@@ -17,6 +17,9 @@ pub data Mistake { message: Text }
 
 // Calls `read` with the cells of each row, trimmed and in the order of the sheet's columns.
 pub fn Sheet.each_row(self, text: Str, edit problems: List<Text>, read: fn([Text]) fails Mistake) {
+  claim problems.size >= old problems.size
+  claim if read_row failed _ { not problems.is_empty() }
+
   {
     var reader = csv.named_reader(text, csv.guess_separator(text))
     reader.rename_columns(search_key)
@@ -27,7 +30,7 @@ pub fn Sheet.each_row(self, text: Str, edit problems: List<Text>, read: fn([Text
     while reader.next() {
       if reader.row.all(cell => cell.is_blank()) { continue }
       cells: List<Text> = positions.map(position => copy unicode.trim(reader.row[position]))
-      read(cells) catch mistake {
+      read_row(cells, read) catch mistake {
         problems.push("{@file}, line {reader.line}: {mistake.message}")
       }
     }
@@ -35,6 +38,9 @@ pub fn Sheet.each_row(self, text: Str, edit problems: List<Text>, read: fn([Text
     problems.push("{@file}, line {e.line}: {e.kind.message()}")
   }
 }
+
+// This only gives the call a name, so that claims can speak of a row that was refused.
+pub fn read_row(cells: [Text], read: fn([Text]) fails Mistake) { read(cells) }
 
 fn Sheet.find_columns(self, headings: [Text]) -> List<Size> {
   if @is_strict and headings.size > @columns.size {

@@ -1,5 +1,9 @@
+import random
+import ./boxes { Packed }
 import ./build_date
+import ./caller
 import ./load
+import ./paper { Paper }
 import ./samples { demo, id_of, vela }
 
 fn describe(catalog: Catalog, offer: Offer) -> Text {
@@ -193,4 +197,41 @@ test "with loops of single parts, everything in stock is still reached" (
       .values()
   )
   expect real_offers(parts, links) == model_offers(parts, links)
+}
+
+fn describe_packed(written: Paper, packed: Packed) -> Text {
+  parts = packed.contents.map((at, quantity) => "{quantity} {written.parts[at].number}").sorted()
+  standing = ["ready", "to_confirm", "does_not_fit"][Int(packed.verdict)]
+  "{standing} {packed.sets}: {parts.join(", ")}"
+}
+
+// Opens each number of a drawn catalog, for a drawn car.
+fn compare_with_model(seed: u64, has_loops: Bool) {
+  var rng = random.new(seed)
+  written = paper.draw(edit rng, has_loops)
+  catalog = load.from_files(written.files(edit rng))
+  for at, item in written.parts {
+    asking = caller.draw(edit rng)
+    supply = follow(catalog, asking.car(), id_of(catalog, item.number))
+    offered = supply.offers.filter(offer => offer.sets > 0).map(offer => describe(catalog, offer))
+    expected = boxes.in_stock(written, asking, at).map(packed => describe_packed(written, packed))
+    expect offered.all(text => expected.has(text)) and Set.of(offered).size == offered.size
+    expect supply.offers
+      .map(offer => (Int(offer.standing()), offer.kit.notices.size, -offer.sets))
+      .is_sorted()
+
+    // If there are too many, what's left out is no better than what's listed.
+    left_out = expected.filter(text => not offered.has(text))
+    if supply.is_complete {
+      expect left_out == []
+    } else {
+      expect supply.offers.size == 100
+      better = Standing.all.first_items(Int(supply.offers[99].standing()))
+      expect left_out.filter(text => better.any(each => text.starts_with(each.name))) == []
+    }
+  }
+}
+
+test "for any car, every kit in stock is offered, with its verdict and its sets" (seed: u64) {
+  compare_with_model(seed, has_loops: false)
 }

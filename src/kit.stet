@@ -45,14 +45,29 @@ pub fn Kit.following(self, notice: Frozen<Notice>) -> Kit? {
   }
 
   times = @parts[notice.replaced]
-  var parts = @parts
+  var parts = copy @parts
   _ = parts.swap_remove(notice.replaced)
   for part, each in notice.new_parts {
     added = try each.checked_mul(times)
     parts[part] = try added.checked_add(parts.get(part) else 0)
   }
 
-  Kit { opened: @opened, notices: @notices + [notice], parts }
+  Kit { opened: @opened, notices: copy @notices + [notice], parts }
+}
+
+// Returns what `opened` becomes by these notices, or none if a quantity would be too large to
+// count.
+pub fn Kit.along(opened: PartId, notices: [Frozen<Notice>]) -> Kit? {
+  claim if result is some(kit) { kit.opened == opened and identical(kit.notices[..], notices) }
+
+  var kit = Kit(opened)
+  for at, notice in notices {
+    invariant kit.opened == opened and identical(kit.notices[..], notices[..at])
+
+    kit = try kit.following(notice)
+  }
+
+  kit
 }
 
 pub fn Kit.complete_sets(self, catalog: Catalog) -> Int {

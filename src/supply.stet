@@ -52,9 +52,9 @@ pub fn follow(catalog: Catalog, car: Car, opened: PartId) -> Supply {
       continue
     }
 
-    (choices, is_too_large) = decide(catalog, draft, part, survey.closes_loop(part))
-    has_overflowed = has_overflowed or is_too_large
-    for (kit, kept) in choices {
+    decision = decide(catalog, draft, part, survey.closes_loop(part))
+    has_overflowed = has_overflowed or decision.is_too_large
+    for (kit, kept) in decision.choices {
       // Several routes can lead to the same parts.
       if not seen.add(kit.parts.map((id, quantity) => (id, quantity, kept.has(id))).sorted()) {
         continue
@@ -76,39 +76,68 @@ spec fn comes_from(kit: Kit, catalog: Catalog, opened: PartId) -> Bool {
   }
 }
 
-// Returns each way to deal with one number in a draft, and whether one was too large to count.
-fn decide(
-  catalog: Catalog,
-  draft: Draft,
-  id: PartId,
-  closes_loop: Bool,
-) -> (List<(Kit, List<PartId>)>, Bool) {
+// Each way to deal with one number in a draft.
+type Decision {
+  choices: List<(Kit, List<PartId>)> = [],
+  // What each notice that leads back to a replaced number would have made of the kit.
+  passed_over: List<Kit> = [],
+  is_too_large: Bool = false,
+}
+
+fn decide(catalog: Catalog, draft: Draft, id: PartId, closes_loop: Bool) -> Decision {
   claim if comes_from(draft.kit, catalog, draft.kit.opened) {
-    every choice in result.0 { comes_from(choice.0, catalog, draft.kit.opened) }
+    every choice in result.choices { comes_from(choice.0, catalog, draft.kit.opened) }
   }
 
   part = catalog.parts[id]
-  notices = part.notices.filter(notice => not leads_back(draft.kit, notice.value))
-  var choices = List<(Kit, List<PartId>)>(), is_too_large = false
-  for notice in reverse notices {
-    if draft.kit.following(notice) is some(kit) {
-      choices.push((kit, draft.kept))
+  var decision = Decision {}
+  for notice in reverse part.notices {
+    var next = draft.kit.following(notice)
+    if next is some(kit) and leads_back(draft.kit, notice.value) {
+      decision.passed_over.push(kit)
+      route = route_through(draft.kit, notice) else continue
+      next = Kit.along(draft.kit.opened, route)
+    }
+
+    if next is some(kit) {
+      decision.choices.push((kit, draft.kept))
     } else {
-      is_too_large = true
+      decision.is_too_large = true
     }
   }
 
   // A number that's out of stock is still listed if the trail ends there.
-  if notices.is_empty() or closes_loop or part.stock >= draft.kit.parts[id] {
-    choices.push((draft.kit, draft.kept + [id]))
+  is_end = decision.choices.is_empty() and not decision.is_too_large
+  if is_end or closes_loop or part.stock >= draft.kit.parts[id] {
+    decision.choices.push((draft.kit, draft.kept + [id]))
   }
 
-  (choices, is_too_large)
+  decision
 }
 
 // Notices can form a loop, as when two numbers are each said to replace the other.
 fn leads_back(kit: Kit, notice: Notice) -> Bool {
   kit.notices.any(earlier => notice.new_parts.has(earlier.replaced))
+}
+
+// A notice may only lead back because another branch of the kit got there first. This puts it ahead
+// of the notices that replace what it brings in, or returns none if it really does go round.
+fn route_through(kit: Kit, notice: Frozen<Notice>) -> List<Frozen<Notice>>? {
+  claim if result is some(route) {
+    every each in route {
+      identical(each, notice) or any earlier in kit.notices { identical(each, earlier) }
+    }
+  }
+
+  var brought = Set.of(notice.new_parts.keys()), later = List<Frozen<Notice>>()
+  for each in kit.notices {
+    if not brought.has(each.replaced) { continue }
+    brought.extend(each.new_parts.keys())
+    later.push(each)
+  }
+
+  if brought.has(notice.replaced) { return none }
+  kit.notices.filter(each => not brought.has(each.replaced)) + [notice] + later
 }
 
 // What's known in advance about each number that the opened one leads to.

@@ -67,6 +67,15 @@ test "a loop that's entered at two places still shows where it ends" {
   expect offers_for(catalog, Car {}, "A") is [only] and only.starts_with("not_in_stock")
 }
 
+// A is a B and a C, which can stand in for each other. B is now D, and so one A is two D.
+test "a kit is found whichever of two numbers in a loop is looked at first" {
+  kit: List<Text> = each(["N,A,B,1", "N,A,C,1"], ["N,A,C,1", "N,A,B,1"])
+  catalog =
+    catalog_of([("A", 0), ("B", 0), ("C", 0), ("D", 6)], kit + ["M,B,C,1", "L,C,B,1", "K,B,D,1"])
+
+  expect offers_for(catalog, Car {}, "A")[0] == "ready 3: 2 D"
+}
+
 test "two routes to the same part make one offer" {
   catalog = catalog_of([("A", 0), ("B", 0), ("C", 1)], ["N,A,B,1", "M,A,C,1", "L,B,C,1"])
   expect offers_for(catalog, Car {}, "A") == ["ready 1: 1 C"]

@@ -12,10 +12,20 @@ const max_offers = 100
 const max_steps = 20_000
 
 // The offers are alternatives that may draw on the same stock, so their sets don't add up.
-pub data Supply { offers: List<Offer>, is_complete: Bool }
+//
+// It `is_tangled` if going round a loop of notices would have given other parts or quantities, as
+// it doesn't among numbers that simply stand in for each other.
+pub data Supply { offers: List<Offer>, is_complete: Bool, is_tangled: Bool }
 
 // A kit in which the numbers in `kept` will be shipped as they are, and the rest are undecided.
 type Draft { kit: Kit, kept: List<PartId>, outlook: Standing, serial: Size }
+
+// What a draft has come to, by whatever route.
+data Contents { parts: List<(PartId, Quantity)>, kept: List<PartId> }
+
+fn Contents.new(kit: Kit, kept: [PartId]) -> Contents {
+  Contents { parts: kit.parts.map((id, quantity) => (id, quantity)).sorted(), kept: kept.sorted() }
+}
 
 // Of equally promising drafts the newest goes first, so that one is finished before others begin.
 fn goes_first(a: Draft, b: Draft) -> Bool {
@@ -36,17 +46,25 @@ pub fn follow(catalog: Catalog, car: Car, opened: PartId) -> Supply {
   }
 
   survey = Survey(catalog, car, opened)
-  var drafts = Heap<Draft>(), seen = Set<List<(PartId, Quantity, Bool)>>()
-  var offers = List<Offer>(), has_overflowed = false, steps = 0
+  var drafts = Heap<Draft>(), seen = Set<Contents>()
+  var offers = List<Offer>(), has_overflowed = false, steps = 0, serial = 0
+
+  // Several routes can lead to the same contents. The later ones only matter in a tangle, where a
+  // notice that would take one route round a loop may be open to another.
+  var repeats = Heap<Draft>(), is_tangled = false
+  _ = seen.add(Contents(Kit(opened), []))
   drafts.push(Draft { kit: Kit(opened), kept: [], outlook: :ready, serial: 0 }, goes_first)
   while offers.size < max_offers and steps < max_steps {
     invariant every each in drafts.items() { comes_from(each.kit, catalog, opened) }
+    invariant every each in repeats.items() { comes_from(each.kit, catalog, opened) }
     invariant every each in offers {
       offer.is_honest(each, catalog, car) and comes_from(each.kit, catalog, opened)
     }
 
     steps += 1
-    draft = drafts.pop(goes_first) else break
+    draft = drafts.pop(goes_first)
+      else (if is_tangled { repeats.pop(goes_first) } else { none })
+      else break
     part = survey.next_to_decide(draft) else {
       offers.push(Offer(catalog, car, draft.kit))
       continue
@@ -54,19 +72,26 @@ pub fn follow(catalog: Catalog, car: Car, opened: PartId) -> Supply {
 
     decision = decide(catalog, draft, part, survey.closes_loop(part))
     has_overflowed = has_overflowed or decision.is_too_large
+    is_tangled =
+      is_tangled or decision.passed_over.any(kit => not seen.has(Contents(kit, draft.kept)))
     for (kit, kept) in decision.choices {
-      // Several routes can lead to the same parts.
-      if not seen.add(kit.parts.map((id, quantity) => (id, quantity, kept.has(id))).sorted()) {
-        continue
+      serial += 1
+      next = Draft { kit, kept, outlook: survey.outlook(kit.parts, kept), serial }
+      if seen.add(Contents(kit, kept)) {
+        drafts.push(next, goes_first)
+      } else if survey.next_to_decide(next) is not none {
+        repeats.push(next, goes_first)
       }
-
-      outlook = survey.outlook(kit.parts, kept)
-      drafts.push(Draft { kit, kept, outlook, serial: seen.size }, goes_first)
     }
   }
 
   offers.sort_by(each => (Int(each.standing()), each.kit.notices.size, -each.sets))
-  Supply { offers, is_complete: drafts.is_empty() and not has_overflowed }
+  prove every each in offers { is_as_opened(each.kit, catalog) } by {
+    stays_as_opened(each.kit, catalog)
+  }
+
+  is_finished = drafts.is_empty() and (repeats.is_empty() or not is_tangled)
+  Supply { offers, is_complete: is_finished and not has_overflowed, is_tangled }
 }
 
 // A Kit's own claims add that each of those notices was followed from its old number.
@@ -74,6 +99,20 @@ spec fn comes_from(kit: Kit, catalog: Catalog, opened: PartId) -> Bool {
   kit.opened == opened and every notice in kit.notices {
     any part in catalog.parts { part.notices.has(notice) }
   }
+}
+
+spec fn is_as_opened(kit: Kit, catalog: Catalog) -> Bool {
+  (any part in catalog.parts {
+    any notice in part.notices { notice.replaced == kit.opened }
+  }) or every id, _ in kit.parts { id == kit.opened }
+}
+
+// A kit's first notice could only have replaced the opened number.
+proof fn stays_as_opened(kit: Kit, catalog: Catalog) {
+  require comes_from(kit, catalog, kit.opened)
+  claim is_as_opened(kit, catalog)
+
+  prove if not kit.notices.is_empty() { kit.notices[0].replaced == kit.opened }
 }
 
 // Each way to deal with one number in a draft.

@@ -76,6 +76,39 @@ test "a kit is found whichever of two numbers in a loop is looked at first" {
   expect offers_for(catalog, Car {}, "A")[0] == "ready 3: 2 D"
 }
 
+// Both of A's notices come to a C and a bolt, but only by way of X can the C still become a B.
+test "a route isn't dropped for one that has the same parts, but has used up part of a loop" {
+  by_b: List<Text> = ["N,A,B,1", "K,B,C,1", "K,B,BOLT,1"]
+  by_x: List<Text> = ["M,A,X,1", "J,X,C,1", "J,X,BOLT,1"]
+  stock: List<(Text, Int)> = [("A", 0), ("B", 1), ("C", 0), ("X", 0), ("BOLT", 1)]
+  catalog = catalog_of(stock, each(by_b + by_x, by_x + by_b) + ["L,C,B,1"])
+  expect offers_for(catalog, Car {}, "A").has("ready 1: 1 B, 1 BOLT")
+}
+
+// Each of P0 to P11 is in stock, and can be replaced by any of the others.
+fn interchangeable(more: [Text]) -> Catalog {
+  var stock: List<(Text, Int)> = [("K", 0), ("BOLT", 9)], replacements = copy more
+  for from in 0..12 {
+    stock.push(("P{from}", 1))
+    for to in 0..12 {
+      if to != from { replacements.push("N{to},P{from},P{to},1") }
+    }
+  }
+
+  catalog_of(stock, replacements)
+}
+
+test "a dozen numbers that all stand in for each other aren't too many to list" {
+  catalog = interchangeable(["N,K,P0,1", "N,K,BOLT,4"])
+  expect offers_for(catalog, Car {}, each("K", "P0")).size == 12
+}
+
+test "in a tangle with too many routes, the search stops, says so, and keeps what it found" {
+  catalog = interchangeable(["M,P5,P0,1", "M,P5,BOLT,1"])
+  supply = follow(catalog, Car {}, id_of(catalog, "P0"))
+  expect supply.offers.count(offer => offer.standing() == :ready) == 12 and not supply.is_complete
+}
+
 test "two routes to the same part make one offer" {
   catalog = catalog_of([("A", 0), ("B", 0), ("C", 1)], ["N,A,B,1", "M,A,C,1", "L,B,C,1"])
   expect offers_for(catalog, Car {}, "A") == ["ready 1: 1 C"]
@@ -188,12 +221,12 @@ test "without loops, the offers in stock are exactly the model's" (
   expect real_offers(parts, links) == model_offers(parts, links)
 }
 
-test "with loops, each offer in stock is one of the model's" (
+test "with loops too, the offers in stock are exactly the model's" (
   parts: [ModelPart; 5],
   drawn: List<Link>,
 ) {
   links = without_repeats(drawn)
-  expect model_offers(parts, links).has_all(real_offers(parts, links))
+  expect real_offers(parts, links) == model_offers(parts, links)
 }
 
 test "with loops of single parts, everything in stock is still reached" (
@@ -229,11 +262,13 @@ fn compare_with_model(seed: u64, has_loops: Bool) {
       .map(offer => (Int(offer.standing()), offer.kit.notices.size, -offer.sets))
       .is_sorted()
 
-    // If there are too many, what's left out is no better than what's listed.
+    // If there are too many, what's left out is no better than what's listed. In a tangle, routes
+    // that repeat another are tried last, however good they are.
     left_out = expected.filter(text => not offered.has(text))
+    expect has_loops or not supply.is_tangled
     if supply.is_complete {
       expect left_out == []
-    } else {
+    } else if not supply.is_tangled {
       expect supply.offers.size == 100
       better = Standing.all.first_items(Int(supply.offers[99].standing()))
       expect left_out.filter(text => better.any(each => text.starts_with(each.name))) == []
@@ -243,4 +278,8 @@ fn compare_with_model(seed: u64, has_loops: Bool) {
 
 test "for any car, every kit in stock is offered, with its verdict and its sets" (seed: u64) {
   compare_with_model(seed, has_loops: false)
+}
+
+test "that holds where notices form loops too" (seed: u64) {
+  compare_with_model(seed, has_loops: true)
 }

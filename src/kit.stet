@@ -11,11 +11,22 @@ pub type Kit {
   claim every at, notice in @notices { is_reached(@opened, @notices[..at], notice.replaced) }
   claim every part, _ in @parts { is_reached(@opened, @notices, part) }
 
+  // The kit is whole: it has every part that its notices call for, in the quantity that they give.
+  claim every part: PartId { count_of(@parts, part) == needed(@opened, @notices, part) }
+
 spec fn is_reached(opened: PartId, notices: [Frozen<Notice>], part: PartId) -> Bool {
   part == opened or any notice in notices { notice.new_parts.has(part) }
 }
 
-spec fn count_of(parts: Map<PartId, Quantity>, part: PartId) -> Int { parts.get(part) else 0 }
+pub spec fn count_of(parts: Map<PartId, Quantity>, part: PartId) -> Int { parts.get(part) else 0 }
+
+// How many of `part` one of `opened` comes to.
+pub spec fn needed(opened: PartId, notices: [Frozen<Notice>], part: PartId) -> Int {
+  last = notices.last() else return if part == opened { 1 } else { 0 }
+  earlier = notices[..notices.size - 1]
+  (if part == last.replaced { 0 } else { needed(opened, earlier, part) })
+    + needed(opened, earlier, last.replaced) * count_of(last.new_parts, part)
+}
 
 pub fn Kit.new(opened: PartId) -> Kit {
   claim result.opened == opened and result.notices.is_empty()

@@ -17,21 +17,6 @@ const max_steps = 20_000
 // it doesn't among numbers that simply stand in for each other.
 pub data Supply { offers: List<Offer>, is_complete: Bool, is_tangled: Bool }
 
-// A kit in which the numbers in `kept` will be shipped as they are, and the rest are undecided.
-type Draft { kit: Kit, kept: List<PartId>, outlook: Standing, serial: Size }
-
-// What a draft has come to, by whatever route.
-data Contents { parts: List<(PartId, Quantity)>, kept: List<PartId> }
-
-fn Contents.new(kit: Kit, kept: [PartId]) -> Contents {
-  Contents { parts: kit.parts.map((id, quantity) => (id, quantity)).sorted(), kept: kept.sorted() }
-}
-
-// Of equally promising drafts the newest goes first, so that one is finished before others begin.
-fn goes_first(a: Draft, b: Draft) -> Bool {
-  (Int(a.outlook), -a.serial) < (Int(b.outlook), -b.serial)
-}
-
 pub fn follow(catalog: Catalog, car: Car, opened: PartId) -> Supply {
   claim every each in result.offers { offer.is_honest(each, catalog, car) }
   claim every each in result.offers { comes_from(each.kit, catalog, opened) }
@@ -46,25 +31,16 @@ pub fn follow(catalog: Catalog, car: Car, opened: PartId) -> Supply {
   }
 
   survey = Survey(catalog, car, opened)
-  var drafts = Heap<Draft>(), seen = Set<Contents>()
-  var offers = List<Offer>(), has_overflowed = false, steps = 0, serial = 0
-
-  // Several routes can lead to the same contents. The later ones only matter in a tangle, where a
-  // notice that would take one route round a loop may be open to another.
-  var repeats = Heap<Draft>(), is_tangled = false
-  _ = seen.add(Contents(Kit(opened), []))
-  drafts.push(Draft { kit: Kit(opened), kept: [], outlook: :ready, serial: 0 }, goes_first)
+  var agenda = Agenda {}, offers = List<Offer>(), has_overflowed = false, steps = 0
+  agenda.add(survey, Kit(opened), [])
   while offers.size < max_offers and steps < max_steps {
-    invariant every each in drafts.items() { comes_from(each.kit, catalog, opened) }
-    invariant every each in repeats.items() { comes_from(each.kit, catalog, opened) }
+    invariant agenda.comes_from(catalog, opened)
     invariant every each in offers {
       offer.is_honest(each, catalog, car) and comes_from(each.kit, catalog, opened)
     }
 
     steps += 1
-    draft = drafts.pop(goes_first)
-      else (if is_tangled { repeats.pop(goes_first) } else { none })
-      else break
+    draft = agenda.next() else break
     part = survey.next_to_decide(draft) else {
       offers.push(Offer(catalog, car, draft.kit))
       continue
@@ -72,17 +48,7 @@ pub fn follow(catalog: Catalog, car: Car, opened: PartId) -> Supply {
 
     decision = decide(catalog, draft, part, survey.closes_loop(part))
     has_overflowed = has_overflowed or decision.is_too_large
-    is_tangled =
-      is_tangled or decision.passed_over.any(kit => not seen.has(Contents(kit, draft.kept)))
-    for (kit, kept) in decision.choices {
-      serial += 1
-      next = Draft { kit, kept, outlook: survey.outlook(kit.parts, kept), serial }
-      if seen.add(Contents(kit, kept)) {
-        drafts.push(next, goes_first)
-      } else if survey.next_to_decide(next) is not none {
-        repeats.push(next, goes_first)
-      }
-    }
+    agenda.add_choices(survey, decision, draft.kept)
   }
 
   offers.sort_by(each => (Int(each.standing()), each.kit.notices.size, -each.sets))
@@ -90,8 +56,8 @@ pub fn follow(catalog: Catalog, car: Car, opened: PartId) -> Supply {
     stays_as_opened(each.kit, catalog)
   }
 
-  is_finished = drafts.is_empty() and (repeats.is_empty() or not is_tangled)
-  Supply { offers, is_complete: is_finished and not has_overflowed, is_tangled }
+  is_complete = agenda.is_finished() and not has_overflowed
+  Supply { offers, is_complete, is_tangled: agenda.is_tangled }
 }
 
 // A Kit's own claims add that each of those notices was followed from its old number.
@@ -113,6 +79,66 @@ proof fn stays_as_opened(kit: Kit, catalog: Catalog) {
   claim is_as_opened(kit, catalog)
 
   prove if not kit.notices.is_empty() { kit.notices[0].replaced == kit.opened }
+}
+
+// A kit in which the numbers in `kept` will be shipped as they are, and the rest are undecided.
+type Draft { kit: Kit, kept: List<PartId>, outlook: Standing, serial: Size }
+
+// What a draft has come to, by whatever route.
+data Contents { parts: List<(PartId, Quantity)>, kept: List<PartId> }
+
+fn Contents.new(kit: Kit, kept: [PartId]) -> Contents {
+  Contents { parts: kit.parts.map((id, quantity) => (id, quantity)).sorted(), kept: kept.sorted() }
+}
+
+// Of equally promising drafts the newest goes first, so that one is finished before others begin.
+fn goes_first(a: Draft, b: Draft) -> Bool {
+  (Int(a.outlook), -a.serial) < (Int(b.outlook), -b.serial)
+}
+
+// The drafts that are still to be worked on.
+//
+// Several routes can lead to the same contents. The later ones are `repeats`, which only matter in
+// a tangle, where a notice that would take one route round a loop may be open to another.
+type Agenda {
+  drafts: Heap<Draft> = Heap(),
+  repeats: Heap<Draft> = Heap(),
+  seen: Set<Contents> = Set(),
+  is_tangled: Bool = false,
+  serial: Size = 0,
+}
+
+spec fn Agenda.comes_from(self, catalog: Catalog, opened: PartId) -> Bool {
+  (every each in @drafts.items() { comes_from(each.kit, catalog, opened) })
+    and every each in @repeats.items() { comes_from(each.kit, catalog, opened) }
+}
+
+fn Agenda.add(edit self, survey: Survey, take kit: Kit, take kept: List<PartId>) {
+  @serial += 1
+  draft = Draft { outlook: survey.outlook(kit.parts, kept), kit, kept, serial: @serial }
+  if @seen.add(Contents(draft.kit, draft.kept)) {
+    @drafts.push(draft, goes_first)
+  } else if survey.next_to_decide(draft) is not none {
+    @repeats.push(draft, goes_first)
+  }
+}
+
+// `kept` is that of the draft that the decision was about.
+fn Agenda.add_choices(edit self, survey: Survey, decision: Decision, kept: [PartId]) {
+  if decision.passed_over.any(kit => not @seen.has(Contents(kit, kept))) { @is_tangled = true }
+  for choice in decision.choices { @add(survey, choice.0, choice.1) }
+}
+
+fn Agenda.next(edit self) -> Draft? {
+  if @drafts.is_empty() and @is_tangled {
+    @repeats.pop(goes_first)
+  } else {
+    @drafts.pop(goes_first)
+  }
+}
+
+fn Agenda.is_finished(self) -> Bool {
+  @drafts.is_empty() and (@repeats.is_empty() or not @is_tangled)
 }
 
 // Each way to deal with one number in a draft.

@@ -3,9 +3,11 @@
 // Each number in a kit is either shipped as it is or replaced by one of its notices, so the choices
 // multiply. They're tried in order of the best that they could lead to, and so if there are too
 // many to list, it's the worst that are left out.
+part supply_proof
+
 import ./catalog { Catalog, Notice, PartId, Quantity }
 import ./fit { Car }
-import ./kit { Kit }
+import ./kit { Kit, count_of, needed }
 import ./offer { Offer, Standing, standing_of }
 
 const max_offers = 100
@@ -30,33 +32,59 @@ pub fn follow(catalog: Catalog, car: Car, opened: PartId) -> Supply {
     }
   }
 
+  // No kit that's in stock is left out, unless the list says that it was cut short.
+  claim if result.is_complete and not result.is_tangled {
+    every wanted: Kit {
+      if wanted.opened == opened and can_ship(wanted, catalog) { is_offered(wanted, result.offers) }
+    }
+  }
+
   survey = Survey(catalog, car, opened)
+  first = Kit(opened)
+  spec start = first
   var agenda = Agenda {}, offers = List<Offer>(), has_overflowed = false, steps = 0
-  agenda.add(survey, Kit(opened), [])
+  agenda.add(survey, first, [])
   while offers.size < max_offers and steps < max_steps {
     invariant agenda.comes_from(catalog, opened)
     invariant every each in offers {
       offer.is_honest(each, catalog, car) and comes_from(each.kit, catalog, opened)
     }
 
+    invariant agenda.has_seen(start, [])
+    invariant agenda.is_tangled or has_overflowed or agenda.loses_nothing(offers, catalog)
+
     steps += 1
+    spec earlier = agenda
+    spec is_sound = not agenda.is_tangled and not has_overflowed
     draft = agenda.next() else break
     part = survey.next_to_decide(draft) else {
-      offers.push(Offer(catalog, car, draft.kit))
+      spec finished = draft
+      made = Offer(catalog, car, draft.kit)
+      proof if is_sound {
+        after_offer(earlier, agenda, finished, offers, made, catalog)
+      }
+
+      offers.push(made)
       continue
     }
 
     decision = decide(catalog, draft, part, survey.closes_loop(part))
     has_overflowed = has_overflowed or decision.is_too_large
+    spec taken = agenda
     agenda.add_choices(survey, decision, draft.kept)
+    proof if not agenda.is_tangled and not has_overflowed {
+      after_decision(earlier, taken, agenda, draft, part, decision, offers, catalog)
+    }
   }
+
+  is_complete = agenda.is_finished() and not has_overflowed
+  proof if is_complete and not agenda.is_tangled { all_are_offered(agenda, start, offers, catalog) }
 
   offers.sort_by(each => (Int(each.standing()), each.kit.notices.size, -each.sets))
   prove every each in offers { is_as_opened(each.kit, catalog) } by {
     stays_as_opened(each.kit, catalog)
   }
 
-  is_complete = agenda.is_finished() and not has_overflowed
   Supply { offers, is_complete, is_tangled: agenda.is_tangled }
 }
 
@@ -64,6 +92,34 @@ pub fn follow(catalog: Catalog, car: Car, opened: PartId) -> Supply {
 spec fn comes_from(kit: Kit, catalog: Catalog, opened: PartId) -> Bool {
   kit.opened == opened and every notice in kit.notices {
     any part in catalog.parts { part.notices.has(notice) }
+  }
+}
+
+// The kit follows the catalog's notices, and there's enough of each of its parts for one set.
+spec fn can_ship(kit: Kit, catalog: Catalog) -> Bool {
+  is_one_way(kit.notices)
+    and (every notice in kit.notices {
+      Int(notice.replaced) < catalog.parts.size
+        and any listed in catalog.parts[notice.replaced].notices { identical(listed, notice) }
+    })
+    and every id, quantity in kit.parts {
+      Int(id) < catalog.parts.size and quantity <= catalog.parts[id].stock
+    }
+}
+
+// Once a number has been replaced, it isn't brought back or replaced again.
+spec fn is_one_way(route: [Frozen<Notice>]) -> Bool {
+  every i in 0..route.size {
+    every j in i..route.size {
+      not route[j].new_parts.has(route[i].replaced)
+        and (i == j or route[i].replaced != route[j].replaced)
+    }
+  }
+}
+
+spec fn is_offered(kit: Kit, offers: [Offer]) -> Bool {
+  any each in offers {
+    every id: PartId { count_of(each.kit.parts, id) == count_of(kit.parts, id) }
   }
 }
 
@@ -88,6 +144,8 @@ type Draft { kit: Kit, kept: List<PartId>, outlook: Standing, serial: Size }
 data Contents { parts: List<(PartId, Quantity)>, kept: List<PartId> }
 
 fn Contents.new(kit: Kit, kept: [PartId]) -> Contents {
+  claim result.describes(kit, kept)
+
   Contents { parts: kit.parts.map((id, quantity) => (id, quantity)).sorted(), kept: kept.sorted() }
 }
 
@@ -114,6 +172,8 @@ spec fn Agenda.comes_from(self, catalog: Catalog, opened: PartId) -> Bool {
 }
 
 fn Agenda.add(edit self, survey: Survey, take kit: Kit, take kept: List<PartId>) {
+  claim @grew_from(old self) and @has_seen(kit, kept) and @is_tangled == old @is_tangled
+
   @serial += 1
   draft = Draft { outlook: survey.outlook(kit.parts, kept), kit, kept, serial: @serial }
   if @seen.add(Contents(draft.kit, draft.kept)) {
@@ -125,11 +185,21 @@ fn Agenda.add(edit self, survey: Survey, take kit: Kit, take kept: List<PartId>)
 
 // `kept` is that of the draft that the decision was about.
 fn Agenda.add_choices(edit self, survey: Survey, decision: Decision, kept: [PartId]) {
+  claim @grew_from(old self)
+  claim @is_tangled or (not old @is_tangled and @has_seen_all(decision, kept))
+
   if decision.passed_over.any(kit => not @seen.has(Contents(kit, kept))) { @is_tangled = true }
   for choice in decision.choices { @add(survey, choice.0, choice.1) }
 }
 
 fn Agenda.next(edit self) -> Draft? {
+  claim @is_tangled == old @is_tangled and identical(@seen, old @seen)
+  claim if result is some(draft) {
+    @is_without(old self, draft)
+  } else {
+    identical(@drafts.items(), old @drafts.items())
+  }
+
   if @drafts.is_empty() and @is_tangled {
     @repeats.pop(goes_first)
   } else {
@@ -154,9 +224,17 @@ fn decide(catalog: Catalog, draft: Draft, id: PartId, closes_loop: Bool) -> Deci
     every choice in result.choices { comes_from(choice.0, catalog, draft.kit.opened) }
   }
 
+  claim result.is_too_large or result.is_thorough(draft, id, catalog)
+
   part = catalog.parts[id]
   var decision = Decision {}
-  for notice in reverse part.notices {
+  for at, notice in reverse part.notices {
+    invariant decision.is_too_large
+      or every each in part.notices[at..] { decision.has_followed(draft, each.value) }
+    invariant if comes_from(draft.kit, catalog, draft.kit.opened) {
+      every choice in decision.choices { comes_from(choice.0, catalog, draft.kit.opened) }
+    }
+
     var next = draft.kit.following(notice)
     if next is some(kit) and leads_back(draft.kit, notice.value) {
       decision.passed_over.push(kit)
@@ -207,6 +285,10 @@ fn route_through(kit: Kit, notice: Frozen<Notice>) -> List<Frozen<Notice>>? {
 
 // What's known in advance about each number that the opened one leads to.
 type Survey { catalog: read Catalog, numbers: Map<PartId, Surveyed> }
+  claim every id, number in @numbers {
+    Int(id) < @catalog.parts.size
+      and (number.if_replaced is none) == @catalog.parts[id].notices.is_empty()
+  }
 
 type Surveyed {
   // Unless they're in a loop, a number is higher than all that replace it.
@@ -217,6 +299,8 @@ type Surveyed {
 }
 
 fn Survey.new(catalog: Catalog, car: Car, opened: PartId) -> Survey {
+  claim identical(result.catalog, catalog)
+
   var survey = Survey { catalog, numbers: Map() }
   for height, id in newest_first(catalog, opened) {
     part = catalog.parts[id]
@@ -255,6 +339,12 @@ fn Survey.closes_loop(self, id: PartId) -> Bool {
 
 // Taking the highest first means that a number is decided once, when its whole quantity is known.
 fn Survey.next_to_decide(self, draft: Draft) -> PartId? {
+  claim if result is some(id) {
+    draft.kit.parts.has(id) and not draft.kept.has(id)
+  } else {
+    draft.is_final(@catalog)
+  }
+
   undecided = draft.kit.parts.keys()
     .filter(id => @numbers[id].if_replaced is not none and not draft.kept.has(id))
   undecided.max_by(id => @numbers[id].height)

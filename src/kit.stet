@@ -72,11 +72,7 @@ pub fn Kit.along(opened: PartId, notices: [Frozen<Notice>]) -> Kit? {
   claim if result is some(kit) { kit.opened == opened and identical(kit.notices[..], notices) }
 
   var kit = Kit(opened)
-  for at, notice in notices {
-    invariant kit.opened == opened and identical(kit.notices[..], notices[..at])
-
-    kit = try kit.following(notice)
-  }
+  for notice in notices { kit = try kit.following(notice) }
 
   kit
 }

@@ -57,6 +57,9 @@ pub fn follow(catalog: Catalog, car: Car, opened: PartId) -> Supply {
     spec earlier = agenda
     spec is_sound = not agenda.is_tangled and not has_overflowed
     draft = agenda.next() else break
+
+    // The proof only just passes without this.
+    prove comes_from(draft.kit, catalog, opened) and agenda.comes_from(catalog, opened)
     part = survey.next_to_decide(draft) else {
       spec finished = draft
       made = Offer(catalog, car, draft.kit)
@@ -186,6 +189,13 @@ fn Agenda.add(edit self, survey: Survey, take kit: Kit, take kept: List<PartId>)
 // `kept` is that of the draft that the decision was about.
 fn Agenda.add_choices(edit self, survey: Survey, decision: Decision, kept: [PartId]) {
   claim @grew_from(old self)
+  claim every opened: PartId {
+    if (old self).comes_from(survey.catalog, opened)
+        and (every choice in decision.choices { comes_from(choice.0, survey.catalog, opened) }) {
+      @comes_from(survey.catalog, opened)
+    }
+  }
+
   claim @is_tangled or (not old @is_tangled and @has_seen_all(decision, kept))
 
   if decision.passed_over.any(kit => not @seen.has(Contents(kit, kept))) { @is_tangled = true }

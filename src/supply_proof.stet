@@ -178,7 +178,6 @@ proof fn gets_there(
     if from.is_decided(id, seen, catalog) { is_offered(wanted, offers) }
   } by {
     if route.find_where(each => each.replaced == id) is some(at) {
-      prove any next in seen { next.follows(from, route[at].value) }
       prove every next in seen {
         if next.follows(from, route[at].value) { is_offered(wanted, offers) }
       } by {
@@ -192,15 +191,6 @@ proof fn gets_there(
         if next.keeps(from, id) { is_offered(wanted, offers) }
       } by {
         same_counts(from, next, route)
-        ids = wanted.parts.keys()
-        if ids.find(id) is some(at) {
-          count_differs_at(
-            ids,
-            at,
-            each => not from.kept.has(each),
-            each => not next.kept.has(each),
-          )
-        }
 
         gets_there(next, wanted, seen, offers, catalog)
       }
@@ -278,16 +268,6 @@ proof fn after_offer(
   require earlier.loses_nothing(had, catalog), agenda.is_without(earlier, draft)
   require draft.is_final(catalog), identical(made.kit, draft.kit)
   claim agenda.loses_nothing(had + [made], catalog)
-
-  prove every each in agenda.seen {
-    if each.describes(draft.kit, draft.kept) { each.is_final(catalog) and each.holds(made.kit) }
-  }
-
-  prove every each in agenda.seen {
-    if each.is_settled(agenda.seen, had, catalog) {
-      each.is_settled(agenda.seen, had + [made], catalog)
-    }
-  }
 }
 
 proof fn is_now_decided(
@@ -311,10 +291,6 @@ proof fn is_now_decided(
       }
     }
   }
-
-  prove if catalog.parts[id].stock >= contents.count(id) {
-    agenda.has_seen(draft.kit, draft.kept + [id])
-  }
 }
 
 proof fn stays_settled(
@@ -326,10 +302,6 @@ proof fn stays_settled(
 ) {
   require every each in seen { more.has(each) }
   claim if contents.is_settled(seen, offers, catalog) { contents.is_settled(more, offers, catalog) }
-
-  prove every id: PartId {
-    if contents.is_decided(id, seen, catalog) { contents.is_decided(id, more, catalog) }
-  }
 }
 
 proof fn after_decision(

@@ -90,7 +90,10 @@ fn bare(text: Str) -> Text {
   kept
 }
 
-fn shapes(text: Str) -> Text { text.replace("b", "8").replace("o", "0").replace("s", "5") }
+// These are the only look-alikes that a drawn search can have.
+fn shapes(text: Str) -> Text {
+  text.replace("b", "8").replace("o", "0").replace("s", "5").replace("l", "1")
+}
 
 fn is_whole_match(typed: [u8], number: [u8]) -> Bool {
   first = typed.first() else return number.is_empty()

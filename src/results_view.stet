@@ -45,6 +45,7 @@ fn heading(verdict: Verdict, is_first: Bool) {
 fn hit_row(lookup: Lookup, hit: Hit, is_selected: Bool) {
   part = lookup.catalog.parts[hit.part]
   reason = wording.reason(lookup.catalog.spellings, lookup.car, part)
+  stock = wording.stock(part)
   tint = if is_selected { looks.plain } else { Style { color: looks.color(hit.verdict) } }
   var number = copy part.number
   if hit.closeness == :look_alike { number += " ≈" }
@@ -54,6 +55,6 @@ fn hit_row(lookup: Lookup, hit: Hit, is_selected: Bool) {
     ui.label(unicode.pad_end(number, 11), style: looks.strong)
     ui.label(part.description, width: :fill)
     if not reason.is_empty() { ui.label(reason, style: tint, width: :percent(35)) }
-    ui.label(wording.stock(part), align: :right, width: :fixed(12))
+    ui.label(stock, align: :right, width: :fixed(max(stock.size, 12)))
   })
 }

@@ -234,6 +234,12 @@ test "a reload keeps the call and the opened number, even if the rows have moved
   expect lines.join("|").contains("Can ship today|1 complete set|")
 }
 
+test "a large stock is shown in full" {
+  run_as_written()
+  rewrite("stock.csv", "BP-4410,12", "BP-4410,1234567")
+  expect selected_after("r/4410\r").ends_with(" 1234567 in stock")
+}
+
 test "a condition that a reload adds has to be answered" {
   run_as_written()
   rewrite("fitment.csv", "GK-3021,Norda Vela,,,", "GK-3021,Norda Vela,,,Engine != hybrid")

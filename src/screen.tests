@@ -2,6 +2,7 @@
 import random { Rng }
 import extra/term_ui as ui
 import ./app { App }
+import ./boxes { Packed }
 import ./caller { Built, Caller }
 import ./load
 import ./looks
@@ -15,10 +16,16 @@ const erase_line = "\x15"
 // These follow the order of the verdicts.
 const marks: List<Text> = ["✓", "?", "✗"]
 const groups: List<Text> = ["Fits", "Depends on a detail", "Doesn't fit"]
+const shipping: List<Text> = ["Can ship today", "In stock, but depends on a detail", "Doesn't fit"]
+const own_verdicts: List<Text> = ["fits.", "might fit:", "doesn't fit:"]
 
 with Fs, Disk = samples.disk_with_demo()
 
 type Counter { app: App, session: ui.Session }
+
+fn Counter.new() -> Counter {
+  Counter { app: App.new(load.from_folder("shop")), session: ui.Session.new((80, 40), looks.theme) }
+}
 
 // Returns the lines on the screen after these keys, without their padding.
 fn Counter.press(edit self, keys: Str, rows: Int = 40) -> List<Text> {
@@ -29,6 +36,13 @@ fn Counter.press(edit self, keys: Str, rows: Int = 40) -> List<Text> {
   })
 
   frame.text().lines().map(line => line.words().list().join(" "))
+}
+
+// The same, on a screen that's tall enough to need no scroll bar.
+fn Counter.read_whole(edit self, keys: Str) -> List<Text> {
+  var lines = @press(keys)
+  while lines.any(line => line.ends_with("┃")) { lines = @press("", rows: lines.size * 3) }
+  lines
 }
 
 // Draws a catalog and saves it. Its last part puts every vehicle and value in the dialogs' lists.
@@ -44,12 +58,15 @@ fn publish(edit rng: Rng) -> Paper {
     swaps: [],
   })
 
-  files = written.files(edit rng)
+  save(written.files(edit rng))
+  written
+}
+
+fn save(files: load.Files) {
   Fs.write_file("shop/parts.csv", files.parts)
   Fs.write_file("shop/stock.csv", files.stock)
   Fs.write_file("shop/fitment.csv", files.fitment)
   Fs.write_file("shop/replacements.csv", files.replacements)
-  written
 }
 
 // The caller gives, changes or takes back one answer. Returns the keys that record it.
@@ -109,11 +126,7 @@ test "the headings, marks and stock in the results are the model's, all through 
 ) {
   run_as_written()
   var rng = random.new(seed), written = publish(edit rng), asking = Caller {}, typed = ""
-  var counter = Counter {
-    app: App.new(load.from_folder("shop")),
-    session: ui.Session.new((80, 40), looks.theme),
-  }
-
+  var counter = Counter()
   for _ in 0..12 {
     var keys = ""
     match rng.below(12) {
@@ -127,5 +140,114 @@ test "the headings, marks and stock in the results are the model's, all through 
     }
 
     check_results(counter.press(keys), written, asking, typed)
+  }
+}
+
+// An offer as it's read from the page. The order of its parts doesn't matter.
+data Reading { heading: Text, amount: Text, parts: Set<Text> }
+
+fn model_reading(written: Paper, asking: Caller, opened: Int, packed: Packed) -> Reading {
+  var amount = "{packed.sets} complete set{if packed.sets == 1 { "" } else { "s" }}"
+  if packed.contents.values() == [1] { amount = "{packed.sets} in stock" }
+  if packed.contents.has(opened) { amount += " of this number itself" }
+  parts = packed.contents.map((at, quantity) => {
+    item = written.parts[at]
+    line = "{marks[Int(asking.on_part(item))]} {quantity} × {item.number} {item.description}"
+    "{line.trim()} {shelf(item)}"
+  })
+
+  Reading { heading: shipping[Int(packed.verdict)], amount, parts: Set.of(parts) }
+}
+
+fn read_offers(lines: [Text]) -> List<Reading> {
+  var offers = List<Reading>(), heading = ""
+  for line in lines {
+    if shipping.has(line) or line == "Not in stock" {
+      heading = line
+    } else if line.cut(' ') is (count, some(rest))
+        and count.to_int() is not none
+        and (rest.starts_with("in stock") or rest.starts_with("complete set")) {
+      offers.push(Reading { heading, amount: line, parts: Set() })
+    } else if is_marked(line) {
+      _ = offers[offers.size - 1].parts.add(line)
+    }
+  }
+
+  offers
+}
+
+// Whether a line such as "N-1: A → B + 2 × C" is one of the notices on paper.
+fn is_on_paper(line: Str, written: Paper) -> Bool {
+  (start, some(new_parts)) = line.cut_text(" → ") else return false
+  written.parts.any(item => item.swaps.any(swap => {
+    expected: List<Text> = swap.new_parts.map((at, quantity) => {
+      "{if quantity == 1 { "" } else { "{quantity} × " }}{written.parts[at].number}"
+    })
+
+    shown: List<Text> = new_parts.split_text(" + ").map(each => "{each}")
+    start == "{swap.name}: {item.number}" and shown.sorted() == expected.sorted()
+  }))
+}
+
+fn check_page(lines: [Text], written: Paper, asking: Caller, opened: Int) {
+  item = written.parts[opened]
+  verdict = Int(asking.on_part(item))
+  own = lines.find_where(is_marked) else panic("there's no verdict in {lines}")
+  expect lines[own - 1].starts_with(item.number)
+  expect lines[own].starts_with("{marks[verdict]} This number {own_verdicts[verdict]}")
+
+  end = lines.find("{item.number} is listed for") else lines.size - 1
+  offers = read_offers(lines[own + 1..end])
+  in_stock = offers.filter(offer => not offer.amount.starts_with("0 "))
+  expected = boxes.in_stock(written, asking, opened)
+    .map(packed => model_reading(written, asking, opened, packed))
+  expect in_stock.filter(offer => not expected.has(offer)) == []
+  if not lines.any(line => line.starts_with("There are too many combinations")) {
+    expect expected.filter(offer => not in_stock.has(offer)) == []
+    expect lines.has("Nothing that fits can be shipped today.")
+      == expected.all(offer => offer.heading == "Doesn't fit")
+  }
+
+  for offer in offers {
+    if not offer.amount.starts_with("0 ") { continue }
+    has_misfit = offer.parts.any(line => line.starts_with("✗"))
+    expect offer.heading == if has_misfit { "Doesn't fit" } else { "Not in stock" }
+  }
+
+  expect lines.filter(line => line.starts_with("N-") and not is_on_paper(line, written)) == []
+
+  // Each of the number's own rows is a run of marks, and "or" comes between them.
+  for_vehicle = item.rows.filter(row => asking.could_be_for(row))
+  rows = (if for_vehicle.is_empty() { item.rows } else { for_vehicle }).map(row => {
+    verdicts = asking.on_row(row)
+    if verdicts.is_empty() { marks[0] } else { verdicts.map(each => marks[Int(each)]).join("") }
+  })
+
+  shown = lines[end..lines.size - 1].split_where(line => line == "or").map(run => {
+    run.filter(is_marked).map(line => "{line.cut(' ').0}").join("")
+  })
+
+  expect shown.filter(run => not run.is_empty()).sorted() == rows.sorted()
+}
+
+test "an opened number's headings, sets and parts are the model's, all through a call" (seed: u64) {
+  run_as_written()
+  var rng = random.new(seed), written = publish(edit rng), asking = Caller {}, opened = 0
+  var counter = Counter()
+  for step in 0..10 {
+    var keys = ""
+    if step == 0 or rng.chance(0.2) {
+      opened = rng.below(written.parts.size)
+      keys = "/{paper.repunctuated(edit rng, written.parts[opened].number)}\r\r"
+    } else if rng.chance(0.2) {
+      // The same numbers come back with other stock, and in another order.
+      for edit item in written.parts { item.stock = rng.below(30) }
+      save(written.files(edit rng))
+      keys = "r"
+    } else {
+      keys = answer(edit rng, edit asking)
+    }
+
+    check_page(counter.read_whole(keys), written, asking, opened)
   }
 }

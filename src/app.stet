@@ -37,6 +37,11 @@ fn App.closest_hit(self) -> Size { @lookup.hits.find_min_by(hit => hit.distance(
 pub fn App.search(edit self, typed: Str) {
   claim identical(@lookup.car, old @lookup.car) and @lookup.typed == typed
 
+  // No other result is a closer match than the selected one.
+  claim every hit in @lookup.hits.value {
+    @selected_hit() is some(chosen) and chosen.distance() <= hit.distance()
+  }
+
   @lookup = Lookup(@lookup.catalog, @lookup.car, typed)
   @selected = @closest_hit()
 }

@@ -127,6 +127,20 @@ test "the one kit that can ship is found among a billion that can't" {
   expect supply.offers.size == max_offers and not supply.is_complete
 }
 
+test "the one kit that fits is found, though each old number in stock is tried first" {
+  var parts: List<Text> = ["K,,"], stock = List<Text>()
+  var fitment = List<Text>(), replacements = List<Text>()
+  for n in 0..30 {
+    parts += ["OLD{n},,", "NEW{n},,"]
+    stock += ["OLD{n},1", "NEW{n},1"]
+    fitment += ["OLD{n},Kite,,,", "NEW{n},Norda Vela,,,"]
+    replacements += ["N,K,OLD{n},1", "M,OLD{n},NEW{n},1"]
+  }
+
+  catalog = load.from_files(samples.files_with(parts, stock, fitment, replacements))
+  expect follow(catalog, vela(), id_of(catalog, "K")).offers[0].standing() == :ready
+}
+
 test "a kit that's too large to count isn't passed over in silence" {
   catalog = catalog_of([("A", 0), ("B", 0), ("C", 1)], ["N,A,B,5000000000", "M,B,C,5000000000"])
   supply = follow(catalog, Car {}, id_of(catalog, "A"))

@@ -77,6 +77,10 @@ test "a stray Enter, a cancel, a bad date and an unlisted value all answer nothi
   expect lines_after("vvela\r/7702\r{keys}").has("Car Norda Vela")
 }
 
+test "a date that's refused doesn't clear the one that was given" {
+  expect lines_after("vvela\rb2014\rb-13\r{escape}").has("Car Norda Vela · Built: 2014")
+}
+
 test "a stray Enter keeps an answer that was already given" {
   expect lines_after("vvela\rb2014\rv\rb\rd\r\r").has("Car Norda Vela · Built: 2014")
 }
@@ -213,6 +217,12 @@ test "a number with no replacement says so, and marks each of its conditions" {
   expect lines.join("|").contains("✓ Astor Kite|✗ built up to 2009-06-30|? Gearbox: manual|")
 }
 
+test "Enter opens the highlighted number" {
+  keys = "vvela\r{down.repeat(each(0..20))}"
+  number = selected_after(keys).split(' ').get(1) else panic("nothing is highlighted")
+  expect lines_after("{keys}\r")[3].starts_with("{number} ")
+}
+
 test "Escape goes back to the same results" {
   expect selected_after("/bp\r{down}\r{escape}").starts_with("? BP-4520")
 }
@@ -232,6 +242,22 @@ test "a reload keeps the call and the opened number, even if the rows have moved
   lines = lines_after("vvela\r/hb5000\r\rayes\rr")
   expect lines[0].contains("Reloaded") and lines.has("HB-5000 Front hub with bearing replaced")
   expect lines.join("|").contains("Can ship today|1 complete set|")
+}
+
+test "the number that was typed is opened, though a look-alike fits better" {
+  run_as_written()
+  rewrite("parts.csv", "status\n", "status\n8P-8810,Look-alike,\n")
+  rewrite("fitment.csv", "conditions\n", "conditions\n8P-8810,*,,,\n")
+  expect lines_after("rvvela\r/bp8810\r\r")[3] == "BP-8810 Front brake pads"
+}
+
+test "a list that was cut short says so, and doesn't say that nothing can ship" {
+  run_as_written()
+  rewrite("replacements.csv", "CA-1185,1\n", "CA-1185,5000000000\n")
+  rewrite("replacements.csv", "BT 12.40,2\n", "BT 12.40,5000000000\n")
+  lines = lines_after("r/ca1180\r\r")
+  expect lines.any(line => line.starts_with("There are too many combinations to list."))
+  expect not lines.has("Nothing that fits can be shipped today.")
 }
 
 test "a large stock is shown in full" {
@@ -255,6 +281,18 @@ test "a reload that fails changes nothing, and goes on saying so" {
   expect lines_after("r").any(line => line.contains("stock.csv, line 3: the quantity"))
   expect lines_after("r{escape}n")[0].contains("Reload failed")
   expect selected_after("r{escape}/4410\r").ends_with("12 in stock")
+}
+
+test "the warning of a failed reload goes once one succeeds" {
+  run_as_written()
+  var app = App.new(samples.demo()), session = ui.Session.new((80, 24), looks.theme)
+  rewrite("stock.csv", "BP-4410,12", "BP-4410,many")
+  session.send_keys("r{escape}", uses_alt: false)
+  expect render(edit session, edit app).text().contains("Reload failed")
+
+  rewrite("stock.csv", "many", "12")
+  session.send_keys("r", uses_alt: false)
+  expect not render(edit session, edit app).text().contains("Reload failed")
 }
 
 test "any keys on any screen leave the interface working" (

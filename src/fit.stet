@@ -112,11 +112,28 @@ pub type Question = build_date | detail(Name)
 
 // Returns what to ask the caller in order to settle a part that has these listings.
 pub fn open_questions(listings: [Listing], car: Car) -> List<Question> {
+  // There's always something to ask about a part that depends on a detail, and nothing is asked in
+  // vain.
+  claim result.is_empty() == (verdict(listings, car) != :depends)
+  claim every question in result {
+    any listing in listings {
+      listing.verdict(car) == :depends and any each in listing.conditions {
+        each.verdict(car) == :depends and is_about(question, each)
+      }
+    }
+  }
+
   var questions = List<Question>()
   if verdict(listings, car) != :depends { return questions }
-  for listing in listings {
+  for row, listing in listings {
+    invariant not questions.is_empty()
+      or every each in listings[..row] { each.verdict(car) != :depends }
+
     if listing.verdict(car) != :depends { continue }
-    for condition in listing.conditions {
+    for at, condition in listing.conditions {
+      invariant not questions.is_empty()
+        or every each in listing.conditions[..at] { each.verdict(car) != :depends }
+
       if condition.verdict(car) != :depends { continue }
       _ = questions.push_unique(match condition {
         :built(_) => :build_date
@@ -135,6 +152,13 @@ spec fn is_answered(condition: Condition, car: Car) -> Bool {
   match condition {
     :built(_) => car.built is not none
     :detail(name, _) => car.answers.has(name)
+  }
+}
+
+spec fn is_about(question: Question, condition: Condition) -> Bool {
+  match condition {
+    :built(_) => question == :build_date
+    :detail(name, _) => question == :detail(name)
   }
 }
 

@@ -58,6 +58,8 @@ pub spec fn is_honest(offer: Offer, catalog: Catalog, car: Car) -> Bool {
 pub fn Offer.standing(self) -> Standing { standing_of(@verdict, @sets > 0) }
 
 pub fn Offer.open_questions(self, catalog: Catalog, car: Car) -> List<Question> {
+  claim @verdict == :depends or result.is_empty()
+
   if @verdict != :depends { return [] }
   var questions = Set<Question>()
   for part, _ in @kit.parts {

@@ -1,4 +1,8 @@
+import random
 import ./build_date
+import ./caller
+import ./load
+import ./paper { plain }
 import ./samples { Spelled, demo, spell, vela }
 import ./wording
 
@@ -9,6 +13,24 @@ test "only the details and values that matter for the vehicle are offered" {
   expect all(demo(), van) == [:detail(fit.vehicle), :build_date, :detail(engine)]
   expect values(demo(), van, engine) == [name_of("2.0 diesel")]
   expect values(demo(), van, fit.vehicle).size == 3
+}
+
+test "every value that a row for the vehicle allows or excludes can be chosen" (seed: u64) {
+  var rng = random.new(seed)
+  (written, asking) = (paper.draw(edit rng, has_loops: false), caller.draw(edit rng))
+  catalog = load.from_files(written.files(edit rng))
+  rows = written.parts.flat_map(item => item.rows)
+  expect values(catalog, asking.car(), fit.vehicle).map(name => Text(name))
+    == Set.of(rows.flat_map(row => row.vehicles.map(plain))).keys().sorted()
+
+  demands = rows.filter(row => asking.could_be_for(row)).flat_map(row => row.demands)
+  for (detail, _) in paper.details {
+    mentioned = demands.filter(each => each.detail == detail).flat_map(each => each.values)
+    expect values(catalog, asking.car(), name_of(detail)).map(name => Text(name))
+      == Set.of(mentioned.map(plain)).keys().sorted()
+    expect all(catalog, asking.car()).has(:detail(name_of(detail)))
+      == (not mentioned.is_empty() or asking.answers.has(detail))
+  }
 }
 
 test "a vehicle is found whatever the spaces, punctuation and order of words" {

@@ -1,3 +1,4 @@
+import ./listings
 import ./samples { vela }
 
 fn reason_for(number: Str, car: Car) -> Text {
@@ -14,4 +15,18 @@ expect reason_for("WP-3020", vela([("engine", "2.0 diesel")])) == "for Engine: n
 test "nothing is asked for a listing that's already ruled out" {
   expect reason_for("BD-300/V", samples.car([("Vehicle", "Norda T-40 Van")])) == ""
   expect reason_for("BD-300/V", vela()) == "needs build date"
+}
+
+fn worded(vehicles: Str, from: Str, to: Str, details: Str) -> List<Text> {
+  var spellings = Spellings.new()
+  listing = listings.read(edit spellings, vehicles, from, to, details)
+  listing.conditions.map(stated => condition(spellings, stated))
+}
+
+test "a condition is put to the clerk as the catalog states it" {
+  expect worded("Ka|Ka+", "", "", "Engine=1.2|1.6; ABS!=no")
+    == ["Ka or Ka+", "Engine: 1.2 or 1.6", "ABS: not no"]
+  expect worded("*", "2014-03-17", "", "") == ["built from 2014-03-17"]
+  expect worded("*", "", "2014-03-16", "") == ["built up to 2014-03-16"]
+  expect worded("*", "2012-01-01", "2014-03-16", "") == ["built 2012-01-01 to 2014-03-16"]
 }

@@ -13,6 +13,8 @@
 7. A catalog with a mistake in it is refused whole, so a lost line can't make a part fit or a kit look complete.
 8. If I type a listed vehicle or value in full and press Enter, that is the one recorded, whatever else the catalog lists.
 9. The answer recorded is always the one that was highlighted.
+10. A part that matches my search is never left out. Nor is a kit that's in stock, unless the screen says that the list was cut short.
+11. The offers on a page are those of the number that I opened.
 
 ## Other rules
 - Only the parts that ship have to fit. If A is replaced by B and B by C, then C is judged by its own conditions, whatever those of A and B say.
@@ -25,6 +27,7 @@
 - Two numbers that differ only in case, accents, spaces or punctuation are the same part, and can't both be in parts.csv.
 - In fitment.csv, vehicles, details and values ignore case and spaces, but not punctuation: a 1.6 isn't a 16.
 - Accents don't count in the list of vehicles or values, except that of two names that differ only in them, the one that's typed exactly comes first.
+- A notice's name ignores case, spaces and punctuation, so rows for N-1 and n1 with the same old number are one kit.
 - A second stock row for a part, or a second row for it in one kit, is a mistake and isn't added up. So is a notice that replaces a number by itself.
 - fitment.csv and replacements.csv can't have extra columns, which could hold conditions. The other two files can.
 - A build date such as 3/4/2014 or 03/14 is refused as ambiguous.
@@ -33,6 +36,6 @@
 - Offers are alternatives that may share stock, so their quantities don't add up. Old and new stock of one component aren't mixed to make a set.
 - Among offers in one group, those reached by fewer notices come first, and then those with more sets.
 - A replaced number with too little stock only shows in the trail of notices.
-- Notices may form a loop. One that leads back to a number that the kit has already replaced isn't followed.
-- Nested alternatives multiply, so the search stops at 100 offers or 20,000 steps, trying the most shippable first. The screen says so when it stops early, or when a quantity is too large to count.
+- Notices may form a loop. One that would bring a number back from its own replacements isn't followed. If it leads to a number that another branch of the kit has replaced, that number is replaced in the same way.
+- Nested alternatives multiply, so the search stops at 100 offers or 20,000 steps, trying the most shippable first. A second route to the same parts, which only matters in some loops, is tried last. The screen says so when it stops early, or when a quantity is too large to count.
 - The stock is as it was at the last load. A reload keeps the call. If it fails, the earlier catalog stays in use, and the title row says so until one succeeds.

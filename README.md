@@ -45,17 +45,41 @@ The folder has four UTF-8 CSV files, which the program only reads. demo/ has an 
 | replacements.csv | notice, old, new, quantity | Rows with the same notice and old number make one kit. Different notices are alternatives. |
 
 ## What's proved
-These hold for the catalog as it was loaded and the answers as they were recorded.
+The proofs start from the rows as they were read and the answer that was chosen, and stop at the values that the screen is drawn from.
 
+**Loading**
+- If any row is found to have a mistake, the catalog doesn't load. In one that loads, each number leads to its own part. Reading a row, and telling what's a mistake, are only tested.
+
+**The car**
 - A vehicle or value in a list is its first choice when it's typed in full, whatever else is listed. Which spellings count as the same name, and that Enter records the choice, are only tested.
+- An answer changes only its own detail, except that changing or clearing the vehicle forgets the rest. A search or a reload keeps the car, and a new call forgets it. "Something else" rules out just the values in its list.
+
+**Fitting**
 - A part only fits if every condition of one of its rows is answered and met. However the missing details turn out, neither "fits" nor "doesn't fit" was wrong. An exact answer always settles its condition.
+- A part that depends on a detail always has a question to ask, and each is about an open condition of a row that could still fit.
+
+**Searching**
+- Each part that matches is listed once, in its group, and no other part is. With no number typed, no part that fits or might fit is hidden. A number that's typed in full, with no `?` or `*`, is listed as an exact match whatever the car, and the selection starts on the closest match. Which spellings count as the same number, and what part of a number matches, are only tested.
+
+**Replacements**
 - An offered kit is reached from the opened number by the catalog's notices, each followed from old to new. A number that no notice replaces is only offered as itself.
+- A kit has every part that its notices call for. Quantities multiply along a chain, and add up for a shared part. A kit's quantity is exactly the number of complete sets in stock.
 - A kit fits exactly when all of its parts fit, whatever the old number does.
-- Following a notice multiplies quantities, and adds them up for a shared part. A kit's quantity is exactly the number of complete sets in stock.
-- The verdicts and quantities that the screen is drawn from are never left over from an earlier car or catalog.
+- Every kit that the notices lead to and that's in stock is offered, counting those in which each number is replaced at most once and doesn't come back. The proof leaves out a list that was cut short, and a *tangle*: a loop of notices where going round changes the parts or their quantities. The offers in a tangle are only tested. So is it that nothing but a loop counts as a tangle, and that a list is only cut short at its limits.
+- The offers on an opened page are those of its own number, which stays open through an answer, or a reload that still lists it. That Enter opens the highlighted number is only tested.
+- The results and offers that the screen is drawn from are never left over from an earlier car or catalog.
+
+## What's checked as it runs
+A notice is only applied to a kit that has its old number, and no kit is empty. If either failed, the key would be undone and the last row would say so.
 
 ## What's only tested
-Reading the files and typed dates, matching numbers and vehicles, and the screen and its keys. So are the rest of a list's order and finding every kit that's in stock, which are compared with slow models on small catalogs. The scripts in test/ type into the built program, once with 200,000 parts and 600,000 fitting rows, which load in about a second and take about 450 MB.
+Catalogs of up to 12 parts are drawn at random, and saved in the ways that spreadsheets do. These are compared with slow models that share no code with the program:
+
+- The catalog loads as it was written, with each condition, date, quantity and direction of a notice. One mistake in any row refuses it.
+- For a drawn car, a search gives the right parts in the right order. Each number has the right offers, with loops or without, and the lists have the right values to choose from.
+- All through a call that's typed key by key, the screen has the right headings, counts, marks, sets and stock, on the results and on an opened page.
+
+The rest of a list's order has a slow model too, and typed dates are tried in drawn years. Broken CSV, the wording of conditions and reasons, the warnings, and which offers survive when there are very many, have only examples. Colors aren't tested. The scripts in test/ type into the built program, once with 200,000 parts and 600,000 fitting rows, which load in about a second and take about 450 MB.
 
 ## The code
-The rules are in src/fit.stet, kit.stet, offer.stet and supply.stet, and searching is in search.stet and pattern.stet. questions.stet has the lists of vehicles and values. load.stet reads the files, app.stet has the state of the interface, and the view files draw it. NOTES.md has the open questions and the finer rules.
+The rules are in src/fit.stet, kit.stet, offer.stet and supply.stet, and searching is in search.stet and pattern.stet. questions.stet has the lists of vehicles and values. load.stet reads the files, app.stet has the state of the interface, and the view files draw it. supply_proof.stet shows why no kit is left out. paper.tests draws catalogs, and caller.tests and boxes.tests have their slow models. NOTES.md has the open questions and the finer rules.

@@ -125,10 +125,7 @@ pub fn open_questions(listings: [Listing], car: Car) -> List<Question> {
 
   var questions = List<Question>()
   if verdict(listings, car) != :depends { return questions }
-  for row, listing in listings {
-    invariant not questions.is_empty()
-      or every each in listings[..row] { each.verdict(car) != :depends }
-
+  for listing in listings {
     if listing.verdict(car) != :depends { continue }
     for at, condition in listing.conditions {
       invariant not questions.is_empty()

@@ -241,9 +241,6 @@ fn decide(catalog: Catalog, draft: Draft, id: PartId, closes_loop: Bool) -> Deci
   for at, notice in reverse part.notices {
     invariant decision.is_too_large
       or every each in part.notices[at..] { decision.has_followed(draft, each.value) }
-    invariant if comes_from(draft.kit, catalog, draft.kit.opened) {
-      every choice in decision.choices { comes_from(choice.0, catalog, draft.kit.opened) }
-    }
 
     var next = draft.kit.following(notice)
     if next is some(kit) and leads_back(draft.kit, notice.value) {

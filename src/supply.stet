@@ -74,9 +74,10 @@ pub fn follow(catalog: Catalog, car: Car, opened: PartId) -> Supply {
     decision = decide(catalog, draft, part, survey.closes_loop(part))
     has_overflowed = has_overflowed or decision.is_too_large
     spec taken = agenda
+    spec decided = decision
     agenda.add_choices(survey, decision, draft.kept)
     proof if not agenda.is_tangled and not has_overflowed {
-      after_decision(earlier, taken, agenda, draft, part, decision, offers, catalog)
+      after_decision(earlier, taken, agenda, draft, part, decided, offers, catalog)
     }
   }
 
@@ -187,7 +188,7 @@ fn Agenda.add(edit self, survey: Survey, take kit: Kit, take kept: List<PartId>)
 }
 
 // `kept` is that of the draft that the decision was about.
-fn Agenda.add_choices(edit self, survey: Survey, decision: Decision, kept: [PartId]) {
+fn Agenda.add_choices(edit self, survey: Survey, take decision: Decision, kept: [PartId]) {
   claim @grew_from(old self)
   claim every opened: PartId {
     if (old self).comes_from(survey.catalog, opened)
@@ -199,7 +200,7 @@ fn Agenda.add_choices(edit self, survey: Survey, decision: Decision, kept: [Part
   claim @is_tangled or (not old @is_tangled and @has_seen_all(decision, kept))
 
   if decision.passed_over.any(kit => not @seen.has(Contents(kit, kept))) { @is_tangled = true }
-  for choice in decision.choices { @add(survey, choice.0, choice.1) }
+  for (kit, its_kept) in take decision.choices { @add(survey, kit, its_kept) }
 }
 
 fn Agenda.next(edit self) -> Draft? {

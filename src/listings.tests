@@ -32,3 +32,11 @@ test "build dates have to be days, in order" {
   expect conditions(from: "2014-03-17", to: "2014-03-16") fails Mistake { .. }
   expect conditions(from: "2014-03-17", to: "2014-03-17").size == 1
 }
+
+test "two engines on two lines aren't taken for one engine" {
+  expect conditions(details: "Engine != diesel\nhybrid") fails Mistake { .. }
+}
+
+test "a star among vehicles isn't taken for a vehicle" {
+  expect conditions("Kite | *") fails Mistake { .. }
+}

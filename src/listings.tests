@@ -1,3 +1,7 @@
+import random
+import ./paper
+import ./samples
+
 fn conditions(
   vehicles: Str = "*",
   from: Str = "",
@@ -39,4 +43,52 @@ test "two engines on two lines aren't taken for one engine" {
 
 test "a star among vehicles isn't taken for a vehicle" {
   expect conditions("Kite | *") fails Mistake { .. }
+}
+
+// The ways in which someone might write "this or that".
+table Joiner   | text: Str {
+  bar          | "|"
+  bar_and_line | " |\n"
+  line         | "\n"
+  windows_line | "\r\n"
+  unicode_line | "\u{2028}"
+  tab          | "\t"
+  semicolon    | "; "
+  word         | " or "
+  capital_word | " OR "
+}
+
+test "however a row lists its names, it's refused or means what its writer did" (
+  seed: u64,
+  joiner: Joiner,
+) {
+  var rng = random.new(seed)
+  (detail, names) = paper.one_of(edit rng, paper.details + [("Vehicle", paper.vehicles)])
+  count = rng.between(1, 3)
+  listed = rng.sample(names + ["*"], count)
+  is_excluded = rng.chance(0.5)
+  text = listed.join(joiner.text)
+
+  listing = Listing {
+    conditions: if detail == "Vehicle" {
+      conditions(if is_excluded { "!= {text}" } else { text })
+    } else {
+      conditions(details: "{detail} {if is_excluded { "!=" } else { "=" }} {text}")
+    },
+  } catch _ {
+    expect listed.has("*")
+      or (count > 1 and not joiner.text.has('|'))
+      or (detail == "Vehicle" and is_excluded)
+    return
+  }
+
+  for name in names {
+    is_meant = (listed.has(name) or listed.has("*")) != is_excluded
+    expect (listing.verdict(samples.car([(detail, name)])) == :fits) == is_meant
+  }
+}
+
+test "a vehicle's name can have the punctuation that real ones do" {
+  expect conditions(each("VW up!", "Golf VII (5G1, BQ1)", "C/K 1500", "Polo 2009>", "Orion")).size
+    == 1
 }

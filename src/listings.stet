@@ -11,6 +11,9 @@ const any_vehicle = "*"
 // These are signs of an operator or a separator that conditions don't have.
 const reserved = ascii_set("=<>!,")
 
+// A vehicle's name may have the other reserved signs, as the VW up! does.
+const never_in_name = ascii_set("=;*")
+
 pub fn read(edit spellings: Spellings, vehicles: Str, from: Str, to: Str, details: Str) -> Listing {
   var conditions = List<Condition>()
   if vehicles.is_empty() {
@@ -68,5 +71,20 @@ fn read_name(edit spellings: Spellings, text: Str) -> Name {
     fail Mistake { message: "a vehicle, a detail or a value is blank" }
   }
 
+  if not is_one_name(name) {
+    fail Mistake { message: "\"{name}\" isn't one name: spell out each, with | between them" }
+  }
+
   spellings.add(name)
+}
+
+// A list or a pattern that was taken for a name would match no car, and so exclude none.
+fn is_one_name(text: Str) -> Bool {
+  text.find_in(never_in_name) is none
+    and not text.char_list().any(is_break)
+    and not unicode.words(text).join(" ").lower_ascii().contains(" or ")
+}
+
+fn is_break(char: Char) -> Bool {
+  unicode.category(char) is :control | :line_separator | :paragraph_separator
 }

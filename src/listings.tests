@@ -92,3 +92,8 @@ test "a vehicle's name can have the punctuation that real ones do" {
   expect conditions(each("VW up!", "Golf VII (5G1, BQ1)", "C/K 1500", "Polo 2009>", "Orion")).size
     == 1
 }
+
+test "an excluded engine stays excluded if a zero-width space was pasted with it" {
+  listing = Listing { conditions: conditions(details: "Engine != diesel\u{200b}") }
+  expect listing.verdict(samples.car([("Engine", "diesel")])) == :does_not_fit
+}

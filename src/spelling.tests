@@ -1,3 +1,6 @@
+import random
+import ./paper
+
 expect search_key(" BP-44 10/a. ") == "bp4410a"
 expect search_key("Škoda\u{a0}–Fabia") == "skodafabia"
 expect search_key("ＢＰ－４４") == "bp44"
@@ -11,4 +14,32 @@ test "a name is shown as it was first spelled" {
   _ = spellings.add("Rear brakes")
   name = spellings.add("REARBRAKES")
   expect spellings.of(name) == "Rear brakes"
+}
+
+// Nobody who reads the catalog can see these.
+const unseen = "\u{ad}\u{200b}\u{200d}\u{200e}\u{202c}\u{2060}\u{fe0f}\u{feff}"
+
+// What a word processor or a web page may have in a character's place.
+fn typeset_forms(char: Char) -> List<Text> {
+  match char {
+    '-' => ["-", "\u{2010}", "\u{2011}", "\u{2013}", "\u{2014}", "\u{2212}"]
+    '\'' => ["'", "\u{2018}", "\u{2019}"]
+    ' ' => [" ", "\u{a0}", "\u{202f}"]
+    'Š' => ["Š", "S\u{30c}"]
+    else => ["{char}"]
+  }
+}
+
+test "names that read the same are the same, wherever they were pasted from" (seed: u64) {
+  var rng = random.new(seed)
+  names: List<Text> = ["Škoda T-40", "Kia cee'd", "Kia ceed", "1.6", "1-6", "16", "diesel"]
+  for name in names {
+    var pasted = ""
+    for char in name.chars {
+      pasted.add(paper.one_of(edit rng, typeset_forms(char)))
+      if rng.chance(0.1) { pasted.push_char(paper.one_of(edit rng, unseen.char_list())) }
+    }
+
+    expect names.filter(other => name_of(other) == name_of(pasted)) == [name]
+  }
 }

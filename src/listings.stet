@@ -67,7 +67,8 @@ fn read_values(edit spellings: Spellings, text: Str) -> List<Name> {
 
 fn read_name(edit spellings: Spellings, text: Str) -> Name {
   name = unicode.trim(text)
-  if name.is_empty() {
+  added = spellings.add(name)
+  if added == Name("") {
     fail Mistake { message: "a vehicle, a detail or a value is blank" }
   }
 
@@ -75,7 +76,7 @@ fn read_name(edit spellings: Spellings, text: Str) -> Name {
     fail Mistake { message: "\"{name}\" isn't one name: spell out each, with | between them" }
   }
 
-  spellings.add(name)
+  added
 }
 
 // A list or a pattern that was taken for a name would match no car, and so exclude none.

@@ -97,3 +97,5 @@ test "an excluded engine stays excluded if a zero-width space was pasted with it
   listing = Listing { conditions: conditions(details: "Engine != diesel\u{200b}") }
   expect listing.verdict(samples.car([("Engine", "diesel")])) == :does_not_fit
 }
+
+expect conditions(details: "Engine != \u{200b}") fails Mistake { .. }

@@ -13,8 +13,25 @@ pub fn search_key(text: Str) -> Text {
   key
 }
 
-// Ignores case and spaces. Punctuation counts, since a 1.6 isn't a 16 and a Ka+ isn't a Ka.
-pub fn name_of(text: Str) -> Name { Name(unicode.words(unicode.name_key(text)).join("")) }
+// Ignores case, spaces and what can't be seen. Punctuation counts, since a 1.6 isn't a 16 and a Ka+
+// isn't a Ka.
+pub fn name_of(text: Str) -> Name {
+  var seen = ""
+  for char in text.chars {
+    if not (char.is_space() or unicode.is_default_ignorable(char)) {
+      seen.push_char(as_typed(char))
+    }
+  }
+
+  Name(unicode.name_key(seen))
+}
+
+// Word processors change dashes and apostrophes without being asked.
+table as_typed(char: Char) -> Char {
+  '\u{2010}'..='\u{2015}' or '\u{2212}' => '-'
+  '\u{2018}' or '\u{2019}'              => '\''
+  else                                  => char
+}
 
 // How the catalog first spelled each Name.
 pub type Spellings { by_name: Map<Name, Text> }

@@ -222,3 +222,8 @@ test "of two columns with one heading, neither is guessed at" {
   expect problems_in(Files { ..files_with(parts: ["A,,"]), stock }) is [problem]
     and problem.starts_with("stock.csv, line 1: ")
 }
+
+test "the stock of a ¾ hose isn't credited to the ½ one" {
+  expect problems_in(files_with(parts: ["HS-½,,"], stock: ["HS-¾,9"]))
+    == [`stock.csv, line 2: "HS-¾" isn't in parts.csv`]
+}

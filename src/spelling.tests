@@ -43,3 +43,16 @@ test "names that read the same are the same, wherever they were pasted from" (se
     expect names.filter(other => name_of(other) == name_of(pasted)) == [name]
   }
 }
+
+test "every numeral counts in a number, and one that can be spelled on a keyboard is found so" {
+  for code in 0..0x20000 {
+    char = Char.of(u32(code)) else continue
+    if not unicode.category(char).label.starts_with("N") { continue }
+    expect search_key("HS-{char}") != search_key("HS")
+
+    spelled = unicode.nfkd("HS-{char}").replace("\u{2044}", "/")
+    if spelled.is_ascii() { expect search_key("HS-{char}") == search_key(spelled) }
+  }
+}
+
+expect search_key("HS-½") == "hs12" and search_key("Golf Ⅳ") == "golfiv"

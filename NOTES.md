@@ -24,7 +24,7 @@
 - A part with no row in fitment.csv is put under "Doesn't fit", as "no fitting data". So a kit's bolts need a row too, which can be for any vehicle.
 - With no number typed, the results are the parts listed for the vehicle. A typed number also finds parts for other vehicles.
 - The closest number is selected whichever group it's in, so that Enter doesn't open a look-alike.
-- Two numbers that differ only in case, accents, spaces or punctuation are the same part, and can't both be in parts.csv.
+- Two numbers that differ only in case, accents, spaces or punctuation are the same part, and can't both be in parts.csv. ½ counts as 1/2, and Ⅳ as IV.
 - In fitment.csv, vehicles, details and values ignore case, spaces and invisible characters, but not punctuation: a 1.6 isn't a 16. A typeset dash or apostrophe counts as the plain one.
 - A vehicle, a detail or a value is refused if it looks like a list or a pattern: if it has `*`, `=` or `;`, or a line break, a tab or the word "or" in its middle. `*` is only for a whole vehicle cell.
 - Accents don't count in the list of vehicles or values, except that of two names that differ only in them, the one that's typed exactly comes first.

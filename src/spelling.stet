@@ -3,14 +3,25 @@ import text_search
 import unicode
 import ./fit { Name }
 
-// Keeps only the letters and digits, in lower case, so "BP-44 10" and "bp4410" have the same key.
+// Keeps only letters and numerals, in lower case, so "BP-44 10" and "bp4410" have the same key.
 pub fn search_key(text: Str) -> Text {
   var key = ""
   for char in text_search.fold(text).chars {
-    if unicode.is_letter(char) or unicode.is_digit(char) { key.push_char(char) }
+    if unicode.is_letter(char) or char is '0'..='9' {
+      key.push_char(char)
+    } else if is_numeral(char) {
+      // A clerk types ½ as 1/2, and Ⅳ as IV.
+      for plain in unicode.nfkd("{char}").chars {
+        if unicode.is_letter(plain) or is_numeral(plain) { key.push_char(plain) }
+      }
+    }
   }
 
   key
+}
+
+fn is_numeral(char: Char) -> Bool {
+  unicode.category(char) is :decimal_number | :letter_number | :other_number
 }
 
 // Ignores case, spaces and what can't be seen. Punctuation counts, since a 1.6 isn't a 16 and a Ka+

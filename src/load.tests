@@ -227,3 +227,9 @@ test "the stock of a ¾ hose isn't credited to the ½ one" {
   expect problems_in(files_with(parts: ["HS-½,,"], stock: ["HS-¾,9"]))
     == [`stock.csv, line 2: "HS-¾" isn't in parts.csv`]
 }
+
+test "ditto marks for a notice's name don't take a part out of its kit" {
+  replacements: List<Text> = ["N-1,A,B,1", "\",A,C,1", "\",A,D,1"]
+  files = files_with(parts: ["A,,", "B,,", "C,,", "D,,"], replacements: replacements)
+  expect problems_in(files) is [problem] and problem.starts_with("replacements.csv, line 3: ")
+}

@@ -233,3 +233,32 @@ test "ditto marks for a notice's name don't take a part out of its kit" {
   files = files_with(parts: ["A,,", "B,,", "C,,", "D,,"], replacements: replacements)
   expect problems_in(files) is [problem] and problem.starts_with("replacements.csv, line 3: ")
 }
+
+test "wherever two quotes stray in the notices or the fitment, no row is lost" {
+  (separator, line_end) = each((",", "\n"), (";", "\r\n"))
+  is_fitment = each(false, true)
+  whole = files_with(
+    parts: ["A,,", "B,,", "C,,"],
+    fitment: ["A,Ka,,,x=y", "B,*,,,", "C,Ka,,,x=z"],
+    replacements: ["N,A,B,1", "N,A,C,2", "M,B,C,1"],
+  )
+
+  text = (if is_fitment { whole.fitment } else { whole.replacements })
+    .replace(",", separator)
+    .replace("\n", line_end)
+  for end in 0..=text.size {
+    for start in 0..end {
+      quoted = "{text[..start]}\"{text[start..end]}\"{text[end..]}"
+      files = if is_fitment {
+        Files { ..whole, fitment: quoted }
+      } else {
+        Files { ..whole, replacements: quoted }
+      }
+
+      catalog = from_files(files) catch _ { continue }
+      expect catalog.parts.map(part => part.listings.size) == [1, 1, 1]
+      expect catalog.parts.map(part => part.notices.sum(notice => notice.new_parts.size))
+        == [2, 1, 0]
+    }
+  }
+}

@@ -21,7 +21,8 @@ pub fn Sheet.each_row(self, text: Str, edit problems: List<Text>, read: fn([Text
   claim if read_row failed _ { not problems.is_empty() }
 
   {
-    var reader = csv.named_reader(text, csv.guess_separator(text))
+    separator = csv.guess_separator(text)
+    var reader = csv.named_reader(text, separator)
     reader.rename_columns(search_key)
     positions = @find_columns(reader.names) catch mistake {
       return problems.push("{@file}, line 1: {mistake.message}")
@@ -29,6 +30,14 @@ pub fn Sheet.each_row(self, text: Str, edit problems: List<Text>, read: fn([Text
 
     while reader.next() {
       if reader.row.all(cell => cell.is_blank()) { continue }
+
+      // Two stray quotes, such as ditto marks, make the rows between them into a number or a name.
+      name = reader.row[positions[0]]
+      if name.has('\n') and name.has(separator) {
+        problems.push("{@file}, line {reader.line}: a quote joins this row to the next")
+        continue
+      }
+
       cells: List<Text> = positions.map(position => copy unicode.trim(reader.row[position]))
       read_row(cells, read) catch mistake {
         problems.push("{@file}, line {reader.line}: {mistake.message}")

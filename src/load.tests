@@ -262,3 +262,8 @@ test "wherever two quotes stray in the notices or the fitment, no row is lost" {
     }
   }
 }
+
+test "prices in two currencies don't refuse the catalog" {
+  parts = "number,description,status,Price €,Price $\nA,Pads,,9,10"
+  expect problems_in(Files { ..files_with(), parts }) == []
+}

@@ -175,7 +175,17 @@ pub fn Paper.tables(self, edit rng: Rng) -> Tables {
     }
   }
 
+  add_extra_columns(edit rng, edit tables.parts)
+  add_extra_columns(edit rng, edit tables.stock)
   tables
+}
+
+// Whatever else the distributor keeps in a file.
+fn add_extra_columns(edit rng: Rng, edit cells: Cells) {
+  while rng.chance(0.5) {
+    cells[0].push(one_of(edit rng, ["Price €", "Price $", "Notes", "notes", "#", "", "Old number"]))
+    for edit row in cells[1..] { row.push(one_of(edit rng, ["", "9,50", "a; b", "see\nabove"])) }
+  }
 }
 
 // Writes the rows and the columns in any order, in one of the ways that spreadsheets do.

@@ -184,7 +184,9 @@ pub fn Paper.tables(self, edit rng: Rng) -> Tables {
 fn add_extra_columns(edit rng: Rng, edit cells: Cells) {
   while rng.chance(0.5) {
     cells[0].push(one_of(edit rng, ["Price €", "Price $", "Notes", "notes", "#", "", "Old number"]))
-    for edit row in cells[1..] { row.push(one_of(edit rng, ["", "9,50", "a; b", "see\nabove"])) }
+    for edit row in cells[1..] {
+      row.push(one_of(edit rng, ["", "9,50", "a; b", "see\nabove"]))
+    }
   }
 }
 
@@ -200,7 +202,7 @@ fn saved(edit rng: Rng, cells: Cells) -> Text {
   lines = rows.map(row => {
     written: List<Text> = columns.map(at => {
       cell = "{one_of(edit rng, ["", "", " "])}{row[at]}"
-      is_quoted = cell.contains(separator) or cell.has('"') or rng.chance(0.1)
+      is_quoted = cell.contains(separator) or cell.has('"') or cell.has('\n') or rng.chance(0.1)
       if is_quoted { "\"{cell.replace("\"", "\"\"")}\"" } else { cell }
     })
 

@@ -22,13 +22,17 @@ pub fn Sheet.each_row(self, text: Str, edit problems: List<Text>, read: fn([Text
 
   {
     separator = csv.guess_separator(text)
-    var reader = csv.named_reader(text, separator)
-    reader.rename_columns(search_key)
-    positions = @find_columns(reader.names) catch mistake {
+    var reader = csv.reader(text, separator)
+    headings = read_headings(edit reader)
+    positions = @find_columns(headings) catch mistake {
       return problems.push("{@file}, line 1: {mistake.message}")
     }
 
     while reader.next() {
+      if reader.row.size != headings.size {
+        fail csv.ParseError { line: reader.line, kind: :wrong_cell_count }
+      }
+
       if reader.row.all(cell => cell.is_blank()) { continue }
 
       // Two stray quotes, such as ditto marks, make the rows between them into a number or a name.
@@ -51,12 +55,22 @@ pub fn Sheet.each_row(self, text: Str, edit problems: List<Text>, read: fn([Text
 // This only gives the call a name, so that claims can speak of a row that was refused.
 pub fn read_row(cells: [Text], read: fn([Text]) fails Mistake) { read(cells) }
 
+// csv's `named_reader` would refuse two extra columns with one heading, though neither is read.
+fn read_headings(edit reader: csv.Reader) -> List<Text> {
+  if reader.next() { reader.row.map(search_key) } else { [] }
+}
+
 fn Sheet.find_columns(self, headings: [Text]) -> List<Size> {
   if @is_strict and headings.size > @columns.size {
     fail Mistake { message: "the only columns can be {@columns.join(", ")}" }
   }
 
   @columns.map(column => {
-    headings.find(search_key(column)) else fail Mistake { message: "there's no {column} column" }
+    key = search_key(column)
+    if headings.count(heading => heading == key) > 1 {
+      fail Mistake { message: "there's more than one {column} column" }
+    }
+
+    headings.find(key) else fail Mistake { message: "there's no {column} column" }
   })
 }

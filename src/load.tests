@@ -267,3 +267,23 @@ test "prices in two currencies don't refuse the catalog" {
   parts = "number,description,status,Price €,Price $\nA,Pads,,9,10"
   expect problems_in(Files { ..files_with(), parts }) == []
 }
+
+test "a comma in a condition is reported with its own line" {
+  (good, bad) = ("A,Ka,,,ABS = no; Engine = 1.6", "A,Ka,,,ABS = no; Engine = 1,6")
+  fitment: List<Text> = [good, good, bad, bad, good]
+  expect problems_in(files_with(parts: ["A,,"], fitment: fitment))[0]
+    .starts_with("fitment.csv, line 4: ")
+}
+
+with Fs, Disk = samples.disk_with_demo()
+
+fn problems_on_disk() -> List<Text> {
+  _ = from_folder("shop") catch refused { return refused.problems }
+  []
+}
+
+test "an accent that isn't UTF-8 is reported with its own line" {
+  run_as_written()
+  Fs.files["shop/parts.csv"] = concat(["number,description,status\nA,,\nB,Citro", [0xeb], "n,"])
+  expect problems_on_disk() == ["parts.csv, line 3: this isn't UTF-8 text"]
+}

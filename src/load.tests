@@ -287,3 +287,26 @@ test "an accent that isn't UTF-8 is reported with its own line" {
   Fs.files["shop/parts.csv"] = concat(["number,description,status\nA,,\nB,Citro", [0xeb], "n,"])
   expect problems_on_disk() == ["parts.csv, line 3: this isn't UTF-8 text"]
 }
+
+test "however a file is damaged, the first report is of the first bad line" (seed: u64) {
+  run_as_written()
+  var rng = random.new(seed)
+  top = rng.below(3)
+  var lines = List.filled(top, List<u8>())
+  lines.push(concat(["number,vehicle,built from,built to,conditions"]))
+  for _ in 0..rng.below(25) {
+    lines.push(concat(["BP-4410,Ka|Ka+,,,ABS = no; Engine = 1.2|1.6"]))
+  }
+
+  damages: List<List<u8>> = [[',', '6'], ['"'], ['\r', 'x'], [0xeb]]
+  damage = paper.one_of(edit rng, damages)
+  var first = lines.size
+  for _ in 0..rng.between(1, 4) {
+    at = rng.between(top, lines.size - 1)
+    lines[at].extend(damage)
+    first = min(first, at)
+  }
+
+  Fs.files["shop/fitment.csv"] = lines.flat_map(line => concat([line, "\n"]))
+  expect problems_on_disk()[0].cut(':').0 == "fitment.csv, line {first + 1}"
+}

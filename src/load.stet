@@ -20,7 +20,11 @@ pub fn from_folder(folder: Path) -> Catalog {
 }
 
 fn read_sheet(folder: Path, sheet: Sheet) -> Text {
-  io.read_text("{folder}/{sheet.file}") catch e { fail Refused { problems: [e.unquoted()] } }
+  bytes = io.read("{folder}/{sheet.file}") catch e { fail Refused { problems: [e.unquoted()] } }
+  if bytes.utf8() is some(text) { return text }
+  at = bytes.split('\n').list().find_where(line => line.utf8() is none)
+    else panic("no character spans two lines")
+  fail Refused { problems: ["{sheet.file}, line {at + 1}: this isn't UTF-8 text"] }
 }
 
 pub fn from_files(files: Files) -> Catalog {

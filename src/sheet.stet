@@ -12,6 +12,8 @@ pub table Sheet | file: Str          | is_strict: Bool | columns: List<Text> {
   replacements  | "replacements.csv" | true            | ["notice", "old", "new", "quantity"]
 }
 
+const separators: List<csv.Separator> = [',', ';', '\t', '|']
+
 // What's wrong with one row.
 pub data Mistake { message: Text }
 
@@ -21,11 +23,11 @@ pub fn Sheet.each_row(self, text: Str, edit problems: List<Text>, read: fn([Text
   claim if read_row failed _ { not problems.is_empty() }
 
   {
-    separator = csv.guess_separator(text)
+    separator = @separator_in(text)
     var reader = csv.reader(text, separator)
     headings = read_headings(edit reader)
     positions = @find_columns(headings) catch mistake {
-      return problems.push("{@file}, line 1: {mistake.message}")
+      return problems.push("{@file}, line {reader.line}: {mistake.message}")
     }
 
     while reader.next() {
@@ -54,6 +56,18 @@ pub fn Sheet.each_row(self, text: Str, edit problems: List<Text>, read: fn([Text
 
 // This only gives the call a name, so that claims can speak of a row that was refused.
 pub fn read_row(cells: [Text], read: fn([Text]) fails Mistake) { read(cells) }
+
+// Only the headings decide, since conditions have semicolons and bars that would mislead a guess.
+fn Sheet.separator_in(self, text: Str) -> csv.Separator {
+  for separator in separators {
+    var reader = csv.reader(text, separator)
+    headings = read_headings(edit reader) catch _ { continue }
+    if @columns.all(column => headings.has(search_key(column))) { return separator }
+  }
+
+  // The headings are wrong, and reading them again will say how.
+  csv.guess_separator(text)
+}
 
 // csv's `named_reader` would refuse two extra columns with one heading, though neither is read.
 fn read_headings(edit reader: csv.Reader) -> List<Text> {

@@ -312,3 +312,12 @@ test "any keys on any screen leave the interface working" (
   session.resize((Int(columns), Int(rows)))
   _ = render(edit session, edit app)
 }
+
+test "two vehicles whose long names differ at the end can be told apart" {
+  van = "Mercedes-Benz Sprinter 3.5-t Platform/Chassis (B906) 313 CDI"
+  var app = App.new(samples.pads_and_belts(["{van} 4x4", "{van} RWD"], []))
+  var session = ui.Session.new((80, 24), looks.theme)
+  session.send_keys("vsprinter", uses_alt: false)
+  screen = render(edit session, edit app).text()
+  expect screen.contains("4x4") and screen.contains("RWD")
+}

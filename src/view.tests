@@ -321,3 +321,24 @@ test "two vehicles whose long names differ at the end can be told apart" {
   screen = render(edit session, edit app).text()
   expect screen.contains("4x4") and screen.contains("RWD")
 }
+
+type NameLength = Int where 0 <= it <= 100
+type Columns = Int where 40 <= it <= 160
+type Rows = Int where 10 <= it <= 40
+
+test "on any usable screen, the name that Enter records can be read in full" (
+  length: NameLength,
+  columns: Columns,
+  rows: Rows,
+  moves: u8,
+) {
+  name = "Long wheelbase ".repeat(7).first_bytes(length)
+  catalog = samples.pads_and_belts(List.filled_by(15, at => "{name}{at}"), [])
+  var app = App.new(catalog), session = ui.Session.new((columns, rows), looks.theme)
+  session.send_keys("/no such part\rv{down.repeat(1 + Int(moves) % 15)}", uses_alt: false)
+  highlighted = ui.highlighted_text(render(edit session, edit app))
+
+  session.send_keys("\r", uses_alt: false)
+  _ = render(edit session, edit app)
+  expect squeezed(highlighted) == wording.whole_car(catalog.spellings, app.lookup.car)
+}

@@ -61,9 +61,8 @@ fn detail_dialog(edit app: App, name: Name, take values: Frozen<List<Name>>) {
 }
 
 fn pick(selected: Size, count: Size, text: fn(Size) -> Text) -> Size {
-  height = ui.Length.fixed(min(count, max_list_rows))
-  ui.list("choices", count, selected, takes_focus: false, height: height, row => {
-    ui.label(text(row), style: if row == selected { looks.selected } else { looks.plain })
+  ui.list("choices", count, selected, takes_focus: false, height: :at_most(max_list_rows), row => {
+    ui.text(text(row), style: if row == selected { looks.selected } else { looks.plain })
   })
 }
 

@@ -342,3 +342,24 @@ test "on any usable screen, the name that Enter records can be read in full" (
   _ = render(edit session, edit app)
   expect squeezed(highlighted) == wording.whole_car(catalog.spellings, app.lookup.car)
 }
+
+// OLD is for this many engines, none of them the caller's, and NEW replaces it.
+fn page_of_old_number(description: Str, engines: Size) -> List<Text> {
+  catalog = load.from_files(
+    samples.files_with(
+      ["OLD,{description},", "NEW,,"],
+      ["NEW,7"],
+      List.filled_by(engines, at => "OLD,*,,,Engine = 1.6 petrol code {at}")
+        + ["NEW,*,,,Engine = V8"],
+      ["N,OLD,NEW,1"],
+    )
+  )
+
+  var app = App.new(catalog), session = ui.Session.new((80, 24), looks.theme)
+  session.send_keys("/new\rav8\r/old\r\r", uses_alt: false)
+  render(edit session, edit app).text().lines().map(squeezed)
+}
+
+test "sixty reasons why the old number doesn't fit leave room for its replacement" {
+  expect page_of_old_number("", 60).has("✓ 1 × NEW 7 in stock")
+}

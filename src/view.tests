@@ -363,3 +363,11 @@ fn page_of_old_number(description: Str, engines: Size) -> List<Text> {
 test "sixty reasons why the old number doesn't fit leave room for its replacement" {
   expect page_of_old_number("", 60).has("✓ 1 × NEW 7 in stock")
 }
+
+test "however much there is to say of the old number, the best offer is in sight" (
+  words: u8,
+  engines: u8,
+) {
+  lines = page_of_old_number("heavy duty ".repeat(words), engines)
+  expect lines.join("|").contains("Can ship today|7 in stock|✓ 1 × NEW 7 in stock|N: OLD → NEW")
+}

@@ -36,6 +36,7 @@
 - "Something else" rules out only the values that were listed when it was chosen.
 - Offers are alternatives that may share stock, so their quantities don't add up. Old and new stock of one component aren't mixed to make a set.
 - Among offers in one group, those reached by fewer notices come first, and then those with more sets.
+- An opened number's description and its own verdict are each cut at three rows. Its conditions are listed in full below the offers.
 - A replaced number with too little stock only shows in the trail of notices.
 - Notices may form a loop. One that would bring a number back from its own replacements isn't followed. If it leads to a number that another branch of the kit has replaced, that number is replaced in the same way.
 - Nested alternatives multiply, so the search stops at 100 offers or 20,000 steps, trying the most shippable first. A second route to the same parts, which only matters in some loops, is tried last. The screen says so when it stops early, or when a quantity is too large to count.

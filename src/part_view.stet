@@ -9,6 +9,8 @@ import ./offer { Offer, Standing }
 import ./supply { Supply }
 import ./wording
 
+const max_summary_rows = 3
+
 type Line = List<Run>
 
 table heading(standing: Standing) -> (Str, tui.Color) {
@@ -19,12 +21,12 @@ table heading(standing: Standing) -> (Str, tui.Color) {
 }
 
 pub fn show(catalog: Catalog, car: Car, part: Part, found: Supply) {
-  ui.styled_text([
+  summary([
     run(part.number, looks.strong),
     run("  {part.description}"),
     run("  {status(part)}", looks.muted),
   ])
-  ui.styled_text(own_verdict(catalog, car, part))
+  summary(own_verdict(catalog, car, part))
   ui.separator()
 
   lines = supply_lines(catalog, car, found) + condition_lines(catalog, car, part)
@@ -32,6 +34,11 @@ pub fn show(catalog: Catalog, car: Car, part: Part, found: Supply) {
 
   // An answer reorders the offers, and the best are at the top.
   if ui.has_changed("car", wording.whole_car(catalog.spellings, car)) { ui.scroll_to("part", 0) }
+}
+
+// This doesn't scroll, so it's cut short to leave room for the offers.
+fn summary(take line: Line) {
+  ui.column(height: :at_most(max_summary_rows), () => ui.styled_text(line))
 }
 
 fn run(text: Str, style: Style = looks.plain) -> Run { Run { text, style } }

@@ -75,7 +75,7 @@ pub fn reason(spellings: Spellings, car: Car, part: Part) -> Text {
 
 fn objection(spellings: Spellings, car: Car, part: Part) -> Text {
   if part.listings.is_empty() { return "no fitting data" }
-  var failed = List<Text>()
+  var failed = Set<Text>()
   for listing in part.listings {
     if not listing.allows_vehicle(car) { continue }
     unmet = listing.conditions.first_where(each => each.verdict(car) == :does_not_fit)
@@ -86,10 +86,10 @@ fn objection(spellings: Spellings, car: Car, part: Part) -> Text {
       condition(spellings, unmet)
     }
 
-    _ = failed.push_unique(text)
+    _ = failed.add(text)
   }
 
-  if failed.is_empty() { "not for this vehicle" } else { "for {failed.join(", or ")}" }
+  if failed.is_empty() { "not for this vehicle" } else { "for {failed.keys().join(", or ")}" }
 }
 
 pub fn stock(part: Part) -> Text {

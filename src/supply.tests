@@ -297,3 +297,24 @@ test "for any car, every kit in stock is offered, with its verdict and its sets"
 test "that holds where notices form loops too" (seed: u64) {
   compare_with_model(seed, has_loops: true)
 }
+
+// Adds nine seals to K's notice N. Each is in stock in three versions, so that's 19,683 choices.
+fn with_seals(take stock: List<(Text, Int)>, replacements: [Text]) -> Catalog {
+  var seals = List<Text>()
+  for n in 0..9 {
+    stock += [("S{n}", 5), ("T{n}", 5), ("U{n}", 5)]
+    seals += ["N,K,S{n},1", "N,S{n},T{n},1", "N,T{n},U{n},1"]
+  }
+
+  catalog_of(stock, seals + replacements)
+}
+
+test "a kit that's a bolt short doesn't crowd out a replacement that's in stock" {
+  catalog = with_seals(
+    [("K", 0), ("OLD", 0), ("BOLT", 3), ("NEW", 9)],
+    ["N,K,OLD,4", "N,OLD,BOLT,1", "M,K,NEW,1"],
+  )
+
+  offers = follow(catalog, Car {}, id_of(catalog, "K")).offers
+  expect offers.first().map(offer => describe(catalog, offer)) == "ready 9: 1 NEW"
+}

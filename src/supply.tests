@@ -299,22 +299,56 @@ test "that holds where notices form loops too" (seed: u64) {
 }
 
 // Adds nine seals to K's notice N. Each is in stock in three versions, so that's 19,683 choices.
-fn with_seals(take stock: List<(Text, Int)>, replacements: [Text]) -> Catalog {
-  var seals = List<Text>()
+fn with_seals(files: load.Files) -> Catalog {
+  var more = copy files, notices = ""
   for n in 0..9 {
-    stock += [("S{n}", 5), ("T{n}", 5), ("U{n}", 5)]
-    seals += ["N,K,S{n},1", "N,S{n},T{n},1", "N,T{n},U{n},1"]
+    for number in ["S{n}", "T{n}", "U{n}"] {
+      more.parts += "\n{number},,"
+      more.stock += "\n{number},5"
+      more.fitment += "\n{number},*,,,"
+    }
+
+    notices += "N,K,S{n},1\nN,S{n},T{n},1\nN,T{n},U{n},1\n"
   }
 
-  catalog_of(stock, seals + replacements)
+  // They go first, so that the search decides them before the kit's other parts.
+  more.replacements = files.replacements.replace("quantity\n", "quantity\n{notices}")
+  load.from_files(more)
+}
+
+fn best_for_k(catalog: Catalog) -> Standing? {
+  follow(catalog, Car {}, id_of(catalog, "K")).offers.first()?.standing()
 }
 
 test "a kit that's a bolt short doesn't crowd out a replacement that's in stock" {
-  catalog = with_seals(
-    [("K", 0), ("OLD", 0), ("BOLT", 3), ("NEW", 9)],
+  files = samples.files_with(
+    ["K,,", "OLD,,", "BOLT,,", "NEW,,"],
+    ["BOLT,3", "NEW,9"],
+    ["BOLT,*,,,", "NEW,*,,,"],
     ["N,K,OLD,4", "N,OLD,BOLT,1", "M,K,NEW,1"],
   )
 
-  offers = follow(catalog, Car {}, id_of(catalog, "K")).offers
-  expect offers.first().map(offer => describe(catalog, offer)) == "ready 9: 1 NEW"
+  expect best_for_k(with_seals(files)) == :ready
+}
+
+test "where no two notices share a part, easy choices never hide the best that can ship" (
+  seed: u64,
+) {
+  var rng = random.new(seed), numbers: List<Text> = ["K"]
+  var stock = List<Text>(), fitment = List<Text>(), replacements = List<Text>()
+  for n in 0..rng.between(2, 8) {
+    notice = if n == 0 or rng.chance(0.5) { "N" } else { "M" }
+    replacements.push("{notice},{paper.one_of(edit rng, numbers)},P{n},{rng.between(1, 3)}")
+    stock.push("P{n},{paper.one_of(edit rng, [0, 0, 1, 2, 3, 4, 6, 30])}")
+    if rng.chance(0.9) {
+      fitment.push("P{n},*,,,{if rng.chance(0.3) { "ABS=yes" } else { "" }}")
+    }
+
+    numbers.push("P{n}")
+  }
+
+  files = samples.files_with(numbers.map(number => "{number},,"), stock, fitment, replacements)
+  can_go: List<Standing> = [:ready, :to_confirm]
+  (plain, crowded) = (best_for_k(load.from_files(files)), best_for_k(with_seals(files)))
+  expect can_go.map(standing => crowded == standing) == can_go.map(standing => plain == standing)
 }

@@ -2,13 +2,15 @@
 //
 // Each number in a kit is either shipped as it is or replaced by one of its notices, so the choices
 // multiply. They're tried in order of the best that they could lead to, and so if there are too
-// many to list, it's the worst that are left out.
+// many to list, it's the worst that are left out. But shared parts or a loop can make a kit look
+// better than it is, and then the search may run out of steps before it gets to a good one.
 part supply_proof
 
 import ./catalog { Catalog, Notice, PartId, Quantity }
 import ./fit { Car }
 import ./kit { Kit, count_of, needed }
-import ./offer { Offer, Standing, standing_of }
+import ./offer { Offer, Standing }
+import ./prospect { Prospect, either, hopeless, unlimited }
 
 const max_offers = 100
 const max_steps = 20_000
@@ -303,7 +305,7 @@ type Surveyed {
   height: Size,
   verdict: fit.Verdict,
   // The best that its notices could lead to. It's none if there are no notices.
-  if_replaced: Standing?,
+  if_replaced: Prospect?,
 }
 
 fn Survey.new(catalog: Catalog, car: Car, opened: PartId) -> Survey {
@@ -312,8 +314,7 @@ fn Survey.new(catalog: Catalog, car: Car, opened: PartId) -> Survey {
   var survey = Survey { catalog, numbers: Map() }
   for height, id in newest_first(catalog, opened) {
     part = catalog.parts[id]
-    if_replaced =
-      part.notices.map(notice => survey.outlook(notice.new_parts, [])).min_by(each => Int(each))
+    if_replaced = if part.notices.is_empty() { none } else { some(survey.by_any_of(part.notices)) }
     survey.numbers[id] = Surveyed { height, verdict: fit.verdict(part.listings, car), if_replaced }
   }
 
@@ -358,18 +359,35 @@ fn Survey.next_to_decide(self, draft: Draft) -> PartId? {
   undecided.max_by(id => @numbers[id].height)
 }
 
+fn Survey.by_any_of(self, notices: [Frozen<Notice>]) -> Prospect {
+  var best = hopeless
+  for notice in notices {
+    var sets = unlimited
+    for id, quantity in notice.new_parts {
+      sets = sets.together_with(@prospect(id, is_kept: false), quantity)
+    }
+
+    best = either(best, sets)
+  }
+
+  best
+}
+
+fn Survey.prospect(self, id: PartId, is_kept: Bool) -> Prospect {
+  // A number that's still being surveyed is part of a loop, and could lead anywhere.
+  number = @numbers.get(id) else return unlimited
+  stock = @catalog.parts[id].stock
+  as_it_is = Prospect(number.verdict, stock)
+  if is_kept { return as_it_is }
+  replaced = number.if_replaced else return as_it_is
+  if stock == 0 { replaced } else { either(as_it_is, replaced) }
+}
+
 // The best standing that these parts could end up with.
 fn Survey.outlook(self, parts: Map<PartId, Quantity>, kept: [PartId]) -> Standing {
   var worst = Standing.ready
   for id, quantity in parts {
-    // A number that's still being surveyed is part of a loop, and could lead anywhere.
-    number = @numbers.get(id) else continue
-    is_in_stock = @catalog.parts[id].stock >= quantity
-    var best = standing_of(number.verdict, is_in_stock)
-    if number.if_replaced is some(replaced) and not kept.has(id) {
-      if not is_in_stock or Int(replaced) < Int(best) { best = replaced }
-    }
-
+    best = @prospect(id, kept.has(id)).standing(quantity)
     if Int(best) > Int(worst) { worst = best }
   }
 

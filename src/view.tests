@@ -371,3 +371,11 @@ test "however much there is to say of the old number, the best offer is in sight
   lines = page_of_old_number("heavy duty ".repeat(words), engines)
   expect lines.join("|").contains("Can ship today|7 in stock|✓ 1 × NEW 7 in stock|N: OLD → NEW")
 }
+
+test "a list that was cut short names the newer numbers to open" {
+  run_as_written()
+  rewrite("replacements.csv", "CA-1185,1\n", "CA-1185,5000000000\n")
+  rewrite("replacements.csv", "CA-2200,1\n", "CA-2200,5000000000\n")
+  rewrite("replacements.csv", "BT 12.40,2\n", "BT 12.40,5000000000\n")
+  expect lines_after("r/ca1180\r\r").has("N-101: CA-1180 → 5000000000 × CA-1185")
+}

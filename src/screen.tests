@@ -251,3 +251,27 @@ test "an opened number's headings, sets and parts are the model's, all through a
     check_page(counter.read_whole(keys), written, asking, opened)
   }
 }
+
+test "a page that was cut short still has each of its number's notices" (seed: u64) {
+  run_as_written()
+  var rng = random.new(seed), written = paper.draw(edit rng, has_loops: true)
+
+  // Any two of these in a row are too large to count.
+  for edit item in written.parts {
+    for edit swap in item.swaps {
+      swap.new_parts = Map.of(swap.new_parts.keys(), at => (at, 5_000_000_000))
+    }
+  }
+
+  save(written.files(edit rng))
+  var counter = Counter()
+  for item in written.parts {
+    page = counter.read_whole("/{item.number}\r\r").join(" ")
+    if not page.contains("too many combinations") { continue }
+    for swap in item.swaps {
+      is_named = page.contains("{swap.name}: {item.number} →")
+        and swap.new_parts.all((at, _) => page.contains(written.parts[at].number))
+      expect is_named
+    }
+  }
+}

@@ -39,5 +39,5 @@
 - An opened number's description and its own verdict are each cut at three rows. Its conditions are listed in full below the offers.
 - A replaced number with too little stock only shows in the trail of notices.
 - Notices may form a loop. One that would bring a number back from its own replacements isn't followed. If it leads to a number that another branch of the kit has replaced, that number is replaced in the same way.
-- Nested alternatives multiply, so the search stops at 100 offers or 20,000 steps, trying the most shippable first. A second route to the same parts, which only matters in some loops, is tried last. The screen says so when it stops early, or when a quantity is too large to count.
+- Nested alternatives multiply, so the search stops at 100 offers or 20,000 steps, trying the most shippable first. A second route to the same parts, which only matters in some loops, is tried last. The screen says so when it stops early, or when a quantity is too large to count, and then lists the number's own notices below the offers.
 - The stock is as it was at the last load. A reload keeps the call. If it fails, the earlier catalog stays in use, and the title row says so until one succeeds.

@@ -2,7 +2,7 @@
 import unicode
 import extra/term_ui as ui
 import extra/tui { Run, Style }
-import ./catalog { Catalog, Part, PartId, Quantity }
+import ./catalog { Catalog, Notice, Part, PartId, Quantity }
 import ./fit { Car }
 import ./looks
 import ./offer { Offer, Standing }
@@ -29,7 +29,7 @@ pub fn show(catalog: Catalog, car: Car, part: Part, found: Supply) {
   summary(own_verdict(catalog, car, part))
   ui.separator()
 
-  lines = supply_lines(catalog, car, found) + condition_lines(catalog, car, part)
+  lines = supply_lines(catalog, car, part, found) + condition_lines(catalog, car, part)
   ui.scroll_list("part", lines.size, row => ui.styled_text(lines[row]))
 
   // An answer reorders the offers, and the best are at the top.
@@ -64,7 +64,7 @@ fn own_verdict(catalog: Catalog, car: Car, part: Part) -> Line {
   ]
 }
 
-fn supply_lines(catalog: Catalog, car: Car, found: Supply) -> List<Line> {
+fn supply_lines(catalog: Catalog, car: Car, part: Part, found: Supply) -> List<Line> {
   var lines = List<Line>()
   if not found.is_complete {
     warning = "There are too many combinations to list. Open a newer number to see more."
@@ -80,6 +80,13 @@ fn supply_lines(catalog: Catalog, car: Car, found: Supply) -> List<Line> {
     }
 
     lines += offer_lines(catalog, car, each)
+  }
+
+  // The offers that were found may not name every newer number.
+  if not found.is_complete {
+    lines.push([run("{part.number} is replaced by", looks.strong)])
+    for notice in part.notices { lines.push(notice_line(catalog, notice.value)) }
+    lines.push([run("")])
   }
 
   lines
@@ -111,14 +118,13 @@ fn offer_lines(catalog: Catalog, car: Car, offered: Offer) -> List<Line> {
     }
   }
 
-  for notice in offered.kit.notices {
-    new_parts = notice.new_parts.map((id, quantity) => counted(catalog, id, quantity)).join(" + ")
-    lines.push([
-      run("    {notice.name}: {catalog.parts[notice.replaced].number} → {new_parts}", looks.muted),
-    ])
-  }
-
+  for notice in offered.kit.notices { lines.push(notice_line(catalog, notice.value)) }
   lines + [[run("")]]
+}
+
+fn notice_line(catalog: Catalog, notice: Notice) -> Line {
+  new_parts = notice.new_parts.map((id, quantity) => counted(catalog, id, quantity)).join(" + ")
+  [run("    {notice.name}: {catalog.parts[notice.replaced].number} → {new_parts}", looks.muted)]
 }
 
 fn counted(catalog: Catalog, id: PartId, quantity: Quantity) -> Text {

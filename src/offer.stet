@@ -26,6 +26,18 @@ pub fn Offer.new(catalog: Catalog, car: Car, take kit: Kit) -> Offer {
     }
   }
 
+  // Nothing that fits and is on the shelf is held back, and no kit is ruled out while it might fit.
+  claim if (every part, quantity in kit.parts {
+    quantity <= catalog.parts[part].stock
+      and fit.verdict(catalog.parts[part].listings, car) == :fits
+  }) {
+    result.standing() == :ready
+  }
+
+  claim (result.standing() == :does_not_fit) == any part, _ in kit.parts {
+    fit.verdict(catalog.parts[part].listings, car) == :does_not_fit
+  }
+
   verdicts = kit.parts.map((part, _) => fit.verdict(catalog.parts[part].listings, car))
   verdict: Verdict = if verdicts.has(:does_not_fit) {
     :does_not_fit
@@ -60,9 +72,16 @@ pub fn Offer.standing(self) -> Standing { standing_of(@verdict, @sets > 0) }
 pub fn Offer.open_questions(self, catalog: Catalog, car: Car) -> List<Question> {
   claim @verdict == :depends or result.is_empty()
 
+  // A kit that waits on a detail always has something to ask.
+  claim if @verdict == :depends and is_honest(self, catalog, car) { not result.is_empty() }
+
   if @verdict != :depends { return [] }
   var questions = Set<Question>()
   for part, _ in @kit.parts {
+    invariant not questions.is_empty() or every id, _ in @kit.parts {
+      _rest.has(id) or fit.verdict(catalog.parts[id].listings, car) != :depends
+    }
+
     questions.extend(fit.open_questions(catalog.parts[part].listings, car))
   }
 

@@ -41,6 +41,9 @@ pub fn follow(catalog: Catalog, car: Car, opened: PartId) -> Supply {
     }
   }
 
+  // That always applies to a number that has no notices.
+  claim if is_newest(catalog, opened) { result.is_complete and not result.is_tangled }
+
   survey = Survey(catalog, car, opened)
   first = Kit(opened)
   spec start = first
@@ -54,6 +57,13 @@ pub fn follow(catalog: Catalog, car: Car, opened: PartId) -> Supply {
 
     invariant agenda.has_seen(start, [])
     invariant agenda.is_tangled or has_overflowed or agenda.loses_nothing(offers, catalog)
+    invariant if is_newest(catalog, opened) {
+      not agenda.is_tangled
+        and not has_overflowed
+        and steps == offers.size
+        and steps + agenda.drafts.items().size == 1
+        and every each in agenda.drafts.items() { each.kit.notices.is_empty() }
+    }
 
     steps += 1
     spec earlier = agenda
@@ -92,6 +102,10 @@ pub fn follow(catalog: Catalog, car: Car, opened: PartId) -> Supply {
   }
 
   Supply { offers, is_complete, is_tangled: agenda.is_tangled }
+}
+
+spec fn is_newest(catalog: Catalog, id: PartId) -> Bool {
+  Int(id) < catalog.parts.size and catalog.parts[id].notices.is_empty()
 }
 
 // A Kit's own claims add that each of those notices was followed from its old number.
@@ -349,7 +363,7 @@ fn Survey.closes_loop(self, id: PartId) -> Bool {
 // Taking the highest first means that a number is decided once, when its whole quantity is known.
 fn Survey.next_to_decide(self, draft: Draft) -> PartId? {
   claim if result is some(id) {
-    draft.kit.parts.has(id) and not draft.kept.has(id)
+    draft.kit.parts.has(id) and not draft.kept.has(id) and not @catalog.parts[id].notices.is_empty()
   } else {
     draft.is_final(@catalog)
   }

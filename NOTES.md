@@ -2,6 +2,14 @@
 
 ## Open questions about the spec
 - **What should punctuation alone, such as `?` or `+`, highlight in a list?** Every name matches it, so a stray key and Enter could record any vehicle. Taken as: the whole list stays, and "not known" is highlighted unless a name has that punctuation, or has no letter or digit itself.
+- **Where does a part with no row in fitment.csv belong?** Taken as: under "Doesn't fit", as "no fitting data", though it might fit (rule 2). So a kit's bolts need a row too, which can be for any vehicle. It could instead have a group of its own, or refuse the catalog.
+- **May old and new stock of one component be mixed in a set?** Taken as: no. With two old bolts and two new, a kit that needs four can't ship.
+- **Are "T-40" and "T40", or "Škoda" and "Skoda", one vehicle in fitment.csv?** Taken as: two, as the Ka and the Ka+ are, so each has only its own parts. The same goes for values, so `Engine != 1.6-16V` doesn't exclude a "1.6 16V". Such pairs could instead be merged or refused.
+- **Is "Vela, Kite" or "diesel/hybrid" a list?** Taken as: one name, since real names have commas and slashes. So `Engine != diesel/hybrid` doesn't exclude a "diesel". A file of the allowed names would settle this and the last question.
+- **Are notices 1.12 and 11.2 the same?** Taken as: a notice's name ignores case, spaces and punctuation, so their rows for one old number are one kit, as are those of N-1 and n1. Two spellings could instead be refused.
+- **Can a catalog's number have a `?` or a `*`?** Taken as: it's punctuation there, but a gap when it's typed. So AB?12 is found by `ab12`, and not by `AB?12`. It could instead be refused.
+- **What about a vehicle that the catalog doesn't name?** Taken as: it stays "not known", so only parts for any vehicle fit. Its list could instead offer "something else".
+- **Is it enough to say that a list was cut short?** Taken as: yes. A kit with thousands of variations, which only a shared part or a loop stops from shipping, can use up the search before it gets to an alternative that's in stock. The clerk then has to open the newer numbers.
 
 ## Rules that must always hold
 1. I'm never told that a part fits while one of its conditions is unanswered. A car built in the month of a change isn't put on either side of it.
@@ -21,23 +29,22 @@
 - The leftover stock of a replaced number may ship if it fits. So a recalled part has to be taken out of the stock file.
 - One fully met fitting row is enough, even if another row for the part is unanswered.
 - The catalog gives changeover dates to the day, so "up to March 2014" is refused. The caller may give only a month or a year.
-- A part with no row in fitment.csv is put under "Doesn't fit", as "no fitting data". So a kit's bolts need a row too, which can be for any vehicle.
 - With no number typed, the results are the parts listed for the vehicle. A typed number also finds parts for other vehicles.
 - The closest number is selected whichever group it's in, so that Enter doesn't open a look-alike.
 - Two numbers that differ only in case, accents, spaces or punctuation are the same part, and can't both be in parts.csv. ½ counts as 1/2, and Ⅳ as IV.
 - In fitment.csv, vehicles, details and values ignore case, spaces and invisible characters, but not punctuation: a 1.6 isn't a 16. A typeset dash or apostrophe counts as the plain one.
 - A vehicle, a detail or a value is refused if it looks like a list or a pattern: if it has `*`, `=` or `;`, or a line break, a tab or the word "or" in its middle. `*` is only for a whole vehicle cell.
 - Accents don't count in the list of vehicles or values, except that of two names that differ only in them, the one that's typed exactly comes first.
-- A notice's name ignores case, spaces and punctuation, so rows for N-1 and n1 with the same old number are one kit.
+- A number or a notice's name that has both a line break and the file's separator is refused, as rows that stray quotes have joined.
 - A second stock row for a part, or a second row for it in one kit, is a mistake and isn't added up. So is a notice that replaces a number by itself.
 - fitment.csv and replacements.csv can't have extra columns, which could hold conditions. The other two files can.
 - A build date such as 3/4/2014 or 03/14 is refused as ambiguous.
 - Changing or clearing the vehicle forgets the car's other details.
 - "Something else" rules out only the values that were listed when it was chosen.
-- Offers are alternatives that may share stock, so their quantities don't add up. Old and new stock of one component aren't mixed to make a set.
+- Offers are alternatives that may share stock, so their quantities don't add up.
 - Among offers in one group, those reached by fewer notices come first, and then those with more sets.
 - An opened number's description and its own verdict are each cut at three rows. Its conditions are listed in full below the offers.
 - A replaced number with too little stock only shows in the trail of notices.
 - Notices may form a loop. One that would bring a number back from its own replacements isn't followed. If it leads to a number that another branch of the kit has replaced, that number is replaced in the same way.
-- Nested alternatives multiply, so the search stops at 100 offers or 20,000 steps, trying the most shippable first. A second route to the same parts, which only matters in some loops, is tried last. The screen says so when it stops early, or when a quantity is too large to count, and then lists the number's own notices below the offers.
+- Nested alternatives multiply, so the search stops at 100 offers or 20,000 steps, trying first what looks most shippable. A second route to the same parts, which only matters in some loops, is tried last. The screen says so when it stops early, or when a quantity is too large to count, and then lists the number's own notices below the offers.
 - The stock is as it was at the last load. A reload keeps the call. If it fails, the earlier catalog stays in use, and the title row says so until one succeeds.

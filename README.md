@@ -48,7 +48,7 @@ The folder has four UTF-8 CSV files, which the program only reads. demo/ has an 
 The proofs start from the rows as they were read and the answer that was chosen, and stop at the values that the screen is drawn from.
 
 **Loading**
-- If any row is found to have a mistake, the catalog doesn't load. In one that loads, each number leads to its own part. Reading a row, and telling what's a mistake, are only tested.
+- If any row is found to have a mistake, the catalog doesn't load. In one that loads, each number leads to its own part. Reading a row, telling what's a mistake, and that a good catalog loads with all of its rows, are only tested.
 
 **The car**
 - A vehicle or value in a list is its first choice when it's typed in full, whatever else is listed. Which spellings count as the same name, and that Enter records the choice, are only tested.
@@ -64,8 +64,8 @@ The proofs start from the rows as they were read and the answer that was chosen,
 **Replacements**
 - An offered kit is reached from the opened number by the catalog's notices, each followed from old to new. A number that no notice replaces is only offered as itself.
 - A kit has every part that its notices call for. Quantities multiply along a chain, and add up for a shared part. A kit's quantity is exactly the number of complete sets in stock.
-- A kit fits exactly when all of its parts fit, whatever the old number does.
-- Every kit that the notices lead to and that's in stock is offered, counting those in which each number is replaced at most once and doesn't come back. The proof leaves out a list that was cut short, and a *tangle*: a loop of notices where going round changes the parts or their quantities. The offers in a tangle are only tested. So is it that nothing but a loop counts as a tangle, and that a list is only cut short at its limits.
+- A kit fits exactly when all of its parts fit, whatever the old number does. It can ship today exactly when it fits and a whole set is in stock, and is only ruled out if one of its parts is. If it depends on a detail, it has a question to ask.
+- Every kit that the notices lead to and that's in stock is offered, counting those in which each number is replaced at most once and doesn't come back. The proof leaves out a list that was cut short, and a *tangle*: a loop of notices in which the search finds that going back would give a new kit, as when two parts of one kit stand in for each other. Neither happens to a number that has no notices. For other numbers, it's only tested that nothing but a loop counts as a tangle, and that a list is only cut short at its limits. So are the offers in a tangle.
 - The offers on an opened page are those of its own number, which stays open through an answer, or a reload that still lists it. That Enter opens the highlighted number is only tested.
 - The results and offers that the screen is drawn from are never left over from an earlier car or catalog.
 
@@ -79,7 +79,7 @@ Catalogs of up to 12 parts are drawn at random, and saved in the ways that sprea
 - For a drawn car, a search gives the right parts in the right order. Each number has the right offers, with loops or without, and the lists have the right values to choose from.
 - All through a call that's typed key by key, the screen has the right headings, counts, marks, sets and stock, on the results and on an opened page.
 
-The rest of a list's order has a slow model too, and typed dates are tried in drawn years. Broken CSV, the wording of conditions and reasons, the warnings, and which offers survive when there are very many, have only examples. Colors aren't tested. The scripts in test/ type into the built program, once with 200,000 parts and 600,000 fitting rows, which load in about a second and take about 450 MB.
+The rest of a list's order has a slow model too, and typed dates are tried in drawn years. Other tests draw ways of writing a list of names, pasted characters, stray quotes, damaged lines, and long text on the screen. Where no notices share a part, they check that the best offer survives when there are very many. The wording of conditions and reasons, and the warnings, have only examples. Colors aren't tested. The scripts in test/ type into the built program, once with 200,000 parts and 600,000 fitting rows, which load in about a second and take about 450 MB.
 
 ## The code
-The rules are in src/fit.stet, kit.stet, offer.stet and supply.stet, and searching is in search.stet and pattern.stet. questions.stet has the lists of vehicles and values. load.stet reads the files, app.stet has the state of the interface, and the view files draw it. supply_proof.stet shows why no kit is left out. paper.tests draws catalogs, and caller.tests and boxes.tests have their slow models. NOTES.md has the open questions and the finer rules.
+The rules are in src/fit.stet, kit.stet, offer.stet and supply.stet, with prospect.stet to say which kits to try first. Searching is in search.stet and pattern.stet. questions.stet has the lists of vehicles and values. load.stet reads the files, app.stet has the state of the interface, and the view files draw it. supply_proof.stet shows why no kit is left out. paper.tests draws catalogs, and caller.tests and boxes.tests have their slow models. NOTES.md has the open questions and the finer rules.

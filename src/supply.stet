@@ -17,8 +17,9 @@ const max_steps = 20_000
 
 // The offers are alternatives that may draw on the same stock, so their sets don't add up.
 //
-// It `is_tangled` if going round a loop of notices would have given other parts or quantities, as
-// it doesn't among numbers that simply stand in for each other.
+// It `is_tangled` if a notice that leads back to a replaced number would have given a kit that the
+// search hadn't seen. That takes a loop, though it may just be two parts of one kit that stand in
+// for each other.
 pub data Supply { offers: List<Offer>, is_complete: Bool, is_tangled: Bool }
 
 pub fn follow(catalog: Catalog, car: Car, opened: PartId) -> Supply {

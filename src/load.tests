@@ -1,12 +1,7 @@
 import random
 import ./fit { Listing }
 import ./paper { Item, Paper, Row, plain }
-import ./samples { files_with }
-
-fn problems_in(files: Files) -> List<Text> {
-  _ = from_files(files) catch refused { return refused.problems }
-  []
-}
+import ./samples { files_with, problems_in }
 
 test "parts are read as a spreadsheet saves them" {
   parts = "\u{feff}Status;Price;Description; Number\r\nDiscontinued;9;Pads; BP-1 \r\n;;;\r\n"

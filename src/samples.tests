@@ -40,6 +40,11 @@ pub fn files_with(
   }
 }
 
+pub fn problems_in(files: Files) -> List<Text> {
+  _ = load.from_files(files) catch refused { return refused.problems }
+  []
+}
+
 // Has pads for each vehicle, and a Renault Clio's belt for each engine.
 pub fn pads_and_belts(vehicles: [Text], engines: [Text]) -> Catalog {
   var parts = List<Text>(), fitment = List<Text>()

@@ -1,5 +1,7 @@
 // Which vehicles, details and values can be in one catalog together.
+import random { Rng }
 import ./load { Files }
+import ./paper { one_of }
 import ./questions
 import ./samples { problems_in }
 import ./spelling { name_of }
@@ -32,4 +34,64 @@ test "other punctuation makes two names, case and spaces make one, and each deta
   expect value_count("Engine", [("*", "Engine = 1.6"), ("*", "Engine = 16")]) == 2
   expect value_count("Vehicle", [("Norda T-40", ""), ("NORDA  t-40", "")]) == 1
   expect value_count("Trim", [("*", "Trim = S-Line"), ("*", "Suspension = S Line")]) == 1
+}
+
+// Each list has one name's spellings. A bar parts the ways of writing the same spelling.
+const spellings: List<List<Text>> = [
+  ["Škoda T-40|ŠKODA  t–40|S\u{30c}kodaT-40", "Skoda T-40", "Škoda T40|škoda t 40", "Skoda T40"],
+  ["cee'd|CEE’D", "Ceed|cee d", "cee-d", "cee´d", "cee`d"],
+  ["1.6-16V|1.6 - 16v", "1.6 16V|1.616V\u{200b}"],
+  ["16 16V"],
+  ["Ka|KA", "Kà"],
+  ["Ka+"],
+  ["Łada", "Lada"],
+]
+
+// The `role` is "detail", or else the detail that it's a value of.
+data Written { role: Text, name: Int, spelling: Int, text: Text }
+
+fn draw_name(edit rng: Rng) -> Written {
+  name = rng.below(spellings.size)
+  spelling = rng.below(spellings[name].size)
+  text: Text = one_of(edit rng, spellings[name][spelling].split('|').list())
+  Written { role: one_of(edit rng, ["Vehicle", "detail", "Engine", "Trim"]), name, spelling, text }
+}
+
+fn row_with(edit rng: Rng, written: Written) -> (Text, Text) {
+  sign = one_of(edit rng, ["=", "!="])
+  if written.role == "detail" { return ("Vela", "{written.text} {sign} yes") }
+  listed = "{one_of(edit rng, ["", "Kite | "])}{written.text}"
+  if written.role == "Vehicle" and rng.chance(0.8) { return (listed, "") }
+  detail = if rng.chance(0.5) { written.role.upper_ascii() } else { written.role }
+  ("*", "ABS = no; {detail} {sign} {listed}")
+}
+
+// The line of each mistake, and what its message has to have. The first name is on line 2.
+fn model_mistakes(names: [Written]) -> List<(Int, List<Text>)> {
+  var mistakes = List<(Int, List<Text>)>()
+  for at, written in names {
+    earlier = names[..at].filter(each => each.role == written.role and each.name == written.name)
+    if earlier.any(each => each.spelling == written.spelling) { continue }
+    if earlier.first() is some(first) {
+      mistakes.push((at + 2, ["\"{first.text}\"", "\"{written.text}\""]))
+    }
+  }
+
+  mistakes
+}
+
+test "in any order of the rows, just the names that could be misread are reported" (seed: u64) {
+  var rng = random.new(seed), names = List<Written>()
+  for _ in 0..rng.between(2, 16) { names.push(draw_name(edit rng)) }
+  is_good = model_mistakes(names).is_empty()
+  for _ in 0..4 {
+    rng.shuffle(edit names)
+    problems = problems_in(fitment(names.map(written => row_with(edit rng, written))))
+    expected = model_mistakes(names)
+    expect problems.size == expected.size and problems.is_empty() == is_good
+    for at, (line, words) in expected {
+      expect problems[at].starts_with("fitment.csv, line {line}: ")
+      expect words.all(word => problems[at].contains(word))
+    }
+  }
 }

@@ -4,7 +4,6 @@
 - **What should punctuation alone, such as `?` or `+`, highlight in a list?** Every name matches it, so a stray key and Enter could record any vehicle. Taken as: the whole list stays, and "not known" is highlighted unless a name has that punctuation, or has no letter or digit itself.
 - **Where does a part with no row in fitment.csv belong?** Taken as: under "Doesn't fit", as "no fitting data", though it might fit (rule 2). So a kit's bolts need a row too, which can be for any vehicle. It could instead have a group of its own, or refuse the catalog.
 - **May old and new stock of one component be mixed in a set?** Taken as: no. With two old bolts and two new, a kit that needs four can't ship.
-- **Are "T-40" and "T40", or "Škoda" and "Skoda", one vehicle in fitment.csv?** Taken as: two, as the Ka and the Ka+ are, so each has only its own parts. The same goes for values, so `Engine != 1.6-16V` doesn't exclude a "1.6 16V". Such pairs could instead be merged or refused.
 - **Is "Vela, Kite" or "diesel/hybrid" a list?** Taken as: one name, since real names have commas and slashes. So `Engine != diesel/hybrid` doesn't exclude a "diesel". A file of the allowed names would settle this and the last question.
 - **Are notices 1.12 and 11.2 the same?** Taken as: a notice's name ignores case, spaces and punctuation, so their rows for one old number are one kit, as are those of N-1 and n1. Two spellings could instead be refused.
 - **Can a catalog's number have a `?` or a `*`?** Taken as: it's punctuation there, but a gap when it's typed. So AB?12 is found by `ab12`, and not by `AB?12`. It could instead be refused.
@@ -23,6 +22,7 @@
 9. The answer recorded is always the one that was highlighted.
 10. A part that matches my search is never left out. Nor is a kit that's in stock, unless the screen says that the list was cut short.
 11. The offers on a page are those of the number that I opened.
+12. A catalog with two spellings of one name is refused, whatever the order of its rows.
 
 ## Other rules
 - Only the parts that ship have to fit. If A is replaced by B and B by C, then C is judged by its own conditions, whatever those of A and B say.
@@ -34,7 +34,8 @@
 - Two numbers that differ only in case, accents, spaces or punctuation are the same part, and can't both be in parts.csv. ½ counts as 1/2, and Ⅳ as IV.
 - In fitment.csv, vehicles, details and values ignore case, spaces and invisible characters, but not punctuation: a 1.6 isn't a 16. A typeset dash or apostrophe counts as the plain one.
 - A vehicle, a detail or a value is refused if it looks like a list or a pattern: if it has `*`, `=` or `;`, or a line break, a tab or the word "or" in its middle. `*` is only for a whole vehicle cell.
-- Accents don't count in the list of vehicles or values, except that of two names that differ only in them, the one that's typed exactly comes first.
+- Accents don't count in what's typed into the list of vehicles or values.
+- Wherever accents are set aside, ø and ł count as o and l, æ and œ as ae and oe, and a full-width character as the plain one. In telling two spellings, ´ and ` count as apostrophes.
 - A number or a notice's name that has both a line break and the file's separator is refused, as rows that stray quotes have joined.
 - A second stock row for a part, or a second row for it in one kit, is a mistake and isn't added up. So is a notice that replaces a number by itself.
 - fitment.csv and replacements.csv can't have extra columns, which could hold conditions. The other two files can.

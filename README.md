@@ -44,6 +44,10 @@ The folder has four UTF-8 CSV files, which the program only reads. demo/ has an 
 | fitment.csv | number, vehicle, built from, built to, conditions | A part fits if all of one row is met. The vehicle is a name, several joined by `\|`, or `*` for any. Dates are days such as `2014-03-17`, are included, and may be blank. Conditions look like `ABS = yes; Engine = 1.2 \| 1.6; Gearbox != manual`. |
 | replacements.csv | notice, old, new, quantity | Rows with the same notice and old number make one kit. Different notices are alternatives. |
 
+There's no file of allowed names, so the names in fitment.csv are only checked against each other.
+
+- **Two spellings.** The catalog is refused if two vehicles, two details, or two values of one detail differ only in accents, hyphens or apostrophes, as Škoda Fabia and Skoda Fabia do. Both are named, at the line where the second first appears. That goes even for two that really differ, such as -5 and 5, so write one of them another way. Case and spaces never count. Any other difference makes two names, each with only its own parts, and isn't reported: Ka and Ka+, but also VW and Volkswagen, or diesel and deisel.
+
 ## What's proved
 The proofs start from the rows as they were read and the answer that was chosen, and stop at the values that the screen is drawn from.
 
@@ -82,4 +86,4 @@ Catalogs of up to 12 parts are drawn at random, and saved in the ways that sprea
 The rest of a list's order has a slow model too, and typed dates are tried in drawn years. Other tests draw ways of writing a list of names, pasted characters, stray quotes, damaged lines, and long text on the screen. Where no notices share a part, they check that the best offer survives when there are very many. The wording of conditions and reasons, and the warnings, have only examples. Colors aren't tested. The scripts in test/ type into the built program, once with 200,000 parts and 600,000 fitting rows, which load in about a second and take about 450 MB.
 
 ## The code
-The rules are in src/fit.stet, kit.stet, offer.stet and supply.stet, with prospect.stet to say which kits to try first. Searching is in search.stet and pattern.stet. questions.stet has the lists of vehicles and values. load.stet reads the files, app.stet has the state of the interface, and the view files draw it. supply_proof.stet shows why no kit is left out. paper.tests draws catalogs, and caller.tests and boxes.tests have their slow models. NOTES.md has the open questions and the finer rules.
+The rules are in src/fit.stet, kit.stet, offer.stet and supply.stet, with prospect.stet to say which kits to try first. Searching is in search.stet and pattern.stet. questions.stet has the lists of vehicles and values. load.stet reads the files, glossary.stet compares their names, app.stet has the state of the interface, and the view files draw it. supply_proof.stet shows why no kit is left out. paper.tests draws catalogs, and caller.tests and boxes.tests have their slow models. NOTES.md has the open questions and the finer rules.

@@ -3,8 +3,9 @@
 import time { Date }
 import unicode
 import ./fit { Condition, Listing, Name, Period, vehicle }
+import ./glossary { Glossary, Role }
 import ./sheet { Mistake }
-import ./spelling { Spellings }
+import ./spelling { name_of }
 
 const any_vehicle = "*"
 
@@ -14,19 +15,19 @@ const reserved = ascii_set("=<>!,")
 // A vehicle's name may have the other reserved signs, as the VW up! does.
 const never_in_name = ascii_set("=;*")
 
-pub fn read(edit spellings: Spellings, vehicles: Str, from: Str, to: Str, details: Str) -> Listing {
+pub fn read(edit glossary: Glossary, vehicles: Str, from: Str, to: Str, details: Str) -> Listing {
   var conditions = List<Condition>()
   if vehicles.is_empty() {
     fail Mistake { message: "name a vehicle, or write * for any" }
   }
 
   if vehicles != any_vehicle {
-    conditions.push(:detail(vehicle, :one_of(read_values(edit spellings, vehicles))))
+    conditions.push(:detail(vehicle, :one_of(read_values(edit glossary, vehicle, vehicles))))
   }
 
   if not (from.is_empty() and to.is_empty()) { conditions.push(:built(read_period(from, to))) }
   for text in details.split(';') {
-    if not text.is_blank() { conditions.push(read_detail(edit spellings, text.trim())) }
+    if not text.is_blank() { conditions.push(read_detail(edit glossary, text.trim())) }
   }
 
   Listing { conditions }
@@ -47,7 +48,7 @@ fn read_day(text: Str) -> Date {
 }
 
 // Reads "Engine = 1.2 | 1.6" or "Engine != 2.0".
-fn read_detail(edit spellings: Spellings, text: Str) -> Condition {
+fn read_detail(edit glossary: Glossary, text: Str) -> Condition {
   (before, after) = text.cut('=')
   name = before.trim_suffix("!")
   if after is not some(listed)
@@ -56,27 +57,28 @@ fn read_detail(edit spellings: Spellings, text: Str) -> Condition {
     fail Mistake { message: "\"{text}\" isn't like \"Engine = 1.2 | 1.6\" or \"Engine != 2.0\"" }
   }
 
-  detail = read_name(edit spellings, name)
-  values = read_values(edit spellings, listed)
+  detail = read_name(edit glossary, :detail, name)
+  values = read_values(edit glossary, detail, listed)
   :detail(detail, if before.ends_with("!") { :none_of(values) } else { :one_of(values) })
 }
 
-fn read_values(edit spellings: Spellings, text: Str) -> List<Name> {
-  text.split('|').map(value => read_name(edit spellings, value))
+fn read_values(edit glossary: Glossary, detail: Name, text: Str) -> List<Name> {
+  text.split('|').map(value => read_name(edit glossary, :value_of(detail), value))
 }
 
-fn read_name(edit spellings: Spellings, text: Str) -> Name {
-  name = unicode.trim(text)
-  added = spellings.add(name)
-  if added == Name("") {
+fn read_name(edit glossary: Glossary, role: Role, text: Str) -> Name {
+  written = unicode.trim(text)
+  name = name_of(written)
+  if name == Name("") {
     fail Mistake { message: "a vehicle, a detail or a value is blank" }
   }
 
-  if not is_one_name(name) {
-    fail Mistake { message: "\"{name}\" isn't one name: spell out each, with | between them" }
+  if not is_one_name(written) {
+    fail Mistake { message: "\"{written}\" isn't one name: spell out each, with | between them" }
   }
 
-  added
+  glossary.add(role, name, written)
+  name
 }
 
 // A list or a pattern that was taken for a name would match no car, and so exclude none.

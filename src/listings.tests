@@ -8,8 +8,8 @@ fn conditions(
   to: Str = "",
   details: Str = "",
 ) -> List<Condition> {
-  var spellings = Spellings.new()
-  read(edit spellings, vehicles, from, to, details).conditions
+  var glossary = Glossary()
+  read(edit glossary, vehicles, from, to, details).conditions
 }
 
 test "a listing has its vehicles, its dates and each of its details" {

@@ -1,14 +1,20 @@
 // Turns the catalog's files into a Catalog, or lists their mistakes.
 import io
 import ./catalog { Catalog, Notice, Part, PartId, Quantity, Stock }
+import ./glossary { Glossary }
 import ./listings
-import ./sheet { Mistake, Sheet }
+import ./sheet { Mistake, Problem, Sheet }
 import ./spelling { search_key }
 
 // The text of each file.
 pub data Files { parts: Text, stock: Text, fitment: Text, replacements: Text }
 
 pub data Refused { problems: List<Text> }
+
+fn Refused.new(problems: [Problem]) -> Refused {
+  in_order = problems.sorted_by(problem => (Int(problem.sheet), problem.line))
+  Refused { problems: in_order.map(problem => problem.text()) }
+}
 
 pub fn from_folder(folder: Path) -> Catalog {
   from_files(Files {
@@ -24,7 +30,7 @@ fn read_sheet(folder: Path, sheet: Sheet) -> Text {
   if bytes.utf8() is some(text) { return text }
   at = bytes.split('\n').list().find_where(line => line.utf8() is none)
     else panic("no character spans two lines")
-  fail Refused { problems: ["{sheet.file}, line {at + 1}: this isn't UTF-8 text"] }
+  fail Refused([sheet.problem(at + 1, "this isn't UTF-8 text")])
 }
 
 pub fn from_files(files: Files) -> Catalog {
@@ -36,25 +42,32 @@ pub fn from_files(files: Files) -> Catalog {
   // No row is passed over because it has a mistake.
   claim if succeeds { sheet.read_row never failed _ }
 
-  var catalog = Catalog {}, problems = List<Text>()
-  Sheet.parts.each_row(files.parts, edit problems, cells => add_part(edit catalog, cells))
+  var catalog = Catalog {}, problems = List<Problem>()
+  Sheet.parts.each_row(files.parts, edit problems, (cells, _) => add_part(edit catalog, cells))
 
   // Each part that was lost would be reported again by the files that refer to it.
-  if not problems.is_empty() { fail Refused { problems } }
+  if not problems.is_empty() { fail Refused(problems) }
 
   var counted = Set<PartId>()
-  Sheet.stock.each_row(files.stock, edit problems, cells => {
+  Sheet.stock.each_row(files.stock, edit problems, (cells, _) => {
     add_stock(edit catalog, edit counted, cells)
   })
 
-  Sheet.fitment.each_row(files.fitment, edit problems, cells => add_listing(edit catalog, cells))
+  var glossary = Glossary()
+  Sheet.fitment.each_row(files.fitment, edit problems, (cells, line) => {
+    glossary.line = line
+    add_listing(edit catalog, edit glossary, cells)
+  })
+
+  problems += glossary.problems()
   Sheet.replacements.each_row(
     files.replacements,
     edit problems,
-    cells => add_replacement(edit catalog, cells),
+    (cells, _) => add_replacement(edit catalog, cells),
   )
 
-  if not problems.is_empty() { fail Refused { problems } }
+  if not problems.is_empty() { fail Refused(problems) }
+  catalog.spellings = glossary.spellings
   catalog
 }
 
@@ -104,10 +117,10 @@ fn add_stock(edit catalog: Catalog, edit counted: Set<PartId>, cells: [Text]) {
     else fail Mistake { message: "the quantity has to be a whole number, 0 or more" }
 }
 
-fn add_listing(edit catalog: Catalog, cells: [Text]) {
+fn add_listing(edit catalog: Catalog, edit glossary: Glossary, cells: [Text]) {
   [number, vehicles, from, to, details] = cells else panic("a row has a cell for each column")
   id = find_part(catalog, number)
-  listing = listings.read(edit catalog.spellings, vehicles, from, to, details)
+  listing = listings.read(edit glossary, vehicles, from, to, details)
   catalog.parts[id].listings.push(listing)
 }
 

@@ -17,8 +17,22 @@ const separators: List<csv.Separator> = [',', ';', '\t', '|']
 // What's wrong with one row.
 pub data Mistake { message: Text }
 
-// Calls `read` with the cells of each row, trimmed and in the order of the sheet's columns.
-pub fn Sheet.each_row(self, text: Str, edit problems: List<Text>, read: fn([Text]) fails Mistake) {
+// A mistake, and where it is.
+pub data Problem { sheet: Sheet, line: Int, message: Text }
+
+pub fn Problem.text(self) -> Text { "{@sheet.file}, line {@line}: {@message}" }
+
+pub fn Sheet.problem(self, line: Int, message: Str) -> Problem {
+  Problem { sheet: self, line, message }
+}
+
+// Calls `read` with each row's cells, trimmed and in the order of the columns, and with its line.
+pub fn Sheet.each_row(
+  self,
+  text: Str,
+  edit problems: List<Problem>,
+  read: fn([Text], Size) fails Mistake,
+) {
   claim problems.size >= old problems.size
   claim if read_row failed _ { not problems.is_empty() }
 
@@ -27,7 +41,7 @@ pub fn Sheet.each_row(self, text: Str, edit problems: List<Text>, read: fn([Text
     var reader = csv.reader(text, separator)
     headings = read_headings(edit reader)
     positions = @find_columns(headings) catch mistake {
-      return problems.push("{@file}, line {reader.line}: {mistake.message}")
+      return problems.push(@problem(reader.line, mistake.message))
     }
 
     while reader.next() {
@@ -40,22 +54,24 @@ pub fn Sheet.each_row(self, text: Str, edit problems: List<Text>, read: fn([Text
       // Two stray quotes, such as ditto marks, make the rows between them into a number or a name.
       name = reader.row[positions[0]]
       if name.has('\n') and name.has(separator) {
-        problems.push("{@file}, line {reader.line}: a quote joins this row to the next")
+        problems.push(@problem(reader.line, "a quote joins this row to the next"))
         continue
       }
 
       cells: List<Text> = positions.map(position => copy unicode.trim(reader.row[position]))
-      read_row(cells, read) catch mistake {
-        problems.push("{@file}, line {reader.line}: {mistake.message}")
+      read_row(cells, reader.line, read) catch mistake {
+        problems.push(@problem(reader.line, mistake.message))
       }
     }
   } catch e {
-    problems.push("{@file}, line {e.line}: {e.kind.message()}")
+    problems.push(@problem(e.line, e.kind.message().text()))
   }
 }
 
 // This only gives the call a name, so that claims can speak of a row that was refused.
-pub fn read_row(cells: [Text], read: fn([Text]) fails Mistake) { read(cells) }
+pub fn read_row(cells: [Text], line: Size, read: fn([Text], Size) fails Mistake) {
+  read(cells, line)
+}
 
 // Only the headings decide, since conditions have semicolons and bars that would mislead a guess.
 fn Sheet.separator_in(self, text: Str) -> csv.Separator {

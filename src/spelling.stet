@@ -44,6 +44,19 @@ table as_typed(char: Char) -> Char {
   else                                  => char
 }
 
+// The last two are often typed for an apostrophe.
+const optional_marks: List<Char> = ['-', '\'', '`', '´']
+
+// Drops the accents, hyphens and apostrophes of a Name, which people write or leave out at will.
+pub fn loose_key(name: Str) -> Text {
+  var key = ""
+  for char in text_search.fold(name).chars {
+    if not optional_marks.has(char) { key.push_char(char) }
+  }
+
+  key
+}
+
 // How the catalog first spelled each Name.
 pub type Spellings { by_name: Map<Name, Text> }
 

@@ -1,6 +1,7 @@
 // A Session runs the view with no terminal.
 import extra/tui { Frame }
 import ./catalog { Catalog }
+import ./paper { plain }
 import ./samples { Letter, Spelled, spell }
 import ./spelling { name_of }
 
@@ -122,17 +123,25 @@ test "Enter with nothing typed leaves the vehicle not known" {
   expect outcome(samples.similar_names(), "v\r") == ("Vehicle not known", [])
 }
 
-// These differ only in an accent, have no letter or digit, or have a letter with two small forms.
+// These have an accent, no letter or digit, or a letter with two small forms.
 test "an odd value that's typed in full is recorded" {
-  engines: List<Text> = ["Elan", "Élan", "+", "-", "½", "¾", "ϑ1"]
+  engines: List<Text> = ["Elan.", "Élan", "+", "-", "½", "¾", "ϑ1"]
   engine = engines[each(0..engines.size)]
   expect outcome(samples.pads_and_belts([], engines), "vclio\ra{engine}\r")
     == ("Renault Clio · Engine: {engine}", ["Belt for {engine}"])
 }
 
+// Leaves out a name that differs from an earlier one only in accents, which would be refused.
 fn spell_all(drawn: [Spelled]) -> List<Text> {
-  drawn.map(letters => spell(letters)).filter(text => not text.is_blank())
+  texts = drawn.map(letters => spell(letters)).filter(text => not text.is_blank())
+  texts.filter(text => {
+    first =
+      texts.first_where(each => unaccented(each) == unaccented(text)) else panic("it's listed")
+    plain(first) == plain(text)
+  })
 }
+
+fn unaccented(text: Str) -> Text { plain(text).replace("é", "e") }
 
 test "whatever is listed, each name that's typed in full is recorded" (drawn: List<Spelled>) {
   names = spell_all(drawn.first_items(6))

@@ -1,3 +1,4 @@
+import ./glossary { Glossary }
 import ./listings
 import ./samples { vela }
 
@@ -18,9 +19,9 @@ test "nothing is asked for a listing that's already ruled out" {
 }
 
 fn worded(vehicles: Str, from: Str, to: Str, details: Str) -> List<Text> {
-  var spellings = Spellings.new()
-  listing = listings.read(edit spellings, vehicles, from, to, details)
-  listing.conditions.map(stated => condition(spellings, stated))
+  var glossary = Glossary()
+  listing = listings.read(edit glossary, vehicles, from, to, details)
+  listing.conditions.map(stated => condition(glossary.spellings, stated))
 }
 
 test "a condition is put to the clerk as the catalog states it" {

@@ -36,6 +36,28 @@ test "other punctuation makes two names, case and spaces make one, and each deta
   expect value_count("Trim", [("*", "Trim = S-Line"), ("*", "Suspension = S Line")]) == 1
 }
 
+test "a list that would be read as one name is refused, at its own line" {
+  (list, single, piece): ((Text, Text), (Text, Text), Text) = each(
+    (("*", "Engine != diesel/hybrid"), ("*", "Engine = Diesel"), `"Diesel"`),
+    (("Vela, Kite", ""), ("Vela", ""), `"Vela"`),
+  )
+
+  (rows, line) = each(([list, single], 2), ([single, list], 3))
+  expect problems_in(fitment(rows)) is [problem]
+    and problem.starts_with("fitment.csv, line {line}: ")
+    and problem.contains(piece)
+    and problem.contains("use |")
+}
+
+test "a slash is part of the name if no piece is another value of that detail" {
+  rows: List<(Text, Text)> = [
+    ("*", "Tyre = 205/55 R16"),
+    ("*", "Tyre = 195/65 R15"),
+    ("*", "Width = 205"),
+  ]
+  expect value_count("Tyre", rows) == 2
+}
+
 // Each list has one name's spellings. A bar parts the ways of writing the same spelling.
 const spellings: List<List<Text>> = [
   ["Škoda T-40|ŠKODA  t–40|S\u{30c}kodaT-40", "Skoda T-40", "Škoda T40|škoda t 40", "Skoda T40"],

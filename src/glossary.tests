@@ -69,21 +69,44 @@ const spellings: List<List<Text>> = [
   ["Łada", "Lada"],
 ]
 
-// The `role` is "detail", or else the detail that it's a value of.
-data Written { role: Text, name: Int, spelling: Int, text: Text }
+// The `role` is "detail", or else the detail that it's a value of. The `text` is one or more
+// `pieces`, which are positions in `spellings`, with `joints` between them.
+data Written {
+  role: Text,
+  pieces: List<Int> = [],
+  spelled: List<Int> = [],
+  joints: Text = "",
+  text: Text = "",
+}
 
 fn draw_name(edit rng: Rng) -> Written {
-  name = rng.below(spellings.size)
-  spelling = rng.below(spellings[name].size)
-  text: Text = one_of(edit rng, spellings[name][spelling].split('|').list())
-  Written { role: one_of(edit rng, ["Vehicle", "detail", "Engine", "Trim"]), name, spelling, text }
+  var written = Written { role: one_of(edit rng, ["Vehicle", "detail", "Engine", "Trim"]) }
+  for at in 0..one_of(edit rng, [1, 1, 1, 1, 2, 3]) {
+    if at > 0 {
+      // A condition can't have a comma at all.
+      joint = if written.role == "Vehicle" and rng.chance(0.5) { "," } else { "/" }
+      written.joints += joint
+      written.text += "{joint}{one_of(edit rng, ["", " "])}"
+    }
+
+    piece = rng.below(spellings.size)
+    spelling = rng.below(spellings[piece].size)
+    written.pieces.push(piece)
+    written.spelled.push(spelling)
+    written.text += one_of(edit rng, spellings[piece][spelling].split('|').list())
+  }
+
+  written
 }
 
 fn row_with(edit rng: Rng, written: Written) -> (Text, Text) {
   sign = one_of(edit rng, ["=", "!="])
   if written.role == "detail" { return ("Vela", "{written.text} {sign} yes") }
   listed = "{one_of(edit rng, ["", "Kite | "])}{written.text}"
-  if written.role == "Vehicle" and rng.chance(0.8) { return (listed, "") }
+  if written.role == "Vehicle" and (written.joints.has(',') or rng.chance(0.8)) {
+    return (listed, "")
+  }
+
   detail = if rng.chance(0.5) { written.role.upper_ascii() } else { written.role }
   ("*", "ABS = no; {detail} {sign} {listed}")
 }
@@ -92,10 +115,22 @@ fn row_with(edit rng: Rng, written: Written) -> (Text, Text) {
 fn model_mistakes(names: [Written]) -> List<(Int, List<Text>)> {
   var mistakes = List<(Int, List<Text>)>()
   for at, written in names {
-    earlier = names[..at].filter(each => each.role == written.role and each.name == written.name)
-    if earlier.any(each => each.spelling == written.spelling) { continue }
+    earlier = names[..at].filter(each => {
+      each.role == written.role and each.pieces == written.pieces and each.joints == written.joints
+    })
+
+    if earlier.any(each => each.spelled == written.spelled) { continue }
     if earlier.first() is some(first) {
       mistakes.push((at + 2, ["\"{first.text}\"", "\"{written.text}\""]))
+    }
+
+    if written.role == "detail" or written.pieces.size == 1 { continue }
+    singles = written.pieces.flat_map(piece => {
+      names.filter(each => each.role == written.role and each.pieces == [piece])
+    })
+
+    if singles.first() is some(single) {
+      mistakes.push((at + 2, ["\"{single.text}\"", "\"{written.text}\"", "use |"]))
     }
   }
 

@@ -4,11 +4,11 @@
 - **What should punctuation alone, such as `?` or `+`, highlight in a list?** Every name matches it, so a stray key and Enter could record any vehicle. Taken as: the whole list stays, and "not known" is highlighted unless a name has that punctuation, or has no letter or digit itself.
 - **Where does a part with no row in fitment.csv belong?** Taken as: under "Doesn't fit", as "no fitting data", though it might fit (rule 2). So a kit's bolts need a row too, which can be for any vehicle. It could instead have a group of its own, or refuse the catalog.
 - **May old and new stock of one component be mixed in a set?** Taken as: no. With two old bolts and two new, a kit that needs four can't ship.
-- **Is "Vela, Kite" or "diesel/hybrid" a list?** Taken as: one name, since real names have commas and slashes. So `Engine != diesel/hybrid` doesn't exclude a "diesel". A file of the allowed names would settle this and the last question.
 - **Are notices 1.12 and 11.2 the same?** Taken as: a notice's name ignores case, spaces and punctuation, so their rows for one old number are one kit, as are those of N-1 and n1. Two spellings could instead be refused.
 - **Can a catalog's number have a `?` or a `*`?** Taken as: it's punctuation there, but a gap when it's typed. So AB?12 is found by `ab12`, and not by `AB?12`. It could instead be refused.
 - **What about a vehicle that the catalog doesn't name?** Taken as: it stays "not known", so only parts for any vehicle fit. Its list could instead offer "something else".
 - **Is it enough to say that a list was cut short?** Taken as: yes. A kit with thousands of variations, which only a shared part or a loop stops from shipping, can use up the search before it gets to an alternative that's in stock. The clerk then has to open the newer numbers.
+- **Is "Škoda Fabia/Octavia" a list if the catalog's other vehicle is spelled "Skoda Fabia"?** Taken as: yes, so it's refused. A piece is matched without its accents, hyphens and apostrophes, or `Engine != 1.6-16V/2.0` would fit a "1.6 16V".
 
 ## Rules that must always hold
 1. I'm never told that a part fits while one of its conditions is unanswered. A car built in the month of a change isn't put on either side of it.
@@ -22,7 +22,7 @@
 9. The answer recorded is always the one that was highlighted.
 10. A part that matches my search is never left out. Nor is a kit that's in stock, unless the screen says that the list was cut short.
 11. The offers on a page are those of the number that I opened.
-12. A catalog with two spellings of one name is refused, whatever the order of its rows.
+12. A catalog with two spellings of one name, or with a list that has another of its names in it, is refused, whatever the order of its rows.
 
 ## Other rules
 - Only the parts that ship have to fit. If A is replaced by B and B by C, then C is judged by its own conditions, whatever those of A and B say.

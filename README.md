@@ -47,6 +47,7 @@ The folder has four UTF-8 CSV files, which the program only reads. demo/ has an 
 There's no file of allowed names, so the names in fitment.csv are only checked against each other.
 
 - **Two spellings.** The catalog is refused if two vehicles, two details, or two values of one detail differ only in accents, hyphens or apostrophes, as Škoda Fabia and Skoda Fabia do. Both are named, at the line where the second first appears. That goes even for two that really differ, such as -5 and 5, so write one of them another way. Case and spaces never count. Any other difference makes two names, each with only its own parts, and isn't reported: Ka and Ka+, but also VW and Volkswagen, or diesel and deisel.
+- **A list read as one name.** A vehicle or a value is cut at its commas and slashes. If a piece is, in any such spelling, another vehicle or another value of that detail, the catalog is refused at the line where the longer name first appears. Write `|` between the names, or rename a real one that's caught, such as C/K 1500 beside K 1500. Otherwise it stays one name, as 205/55 R16 should. So `Engine != diesel/hybrid` isn't caught if neither engine is listed by itself, and nor is a list that's joined by "and" or `+`, or one of names that all have slashes of their own. A comma in the conditions is always refused.
 
 ## What's proved
 The proofs start from the rows as they were read and the answer that was chosen, and stop at the values that the screen is drawn from.

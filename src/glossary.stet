@@ -1,8 +1,11 @@
 // Collects the names in the fitment file, and finds those that could be misread. That depends on
 // which other names there are, so it can't be told from one row.
+import text_search
 import ./fit { Name }
 import ./sheet { Problem, Sheet }
 import ./spelling { Spellings, loose_key }
+
+const list_signs = ascii_set(",/")
 
 // Only names with the same role can be mistaken for each other.
 pub type Role = detail | value_of(Name)
@@ -29,25 +32,40 @@ pub fn Glossary.add(edit self, role: Role, name: Name, text: Str) {
 
 pub fn Glossary.problems(self) -> List<Problem> {
   var problems = List<Problem>()
-  for _, names in @mentions { problems += problems_among(names) }
+  for role, names in @mentions { problems += problems_among(names, role) }
   problems
 }
 
-fn problems_among(names: Map<Name, Mention>) -> List<Problem> {
+fn problems_among(names: Map<Name, Mention>, role: Role) -> List<Problem> {
   var problems = List<Problem>(), firsts = Map<Text, Mention>()
   for name, mention in names {
     key = loose_key(Text(name))
     if firsts.get(key) is some(first) {
-      problems.push(mention.problem("is spelled {first.cited()}: use one spelling"))
+      problems.push(mention.problem("is another spelling of {first.cited()}: use just one"))
     } else {
       firsts[key] = mention
     }
   }
 
+  if role == :detail { return problems }
+  for name, mention in names {
+    piece = pieces_of(name).first_where(key => firsts.has(key)) else continue
+    problems.push(
+      mention.problem("looks like a list that has {firsts[piece].cited()}: use | between names")
+    )
+  }
+
   problems
 }
 
-fn Mention.cited(self) -> Text { "\"{@text}\" on line {@line}" }
+// The `loose_key` of each name in it, if it were a list. Folding makes a full-width comma plain.
+fn pieces_of(name: Name) -> List<Text> {
+  folded = text_search.fold(Text(name))
+  if folded.find_in(list_signs) is none { return [] }
+  folded.split_in(list_signs).filter(piece => not piece.is_empty()).map(loose_key)
+}
+
+fn Mention.cited(self) -> Text { "\"{@text}\" (line {@line})" }
 
 fn Mention.problem(self, complaint: Str) -> Problem {
   Sheet.fitment.problem(@line, "\"{@text}\" {complaint}")

@@ -58,6 +58,26 @@ test "a slash is part of the name if no piece is another value of that detail" {
   expect value_count("Tyre", rows) == 2
 }
 
+test "a dash is a piece of a list, but a blank isn't" {
+  expect problems_in(fitment([("*", "Pole = -"), ("*", "Pole = +/-")])).size == 1
+  expect problems_in(fitment([("*", "Pole = -"), ("*", "Pole = +/")])) == []
+}
+
+test "these mistakes are reported among the others, in order of line" {
+  rows: List<(Text, Text)> = [
+    ("Vela，Kite", ""),
+    ("", ""),
+    ("Kite", ""),
+    ("Kité", ""),
+    ("Kité", ""),
+  ]
+  expect problems_in(fitment(rows)) == [
+    `fitment.csv, line 2: "Vela，Kite" looks like a list that has "Kite" (line 4): use | between names`,
+    "fitment.csv, line 3: name a vehicle, or write * for any",
+    `fitment.csv, line 5: "Kité" is another spelling of "Kite" (line 4): use just one`,
+  ]
+}
+
 // Each list has one name's spellings. A bar parts the ways of writing the same spelling.
 const spellings: List<List<Text>> = [
   ["Škoda T-40|ŠKODA  t–40|S\u{30c}kodaT-40", "Skoda T-40", "Škoda T40|škoda t 40", "Skoda T40"],

@@ -17,8 +17,8 @@ fn render(edit session: ui.Session, edit app: App) -> Frame {
   session.render((edit provider) => with ui.View = edit provider { show(edit app, "shop") })
 }
 
-fn frame_after(keys: Str) -> Frame {
-  var app = App.new(samples.demo()), session = ui.Session.new((80, 24), looks.theme)
+fn frame_after(catalog: Catalog, keys: Str) -> Frame {
+  var app = App.new(catalog), session = ui.Session.new((80, 24), looks.theme)
   session.send_keys(keys, uses_alt: false)
   render(edit session, edit app)
 }
@@ -26,9 +26,15 @@ fn frame_after(keys: Str) -> Frame {
 fn squeezed(line: Str) -> Text { line.trim_suffix(scrollbar).words().list().join(" ") }
 
 // Returns the lines on the screen after these keys are typed, without their padding.
-fn lines_after(keys: Str) -> List<Text> { frame_after(keys).text().lines().map(squeezed) }
+fn lines_with(catalog: Catalog, keys: Str) -> List<Text> {
+  frame_after(catalog, keys).text().lines().map(squeezed)
+}
 
-fn selected_after(keys: Str) -> Text { squeezed(ui.highlighted_text(frame_after(keys))) }
+fn lines_after(keys: Str) -> List<Text> { lines_with(samples.demo(), keys) }
+
+fn selected_after(keys: Str) -> Text {
+  squeezed(ui.highlighted_text(frame_after(samples.demo(), keys)))
+}
 
 test "the results narrow as a number is typed" {
   lines = lines_after("/bp 4?")
@@ -387,4 +393,54 @@ test "a list that was cut short names the newer numbers to open" {
   rewrite("replacements.csv", "CA-2200,1\n", "CA-2200,5000000000\n")
   rewrite("replacements.csv", "BT 12.40,2\n", "BT 12.40,5000000000\n")
   expect lines_after("r/ca1180\r\r").has("N-101: CA-1180 → 5000000000 × CA-1185")
+}
+
+// OLD is replaced by NEW, which has these conditions, and two of BOLT, which has no fitting row.
+fn kit_with_unlisted_bolt(conditions: Str = "") -> Catalog {
+  load.from_files(
+    samples.files_with(
+      ["OLD,,", "NEW,,", "BOLT,,"],
+      ["NEW,5", "BOLT,20"],
+      ["OLD,Vela,,,", "NEW,Vela,,,{conditions}"],
+      ["N,OLD,NEW,1", "N,OLD,BOLT,2"],
+    )
+  )
+}
+
+test "a kit whose bolt has no fitting data might fit, and has nothing to ask" {
+  (catalog, call) = (kit_with_unlisted_bolt(), "vvela\r/old\r\r")
+  lines = lines_with(catalog, call)
+  expect lines[6..11] == [
+    "In stock, but depends on a detail",
+    "5 complete sets",
+    "✓ 1 × NEW 5 in stock",
+    "? 2 × BOLT 20 in stock",
+    "no fitting data",
+  ]
+
+  expect lines_with(catalog, "{call}a") == lines
+}
+
+test "a part with no fitting data is found by its number, but isn't in a vehicle's list" {
+  catalog = kit_with_unlisted_bolt()
+  found = lines_with(catalog, "vvela\r/bolt\r")
+  expect found.join("|").contains("|Depends on a detail|? BOLT no fitting data 20 in stock|")
+  expect lines_with(catalog, "vvela\r/bolt\ra") == found
+  expect lines_with(catalog, "vvela\r/bolt\r\r").has("? This number might fit: no fitting data.")
+
+  listed = lines_with(catalog, "vvela\r")
+  expect listed.has("✓ Fits: 2 ? Depends on a detail: 0 ✗ Doesn't fit: 0")
+  expect not listed.any(line => line.contains("BOLT"))
+}
+
+test "the rest of that kit is still asked about, and can rule it out" {
+  (catalog, call) = (kit_with_unlisted_bolt("ABS = yes"), "vvela\r/old\r\ra")
+  (keys, answer, heading) = each(
+    ("yes", "yes", "In stock, but depends on a detail"),
+    ("\x1b[B\x1b[B", "something else", "Doesn't fit"),
+  )
+
+  lines = lines_with(catalog, "{call}{keys}\r")
+  expect lines.has("Car Vela · ABS: {answer}")
+  expect lines.join("|").contains("|{heading}|5 complete sets|")
 }

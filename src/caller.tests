@@ -59,7 +59,7 @@ pub fn Caller.on_row(self, row: Row) -> List<Verdict> {
 }
 
 pub fn Caller.on_part(self, item: Item) -> Verdict {
-  item.rows.map(row => worst(@on_row(row))).min_by(each => Int(each)) else :does_not_fit
+  item.rows.map(row => worst(@on_row(row))).min_by(each => Int(each)) else :depends
 }
 
 pub fn Caller.could_be_for(self, row: Row) -> Bool {

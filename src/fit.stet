@@ -95,6 +95,15 @@ pub fn verdict(listings: [Listing], car: Car) -> Verdict {
     }
   }
 
+  // It's only ruled out by something that the caller said, and never for want of fitting data.
+  claim if result == :does_not_fit {
+    any listing in listings {
+      any each in listing.conditions {
+        is_answered(each, car) and each.verdict(car) == :does_not_fit
+      }
+    }
+  }
+
   // Whatever the missing details turn out to be, the mechanic wasn't misled.
   claim every real: RealCar {
     if result == :fits and could_be(car, real) { really_fits(listings, real) }

@@ -59,5 +59,5 @@ test "a part needs every condition of one listing" {
   expect verdict([Listing { conditions: [met, open] }], car) == :depends
   expect verdict([Listing { conditions: [open, failed] }], car) == :does_not_fit
   expect verdict([Listing { conditions: [failed] }, Listing { conditions: [met] }], car) == :fits
-  expect verdict([], car) == :does_not_fit
+  expect verdict([], car) == :depends
 }

@@ -151,7 +151,7 @@ test "a kit that's too large to count isn't passed over in silence" {
 // `follow`. Its parts are P0 to P4, and the clerk opens P0.
 type Position = Int where 0 <= it <= 4
 type Few = Int where 1 <= it <= 3
-type Fitting = any_car | with_abs | never_listed
+type Fitting = any_car | with_abs | never_listed | other_car
 data ModelPart { stock: u8, fitting: Fitting }
 data Link { is_second_notice: Bool, from: Position, to: Position, quantity: Few }
 
@@ -197,8 +197,8 @@ fn model_offers(parts: [ModelPart], links: [Link]) -> Set<Text> {
     while used.all(at => box[at] * (sets + 1) <= stock_of(parts[at])) { sets += 1 }
 
     var standing = "ready"
-    if used.any(at => parts[at].fitting == :with_abs) { standing = "to_confirm" }
-    if used.any(at => parts[at].fitting == :never_listed) { standing = "does_not_fit" }
+    if used.any(at => parts[at].fitting is :with_abs | :never_listed) { standing = "to_confirm" }
+    if used.any(at => parts[at].fitting == :other_car) { standing = "does_not_fit" }
     contents = used.map(at => "{box[at]} P{at}").sorted().join(", ")
     if sets > 0 { _ = found.add("{standing} {sets}: {contents}") }
   }
@@ -213,11 +213,12 @@ fn real_offers(parts: [ModelPart], links: [Link]) -> Set<Text> {
     stock.push("P{at},{stock_of(part)}")
     if part.fitting == :any_car { fitment.push("P{at},*,,,") }
     if part.fitting == :with_abs { fitment.push("P{at},*,,,ABS=yes") }
+    if part.fitting == :other_car { fitment.push("P{at},Kite,,,") }
   }
 
   rows = links.map(link => "N{link.is_second_notice},P{link.from},P{link.to},{link.quantity}")
   offers =
-    offers_for(load.from_files(samples.files_with(numbers, stock, fitment, rows)), Car {}, "P0")
+    offers_for(load.from_files(samples.files_with(numbers, stock, fitment, rows)), vela(), "P0")
   expect not offers.is_empty()
   Set.of(offers.filter(text => not text.contains(" 0:")))
 }
@@ -317,7 +318,7 @@ fn with_seals(files: load.Files) -> Catalog {
 }
 
 fn best_for_k(catalog: Catalog) -> Standing? {
-  follow(catalog, Car {}, id_of(catalog, "K")).offers.first()?.standing()
+  follow(catalog, vela(), id_of(catalog, "K")).offers.first()?.standing()
 }
 
 test "a kit that's a bolt short doesn't crowd out a replacement that's in stock" {
@@ -341,7 +342,8 @@ test "where no two notices share a part, easy choices never hide the best that c
     replacements.push("{notice},{paper.one_of(edit rng, numbers)},P{n},{rng.between(1, 3)}")
     stock.push("P{n},{paper.one_of(edit rng, [0, 0, 1, 2, 3, 4, 6, 30])}")
     if rng.chance(0.9) {
-      fitment.push("P{n},*,,,{if rng.chance(0.3) { "ABS=yes" } else { "" }}")
+      vehicle = if rng.chance(0.1) { "Kite" } else { "*" }
+      fitment.push("P{n},{vehicle},,,{if rng.chance(0.3) { "ABS=yes" } else { "" }}")
     }
 
     numbers.push("P{n}")

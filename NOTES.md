@@ -2,7 +2,6 @@
 
 ## Open questions about the spec
 - **What should punctuation alone, such as `?` or `+`, highlight in a list?** Every name matches it, so a stray key and Enter could record any vehicle. Taken as: the whole list stays, and "not known" is highlighted unless a name has that punctuation, or has no letter or digit itself.
-- **Where does a part with no row in fitment.csv belong?** Taken as: under "Doesn't fit", as "no fitting data", though it might fit (rule 2). So a kit's bolts need a row too, which can be for any vehicle. It could instead have a group of its own, or refuse the catalog.
 - **May old and new stock of one component be mixed in a set?** Taken as: no. With two old bolts and two new, a kit that needs four can't ship.
 - **Are notices 1.12 and 11.2 the same?** Taken as: a notice's name ignores case, spaces and punctuation, so their rows for one old number are one kit, as are those of N-1 and n1. Two spellings could instead be refused.
 - **Can a catalog's number have a `?` or a `*`?** Taken as: it's punctuation there, but a gap when it's typed. So AB?12 is found by `ab12`, and not by `AB?12`. It could instead be refused.
@@ -23,13 +22,15 @@
 10. A part that matches my search is never left out. Nor is a kit that's in stock, unless the screen says that the list was cut short.
 11. The offers on a page are those of the number that I opened.
 12. A catalog with two spellings of one name, or with a list that has another of its names in it, is refused, whatever the order of its rows.
+13. A part with no fitting data is never said to fit, and never said not to.
 
 ## Other rules
 - Only the parts that ship have to fit. If A is replaced by B and B by C, then C is judged by its own conditions, whatever those of A and B say.
 - The leftover stock of a replaced number may ship if it fits. So a recalled part has to be taken out of the stock file.
 - One fully met fitting row is enough, even if another row for the part is unanswered.
+- A part with no row in fitment.csv is under "Depends on a detail", marked `?`, as "no fitting data". A kit treats it like any part that depends on a detail, but it has no question to ask.
 - The catalog gives changeover dates to the day, so "up to March 2014" is refused. The caller may give only a month or a year.
-- With no number typed, the results are the parts listed for the vehicle. A typed number also finds parts for other vehicles.
+- With no number typed, the results are the parts listed for the vehicle, or every part until one is chosen. A typed number also finds parts for other vehicles, and those with no fitting data.
 - The closest number is selected whichever group it's in, so that Enter doesn't open a look-alike.
 - Two numbers that differ only in case, accents, spaces or punctuation are the same part, and can't both be in parts.csv. ½ counts as 1/2, and Ⅳ as IV.
 - In fitment.csv, vehicles, details and values ignore case, spaces and invisible characters, but not punctuation: a 1.6 isn't a 16. A typeset dash or apostrophe counts as the plain one.

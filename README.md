@@ -41,7 +41,7 @@ The folder has four UTF-8 CSV files, which the program only reads. demo/ has an 
 |-|-|-|
 | parts.csv | number, description, status | Every number, old ones too. The status is `current`, `discontinued` or blank. |
 | stock.csv | number, quantity | A part that's left out has none. |
-| fitment.csv | number, vehicle, built from, built to, conditions | A part fits if all of one row is met. The vehicle is a name, several joined by `\|`, or `*` for any. Dates are days such as `2014-03-17`, are included, and may be blank. Conditions look like `ABS = yes; Engine = 1.2 \| 1.6; Gearbox != manual`. |
+| fitment.csv | number, vehicle, built from, built to, conditions | A part fits if all of one row is met. With no row, it might fit: "no fitting data". The vehicle is a name, several joined by `\|`, or `*` for any. Dates are days such as `2014-03-17`, are included, and may be blank. Conditions look like `ABS = yes; Engine = 1.2 \| 1.6; Gearbox != manual`. |
 | replacements.csv | notice, old, new, quantity | Rows with the same notice and old number make one kit. Different notices are alternatives. |
 
 There's no file of allowed names, so the names in fitment.csv are only checked against each other.
@@ -61,15 +61,16 @@ The proofs start from the rows as they were read and the answer that was chosen,
 
 **Fitting**
 - A part only fits if every condition of one of its rows is answered and met. However the missing details turn out, neither "fits" nor "doesn't fit" was wrong. An exact answer always settles its condition.
-- A part that depends on a detail always has a question to ask, and each is about an open condition of a row that could still fit.
+- A part with no fitting data is never said to fit, and never said not to. It has no question to ask.
+- Any other part that depends on a detail always has a question to ask, and each is about an open condition of a row that could still fit.
 
 **Searching**
-- Each part that matches is listed once, in its group, and no other part is. With no number typed, no part that fits or might fit is hidden. A number that's typed in full, with no `?` or `*`, is listed as an exact match whatever the car, and the selection starts on the closest match. Which spellings count as the same number, and what part of a number matches, are only tested.
+- Each part that matches is listed once, in its group, and no other part is. With no number typed, no part that fits or might fit is hidden, except that a chosen vehicle's list leaves out the parts with no fitting data. A number that's typed in full, with no `?` or `*`, is listed as an exact match whatever the car, and the selection starts on the closest match. Which spellings count as the same number, and what part of a number matches, are only tested.
 
 **Replacements**
 - An offered kit is reached from the opened number by the catalog's notices, each followed from old to new. A number that no notice replaces is only offered as itself.
 - A kit has every part that its notices call for. Quantities multiply along a chain, and add up for a shared part. A kit's quantity is exactly the number of complete sets in stock.
-- A kit fits exactly when all of its parts fit, whatever the old number does. It can ship today exactly when it fits and a whole set is in stock, and is only ruled out if one of its parts is. If it depends on a detail, it has a question to ask.
+- A kit fits exactly when all of its parts fit, whatever the old number does. It can ship today exactly when it fits and a whole set is in stock, and is only ruled out if one of its parts is. If it depends on a detail, it has a question to ask, unless all that it lacks is fitting data.
 - Every kit that the notices lead to and that's in stock is offered, counting those in which each number is replaced at most once and doesn't come back. The proof leaves out a list that was cut short, and a *tangle*: a loop of notices in which the search finds that going back would give a new kit, as when two parts of one kit stand in for each other. Neither happens to a number that has no notices. For other numbers, it's only tested that nothing but a loop counts as a tangle, and that a list is only cut short at its limits. So are the offers in a tangle.
 - The offers on an opened page are those of its own number, which stays open through an answer, or a reload that still lists it. That Enter opens the highlighted number is only tested.
 - The results and offers that the screen is drawn from are never left over from an earlier car or catalog.

@@ -82,11 +82,12 @@ pub fn Listing.allows_vehicle(self, car: Car) -> Bool {
   })
 }
 
-// The verdict on a part that has these listings.
+// The verdict on a part that has these listings. With none, it might fit any car.
 pub fn verdict(listings: [Listing], car: Car) -> Verdict {
   claim (result == :fits) == any listing in listings { listing.verdict(car) == :fits }
   claim (result == :does_not_fit)
-    == every listing in listings { listing.verdict(car) == :does_not_fit }
+    == (not listings.is_empty()
+      and every listing in listings { listing.verdict(car) == :does_not_fit })
 
   // A part only fits by a listing in which every condition has been answered.
   claim if result == :fits {
@@ -113,6 +114,7 @@ pub fn verdict(listings: [Listing], car: Car) -> Verdict {
     if result == :does_not_fit and could_be(car, real) { not really_fits(listings, real) }
   }
 
+  if listings.is_empty() { return :depends }
   if listings.any(listing => listing.verdict(car) == :fits) { return :fits }
   if listings.any(listing => listing.verdict(car) == :depends) { :depends } else { :does_not_fit }
 }
@@ -121,9 +123,9 @@ pub type Question = build_date | detail(Name)
 
 // Returns what to ask the caller in order to settle a part that has these listings.
 pub fn open_questions(listings: [Listing], car: Car) -> List<Question> {
-  // There's always something to ask about a part that depends on a detail, and nothing is asked in
-  // vain.
-  claim result.is_empty() == (verdict(listings, car) != :depends)
+  // There's always something to ask about a part that depends on a detail, unless it has no fitting
+  // data, and nothing is asked in vain.
+  claim result.is_empty() == (listings.is_empty() or verdict(listings, car) != :depends)
   claim every question in result {
     any listing in listings {
       listing.verdict(car) == :depends and any each in listing.conditions {

@@ -72,14 +72,20 @@ pub fn Offer.standing(self) -> Standing { standing_of(@verdict, @sets > 0) }
 pub fn Offer.open_questions(self, catalog: Catalog, car: Car) -> List<Question> {
   claim @verdict == :depends or result.is_empty()
 
-  // A kit that waits on a detail always has something to ask.
-  claim if @verdict == :depends and is_honest(self, catalog, car) { not result.is_empty() }
+  // A kit that waits on a detail has something to ask, unless all that it lacks is fitting data.
+  claim if @verdict == :depends and is_honest(self, catalog, car) {
+    result.is_empty() == every id, _ in @kit.parts {
+      catalog.parts[id].listings.is_empty() or fit.verdict(catalog.parts[id].listings, car) == :fits
+    }
+  }
 
   if @verdict != :depends { return [] }
   var questions = Set<Question>()
   for part, _ in @kit.parts {
-    invariant not questions.is_empty() or every id, _ in @kit.parts {
-      _rest.has(id) or fit.verdict(catalog.parts[id].listings, car) != :depends
+    invariant questions.is_empty() == every id, _ in @kit.parts {
+      _rest.has(id)
+        or catalog.parts[id].listings.is_empty()
+        or fit.verdict(catalog.parts[id].listings, car) != :depends
     }
 
     questions.extend(fit.open_questions(catalog.parts[part].listings, car))

@@ -29,10 +29,13 @@ pub fn find(catalog: Catalog, car: Car, typed: Str) -> List<Hit> {
     }
   }
 
-  // With no number typed, no part that might go on the car is hidden.
+  // With no number typed, a part that might go on the car is only hidden if a vehicle is chosen and
+  // the part has no fitting data.
   claim if Pattern(typed).is_empty() {
     every id: PartId, part in catalog.parts {
-      if fit.verdict(part.listings, car) != :does_not_fit { is_listed(result, id) }
+      if fit.verdict(part.listings, car) != :does_not_fit {
+        is_listed(result, id) != (car.answers.has(fit.vehicle) and part.listings.is_empty())
+      }
     }
   }
 

@@ -68,13 +68,13 @@ pub fn needs(spellings: Spellings, car: Car, questions: [Question]) -> Text {
 pub fn reason(spellings: Spellings, car: Car, part: Part) -> Text {
   match fit.verdict(part.listings, car) {
     :fits => ""
+    :depends if part.listings.is_empty() => "no fitting data"
     :depends => needs(spellings, car, fit.open_questions(part.listings, car))
     :does_not_fit => objection(spellings, car, part)
   }
 }
 
 fn objection(spellings: Spellings, car: Car, part: Part) -> Text {
-  if part.listings.is_empty() { return "no fitting data" }
   var failed = Set<Text>()
   for listing in part.listings {
     if not listing.allows_vehicle(car) { continue }

@@ -48,6 +48,7 @@ pub fn from_files(files: Files) -> Catalog {
   // Each part that was lost would be reported again by the files that refer to it.
   if not problems.is_empty() { fail Refused(problems) }
 
+  prove catalog.is_indexed()
   var counted = Set<PartId>()
   Sheet.stock.each_row(files.stock, edit problems, (cells, _) => {
     add_stock(edit catalog, edit counted, cells)

@@ -444,3 +444,25 @@ test "the rest of that kit is still asked about, and can rule it out" {
   expect lines.has("Car Vela · ABS: {answer}")
   expect lines.join("|").contains("|{heading}|5 complete sets|")
 }
+
+test "a kit that only its shared bolts stop doesn't hide a plain replacement" {
+  var numbers: List<Text> = ["OLD", "L", "R", "BOLT", "ALT"]
+  var stock: List<Text> = ["BOLT,3", "ALT,9"], replacements = List<Text>()
+  for seal in 0..12 {
+    numbers.push("S{seal}")
+    replacements.push("N1,OLD,S{seal},1")
+    for version in ["A", "B", "C"] {
+      numbers.push("S{seal}{version}")
+      stock.push("S{seal}{version},50")
+      replacements.push("{version},S{seal},S{seal}{version},1")
+    }
+  }
+
+  replacements += ["N1,OLD,L,1", "N1,OLD,R,1", "M,L,BOLT,2", "M,R,BOLT,2", "N2,OLD,ALT,1"]
+  parts = numbers.map(number => "{number},,")
+  fitment = numbers.map(number => "{number},*,,,")
+  catalog = load.from_files(samples.files_with(parts, stock, fitment, replacements))
+  page = lines_with(catalog, "/old\r\r").join("|")
+  expect page.contains("|There are too many combinations to list.")
+  expect page.contains("|Can ship today|9 in stock|✓ 1 × ALT 9 in stock|N2: OLD → ALT|")
+}

@@ -45,6 +45,11 @@ pub fn follow(catalog: Catalog, car: Car, opened: PartId) -> Supply {
   // That always applies to a number that has no notices.
   claim if is_newest(catalog, opened) { result.is_complete and not result.is_tangled }
 
+  // However the search goes, if one of the number's own notices can ship, so can the first offer.
+  claim if has_plain_replacement(catalog, car, opened) {
+    not result.offers.is_empty() and result.offers[0].standing() == :ready
+  }
+
   survey = Survey(catalog, car, opened)
   first = Kit(opened)
   spec start = first
@@ -107,6 +112,19 @@ pub fn follow(catalog: Catalog, car: Car, opened: PartId) -> Supply {
 
 spec fn is_newest(catalog: Catalog, id: PartId) -> Bool {
   Int(id) < catalog.parts.size and catalog.parts[id].notices.is_empty()
+}
+
+spec fn has_plain_replacement(catalog: Catalog, car: Car, id: PartId) -> Bool {
+  Int(id) < catalog.parts.size
+    and any notice in catalog.parts[id].notices { is_ready(notice.new_parts, catalog, car) }
+}
+
+spec fn is_ready(parts: Map<PartId, Quantity>, catalog: Catalog, car: Car) -> Bool {
+  every id, quantity in parts {
+    Int(id) < catalog.parts.size
+      and quantity <= catalog.parts[id].stock
+      and fit.verdict(catalog.parts[id].listings, car) == :fits
+  }
 }
 
 // A Kit's own claims add that each of those notices was followed from its old number.

@@ -354,3 +354,21 @@ test "where no two notices share a part, easy choices never hide the best that c
   (plain, crowded) = (best_for_k(load.from_files(files)), best_for_k(with_seals(files)))
   expect can_go.map(standing => crowded == standing) == can_go.map(standing => plain == standing)
 }
+
+test "a plain replacement is offered once, however many deeper kits can ship too" {
+  count = each(1, 99, 100, 150)
+  numbers = List.filled_by(count, n => "P{n}")
+  files = samples.files_with(
+    numbers.map(number => "{number},,") + ["K,,"],
+    List.filled_by(count, n => "P{n},{1000 - n}"),
+    numbers.map(number => "{number},*,,,"),
+    numbers.map(number => "A{number},K,{number},1")
+      + numbers.map(number => "B{number},K,{number},1"),
+  )
+
+  catalog = with_seals(files)
+  supply = follow(catalog, Car {}, id_of(catalog, "K"))
+  expect supply.offers.size == 100 and not supply.is_complete
+  expect supply.offers.first_items(count).map(offer => describe(catalog, offer))
+    == List.filled_by(min(count, 100), n => "ready {1000 - n}: 1 P{n}")
+}

@@ -6,7 +6,6 @@
 - **Are notices 1.12 and 11.2 the same?** Taken as: a notice's name ignores case, spaces and punctuation, so their rows for one old number are one kit, as are those of N-1 and n1. Two spellings could instead be refused.
 - **Can a catalog's number have a `?` or a `*`?** Taken as: it's punctuation there, but a gap when it's typed. So AB?12 is found by `ab12`, and not by `AB?12`. It could instead be refused.
 - **What about a vehicle that the catalog doesn't name?** Taken as: it stays "not known", so only parts for any vehicle fit. Its list could instead offer "something else".
-- **Is it enough to say that a list was cut short?** Taken as: yes. A kit with thousands of variations, which only a shared part or a loop stops from shipping, can use up the search before it gets to an alternative that's in stock. The clerk then has to open the newer numbers.
 - **Is "Škoda Fabia/Octavia" a list if the catalog's other vehicle is spelled "Skoda Fabia"?** Taken as: yes, so it's refused. A piece is matched without its accents, hyphens and apostrophes, or `Engine != 1.6-16V/2.0` would fit a "1.6 16V".
 
 ## Rules that must always hold
@@ -23,6 +22,7 @@
 11. The offers on a page are those of the number that I opened.
 12. A catalog with two spellings of one name, or with a list that has another of its names in it, is refused, whatever the order of its rows.
 13. A part with no fitting data is never said to fit, and never said not to.
+14. If one of the opened number's own notices can ship as it's written, I'm shown something that can ship today.
 
 ## Other rules
 - Only the parts that ship have to fit. If A is replaced by B and B by C, then C is judged by its own conditions, whatever those of A and B say.

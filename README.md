@@ -49,6 +49,9 @@ There's no file of allowed names, so the names in fitment.csv are only checked a
 - **Two spellings.** The catalog is refused if two vehicles, two details, or two values of one detail differ only in accents, hyphens or apostrophes, as Škoda Fabia and Skoda Fabia do. Both are named, at the line where the second first appears. That goes even for two that really differ, such as -5 and 5, so write one of them another way. Case and spaces never count. Any other difference makes two names, each with only its own parts, and isn't reported: Ka and Ka+, but also VW and Volkswagen, or diesel and deisel.
 - **A list read as one name.** A vehicle or a value is cut at its commas and slashes. If a piece is, in any such spelling, another vehicle or another value of that detail, the catalog is refused at the line where the longer name first appears. Write `|` between the names, or rename a real one that's caught, such as C/K 1500 beside K 1500. Otherwise it stays one name, as 205/55 R16 should. So `Engine != diesel/hybrid` isn't caught if neither engine is listed by itself, and nor is a list that's joined by "and" or `+`, or one of names that all have slashes of their own. A comma in the conditions is always refused.
 
+## When there are too many combinations
+The search for an opened number stops at 100 offers or 20,000 steps, and the page then says so. Each of the number's own notices that can ship just as it's written, with no further replacing, is still under "Can ship today", as far as the 100 have room. Anything else may be missed, even if it's in stock: a kit that takes a second notice, or one that depends on a detail. Open the newer numbers, or give the detail, to see more.
+
 ## What's proved
 The proofs start from the rows as they were read and the answer that was chosen, and stop at the values that the screen is drawn from.
 
@@ -72,6 +75,7 @@ The proofs start from the rows as they were read and the answer that was chosen,
 - A kit has every part that its notices call for. Quantities multiply along a chain, and add up for a shared part. A kit's quantity is exactly the number of complete sets in stock.
 - A kit fits exactly when all of its parts fit, whatever the old number does. It can ship today exactly when it fits and a whole set is in stock, and is only ruled out if one of its parts is. If it depends on a detail, it has a question to ask, unless all that it lacks is fitting data.
 - Every kit that the notices lead to and that's in stock is offered, counting those in which each number is replaced at most once and doesn't come back. The proof leaves out a list that was cut short, and a *tangle*: a loop of notices in which the search finds that going back would give a new kit, as when two parts of one kit stand in for each other. Neither happens to a number that has no notices. For other numbers, it's only tested that nothing but a loop counts as a tangle, and that a list is only cut short at its limits. So are the offers in a tangle.
+- If one of the opened number's own notices can ship as it's written, the first offer can ship today, even in a tangle or a list that was cut short. That each such notice is itself in those lists is only tested.
 - The offers on an opened page are those of its own number, which stays open through an answer, or a reload that still lists it. That Enter opens the highlighted number is only tested.
 - The results and offers that the screen is drawn from are never left over from an earlier car or catalog.
 

@@ -3,7 +3,8 @@
 // Each number in a kit is either shipped as it is or replaced by one of its notices, so the choices
 // multiply. They're tried in order of the best that they could lead to, and so if there are too
 // many to list, it's the worst that are left out. But shared parts or a loop can make a kit look
-// better than it is, and then the search may run out of steps before it gets to a good one.
+// better than it is, and then the search may run out of steps before it gets to a good one. So the
+// number's own notices are also tried just as they're written, outside the search.
 part supply_proof
 
 import ./catalog { Catalog, Notice, PartId, Quantity }
@@ -102,12 +103,48 @@ pub fn follow(catalog: Catalog, car: Car, opened: PartId) -> Supply {
   is_complete = agenda.is_finished() and not has_overflowed
   proof if is_complete and not agenda.is_tangled { all_are_offered(agenda, start, offers, catalog) }
 
+  add_plain_replacements(edit offers, catalog, car, opened)
   offers.sort_by(each => (Int(each.standing()), each.kit.notices.size, -each.sets))
+  if not is_complete { offers.truncate(max_offers) }
   prove every each in offers { is_as_opened(each.kit, catalog) } by {
     stays_as_opened(each.kit, catalog)
   }
 
   Supply { offers, is_complete, is_tangled: agenda.is_tangled }
+}
+
+// Adds each of the number's own notices that can ship as it's written, unless it's already offered.
+fn add_plain_replacements(edit offers: List<Offer>, catalog: Catalog, car: Car, opened: PartId) {
+  proved require every each in offers {
+    offer.is_honest(each, catalog, car) and comes_from(each.kit, catalog, opened)
+  }
+
+  claim every each in offers {
+    offer.is_honest(each, catalog, car) and comes_from(each.kit, catalog, opened)
+  }
+
+  claim offers.size >= old offers.size
+    and every at, each in old offers { identical(offers[at], each) }
+  claim if has_plain_replacement(catalog, car, opened) {
+    any each in offers { each.standing() == :ready }
+  }
+
+  var ready = Set<Contents>()
+  for each in offers {
+    if each.standing() == :ready { _ = ready.add(Contents(each.kit, [])) }
+  }
+
+  notices = catalog.parts[opened].notices
+  for at, notice in notices {
+    invariant ready.is_empty() or any each in offers { each.standing() == :ready }
+    invariant not ready.is_empty()
+      or every each in notices[..at] { not is_ready(each.new_parts, catalog, car) }
+
+    kit = Kit(opened).following(notice) else panic("one notice's quantities can be counted")
+    prove every id: PartId { count_of(kit.parts, id) == count_of(notice.new_parts, id) }
+    plain = Offer(catalog, car, kit)
+    if plain.standing() == :ready and ready.add(Contents(plain.kit, [])) { offers.push(plain) }
+  }
 }
 
 spec fn is_newest(catalog: Catalog, id: PartId) -> Bool {

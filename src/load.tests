@@ -305,3 +305,21 @@ test "however a file is damaged, the first report is of the first bad line" (see
   Fs.files["shop/fitment.csv"] = lines.flat_map(line => concat([line, "\n"]))
   expect problems_on_disk()[0].cut(':').0 == "fitment.csv, line {first + 1}"
 }
+
+fn with_notices(rows: [Text]) -> Files {
+  files_with(parts: ["OLD,,", "OTHER,,", "B,,", "C,,", "D,,", "E,,"], replacements: rows)
+}
+
+test "two notices for one old number that differ only in punctuation are refused" {
+  (first, second) = each(("1.12", "11.2"), ("11.2", "1.12"), ("N-1", "N1"), ("N1", "N-1"))
+  expect problems_in(with_notices(["{first},OLD,B,1", "{second},OLD,C,1"])) is [problem]
+    and problem.starts_with("replacements.csv, line 3: ")
+    and problem.contains(first)
+    and problem.contains(second)
+}
+
+test "a notice's case and spaces don't count, and nor do another old number's notices" {
+  expect from_files(with_notices(["N-1,OLD,B,1", "n - 1,OLD,C,1"])).parts[0].notices is [kit]
+    and kit.new_parts.size == 2
+  expect problems_in(with_notices(["1.12,OLD,B,1", "11.2,OTHER,C,1"])) == []
+}

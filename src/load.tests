@@ -323,3 +323,43 @@ test "a notice's case and spaces don't count, and nor do another old number's no
     and kit.new_parts.size == 2
   expect problems_in(with_notices(["1.12,OLD,B,1", "11.2,OTHER,C,1"])) == []
 }
+
+// Each list has names that differ only in punctuation. A bar parts the ways of writing one name.
+const notice_names: List<List<Text>> = [
+  ["N-1|n - 1|N–1\u{200b}|Ñ-1", "N1|n 1", "N.1", "-N1", "N1+"],
+  ["1.12|1. 12", "11.2", "112", "1/12", "1½"],
+  ["N-IV|n-Ⅳ"],
+]
+
+test "in any order, notices are refused if they're alike, and otherwise kept apart" (seed: u64) {
+  var rng = random.new(seed), rows = List<Text>(), expected = List<List<Text>>()
+
+  // By the old number and the list: which name came first, how it was written, and its rows.
+  var kits = Map<(Text, Int), (Int, Text, Int)>()
+  for at, new_part in ["B", "C", "D", "E"] {
+    replaced: Text = paper.one_of(edit rng, ["OLD", "OTHER"])
+    list = rng.below(notice_names.size)
+    name = rng.below(notice_names[list].size)
+    text: Text = paper.one_of(edit rng, notice_names[list][name].split('|').list())
+    rows.push("{text},{replaced},{new_part},1")
+
+    (first, first_text, size) = kits.get((replaced, list)) else (name, text, 0)
+    if name != first {
+      expected.push(["replacements.csv, line {at + 2}: ", "\"{text}\"", "\"{first_text}\""])
+    }
+
+    kits[(replaced, list)] = (first, first_text, size + 1)
+  }
+
+  problems = problems_in(with_notices(rows))
+  expect problems.size == expected.size
+  for at, words in expected { expect words.all(word => problems[at].contains(word)) }
+
+  rng.shuffle(edit rows)
+  expect problems_in(with_notices(rows)).is_empty() == expected.is_empty()
+  if expected.is_empty() {
+    notices = from_files(with_notices(rows)).parts.flat_map(part => part.notices)
+    expect notices.map(notice => notice.new_parts.size).sorted()
+      == kits.map((_, kit) => kit.2).sorted()
+  }
+}

@@ -3,7 +3,6 @@
 ## Open questions about the spec
 - **What should punctuation alone, such as `?` or `+`, highlight in a list?** Every name matches it, so a stray key and Enter could record any vehicle. Taken as: the whole list stays, and "not known" is highlighted unless a name has that punctuation, or has no letter or digit itself.
 - **May old and new stock of one component be mixed in a set?** Taken as: no. With two old bolts and two new, a kit that needs four can't ship.
-- **Are notices 1.12 and 11.2 the same?** Taken as: a notice's name ignores case, spaces and punctuation, so their rows for one old number are one kit, as are those of N-1 and n1. Two spellings could instead be refused.
 - **Can a catalog's number have a `?` or a `*`?** Taken as: it's punctuation there, but a gap when it's typed. So AB?12 is found by `ab12`, and not by `AB?12`. It could instead be refused.
 - **What about a vehicle that the catalog doesn't name?** Taken as: it stays "not known", so only parts for any vehicle fit. Its list could instead offer "something else".
 - **Is "Škoda Fabia/Octavia" a list if the catalog's other vehicle is spelled "Skoda Fabia"?** Taken as: yes, so it's refused. A piece is matched without its accents, hyphens and apostrophes, or `Engine != 1.6-16V/2.0` would fit a "1.6 16V".
@@ -20,7 +19,7 @@
 9. The answer recorded is always the one that was highlighted.
 10. A part that matches my search is never left out. Nor is a kit that's in stock, unless the screen says that the list was cut short.
 11. The offers on a page are those of the number that I opened.
-12. A catalog with two spellings of one name, or with a list that has another of its names in it, is refused, whatever the order of its rows.
+12. A catalog with two spellings of one name, a list that has another of its names in it, or notices for one old number whose names differ only in punctuation, is refused, whatever the order of its rows.
 13. A part with no fitting data is never said to fit, and never said not to.
 14. If one of the opened number's own notices can ship as it's written, I'm shown something that can ship today.
 
@@ -37,6 +36,7 @@
 - A vehicle, a detail or a value is refused if it looks like a list or a pattern: if it has `*`, `=` or `;`, or a line break, a tab or the word "or" in its middle. `*` is only for a whole vehicle cell.
 - Accents don't count in what's typed into the list of vehicles or values.
 - Wherever accents are set aside, ø and ł count as o and l, æ and œ as ae and oe, and a full-width character as the plain one. In telling two spellings, ´ and ` count as apostrophes.
+- A notice's name ignores case, spaces, accents and invisible characters, and a typeset dash or apostrophe counts as the plain one.
 - A number or a notice's name that has both a line break and the file's separator is refused, as rows that stray quotes have joined.
 - A second stock row for a part, or a second row for it in one kit, is a mistake and isn't added up. So is a notice that replaces a number by itself.
 - fitment.csv and replacements.csv can't have extra columns, which could hold conditions. The other two files can.

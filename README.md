@@ -42,7 +42,7 @@ The folder has four UTF-8 CSV files, which the program only reads. demo/ has an 
 | parts.csv | number, description, status | Every number, old ones too. The status is `current`, `discontinued` or blank. |
 | stock.csv | number, quantity | A part that's left out has none. |
 | fitment.csv | number, vehicle, built from, built to, conditions | A part fits if all of one row is met. With no row, it might fit: "no fitting data". The vehicle is a name, several joined by `\|`, or `*` for any. Dates are days such as `2014-03-17`, are included, and may be blank. Conditions look like `ABS = yes; Engine = 1.2 \| 1.6; Gearbox != manual`. |
-| replacements.csv | notice, old, new, quantity | Rows with the same notice and old number make one kit. Different notices are alternatives. |
+| replacements.csv | notice, old, new, quantity | Rows with the same notice and old number make one kit. Different notices are alternatives. Two for one old number whose names differ only in punctuation, such as 1.12 and 11.2, are refused at the later line. |
 
 There's no file of allowed names, so the names in fitment.csv are only checked against each other.
 

@@ -4,7 +4,7 @@ import ./catalog { Catalog, Notice, Part, PartId, Quantity, Stock }
 import ./glossary { Glossary }
 import ./listings
 import ./sheet { Mistake, Problem, Sheet }
-import ./spelling { search_key }
+import ./spelling { punctuated_key, search_key }
 
 // The text of each file.
 pub data Files { parts: Text, stock: Text, fitment: Text, replacements: Text }
@@ -143,6 +143,9 @@ fn add_replacement(edit catalog: Catalog, cells: [Text]) {
   at = notices.find_where(each => search_key(each.name) == key) else notices.size
   if at == notices.size {
     notices.push(Frozen.of(Notice { name, replaced, new_parts: Map() }))
+  } else if punctuated_key(notices[at].name) != punctuated_key(name) {
+    both = "\"{notices[at].name}\" and \"{name}\""
+    fail Mistake { message: "notices {both} for {old_number} differ only in punctuation" }
   }
 
   if notices[at].new_parts.has(new_part) {

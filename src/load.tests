@@ -66,7 +66,7 @@ test "a column that could hide a condition is refused" {
 
 test "rows of one notice make a kit, even if they're apart, and another notice is an alternative" {
   catalog = from_files(files_with(parts: ["A,,", "B,,", "C,,"], replacements: [
-    "N-1,A,B,1", "N-2,A,C,1", "N-1,B,C,1", "n1,a,C,4",
+    "N-1,A,B,1", "N-2,A,C,1", "N-1,B,C,1", "n - 1,a,C,4",
   ]))
   kits = catalog.parts.map(part => part.notices.map(notice => notice.new_parts.values()))
   expect "{kits}" == "[[[1, 4], [1]], [[1]], []]"

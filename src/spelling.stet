@@ -44,6 +44,9 @@ table as_typed(char: Char) -> Char {
   else                                  => char
 }
 
+// Ignores what `search_key` does, except for punctuation.
+pub fn punctuated_key(text: Str) -> Text { text_search.fold(unicode.nfkc(Text(name_of(text)))) }
+
 // The last two are often typed for an apostrophe.
 const optional_marks: List<Char> = ['-', '\'', '`', '´']
 

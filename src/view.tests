@@ -466,3 +466,15 @@ test "a kit that only its shared bolts stop doesn't hide a plain replacement" {
   expect page.contains("|There are too many combinations to list.")
   expect page.contains("|Can ship today|9 in stock|✓ 1 × ALT 9 in stock|N2: OLD → ALT|")
 }
+
+test "a number that's printed with a ? or a * is found, and opened, when it's typed so" {
+  numbers: List<Text> = ["AB512", "AB?12", "M8X40", "M8*40"]
+  (parts, fitment) = (numbers.map(number => "{number},,"), numbers.map(number => "{number},*,,,"))
+  catalog = load.from_files(samples.files_with(parts, fitment: fitment))
+  (typed, listed): (Text, List<Text>) =
+    each(("ab?12", ["AB?12", "AB512"]), ("ab12", ["AB?12"]), ("m8*40", ["M8*40", "M8X40"]))
+
+  expect lines_with(catalog, "/{typed}\r").filter(line => line.ends_with("out of stock"))
+    == listed.map(number => "✓ {number} out of stock")
+  expect lines_with(catalog, "/{typed}\r\r")[3] == listed[0]
+}

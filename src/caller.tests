@@ -103,16 +103,17 @@ fn is_whole_match(typed: [u8], number: [u8]) -> Bool {
   (first == '?' or first == number[0]) and is_whole_match(typed[1..], number[1..])
 }
 
-pub type Found = whole_number | in_number | look_alike | otherwise
+pub type Found = as_printed | whole_number | in_number | look_alike | otherwise
 
 // Returns none if the search shouldn't list this part.
 pub fn Caller.finds(self, typed: Str, item: Item) -> Found? {
-  (sought, number) = (bare(typed), bare(item.number))
+  (sought, number) = (bare(typed), bare(item.number).replace("?", "").replace("*", ""))
   if sought.is_empty() {
     is_listed = not @answers.has("Vehicle") or item.rows.any(row => @could_be_for(row))
     return if is_listed { :otherwise } else { none }
   }
 
+  if sought == bare(item.number) and sought != number { return :as_printed }
   if not sought.has('*') and is_whole_match(sought, number) { return :whole_number }
   if is_whole_match("*{sought}*", number) { return :in_number }
   if is_whole_match(shapes("*{sought}*"), shapes(number)) { return :look_alike }

@@ -70,8 +70,9 @@ pub fn draw(edit rng: Rng, has_loops: Bool) -> Paper {
   var parts = List<Item>()
   for at in 0..size {
     prefix = one_of(edit rng, ["BP-", "8P ", "CA."])
+    sign = one_of(edit rng, ["/", "/", "?", "*"])
     var item = Item {
-      number: "{prefix}{at.zero_pad(2)}/{one_of(edit rng, ["0", "O", "10"])}X",
+      number: "{prefix}{at.zero_pad(2)}{sign}{one_of(edit rng, ["0", "O", "10"])}X",
       description: one_of(edit rng, descriptions),
       is_discontinued: rng.chance(0.3),
       stock: one_of(edit rng, [0, 0, 0, 0, 1, 2, 3, 5, 8, 17, 60, 1234]),

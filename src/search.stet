@@ -48,6 +48,13 @@ pub fn find(catalog: Catalog, car: Car, typed: Str) -> List<Hit> {
     }
   }
 
+  // Whatever signs a number is printed with, typing it so finds it.
+  claim every id: PartId, part in catalog.parts {
+    if part.number == typed and part.key == search_key(typed) and not part.key.is_empty() {
+      is_listed(result, id)
+    }
+  }
+
   pattern = Pattern(typed)
   var hits = List<Hit>()
   for id: PartId, part in catalog.parts {

@@ -1,4 +1,6 @@
 // A Session runs the view with no terminal.
+import random
+import unicode
 import extra/tui { Frame }
 import ./catalog { Catalog }
 import ./paper { plain }
@@ -477,4 +479,32 @@ test "a number that's printed with a ? or a * is found, and opened, when it's ty
   expect lines_with(catalog, "/{typed}\r").filter(line => line.ends_with("out of stock"))
     == listed.map(number => "✓ {number} out of stock")
   expect lines_with(catalog, "/{typed}\r\r")[3] == listed[0]
+}
+
+test "whatever else is listed, Enter opens a number that's typed as it's printed" (seed: u64) {
+  var rng = random.new(seed), numbers = Map<Text, Text>()
+  for _ in 0..8 {
+    var number = "", bare = ""
+    for _ in 0..rng.between(1, 4) {
+      char = paper.one_of(edit rng, ["B", "8", "É", "?", "?", "*", "-"])
+      number += char
+      if not "?*-".contains(char) { bare += char }
+    }
+
+    if not bare.is_empty() { numbers[bare] = number }
+  }
+
+  parts = numbers.map((_, number) => "{number},,")
+  fitment = numbers.map((_, number) => {
+    "{number},{paper.one_of(edit rng, ["Vela,,,", "Vela,,,ABS = yes", "Kite,,,"])}"
+  })
+
+  catalog = load.from_files(samples.files_with(parts + ["X,,"], fitment: fitment + ["X,Vela,,,"]))
+  for _, number in numbers {
+    typed = number.char_list().map(char => {
+      paper.one_of(edit rng, ["{char}", " {char}", "{unicode.lower_char(char)}"])
+    })
+
+    expect lines_with(catalog, "vvela\r/{typed.join("")}\r\r")[3] == number
+  }
 }

@@ -3,7 +3,6 @@
 ## Open questions about the spec
 - **What should punctuation alone, such as `?` or `+`, highlight in a list?** Every name matches it, so a stray key and Enter could record any vehicle. Taken as: the whole list stays, and "not known" is highlighted unless a name has that punctuation, or has no letter or digit itself.
 - **May old and new stock of one component be mixed in a set?** Taken as: no. With two old bolts and two new, a kit that needs four can't ship.
-- **Can a catalog's number have a `?` or a `*`?** Taken as: it's punctuation there, but a gap when it's typed. So AB?12 is found by `ab12`, and not by `AB?12`. It could instead be refused.
 - **What about a vehicle that the catalog doesn't name?** Taken as: it stays "not known", so only parts for any vehicle fit. Its list could instead offer "something else".
 - **Is "Škoda Fabia/Octavia" a list if the catalog's other vehicle is spelled "Skoda Fabia"?** Taken as: yes, so it's refused. A piece is matched without its accents, hyphens and apostrophes, or `Engine != 1.6-16V/2.0` would fit a "1.6 16V".
 
@@ -31,6 +30,7 @@
 - The catalog gives changeover dates to the day, so "up to March 2014" is refused. The caller may give only a month or a year.
 - With no number typed, the results are the parts listed for the vehicle, or every part until one is chosen. A typed number also finds parts for other vehicles, and those with no fitting data.
 - The closest number is selected whichever group it's in, so that Enter doesn't open a look-alike.
+- A number's own `?` or `*` may be typed in its place, or left out. Its other punctuation still doesn't count (rule 6), so `ab?12` selects AB-?12.
 - Two numbers that differ only in case, accents, spaces or punctuation are the same part, and can't both be in parts.csv. ½ counts as 1/2, and Ⅳ as IV.
 - In fitment.csv, vehicles, details and values ignore case, spaces and invisible characters, but not punctuation: a 1.6 isn't a 16. A typeset dash or apostrophe counts as the plain one.
 - A vehicle, a detail or a value is refused if it looks like a list or a pattern: if it has `*`, `=` or `;`, or a line break, a tab or the word "or" in its middle. `*` is only for a whole vehicle cell.

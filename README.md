@@ -14,7 +14,7 @@ The mechanic has a Norda Vela built in March 2014, and a caliper stamped somethi
 
 | Key | |
 |-|-|
-| `/` | Search by number or description, ignoring case, spaces and punctuation. `?` is one unreadable character and `*` is several. |
+| `/` | Search by number or description, ignoring case, spaces and punctuation. `?` is one unreadable character and `*` is several. A number that's printed with one of those signs is selected when it's typed so. |
 | `v`, `b`, `d` | Choose the vehicle, give the build date (year, month or day), or change any detail |
 | `a` | Answer what the selected or opened part depends on |
 | Arrows, Tab | Move, or go to the next group |
@@ -68,7 +68,7 @@ The proofs start from the rows as they were read and the answer that was chosen,
 - Any other part that depends on a detail always has a question to ask, and each is about an open condition of a row that could still fit.
 
 **Searching**
-- Each part that matches is listed once, in its group, and no other part is. With no number typed, no part that fits or might fit is hidden, except that a chosen vehicle's list leaves out the parts with no fitting data. A number that's typed in full, with no `?` or `*`, is listed as an exact match whatever the car, and the selection starts on the closest match. Which spellings count as the same number, and what part of a number matches, are only tested.
+- Each part that matches is listed once, in its group, and no other part is. With no number typed, no part that fits or might fit is hidden, except that a chosen vehicle's list leaves out the parts with no fitting data. A number that's typed in full, with no `?` or `*`, is listed as an exact match whatever the car, and the selection starts on the closest match. One with a `?` or a `*` that's typed just as it's printed is listed and selected. Which spellings count as the same number, and what part of a number matches, are only tested.
 
 **Replacements**
 - An offered kit is reached from the opened number by the catalog's notices, each followed from old to new. A number that no notice replaces is only offered as itself.

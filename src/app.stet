@@ -42,6 +42,13 @@ pub fn App.search(edit self, typed: Str) {
     @selected_hit() is some(chosen) and chosen.distance() <= hit.distance()
   }
 
+  // A number that's typed with its own ? or * is selected ahead of all that those signs match.
+  claim if @lookup.catalog.is_indexed() and (typed.has('?') or typed.has('*')) {
+    every id: PartId, part in @lookup.catalog.parts {
+      if part.is_printed_as(typed) { @selected_hit()?.part == id }
+    }
+  }
+
   @lookup = Lookup(@lookup.catalog, @lookup.car, typed)
   @selected = @closest_hit()
 }

@@ -1,6 +1,6 @@
 // What the distributor knows about its parts.
 import ./fit { Listing }
-import ./spelling { Spellings }
+import ./spelling { Spellings, search_key }
 
 pub type PartId = index of Catalog.parts
 
@@ -19,6 +19,10 @@ pub data Part {
   stock: Stock = 0,
   listings: List<Listing> = [],
   notices: List<Frozen<Notice>> = [],  // each is a separate way to replace this part
+}
+
+pub spec fn Part.is_printed_as(self, text: Str) -> Bool {
+  @number == text and @key == search_key(text) and not @key.is_empty()
 }
 
 pub data Catalog {

@@ -1,20 +1,20 @@
 // Matches a part number that was only partly legible.
 import ./spelling { search_key }
 
-// From the closest to the least close.
-pub type Closeness = exact | partial | look_alike
+// From the closest to the least close. A number is `as_printed` if the typed ? or * is its own.
+pub type Closeness = as_printed | exact | partial | look_alike
 
 // A number matches if it has these pieces in order. A none stands for one unreadable character.
-pub type Pattern { pieces: List<List<Char?>>, plain_key: Text? }
+pub type Pattern { pieces: List<List<Char?>>, key: Text, has_gaps: Bool }
 
 // A ? is one unreadable character, and a * is any number of them. Other punctuation is ignored.
 pub fn Pattern.new(typed: Str) -> Pattern {
   claim if not typed.has('?') and not typed.has('*') { result.is_just(search_key(typed)) }
 
-  has_gaps = typed.has('?') or typed.has('*')
   Pattern {
     pieces: typed.split('*').map(read_piece),
-    plain_key: if has_gaps { none } else { search_key(typed) },
+    key: search_key(typed),
+    has_gaps: typed.has('?') or typed.has('*'),
   }
 }
 
@@ -35,19 +35,20 @@ fn read_piece(typed: Str) -> List<Char?> {
 
 // Whether the pattern is this key, with no gaps.
 pub spec fn Pattern.is_just(self, key: Str) -> Bool {
-  @pieces.size == 1 and is_spelled(@pieces[0], key.char_list())
+  not @has_gaps and @pieces.size == 1 and is_spelled(@pieces[0], key.char_list())
 }
 
 spec fn is_spelled(piece: [Char?], chars: [Char]) -> Bool {
   piece.size == chars.size and every at, char in chars { piece[at] == some(char) }
 }
 
-pub fn Pattern.is_empty(self) -> Bool { @pieces is [[]] }
+pub fn Pattern.is_empty(self) -> Bool { @key.is_empty() and not @has_gaps }
 
-// `key` is the `search_key` of a part's number.
-pub fn Pattern.closeness(self, key: Str) -> Closeness? {
+// `key` is the `search_key` of a part's `number`.
+pub fn Pattern.closeness(self, number: Str, key: Str) -> Closeness? {
   claim if @is_just(key) { result == :exact }
 
+  if @has_gaps and @key == key and @pieces == Pattern(number).pieces { return :as_printed }
   chars = key.char_list()
   if not @occurs_in(chars, (a, b) => shape(a) == shape(b)) { return none }
   if not @occurs_in(chars, (a, b) => a == b) { return :look_alike }
@@ -55,9 +56,7 @@ pub fn Pattern.closeness(self, key: Str) -> Closeness? {
 }
 
 // A pattern with gaps was read from a part, so it's only meant for numbers.
-pub fn Pattern.is_in_description(self, key: Str) -> Bool {
-  @plain_key is some(typed) and key.contains(typed)
-}
+pub fn Pattern.is_in_description(self, key: Str) -> Bool { not @has_gaps and key.contains(@key) }
 
 fn Pattern.occurs_in(self, chars: [Char], is_same: fn(Char, Char) -> Bool) -> Bool {
   claim if @pieces.size == 1 and starts_with(chars, @pieces[0], is_same) { result }

@@ -1,4 +1,6 @@
-fn closeness(typed: Str, number: Str) -> Closeness? { Pattern(typed).closeness(search_key(number)) }
+fn closeness(typed: Str, number: Str) -> Closeness? {
+  Pattern(typed).closeness(number, search_key(number))
+}
 
 expect closeness("bp 44.10", "BP-4410") == :exact
 expect closeness("441", "BP-4410") == :partial
@@ -15,6 +17,13 @@ test "a * is any run of characters, and the pieces keep their order" {
   expect closeness("BP*10", "BP-4410") == :partial
   expect closeness("10*BP", "BP-4410") is none
   expect closeness("44*41", "BP-4410") is none
+}
+
+test "a number's own ? or * has to be typed in its place, but its other punctuation needn't be" {
+  expect closeness(each("AB-?12", "ab?1.2"), "AB-?12") == :as_printed
+  expect closeness("A?B12", "AB-?12") is none
+  expect closeness("AB?12", "AB-12") is none
+  expect closeness("AB*12", "AB-?12") == :partial
 }
 
 test "characters that look alike match, but less closely" {

@@ -50,8 +50,15 @@ pub fn find(catalog: Catalog, car: Car, typed: Str) -> List<Hit> {
 
   // Whatever signs a number is printed with, typing it so finds it.
   claim every id: PartId, part in catalog.parts {
-    if part.number == typed and part.key == search_key(typed) and not part.key.is_empty() {
-      is_listed(result, id)
+    if part.is_printed_as(typed) { is_listed(result, id) }
+  }
+
+  // If they include a ? or a *, it's the closest match, and no other number is as close.
+  claim every hit in result {
+    if catalog.parts[hit.part].is_printed_as(typed) and (typed.has('?') or typed.has('*')) {
+      hit.closeness == :as_printed
+    } else {
+      hit.closeness != :as_printed or catalog.parts[hit.part].key == search_key(typed)
     }
   }
 
@@ -61,7 +68,7 @@ pub fn find(catalog: Catalog, car: Car, typed: Str) -> List<Hit> {
     invariant every hit in hits {
       Int(hit.part) < Int(id)
         and is_match(catalog.parts[hit.part], car, pattern)
-        and (pattern.is_empty() or hit.closeness == pattern.closeness(catalog.parts[hit.part].key))
+        and hit.closeness == closeness_of(catalog.parts[hit.part], pattern)
     }
 
     invariant every earlier: PartId, each in catalog.parts {
@@ -72,7 +79,7 @@ pub fn find(catalog: Catalog, car: Car, typed: Str) -> List<Hit> {
       every j in 0..i { hits[j].part != hits[i].part }
     }
 
-    closeness = if pattern.is_empty() { none } else { pattern.closeness(part.key) }
+    closeness = closeness_of(part, pattern)
     is_hit = if pattern.is_empty() {
       is_listed_for_vehicle(part, car)
     } else {
@@ -88,6 +95,10 @@ pub fn find(catalog: Catalog, car: Car, typed: Str) -> List<Hit> {
   hits
 }
 
+fn closeness_of(part: Part, pattern: Pattern) -> Closeness? {
+  if pattern.is_empty() { none } else { pattern.closeness(part.number, part.key) }
+}
+
 fn is_listed_for_vehicle(part: Part, car: Car) -> Bool {
   not car.answers.has(fit.vehicle) or part.listings.any(listing => listing.allows_vehicle(car))
 }
@@ -99,7 +110,7 @@ pub spec fn is_listed(hits: [Hit], id: PartId) -> Bool {
 // A typed number finds a part whatever the car is.
 spec fn is_match(part: Part, car: Car, pattern: Pattern) -> Bool {
   if not pattern.is_empty() {
-    return pattern.closeness(part.key) is not none
+    return pattern.closeness(part.number, part.key) is not none
       or pattern.is_in_description(part.description_key)
   }
 

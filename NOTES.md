@@ -1,9 +1,6 @@
 # Notes
 
 ## Open questions about the spec
-- **What should punctuation alone, such as `?` or `+`, highlight in a list?** Every name matches it, so a stray key and Enter could record any vehicle. Taken as: the whole list stays, and "not known" is highlighted unless a name has that punctuation, or has no letter or digit itself.
-- **May old and new stock of one component be mixed in a set?** Taken as: no. With two old bolts and two new, a kit that needs four can't ship.
-- **What about a vehicle that the catalog doesn't name?** Taken as: it stays "not known", so only parts for any vehicle fit. Its list could instead offer "something else".
 - **Is "Škoda Fabia/Octavia" a list if the catalog's other vehicle is spelled "Skoda Fabia"?** Taken as: yes, so it's refused. A piece is matched without its accents, hyphens and apostrophes, or `Engine != 1.6-16V/2.0` would fit a "1.6 16V".
 
 ## Rules that must always hold
@@ -25,6 +22,7 @@
 ## Other rules
 - Only the parts that ship have to fit. If A is replaced by B and B by C, then C is judged by its own conditions, whatever those of A and B say.
 - The leftover stock of a replaced number may ship if it fits. So a recalled part has to be taken out of the stock file.
+- Old and new stock of one component aren't mixed in a set. With two old bolts and two new, a kit that needs four can't ship.
 - One fully met fitting row is enough, even if another row for the part is unanswered.
 - A part with no row in fitment.csv is under "Depends on a detail", marked `?`, as "no fitting data". A kit treats it like any part that depends on a detail, but it has no question to ask.
 - The catalog gives changeover dates to the day, so "up to March 2014" is refused. The caller may give only a month or a year.
@@ -34,6 +32,8 @@
 - Two numbers that differ only in case, accents, spaces or punctuation are the same part, and can't both be in parts.csv. ½ counts as 1/2, and Ⅳ as IV.
 - In fitment.csv, vehicles, details and values ignore case, spaces and invisible characters, but not punctuation: a 1.6 isn't a 16. A typeset dash or apostrophe counts as the plain one.
 - A vehicle, a detail or a value is refused if it looks like a list or a pattern: if it has `*`, `=` or `;`, or a line break, a tab or the word "or" in its middle. `*` is only for a whole vehicle cell.
+- Punctuation alone, such as `?` or `+`, leaves a list of vehicles or values whole. "Not known" is highlighted unless a name has that punctuation, or has no letter or digit itself.
+- A vehicle that the catalog doesn't name stays "not known", so only parts for any vehicle fit.
 - Accents don't count in what's typed into the list of vehicles or values.
 - Wherever accents are set aside, ø and ł count as o and l, æ and œ as ae and oe, and a full-width character as the plain one. In telling two spellings, ´ and ` count as apostrophes.
 - A notice's name ignores case, spaces, accents and invisible characters, and a typeset dash or apostrophe counts as the plain one.

@@ -143,7 +143,7 @@ fn add_replacement(edit catalog: Catalog, cells: [Text]) {
   at = notices.find_where(each => search_key(each.name) == key) else notices.size
   if at == notices.size {
     notices.push(Frozen.of(Notice { name, replaced, new_parts: Map() }))
-  } else if punctuated_key(notices[at].name) != punctuated_key(name) {
+  } else if notices[at].name != name and punctuated_key(notices[at].name) != punctuated_key(name) {
     both = "\"{notices[at].name}\" and \"{name}\""
     fail Mistake { message: "notices {both} for {old_number} differ only in punctuation" }
   }

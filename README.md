@@ -56,7 +56,7 @@ The search for an opened number stops at 100 offers or 20,000 steps, and the pag
 The proofs start from the rows as they were read and the answer that was chosen, and stop at the values that the screen is drawn from.
 
 **Loading**
-- If any row is found to have a mistake, the catalog doesn't load. In one that loads, each number leads to its own part. Reading a row, telling what's a mistake, and that a good catalog loads with all of its rows, are only tested.
+- If any row is found to have a mistake, the catalog doesn't load. In one that loads, each number leads to its own part. Reading a row, telling what's a mistake, and that a good catalog loads with all of its rows, are only tested. So is refusing two spellings, a list read as one name, or notices that differ only in punctuation.
 
 **The car**
 - A vehicle or value in a list is its first choice when it's typed in full, whatever else is listed. Which spellings count as the same name, and that Enter records the choice, are only tested.
@@ -68,7 +68,7 @@ The proofs start from the rows as they were read and the answer that was chosen,
 - Any other part that depends on a detail always has a question to ask, and each is about an open condition of a row that could still fit.
 
 **Searching**
-- Each part that matches is listed once, in its group, and no other part is. With no number typed, no part that fits or might fit is hidden, except that a chosen vehicle's list leaves out the parts with no fitting data. A number that's typed in full, with no `?` or `*`, is listed as an exact match whatever the car, and the selection starts on the closest match. One with a `?` or a `*` that's typed just as it's printed is listed and selected. Which spellings count as the same number, and what part of a number matches, are only tested.
+- Each part that matches is listed once, in its group, and no other part is. With no number typed, no part that fits or might fit is hidden, except that a chosen vehicle's list leaves out the parts with no fitting data. A number that's typed in full, with no `?` or `*`, is listed as an exact match whatever the car, and the selection starts on the closest match. One with a `?` or a `*` that's typed just as it's printed is listed and selected. Which spellings count as the same number, such as those in another case or with other spaces, and what part of a number matches, are only tested.
 
 **Replacements**
 - An offered kit is reached from the opened number by the catalog's notices, each followed from old to new. A number that no notice replaces is only offered as itself.
@@ -80,7 +80,7 @@ The proofs start from the rows as they were read and the answer that was chosen,
 - The results and offers that the screen is drawn from are never left over from an earlier car or catalog.
 
 ## What's checked as it runs
-A notice is only applied to a kit that has its old number, and no kit is empty. If either failed, the key would be undone and the last row would say so.
+A notice is only applied to a kit that has its old number, no kit is empty, and one notice's quantities are never too large to count. If any of those failed, the key would be undone and the last row would say so.
 
 ## What's only tested
 Catalogs of up to 12 parts are drawn at random, and saved in the ways that spreadsheets do. These are compared with slow models that share no code with the program:
@@ -89,7 +89,7 @@ Catalogs of up to 12 parts are drawn at random, and saved in the ways that sprea
 - For a drawn car, a search gives the right parts in the right order. Each number has the right offers, with loops or without, and the lists have the right values to choose from.
 - All through a call that's typed key by key, the screen has the right headings, counts, marks, sets and stock, on the results and on an opened page.
 
-The rest of a list's order has a slow model too, and typed dates are tried in drawn years. Other tests draw ways of writing a list of names, pasted characters, stray quotes, damaged lines, and long text on the screen. Where no notices share a part, they check that the best offer survives when there are very many. The wording of conditions and reasons, and the warnings, have only examples. Colors aren't tested. The scripts in test/ type into the built program, once with 200,000 parts and 600,000 fitting rows, which load in about a second and take about 450 MB.
+The rest of a list's order has a slow model too, and typed dates are tried in drawn years. Other tests draw ways of writing a list of names, pasted characters, stray quotes, damaged lines, and long text on the screen. They draw names and notices that are alike, and check just which lines are refused, with the rows shuffled. Where no notices share a part, they check that the best offer survives when there are very many. The wording of conditions and reasons, and the warnings, have only examples. Colors aren't tested. The scripts in test/ type into the built program, once with 200,000 parts and 600,000 fitting rows, which load in about a second and take about 450 MB.
 
 ## The code
 The rules are in src/fit.stet, kit.stet, offer.stet and supply.stet, with prospect.stet to say which kits to try first. Searching is in search.stet and pattern.stet. questions.stet has the lists of vehicles and values. load.stet reads the files, glossary.stet compares their names, app.stet has the state of the interface, and the view files draw it. supply_proof.stet shows why no kit is left out. paper.tests draws catalogs, and caller.tests and boxes.tests have their slow models. NOTES.md has the open questions and the finer rules.

@@ -1,7 +1,7 @@
 # Notes
 
 ## Open questions about the spec
-- **Is "Škoda Fabia/Octavia" a list if the catalog's other vehicle is spelled "Skoda Fabia"?** Taken as: yes, so it's refused. A piece is matched without its accents, hyphens and apostrophes, or `Engine != 1.6-16V/2.0` would fit a "1.6 16V".
+- **If the same parts are added to a line that's "no longer offered", is it offered again?** That can happen when their notice has been renamed. Taken as: yes. The line then follows the notices of the offer that was just chosen, since those lead to the very same parts.
 
 ## Rules that must always hold
 1. I'm never told that a part fits while one of its conditions is unanswered. A car built in the month of a change isn't put on either side of it.
@@ -18,6 +18,12 @@
 12. A catalog with two spellings of one name, a list that has another of its names in it, or notices for one old number whose names differ only in punctuation, is refused, whatever the order of its rows.
 13. A part with no fitting data is never said to fit, and never said not to.
 14. If one of the opened number's own notices can ship as it's written, I'm shown something that can ship today.
+15. I'm only offered what's left after my own lines and the placed orders that haven't shipped.
+16. A line's parts never change, whatever happens to the car or the catalog.
+17. No order is placed that takes more of a part than is free, even when two clerks place theirs at once.
+18. Every part of a placed order fitted the car when it was placed.
+19. An order is saved whole or not at all, and earlier orders are never lost.
+20. No file of the catalog but orders.csv is ever written.
 
 ## Other rules
 - Only the parts that ship have to fit. If A is replaced by B and B by C, then C is judged by its own conditions, whatever those of A and B say.
@@ -32,14 +38,15 @@
 - Two numbers that differ only in case, accents, spaces or punctuation are the same part, and can't both be in parts.csv. ½ counts as 1/2, and Ⅳ as IV.
 - In fitment.csv, vehicles, details and values ignore case, spaces and invisible characters, but not punctuation: a 1.6 isn't a 16. A typeset dash or apostrophe counts as the plain one.
 - A vehicle, a detail or a value is refused if it looks like a list or a pattern: if it has `*`, `=` or `;`, or a line break, a tab or the word "or" in its middle. `*` is only for a whole vehicle cell.
+- A piece of a name between its commas or slashes is matched without its accents, hyphens and apostrophes. So "Škoda Fabia/Octavia" is refused beside "Skoda Fabia".
 - Punctuation alone, such as `?` or `+`, leaves a list of vehicles or values whole. "Not known" is highlighted unless a name has that punctuation, or has no letter or digit itself.
 - A vehicle that the catalog doesn't name stays "not known", so only parts for any vehicle fit.
 - Accents don't count in what's typed into the list of vehicles or values.
 - Wherever accents are set aside, ø and ł count as o and l, æ and œ as ae and oe, and a full-width character as the plain one. In telling two spellings, ´ and ` count as apostrophes.
 - A notice's name ignores case, spaces, accents and invisible characters, and a typeset dash or apostrophe counts as the plain one.
-- A number or a notice's name that has both a line break and the file's separator is refused, as rows that stray quotes have joined.
+- A number or a notice's name that has both a line break and the file's separator is refused, as rows that stray quotes have joined. So is any cell of orders.csv that has a line break and a whole row's worth of separators.
 - A second stock row for a part, or a second row for it in one kit, is a mistake and isn't added up. So is a notice that replaces a number by itself.
-- fitment.csv and replacements.csv can't have extra columns, which could hold conditions. The other two files can.
+- fitment.csv and replacements.csv can't have extra columns, which could hold conditions. The other three files can.
 - A build date such as 3/4/2014 or 03/14 is refused as ambiguous.
 - Changing or clearing the vehicle forgets the car's other details.
 - "Something else" rules out only the values that were listed when it was chosen.
@@ -49,4 +56,12 @@
 - A replaced number with too little stock only shows in the trail of notices.
 - Notices may form a loop. One that would bring a number back from its own replacements isn't followed. If it leads to a number that another branch of the kit has replaced, that number is replaced in the same way.
 - Nested alternatives multiply, so the search stops at 100 offers or 20,000 steps, trying first what looks most shippable. A second route to the same parts, which only matters in some loops, is tried last. The screen says so when it stops early, or when a quantity is too large to count, and then lists the number's own notices below the offers.
-- The stock is as it was at the last load. A reload keeps the call. If it fails, the earlier catalog stays in use, and the title row says so until one succeeds.
+- The stock and other clerks' orders are as they were at the last load. Their unplaced lines hold nothing here. A reload, which placing also does, keeps the call. If it fails, the earlier catalog stays in use, and the title row says so until one succeeds.
+- A line knows its numbers and notices as the catalog does, so a number that's punctuated anew is the same part, and a notice that's punctuated anew has gone.
+- A line's part that has left the catalog has no fitting data and no stock, so it's `?` and short too. It comes last in the pick list.
+- An orders.csv that's there but has no headings is a mistake, as it is for the other files.
+- A new order's rows follow the file's own separator, columns and line ends, with any extra columns blank. The earlier rows stay byte for byte.
+- The caller's name is saved as it's typed, without the spaces around it. One that has only invisible characters is blank.
+- Placing waits up to 30 seconds for another clerk's placing to end, and is then refused.
+- If the disk reports a failure once the order is already in orders.csv, it counts as placed, with a warning, so that it isn't placed twice.
+- Ctrl-C and signals don't ask before they drop the lines.

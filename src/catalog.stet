@@ -7,6 +7,9 @@ pub type PartId = index of Catalog.parts
 pub type Stock = Int where it >= 0
 pub type Quantity = Int where it >= 1
 
+// A quantity for each of some parts, by their keys, which still mean the same after a reload.
+pub type Amounts = Map<Text, Quantity>
+
 // One `replaced` part is replaced by all of `new_parts` together, and never the other way round.
 pub data Notice { name: Text, replaced: PartId, new_parts: Map<PartId, Quantity> }
 
@@ -21,12 +24,15 @@ pub data Part {
   notices: List<Frozen<Notice>> = [],  // each is a separate way to replace this part
 }
 
+// More may be held than there is, as when the stock has since been counted again.
+pub fn Part.hold(edit self, quantity: Quantity) { @stock = max(@stock - quantity, 0) }
+
 pub spec fn Part.is_printed_as(self, text: Str) -> Bool {
   @number == text and @key == search_key(text) and not @key.is_empty()
 }
 
 pub data Catalog {
-  parts: List<Part> = [],
+  parts: List<Frozen<Part>> = [],  // shared, so that a copy with other stock is cheap
   ids_by_key: Map<Text, PartId> = Map(),
   spellings: Spellings = Spellings.new(),
 }
@@ -35,4 +41,25 @@ pub data Catalog {
 pub spec fn Catalog.is_indexed(self) -> Bool {
   (every key, id in @ids_by_key { Int(id) < @parts.size and @parts[id].key == key })
     and every id: PartId, part in @parts { @ids_by_key.get(part.key) == id }
+}
+
+// Returns the catalog as if its stock were only what's left once these parts are set aside.
+pub fn Catalog.without(self, held: Amounts) -> Catalog {
+  claim result.is_left_of(self, held)
+
+  var left = self
+  for edit part in left.parts {
+    if held.get(part.key) is some(quantity) { part.edit_value(it => it.hold(quantity)) }
+  }
+
+  left
+}
+
+pub spec fn Catalog.is_left_of(self, whole: Catalog, held: Amounts) -> Bool {
+  identical(self, Catalog { ..whole, parts: @parts })
+    and @parts.size == whole.parts.size
+    and every at, part in whole.parts {
+      @parts[at].stock == max(part.stock - (held.get(part.key) else 0), 0)
+        and identical(@parts[at].value, Part { ..part.value, stock: @parts[at].stock })
+    }
 }

@@ -90,13 +90,13 @@ fn add_part(edit catalog: Catalog, cells: [Text]) {
     else => fail Mistake { message: "the status has to be current, discontinued or blank" }
   }
 
-  catalog.parts.push(Part {
+  catalog.parts.push(Frozen.of(Part {
     number,
     key,
     description,
     description_key: search_key(description),
     is_discontinued,
-  })
+  }))
 
   catalog.ids_by_key[key] = PartId.at(catalog.parts, catalog.parts.size - 1)
 }
@@ -113,16 +113,16 @@ fn add_stock(edit catalog: Catalog, edit counted: Set<PartId>, cells: [Text]) {
     fail Mistake { message: "the stock of {number} is already given" }
   }
 
-  stock = if quantity.to_int() is some(count) { Stock.of(count) } else { none }
-  catalog.parts[id].stock = stock
+  stock = (if quantity.to_int() is some(count) { Stock.of(count) } else { none })
     else fail Mistake { message: "the quantity has to be a whole number, 0 or more" }
+  catalog.parts[id].edit_value(part => part.stock = stock)
 }
 
 fn add_listing(edit catalog: Catalog, edit glossary: Glossary, cells: [Text]) {
   [number, vehicles, from, to, details] = cells else panic("a row has a cell for each column")
   id = find_part(catalog, number)
   listing = listings.read(edit glossary, vehicles, from, to, details)
-  catalog.parts[id].listings.push(listing)
+  catalog.parts[id].edit_value(part => part.listings.push(listing))
 }
 
 // Rows with the same notice and the same old number make up one kit.
@@ -139,18 +139,21 @@ fn add_replacement(edit catalog: Catalog, cells: [Text]) {
   quantity = (if count.to_int() is some(number) { Quantity.of(number) } else { none })
     else fail Mistake { message: "the quantity has to be a whole number, 1 or more" }
 
-  edit notices = catalog.parts[replaced].notices
-  at = notices.find_where(each => search_key(each.name) == key) else notices.size
-  if at == notices.size {
-    notices.push(Frozen.of(Notice { name, replaced, new_parts: Map() }))
-  } else if notices[at].name != name and punctuated_key(notices[at].name) != punctuated_key(name) {
-    both = "\"{notices[at].name}\" and \"{name}\""
-    fail Mistake { message: "notices {both} for {old_number} differ only in punctuation" }
-  }
+  catalog.parts[replaced].edit_value(part => {
+    edit notices = part.notices
+    at = notices.find_where(each => search_key(each.name) == key) else notices.size
+    if at == notices.size {
+      notices.push(Frozen.of(Notice { name, replaced, new_parts: Map() }))
+    } else if notices[at].name != name
+        and punctuated_key(notices[at].name) != punctuated_key(name) {
+      both = "\"{notices[at].name}\" and \"{name}\""
+      fail Mistake { message: "notices {both} for {old_number} differ only in punctuation" }
+    }
 
-  if notices[at].new_parts.has(new_part) {
-    fail Mistake { message: "{name} already has {new_number} for {old_number}" }
-  }
+    if notices[at].new_parts.has(new_part) {
+      fail Mistake { message: "{name} already has {new_number} for {old_number}" }
+    }
 
-  notices[at].edit_value(notice => notice.new_parts[new_part] = quantity)
+    notices[at].edit_value(notice => notice.new_parts[new_part] = quantity)
+  })
 }

@@ -5,7 +5,7 @@ import ./samples { files_with, problems_in }
 
 test "parts are read as a spreadsheet saves them" {
   parts = "\u{feff}Status;Price;Description; Number\r\nDiscontinued;9;Pads; BP-1 \r\n;;;\r\n"
-  expect from_files(Files { ..files_with(), parts }).parts == [
+  expect from_files(Files { ..files_with(), parts }).parts.map(part => part.value) == [
     Part {
       number: "BP-1",
       key: "bp1",

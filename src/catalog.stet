@@ -19,7 +19,7 @@ pub data Part {
   description: Text = "",
   description_key: Text = "",
   is_discontinued: Bool = false,
-  stock: Stock = 0,
+  stock: Stock = 0,  // less whatever is held
   listings: List<Listing> = [],
   notices: List<Frozen<Notice>> = [],  // each is a separate way to replace this part
 }
@@ -35,6 +35,7 @@ pub data Catalog {
   parts: List<Frozen<Part>> = [],  // shared, so that a copy with other stock is cheap
   ids_by_key: Map<Text, PartId> = Map(),
   spellings: Spellings = Spellings.new(),
+  last_order: Int = 0,  // the largest number of a placed order
 }
 
 // A number's key leads to its own part and to no other.

@@ -6,8 +6,8 @@ import ./listings
 import ./sheet { Mistake, Problem, Sheet }
 import ./spelling { punctuated_key, search_key }
 
-// The text of each file.
-pub data Files { parts: Text, stock: Text, fitment: Text, replacements: Text }
+// The text of each file. There's none for the orders until the first is placed.
+pub data Files { parts: Text, stock: Text, fitment: Text, replacements: Text, orders: Text? = none }
 
 pub data Refused { problems: List<Text> }
 
@@ -16,17 +16,34 @@ fn Refused.new(problems: [Problem]) -> Refused {
   Refused { problems: in_order.map(problem => problem.text()) }
 }
 
+// The orders are read before the stock. If one ships in between, its parts are then taken off twice
+// until the next load, where the other way round they'd be offered again.
 pub fn from_folder(folder: Path) -> Catalog {
+  orders = read_orders(folder)
   from_files(Files {
     parts: read_sheet(folder, :parts),
     stock: read_sheet(folder, :stock),
     fitment: read_sheet(folder, :fitment),
     replacements: read_sheet(folder, :replacements),
+    orders,
   })
+}
+
+fn read_orders(folder: Path) -> Text? {
+  bytes = io.read("{folder}/{Sheet.orders.file}") catch e {
+    if e.reason is :missing { return none }
+    fail Refused { problems: [e.unquoted()] }
+  }
+
+  text_of(:orders, bytes)
 }
 
 fn read_sheet(folder: Path, sheet: Sheet) -> Text {
   bytes = io.read("{folder}/{sheet.file}") catch e { fail Refused { problems: [e.unquoted()] } }
+  text_of(sheet, bytes)
+}
+
+fn text_of(sheet: Sheet, bytes: [u8]) -> Text {
   if bytes.utf8() is some(text) { return text }
   at = bytes.split('\n').list().find_where(line => line.utf8() is none)
     else panic("no character spans two lines")
@@ -66,6 +83,10 @@ pub fn from_files(files: Files) -> Catalog {
     edit problems,
     (cells, _) => add_replacement(edit catalog, cells),
   )
+
+  if files.orders is some(orders) {
+    Sheet.orders.each_row(orders, edit problems, (cells, _) => add_order_row(edit catalog, cells))
+  }
 
   if not problems.is_empty() { fail Refused(problems) }
   catalog.spellings = glossary.spellings
@@ -136,9 +157,7 @@ fn add_replacement(edit catalog: Catalog, cells: [Text]) {
     fail Mistake { message: "{old_number} can't replace itself" }
   }
 
-  quantity = (if count.to_int() is some(number) { Quantity.of(number) } else { none })
-    else fail Mistake { message: "the quantity has to be a whole number, 1 or more" }
-
+  quantity = read_count("quantity", count)
   catalog.parts[replaced].edit_value(part => {
     edit notices = part.notices
     at = notices.find_where(each => search_key(each.name) == key) else notices.size
@@ -156,4 +175,24 @@ fn add_replacement(edit catalog: Catalog, cells: [Text]) {
 
     notices[at].edit_value(notice => notice.new_parts[new_part] = quantity)
   })
+}
+
+// A row holds its parts until it has shipped, by when the warehouse has lowered the stock itself.
+fn add_order_row(edit catalog: Catalog, cells: [Text]) {
+  [order, _, number, count, shipped] = cells else panic("a row has a cell for each column")
+  catalog.last_order = max(catalog.last_order, read_count("order", order))
+  quantity = read_count("quantity", count)
+  match shipped.lower_ascii() {
+    "yes" => {}
+    "" => {
+      id = find_part(catalog, number)
+      catalog.parts[id].edit_value(part => part.hold(quantity))
+    }
+    else => fail Mistake { message: "shipped has to be yes or blank" }
+  }
+}
+
+fn read_count(column: Str, cell: Str) -> Quantity {
+  (if cell.to_int() is some(number) { Quantity.of(number) } else { none })
+    else fail Mistake { message: "the {column} has to be a whole number, 1 or more" }
 }

@@ -91,6 +91,7 @@ test "any text in a file is loaded or refused" (sheet: Sheet, rows: List<List<Te
     :stock => files.stock += extra
     :fitment => files.fitment += extra
     :replacements => files.replacements += extra
+    :orders => files.orders = "order,caller,number,quantity,shipped\n{extra}"
   }
 
   expect problems_in(files).all(problem => problem.starts_with("{sheet.file}, line "))
@@ -177,6 +178,7 @@ table slips(sheet: Sheet) -> List<(Int, Text)> {
   :stock        => [(0, ""), (0, "ZZ"), (1, ""), (1, "-1"), (1, "2.5"), (1, "1,000"), (1, "3 boxes")]
   :fitment      => [(0, ""), (0, "ZZ"), (1, ""), (1, "Ka|"), (2, "2014-03"), (3, "2014-02-30"), (4, "ABS"), (4, "ABS = no; kW > 90"), (4, "ABS = no\nEngine = 16")]
   :replacements => [(0, ""), (1, ""), (1, "ZZ"), (2, ""), (2, "ZZ"), (3, ""), (3, "0"), (3, "1.5")]
+  :orders       => [(0, ""), (0, "0"), (0, "1.5"), (3, ""), (3, "0"), (3, "-1"), (3, "two"), (4, "no"), (4, "y")]
 }
 
 test "one mistake in any row refuses the whole catalog" (seed: u64) {
@@ -188,11 +190,12 @@ test "one mistake in any row refuses the whole catalog" (seed: u64) {
       :stock => tables.stock
       :fitment => tables.fitment
       :replacements => tables.replacements
+      :orders => tables.orders
     }
 
     if cells.size == 1 { continue }
     row = rng.between(1, cells.size - 1)
-    if sheet != :fitment and rng.chance(0.2) {
+    if sheet is not :fitment | :orders and rng.chance(0.2) {
       cells.push(cells[row])
     } else {
       (column, slip) = paper.one_of(edit rng, slips(sheet))
@@ -362,4 +365,53 @@ test "in any order, notices are refused if they're alike, and otherwise kept apa
     expect notices.map(notice => notice.new_parts.size).sorted()
       == kits.map((_, kit) => kit.2).sorted()
   }
+}
+
+fn with_orders(rows: [Text]) -> Files {
+  orders = "order,caller,number,quantity,shipped\n{rows.join("\n")}"
+  Files { ..files_with(parts: ["A,,", "B,,", "C,,"], stock: ["A,9", "B,9", "C,9"]), orders }
+}
+
+test "an order holds its parts until it has shipped, even if that's more than there are" {
+  most = Int.max_value()
+  catalog = from_files(with_orders([
+    "2,Ann,A,2,",
+    "1,Bob,a,3,",
+    "1,Bob,B,4,Yes",
+    "7,Cy,GONE,1,yes",
+    "3,Di,C,{most},",
+    "4,Di,C,{most},",
+  ]))
+  expect catalog.parts.map(part => part.stock) == [4, 9, 0] and catalog.last_order == 7
+}
+
+test "each mistake in the orders is reported" {
+  expect problems_in(with_orders(["1,Ann,A,two,", "1,Ann,A,1,no", "1,Ann,Z,1,", "0,Ann,A,1,yes"]))
+    == [
+      "orders.csv, line 2: the quantity has to be a whole number, 1 or more",
+      "orders.csv, line 3: shipped has to be yes or blank",
+      `orders.csv, line 4: "Z" isn't in parts.csv`,
+      "orders.csv, line 5: the order has to be a whole number, 1 or more",
+    ]
+}
+
+test "wherever two quotes stray in the orders, nothing that's held is freed" {
+  text = "order,caller,number,quantity,shipped,note\n1,Ann,A,1,,\n1,,B,2,,\n2,Bo,Z,1,yes,\n3,,C,3,,"
+  for end in 0..=text.size {
+    for start in 0..end {
+      orders = "{text[..start]}\"{text[start..end]}\"{text[end..]}"
+      catalog = from_files(Files { ..with_orders([]), orders }) catch _ { continue }
+      expect catalog.parts.map(part => part.stock) == [8, 7, 6]
+    }
+  }
+}
+
+test "orders that are there but can't be read aren't taken for none" {
+  run_as_written()
+  Fs.write_file("shop/orders.csv", "")
+  expect problems_on_disk() == ["orders.csv, line 1: there's no order column"]
+  Fs.files["shop/orders.csv"] = [0xeb]
+  expect problems_on_disk() == ["orders.csv, line 1: this isn't UTF-8 text"]
+  Fs.denied = ["shop/orders.csv"]
+  expect problems_on_disk() == ["shop/orders.csv: access is denied"]
 }

@@ -14,7 +14,7 @@ pub data Item {
   number: Text,
   description: Text,
   is_discontinued: Bool,
-  stock: Int,
+  stock: Int,  // what placed orders leave
   rows: List<Row>,
   swaps: List<Swap>,
 }
@@ -137,7 +137,7 @@ fn conditions(edit rng: Rng, demands: [Demand]) -> Text {
 
 // The cells of each file's rows. The first row has the headings.
 pub type Cells = List<List<Text>>
-pub data Tables { parts: Cells, stock: Cells, fitment: Cells, replacements: Cells }
+pub data Tables { parts: Cells, stock: Cells, fitment: Cells, replacements: Cells, orders: Cells }
 
 pub fn Paper.tables(self, edit rng: Rng) -> Tables {
   var tables = Tables {
@@ -145,13 +145,16 @@ pub fn Paper.tables(self, edit rng: Rng) -> Tables {
     stock: [["number", "quantity", "on order"]],
     fitment: [["Number", "Vehicle", "Built from", "Built to", "Conditions"]],
     replacements: [["notice", "old", "new", "quantity"]],
+    orders: [["Order", "Caller", "Number", "Quantity", "Shipped"]],
   }
 
   for item in @parts {
     status = if item.is_discontinued { "discontinued" } else { one_of(edit rng, ["current", ""]) }
     tables.parts.push([item.number, item.description, respelled(edit rng, status), "9"])
-    if item.stock > 0 or rng.chance(0.5) {
-      tables.stock.push([repunctuated(edit rng, item.number), "{item.stock}", "99"])
+    held = add_orders(edit rng, edit tables.orders, item.number)
+    on_shelf = if item.stock > 0 { item.stock + held } else { rng.between(0, held) }
+    if on_shelf > 0 or rng.chance(0.5) {
+      tables.stock.push([repunctuated(edit rng, item.number), "{on_shelf}", "99"])
     }
 
     for row in item.rows {
@@ -178,7 +181,27 @@ pub fn Paper.tables(self, edit rng: Rng) -> Tables {
 
   add_extra_columns(edit rng, edit tables.parts)
   add_extra_columns(edit rng, edit tables.stock)
+  add_extra_columns(edit rng, edit tables.orders)
   tables
+}
+
+// Returns how many of the part the new rows hold.
+fn add_orders(edit rng: Rng, edit orders: Cells, number: Str) -> Int {
+  var held = 0
+  while rng.chance(0.3) {
+    (quantity, shipped) = (rng.between(1, 9), one_of(edit rng, ["", "", "", "yes", "Yes", "YES"]))
+    if shipped == "" { held += quantity }
+    is_unlisted = shipped != "" and rng.chance(0.5)
+    orders.push([
+      "{rng.between(1, 20)}",
+      one_of(edit rng, ["Ann", "Smith, \"Bud\"", "Lee;\nKim", ""]),
+      if is_unlisted { "GONE" } else { repunctuated(edit rng, number) },
+      "{quantity}",
+      shipped,
+    ])
+  }
+
+  held
 }
 
 // Whatever else the distributor keeps in a file.
@@ -219,6 +242,7 @@ pub fn Tables.files(self, edit rng: Rng) -> Files {
     stock: saved(edit rng, @stock),
     fitment: saved(edit rng, @fitment),
     replacements: saved(edit rng, @replacements),
+    orders: saved(edit rng, @orders),
   }
 }
 

@@ -67,6 +67,7 @@ fn save(files: load.Files) {
   Fs.write_file("shop/stock.csv", files.stock)
   Fs.write_file("shop/fitment.csv", files.fitment)
   Fs.write_file("shop/replacements.csv", files.replacements)
+  if files.orders is some(orders) { Fs.write_file("shop/orders.csv", orders) }
 }
 
 // The caller gives, changes or takes back one answer. Returns the keys that record it.

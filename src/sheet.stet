@@ -10,9 +10,11 @@ pub table Sheet | file: Str          | is_strict: Bool | columns: List<Text> {
   stock         | "stock.csv"        | false           | ["number", "quantity"]
   fitment       | "fitment.csv"      | true            | ["number", "vehicle", "built from", "built to", "conditions"]
   replacements  | "replacements.csv" | true            | ["notice", "old", "new", "quantity"]
+  orders        | "orders.csv"       | false           | ["order", "caller", "number", "quantity", "shipped"]
 }
 
 const separators: List<csv.Separator> = [',', ';', '\t', '|']
+const joined_rows = "a quote joins this row to the next"
 
 // What's wrong with one row.
 pub data Mistake { message: Text }
@@ -44,6 +46,10 @@ pub fn Sheet.each_row(
       return problems.push(@problem(reader.line, mistake.message))
     }
 
+    if self == :orders and hides_a_row(reader.row, separator) {
+      return problems.push(@problem(reader.line, joined_rows))
+    }
+
     while reader.next() {
       if reader.row.size != headings.size {
         fail csv.ParseError { line: reader.line, kind: :wrong_cell_count }
@@ -52,9 +58,11 @@ pub fn Sheet.each_row(
       if reader.row.all(cell => cell.is_blank()) { continue }
 
       // Two stray quotes, such as ditto marks, make the rows between them into a number or a name.
+      // In the orders they could be in any cell, and would free the parts that those rows hold.
       name = reader.row[positions[0]]
-      if name.has('\n') and name.has(separator) {
-        problems.push(@problem(reader.line, "a quote joins this row to the next"))
+      if (name.has('\n') and name.has(separator))
+          or (self == :orders and hides_a_row(reader.row, separator)) {
+        problems.push(@problem(reader.line, joined_rows))
         continue
       }
 
@@ -66,6 +74,10 @@ pub fn Sheet.each_row(
   } catch e {
     problems.push(@problem(e.line, e.kind.message().text()))
   }
+}
+
+fn hides_a_row(row: [Text], separator: csv.Separator) -> Bool {
+  row.any(cell => cell.has('\n') and cell.bytes.count(byte => byte == separator) >= row.size - 1)
 }
 
 // This only gives the call a name, so that claims can speak of a row that was refused.

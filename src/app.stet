@@ -1,8 +1,10 @@
 // The state of the interface, and what the clerk can do to it.
 import ./build_date
-import ./catalog { Catalog, PartId }
+import ./catalog { Catalog, PartId, Quantity }
 import ./fit { Answer, Car, Name, Period, Question }
 import ./lookup { Lookup }
+import ./offer { Offer }
+import ./order { Order }
 import ./questions
 import ./search { Hit }
 
@@ -14,9 +16,12 @@ pub type Prompt =
   | details(List<Question>)
   | build_date
   | detail(Name, values: Frozen<List<Name>>)
+  | sets(refusal: Text)
 
 pub data App {
-  lookup: Lookup,
+  catalog: Frozen<Catalog>,  // as it was loaded, with the stock that placed orders leave
+  order: Order = Order(),
+  lookup: Lookup,      // on a catalog with the stock that the order leaves in turn
   selected: Size = 0,  // a position in the lookup's hits
   prompt: Prompt = :closed,
   draft: Text = "",           // typed into a dialog
@@ -26,7 +31,8 @@ pub data App {
 }
 
 pub fn App.new(take catalog: Catalog) -> App {
-  App { lookup: Lookup(Frozen.of(catalog), Car {}, "") }
+  loaded = Frozen.of(catalog)
+  App { catalog: loaded, lookup: Lookup(loaded, Car {}, "") }
 }
 
 pub fn App.selected_hit(self) -> Hit? { @lookup.hits.get(@selected) }
@@ -61,7 +67,7 @@ pub fn App.select_next_group(edit self) {
 pub fn App.new_call(edit self) {
   claim @lookup.car.built is none and @lookup.car.answers.is_empty() and @lookup.opened is none
 
-  self = App { lookup: Lookup(@lookup.catalog, Car {}, ""), problems: @problems }
+  self = App { catalog: @catalog, lookup: Lookup(@catalog, Car {}, ""), problems: @problems }
 }
 
 fn App.open_dialog(edit self, take prompt: Prompt) { (@prompt, @draft, @choice) = (prompt, "", 0) }
@@ -119,9 +125,11 @@ pub fn App.set_detail(edit self, name: Name, answer: Answer?) {
 fn App.set_car(edit self, take car: Car) { @search_again(@lookup.catalog, car) }
 
 pub fn App.replace_catalog(edit self, take catalog: Catalog) {
-  claim identical(@lookup.catalog.value, catalog) and identical(@lookup.car, old @lookup.car)
+  claim identical(@catalog.value, catalog) and identical(@lookup.car, old @lookup.car)
+  claim @shows_free_stock() and identical(@order, old @order)
 
-  @search_again(Frozen.of(catalog), @lookup.car)
+  @catalog = Frozen.of(catalog)
+  @count_free_stock()
   @problems.clear()
   @is_reloaded = true
 }
@@ -130,6 +138,40 @@ pub fn App.keep_catalog(edit self, take problems: List<Text>) {
   claim identical(@lookup, old @lookup) and @problems == problems
 
   (@problems, @prompt, @is_reloaded) = (problems, :problems, false)
+}
+
+// The opened number's offers that can ship today, in the page's order.
+pub fn App.ready_offers(self) -> List<Offer> {
+  page = @lookup.opened else return []
+  page.supply.offers.filter(each => each.standing() == :ready)
+}
+
+pub fn App.can_add_line(self) -> Bool {
+  @lookup.opened is some(page) and page.supply.offers.any(each => each.standing() == :ready)
+}
+
+pub fn App.ask_for_sets(edit self) { @open_dialog(:sets(refusal: "")) }
+
+pub fn App.add_line(edit self, offer: Offer, sets: Quantity) {
+  claim @shows_free_stock()
+
+  @order.add(@lookup.catalog, offer.kit, sets)
+  @count_free_stock()
+}
+
+spec fn App.shows_free_stock(self) -> Bool {
+  if @order.lines.is_empty() { return identical(@lookup.catalog, @catalog) }
+  @lookup.catalog.is_left_of(@catalog, @order.totals())
+}
+
+fn App.count_free_stock(edit self) {
+  free = if @order.lines.is_empty() {
+    @catalog
+  } else {
+    Frozen.of(@catalog.without(@order.totals()))
+  }
+
+  @search_again(free, @lookup.car)
 }
 
 // The selection follows its part into whichever group that now belongs to. Parts are matched by

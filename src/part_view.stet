@@ -11,7 +11,7 @@ import ./wording
 
 const max_summary_rows = 3
 
-type Line = List<Run>
+pub type Line = List<Run>
 
 table heading(standing: Standing) -> (Str, tui.Color) {
   :ready        => ("Can ship today", :green)
@@ -92,7 +92,7 @@ fn supply_lines(catalog: Catalog, car: Car, part: Part, found: Supply) -> List<L
   lines
 }
 
-fn offer_lines(catalog: Catalog, car: Car, offered: Offer) -> List<Line> {
+pub fn offer_lines(catalog: Catalog, car: Car, offered: Offer) -> List<Line> {
   is_single = offered.kit.parts.values() == [1]
   amount = if is_single {
     "{offered.sets} in stock"

@@ -120,3 +120,18 @@ pub fn disk_with_demo() -> FakeDisk {
   disk.write_file("shop/replacements.csv", files.replacements)
   disk
 }
+
+with Fs = disk_with_demo()
+
+// These two change the disk of the test that calls them.
+pub fn save(files: Files) {
+  Fs.write_file("shop/parts.csv", files.parts)
+  Fs.write_file("shop/stock.csv", files.stock)
+  Fs.write_file("shop/fitment.csv", files.fitment)
+  Fs.write_file("shop/replacements.csv", files.replacements)
+  if files.orders is some(orders) { Fs.write_file("shop/orders.csv", orders) }
+}
+
+pub fn rewrite(file: Str, from: Str, to: Str) {
+  Fs.write_file("shop/{file}", Fs.files["shop/{file}"].replace(from, to))
+}

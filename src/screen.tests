@@ -1,14 +1,10 @@
 // Takes drawn calls by keys, and compares what the clerk reads with the slow models.
 import random { Rng }
-import extra/term_ui as ui
-import ./app { App }
 import ./boxes { Packed }
 import ./caller { Built, Caller }
-import ./load
-import ./looks
+import ./counter { Counter }
 import ./paper { Demand, Item, Paper, Row, one_of }
 import ./samples
-import ./view
 
 const down = "\x1b[B"
 const erase_line = "\x15"
@@ -20,30 +16,6 @@ const shipping: List<Text> = ["Can ship today", "In stock, but depends on a deta
 const own_verdicts: List<Text> = ["fits.", "might fit:", "doesn't fit:"]
 
 with Fs, Disk = samples.disk_with_demo()
-
-type Counter { app: App, session: ui.Session }
-
-fn Counter.new() -> Counter {
-  Counter { app: App.new(load.from_folder("shop")), session: ui.Session.new((80, 40), looks.theme) }
-}
-
-// Returns the lines on the screen after these keys, without their padding.
-fn Counter.press(edit self, keys: Str, rows: Int = 40) -> List<Text> {
-  @session.send_keys(keys, uses_alt: false)
-  @session.resize((80, rows))
-  frame = @session.render((edit provider) => with ui.View = edit provider {
-    view.show(edit @app, "shop")
-  })
-
-  frame.text().lines().map(line => line.words().list().join(" "))
-}
-
-// The same, on a screen that's tall enough to need no scroll bar.
-fn Counter.read_whole(edit self, keys: Str) -> List<Text> {
-  var lines = @press(keys)
-  while lines.any(line => line.ends_with("┃")) { lines = @press("", rows: lines.size * 3) }
-  lines
-}
 
 // Draws a catalog and saves it. Its last part puts every vehicle and value in the dialogs' lists.
 fn publish(edit rng: Rng) -> Paper {
@@ -58,16 +30,8 @@ fn publish(edit rng: Rng) -> Paper {
     swaps: [],
   })
 
-  save(written.files(edit rng))
+  samples.save(written.files(edit rng))
   written
-}
-
-fn save(files: load.Files) {
-  Fs.write_file("shop/parts.csv", files.parts)
-  Fs.write_file("shop/stock.csv", files.stock)
-  Fs.write_file("shop/fitment.csv", files.fitment)
-  Fs.write_file("shop/replacements.csv", files.replacements)
-  if files.orders is some(orders) { Fs.write_file("shop/orders.csv", orders) }
 }
 
 // The caller gives, changes or takes back one answer. Returns the keys that record it.
@@ -243,7 +207,7 @@ test "an opened number's headings, sets and parts are the model's, all through a
     } else if rng.chance(0.2) {
       // The same numbers come back with other stock, and in another order.
       for edit item in written.parts { item.stock = rng.below(30) }
-      save(written.files(edit rng))
+      samples.save(written.files(edit rng))
       keys = "r"
     } else {
       keys = answer(edit rng, edit asking)
@@ -264,7 +228,7 @@ test "a page that was cut short still has each of its number's notices" (seed: u
     }
   }
 
-  save(written.files(edit rng))
+  samples.save(written.files(edit rng))
   var counter = Counter()
   for item in written.parts {
     page = counter.read_whole("/{item.number}\r\r").join(" ")

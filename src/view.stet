@@ -6,6 +6,7 @@ import ./car_view
 import ./fit
 import ./load
 import ./looks
+import ./order_view
 import ./part_view
 import ./results_view
 import ./wording
@@ -29,8 +30,10 @@ pub fn show(edit app: App, folder: Path) {
   }
 
   ui.separator()
+  order_row(app)
   if app.prompt is :number { typing_keys(edit app) } else { commands(edit app, folder) }
   car_view.show(edit app)
+  order_view.dialogs(edit app)
   if app.prompt is :problems { problems_dialog(edit app) }
 }
 
@@ -66,6 +69,14 @@ fn search_line(edit app: App) {
   })
 }
 
+// This has the keys that the last row has no room for.
+fn order_row(app: App) {
+  ui.row(gap: 2, () => {
+    ui.label("Order: {app.order.lines.size.with_noun("line", "lines")}", style: looks.strong)
+    ui.label("↑↓ PgUp PgDn Home End move", style: looks.muted, align: :right, width: :fill)
+  })
+}
+
 fn typing_keys(edit app: App) {
   ui.label("? one unreadable character   * several   ≈ marks a look-alike   Enter done")
   if ui.is_pressed(:escape) { app.prompt = :closed }
@@ -74,6 +85,7 @@ fn typing_keys(edit app: App) {
 fn commands(edit app: App, folder: Path) {
   if app.lookup.opened is not none {
     if ui.is_pressed(:escape, help: "back") { app.lookup.close() }
+    if app.can_add_line() and ui.is_pressed(:char('o'), help: "order") { app.ask_for_sets() }
   } else if app.selected_hit() is some(hit) {
     if ui.is_pressed(:enter, help: "open") { app.lookup.open(hit.part) }
     if ui.is_pressed(:tab, help: "next group") { app.select_next_group() }

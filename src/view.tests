@@ -4,7 +4,7 @@ import unicode
 import extra/tui { Frame }
 import ./catalog { Catalog }
 import ./paper { plain }
-import ./samples { Letter, Spelled, spell }
+import ./samples { Letter, Spelled, rewrite, spell }
 import ./spelling { name_of }
 
 const up = "\x1b[A"
@@ -246,10 +246,6 @@ test "Escape goes back to the same results" {
 
 test "an answer scrolls back to the best offer" {
   expect lines_after("vvela\r/hb5000\r\r{down.repeat(5)}ayes\r").has("Can ship today")
-}
-
-fn rewrite(file: Str, from: Str, to: Str) {
-  Fs.write_file("shop/{file}", Fs.files["shop/{file}"].replace(from, to))
 }
 
 test "a reload keeps the call and the opened number, even if the rows have moved" {

@@ -1,0 +1,59 @@
+// The lines that a caller has asked for, until they're placed.
+import ./catalog { Amounts, Catalog, PartId, Quantity }
+import ./kit { Kit }
+
+// A line outlasts the catalog that it came from, so it knows each number by its key.
+pub data Line { opened: Text, parts: Amounts, sets: Quantity }
+
+pub type Order { pub readonly lines: List<Line> }
+
+pub fn Order.new() -> Order { Order { lines: [] } }
+
+// How many of a part all the lines need.
+pub spec fn Order.needs(self, key: Text) -> Int { need_of(@lines, key) }
+
+spec fn need_of(lines: [Line], key: Text) -> Int {
+  lines.sum(line => line.sets * (line.parts.get(key) else 0))
+}
+
+fn by_key(catalog: Catalog, parts: Map<PartId, Quantity>) -> Amounts {
+  var amounts = Amounts()
+  for id, quantity in parts { amounts[catalog.parts[id].key] = quantity }
+  amounts
+}
+
+pub fn Order.add(edit self, catalog: Catalog, kit: Kit, sets: Quantity) {
+  claim every key: Text {
+    @needs(key) == (old self).needs(key) + sets * (by_key(catalog, kit.parts).get(key) else 0)
+  }
+
+  line = Line { opened: catalog.parts[kit.opened].key, parts: by_key(catalog, kit.parts), sets }
+  if @lines.find_where(each => each.opened == line.opened and each.parts == line.parts)
+      is some(at) {
+    @lines[at].sets += sets
+  } else {
+    @lines.push(line)
+  }
+}
+
+// No total can overflow, since it was all in stock when it last grew.
+pub fn Order.totals(self) -> Amounts {
+  claim every key: Text { (result.get(key) else 0) == @needs(key) }
+
+  var totals = Amounts()
+  for line in @lines {
+    for key, quantity in line.parts {
+      totals[key] = line.sets * quantity + (totals.get(key) else 0)
+    }
+  }
+
+  totals
+}
+
+// Reads how many sets the clerk wants, of the `most` that there are.
+pub fn read_sets(typed: Str, most: Int) -> Quantity? {
+  claim if result is some(sets) { sets <= most }
+
+  sets = try Quantity.of(try typed.trim().to_int())
+  if sets <= most { sets } else { none }
+}

@@ -1,0 +1,60 @@
+// The dialogs in which the clerk takes an order.
+import extra/term_ui as ui
+import extra/tui { Run, Style }
+import ./app { App }
+import ./looks
+import ./order
+import ./part_view
+
+const max_offer_rows = 14
+
+// The rows that show one thing.
+type Block = List<List<Run>>
+
+pub fn dialogs(edit app: App) {
+  if app.prompt is :sets(refusal) { sets_dialog(edit app, copy refusal) }
+}
+
+fn sets_dialog(edit app: App, refusal: Str) {
+  offers = app.ready_offers()
+  blocks = offers.map(each => part_view.offer_lines(app.lookup.catalog, app.lookup.car, each))
+  ui.dialog("sets", "Add to the order", width: :percent(95), () => {
+    choice = choose("offers", blocks, app.choice, height: :at_most(max_offer_rows))
+    if choice != app.choice { (app.choice, app.prompt) = (choice, :sets(refusal: "")) }
+
+    most = offers[choice].sets
+    ui.row(gap: 1, () => {
+      ui.label("How many sets?", style: looks.strong)
+      if ui.text_input("sets", edit app.draft, placeholder: "1 to {most}") {
+        if order.read_sets(app.draft, most) is some(sets) {
+          app.add_line(offers[choice], sets)
+        } else {
+          message = "Not added: type a whole number from 1. The most you can have is {most}."
+          (app.draft, app.prompt) = ("", :sets(refusal: message))
+        }
+      }
+    })
+
+    if not refusal.is_empty() { ui.text(refusal, style: Style { color: :red }) }
+    ui.label("↑↓ choose  PgUp PgDn scroll  Enter add  Esc cancel", style: looks.muted)
+    if ui.is_pressed(:escape) { app.prompt = :closed }
+  })
+}
+
+// Returns the block that the arrows have selected. The page keys scroll by rows, so that all of a
+// block can be read even if it's taller than the screen.
+fn choose(name: Str, blocks: [Block], selected: Size, height: ui.Length) -> Size {
+  var choice = selected
+  if ui.is_pressed(:up) { choice = max(choice - 1, 0) }
+  if ui.is_pressed(:down) and choice + 1 < blocks.size { choice += 1 }
+
+  rows = blocks.flat_map(block => block)
+  first = blocks[..choice].sum(block => block.size)
+  ui.scroll_list(name, rows.size, takes_focus: false, height: height, row => {
+    style = if row == first { looks.selected } else { looks.plain }
+    ui.row(style: style, () => ui.styled_text(rows[row]))
+  })
+
+  if ui.has_changed("{name} choice", "{choice}") { ui.scroll_to(name, first) }
+  choice
+}

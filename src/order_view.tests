@@ -1,0 +1,135 @@
+// Takes orders by keys, on a screen of 80 by 24.
+import ./counter { Counter }
+import ./samples
+
+const up = "\x1b[A"
+const down = "\x1b[B"
+const page_down = "\x1b[6~"
+const escape = "\x1b"
+
+const vela = "vvela\rb2014-03-20\r/wb6150\rayes\r"
+const calipers = "/ca1180\r\r"
+const hubs = "/hb5000\r\r"
+const two_lines = "{vela}{calipers}o2\r{hubs}o2\r"
+
+with Fs, Disk, FileInfo, FileControl = samples.disk_with_demo()
+
+// Returns the screen after these keys, with a bar around each row, and without a dialog's frame or
+// what's beside it.
+fn Counter.shows(edit self, keys: Str) -> Text {
+  rows: List<Text> = @press(keys, rows: 24).map(row => {
+    copy (row.split_text("│").get(1) else row).trim_suffix("┃").trim()
+  })
+
+  "|{rows.join("|")}|"
+}
+
+// What the results say of a number's stock.
+fn Counter.stock_of(edit self, number: Str) -> Text {
+  row = @press("/{number}\r").first_where(each => each.contains(" {number} "))
+    else panic("{number} isn't listed")
+  row.words().list().last_items(3).join(" ")
+}
+
+// Every part is for any vehicle.
+fn publish(stock: [(Text, Int)], replacements: [Text]) {
+  samples.save(
+    samples.files_with(
+      stock.map(((number, _)) => "{number},,"),
+      stock.map(((number, count)) => "{number},{count}"),
+      stock.map(((number, _)) => "{number},*,,,"),
+      replacements,
+    )
+  )
+}
+
+fn publish_two_kits() {
+  publish([("OLD", 0), ("A", 1), ("B", 6)], ["N1,OLD,A,1", "N2,OLD,B,2"])
+}
+
+test "a line holds its parts, so kits that share them have fewer sets" {
+  run_as_written()
+  var clerk = Counter()
+  expect clerk.shows("{vela}{hubs}").contains("|Can ship today|3 complete sets|")
+
+  page = clerk.shows("{calipers}o2\r")
+  expect page.contains("|Can ship today|1 complete set|") and page.contains("|Order: 1 line ")
+  expect page.contains("|✓ 1 × CA-2300 Front caliper, 300 mm 3 in stock|")
+  expect page.contains("|✓ 1 × BR-2210 Caliper carrier 1 in stock|")
+  expect page.contains("|✓ 2 × BT 12.40 Flange bolt M12 x 40 13 in stock|")
+  expect clerk.shows(hubs).contains("|Can ship today|2 complete sets|")
+
+  expect clerk.shows("o2\r").contains("|Nothing that fits can be shipped today.|")
+  expect clerk.stock_of("BT 12.40") == "3 in stock" and clerk.shows("").contains("|Order: 2 lines ")
+}
+
+test "sets that aren't a whole number from 1 to those shown are refused, with the most" {
+  run_as_written()
+  var clerk = Counter()
+  typed = each("3", "0", "-1", "1.5", "", "two", "1 1", "99999999999999999999")
+  dialog = clerk.shows("{vela}{calipers}o2\r{hubs}o{typed}\r")
+  expect dialog.contains("The most you can have is 2.") and clerk.app.order.lines.size == 1
+  expect clerk.shows("2\r").contains("|Order: 2 lines ")
+}
+
+test "Escape adds nothing" {
+  run_as_written()
+  var clerk = Counter()
+  expect clerk.shows("{vela}{calipers}") == clerk.shows("o2{escape}")
+}
+
+test "the offers are listed in the page's order, and the same parts add to their line" {
+  run_as_written()
+  publish_two_kits()
+  var clerk = Counter()
+  dialog = clerk.shows("/old\r\ro")
+  expect dialog.contains("|3 complete sets|✓ 2 × B 6 in stock|N2: OLD → 2 × B||1 in stock|✓ 1 × A ")
+  expect clerk.shows("{down}{down}2\r").contains("The most you can have is 1.")
+  expect not clerk.shows(up).contains("The most")
+
+  _ = clerk.shows("{down}1\ro2\ro1\r")
+  expect clerk.app.order.lines.map(line => (line.parts.keys(), line.sets))
+    == [(["a"], 1), (["b"], 3)]
+}
+
+test "the same parts for another number make another line" {
+  run_as_written()
+  var clerk = Counter()
+  expect clerk.shows("{vela}{calipers}o1\r/ca1185\r\ro1\r").contains("|Order: 2 lines ")
+}
+
+test "with nothing that can ship today, o adds nothing" {
+  run_as_written()
+  var clerk = Counter()
+  expect clerk.shows("{vela}/wp3010\ra1.6 petrol\r\r")
+    .contains("|Can ship today|1 in stock of this number itself|")
+  page = clerk.shows("o1\r")
+  expect page.contains("|Nothing that fits can be shipped today.|") and clerk.shows("o1\r") == page
+
+  clerk = Counter()
+  expect clerk.shows("vvela\rb2014-03\r{calipers}") == clerk.shows("o1\r")
+  expect clerk.app.order.lines.is_empty()
+}
+
+test "lines hold their parts through a reload, and for another car" {
+  run_as_written()
+  var clerk = Counter()
+  _ = clerk.shows(two_lines)
+  samples.rewrite("parts.csv", "status\n", "status\nAA-1,New part,\n")
+  samples.rewrite("stock.csv", "BT 12.40,17", "BT 12.40,20")
+  _ = clerk.shows("rvkite\r")
+  expect clerk.stock_of("BT 12.40") == "6 in stock"
+}
+
+test "all of a kit that's taller than the screen can be read, and the next one chosen" {
+  run_as_written()
+  numbers = List.filled_by(25, at => "P{at}")
+  publish(
+    numbers.map(number => (number, 9)) + [("OLD", 0), ("A", 1)],
+    numbers.map(number => "N1,OLD,{number},1") + ["N2,OLD,A,1"],
+  )
+
+  var clerk = Counter()
+  expect not clerk.shows("/old\r\ro").contains("× P24 ")
+  expect clerk.shows(page_down).contains("× P24 ") and clerk.shows(down).contains("× A ")
+}

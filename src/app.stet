@@ -8,6 +8,9 @@ import ./order { Order }
 import ./questions
 import ./search { Hit }
 
+// The ways to leave a call.
+pub type Leaving = new_call | quit
+
 // What is taking the clerk's keys.
 pub type Prompt =
   | closed
@@ -17,6 +20,7 @@ pub type Prompt =
   | build_date
   | detail(Name, values: Frozen<List<Name>>)
   | sets(refusal: Text)
+  | drop_lines(Leaving)
 
 pub data App {
   catalog: Frozen<Catalog>,  // as it was loaded, with the stock that placed orders leave
@@ -66,6 +70,7 @@ pub fn App.select_next_group(edit self) {
 
 pub fn App.new_call(edit self) {
   claim @lookup.car.built is none and @lookup.car.answers.is_empty() and @lookup.opened is none
+  claim @order.lines.is_empty() and @shows_free_stock() and identical(@catalog, old @catalog)
 
   self = App { catalog: @catalog, lookup: Lookup(@catalog, Car {}, ""), problems: @problems }
 }

@@ -133,3 +133,22 @@ test "all of a kit that's taller than the screen can be read, and the next one c
   expect not clerk.shows("/old\r\ro").contains("× P24 ")
   expect clerk.shows(page_down).contains("× P24 ") and clerk.shows(down).contains("× A ")
 }
+
+test "n asks before it drops the lines" {
+  run_as_written()
+  publish_two_kits()
+  var clerk = Counter()
+  before = clerk.shows("b2014\r/old\r\ro{down}1\ro2\ro1\r")
+  expect clerk.shows("n\r").contains("|Drop its 2 lines and start a new call?|")
+  expect clerk.shows(each("n", escape)) == before and before.contains("Built: 2014")
+  expect clerk.shows("ny") == Counter().shows("") and clerk.stock_of("B") == "6 in stock"
+}
+
+test "q asks too, but only if there are lines" {
+  run_as_written()
+  var clerk = Counter()
+  expect clerk.shows("{two_lines}qq").contains("|Drop its 2 lines and quit?|")
+  expect clerk.shows("n").contains("|Order: 2 lines ") and not clerk.session.has_quit()
+  _ = clerk.shows(each("qy", "nyq"))
+  expect clerk.session.has_quit()
+}

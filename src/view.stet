@@ -1,7 +1,7 @@
 // The frame of the screen, and the keys that work on it.
 import extra/term_ui as ui
 import extra/tui { Style }
-import ./app { App }
+import ./app { App, Leaving }
 import ./car_view
 import ./fit
 import ./load
@@ -35,6 +35,7 @@ pub fn show(edit app: App, folder: Path) {
   car_view.show(edit app)
   order_view.dialogs(edit app)
   if app.prompt is :problems { problems_dialog(edit app) }
+  if app.prompt is :drop_lines(leaving) { drop_lines_dialog(edit app, leaving) }
 }
 
 fn title_row(edit app: App) {
@@ -103,10 +104,37 @@ fn commands(edit app: App, folder: Path) {
     app.ask(question)
   }
 
-  if ui.is_pressed(:char('n')) { app.new_call() }
+  if ui.is_pressed(:char('n')) { ask_to_leave(edit app, :new_call) }
   if ui.is_pressed(:char('r')) { reload(edit app, folder) }
-  if ui.is_pressed(:char('q')) { ui.quit() }
+  if ui.is_pressed(:char('q')) { ask_to_leave(edit app, :quit) }
   ui.key_help()
+}
+
+fn ask_to_leave(edit app: App, leaving: Leaving) {
+  if app.order.lines.is_empty() {
+    leave(edit app, leaving)
+  } else {
+    app.prompt = :drop_lines(leaving)
+  }
+}
+
+fn leave(edit app: App, leaving: Leaving) {
+  match leaving {
+    :new_call => app.new_call()
+    :quit => ui.quit()
+  }
+}
+
+// Only y accepts, so that a key that's pressed twice or a stray Enter drops nothing.
+fn drop_lines_dialog(edit app: App, leaving: Leaving) {
+  ui.dialog("drop lines", "The order hasn't been placed", () => {
+    lines = app.order.lines.size.with_noun("line", "lines")
+    ui.text("Drop its {lines} and {if leaving == :quit { "quit" } else { "start a new call" }}?")
+    if ui.is_pressed(:char('y'), help: "drop") { leave(edit app, leaving) }
+    if ui.is_pressed(:char('n'), help: "keep") { app.prompt = :closed }
+    if ui.is_pressed(:escape, help: "keep") { app.prompt = :closed }
+    ui.key_help()
+  })
 }
 
 fn reload(edit app: App, folder: Path) {

@@ -27,6 +27,8 @@ pub data App {
   order: Order = Order(),
   lookup: Lookup,      // on a catalog with the stock that the order leaves in turn
   selected: Size = 0,  // a position in the lookup's hits
+  is_order_shown: Bool = false,
+  selected_line: Size = 0,
   prompt: Prompt = :closed,
   draft: Text = "",           // typed into a dialog
   choice: Size = 0,           // selected in a dialog
@@ -161,6 +163,16 @@ pub fn App.add_line(edit self, offer: Offer, sets: Quantity) {
   claim @shows_free_stock()
 
   @order.add(@lookup.catalog, offer.kit, sets)
+  @count_free_stock()
+}
+
+pub fn App.show_order(edit self) { (@is_order_shown, @selected_line) = (true, 0) }
+
+pub fn App.remove_line(edit self) {
+  claim @shows_free_stock()
+
+  @order.remove(@selected_line)
+  @selected_line = max(min(@selected_line, @order.lines.size - 1), 0)
   @count_free_stock()
 }
 

@@ -44,6 +44,8 @@ pub spec fn Catalog.is_indexed(self) -> Bool {
     and every id: PartId, part in @parts { @ids_by_key.get(part.key) == id }
 }
 
+pub fn Catalog.find(self, key: Str) -> read Part? { @parts[try @ids_by_key.get(key)].value }
+
 // Returns the catalog as if its stock were only what's left once these parts are set aside.
 pub fn Catalog.without(self, held: Amounts) -> Catalog {
   claim result.is_left_of(self, held)

@@ -1,5 +1,6 @@
 // A clerk's screen with no terminal, on the catalog in the folder shop.
 import extra/term_ui as ui
+import extra/tui { Frame }
 import ./app { App }
 import ./load
 import ./looks
@@ -15,11 +16,13 @@ pub fn Counter.new() -> Counter {
 pub fn Counter.press(edit self, keys: Str, rows: Int = 40) -> List<Text> {
   @session.send_keys(keys, uses_alt: false)
   @session.resize((80, rows))
-  frame = @session.render((edit provider) => with ui.View = edit provider {
-    view.show(edit @app, "shop")
-  })
+  @render().text().lines().map(line => line.words().list().join(" "))
+}
 
-  frame.text().lines().map(line => line.words().list().join(" "))
+pub fn Counter.highlighted(edit self) -> Text { ui.highlighted_text(@render()) }
+
+fn Counter.render(edit self) -> Frame {
+  @session.render((edit provider) => with ui.View = edit provider { view.show(edit @app, "shop") })
 }
 
 // The same, on a screen that's tall enough to need no scroll bar.

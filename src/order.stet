@@ -1,13 +1,16 @@
 // The lines that a caller has asked for, until they're placed.
-import ./catalog { Amounts, Catalog, PartId, Quantity }
+import ./catalog { Amounts, Catalog, Part, PartId, Quantity }
 import ./kit { Kit }
 
 // A line outlasts the catalog that it came from, so it knows each number by its key.
 pub data Line { opened: Text, parts: Amounts, sets: Quantity }
 
-pub type Order { pub readonly lines: List<Line> }
+pub data Label { number: Text, description: Text }
 
-pub fn Order.new() -> Order { Order { lines: [] } }
+// `labels` has each number as it was when it was ordered, in case it leaves the catalog.
+pub type Order { pub readonly lines: List<Line>, labels: Map<Text, Label> }
+
+pub fn Order.new() -> Order { Order { lines: [], labels: Map() } }
 
 // How many of a part all the lines need.
 pub spec fn Order.needs(self, key: Text) -> Int { need_of(@lines, key) }
@@ -27,6 +30,10 @@ pub fn Order.add(edit self, catalog: Catalog, kit: Kit, sets: Quantity) {
     @needs(key) == (old self).needs(key) + sets * (by_key(catalog, kit.parts).get(key) else 0)
   }
 
+  for id in kit.parts.keys() + [kit.opened] {
+    @labels[catalog.parts[id].key] = label_of(catalog.parts[id])
+  }
+
   line = Line { opened: catalog.parts[kit.opened].key, parts: by_key(catalog, kit.parts), sets }
   if @lines.find_where(each => each.opened == line.opened and each.parts == line.parts)
       is some(at) {
@@ -34,6 +41,18 @@ pub fn Order.add(edit self, catalog: Catalog, kit: Kit, sets: Quantity) {
   } else {
     @lines.push(line)
   }
+}
+
+pub fn Order.remove(edit self, at: Size) {
+  claim identical(@lines[..], (old @lines)[..at] + (old @lines)[at + 1..])
+
+  _ = @lines.remove(at)
+}
+
+fn label_of(part: Part) -> Label { Label { number: part.number, description: part.description } }
+
+pub fn Order.label(self, catalog: Catalog, key: Str) -> Label {
+  if catalog.find(key) is some(part) { label_of(part) } else { @labels[key] }
 }
 
 // No total can overflow, since it was all in stock when it last grew.
@@ -48,6 +67,15 @@ pub fn Order.totals(self) -> Amounts {
   }
 
   totals
+}
+
+// Each part's key and total, in the catalog's order, and then those that have left it.
+pub fn Order.pick_list(self, catalog: Catalog) -> List<(Text, Quantity)> {
+  var picks = @totals().map((key, total) => (key, total))
+  picks.sort_by(
+    ((key, _)) => catalog.ids_by_key.get(key).map(id => Int(id)) else catalog.parts.size
+  )
+  picks
 }
 
 // Reads how many sets the clerk wants, of the `most` that there are.

@@ -1,15 +1,52 @@
-// The dialogs in which the clerk takes an order.
+// The call's order, and the dialogs in which the clerk takes it.
+import unicode
 import extra/term_ui as ui
 import extra/tui { Run, Style }
 import ./app { App }
 import ./looks
-import ./order
-import ./part_view
+import ./order { Label, Line }
+import ./part_view { run }
 
 const max_offer_rows = 14
 
 // The rows that show one thing.
 type Block = List<List<Run>>
+
+pub fn show(edit app: App) {
+  ui.separator()
+  if app.order.lines.is_empty() {
+    ui.text("The order has no lines. Open a number, and press o to add one.")
+    return ui.spacer()
+  }
+
+  blocks = app.order.lines.map(line => line_rows(app, line))
+  app.selected_line = choose("order", blocks, app.selected_line, :fill, below: pick_list(app))
+}
+
+fn line_rows(app: App, line: Line) -> Block {
+  opened = app.order.label(app.catalog, line.opened)
+  var rows: Block = [
+    [run("{line.sets.with_noun("set", "sets")} for {opened.number}", looks.strong)],
+  ]
+  for key, quantity in line.parts {
+    rows.push([run("    {counted(quantity, app.order.label(app.catalog, key))}")])
+  }
+
+  rows + [[run("")]]
+}
+
+fn pick_list(app: App) -> Block {
+  var rows: Block = [[run("Pick list", looks.strong)]]
+  for (key, total) in app.order.pick_list(app.catalog) {
+    rows.push([run("    {counted(total, app.order.label(app.catalog, key))}")])
+  }
+
+  rows
+}
+
+fn counted(quantity: Int, label: Label) -> Text {
+  "{quantity} × {unicode.pad_end(label.number, 11)} {label.description}"
+}
 
 pub fn dialogs(edit app: App) {
   if app.prompt is :sets(refusal) { sets_dialog(edit app, copy refusal) }
@@ -43,18 +80,24 @@ fn sets_dialog(edit app: App, refusal: Str) {
 
 // Returns the block that the arrows have selected. The page keys scroll by rows, so that all of a
 // block can be read even if it's taller than the screen.
-fn choose(name: Str, blocks: [Block], selected: Size, height: ui.Length) -> Size {
+fn choose(
+  name: Str,
+  blocks: [Block],
+  selected: Size,
+  height: ui.Length,
+  below: Block = [],
+) -> Size {
   var choice = selected
   if ui.is_pressed(:up) { choice = max(choice - 1, 0) }
   if ui.is_pressed(:down) and choice + 1 < blocks.size { choice += 1 }
 
-  rows = blocks.flat_map(block => block)
+  rows = blocks.flat_map(block => block) + below
   first = blocks[..choice].sum(block => block.size)
   ui.scroll_list(name, rows.size, takes_focus: false, height: height, row => {
     style = if row == first { looks.selected } else { looks.plain }
     ui.row(style: style, () => ui.styled_text(rows[row]))
   })
 
-  if ui.has_changed("{name} choice", "{choice}") { ui.scroll_to(name, first) }
+  if ui.has_changed("{name} choice", "{choice} of {blocks.size}") { ui.scroll_to(name, first) }
   choice
 }

@@ -152,3 +152,63 @@ test "q asks too, but only if there are lines" {
   _ = clerk.shows(each("qy", "nyq"))
   expect clerk.session.has_quit()
 }
+
+test "the order shows each line, and then each part once in the order of parts.csv" {
+  run_as_written()
+  var clerk = Counter()
+  expect clerk.press("{two_lines}p")[4..20] == [
+    "2 sets for CA-1180",
+    "1 × CA-2300 Front caliper, 300 mm",
+    "1 × BR-2210 Caliper carrier",
+    "2 × BT 12.40 Flange bolt M12 x 40",
+    "",
+    "2 sets for HB-5000",
+    "1 × HB-5100 Front hub flange",
+    "5 × BT 12.40 Flange bolt M12 x 40",
+    "1 × WB-6150 Wheel bearing with ABS ring",
+    "",
+    "Pick list",
+    "2 × CA-2300 Front caliper, 300 mm",
+    "2 × BR-2210 Caliper carrier",
+    "2 × HB-5100 Front hub flange",
+    "2 × WB-6150 Wheel bearing with ABS ring",
+    "14 × BT 12.40 Flange bolt M12 x 40",
+  ]
+}
+
+test "Escape goes back from the order to where p was pressed" {
+  run_as_written()
+  var clerk = Counter()
+  expect clerk.shows(each("", two_lines, "{two_lines}/bp\r{down}"))
+    == clerk.shows("p{down}{escape}")
+}
+
+test "x removes the highlighted line, and frees its parts" {
+  run_as_written()
+  (keys, removed, bolts) =
+    each(("", "CA-1180", 7), (down, "HB-5000", 13), ("{down}{down}{up}{up}", "CA-1180", 7))
+  var clerk = Counter()
+  _ = clerk.shows("{two_lines}p{keys}")
+  expect clerk.highlighted().contains("2 sets for {removed}")
+  expect not clerk.shows("x").contains("for {removed}") and clerk.highlighted().contains("2 sets")
+
+  _ = clerk.shows(escape)
+  expect clerk.stock_of("BT 12.40") == "{bolts} in stock"
+  expect clerk.shows("pxx").contains("The order has no lines.")
+  _ = clerk.shows(escape)
+  expect clerk.stock_of("BT 12.40") == "17 in stock"
+}
+
+test "each line of a long order can be brought into view, and so can all of its pick list" {
+  run_as_written()
+  numbers = List.filled_by(30, at => "P{at}")
+  publish(numbers.map(number => (number, 9)), [])
+  var clerk = Counter()
+  _ = clerk.shows("{numbers.map(number => "/{number}\r\ro2\r").join("")}p")
+  for number in numbers {
+    expect clerk.highlighted().trim().ends_with("2 sets for {number}")
+    _ = clerk.shows(down)
+  }
+
+  expect clerk.shows(page_down.repeat(2)).contains("|2 × P28|2 × P29|")
+}

@@ -41,7 +41,7 @@ fn summary(take line: Line) {
   ui.column(height: :at_most(max_summary_rows), () => ui.styled_text(line))
 }
 
-fn run(text: Str, style: Style = looks.plain) -> Run { Run { text, style } }
+pub fn run(text: Str, style: Style = looks.plain) -> Run { Run { text, style } }
 
 fn marked(verdict: fit.Verdict, text: Str) -> Run {
   run("{looks.mark(verdict)} {text}", Style { color: looks.color(verdict) })

@@ -22,7 +22,9 @@ pub fn show(edit app: App, folder: Path) {
   })
 
   search_line(edit app)
-  if app.lookup.opened is some(page) {
+  if app.is_order_shown {
+    order_view.show(edit app)
+  } else if app.lookup.opened is some(page) {
     part = app.lookup.catalog.parts[page.part]
     part_view.show(app.lookup.catalog.value, app.lookup.car, part, page.supply.value)
   } else {
@@ -30,7 +32,7 @@ pub fn show(edit app: App, folder: Path) {
   }
 
   ui.separator()
-  order_row(app)
+  order_row(edit app)
   if app.prompt is :number { typing_keys(edit app) } else { commands(edit app, folder) }
   car_view.show(edit app)
   order_view.dialogs(edit app)
@@ -71,10 +73,21 @@ fn search_line(edit app: App) {
 }
 
 // This has the keys that the last row has no room for.
-fn order_row(app: App) {
+fn order_row(edit app: App) {
   ui.row(gap: 2, () => {
     ui.label("Order: {app.order.lines.size.with_noun("line", "lines")}", style: looks.strong)
-    ui.label("↑↓ PgUp PgDn Home End move", style: looks.muted, align: :right, width: :fill)
+    if not app.is_order_shown and app.prompt is not :number {
+      ui.label("p show the order")
+      if ui.is_pressed(:char('p')) { app.show_order() }
+    }
+
+    keys = if app.is_order_shown {
+      "↑↓ select  PgUp PgDn scroll"
+    } else {
+      "↑↓ PgUp PgDn Home End move"
+    }
+
+    ui.label(keys, style: looks.muted, align: :right, width: :fill)
   })
 }
 
@@ -84,7 +97,12 @@ fn typing_keys(edit app: App) {
 }
 
 fn commands(edit app: App, folder: Path) {
-  if app.lookup.opened is not none {
+  if app.is_order_shown {
+    if ui.is_pressed(:escape, help: "back") { app.is_order_shown = false }
+    if not app.order.lines.is_empty() and ui.is_pressed(:char('x'), help: "remove") {
+      app.remove_line()
+    }
+  } else if app.lookup.opened is not none {
     if ui.is_pressed(:escape, help: "back") { app.lookup.close() }
     if app.can_add_line() and ui.is_pressed(:char('o'), help: "order") { app.ask_for_sets() }
   } else if app.selected_hit() is some(hit) {
@@ -92,7 +110,7 @@ fn commands(edit app: App, folder: Path) {
     if ui.is_pressed(:tab, help: "next group") { app.select_next_group() }
   }
 
-  if ui.is_pressed(:char('/'), help: "number") {
+  if not app.is_order_shown and ui.is_pressed(:char('/'), help: "number") {
     app.search("")
     app.prompt = :number
   }
@@ -100,7 +118,9 @@ fn commands(edit app: App, folder: Path) {
   if ui.is_pressed(:char('v'), help: "vehicle") { app.ask(:detail(fit.vehicle)) }
   if ui.is_pressed(:char('b'), help: "built") { app.ask(:build_date) }
   if ui.is_pressed(:char('d'), help: "details") { app.list_details() }
-  if app.next_question() is some(question) and ui.is_pressed(:char('a'), help: "answer") {
+  if not app.is_order_shown
+      and app.next_question() is some(question)
+      and ui.is_pressed(:char('a'), help: "answer") {
     app.ask(question)
   }
 

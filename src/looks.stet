@@ -9,6 +9,7 @@ pub const theme = ui.Theme { selection: Style {}, inactive_selection: Style {} }
 pub const plain = Style {}
 pub const strong = Style { bold: true }
 pub const muted = Style { dim: true }
+pub const warning = Style { color: :red }
 pub const selected = Style { reverse: true }
 
 pub table mark(verdict: Verdict) -> Str {

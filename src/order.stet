@@ -3,7 +3,8 @@ import ./catalog { Amounts, Catalog, Part, PartId, Quantity }
 import ./kit { Kit }
 
 // A line outlasts the catalog that it came from, so it knows each number by its key.
-pub data Line { opened: Text, parts: Amounts, sets: Quantity }
+pub data Line { opened: Text, parts: Amounts, sets: Quantity, notices: Frozen<List<Followed>> }
+pub data Followed { name: Text, replaced: Text, new_parts: Amounts }
 
 pub data Label { number: Text, description: Text }
 
@@ -19,10 +20,21 @@ spec fn need_of(lines: [Line], key: Text) -> Int {
   lines.sum(line => line.sets * (line.parts.get(key) else 0))
 }
 
-fn by_key(catalog: Catalog, parts: Map<PartId, Quantity>) -> Amounts {
+pub fn by_key(catalog: Catalog, parts: Map<PartId, Quantity>) -> Amounts {
   var amounts = Amounts()
   for id, quantity in parts { amounts[catalog.parts[id].key] = quantity }
   amounts
+}
+
+fn Line.new(catalog: Catalog, kit: Kit, sets: Quantity) -> Line {
+  notices = kit.notices.map(notice => Followed {
+    name: notice.name,
+    replaced: catalog.parts[notice.replaced].key,
+    new_parts: by_key(catalog, notice.new_parts),
+  })
+
+  opened = catalog.parts[kit.opened].key
+  Line { opened, parts: by_key(catalog, kit.parts), sets, notices: Frozen.of(notices) }
 }
 
 pub fn Order.add(edit self, catalog: Catalog, kit: Kit, sets: Quantity) {
@@ -34,10 +46,11 @@ pub fn Order.add(edit self, catalog: Catalog, kit: Kit, sets: Quantity) {
     @labels[catalog.parts[id].key] = label_of(catalog.parts[id])
   }
 
-  line = Line { opened: catalog.parts[kit.opened].key, parts: by_key(catalog, kit.parts), sets }
+  line = Line(catalog, kit, sets)
   if @lines.find_where(each => each.opened == line.opened and each.parts == line.parts)
       is some(at) {
-    @lines[at].sets += sets
+    // The line's own notices may have gone, and these lead to the same parts.
+    @lines[at] = Line { ..line, sets: @lines[at].sets + sets }
   } else {
     @lines.push(line)
   }

@@ -3,9 +3,11 @@ import unicode
 import extra/term_ui as ui
 import extra/tui { Run, Style }
 import ./app { App }
+import ./judgment { Judgment }
 import ./looks
 import ./order { Label, Line }
-import ./part_view { run }
+import ./part_view { marked, run }
+import ./wording
 
 const max_offer_rows = 14
 
@@ -19,21 +21,49 @@ pub fn show(edit app: App) {
     return ui.spacer()
   }
 
-  blocks = app.order.lines.map(line => line_rows(app, line))
+  judgments = judgment.of_lines(app.order, app.catalog, app.lookup.car)
+  blocks = List.filled_by(judgments.size, at => line_rows(app, app.order.lines[at], judgments[at]))
   app.selected_line = choose("order", blocks, app.selected_line, :fill, below: pick_list(app))
 }
 
-fn line_rows(app: App, line: Line) -> Block {
-  opened = app.order.label(app.catalog, line.opened)
-  var rows: Block = [
-    [run("{line.sets.with_noun("set", "sets")} for {opened.number}", looks.strong)],
-  ]
-  for key, quantity in line.parts {
-    rows.push([run("    {counted(quantity, app.order.label(app.catalog, key))}")])
+fn line_rows(app: App, line: Line, judged: Judgment) -> Block {
+  sets = line.sets.with_noun("set", "sets")
+  var rows: Block = [[marked(judged.verdict, "{sets} for {number_of(app, line.opened)}")]]
+  for withdrawal in judged.withdrawals {
+    why = match withdrawal {
+      :number_gone(key) => "{number_of(app, key)} has left the catalog"
+      :notice_gone(name) => "notice {name} has gone"
+      :notice_changed(name) => "notice {name} has other parts or quantities"
+    }
+
+    rows.push([run("  no longer offered: {why}", looks.warning)])
   }
 
+  for key, count in judged.shortages {
+    rows.push([run("  short by {count} × {number_of(app, key)}", looks.warning)])
+  }
+
+  for key, quantity in line.parts { rows += part_rows(app, key, quantity) }
   rows + [[run("")]]
 }
+
+fn part_rows(app: App, key: Str, quantity: Int) -> Block {
+  verdict = judgment.verdict_on_part(key, app.catalog, app.lookup.car)
+  row: List<Run> = [
+    run("    "),
+    marked(verdict, counted(quantity, app.order.label(app.catalog, key))),
+  ]
+  if verdict == :fits { return [row] }
+  reason = if app.catalog.find(key) is some(part) {
+    wording.reason(app.catalog.spellings, app.lookup.car, part)
+  } else {
+    wording.no_fitting_data
+  }
+
+  [row, [run("          {reason}", Style { color: looks.color(verdict) })]]
+}
+
+fn number_of(app: App, key: Str) -> Text { app.order.label(app.catalog, key).number }
 
 fn pick_list(app: App) -> Block {
   var rows: Block = [[run("Pick list", looks.strong)]]
@@ -72,7 +102,7 @@ fn sets_dialog(edit app: App, refusal: Str) {
       }
     })
 
-    if not refusal.is_empty() { ui.text(refusal, style: Style { color: :red }) }
+    if not refusal.is_empty() { ui.text(refusal, style: looks.warning) }
     ui.label("↑↓ choose  PgUp PgDn scroll  Enter add  Esc cancel", style: looks.muted)
     if ui.is_pressed(:escape) { app.prompt = :closed }
   })

@@ -6,6 +6,7 @@ const up = "\x1b[A"
 const down = "\x1b[B"
 const page_down = "\x1b[6~"
 const escape = "\x1b"
+const erase_line = "\x15"
 
 const vela = "vvela\rb2014-03-20\r/wb6150\rayes\r"
 const calipers = "/ca1180\r\r"
@@ -157,15 +158,15 @@ test "the order shows each line, and then each part once in the order of parts.c
   run_as_written()
   var clerk = Counter()
   expect clerk.press("{two_lines}p")[4..20] == [
-    "2 sets for CA-1180",
-    "1 × CA-2300 Front caliper, 300 mm",
-    "1 × BR-2210 Caliper carrier",
-    "2 × BT 12.40 Flange bolt M12 x 40",
+    "✓ 2 sets for CA-1180",
+    "✓ 1 × CA-2300 Front caliper, 300 mm",
+    "✓ 1 × BR-2210 Caliper carrier",
+    "✓ 2 × BT 12.40 Flange bolt M12 x 40",
     "",
-    "2 sets for HB-5000",
-    "1 × HB-5100 Front hub flange",
-    "5 × BT 12.40 Flange bolt M12 x 40",
-    "1 × WB-6150 Wheel bearing with ABS ring",
+    "✓ 2 sets for HB-5000",
+    "✓ 1 × HB-5100 Front hub flange",
+    "✓ 5 × BT 12.40 Flange bolt M12 x 40",
+    "✓ 1 × WB-6150 Wheel bearing with ABS ring",
     "",
     "Pick list",
     "2 × CA-2300 Front caliper, 300 mm",
@@ -211,4 +212,100 @@ test "each line of a long order can be brought into view, and so can all of its 
   }
 
   expect clerk.shows(page_down.repeat(2)).contains("|2 × P28|2 × P29|")
+}
+
+test "each line is judged again for another build date, and keeps its parts" {
+  run_as_written()
+  var clerk = Counter()
+  month = clerk.shows("{two_lines}b{erase_line}2014-03\rp")
+  expect month.contains(
+    "|? 2 sets for CA-1180|? 1 × CA-2300 Front caliper, 300 mm|needs day of build|"
+  )
+  expect month.contains("|✓ 2 sets for HB-5000|")
+
+  earlier = clerk.shows("b-10\r")
+  expect earlier.contains(
+    "|✗ 2 sets for CA-1180|✗ 1 × CA-2300 Front caliper, 300 mm|for cars from 2014-03-17|"
+  )
+}
+
+test "every line that needs a part is short if the whole order lacks it" {
+  run_as_written()
+  var clerk = Counter()
+  _ = clerk.shows("{two_lines}p")
+  samples.rewrite("stock.csv", "BT 12.40,17", "BT 12.40,14")
+  expect not clerk.shows("r").contains("short")
+
+  Fs.write_file("shop/orders.csv", "order,caller,number,quantity,shipped\n1,Ann,BT 12.40,3,")
+  screen = clerk.shows("r")
+  expect screen.contains("|✓ 2 sets for CA-1180|short by 3 × BT 12.40|")
+  expect screen.contains("|✓ 2 sets for HB-5000|short by 3 × BT 12.40|")
+  expect not clerk.shows("x").contains("short")
+}
+
+test "a line is no longer offered once a notice that it followed has gone or changed" {
+  run_as_written()
+  var clerk = Counter()
+  _ = clerk.shows("{two_lines}p")
+  changed = "N-141 has other parts or quantities"
+  (from, to, why): (Text, Text, Text) = each(
+    ("BT 12.40,2", "BT 12.40,3", changed),
+    ("CA-1185,BR-2210", "CA-1185,BP-4520", changed),
+    ("N-141,CA-1185,BR-2210,1\n", "", changed),
+    ("N-140,", "N-141,", changed),
+    ("N-141,", "N-14.1,", "N-141 has gone"),
+    ("N-101,CA-1180,CA-1185,1\n", "", "N-101 has gone"),
+    ("N-101,CA-1180,CA-1185", "N-101,CA-1185,CA-1180", "N-101 has gone"),
+  )
+
+  samples.rewrite("replacements.csv", from, to)
+  screen = clerk.shows("r")
+  expect screen.contains("|✓ 2 sets for CA-1180|no longer offered: notice {why}|✓ 1 × CA-2300 ")
+  expect screen.contains("|✓ 2 × BT 12.40 ") and screen.contains("|✓ 2 sets for HB-5000|✓ 1 × ")
+}
+
+test "a line is still offered if its notices are only written another way" {
+  run_as_written()
+  var clerk = Counter()
+  before = clerk.shows("{two_lines}rp")
+  samples.rewrite("replacements.csv", "N-141,CA-1185,CA-2300,1\n", "")
+  samples.rewrite(
+    "replacements.csv",
+    "N-305,WP-3010,GK",
+    "N-141,ca1185,ca 2300,1\nN-305,WP-3010,GK",
+  )
+  samples.rewrite("replacements.csv", "N-141", "n – 141")
+  samples.rewrite("parts.csv", "status\n", "status\nAA-1,New part,\n")
+  expect clerk.shows("r") == before
+}
+
+test "a line whose numbers have left the catalog is still shown, and can be removed" {
+  run_as_written()
+  publish_two_kits()
+  var clerk = Counter()
+  _ = clerk.shows("/old\r\ro2\r/a\r\ro1\rp")
+  publish([("A", 1)], [])
+  screen = clerk.shows("r")
+  expect screen.contains(
+    [
+      "|? 2 sets for OLD",
+      "no longer offered: B has left the catalog",
+      "no longer offered: OLD has left the catalog",
+      "no longer offered: notice N2 has gone",
+      "short by 4 × B",
+      "? 2 × B",
+      "no fitting data||✓ 1 set for A|✓ 1 × A||Pick list|1 × A|4 × B|",
+    ].join("|")
+  )
+  expect not clerk.shows("x").contains("× B")
+}
+
+test "adding to a line whose notice was renamed makes it follow the new one" {
+  run_as_written()
+  publish_two_kits()
+  var clerk = Counter()
+  _ = clerk.shows("/old\r\ro1\r")
+  samples.rewrite("replacements.csv", "N2", "N3")
+  expect clerk.shows("rp").contains("no longer offered")
+  expect clerk.shows("{escape}o1\rp").contains("|✓ 2 sets for OLD|✓ 2 × B||Pick list|4 × B|")
 }

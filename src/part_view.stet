@@ -43,7 +43,7 @@ fn summary(take line: Line) {
 
 pub fn run(text: Str, style: Style = looks.plain) -> Run { Run { text, style } }
 
-fn marked(verdict: fit.Verdict, text: Str) -> Run {
+pub fn marked(verdict: fit.Verdict, text: Str) -> Run {
   run("{looks.mark(verdict)} {text}", Style { color: looks.color(verdict) })
 }
 

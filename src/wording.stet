@@ -4,6 +4,8 @@ import ./catalog { Part }
 import ./fit { Answer, Car, Condition, Name, Period, Question }
 import ./spelling { Spellings }
 
+pub const no_fitting_data = "no fitting data"
+
 pub fn condition(spellings: Spellings, stated: Condition) -> Text {
   match stated {
     :built(period) => "built {limits(period)}"
@@ -68,7 +70,7 @@ pub fn needs(spellings: Spellings, car: Car, questions: [Question]) -> Text {
 pub fn reason(spellings: Spellings, car: Car, part: Part) -> Text {
   match fit.verdict(part.listings, car) {
     :fits => ""
-    :depends if part.listings.is_empty() => "no fitting data"
+    :depends if part.listings.is_empty() => no_fitting_data
     :depends => needs(spellings, car, fit.open_questions(part.listings, car))
     :does_not_fit => objection(spellings, car, part)
   }

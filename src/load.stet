@@ -16,17 +16,19 @@ fn Refused.new(problems: [Problem]) -> Refused {
   Refused { problems: in_order.map(problem => problem.text()) }
 }
 
+pub fn from_folder(folder: Path) -> Catalog { from_files(read_files(folder)) }
+
 // The orders are read before the stock. If one ships in between, its parts are then taken off twice
 // until the next load, where the other way round they'd be offered again.
-pub fn from_folder(folder: Path) -> Catalog {
+pub fn read_files(folder: Path) -> Files {
   orders = read_orders(folder)
-  from_files(Files {
+  Files {
     parts: read_sheet(folder, :parts),
     stock: read_sheet(folder, :stock),
     fitment: read_sheet(folder, :fitment),
     replacements: read_sheet(folder, :replacements),
     orders,
-  })
+  }
 }
 
 fn read_orders(folder: Path) -> Text? {

@@ -1,4 +1,4 @@
-// Reads the rows of one of the catalog's CSV files, and collects what's wrong with them.
+// Reads the rows of one of the catalog's CSV files, collects what's wrong with them, and adds more.
 import csv
 import unicode
 import ./spelling { search_key }
@@ -83,6 +83,28 @@ fn hides_a_row(row: [Text], separator: csv.Separator) -> Bool {
 // This only gives the call a name, so that claims can speak of a row that was refused.
 pub fn read_row(cells: [Text], line: Size, read: fn([Text], Size) fails Mistake) {
   read(cells, line)
+}
+
+// Returns a file that has loaded, or else a new one, with these rows at its end. Their cells are in
+// the order of the columns, and are written in the file's own form.
+pub fn Sheet.with_rows(self, earlier: Text?, rows: [List<Text>]) -> Text {
+  claim if earlier is some(text) { result.starts_with(text) }
+
+  text = earlier else "{@columns.join(",")}\n"
+  separator = @separator_in(text)
+  var reader = csv.reader(text, separator)
+  headings = read_headings(edit reader) catch _ { panic("the file has loaded") }
+  positions = @find_columns(headings) catch _ { panic("the file has loaded") }
+  ending: csv.LineEnding = if text.contains("\r\n") { :crlf } else { :lf }
+
+  var added: Text = if text.ends_with("\n") { "" } else { ending.text() }
+  for row in rows {
+    var cells = List.filled(headings.size, Text())
+    for at, position in positions { cells[position] = row[at] }
+    csv.add_exact_row(edit added, cells, separator, ending)
+  }
+
+  text + added
 }
 
 // Only the headings decide, since conditions have semicolons and bars that would mislead a guess.

@@ -1,0 +1,76 @@
+// Places an order, by adding its pick list to orders.csv. No other code writes a file.
+import file_changes { Snapshot }
+import io
+import tasks
+import ./catalog { Catalog }
+import ./fit { Car }
+import ./judgment
+import ./load
+import ./order { Order }
+import ./sheet { Sheet }
+
+// Another clerk only has the file for a moment, unless their program is suspended just then.
+const time_to_save = 30s
+
+pub type Outcome =
+  | placed(number: Int)
+  | unconfirmed(number: Int, error: Text)  // It's in the file, but the disk reported a failure.
+  | no_lines
+  | not_clear(line: Size)  // the first that doesn't fit, is short or is no longer offered
+  | not_saved(error: Text)
+  | unknown(number: Int, error: Text)  // The save failed, and so did looking at what it left.
+
+pub fn Outcome.is_placed(self) -> Bool { self is :placed(_) | :unconfirmed(_, _) }
+
+// `catalog` is as the files now stand, so it holds the order's parts if that was placed.
+pub data Attempt { outcome: Outcome, catalog: Catalog }
+
+// Fails if the files can't be loaded.
+//
+// The save only goes ahead if the orders are still those that the lines were judged against. If
+// another clerk got in first, the lines are judged again.
+pub fn place(folder: Path, wanted: Order, car: Car, caller: Str) -> Attempt {
+  loop {
+    files = load.read_files(folder)
+    catalog = load.from_files(files)
+    if refusal(wanted, catalog, car) is some(outcome) { return Attempt { outcome, catalog } }
+    number = catalog.last_order.checked_add(1)
+      else return Attempt { outcome: :not_saved("no order number is left"), catalog }
+
+    text = Sheet.orders.with_rows(files.orders, rows(wanted, catalog, number, caller))
+    outcome = save(folder, files.orders, text, number) else continue
+    if not outcome.is_placed() { return Attempt { outcome, catalog } }
+    return Attempt {
+      outcome,
+      catalog: Catalog { ..catalog.without(wanted.totals()), last_order: number },
+    }
+  }
+}
+
+fn refusal(wanted: Order, catalog: Catalog, car: Car) -> Outcome? {
+  if wanted.lines.is_empty() { return :no_lines }
+  :not_clear(try judgment.of_lines(wanted, catalog, car).find_where(each => not each.is_clear()))
+}
+
+fn rows(wanted: Order, catalog: Catalog, number: Int, caller: Str) -> List<List<Text>> {
+  wanted.pick_list(catalog).map(((key, total)) => {
+    ["{number}", caller, wanted.label(catalog, key).number, "{total}", ""]
+  })
+}
+
+// Returns none if the file is no longer as it `was`.
+fn save(folder: Path, was: Text?, text: Str, number: Int) -> Outcome? {
+  path: Path = "{folder}/{Sheet.orders.file}"
+  seen = Snapshot { bytes: was.map(earlier => copy earlier.bytes) }
+  tasks.limit_waits(time_to_save, () => seen.replace_if_unchanged(path, text)) catch e {
+    if e.reason is :changed { return none }
+
+    // A save can fail after the new file has taken its place. A clerk who was told that it hadn't
+    // been saved would place the order twice.
+    now = file_changes.snapshot(path) catch _ { return :unknown(number, e.unquoted()) }
+    is_there = now.bytes is some(bytes) and bytes.starts_with(text)
+    return if is_there { :unconfirmed(number, e.unquoted()) } else { :not_saved(e.unquoted()) }
+  }
+
+  :placed(number)
+}

@@ -5,6 +5,7 @@ import ./fit { Answer, Car, Name, Period, Question }
 import ./lookup { Lookup }
 import ./offer { Offer }
 import ./order { Order }
+import ./placing { Attempt, Outcome }
 import ./questions
 import ./search { Hit }
 
@@ -20,6 +21,7 @@ pub type Prompt =
   | build_date
   | detail(Name, values: Frozen<List<Name>>)
   | sets(refusal: Text)
+  | caller(is_refused: Bool)
   | drop_lines(Leaving)
 
 pub data App {
@@ -29,6 +31,7 @@ pub data App {
   selected: Size = 0,  // a position in the lookup's hits
   is_order_shown: Bool = false,
   selected_line: Size = 0,
+  outcome: Outcome? = none,  // of placing the order, until anything changes
   prompt: Prompt = :closed,
   draft: Text = "",           // typed into a dialog
   choice: Size = 0,           // selected in a dialog
@@ -166,7 +169,9 @@ pub fn App.add_line(edit self, offer: Offer, sets: Quantity) {
   @count_free_stock()
 }
 
-pub fn App.show_order(edit self) { (@is_order_shown, @selected_line) = (true, 0) }
+pub fn App.show_order(edit self) {
+  (@is_order_shown, @selected_line, @outcome) = (true, 0, none)
+}
 
 pub fn App.remove_line(edit self) {
   claim @shows_free_stock()
@@ -174,6 +179,23 @@ pub fn App.remove_line(edit self) {
   @order.remove(@selected_line)
   @selected_line = max(min(@selected_line, @order.lines.size - 1), 0)
   @count_free_stock()
+}
+
+pub fn App.ask_for_caller(edit self) { @open_dialog(:caller(is_refused: false)) }
+
+pub fn App.finish_placing(edit self, take attempt: Attempt) {
+  claim @shows_free_stock() and identical(@lookup.car, old @lookup.car)
+  claim if attempt.outcome.is_placed() {
+    @order.lines.is_empty()
+  } else {
+    identical(@order, old @order)
+  }
+
+  Attempt { outcome, catalog } = take attempt
+  if outcome.is_placed() { @order = Order() }
+  @replace_catalog(catalog)
+  @selected_line = if outcome is :not_clear(line) { line } else { 0 }
+  @outcome = outcome
 }
 
 spec fn App.shows_free_stock(self) -> Bool {
@@ -208,7 +230,7 @@ fn App.search_again(edit self, take catalog: Frozen<Catalog>, take car: Car) {
   @lookup = Lookup(catalog, car, @lookup.typed)
   @selected = @lookup.hits.find_where(hit => hit.part == selected) else @closest_hit()
   if opened is some(id) { @lookup.open(id) }
-  @prompt = :closed
+  (@prompt, @outcome) = (:closed, none)
 }
 
 fn same_part(before: Catalog, id: PartId?, after: Catalog) -> PartId? {

@@ -12,7 +12,7 @@ const max_list_rows = 10
 
 pub fn show(edit app: App) {
   match app.prompt {
-    :closed | :number | :problems | :sets(_) | :drop_lines(_) => {}
+    :closed | :number | :problems | :sets(_) | :caller(_) | :drop_lines(_) => {}
     :details(asked) => details_dialog(edit app, asked)
     :build_date => build_date_dialog(edit app)
     :detail(name, values) => detail_dialog(edit app, name, copy values)

@@ -3,10 +3,13 @@ import unicode
 import extra/term_ui as ui
 import extra/tui { Run, Style }
 import ./app { App }
+import ./fit { Name }
 import ./judgment { Judgment }
 import ./looks
 import ./order { Label, Line }
 import ./part_view { marked, run }
+import ./placing { Outcome }
+import ./spelling { name_of }
 import ./wording
 
 const max_offer_rows = 14
@@ -15,15 +18,46 @@ const max_offer_rows = 14
 type Block = List<List<Run>>
 
 pub fn show(edit app: App) {
+  judgments = judgment.of_lines(app.order, app.catalog, app.lookup.car)
+  if app.outcome is some(outcome) {
+    color: tui.Color = if outcome.is_placed() { :green } else { :red }
+    ui.text(report(app, outcome, judgments), style: Style { color, bold: true })
+  }
+
   ui.separator()
   if app.order.lines.is_empty() {
     ui.text("The order has no lines. Open a number, and press o to add one.")
     return ui.spacer()
   }
 
-  judgments = judgment.of_lines(app.order, app.catalog, app.lookup.car)
   blocks = List.filled_by(judgments.size, at => line_rows(app, app.order.lines[at], judgments[at]))
   app.selected_line = choose("order", blocks, app.selected_line, :fill, below: pick_list(app))
+}
+
+fn report(app: App, outcome: Outcome, judgments: [Judgment]) -> Text {
+  match outcome {
+    :placed(number) => "Placed as order {number}."
+    :unconfirmed(number, error) =>
+      "Placed as order {number}, but a power cut could lose it: {error}."
+    :not_reloaded => "Not placed: the files couldn't be reloaded."
+    :no_lines => "Not placed: the order has no lines."
+    :not_clear(at) => {
+      "Not placed: the line for {number_of(app, app.order.lines[at].opened)} {faults(judgments[at])}."
+    }
+    :not_saved(error) => "Not placed, since it couldn't be saved: {error}."
+    :unknown(number, error) => {
+      "It may not have been saved: {error}. Look for order {number} there before you try again."
+    }
+  }
+}
+
+fn faults(judged: Judgment) -> Text {
+  var found = List<Text>()
+  if judged.verdict == :depends { found.push("depends on a detail") }
+  if judged.verdict == :does_not_fit { found.push("doesn't fit") }
+  if not judged.shortages.is_empty() { found.push("is short") }
+  if not judged.withdrawals.is_empty() { found.push("is no longer offered") }
+  found.join(" and ")
 }
 
 fn line_rows(app: App, line: Line, judged: Judgment) -> Block {
@@ -51,7 +85,7 @@ fn part_rows(app: App, key: Str, quantity: Int) -> Block {
   verdict = judgment.verdict_on_part(key, app.catalog, app.lookup.car)
   row: List<Run> = [
     run("    "),
-    marked(verdict, counted(quantity, app.order.label(app.catalog, key))),
+    marked(verdict, counted("{quantity}", app.order.label(app.catalog, key))),
   ]
   if verdict == :fits { return [row] }
   reason = if app.catalog.find(key) is some(part) {
@@ -68,18 +102,19 @@ fn number_of(app: App, key: Str) -> Text { app.order.label(app.catalog, key).num
 fn pick_list(app: App) -> Block {
   var rows: Block = [[run("Pick list", looks.strong)]]
   for (key, total) in app.order.pick_list(app.catalog) {
-    rows.push([run("    {counted(total, app.order.label(app.catalog, key))}")])
+    rows.push([run(counted("{total}".pad_start(7), app.order.label(app.catalog, key)))])
   }
 
   rows
 }
 
-fn counted(quantity: Int, label: Label) -> Text {
+fn counted(quantity: Str, label: Label) -> Text {
   "{quantity} × {unicode.pad_end(label.number, 11)} {label.description}"
 }
 
-pub fn dialogs(edit app: App) {
+pub fn dialogs(edit app: App, folder: Path) {
   if app.prompt is :sets(refusal) { sets_dialog(edit app, copy refusal) }
+  if app.prompt is :caller(is_refused) { caller_dialog(edit app, is_refused, folder) }
 }
 
 fn sets_dialog(edit app: App, refusal: Str) {
@@ -106,6 +141,34 @@ fn sets_dialog(edit app: App, refusal: Str) {
     ui.label("↑↓ choose  PgUp PgDn scroll  Enter add  Esc cancel", style: looks.muted)
     if ui.is_pressed(:escape) { app.prompt = :closed }
   })
+}
+
+fn caller_dialog(edit app: App, is_refused: Bool, folder: Path) {
+  ui.dialog("caller", "Place the order", () => {
+    if ui.text_input("caller", edit app.draft, placeholder: "the caller's name") {
+      if name_of(app.draft) == Name("") {
+        app.prompt = :caller(is_refused: true)
+      } else {
+        place(edit app, folder, copy unicode.trim(app.draft))
+      }
+    }
+
+    if is_refused {
+      ui.text("The caller's name can't be blank.", style: looks.warning)
+    }
+
+    ui.label("Enter place  Esc cancel", style: looks.muted)
+    if ui.is_pressed(:escape) { app.prompt = :closed }
+  })
+}
+
+fn place(edit app: App, folder: Path, caller: Text) {
+  attempt = placing.place(folder, app.order, app.lookup.car, caller) catch refused {
+    app.outcome = :not_reloaded
+    return app.keep_catalog(refused.problems)
+  }
+
+  app.finish_placing(attempt)
 }
 
 // Returns the block that the arrows have selected. The page keys scroll by rows, so that all of a

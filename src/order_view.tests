@@ -309,3 +309,135 @@ test "adding to a line whose notice was renamed makes it follow the new one" {
   expect clerk.shows("rp").contains("no longer offered")
   expect clerk.shows("{escape}o1\rp").contains("|✓ 2 sets for OLD|✓ 2 × B||Pick list|4 × B|")
 }
+
+fn saved_orders() -> List<Text> {
+  text = (Fs.files.get("shop/orders.csv") else return []).utf8_lossy()
+  text.lines().map(line => "{line}")
+}
+
+test "a placed order holds its parts until it has shipped" {
+  run_as_written()
+  var clerk = Counter()
+  screen = clerk.shows("{two_lines}p\r Smith, \"Bud\" \r")
+  expect screen.contains("|Placed as order 1.|") and screen.contains("|Order: 0 lines ")
+  expect screen.contains("|Car Norda Vela · Built: 2014-03-20 · ABS: yes|")
+  picks: List<Text> = ["CA-2300,2", "BR-2210,2", "HB-5100,2", "WB-6150,2", "BT 12.40,14"]
+  expect saved_orders()[0] == "order,caller,number,quantity,shipped"
+  expect saved_orders()[1..] == picks.map(pick => `1,"Smith, ""Bud""",` + "{pick},")
+
+  _ = clerk.shows(escape)
+  expect clerk.stock_of("BT 12.40") == "3 in stock"
+  _ = clerk.shows("n")
+  expect clerk.stock_of("BT 12.40") == "3 in stock"
+  clerk = Counter()
+  expect clerk.stock_of("BT 12.40") == "3 in stock"
+
+  samples.rewrite("orders.csv", ",\n", ",Yes\n")
+  samples.rewrite("stock.csv", "BT 12.40,17", "BT 12.40,3")
+  _ = clerk.shows("r")
+  expect clerk.stock_of("BT 12.40") == "3 in stock"
+  expect clerk.shows("\ro1\rp\rAnn\r").contains("|Placed as order 2.|")
+}
+
+test "nothing is placed with no name, or no lines" {
+  run_as_written()
+  var clerk = Counter()
+  expect clerk.shows("p\rAnn\r").contains("|Not placed: the order has no lines.|")
+  order_screen = clerk.shows("{escape}{two_lines}p")
+  expect not order_screen.contains("Not placed")
+  expect clerk.shows("\r{each("", "  ", "\u{a0}", "\u{200b}")}\r").contains("can't be blank")
+  expect clerk.shows("Ann{escape}") == order_screen and saved_orders().is_empty()
+}
+
+test "an order isn't placed until the line that may not fit is removed" {
+  run_as_written()
+  var clerk = Counter()
+  expect clerk.shows("{two_lines}b{erase_line}2014-03\rp\rAnn\r")
+    .contains("|Not placed: the line for CA-1180 depends on a detail.|")
+  expect not clerk.shows("b-10\r").contains("Not placed")
+  expect clerk.shows("\rAnn\r").contains("|Not placed: the line for CA-1180 doesn't fit.|")
+  expect saved_orders().is_empty()
+
+  _ = clerk.shows("x{escape}")
+  expect clerk.stock_of("BT 12.40") == "7 in stock"
+  expect clerk.shows("p\rAnn\r").contains("|Placed as order 1.|")
+  expect saved_orders()[1..] == ["1,Ann,HB-5100,2,", "1,Ann,WB-6150,2,", "1,Ann,BT 12.40,10,"]
+}
+
+test "placing reloads the files, and is refused by what they now say" {
+  run_as_written()
+  var clerk = Counter()
+  _ = clerk.shows(two_lines)
+  samples.rewrite("stock.csv", "BT 12.40,17", "BT 12.40,13")
+  short = clerk.shows("p\rAnn\r")
+  expect short.contains("|Not placed: the line for CA-1180 is short.|")
+  expect short.count("|short by 1 × BT 12.40|") == 2
+  _ = clerk.shows(escape)
+  expect clerk.stock_of("BT 12.40") == "out of stock"
+
+  samples.rewrite("stock.csv", "BT 12.40,13", "BT 12.40,17")
+  samples.rewrite("replacements.csv", "BT 12.40,2", "BT 12.40,3")
+  changed = clerk.shows("p\rAnn\r")
+  expect changed.contains("|Not placed: the line for CA-1180 is no longer offered.|")
+  expect changed.contains("|✓ 2 × BT 12.40 ") and changed.contains("|✓ 2 sets for HB-5000|✓ 1 × ")
+  expect not Fs.files.has("shop/orders.csv")
+}
+
+test "the line that stops an order is selected" {
+  run_as_written()
+  var clerk = Counter()
+  _ = clerk.shows(two_lines)
+  samples.rewrite("stock.csv", "HB-5100,5", "HB-5100,1")
+  expect clerk.shows("p\rAnn\r").contains("|Not placed: the line for HB-5000 is short.|")
+  expect clerk.highlighted().contains("HB-5000")
+}
+
+test "the lines stay if the files can't be reloaded, or the order can't be saved" {
+  run_as_written()
+  var clerk = Counter()
+  _ = clerk.shows("{two_lines}p")
+  samples.rewrite("stock.csv", "BP-4410,12", "BP-4410,many")
+  expect clerk.shows("\rAnn\r").contains("stock.csv, line 2: the quantity")
+  screen = clerk.shows(escape)
+  expect screen.contains("Reload failed") and screen.contains("|Not placed: the files couldn't be")
+
+  samples.rewrite("stock.csv", "many", "12")
+  Fs.free_bytes = 0
+  expect clerk.shows("\rAnn\r").contains("|Not placed, since it couldn't be saved: shop/orders.csv")
+  expect Fs.files.size == 4 and clerk.app.order.lines.size == 2
+
+  Fs.free_bytes = 10_000
+  expect clerk.shows("\rAnn\r").contains("|Placed as order 1.|") and saved_orders().size == 6
+}
+
+test "the second of two clerks is short of what the first has placed" {
+  run_as_written()
+  var ann = Counter(), bob = Counter()
+  _ = (ann.shows("{vela}{calipers}o3\r"), bob.shows("{vela}{hubs}o3\r"))
+  expect ann.shows("p\rAnn\r").contains("|Placed as order 1.|")
+  screen = bob.shows("p\rBob\r")
+  expect screen.contains("|Not placed: ") and screen.contains("|short by 4 × BT 12.40|")
+  expect saved_orders().size == 4
+}
+
+test "an order goes on the end of a file that a spreadsheet saved in its own way" {
+  run_as_written()
+  earlier = "Shipped;Quantity;Number;Caller;Order\r\n;20;BT 12.40;Cy;7\r\nyes;1;GONE;Di;3"
+  Fs.write_file("shop/orders.csv", earlier)
+  var clerk = Counter()
+  expect clerk.stock_of("BT 12.40") == "out of stock"
+  expect clerk.shows("{vela}/bp4520\r\ro1\rp\rAnn\r").contains("|Placed as order 8.|")
+  expect Fs.files["shop/orders.csv"] == "{earlier}\r\n;1;BP-4520;Ann;8\r\n".bytes
+
+  clerk = Counter()
+  expect clerk.stock_of("BP-4520") == "6 in stock" and clerk.stock_of("BT 12.40") == "out of stock"
+}
+
+test "rows that are pasted in as a name stay one name" {
+  run_as_written()
+  var clerk = Counter()
+  pasted = "\x1b[200~Ann,,,,{each("\n", "\r", "\r\n")}9,Bob,BT 12.40,1,\x1b[201~"
+  expect clerk.shows("{two_lines}p\r{pasted}\r").contains("|Placed as order 1.|")
+  clerk = Counter()
+  expect saved_orders().size == 6 and clerk.stock_of("BT 12.40") == "3 in stock"
+}

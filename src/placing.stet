@@ -12,9 +12,13 @@ import ./sheet { Sheet }
 // Another clerk only has the file for a moment, unless their program is suspended just then.
 const time_to_save = 30s
 
+// Less the umask. By default a new file would be closed to the warehouse and the other clerks.
+const for_everyone = 0o666
+
 pub type Outcome =
   | placed(number: Int)
   | unconfirmed(number: Int, error: Text)  // It's in the file, but the disk reported a failure.
+  | not_reloaded
   | no_lines
   | not_clear(line: Size)  // the first that doesn't fit, is short or is no longer offered
   | not_saved(error: Text)
@@ -62,7 +66,10 @@ fn rows(wanted: Order, catalog: Catalog, number: Int, caller: Str) -> List<List<
 fn save(folder: Path, was: Text?, text: Str, number: Int) -> Outcome? {
   path: Path = "{folder}/{Sheet.orders.file}"
   seen = Snapshot { bytes: was.map(earlier => copy earlier.bytes) }
-  tasks.limit_waits(time_to_save, () => seen.replace_if_unchanged(path, text)) catch e {
+  tasks.limit_waits(
+    time_to_save,
+    () => seen.replace_if_unchanged(path, text, mode: for_everyone),
+  ) catch e {
     if e.reason is :changed { return none }
 
     // A save can fail after the new file has taken its place. A clerk who was told that it hadn't

@@ -1,4 +1,5 @@
 import csv
+import file_details
 import random
 import sim
 import ./build_date
@@ -48,6 +49,14 @@ test "the first order makes the file, the next goes after it, and nothing else i
   expect saved() == "{headings}1,\"Smith, \"\"Bud\"\"\",BP-4520,2,\n2,Ann,BP-4520,5,\n"
   expect outcome_of(order_of("BP-4520", 1)) == :not_clear(0)
   expect Fs.files.size == 5 and before.all((name, bytes) => Fs.files[name] == bytes)
+}
+
+test "the new file is as open to others as any that this clerk saves" {
+  run_as_written()
+  io.save("shop/other", "")
+  expect outcome_of(order_of("BP-4520", 2)) == :placed(1)
+  expect file_details.metadata("shop/orders.csv", follow: true)?.mode
+    == file_details.metadata("shop/other", follow: true)?.mode
 }
 
 test "nothing is written for an order that's empty, or isn't clear by the files as they are now" {

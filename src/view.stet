@@ -13,7 +13,7 @@ import ./wording
 
 const news_time = 3s
 
-// `folder` is where the catalog is reloaded from.
+// `folder` is where the catalog is reloaded from, and where orders are saved.
 pub fn show(edit app: App, folder: Path) {
   title_row(edit app)
   field("Car", () => {
@@ -35,7 +35,7 @@ pub fn show(edit app: App, folder: Path) {
   order_row(edit app)
   if app.prompt is :number { typing_keys(edit app) } else { commands(edit app, folder) }
   car_view.show(edit app)
-  order_view.dialogs(edit app)
+  order_view.dialogs(edit app, folder)
   if app.prompt is :problems { problems_dialog(edit app) }
   if app.prompt is :drop_lines(leaving) { drop_lines_dialog(edit app, leaving) }
 }
@@ -99,6 +99,7 @@ fn typing_keys(edit app: App) {
 fn commands(edit app: App, folder: Path) {
   if app.is_order_shown {
     if ui.is_pressed(:escape, help: "back") { app.is_order_shown = false }
+    if ui.is_pressed(:enter, help: "place") { app.ask_for_caller() }
     if not app.order.lines.is_empty() and ui.is_pressed(:char('x'), help: "remove") {
       app.remove_line()
     }

@@ -26,8 +26,8 @@ fn details_dialog(edit app: App, asked: [Question]) {
       asked.size,
       row => wording.known(app.lookup.catalog.spellings, app.lookup.car, asked[row]),
     )
-    if ui.is_pressed(:enter, help: "change") { app.ask(asked[app.choice]) }
-    cancel_key(edit app)
+    if ui.is_pressed(:enter) { app.ask(asked[app.choice]) }
+    cancel_key(edit app, "↑↓ choose  Enter change")
   })
 }
 
@@ -39,7 +39,7 @@ fn build_date_dialog(edit app: App) {
     style = if is_valid { looks.muted } else { Style { color: :yellow } }
     ui.text("Type 2014, 2014-03 or 2014-03-17: as much as the caller is sure of.", style: style)
     if is_entered and is_valid { app.set_build_date(built) }
-    cancel_key(edit app)
+    cancel_key(edit app, "Enter record")
   })
 }
 
@@ -56,7 +56,7 @@ fn detail_dialog(edit app: App, name: Name, take values: Frozen<List<Name>>) {
     }
 
     if is_entered and choices.get(app.choice) is some(answer) { app.set_detail(name, answer) }
-    cancel_key(edit app)
+    cancel_key(edit app, "↑↓ choose  Enter record")
   })
 }
 
@@ -66,7 +66,8 @@ fn pick(selected: Size, count: Size, text: fn(Size) -> Text) -> Size {
   })
 }
 
-fn cancel_key(edit app: App) {
-  if ui.is_pressed(:escape, help: "cancel") { app.prompt = :closed }
-  ui.key_help()
+// `ui.key_help` wouldn't list the keys that a dialog's input and list take for themselves.
+pub fn cancel_key(edit app: App, other_keys: Str) {
+  if ui.is_pressed(:escape) { app.prompt = :closed }
+  ui.label("{other_keys}  Esc cancel", style: looks.muted)
 }

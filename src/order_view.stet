@@ -3,6 +3,7 @@ import unicode
 import extra/term_ui as ui
 import extra/tui { Run, Style }
 import ./app { App }
+import ./car_view { cancel_key }
 import ./fit { Name }
 import ./judgment { Judgment }
 import ./looks
@@ -138,8 +139,7 @@ fn sets_dialog(edit app: App, refusal: Str) {
     })
 
     if not refusal.is_empty() { ui.text(refusal, style: looks.warning) }
-    ui.label("↑↓ choose  PgUp PgDn scroll  Enter add  Esc cancel", style: looks.muted)
-    if ui.is_pressed(:escape) { app.prompt = :closed }
+    cancel_key(edit app, "↑↓ choose  PgUp PgDn scroll  Enter add")
   })
 }
 
@@ -157,8 +157,7 @@ fn caller_dialog(edit app: App, is_refused: Bool, folder: Path) {
       ui.text("The caller's name can't be blank.", style: looks.warning)
     }
 
-    ui.label("Enter place  Esc cancel", style: looks.muted)
-    if ui.is_pressed(:escape) { app.prompt = :closed }
+    cancel_key(edit app, "Enter place")
   })
 }
 

@@ -441,3 +441,39 @@ test "rows that are pasted in as a name stay one name" {
   clerk = Counter()
   expect saved_orders().size == 6 and clerk.stock_of("BT 12.40") == "3 in stock"
 }
+
+// The text of an input isn't counted among its keys.
+test "every key that works is shown at 80 columns" {
+  run_as_written()
+  (keys, is_typing) = each(
+    ("", false),
+    ("/7702\r", false),
+    ("/wp3020\r\r", false),
+    ("/ca1180\r\r", false),
+    ("p", false),
+    ("pxx", false),
+    ("n", false),
+    ("d", false),
+    ("/", true),
+    ("v", true),
+    ("b", true),
+    ("/ca1180\r\ro", true),
+    ("p\r", true),
+  )
+
+  var clerk = Counter()
+  screen = clerk.shows("{two_lines}/\r{keys}").lower_ascii()
+  for event in clerk.session.active_events() {
+    shown = match event {
+      :key(:char(char), _) if not is_typing => "{char} "
+      :key(:enter, _) => "enter"
+      :key(:escape, _) => "esc"
+      :key(:up | :down, _) => "↑↓"
+      else => continue
+    }
+
+    expect screen.contains("|{shown}") or screen.contains(" {shown}") or screen.contains("/{shown}")
+  }
+
+  expect not screen.split('|').list().last_items(3).any(row => row.contains("…"))
+}

@@ -92,7 +92,7 @@ fn order_row(edit app: App) {
 }
 
 fn typing_keys(edit app: App) {
-  ui.label("? one unreadable character   * several   ≈ marks a look-alike   Enter done")
+  ui.label("? one unreadable character   * several   ≈ marks a look-alike   Enter/Esc done")
   if ui.is_pressed(:escape) { app.prompt = :closed }
 }
 
@@ -167,7 +167,7 @@ fn problems_dialog(edit app: App) {
   title = "Not reloaded: the earlier catalog is still in use"
   ui.dialog("problems", title, width: :percent(90), height: :percent(60), () => {
     ui.scroll_list("problems", app.problems.size, row => ui.text(app.problems[row]))
-    if ui.is_pressed(:escape, help: "close") { app.prompt = :closed }
-    ui.key_help()
+    if ui.is_pressed(:escape) { app.prompt = :closed }
+    ui.label("↑↓ scroll  Esc close", style: looks.muted)
   })
 }

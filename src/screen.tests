@@ -15,7 +15,7 @@ const groups: List<Text> = ["Fits", "Depends on a detail", "Doesn't fit"]
 const shipping: List<Text> = ["Can ship today", "In stock, but depends on a detail", "Doesn't fit"]
 const own_verdicts: List<Text> = ["fits.", "might fit:", "doesn't fit:"]
 
-with Fs, Disk = samples.disk_with_demo()
+with Fs, Disk, FileInfo, FileControl = samples.disk_with_demo()
 
 // Draws a catalog and saves it. Its last part puts every vehicle and value in the dialogs' lists.
 fn publish(edit rng: Rng) -> Paper {
@@ -238,5 +238,110 @@ test "a page that was cut short still has each of its number's notices" (seed: u
         and swap.new_parts.all((at, _) => page.contains(written.parts[at].number))
       expect is_named
     }
+  }
+}
+
+// A line of the order, on paper.
+data Wanted { opened: Int, contents: Map<Int, Int>, sets: Int }
+
+fn need(lines: [Wanted], at: Int) -> Int {
+  lines.sum(line => line.sets * (line.contents.get(at) else 0))
+}
+
+fn left_by(lines: [Wanted], written: Paper) -> Paper {
+  var left = written
+  for at, edit item in left.parts { item.stock = max(item.stock - need(lines, at), 0) }
+  left
+}
+
+// Opens a number, and orders one of the offers that can ship, if it has any.
+fn order_something(
+  edit rng: Rng,
+  edit counter: Counter,
+  edit lines: List<Wanted>,
+  written: Paper,
+  asking: Caller,
+) {
+  (left, opened) = (left_by(lines, written), rng.below(written.parts.size))
+  page = counter.read_whole("/{written.parts[opened].number}\r\r")
+  check_page(page, left, asking, opened)
+
+  top = page.find("Can ship today") else return
+  end = page.find("{written.parts[opened].number} is listed for") else page.size - 1
+  ready = read_offers(page[top..end]).filter(offer => offer.heading == "Can ship today")
+  choice = rng.below(ready.size)
+  packed = boxes.in_stock(left, asking, opened)
+      .first_where(each => model_reading(left, asking, opened, each) == ready[choice])
+    else panic("the page was checked")
+
+  sets = one_of(edit rng, [1, packed.sets, rng.between(1, packed.sets)])
+  _ = counter.press("o{down.repeat(choice)}{packed.sets + 1}\r{sets}\r")
+  if lines.find_where(each => each.opened == opened and each.contents == packed.contents)
+      is some(at) {
+    lines[at].sets += sets
+  } else {
+    lines.push(Wanted { opened, contents: packed.contents, sets })
+  }
+}
+
+// Returns whether the order could be placed.
+fn check_order(screen: [Text], lines: [Wanted], written: Paper, asking: Caller) -> Bool {
+  var expected = List<Text>(), is_clear = not lines.is_empty()
+  for line in lines {
+    verdict = caller.worst(line.contents.map((at, _) => asking.on_part(written.parts[at])))
+    sets = "{line.sets} set{if line.sets == 1 { "" } else { "s" }}"
+    expected.push("{marks[Int(verdict)]} {sets} for {written.parts[line.opened].number}")
+    if verdict != :fits { is_clear = false }
+    for at, quantity in line.contents {
+      item = written.parts[at]
+      expected.push(
+        "{marks[Int(asking.on_part(item))]} {quantity} × {item.number} {item.description}"
+      )
+      if need(lines, at) <= item.stock { continue }
+      expected.push("short by {need(lines, at) - item.stock} × {item.number}")
+      is_clear = false
+    }
+  }
+
+  for at, item in written.parts {
+    if need(lines, at) > 0 {
+      expected.push("{need(lines, at)} × {item.number} {item.description}")
+    }
+  }
+
+  shown = screen.filter(row => is_marked(row) or row.contains(" × ") or row.contains("no longer"))
+  expect shown.sorted() == expected.map(row => "{row.trim()}").sorted()
+  is_clear
+}
+
+test "the offers, the order and what's placed are the model's, all through a day" (seed: u64) {
+  run_as_written()
+  var rng = random.new(seed), written = publish(edit rng), asking = Caller {}
+  var counter = Counter(), lines = List<Wanted>()
+  for _ in 0..20 {
+    match rng.below(8) {
+      0 | 1 => _ = counter.press(answer(edit rng, edit asking))
+      2 if not lines.is_empty() => {
+        at = rng.below(lines.size)
+        _ = (lines.remove(at), counter.press("p{down.repeat(at)}x\x1b"))
+      }
+      3 => {
+        for edit item in written.parts { item.stock = rng.below(30) }
+        samples.save(written.files(edit rng))
+        _ = counter.press("r")
+      }
+      else => order_something(edit rng, edit counter, edit lines, written, asking)
+    }
+
+    is_clear = check_order(counter.read_whole("p"), lines, written, asking)
+    if rng.chance(0.2) {
+      before = copy Fs.files["shop/orders.csv"]
+      expect counter.press("\rAnn\r").any(row => row.starts_with("Placed as order ")) == is_clear
+      expect (Fs.files["shop/orders.csv"] == before) != is_clear
+      if is_clear { (written, lines) = (left_by(lines, written), []) }
+    }
+
+    reload = one_of(edit rng, ["", "r"])
+    check_results(counter.press("\x1b/\r{reload}"), left_by(lines, written), asking, "")
   }
 }

@@ -19,6 +19,11 @@ pub fn write_catalog(parts: Str, stock: Str, fitment: Str, replacements: Str) {
 
 // Starts the program, and for each step types its keys and waits for the screen to show its text.
 pub fn play(steps: [(Str, Str)]) {
+  play_in_step(steps, "q", _ => {})
+}
+
+// The same, but it calls `wait` with each step's position first, and quits by the given keys.
+pub fn play_in_step(steps: [(Str, Str)], quit: Str, wait: fn(Size)) {
   program = settings.program("PROGRAM") else panic("PROGRAM isn't set")
   options = exec.Start {
     input: :terminal,
@@ -31,7 +36,8 @@ pub fn play(steps: [(Str, Str)]) {
   :started(child) = exec.start("{program} shop", options) else panic("it didn't start")
   terminal = Exec.stream(child, :input) else panic("it has no terminal")
   var screen = tui.Pane.new(80, 24, 0)
-  for (keys, text) in steps {
+  for at, (keys, text) in steps {
+    wait(at)
     start = Clock.monotonic()
     terminal.add(keys.bytes)
     wait_for(terminal, edit screen, text)
@@ -39,7 +45,7 @@ pub fn play(steps: [(Str, Str)]) {
   }
 
   // Read to the end, since it can't end while the terminal's buffer is full.
-  terminal.add("q".bytes)
+  terminal.add(quit.bytes)
   while tasks.limit_waits(patience, () => terminal.next()) is not none {}
   if not exec.wait_for_end(child) is :exited(0) { panic("it didn't end cleanly") }
 }

@@ -1,5 +1,6 @@
 // Takes a call on a large distributor's catalog: 200,000 parts, 600,000 listings, 2,000 vehicles,
-// and a chain of 5,000 notices.
+// a chain of 5,000 notices, and 200,000 rows of orders.
+import io
 import ./counter
 
 const part_count = 200_000
@@ -9,9 +10,11 @@ fn number(index: Int) -> Text { "PN-{index.zero_pad(6)}" }
 
 fn main() {
   var parts = "", stock = "", fitment = "", replacements = ""
+  var orders = "order,caller,number,quantity,shipped\n"
   for index in 0..part_count {
     parts.add("{number(index)},Front brake part {index % 997},\n")
     if index >= chain_length { stock.add("{number(index)},{index % 7 + 1}\n") }
+    orders.add("{index + 1},Ann,{number(index)},1,{if index % 2 == 0 { "yes" } else { "" }}\n")
     for other in 0..3 {
       vehicle = "Make Model {((index + other) % 2000).zero_pad(4)}"
       fitment.add("{number(index)},{vehicle},2014-03-17,,Engine = 1.6 | 2.0; ABS != no\n")
@@ -23,6 +26,7 @@ fn main() {
   }
 
   counter.write_catalog(parts, stock, fitment, replacements)
+  io.save("shop/orders.csv", orders)
   counter.play([
     ("", "Depends on a detail: 200,000"),
     ("/p", "Number  p"),
@@ -33,6 +37,10 @@ fn main() {
     ("/pn000000\r", "Doesn't fit: 1"),
     ("\r", "1 × PN-005000"),
     ("", "Can ship today"),
+    ("o1\r", "Order: 1 line"),
+    ("o1\r", "1 in stock"),
     ("r", "Reloaded"),
+    ("p", "2 sets for PN-000000"),
+    ("\rBob\r", "Placed as order 200001."),
   ])
 }

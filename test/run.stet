@@ -1,4 +1,4 @@
-// Takes one call on the built program, from a smudged old number to a kit that can ship.
+// Takes one call on the built program, from a smudged old number to a placed order.
 import ./counter
 
 fn main() {
@@ -14,5 +14,7 @@ fn main() {
     ("vvela\rb2014-03\r/ca io\r\r", "needs day of build"),
     ("a-17\r", "Can ship today"),
     ("", "3 complete sets"),
+    ("o2\r", "1 complete set"),
+    ("p\rAnn\r", "Placed as order 1."),
   ])
 }

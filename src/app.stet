@@ -51,6 +51,7 @@ fn App.closest_hit(self) -> Size { @lookup.hits.find_min_by(hit => hit.distance(
 
 pub fn App.search(edit self, typed: Str) {
   claim identical(@lookup.car, old @lookup.car) and @lookup.typed == typed
+  claim @holds_the_same_as(old self)
 
   // No other result is a closer match than the selected one.
   claim every hit in @lookup.hits.value {
@@ -119,12 +120,14 @@ pub fn App.next_question(self) -> Question? {
 
 pub fn App.set_build_date(edit self, built: Period?) {
   claim @lookup.car.built == built and @lookup.car.answers == old @lookup.car.answers
+  claim @holds_the_same_as(old self)
 
   @set_car(Car { ..@lookup.car, built })
 }
 
 pub fn App.set_detail(edit self, name: Name, answer: Answer?) {
   claim identical(@lookup.car, questions.with_answer(old @lookup.car, name, answer))
+  claim @holds_the_same_as(old self)
 
   @set_car(questions.with_answer(@lookup.car, name, answer))
 
@@ -146,6 +149,7 @@ pub fn App.replace_catalog(edit self, take catalog: Catalog) {
 
 pub fn App.keep_catalog(edit self, take problems: List<Text>) {
   claim identical(@lookup, old @lookup) and @problems == problems
+  claim @holds_the_same_as(old self)
 
   (@problems, @prompt, @is_reloaded) = (problems, :problems, false)
 }
@@ -201,6 +205,12 @@ pub fn App.finish_placing(edit self, take attempt: Attempt) {
 spec fn App.shows_free_stock(self) -> Bool {
   if @order.lines.is_empty() { return identical(@lookup.catalog, @catalog) }
   @lookup.catalog.is_left_of(@catalog, @order.totals())
+}
+
+spec fn App.holds_the_same_as(self, other: App) -> Bool {
+  identical(@order, other.order)
+    and identical(@catalog, other.catalog)
+    and identical(@lookup.catalog, other.lookup.catalog)
 }
 
 fn App.count_free_stock(edit self) {

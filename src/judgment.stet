@@ -16,12 +16,30 @@ pub fn Judgment.is_clear(self) -> Bool {
 
 // `catalog` has the stock that placed orders leave.
 pub fn of_lines(judged: Order, catalog: Catalog, car: Car) -> List<Judgment> {
+  claim result.size == judged.lines.size
+
+  // A line fits and isn't short exactly when it could be picked and put on the car.
+  claim every at, line in judged.lines {
+    (result[at].verdict == :fits and result[at].shortages.is_empty())
+      == can_be_filled(line, judged, catalog, car)
+  }
+
   totals = judged.totals()
   judged.lines.map(line => Judgment {
     verdict: verdict_on_kit(line.parts, catalog, car),
     shortages: shortages(line.parts, totals, catalog),
     withdrawals: withdrawals(line, catalog),
   })
+}
+
+// Each of the line's parts is listed, fits, and has enough for the whole order.
+pub spec fn can_be_filled(line: Line, whole: Order, catalog: Catalog, car: Car) -> Bool {
+  every key, _ in line.parts {
+    catalog.ids_by_key.get(key) is some(id)
+      and Int(id) < catalog.parts.size
+      and fit.verdict(catalog.parts[id].listings, car) == :fits
+      and whole.needs(key) <= catalog.parts[id].stock
+  }
 }
 
 // A part that has left the catalog has no fitting data.
@@ -41,6 +59,10 @@ fn verdict_on_kit(parts: Amounts, catalog: Catalog, car: Car) -> Verdict {
 }
 
 fn shortages(parts: Amounts, totals: Amounts, catalog: Catalog) -> Amounts {
+  claim result.is_empty() == every key, _ in parts {
+    (totals.get(key) else 0) <= (catalog.find(key)?.stock else 0)
+  }
+
   var lacking = Amounts()
   for key, _ in parts {
     if Quantity.of(totals[key] - (catalog.find(key)?.stock else 0)) is some(count) {

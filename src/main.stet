@@ -10,7 +10,10 @@ import extra/term_ui as ui
 import ./app { App }
 import ./load
 import ./looks
+import ./placing
 import ./view
+
+claim never uses files except [files.read, placing.place]
 
 // Finds the parts that fit a car, and what now replaces an old number.
 data Options {

@@ -21,6 +21,14 @@ spec fn need_of(lines: [Line], key: Text) -> Int {
 }
 
 pub fn by_key(catalog: Catalog, parts: Map<PartId, Quantity>) -> Amounts {
+  claim if catalog.is_indexed() {
+    every id, quantity in parts { result.get(catalog.parts[id].key) == quantity }
+  }
+
+  claim every key, _ in result {
+    any id, _ in parts { catalog.parts[id].key == key }
+  }
+
   var amounts = Amounts()
   for id, quantity in parts { amounts[catalog.parts[id].key] = quantity }
   amounts
@@ -40,6 +48,10 @@ fn Line.new(catalog: Catalog, kit: Kit, sets: Quantity) -> Line {
 pub fn Order.add(edit self, catalog: Catalog, kit: Kit, sets: Quantity) {
   claim every key: Text {
     @needs(key) == (old self).needs(key) + sets * (by_key(catalog, kit.parts).get(key) else 0)
+  }
+
+  claim @lines.size >= old @lines.size and every at, line in old @lines {
+    @lines[at].opened == line.opened and @lines[at].parts == line.parts
   }
 
   for id in kit.parts.keys() + [kit.opened] {
@@ -84,6 +96,15 @@ pub fn Order.totals(self) -> Amounts {
 
 // Each part's key and total, in the catalog's order, and then those that have left it.
 pub fn Order.pick_list(self, catalog: Catalog) -> List<(Text, Quantity)> {
+  claim every pick in result { pick.1 == @needs(pick.0) }
+  claim every key: Text {
+    @needs(key) == 0 or any pick in result { pick.0 == key }
+  }
+
+  claim every i in 0..result.size {
+    every j in 0..i { result[i].0 != result[j].0 }
+  }
+
   var picks = @totals().map((key, total) => (key, total))
   picks.sort_by(
     ((key, _)) => catalog.ids_by_key.get(key).map(id => Int(id)) else catalog.parts.size

@@ -34,6 +34,15 @@ pub data Attempt { outcome: Outcome, catalog: Catalog }
 // The save only goes ahead if the orders are still those that the lines were judged against. If
 // another clerk got in first, the lines are judged again.
 pub fn place(folder: Path, wanted: Order, car: Car, caller: Str) -> Attempt {
+  claim never uses files except [files.read, save]
+
+  // Nothing is saved unless every part fits and is free, by the very orders that it's added to.
+  claim before save(_, was, _, _) {
+    last load.from_files(files) returned loaded
+      and files.orders == was
+      and can_be_filled(wanted, loaded, car)
+  }
+
   loop {
     files = load.read_files(folder)
     catalog = load.from_files(files)
@@ -51,7 +60,14 @@ pub fn place(folder: Path, wanted: Order, car: Car, caller: Str) -> Attempt {
   }
 }
 
+spec fn can_be_filled(wanted: Order, catalog: Catalog, car: Car) -> Bool {
+  not wanted.lines.is_empty()
+    and every line in wanted.lines { judgment.can_be_filled(line, wanted, catalog, car) }
+}
+
 fn refusal(wanted: Order, catalog: Catalog, car: Car) -> Outcome? {
+  claim if result is none { can_be_filled(wanted, catalog, car) }
+
   if wanted.lines.is_empty() { return :no_lines }
   :not_clear(try judgment.of_lines(wanted, catalog, car).find_where(each => not each.is_clear()))
 }
@@ -64,6 +80,19 @@ fn rows(wanted: Order, catalog: Catalog, number: Int, caller: Str) -> List<List<
 
 // Returns none if the file is no longer as it `was`.
 fn save(folder: Path, was: Text?, text: Str, number: Int) -> Outcome? {
+  proved require if was is some(earlier) { text.starts_with(earlier) }
+
+  // The earlier orders are never lost: a file is only replaced by one that starts with it.
+  claim before Snapshot.replace_if_unchanged(expected, _, bytes, _) {
+    match was {
+      none => expected.bytes is none
+      some(earlier) =>
+        expected.bytes is some(kept) and kept == earlier.bytes and bytes.starts_with(kept)
+    }
+  }
+
+  claim never uses files except [files.read, Snapshot.replace_if_unchanged]
+
   path: Path = "{folder}/{Sheet.orders.file}"
   seen = Snapshot { bytes: was.map(earlier => copy earlier.bytes) }
   tasks.limit_waits(

@@ -477,3 +477,18 @@ test "every key that works is shown at 80 columns" {
 
   expect not screen.split('|').list().last_items(3).any(row => row.contains("…"))
 }
+
+test "whichever call of the disk fails, the lines are emptied just if the order is saved" {
+  run_as_written()
+  var clerk = Counter()
+  _ = clerk.shows("{two_lines}p\rAnn")
+  call = each(0..=100)
+  Fs.failing_calls = [call]
+  screen = clerk.shows("\r")
+  if call == 100 { expect not Fs.failing_calls.is_empty() }  // So no call was left out.
+
+  is_saved = saved_orders().size == 6
+  expect screen.contains("|Placed as order 1") == is_saved
+  expect screen.contains("|Not placed") != is_saved
+  expect clerk.app.order.lines.size == if is_saved { 0 } else { 2 }
+}

@@ -1,9 +1,12 @@
 # Will This Part Fit
 
-A full-screen terminal program for a parts counter. It sorts parts into those that fit a car, those that don't, and those that depend on a detail the caller hasn't given yet. Opening an old number follows its replacements to what can be shipped today.
+A full-screen terminal program for a parts counter. It sorts parts into those that fit a car, those that don't, and those that depend on a detail the caller hasn't given yet. Opening an old number follows its replacements to what can be shipped today, and ordering that holds its stock.
 
     stet build
-    tmp/main demo
+    cp -R demo tmp/shop
+    tmp/main tmp/shop
+
+The copy keeps your orders out of demo/.
 
 ## A call to try
 The mechanic has a Norda Vela built in March 2014, and a caliper stamped something like "CA 1I8…".
@@ -12,6 +15,16 @@ The mechanic has a Norda Vela built in March 2014, and a caliper stamped somethi
 2. Press `/`, type `ca 1i8?` and Enter. Press Enter again to open CA-1180.
 3. Both of its replacements need the day of build, since the brakes changed on the 17th. Press `a`, add `-20` and Enter: 3 complete sets can ship today.
 
+## An order to try
+Go on with that call.
+
+1. Press `o`, type `2` and Enter. That makes a line of two sets, and the page now has 1 left.
+2. Press `/`, type `hb5000` and Enter twice. Press `a`, type `yes` for ABS and Enter. There are 2 sets and not 3, since the calipers hold four of the bolts. Press `o`, type `2` and Enter.
+3. Press `p`. Both lines are `✓`, and the pick list below them has 14 bolts.
+4. Press Enter, type the caller's name and Enter. It's placed as order 1, and is in tmp/shop/orders.csv.
+5. Press Esc, and then `n`. The next caller is offered only the 3 bolts that are left.
+
+## Keys
 | Key | |
 |-|-|
 | `/` | Search by number or description, ignoring case, spaces and punctuation. `?` is one unreadable character and `*` is several. A number that's printed with one of those signs is selected when it's typed so. |
@@ -19,7 +32,9 @@ The mechanic has a Norda Vela built in March 2014, and a caliper stamped somethi
 | `a` | Answer what the selected or opened part depends on |
 | Arrows, Tab | Move, or go to the next group |
 | Enter, Esc | Open a number, and go back |
-| `n`, `r`, `q` | New call, reload the files, quit |
+| `o` | On an opened number, choose an offer that can ship today with the arrows, and type how many sets to order |
+| `p` | Show the order. There the arrows select a line, PgUp and PgDn scroll, `x` removes the line, Enter places the order and Esc goes back. `v`, `b` and `d` still work. |
+| `n`, `r`, `q` | New call, reload the files, quit. With unplaced lines, `n` and `q` ask first, and `y` drops the lines. |
 
 `→` marks a number that has been replaced. `≈` marks one that only looks like what was typed (0/O/Q, 1/I/L, 2/Z, 5/S, 6/G, 8/B).
 
@@ -34,8 +49,21 @@ Within each of the first two groups, names for which that also holds with the pu
 
 So a listed name that's typed in full is always the one recorded. Part of a name can't always settle which is meant: `1.6` highlights 1.6 8V, though the car may be a 1.6 16V. Look at the highlight before you press Enter, or type the rest.
 
+## Orders
+Your lines hold their parts, and so do placed orders that haven't shipped. Every stock and number of sets on the screen is what they leave. Another clerk's orders count from your next reload, and their unplaced lines don't count.
+
+Lines stay through any change to the car and through a reload. Their parts never change, but each is judged again:
+
+- It's marked `✓`, `?` or `✗` as its kit now would be.
+- It's *short* if the whole order needs more of one of its parts than placed orders leave.
+- It's *no longer offered* if one of its numbers has left the catalog, or a notice that it followed has gone or has other parts or quantities.
+
+Placing reloads the files, and only goes ahead if every line is `✓`, not short and still offered. Otherwise the screen says why, and the lines stay. If the disk fails so badly that the program can't tell whether the order was saved, it says which number to look for in orders.csv.
+
+When an order ships, the warehouse should lower stock.csv first, and then write `yes` in orders.csv. The other way round, its parts look free in between. Clerks' programs take turns by a file lock, which has only been tried on one machine. A spreadsheet takes no turn, so saving a copy of orders.csv that was opened before an order was placed loses that order.
+
 ## The catalog
-The folder has four UTF-8 CSV files, which the program only reads. demo/ has an example of each. A mistake is reported with its file and line.
+The folder has four UTF-8 CSV files, which the program only reads, and demo/ has an example of each. The first order makes a fifth, orders.csv. A mistake is reported with its file and line.
 
 | File | Columns | |
 |-|-|-|
@@ -43,6 +71,7 @@ The folder has four UTF-8 CSV files, which the program only reads. demo/ has an 
 | stock.csv | number, quantity | A part that's left out has none. |
 | fitment.csv | number, vehicle, built from, built to, conditions | A part fits if all of one row is met. With no row, it might fit: "no fitting data". The vehicle is a name, several joined by `\|`, or `*` for any. Dates are days such as `2014-03-17`, are included, and may be blank. Conditions look like `ABS = yes; Engine = 1.2 \| 1.6; Gearbox != manual`. |
 | replacements.csv | notice, old, new, quantity | Rows with the same notice and old number make one kit. Different notices are alternatives. Two for one old number whose names differ only in punctuation, such as 1.12 and 11.2, are refused at the later line. |
+| orders.csv | order, caller, number, quantity, shipped | A row for each part of each order. `order` and `quantity` are whole numbers from 1, and a new order's number is one more than the largest. `shipped` is blank, or `yes` in any case. A row that has shipped holds nothing, and its part needn't be listed. Holding more than the stock isn't a mistake. |
 
 There's no file of allowed names, so the names in fitment.csv are only checked against each other.
 
@@ -79,7 +108,15 @@ The proofs start from the rows as they were read and the answer that was chosen,
 - The offers on an opened page are those of its own number, which stays open through an answer, or a reload that still lists it. That Enter opens the highlighted number is only tested.
 - The results and offers that the screen is drawn from are never left over from an earlier car or catalog.
 
+**Orders**
+- After a line is added or removed, a reload or a placing, the stock that results and offers are worked out from is the loaded stock less what the lines need, and never below 0. A search or an answer doesn't change that, and a new call frees the lines' parts. That loading takes off what placed orders hold is only tested.
+- Adding to the order, a search, an answer, a reload and a refused placing never change a line's parts, and removing a line leaves the others as they were. The pick list has each part that the lines need, once, with its total.
+- A line is `✓` and not short exactly when each of its parts is listed, fits, and has enough loaded stock for the whole order. By how many it's short, and whether it's still offered, are only tested.
+- An order is only saved if it has a line, and each of its parts fits and has enough stock in the files as they were just loaded. The save is told to replace only the very orders.csv that was loaded, and by a text that starts with all of it. No other code writes a file. That the new rows are the pick list, that a good order is placed, and that the save is whole and keeps two clerks apart, are only tested.
+
 ## What's checked as it runs
+Any write to a file other than orders.csv is denied, by the limits in package.stet.
+
 A notice is only applied to a kit that has its old number, no kit is empty, and one notice's quantities are never too large to count. If any of those failed, the key would be undone and the last row would say so.
 
 ## What's only tested
@@ -88,8 +125,11 @@ Catalogs of up to 12 parts are drawn at random, and saved in the ways that sprea
 - The catalog loads as it was written, with each condition, date, quantity and direction of a notice. One mistake in any row refuses it.
 - For a drawn car, a search gives the right parts in the right order. Each number has the right offers, with loops or without, and the lists have the right values to choose from.
 - All through a call that's typed key by key, the screen has the right headings, counts, marks, sets and stock, on the results and on an opened page.
+- As lines are added, removed and placed, and the car and the stock change, the order has the right marks, shortages and pick list, and is placed just when it should be. Whether a line is still offered has only examples.
 
-The rest of a list's order has a slow model too, and typed dates are tried in drawn years. Other tests draw ways of writing a list of names, pasted characters, stray quotes, damaged lines, and long text on the screen. They draw names and notices that are alike, and check just which lines are refused, with the rows shuffled. Where no notices share a part, they check that the best offer survives when there are very many. The wording of conditions and reasons, and the warnings, have only examples. Colors aren't tested. The scripts in test/ type into the built program, once with 200,000 parts and 600,000 fitting rows, which load in about a second and take about 450 MB.
+On a simulated disk, several clerks place orders at once, each of a placing's calls fails in turn, and the power is cut at each of its writes.
+
+The rest of a list's order has a slow model too, and typed dates are tried in drawn years. Other tests draw ways of writing a list of names, pasted characters, stray quotes, damaged lines, and long text on the screen. They draw names and notices that are alike, and check just which lines are refused, with the rows shuffled. Where no notices share a part, they check that the best offer survives when there are very many. The wording of conditions and reasons, and the warnings, have only examples. Colors aren't tested. The scripts in test/ type into the built program, once with 200,000 parts and 600,000 fitting rows, which load in about a second and take about 450 MB. Placing an order there takes about two seconds, as a reload does. Another script has six copies of the program place an order at once.
 
 ## The code
-The rules are in src/fit.stet, kit.stet, offer.stet and supply.stet, with prospect.stet to say which kits to try first. Searching is in search.stet and pattern.stet. questions.stet has the lists of vehicles and values. load.stet reads the files, glossary.stet compares their names, app.stet has the state of the interface, and the view files draw it. supply_proof.stet shows why no kit is left out. paper.tests draws catalogs, and caller.tests and boxes.tests have their slow models. NOTES.md has the open questions and the finer rules.
+The rules are in src/fit.stet, kit.stet, offer.stet and supply.stet, with prospect.stet to say which kits to try first. Searching is in search.stet and pattern.stet. questions.stet has the lists of vehicles and values. order.stet has the call's lines, judgment.stet judges them, and placing.stet saves them. load.stet reads the files, glossary.stet compares their names, app.stet has the state of the interface, and the view files draw it. supply_proof.stet shows why no kit is left out. paper.tests draws catalogs, and caller.tests and boxes.tests have their slow models. NOTES.md has the open questions and the finer rules.

@@ -112,7 +112,7 @@ test "the headings, marks and stock in the results are the model's, all through 
 data Reading { heading: Text, amount: Text, parts: Set<Text> }
 
 fn model_reading(written: Paper, asking: Caller, opened: Int, packed: Packed) -> Reading {
-  var amount = "{packed.sets} complete set{if packed.sets == 1 { "" } else { "s" }}"
+  var amount = "{packed.sets.with_commas()} complete set{if packed.sets == 1 { "" } else { "s" }}"
   if packed.contents.values() == [1] { amount = "{packed.sets} in stock" }
   if packed.contents.has(opened) { amount += " of this number itself" }
   parts = packed.contents.map((at, quantity) => {
@@ -130,7 +130,7 @@ fn read_offers(lines: [Text]) -> List<Reading> {
     if shipping.has(line) or line == "Not in stock" {
       heading = line
     } else if line.cut(' ') is (count, some(rest))
-        and count.to_int() is not none
+        and count.replace(",", "").to_int() is not none
         and (rest.starts_with("in stock") or rest.starts_with("complete set")) {
       offers.push(Reading { heading, amount: line, parts: Set() })
     } else if is_marked(line) {
@@ -289,7 +289,7 @@ fn check_order(screen: [Text], lines: [Wanted], written: Paper, asking: Caller) 
   var expected = List<Text>(), is_clear = not lines.is_empty()
   for line in lines {
     verdict = caller.worst(line.contents.map((at, _) => asking.on_part(written.parts[at])))
-    sets = "{line.sets} set{if line.sets == 1 { "" } else { "s" }}"
+    sets = "{line.sets.with_commas()} set{if line.sets == 1 { "" } else { "s" }}"
     expected.push("{marks[Int(verdict)]} {sets} for {written.parts[line.opened].number}")
     if verdict != :fits { is_clear = false }
     for at, quantity in line.contents {

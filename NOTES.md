@@ -1,7 +1,8 @@
 # Notes
 
 ## Open questions about the spec
-- **If the same parts are added to a line that's "no longer offered", is it offered again?** That can happen when their notice has been renamed. Taken as: yes. The line then follows the notices of the offer that was just chosen, since those lead to the very same parts.
+- **Do offers that draw on the same stock each count in full towards "how many can ship"?** The ticket says both "how many I can send for it today in all" and "everything under Can ship today", and none of its cases has two such offers. Taken as: no, by rule 5. Two kits that each have 3 sets, but need the same 3 carriers, are `3 can ship`.
+- **What should a row say if its page was cut short?** Taken as: the ticket's words, for the offers that the page has. By rule 10, a line below the row says that there may be more.
 
 ## Rules that must always hold
 1. I'm never told that a part fits while one of its conditions is unanswered. A car built in the month of a change isn't put on either side of it.
@@ -24,6 +25,8 @@
 18. Every part of a placed order fitted the car when it was placed.
 19. An order is saved whole or not at all, and earlier orders are never lost.
 20. No file of the catalog but orders.csv is ever written.
+21. The list and the opened page give the same figure for how many can ship for a number.
+22. That figure is never left over from an earlier car, catalog or order.
 
 ## Other rules
 - Only the parts that ship have to fit. If A is replaced by B and B by C, then C is judged by its own conditions, whatever those of A and B say.
@@ -50,7 +53,7 @@
 - A build date such as 3/4/2014 or 03/14 is refused as ambiguous.
 - Changing or clearing the vehicle forgets the car's other details.
 - "Something else" rules out only the values that were listed when it was chosen.
-- Offers are alternatives that may share stock, so their quantities don't add up.
+- Offers are alternatives that may share stock, so their quantities don't add up. A replaced number's figure is the most sets that its offers under "Can ship today" can make at once.
 - Among offers in one group, those reached by fewer notices come first, and then those with more sets.
 - An opened number's description and its own verdict are each cut at three rows. Its conditions are listed in full below the offers.
 - A replaced number with too little stock only shows in the trail of notices.
@@ -58,6 +61,7 @@
 - Nested alternatives multiply, so the search stops at 100 offers or 20,000 steps, trying first what looks most shippable. A second route to the same parts, which only matters in some loops, is tried last. The screen says so when it stops early, or when a quantity is too large to count, and then lists the number's own notices below the offers.
 - The stock and other clerks' orders are as they were at the last load. Their unplaced lines hold nothing here. A reload, which placing also does, keeps the call. If it fails, the earlier catalog stays in use, and the title row says so until one succeeds.
 - A line knows its numbers and notices as the catalog does, so a number that's punctuated anew is the same part, and a notice that's punctuated anew has gone.
+- If the same parts are added to a line that's "no longer offered", as when their notice has been renamed, the line follows the notices of the offer that was just chosen. So it's offered again.
 - A line's part that has left the catalog has no fitting data and no stock, so it's `?` and short too. It comes last in the pick list.
 - An orders.csv that's there but has no headings is a mistake, as it is for the other files.
 - A new order's rows follow the file's own separator, columns and line ends, with any extra columns blank. The earlier rows stay byte for byte.

@@ -63,3 +63,31 @@ pub fn in_stock(written: Paper, asking: Caller, opened: Int) -> List<Packed> {
 
   boxes
 }
+
+// The least and the most that these boxes could come to at once. If there are few enough mixes to
+// try them all, those are the same.
+pub fn in_all(written: Paper, boxes: [Packed]) -> (Int, Int) {
+  rising = boxes.sorted_by(box => box.sets)
+  largest = rising.last() else return (0, 0)
+  var mixes = 1
+  for box in rising[..rising.size - 1] {
+    mixes *= box.sets + 1
+    if mixes > 2_000 { return (largest.sets, boxes.sum(each => each.sets)) }
+  }
+
+  best = best_mix(written.parts.map(item => item.stock), rising)
+  (best, best)
+}
+
+fn best_mix(stocks: [Int], boxes: [Packed]) -> Int {
+  first = boxes.first() else return 0
+  room = first.contents.map((part, count) => stocks[part] / count).min() else panic("it's empty")
+  if boxes.size == 1 { return room }
+  var left = copy stocks, best = 0
+  for sets in 0..=room {
+    best = max(best, sets + best_mix(left, boxes[1..]))
+    for part, count in first.contents { left[part] -= count }
+  }
+
+  best
+}

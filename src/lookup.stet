@@ -4,8 +4,9 @@ import ./fit { Car }
 import ./offer
 import ./search { Hit }
 import ./supply { Supply }
+import ./tally { Tally }
 
-pub data Opened { part: PartId, supply: Frozen<Supply> }
+pub data Opened { part: PartId, supply: Frozen<Supply>, tally: Tally }
 
 // The interface copies its state at each key, so whatever is large is shared through a Frozen.
 pub type Lookup {
@@ -47,7 +48,8 @@ pub fn Lookup.open(edit self, part: PartId) {
   claim @opened?.part == part
   claim identical(@catalog, old @catalog) and identical(@car, old @car) and @typed == old @typed
 
-  @opened = Opened { part, supply: Frozen.of(supply.follow(@catalog.value, @car, part)) }
+  found = supply.follow(@catalog.value, @car, part)
+  @opened = Opened { part, tally: tally.of(@catalog.value, found), supply: Frozen.of(found) }
 }
 
 pub fn Lookup.close(edit self) { @opened = none }

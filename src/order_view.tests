@@ -51,14 +51,15 @@ fn publish_two_kits() {
 test "a line holds its parts, so kits that share them have fewer sets" {
   run_as_written()
   var clerk = Counter()
-  expect clerk.shows("{vela}{hubs}").contains("|Can ship today|3 complete sets|")
+  expect clerk.shows("{vela}{hubs}").contains("|Can ship today: 3 in all|3 complete sets|")
 
   page = clerk.shows("{calipers}o2\r")
-  expect page.contains("|Can ship today|1 complete set|") and page.contains("|Order: 1 line ")
+  expect page.contains("|Can ship today: 1 in all|1 complete set|")
+    and page.contains("|Order: 1 line ")
   expect page.contains("|✓ 1 × CA-2300 Front caliper, 300 mm 3 in stock|")
   expect page.contains("|✓ 1 × BR-2210 Caliper carrier 1 in stock|")
   expect page.contains("|✓ 2 × BT 12.40 Flange bolt M12 x 40 13 in stock|")
-  expect clerk.shows(hubs).contains("|Can ship today|2 complete sets|")
+  expect clerk.shows(hubs).contains("|Can ship today: 2 in all|2 complete sets|")
 
   expect clerk.shows("o2\r").contains("|Nothing that fits can be shipped today.|")
   expect clerk.stock_of("BT 12.40") == "3 in stock" and clerk.shows("").contains("|Order: 2 lines ")
@@ -103,7 +104,7 @@ test "with nothing that can ship today, o adds nothing" {
   run_as_written()
   var clerk = Counter()
   expect clerk.shows("{vela}/wp3010\ra1.6 petrol\r\r")
-    .contains("|Can ship today|1 in stock of this number itself|")
+    .contains("|Can ship today: 1 in all|1 in stock of this number itself|")
   page = clerk.shows("o1\r")
   expect page.contains("|Nothing that fits can be shipped today.|") and clerk.shows("o1\r") == page
 

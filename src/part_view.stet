@@ -7,6 +7,7 @@ import ./fit { Car }
 import ./looks
 import ./offer { Offer, Standing }
 import ./supply { Supply }
+import ./tally { Tally }
 import ./wording
 
 const max_summary_rows = 3
@@ -20,7 +21,7 @@ table heading(standing: Standing) -> (Str, tui.Color) {
   :does_not_fit => ("Doesn't fit", :red)
 }
 
-pub fn show(catalog: Catalog, car: Car, part: Part, found: Supply) {
+pub fn show(catalog: Catalog, car: Car, part: Part, found: Supply, tally: Tally) {
   summary([
     run(part.number, looks.strong),
     run("  {part.description}"),
@@ -29,7 +30,7 @@ pub fn show(catalog: Catalog, car: Car, part: Part, found: Supply) {
   summary(own_verdict(catalog, car, part))
   ui.separator()
 
-  lines = supply_lines(catalog, car, part, found) + condition_lines(catalog, car, part)
+  lines = supply_lines(catalog, car, part, found, tally) + condition_lines(catalog, car, part)
   ui.scroll_list("part", lines.size, row => ui.styled_text(lines[row]))
 
   // An answer reorders the offers, and the best are at the top.
@@ -64,11 +65,13 @@ fn own_verdict(catalog: Catalog, car: Car, part: Part) -> Line {
   ]
 }
 
-fn supply_lines(catalog: Catalog, car: Car, part: Part, found: Supply) -> List<Line> {
+fn supply_lines(catalog: Catalog, car: Car, part: Part, found: Supply, tally: Tally) -> List<Line> {
   var lines = List<Line>()
   if not found.is_complete {
     warning = "There are too many combinations to list. Open a newer number to see more."
     lines += [[run(warning, Style { color: :yellow })], [run("")]]
+  } else if tally.is_cut_short {
+    lines += [[run(wording.cut_short, Style { color: :yellow })], [run("")]]
   } else if not found.offers.any(each => each.standing() is :ready | :to_confirm) {
     lines += [[run("Nothing that fits can be shipped today.", looks.strong)], [run("")]]
   }
@@ -76,7 +79,9 @@ fn supply_lines(catalog: Catalog, car: Car, part: Part, found: Supply) -> List<L
   for at, each in found.offers {
     if at == 0 or found.offers[at - 1].standing() != each.standing() {
       (title, color) = heading(each.standing())
-      lines.push([run(title, Style { color, bold: true })])
+      has_total = each.standing() == :ready and not part.notices.is_empty()
+      total = if has_total { ": {wording.sets(tally)} in all" } else { "" }
+      lines.push([run("{title}{total}", Style { color, bold: true })])
     }
 
     lines += offer_lines(catalog, car, each)

@@ -127,8 +127,8 @@ fn model_reading(written: Paper, asking: Caller, opened: Int, packed: Packed) ->
 fn read_offers(lines: [Text]) -> List<Reading> {
   var offers = List<Reading>(), heading = ""
   for line in lines {
-    if shipping.has(line) or line == "Not in stock" {
-      heading = line
+    if shipping.has(line.cut(':').0) or line == "Not in stock" {
+      heading = line.cut(':').0
     } else if line.cut(' ') is (count, some(rest))
         and count.replace(",", "").to_int() is not none
         and (rest.starts_with("in stock") or rest.starts_with("complete set")) {
@@ -154,6 +154,14 @@ fn is_on_paper(line: Str, written: Paper) -> Bool {
   }))
 }
 
+// Checks a replaced number's figure, which is "0" if nothing can ship.
+fn check_figure(shown: Str, written: Paper, found: [Packed], is_cut_short: Bool) {
+  (least, most) = boxes.in_all(written, found.filter(packed => packed.verdict == :fits))
+  sets = shown.replace(",", "").to_int() else panic("{shown} isn't a number")
+  expect shown == sets.with_commas() and sets <= most
+  expect sets >= least or is_cut_short
+}
+
 fn check_page(lines: [Text], written: Paper, asking: Caller, opened: Int) {
   item = written.parts[opened]
   verdict = Int(asking.on_part(item))
@@ -164,13 +172,22 @@ fn check_page(lines: [Text], written: Paper, asking: Caller, opened: Int) {
   end = lines.find("{item.number} is listed for") else lines.size - 1
   offers = read_offers(lines[own + 1..end])
   in_stock = offers.filter(offer => not offer.amount.starts_with("0 "))
-  expected = boxes.in_stock(written, asking, opened)
-    .map(packed => model_reading(written, asking, opened, packed))
+  found = boxes.in_stock(written, asking, opened)
+  expected = found.map(packed => model_reading(written, asking, opened, packed))
   expect in_stock.filter(offer => not expected.has(offer)) == []
   if not lines.any(line => line.starts_with("There are too many combinations")) {
     expect expected.filter(offer => not in_stock.has(offer)) == []
     expect lines.has("Nothing that fits can be shipped today.")
       == expected.all(offer => offer.heading == "Doesn't fit")
+  }
+
+  if lines.first_where(line => line.starts_with("Can ship today")) is some(heading) {
+    expect (heading == "Can ship today") == item.swaps.is_empty()
+    if not item.swaps.is_empty() {
+      listed = found.filter(packed => in_stock.has(model_reading(written, asking, opened, packed)))
+      figure = heading.trim_prefix("Can ship today: ").trim_suffix(" in all")
+      check_figure(figure, written, listed, is_cut_short: false)
+    }
   }
 
   for offer in offers {
@@ -266,7 +283,7 @@ fn order_something(
   page = counter.read_whole("/{written.parts[opened].number}\r\r")
   check_page(page, left, asking, opened)
 
-  top = page.find("Can ship today") else return
+  top = page.find_where(line => line.starts_with("Can ship today")) else return
   end = page.find("{written.parts[opened].number} is listed for") else page.size - 1
   ready = read_offers(page[top..end]).filter(offer => offer.heading == "Can ship today")
   choice = rng.below(ready.size)

@@ -26,7 +26,7 @@ pub fn show(edit app: App, folder: Path) {
     order_view.show(edit app)
   } else if app.lookup.opened is some(page) {
     part = app.lookup.catalog.parts[page.part]
-    part_view.show(app.lookup.catalog.value, app.lookup.car, part, page.supply.value)
+    part_view.show(app.lookup.catalog.value, app.lookup.car, part, page.supply.value, page.tally)
   } else {
     results_view.show(edit app)
   }

@@ -209,10 +209,10 @@ test "an old number can't ship until the detail that its replacement needs is an
   call = "vvela\r/hb5ooo\r\r"
   before = lines_after(call)
   expect before.has("✓ This number fits.") and before.has("In stock, but depends on a detail")
-  expect before.has("needs ABS") and not before.has("Can ship today")
+  expect before.has("needs ABS") and not before.join("|").contains("Can ship today")
 
   lines = lines_after("{call}ayes\r")
-  at = lines.find("Can ship today") else panic("nothing can ship")
+  at = lines.find("Can ship today: 3 in all") else panic("nothing can ship")
   expect lines[at + 1..at + 7] == [
     "3 complete sets",
     "✓ 1 × HB-5100 Front hub flange 5 in stock",
@@ -225,7 +225,8 @@ test "an old number can't ship until the detail that its replacement needs is an
 
 test "an opened number is judged again for another vehicle" {
   lines = lines_after("vvela\r/hb5000\r\rayes\rvkite\r")
-  expect lines.has("Nothing that fits can be shipped today.") and not lines.has("Can ship today")
+  expect lines.has("Nothing that fits can be shipped today.")
+  expect not lines.join("|").contains("Can ship today")
 }
 
 test "a number with no replacement says so, and marks each of its conditions" {
@@ -245,7 +246,7 @@ test "Escape goes back to the same results" {
 }
 
 test "an answer scrolls back to the best offer" {
-  expect lines_after("vvela\r/hb5000\r\r{down.repeat(5)}ayes\r").has("Can ship today")
+  expect lines_after("vvela\r/hb5000\r\r{down.repeat(5)}ayes\r").has("Can ship today: 3 in all")
 }
 
 test "a reload keeps the call and the opened number, even if the rows have moved" {
@@ -254,7 +255,7 @@ test "a reload keeps the call and the opened number, even if the rows have moved
   rewrite("parts.csv", "status\n", "status\nAA-1,New part,\n")
   lines = lines_after("vvela\r/hb5000\r\rayes\rr")
   expect lines[0].contains("Reloaded") and lines.has("HB-5000 Front hub with bearing replaced")
-  expect lines.join("|").contains("Can ship today|1 complete set|")
+  expect lines.join("|").contains("Can ship today: 1 in all|1 complete set|")
 }
 
 test "the number that was typed is opened, though a look-alike fits better" {
@@ -382,7 +383,8 @@ test "however much there is to say of the old number, the best offer is in sight
   engines: u8,
 ) {
   lines = page_of_old_number("heavy duty ".repeat(words), engines)
-  expect lines.join("|").contains("Can ship today|7 in stock|✓ 1 × NEW 7 in stock|N: OLD → NEW")
+  expect lines.join("|")
+    .contains("Can ship today: 7 in all|7 in stock|✓ 1 × NEW 7 in stock|N: OLD → NEW")
 }
 
 test "a list that was cut short names the newer numbers to open" {
@@ -462,7 +464,7 @@ test "a kit that only its shared bolts stop doesn't hide a plain replacement" {
   catalog = load.from_files(samples.files_with(parts, stock, fitment, replacements))
   page = lines_with(catalog, "/old\r\r").join("|")
   expect page.contains("|There are too many combinations to list.")
-  expect page.contains("|Can ship today|9 in stock|✓ 1 × ALT 9 in stock|N2: OLD → ALT|")
+  expect page.contains("|Can ship today: 9 in all|9 in stock|✓ 1 × ALT 9 in stock|N2: OLD → ALT|")
 }
 
 test "a number that's printed with a ? or a * is found, and opened, when it's typed so" {

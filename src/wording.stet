@@ -3,8 +3,10 @@ import ./build_date
 import ./catalog { Part }
 import ./fit { Answer, Car, Condition, Name, Period, Question }
 import ./spelling { Spellings }
+import ./tally { Tally }
 
 pub const no_fitting_data = "no fitting data"
+pub const cut_short = "The count was cut short by too many combinations, so there may be more."
 
 pub fn condition(spellings: Spellings, stated: Condition) -> Text {
   match stated {
@@ -99,3 +101,5 @@ pub fn stock(part: Part) -> Text {
   if not part.notices.is_empty() { return "replaced" }
   if part.is_discontinued { "discontinued" } else { "out of stock" }
 }
+
+pub fn sets(tally: Tally) -> Text { tally.sets.text().with_commas() }

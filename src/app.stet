@@ -65,7 +65,7 @@ pub fn App.search(edit self, typed: Str) {
     }
   }
 
-  @lookup = Lookup(@lookup.catalog, @lookup.car, typed)
+  @lookup.search(typed)
   @selected = @closest_hit()
 }
 

@@ -15,6 +15,7 @@ pub type Lookup {
   pub readonly typed: Text,
   pub readonly hits: Frozen<List<Hit>>,
   pub readonly opened: Opened? = none,
+  pub readonly tallies: Frozen<Map<PartId, Tally>>,  // for the numbers that have been on the screen
 }
   // No result is left over from an earlier car or catalog.
   claim every hit in @hits.value {
@@ -41,7 +42,21 @@ pub fn Lookup.new(take catalog: Frozen<Catalog>, take car: Car, take typed: Text
   claim result.opened is none
 
   hits = Frozen.of(search.find(catalog.value, car, typed))
-  Lookup { catalog, car, typed, hits }
+  Lookup { catalog, car, typed, hits, tallies: Frozen.of(Map()) }
+}
+
+// The tallies don't depend on what's typed, so they're kept.
+pub fn Lookup.search(edit self, take typed: Text) {
+  claim identical(@catalog, old @catalog) and identical(@car, old @car) and @typed == typed
+  claim @opened is none
+
+  self = Lookup { ..Lookup(@catalog, @car, typed), tallies: @tallies }
+}
+
+// This takes as long as opening the number does.
+pub fn Lookup.count(edit self, part: PartId) {
+  counted = tally.of(@catalog.value, supply.follow(@catalog.value, @car, part))
+  @tallies.edit_value(it => { it[part] = counted })
 }
 
 pub fn Lookup.open(edit self, part: PartId) {

@@ -1,6 +1,6 @@
 // Takes orders by keys, on a screen of 80 by 24.
 import ./counter { Counter }
-import ./samples
+import ./samples { publish }
 
 const up = "\x1b[A"
 const down = "\x1b[B"
@@ -30,18 +30,6 @@ fn Counter.stock_of(edit self, number: Str) -> Text {
   row = @press("/{number}\r").first_where(each => each.contains(" {number} "))
     else panic("{number} isn't listed")
   row.words().list().last_items(3).join(" ")
-}
-
-// Every part is for any vehicle.
-fn publish(stock: [(Text, Int)], replacements: [Text]) {
-  samples.save(
-    samples.files_with(
-      stock.map(((number, _)) => "{number},,"),
-      stock.map(((number, count)) => "{number},{count}"),
-      stock.map(((number, _)) => "{number},*,,,"),
-      replacements,
-    )
-  )
 }
 
 fn publish_two_kits() {

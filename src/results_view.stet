@@ -29,6 +29,8 @@ pub fn show(edit app: App) {
   app.selected = ui.list("results", hits.size, app.selected, takes_focus: false, row => {
     hit = hits[row]
     if row == 0 or hits[row - 1].verdict != hit.verdict { heading(hit.verdict, is_first: row == 0) }
+    is_replaced = not app.lookup.catalog.parts[hit.part].notices.is_empty()
+    if is_replaced and not app.lookup.tallies.has(hit.part) { app.lookup.count(hit.part) }
     hit_row(app.lookup, hit, is_selected: row == app.selected)
   })
 }
@@ -45,7 +47,8 @@ fn heading(verdict: Verdict, is_first: Bool) {
 fn hit_row(lookup: Lookup, hit: Hit, is_selected: Bool) {
   part = lookup.catalog.parts[hit.part]
   reason = wording.reason(lookup.catalog.spellings, lookup.car, part)
-  stock = wording.stock(part)
+  tally = lookup.tallies.get(hit.part)
+  stock = if tally is some(counted) { wording.shipping(counted) } else { wording.stock(part) }
   tint = if is_selected { looks.plain } else { Style { color: looks.color(hit.verdict) } }
   var number = copy part.number
   if hit.closeness == :look_alike { number += " ≈" }
@@ -57,4 +60,8 @@ fn hit_row(lookup: Lookup, hit: Hit, is_selected: Bool) {
     if not reason.is_empty() { ui.label(reason, style: tint, width: :percent(35)) }
     ui.label(stock, align: :right, width: :fixed(max(stock.size, 12)))
   })
+
+  if tally is some(counted) and counted.is_cut_short {
+    ui.label("  {wording.cut_short}", style: Style { color: :yellow })
+  }
 }

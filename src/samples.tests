@@ -123,13 +123,25 @@ pub fn disk_with_demo() -> FakeDisk {
 
 with Fs = disk_with_demo()
 
-// These two change the disk of the test that calls them.
+// These three change the disk of the test that calls them.
 pub fn save(files: Files) {
   Fs.write_file("shop/parts.csv", files.parts)
   Fs.write_file("shop/stock.csv", files.stock)
   Fs.write_file("shop/fitment.csv", files.fitment)
   Fs.write_file("shop/replacements.csv", files.replacements)
   if files.orders is some(orders) { Fs.write_file("shop/orders.csv", orders) }
+}
+
+// Every part is for any vehicle.
+pub fn publish(stock: [(Text, Int)], replacements: [Text]) {
+  save(
+    files_with(
+      stock.map(((number, _)) => "{number},,"),
+      stock.map(((number, count)) => "{number},{count}"),
+      stock.map(((number, _)) => "{number},*,,,"),
+      replacements,
+    )
+  )
 }
 
 pub fn rewrite(file: Str, from: Str, to: Str) {

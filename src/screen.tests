@@ -65,6 +65,20 @@ fn shelf(item: Item) -> Text {
 
 fn is_marked(line: Str) -> Bool { marks.any(mark => line.starts_with("{mark} ")) }
 
+fn check_shipping(row: Str, written: Paper, asking: Caller, item: Item, is_cut_short: Bool) {
+  opened = written.parts.find(item) else panic("it's on paper")
+  found = boxes.in_stock(written, asking, opened)
+  if row.strip_suffix(" can ship") is some(start) {
+    figure = start.cut_last(' ').1 else ""
+    expect figure != "0"
+    return check_figure(figure, written, found, is_cut_short)
+  }
+
+  check_figure("0", written, found, is_cut_short)
+  may_ship = found.any(packed => packed.verdict == :depends)
+  expect row.ends_with(if may_ship { " may ship" } else { " none to ship" })
+}
+
 fn check_results(lines: [Text], written: Paper, asking: Caller, typed: Str) {
   found = written.parts.filter(item => asking.finds(typed, item) is not none)
   counts = List.filled_by(3, at => {
@@ -80,7 +94,13 @@ fn check_results(lines: [Text], written: Paper, asking: Caller, typed: Str) {
     at = list.find_where(line => line.starts_with("{marks[group]} {item.number}"))
       else panic("{item.number} isn't marked {marks[group]} in {lines}")
     expect list[..at].last_where(line => groups.has(line)) == groups[group]
-    expect list[at].ends_with(" {shelf(item)}")
+    if item.swaps.is_empty() {
+      expect list[at].ends_with(" {shelf(item)}")
+    } else {
+      is_cut_short = list[at + 1].starts_with("The count was cut short")
+      check_shipping(list[at], written, asking, item, is_cut_short)
+    }
+
     expect list[at].contains("→") == not item.swaps.is_empty()
     expect list[at].contains("≈") == (asking.finds(typed, item) == :look_alike)
   }

@@ -103,3 +103,8 @@ pub fn stock(part: Part) -> Text {
 }
 
 pub fn sets(tally: Tally) -> Text { tally.sets.text().with_commas() }
+
+pub fn shipping(tally: Tally) -> Text {
+  if tally.sets > 0 { return "{sets(tally)} can ship" }
+  if tally.has_offer_to_confirm { "may ship" } else { "none to ship" }
+}

@@ -1,0 +1,160 @@
+// How many can ship for a replaced number, on a screen that's 80 columns wide.
+import random
+import ./counter { Counter }
+import ./paper
+import ./samples { publish, rewrite }
+
+const down = "\x1b[B"
+const escape = "\x1b"
+const erase_line = "\x15"
+
+const vela = "vvela\rb2014-03-20\r/wb6150\rayes\r/\r"
+
+with Fs, Disk, FileInfo, FileControl = samples.disk_with_demo()
+
+// Returns a number's mark and its last column, after these keys.
+fn Counter.reads(edit self, number: Str, keys: Str = "") -> Text {
+  row = @press(keys).first_where(each => each.split(' ').get(1) == number)
+    else panic("{number} isn't listed")
+  "{row.cut(' ').0} {last_column(row)}"
+}
+
+fn last_column(row: Str) -> Text {
+  if row.ends_with(" may ship") { "may ship" } else { row.words().list().last_items(3).join(" ") }
+}
+
+fn check_demo(edit clerk: Counter) {
+  for number in ["CA-1180", "CA-1185", "HB-5000"] { expect clerk.reads(number) == "✓ 3 can ship" }
+  expect clerk.reads("WB-6100") == "✓ 8 can ship"
+  expect clerk.reads("CA-2300") == "✓ 5 in stock" and clerk.reads("GK-3021") == "✓ out of stock"
+}
+
+test "only a replaced number says how many can ship, in the list and on its page" {
+  run_as_written()
+  var clerk = Counter()
+  _ = clerk.press(vela)
+  check_demo(edit clerk)
+  expect clerk.press("/ca1180\r\r").has("Can ship today: 3 in all")
+  expect clerk.press("/ca2300\r\r").has("Can ship today")
+}
+
+test "the figure follows the car, and the mark is still the old number's" {
+  run_as_written()
+  var clerk = Counter()
+  expect clerk.reads("CA-1180", "{vela}b{erase_line}2014-03\r") == "✓ may ship"
+  expect clerk.reads("CA-1180", "b-10\r") == "✓ 2 can ship"
+  expect clerk.reads("CA-1180", "n") == "? may ship"
+}
+
+test "leftover stock and its replacements are counted together" {
+  run_as_written()
+  var clerk = Counter()
+  expect clerk.reads("WP-3010", "{vela}/wp3010\ra1.6 petrol\r") == "✓ 1 can ship"
+
+  rewrite("stock.csv", "GK-3021,0", "GK-3021,3")
+  expect clerk.reads("WP-3010", "r") == "✓ 4 can ship"
+  expect clerk.press("\r")[6..13] == [
+    "Can ship today: 4 in all",
+    "1 in stock of this number itself",
+    "✓ 1 × WP-3010 Water pump 1 in stock",
+    "",
+    "3 complete sets",
+    "✓ 1 × WP-3020 Water pump, metal impeller 4 in stock",
+    "✓ 1 × GK-3021 Water pump gasket 3 in stock",
+  ]
+
+  expect clerk.press("{escape}b{erase_line}2016-01-01\r")
+    .has("✗ WP-3010 → Water pump for cars up to 2015-12-31 3 can ship")
+  expect clerk.reads("WP-3010", "d{down.repeat(3)}\r2.0 diesel\r") == "✗ none to ship"
+}
+
+test "the figures follow the order's lines" {
+  run_as_written()
+  var clerk = Counter()
+  expect clerk.press("{vela}/ca1180\r\ro2\r").has("Can ship today: 1 in all")
+  expect clerk.reads("CA-1180", "/\r") == "✓ 1 can ship"
+  expect clerk.reads("HB-5000") == "✓ 2 can ship" and clerk.reads("WB-6100") == "✓ 8 can ship"
+
+  expect clerk.reads("HB-5000", "/hb5000\r\ro2\r/\r") == "✓ none to ship"
+  expect clerk.reads("WB-6100") == "✓ 3 can ship" and clerk.reads("CA-1180") == "✓ 1 can ship"
+
+  _ = clerk.press(each("pxx{escape}", "ny{vela}"))
+  check_demo(edit clerk)
+}
+
+test "a set counts as one, and thousands are written whole" {
+  run_as_written()
+  (stock, figure) = each((7, "6"), (2400, "1,203"), (Int.max_value(), "4,611,686,018,427,387,906"))
+  publish([("OLD", 2), ("A", 1), ("B", stock)], ["N1,OLD,A,1", "N2,OLD,B,2"])
+  var clerk = Counter()
+  expect clerk.press("").has("✓ OLD → {figure} can ship")
+  expect clerk.press("\r").has("Can ship today: {figure} in all")
+}
+
+test "a replacement with no fitting data may ship, if it's in stock" {
+  run_as_written()
+  (stock, reading) = each((4, "may ship"), (0, "none to ship"))
+  samples.save(samples.files_with(["GONE,,", "C,,"], ["C,{stock}"], ["GONE,*,,,"], ["N,GONE,C,1"]))
+  expect Counter().press("").has("✓ GONE → {reading}")
+}
+
+test "two kits that need the same bolts aren't both promised them" {
+  run_as_written()
+  publish(
+    [("OLD", 0), ("A", 3), ("B", 3), ("BOLT", 8)],
+    ["N1,OLD,A,1", "N1,OLD,BOLT,2", "N2,OLD,B,1", "N2,OLD,BOLT,2"],
+  )
+
+  var clerk = Counter()
+  expect clerk.reads("OLD") == "✓ 4 can ship"
+  page = clerk.press("\r")
+  expect page.has("Can ship today: 4 in all") and page.count(row => row == "3 complete sets") == 2
+  expect clerk.reads("OLD", "o3\r{escape}") == "✓ 1 can ship"
+  expect clerk.reads("OLD", "\ro1\r{escape}") == "✓ none to ship"
+}
+
+test "a row says so if its page was cut short" {
+  run_as_written()
+  (stock, reading) = each((0, "none to ship"), (2, "2 can ship"))
+  publish([("A", stock), ("B", 0), ("C", 1)], ["N,A,B,5000000000", "M,B,C,5000000000"])
+  expect Counter()
+    .press("")
+    .join("|")
+    .contains("|✓ A → {reading}|{wording.cut_short}|✓ B → none to ship|✓ C 1 in stock|")
+}
+
+test "the list and the page both say so if the offers couldn't be mixed in every way" {
+  run_as_written()
+  var notices = List<Text>()
+  for at in 0..4 {
+    notices.push("N{at},OLD,P{at},100000000000000{at}")
+    notices.push("N{at},OLD,P{(at + 1) % 4},1999999999999993")
+  }
+
+  publish(List.filled_by(4, at => ("P{at}", Int.max_value())) + [("OLD", 0)], notices)
+  var clerk = Counter()
+  expect clerk.press("/old\r").has(wording.cut_short)
+    and clerk.read_whole("\r").has(wording.cut_short)
+}
+
+test "the list and the page agree, with loops of notices too" (seed: u64) {
+  run_as_written()
+  var rng = random.new(seed), written = paper.draw(edit rng, has_loops: true)
+  samples.save(written.files(edit rng))
+  var clerk = Counter()
+  _ = clerk.press(paper.one_of(edit rng, ["", "vka\rb2014-03-17\r"]))
+  for item in written.parts {
+    if item.swaps.is_empty() { continue }
+    _ = clerk.press("/{item.number}\r")
+    listed = last_column(clerk.highlighted().lines()[0])
+    page = clerk.press("\r")
+    expect listed
+      == if page.first_where(row => row.starts_with("Can ship")) is some(heading) {
+        "{heading.split(' ').get(3) else ""} can ship"
+      } else if page.any(row => row.starts_with("In stock, but depends on a detail")) {
+        "may ship"
+      } else {
+        "none to ship"
+      }
+  }
+}

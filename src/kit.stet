@@ -39,7 +39,7 @@ pub fn Kit.new(opened: PartId) -> Kit {
 
 // Returns the kit with all of its `notice.replaced` exchanged for the new parts, or none if a
 // quantity would be too large to count.
-pub fn Kit.following(self, notice: Frozen<Notice>) -> Kit? {
+pub fn Kit.following(take self, notice: Frozen<Notice>) -> Kit? {
   require @parts.has(notice.replaced)
 
   claim if result is some(next) {
@@ -56,14 +56,15 @@ pub fn Kit.following(self, notice: Frozen<Notice>) -> Kit? {
   }
 
   times = @parts[notice.replaced]
-  var parts = copy @parts
+  var parts = take @parts, notices = take @notices
   _ = parts.swap_remove(notice.replaced)
   for part, each in notice.new_parts {
     added = try each.checked_mul(times)
     parts[part] = try added.checked_add(parts.get(part) else 0)
   }
 
-  Kit { opened: @opened, notices: copy @notices + [notice], parts }
+  notices.push(notice)
+  Kit { opened: @opened, notices, parts }
 }
 
 // Returns what `opened` becomes by these notices, or none if a quantity would be too large to

@@ -90,13 +90,15 @@ pub fn follow(catalog: Catalog, car: Car, opened: PartId) -> Supply {
       continue
     }
 
-    decision = decide(catalog, draft, part, survey.closes_loop(part))
+    spec undecided = draft
+    kept = copy draft.kept
+    decision = decide(catalog, draft, part, survey.closes_loop(part), survey.has_loop)
     has_overflowed = has_overflowed or decision.is_too_large
     spec taken = agenda
     spec decided = decision
-    agenda.add_choices(survey, decision, draft.kept)
+    agenda.add_choices(survey, decision, kept)
     proof if not agenda.is_tangled and not has_overflowed {
-      after_decision(earlier, taken, agenda, draft, part, decided, offers, catalog)
+      after_decision(earlier, taken, agenda, undecided, part, decided, offers, catalog)
     }
   }
 
@@ -302,7 +304,13 @@ type Decision {
   is_too_large: Bool = false,
 }
 
-fn decide(catalog: Catalog, draft: Draft, id: PartId, closes_loop: Bool) -> Decision {
+fn decide(
+  catalog: Catalog,
+  take draft: Draft,
+  id: PartId,
+  closes_loop: Bool,
+  has_loop: Bool,
+) -> Decision {
   claim if comes_from(draft.kit, catalog, draft.kit.opened) {
     every choice in result.choices { comes_from(choice.0, catalog, draft.kit.opened) }
   }
@@ -310,6 +318,17 @@ fn decide(catalog: Catalog, draft: Draft, id: PartId, closes_loop: Bool) -> Deci
   claim result.is_too_large or result.is_thorough(draft, id, catalog)
 
   part = catalog.parts[id]
+  is_in_stock = part.stock >= draft.kit.parts[id]
+
+  // Along a plain chain the kit is handed on, since copying its notices at each link is slow.
+  if part.notices is [only] and not is_in_stock and not has_loop {
+    Draft { kit, kept, .. } = take draft
+    next = kit.following(only) else return Decision { is_too_large: true }
+    var only_way = Decision {}
+    only_way.choices.push((next, kept))
+    return only_way
+  }
+
   var decision = Decision {}
   for at, notice in reverse part.notices {
     invariant decision.is_too_large
@@ -331,9 +350,7 @@ fn decide(catalog: Catalog, draft: Draft, id: PartId, closes_loop: Bool) -> Deci
 
   // A number that's out of stock is still listed if the trail ends there.
   is_end = decision.choices.is_empty() and not decision.is_too_large
-  if is_end or closes_loop or part.stock >= draft.kit.parts[id] {
-    decision.choices.push((draft.kit, draft.kept + [id]))
-  }
+  if is_end or closes_loop or is_in_stock { decision.choices.push((draft.kit, draft.kept + [id])) }
 
   decision
 }
@@ -364,7 +381,7 @@ fn route_through(kit: Kit, notice: Frozen<Notice>) -> List<Frozen<Notice>>? {
 }
 
 // What's known in advance about each number that the opened one leads to.
-type Survey { catalog: read Catalog, numbers: Map<PartId, Surveyed> }
+type Survey { catalog: read Catalog, numbers: Map<PartId, Surveyed>, has_loop: Bool = false }
   claim every id, number in @numbers {
     Int(id) < @catalog.parts.size
       and (number.if_replaced is none) == @catalog.parts[id].notices.is_empty()
@@ -388,6 +405,7 @@ fn Survey.new(catalog: Catalog, car: Car, opened: PartId) -> Survey {
     survey.numbers[id] = Surveyed { height, verdict: fit.verdict(part.listings, car), if_replaced }
   }
 
+  survey.has_loop = survey.numbers.any((id, _) => survey.closes_loop(id))
   survey
 }
 

@@ -27,8 +27,9 @@ pub type Prompt =
 pub data App {
   catalog: Frozen<Catalog>,  // as it was loaded, with the stock that placed orders leave
   order: Order = Order(),
-  lookup: Lookup,      // on a catalog with the stock that the order leaves in turn
-  selected: Size = 0,  // a position in the lookup's hits
+  lookup: Lookup,                // on a catalog with the stock that the order leaves in turn
+  selected: Size = 0,            // a position in the lookup's hits
+  counting_time: Duration = 0s,  // spent on the results' tallies since keys were last read
   is_order_shown: Bool = false,
   selected_line: Size = 0,
   outcome: Outcome? = none,  // of placing the order, until anything changes

@@ -3,11 +3,16 @@ import unicode
 import extra/term_ui as ui
 import extra/tui { Style }
 import ./app { App }
+import ./catalog { PartId }
 import ./fit { Verdict }
 import ./looks
 import ./lookup { Lookup }
 import ./search { Hit }
 import ./wording
+
+// A number with very many combinations is slow to count, and a screen can be full of them. After
+// this long, the rest wait until any keys have been handled.
+const max_counting_time = 50ms
 
 pub fn show(edit app: App) {
   hits = app.lookup.hits
@@ -26,13 +31,28 @@ pub fn show(edit app: App) {
     return ui.spacer()
   }
 
+  var is_behind = false
   app.selected = ui.list("results", hits.size, app.selected, takes_focus: false, row => {
     hit = hits[row]
     if row == 0 or hits[row - 1].verdict != hit.verdict { heading(hit.verdict, is_first: row == 0) }
-    is_replaced = not app.lookup.catalog.parts[hit.part].notices.is_empty()
-    if is_replaced and not app.lookup.tallies.has(hit.part) { app.lookup.count(hit.part) }
+    if not count_in_time(edit app, hit.part) { is_behind = true }
     hit_row(app.lookup, hit, is_selected: row == app.selected)
   })
+
+  if not is_behind or ui.every("count more", 1ms) { app.counting_time = 0s }
+}
+
+// Returns false if the part needs a tally, and has to wait for it.
+fn count_in_time(edit app: App, part: PartId) -> Bool {
+  if app.lookup.catalog.parts[part].notices.is_empty() or app.lookup.tallies.has(part) {
+    return true
+  }
+
+  if app.counting_time >= max_counting_time { return false }
+  start = Clock.monotonic()
+  app.lookup.count(part)
+  app.counting_time += Clock.monotonic() - start
+  true
 }
 
 fn group_end(hits: [Hit], group: Int) -> Size {
@@ -48,7 +68,7 @@ fn hit_row(lookup: Lookup, hit: Hit, is_selected: Bool) {
   part = lookup.catalog.parts[hit.part]
   reason = wording.reason(lookup.catalog.spellings, lookup.car, part)
   tally = lookup.tallies.get(hit.part)
-  stock = if tally is some(counted) { wording.shipping(counted) } else { wording.stock(part) }
+  stock = if part.notices.is_empty() { wording.stock(part) } else { wording.shipping(tally) }
   tint = if is_selected { looks.plain } else { Style { color: looks.color(hit.verdict) } }
   var number = copy part.number
   if hit.closeness == :look_alike { number += " ≈" }

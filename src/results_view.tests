@@ -1,5 +1,6 @@
 // How many can ship for a replaced number, on a screen that's 80 columns wide.
 import random
+import ./build_date
 import ./counter { Counter }
 import ./paper
 import ./samples { publish, rewrite }
@@ -135,6 +136,19 @@ test "the list and the page both say so if the offers couldn't be mixed in every
   var clerk = Counter()
   expect clerk.press("/old\r").has(wording.cut_short)
     and clerk.read_whole("\r").has(wording.cut_short)
+}
+
+test "a row that there was no time to count shows no earlier figure, and is counted next" {
+  run_as_written()
+  var clerk = Counter()
+  expect clerk.reads("CA-1180", vela) == "✓ 3 can ship"
+  clerk.app.counting_time = max_counting_time
+  clerk.app.set_build_date(build_date.read("2014-03-10"))
+  expect clerk.press("").has("✓ CA-1180 → Front caliper counting…")
+  expect clerk.reads("CA-2200") == "✓ 2 in stock"
+
+  clerk.session.advance(1ms)
+  expect clerk.reads("CA-1180") == "✓ 2 can ship"
 }
 
 test "the list and the page agree, with loops of notices too" (seed: u64) {

@@ -104,7 +104,8 @@ pub fn stock(part: Part) -> Text {
 
 pub fn sets(tally: Tally) -> Text { tally.sets.text().with_commas() }
 
-pub fn shipping(tally: Tally) -> Text {
+pub fn shipping(counted: Tally?) -> Text {
+  tally = counted else return "counting…"
   if tally.sets > 0 { return "{sets(tally)} can ship" }
   if tally.has_offer_to_confirm { "may ship" } else { "none to ship" }
 }

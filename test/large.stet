@@ -29,16 +29,20 @@ fn main() {
   io.save("shop/orders.csv", orders)
   counter.play([
     ("", "Depends on a detail: 200,000"),
+    ("", "may ship"),
+    ("\x1b[6~".repeat(20), "PN-000290"),
     ("/p", "Number  p"),
     ("n1*9?9", "Number  pn1*9?9"),
     ("\r/\rv", "type to narrow"),
     ("model 1000\r", "Depends on a detail: 300 "),
     ("b2015\ra16\ra\x1b[B\x1b[B\r", "Fits: 300 "),
     ("/pn000000\r", "Doesn't fit: 1"),
+    ("", "3 can ship"),
     ("\r", "1 × PN-005000"),
-    ("", "Can ship today"),
+    ("", "Can ship today: 3 in all"),
     ("o1\r", "Order: 1 line"),
     ("o1\r", "1 in stock"),
+    ("", "Can ship today: 1 in all"),
     ("r", "Reloaded"),
     ("p", "2 sets for PN-000000"),
     ("\rBob\r", "Placed as order 200001."),

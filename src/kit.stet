@@ -88,7 +88,7 @@ pub fn Kit.complete_sets(self, catalog: Catalog) -> Int {
     else panic("a notice has at least one new part")
 }
 
-fn sets_from(stock: Stock, quantity: Quantity) -> Int {
+pub fn sets_from(stock: Stock, quantity: Quantity) -> Int {
   claim result >= 0
   claim every sets: Int { (sets <= result) == (sets * quantity <= stock) }
 

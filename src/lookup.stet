@@ -37,6 +37,23 @@ pub type Lookup {
     every each in page.supply.offers { each.kit.opened == page.part }
   }
 
+  // The list and the page have the same tally for a number, and it's that of the page's offers for
+  // this car and this stock.
+  claim every id, counted in @tallies.value { counted == tally_for(@catalog.value, @car, id) }
+  claim if @opened is some(page) {
+    page.tally == tally_for(@catalog.value, @car, page.part)
+      and page.tally == tally.of(@catalog.value, page.supply.value)
+  }
+
+  // The page's figure is never less than one of its offers that can ship today.
+  claim if @opened is some(page) {
+    every each in page.supply.offers { each.standing() != :ready or each.sets <= page.tally.sets }
+  }
+
+fn tally_for(catalog: Catalog, car: Car, part: PartId) -> Tally {
+  tally.of(catalog, supply.follow(catalog, car, part))
+}
+
 pub fn Lookup.new(take catalog: Frozen<Catalog>, take car: Car, take typed: Text) -> Lookup {
   claim identical(result.catalog, catalog) and identical(result.car, car) and result.typed == typed
   claim result.opened is none
@@ -55,7 +72,9 @@ pub fn Lookup.search(edit self, take typed: Text) {
 
 // This takes as long as opening the number does.
 pub fn Lookup.count(edit self, part: PartId) {
-  counted = tally.of(@catalog.value, supply.follow(@catalog.value, @car, part))
+  claim @tallies.has(part)
+
+  counted = tally_for(@catalog.value, @car, part)
   @tallies.edit_value(it => { it[part] = counted })
 }
 

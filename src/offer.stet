@@ -67,6 +67,12 @@ pub spec fn is_honest(offer: Offer, catalog: Catalog, car: Car) -> Bool {
     })
 }
 
+pub spec fn Offer.is_on_shelf(self, catalog: Catalog) -> Bool {
+  every part, quantity in @kit.parts {
+    Int(part) < catalog.parts.size and @sets * quantity <= catalog.parts[part].stock
+  }
+}
+
 pub fn Offer.standing(self) -> Standing { standing_of(@verdict, @sets > 0) }
 
 pub fn Offer.open_questions(self, catalog: Catalog, car: Car) -> List<Question> {

@@ -1,6 +1,6 @@
 // How many can ship today for a number, by all of its offers together.
 import ./catalog { Catalog }
-import ./packing
+import ./packing { Batch }
 import ./supply { Supply }
 
 pub data Tally {
@@ -10,6 +10,22 @@ pub data Tally {
 }
 
 pub fn of(catalog: Catalog, found: Supply) -> Tally {
+  // That many sets of offers that can ship today are on the shelf at once. No part is promised
+  // twice.
+  claim any batches: List<Batch> {
+    packing.is_on_shelf(batches, found.offers.filter(each => each.standing() == :ready), catalog)
+      and result.sets == batches.sum(batch => batch.sets)
+  }
+
+  // The caller is never told less than one of those offers has, or that something can ship if none
+  // can.
+  claim if (every each in found.offers { each.is_on_shelf(catalog) }) {
+    every each in found.offers { each.standing() != :ready or each.sets <= result.sets }
+  }
+
+  claim result.sets == 0 or any each in found.offers { each.standing() == :ready }
+  claim found.is_complete or result.is_cut_short
+
   packed = packing.pack(catalog, found.offers.filter(each => each.standing() == :ready))
   Tally {
     sets: packed.sets(),

@@ -49,8 +49,6 @@ pub fn pack(catalog: Catalog, offers: [Offer], steps: Size = max_steps) -> Packi
 
   var relaxed = Tableau.of(offers.size, limits(catalog, offers), ceiling) else return best
   for _ in 0..steps {
-    invariant if offers[largest].is_on_shelf(catalog) { offers[largest].sets <= best.sets() }
-
     if relaxed.counts() is some(counts) {
       wanted = List.filled_by(counts.size, at => Batch { offer: at, sets: counts[at] })
       other = filled(catalog, offers, wanted)

@@ -54,6 +54,7 @@
 - Changing or clearing the vehicle forgets the car's other details.
 - "Something else" rules out only the values that were listed when it was chosen.
 - Offers are alternatives that may share stock, so their quantities don't add up. A replaced number's figure is the most sets that its offers under "Can ship today" can make at once.
+- Each replaced number's figure is worked out as if it alone were ordered, so two rows may count the same stock.
 - Among offers in one group, those reached by fewer notices come first, and then those with more sets.
 - An opened number's description and its own verdict are each cut at three rows. Its conditions are listed in full below the offers.
 - A replaced number with too little stock only shows in the trail of notices.

@@ -38,6 +38,21 @@ Go on with that call.
 
 `→` marks a number that has been replaced. `≈` marks one that only looks like what was typed (0/O/Q, 1/I/L, 2/Z, 5/S, 6/G, 8/B).
 
+## How many can ship
+The last column of the results is a part's own stock. For a number marked `→`, it answers "how many can you send me?" instead:
+
+| Column | |
+|-|-|
+| `4 can ship` | The most that you can send today, from its leftover stock and its replacements together. One set counts as one. Its page is headed "Can ship today: 4 in all". |
+| `may ship` | Nothing can ship yet, but its page has an offer under "In stock, but depends on a detail". |
+| `none to ship` | Neither. |
+
+The row's group, mark and reason are still about the old number itself, so a `✗` row can read `3 can ship`.
+
+A part that several offers need is only counted once, so the figure can be less than their sum. Two kits of 3 sets each, with bolts for only 4 sets between them, read `4 can ship`. The figure takes the best mix of offers, and the page doesn't say which that is. If ordering a set lowers the figure by more than one, it used parts that other offers needed: remove the line, and take fewer of that offer.
+
+A row that's slow to work out reads `counting…` for a moment, and the keys go on working.
+
 ## Choosing a vehicle or a detail
 Typing narrows the list to the names that have each word you typed. Case and spaces never count. The order is:
 
@@ -81,6 +96,8 @@ There's no file of allowed names, so the names in fitment.csv are only checked a
 ## When there are too many combinations
 The search for an opened number stops at 100 offers or 20,000 steps, and the page then says so. Each of the number's own notices that can ship just as it's written, with no further replacing, is still under "Can ship today", as far as the 100 have room. Anything else may be missed, even if it's in stock: a kit that takes a second notice, or one that depends on a detail. Open the newer numbers, or give the detail, to see more.
 
+The figure for how many can ship only counts the offers on the page. The search for their best mix stops too, at 1,000 steps or if its numbers grow too large, which has only been seen with dozens of offers that share parts every which way, or with enormous quantities. In either case the figure can still be sent, and both the row and the page warn that there may be more.
+
 ## What's proved
 The proofs start from the rows as they were read and the answer that was chosen, and stop at the values that the screen is drawn from.
 
@@ -108,6 +125,10 @@ The proofs start from the rows as they were read and the answer that was chosen,
 - The offers on an opened page are those of its own number, which stays open through an answer, or a reload that still lists it. That Enter opens the highlighted number is only tested.
 - The results and offers that the screen is drawn from are never left over from an earlier car or catalog.
 
+**How many can ship**
+- The list and the opened page have the same figure for a number, and it's never left over from an earlier car, catalog or order.
+- That many sets, of the page's offers that can ship today, can all be taken from the free stock at once. It's never less than any one of those offers has, and is 0 if there are none. That no mix has more, and the choice between `may ship` and `none to ship`, are only tested.
+
 **Orders**
 - After a line is added or removed, a reload or a placing, the stock that results and offers are worked out from is the loaded stock less what the lines need, and never below 0. A search or an answer doesn't change that, and a new call frees the lines' parts. That loading takes off what placed orders hold is only tested.
 - Adding to the order, a search, an answer, a reload and a refused placing never change a line's parts, and removing a line leaves the others as they were. The pick list has each part that the lines need, once, with its total.
@@ -124,12 +145,14 @@ Catalogs of up to 12 parts are drawn at random, and saved in the ways that sprea
 
 - The catalog loads as it was written, with each condition, date, quantity and direction of a notice. One mistake in any row refuses it.
 - For a drawn car, a search gives the right parts in the right order. Each number has the right offers, with loops or without, and the lists have the right values to choose from.
-- All through a call that's typed key by key, the screen has the right headings, counts, marks, sets and stock, on the results and on an opened page.
+- All through a call that's typed key by key, the screen has the right headings, counts, marks, sets, stock and figures for how many can ship, on the results and on an opened page. Where there are too many mixes for the model to try, a figure is only checked to lie between the largest offer and their sum.
 - As lines are added, removed and placed, and the car and the stock change, the order has the right marks, shortages and pick list, and is placed just when it should be. Whether a line is still offered has only examples.
 
 On a simulated disk, several clerks place orders at once, each of a placing's calls fails in turn, and the power is cut at each of its writes.
 
-The rest of a list's order has a slow model too, and typed dates are tried in drawn years. Other tests draw ways of writing a list of names, pasted characters, stray quotes, damaged lines, and long text on the screen. They draw names and notices that are alike, and check just which lines are refused, with the rows shuffled. Where no notices share a part, they check that the best offer survives when there are very many. The wording of conditions and reasons, and the warnings, have only examples. Colors aren't tested. The scripts in test/ type into the built program, once with 200,000 parts and 600,000 fitting rows, which load in about a second and take about 450 MB. Placing an order there takes about two seconds, as a reload does. Another script has six copies of the program place an order at once.
+The best mix of up to six offers that share parts is compared with trying every mix. With large stocks, it's checked on kits whose answer is known, and with the offers shuffled.
+
+The rest of a list's order has a slow model too, and typed dates are tried in drawn years. Other tests draw ways of writing a list of names, pasted characters, stray quotes, damaged lines, and long text on the screen. They draw names and notices that are alike, and check just which lines are refused, with the rows shuffled. Where no notices share a part, they check that the best offer survives when there are very many. The wording of conditions and reasons, and the warnings, have only examples. Colors aren't tested. The scripts in test/ type into the built program, once with 200,000 parts and 600,000 fitting rows, which load in about a second and take about 450 MB. Placing an order there takes about two seconds, as a reload does. Its list starts with a chain of 5,000 notices, where a new screenful of figures takes 20 to 50 ms. Another script has six copies of the program place an order at once.
 
 ## The code
-The rules are in src/fit.stet, kit.stet, offer.stet and supply.stet, with prospect.stet to say which kits to try first. Searching is in search.stet and pattern.stet. questions.stet has the lists of vehicles and values. order.stet has the call's lines, judgment.stet judges them, and placing.stet saves them. load.stet reads the files, glossary.stet compares their names, app.stet has the state of the interface, and the view files draw it. supply_proof.stet shows why no kit is left out. paper.tests draws catalogs, and caller.tests and boxes.tests have their slow models. NOTES.md has the open questions and the finer rules.
+The rules are in src/fit.stet, kit.stet, offer.stet and supply.stet, with prospect.stet to say which kits to try first. tally.stet says how many can ship in all, by the mix that packing.stet takes and tableau.stet proposes. Searching is in search.stet and pattern.stet. questions.stet has the lists of vehicles and values. order.stet has the call's lines, judgment.stet judges them, and placing.stet saves them. load.stet reads the files, glossary.stet compares their names, app.stet has the state of the interface, and the view files draw it. supply_proof.stet shows why no kit is left out. paper.tests draws catalogs, and caller.tests and boxes.tests have their slow models. NOTES.md has the open questions and the finer rules.

@@ -156,7 +156,9 @@ test "the list and the page agree, with loops of notices too" (seed: u64) {
   var rng = random.new(seed), written = paper.draw(edit rng, has_loops: true)
   samples.save(written.files(edit rng))
   var clerk = Counter()
-  _ = clerk.press(paper.one_of(edit rng, ["", "vka\rb2014-03-17\r"]))
+
+  // Escape closes the list of vehicles if this catalog has no Ka.
+  _ = clerk.press(paper.one_of(edit rng, ["", "vka\r{escape}b2014-03-17\r"]))
   for item in written.parts {
     if item.swaps.is_empty() { continue }
     _ = clerk.press("/{item.number}\r")

@@ -96,16 +96,18 @@ There's no file of allowed names, so the names in fitment.csv are only checked a
 ## When there are too many combinations
 The search for an opened number stops at 100 offers or 20,000 steps, and the page then says so. Each of the number's own notices that can ship just as it's written, with no further replacing, is still under "Can ship today", as far as the 100 have room. Anything else may be missed, even if it's in stock: a kit that takes a second notice, or one that depends on a detail. Open the newer numbers, or give the detail, to see more.
 
-The figure for how many can ship only counts the offers on the page. The search for their best mix stops too, at 1,000 steps or if its numbers grow too large, which has only been seen with dozens of offers that share parts every which way, or with enormous quantities. In either case the figure can still be sent, and both the row and the page warn that there may be more.
+The figure for how many can ship only counts the offers on the page. The search for their best mix stops too, at 1,000 steps or if its numbers grow too large, which is rare, but has been seen with 15 offers that share 8 parts, and with enormous quantities. In either case the figure can still be sent, and both the row and the page warn that there may be more.
 
 ## What's proved
-The proofs start from the rows as they were read and the answer that was chosen, and stop at the values that the screen is drawn from.
+The proofs start from the rows as they were read and the answer that was chosen, and stop at the values that the screen is drawn from. Drawing those values and their warnings, and that a key acts on what's highlighted, are only tested.
+
+They also take two different names to mean two different things. So what's proved about fitting, for a part, a kit or an order, needs the catalog to have one name for each vehicle and value. If one is renamed during a call, even by a hyphen or an accent, the car keeps the old name and a wrong part can fit. Give that answer again after the reload.
 
 **Loading**
 - If any row is found to have a mistake, the catalog doesn't load. In one that loads, each number leads to its own part. Reading a row, telling what's a mistake, and that a good catalog loads with all of its rows, are only tested. So is refusing two spellings, a list read as one name, or notices that differ only in punctuation.
 
 **The car**
-- A vehicle or value in a list is its first choice when it's typed in full, whatever else is listed. Which spellings count as the same name, and that Enter records the choice, are only tested.
+- A vehicle or value in a list is its first choice when it's typed in full, whatever else is listed. Which spellings count as the same name is only tested.
 - An answer changes only its own detail, except that changing or clearing the vehicle forgets the rest. A search or a reload keeps the car, and a new call forgets it. "Something else" rules out just the values in its list.
 
 **Fitting**
@@ -114,26 +116,33 @@ The proofs start from the rows as they were read and the answer that was chosen,
 - Any other part that depends on a detail always has a question to ask, and each is about an open condition of a row that could still fit.
 
 **Searching**
-- Each part that matches is listed once, in its group, and no other part is. With no number typed, no part that fits or might fit is hidden, except that a chosen vehicle's list leaves out the parts with no fitting data. A number that's typed in full, with no `?` or `*`, is listed as an exact match whatever the car, and the selection starts on the closest match. One with a `?` or a `*` that's typed just as it's printed is listed and selected. Which spellings count as the same number, such as those in another case or with other spaces, and what part of a number matches, are only tested.
+- Each part that matches is listed once, in its group, and no other part is. The selection starts on the closest match. What counts as a match for part of a number, or for a description, is only tested.
+- With no number typed, no part that fits or might fit is hidden, except that a chosen vehicle's list leaves out the parts with no fitting data.
+- A number that's typed just as it's printed is listed, whatever the car. If it has a `?` or a `*`, it's selected ahead of the numbers that those signs match. That case, spaces and punctuation don't count is only tested.
 
 **Replacements**
 - An offered kit is reached from the opened number by the catalog's notices, each followed from old to new. A number that no notice replaces is only offered as itself.
 - A kit has every part that its notices call for. Quantities multiply along a chain, and add up for a shared part. A kit's quantity is exactly the number of complete sets in stock.
 - A kit fits exactly when all of its parts fit, whatever the old number does. It can ship today exactly when it fits and a whole set is in stock, and is only ruled out if one of its parts is. If it depends on a detail, it has a question to ask, unless all that it lacks is fitting data.
-- Every kit that the notices lead to and that's in stock is offered, counting those in which each number is replaced at most once and doesn't come back. The proof leaves out a list that was cut short, and a *tangle*: a loop of notices in which the search finds that going back would give a new kit, as when two parts of one kit stand in for each other. Neither happens to a number that has no notices. For other numbers, it's only tested that nothing but a loop counts as a tangle, and that a list is only cut short at its limits. So are the offers in a tangle.
-- If one of the opened number's own notices can ship as it's written, the first offer can ship today, even in a tangle or a list that was cut short. That each such notice is itself in those lists is only tested.
-- The offers on an opened page are those of its own number, which stays open through an answer, or a reload that still lists it. That Enter opens the highlighted number is only tested.
+- Every kit that the notices lead to and that's in stock is offered. That doesn't count a set that mixes old and new stock of one part, or that goes back to a number that it has replaced. The proof leaves out two cases, and neither can happen to a number that has no notices:
+  - A list that was cut short, which may miss kits. That this only happens at the limits above is only tested.
+  - A *tangle*: a loop of notices that gives new kits, as when two parts of one kit stand in for each other. Its offers are only tested, and so is that nothing but a loop counts as one.
+- If one of the opened number's own notices can ship as it's written, the first offer can ship today, even in a tangle or a list that was cut short. That every such notice is then among the offers is only tested.
+- The offers on an opened page are those of its own number, which stays open through an answer, or a reload that still lists it.
 - The results and offers that the screen is drawn from are never left over from an earlier car or catalog.
 
 **How many can ship**
 - The list and the opened page have the same figure for a number, and it's never left over from an earlier car, catalog or order.
-- That many sets, of the page's offers that can ship today, can all be taken from the free stock at once. It's never less than any one of those offers has, and is 0 if there are none. That no mix has more, and the choice between `may ship` and `none to ship`, are only tested.
+- The figure is never too high: that many sets, from the page's offers that can ship today, can all be taken from the free stock at once. It's 0 if there's no such offer.
+- It's at least as large as the largest of those offers. That it adds them up to their best mix is only tested, as is the choice between `may ship` and `none to ship`. If the page was cut short, the figure can be far too low.
 
 **Orders**
-- After a line is added or removed, a reload or a placing, the stock that results and offers are worked out from is the loaded stock less what the lines need, and never below 0. A search or an answer doesn't change that, and a new call frees the lines' parts. That loading takes off what placed orders hold is only tested.
+- Results and offers only use the stock that your own lines leave, which is never below 0. That holds after a line is added or removed, a search, an answer, a reload or a placing. A new call frees the lines' parts.
+- That placed orders hold their parts is only tested, both for those in orders.csv and for the one that you've just placed. The stock in these rules is what the program finds that they leave.
 - Adding to the order, a search, an answer, a reload and a refused placing never change a line's parts, and removing a line leaves the others as they were. The pick list has each part that the lines need, once, with its total.
-- A line is `✓` and not short exactly when each of its parts is listed, fits, and has enough loaded stock for the whole order. By how many it's short, and whether it's still offered, are only tested.
-- An order is only saved if it has a line, and each of its parts fits and has enough stock in the files as they were just loaded. The save is told to replace only the very orders.csv that was loaded, and by a text that starts with all of it. No other code writes a file. That the new rows are the pick list, that a good order is placed, and that the save is whole and keeps two clerks apart, are only tested.
+- A line is `✓` and not short exactly when each of its parts is listed, fits, and has enough stock for the whole order. By how many it's short, and whether it's still offered, are only tested.
+- An order is only saved if it has a line, and each of its parts fits and has enough stock in the files as they were just loaded. That a good order is placed, and that its rows are the pick list, are only tested.
+- Placing only asks to save an orders.csv that starts with all of the one it loaded, and only if that file hasn't changed since. No other code writes a file. That the save is then whole, and keeps two clerks apart, is only tested.
 
 ## What's checked as it runs
 Any write to a file other than orders.csv is denied, by the limits in package.stet.

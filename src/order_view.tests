@@ -481,3 +481,56 @@ test "whichever call of the disk fails, the lines are emptied just if the order 
   expect screen.contains("|Not placed") != is_saved
   expect clerk.app.order.lines.size == if is_saved { 0 } else { 2 }
 }
+
+const diesel_pump = "vvela\rb2015\r/wp3020\r\ra2.0 diesel\r"
+
+test "an engine that the catalog has respelled is asked again" {
+  run_as_written()
+  var clerk = Counter()
+  expect clerk.shows(diesel_pump).contains("|✗ This number doesn't fit")
+  samples.rewrite("fitment.csv", "2.0 diesel", "2.0-diesel")
+  screen = clerk.shows("r")
+  expect screen.contains(
+    "|WP-3020 Water pump, metal impeller|? This number might fit: needs Engine.|"
+  )
+  expect screen.contains("|Car Norda Vela · Built: 2015|Ask again: Engine|")
+
+  answered = clerk.shows("a2.0-diesel\r")
+  expect answered.contains("|✗ This number doesn't fit") and not answered.contains("Ask again")
+}
+
+test "the engine stays if only its case or spaces change, or if the reload fails" {
+  run_as_written()
+  var clerk = Counter()
+  _ = clerk.shows(diesel_pump)
+  (engine, stock, keys): (Text, Int, Text) =
+    each(("2.0 DIESEL", 4, "r"), ("2.0diesel", 4, "r"), ("2.0-diesel", -1, "r{escape}"))
+  samples.rewrite("fitment.csv", "2.0 diesel", engine)
+  samples.rewrite("stock.csv", "WP-3020,4", "WP-3020,{stock}")
+  screen = clerk.shows(keys)
+  expect screen.contains("|✗ This number doesn't fit") and not screen.contains("Ask again")
+}
+
+test "placing forgets a renamed engine before it judges the lines" {
+  run_as_written()
+  var clerk = Counter()
+  expect clerk.shows("vvela\r/wp3020\r\ra1.6 petrol\ro1\rd{down.repeat(3)}\r2.0 diesel\rp")
+    .contains("|✗ 1 set for WP-3020|")
+
+  samples.rewrite("fitment.csv", "2.0 diesel", "2.0 TDI")
+  screen = clerk.shows("\rAnn\r")
+  expect screen.contains("|Not placed: ") and not Fs.files.has("shop/orders.csv")
+  expect screen.contains("|? 1 set for WP-3020|") and screen.contains("|Ask again: Engine|")
+  expect clerk.shows("d{down.repeat(3)}\r1.6 petrol\r\rAnn\r").contains("|Placed as order 1.|")
+}
+
+test "a vehicle that the catalog has respelled is forgotten with its details, and the lines stay" {
+  run_as_written()
+  var clerk = Counter()
+  _ = clerk.shows("vvela\rb2014-03-20\r/bt1240\r\ro2\r/\r")
+  samples.rewrite("fitment.csv", "Norda Vela", "Norda Véla")
+  screen = clerk.shows("r")
+  expect screen.contains("|✓ Fits: 1 ? Depends on a detail: 23 ✗ Doesn't fit: 0|")
+  expect screen.contains("|Car Vehicle not known|Ask again: Vehicle|")
+  expect clerk.shows("p").contains("|✓ 2 sets for BT 12.40|")
+}

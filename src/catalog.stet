@@ -1,5 +1,5 @@
 // What the distributor knows about its parts.
-import ./fit { Listing }
+import ./fit { Answer, Car, Listing, Name }
 import ./spelling { Spellings, search_key }
 
 pub type PartId = index of Catalog.parts
@@ -34,6 +34,7 @@ pub spec fn Part.is_printed_as(self, text: Str) -> Bool {
 pub data Catalog {
   parts: List<Frozen<Part>> = [],  // shared, so that a copy with other stock is cheap
   ids_by_key: Map<Text, PartId> = Map(),
+  values: Map<Name, Set<Name>> = Map(),  // that the listings give each detail, for any vehicle
   spellings: Spellings = Spellings.new(),
   last_order: Int = 0,  // the largest number of a placed order
 }
@@ -45,6 +46,23 @@ pub spec fn Catalog.is_indexed(self) -> Bool {
 }
 
 pub fn Catalog.find(self, key: Str) -> read Part? { @parts[try @ids_by_key.get(key)].value }
+
+pub fn Catalog.gives(self, detail: Name, value: Name) -> Bool {
+  @values.get(detail) is some(given) and given.has(value)
+}
+
+// A value that the catalog doesn't give may be one of its own under another name, so nothing can be
+// judged by it.
+pub fn Catalog.knows(self, detail: Name, answer: Answer) -> Bool {
+  match answer {
+    :exactly(value) => @gives(detail, value)
+    :other_than(_) => true
+  }
+}
+
+pub fn Catalog.knows_car(self, car: Car) -> Bool {
+  car.answers.all((detail, answer) => @knows(detail, answer))
+}
 
 // Returns the catalog as if its stock were only what's left once these parts are set aside.
 pub fn Catalog.without(self, held: Amounts) -> Catalog {

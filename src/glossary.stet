@@ -30,6 +30,15 @@ pub fn Glossary.add(edit self, role: Role, name: Name, text: Str) {
   _ = @spellings.add(text)
 }
 
+pub fn Glossary.values(self) -> Map<Name, Set<Name>> {
+  var values = Map<Name, Set<Name>>()
+  for role, names in @mentions {
+    if role is :value_of(detail) { values[detail] = Set.of(names.keys()) }
+  }
+
+  values
+}
+
 pub fn Glossary.problems(self) -> List<Problem> {
   var problems = List<Problem>()
   for role, names in @mentions { problems += problems_among(names, role) }

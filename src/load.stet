@@ -91,6 +91,7 @@ pub fn from_files(files: Files) -> Catalog {
   }
 
   if not problems.is_empty() { fail Refused(problems) }
+  catalog.values = glossary.values()
   catalog.spellings = glossary.spellings
   catalog
 }

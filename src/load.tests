@@ -1,5 +1,5 @@
 import random
-import ./fit { Listing }
+import ./fit { Listing, Name }
 import ./paper { Item, Paper, Row, plain }
 import ./samples { files_with, problems_in }
 
@@ -170,6 +170,23 @@ test "a valid catalog loads as it was written, however it was saved" (seed: u64)
     expect part.number == item.number
     expect loaded_facts(catalog, part) == written_facts(written, item)
   }
+}
+
+test "a catalog gives each detail just the values that its rows allow or exclude" (seed: u64) {
+  var rng = random.new(seed), expected = Map<Name, Set<Name>>()
+  written = paper.draw(edit rng, has_loops: false)
+  for row in written.parts.flat_map(item => item.rows) {
+    for vehicle in row.vehicles {
+      _ = expected.get_or_insert(Name("vehicle"), Set()).add(Name(plain(vehicle)))
+    }
+
+    for demand in row.demands {
+      values = demand.values.map(value => Name(plain(value)))
+      expected.get_or_insert(Name(plain(demand.detail)), Set()).extend(values)
+    }
+  }
+
+  expect from_files(written.files(edit rng)).values == expected
 }
 
 // Each has a column's position, and something that mustn't be written there.

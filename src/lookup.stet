@@ -17,6 +17,11 @@ pub type Lookup {
   pub readonly opened: Opened? = none,
   pub readonly tallies: Frozen<Map<PartId, Tally>>,  // for the numbers that have been on the screen
 }
+  // No part is judged by a vehicle or a value that the catalog doesn't name.
+  claim every detail, answer in @car.answers {
+    if answer is :exactly(value) { @catalog.gives(detail, value) }
+  }
+
   // No result is left over from an earlier car or catalog.
   claim every hit in @hits.value {
     Int(hit.part) < @catalog.parts.size

@@ -62,6 +62,7 @@ pub fn place(folder: Path, wanted: Order, car: Car, caller: Str) -> Attempt {
 
 spec fn can_be_filled(wanted: Order, catalog: Catalog, car: Car) -> Bool {
   not wanted.lines.is_empty()
+    and catalog.knows_car(car)
     and every line in wanted.lines { judgment.can_be_filled(line, wanted, catalog, car) }
 }
 

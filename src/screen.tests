@@ -382,3 +382,61 @@ test "the offers, the order and what's placed are the model's, all through a day
     check_results(counter.press("\x1b/\r{reload}"), left_by(lines, written), asking, "")
   }
 }
+
+fn renamed(name: Str, changed: [Text]) -> Text {
+  if changed.has(name) { "{name}-" } else { name }
+}
+
+// Respells these vehicles, details and values in every row.
+fn rename(edit written: Paper, changed: [Text]) {
+  for edit item in written.parts {
+    for edit row in item.rows {
+      row.vehicles = row.vehicles.map(name => renamed(name, changed))
+      for edit demand in row.demands {
+        demand.detail = renamed(demand.detail, changed)
+        demand.values = demand.values.map(name => renamed(name, changed))
+      }
+    }
+  }
+}
+
+fn asked_again(screen: [Text]) -> List<Text> {
+  line = screen.first_where(each => each.starts_with("Ask again: ")) else return []
+  line.trim_prefix("Ask again: ").split_text(", ").map(detail => "{detail}")
+}
+
+test "whichever names change, all is judged by the answers that the catalog still names" (
+  seed: u64,
+) {
+  run_as_written()
+  var rng = random.new(seed), written = publish(edit rng), asking = Caller {}
+  var counter = Counter(), lines = List<Wanted>()
+  for _ in 0..8 {
+    _ = counter.press(answer(edit rng, edit asking))
+    if rng.chance(0.3) {
+      order_something(edit rng, edit counter, edit lines, written, asking)
+    }
+  }
+
+  names = paper.vehicles + paper.details.flat_map(((detail, values)) => values + [detail])
+  changed = names.filter(_ => rng.chance(0.3))
+  rename(edit written, changed)
+  samples.save(written.files(edit rng))
+  lost = asking.answers.keys()
+    .filter(detail => { changed.has(detail) or changed.has(asking.answers[detail]) })
+
+  asking.answers.retain((detail, _) => not lost.has(detail))
+  if lost.has("Vehicle") { asking = Caller {} }
+
+  (before, is_placing) = (copy Fs.files["shop/orders.csv"], rng.chance(0.5))
+  screen = counter.read_whole(if is_placing { "p\rAnn\r" } else { "pr" })
+  is_placed = is_placing and not lines.is_empty() and lines.all(line => {
+    line.contents.all((at, _) => asking.on_part(written.parts[at]) == :fits)
+  })
+
+  expect (Fs.files["shop/orders.csv"] != before) == is_placed
+  if is_placed { (written, lines) = (left_by(lines, written), []) }
+  _ = check_order(screen, lines, written, asking)
+  check_results(counter.press("\x1b/\r"), left_by(lines, written), asking, "")
+  expect asked_again(screen).sorted() == lost.sorted()
+}

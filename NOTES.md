@@ -27,6 +27,7 @@
 20. No file of the catalog but orders.csv is ever written.
 21. The list and the opened page give the same figure for how many can ship for a number.
 22. That figure is never left over from an earlier car, catalog or order.
+23. No part is judged, and no order is placed, by a recorded vehicle or value that the loaded catalog doesn't name.
 
 ## Other rules
 - Only the parts that ship have to fit. If A is replaced by B and B by C, then C is judged by its own conditions, whatever those of A and B say.
@@ -52,6 +53,7 @@
 - fitment.csv and replacements.csv can't have extra columns, which could hold conditions. The other three files can.
 - A build date such as 3/4/2014 or 03/14 is refused as ambiguous.
 - Changing or clearing the vehicle forgets the car's other details.
+- "Ask again" names a detail until it's answered, even by "not known", or until the vehicle is changed or the call ends. One that's no longer in the list of details goes with the next vehicle or value that's given. An answer that was only forgotten along with the vehicle isn't named.
 - "Something else" rules out only the values that were listed when it was chosen.
 - Offers are alternatives that may share stock, so their quantities don't add up. A replaced number's figure is the most sets that its offers under "Can ship today" can make at once.
 - Each replaced number's figure is worked out as if it alone were ordered, so two rows may count the same stock.
@@ -60,7 +62,7 @@
 - A replaced number with too little stock only shows in the trail of notices.
 - Notices may form a loop. One that would bring a number back from its own replacements isn't followed. If it leads to a number that another branch of the kit has replaced, that number is replaced in the same way.
 - Nested alternatives multiply, so the search stops at 100 offers or 20,000 steps, trying first what looks most shippable. A second route to the same parts, which only matters in some loops, is tried last. The screen says so when it stops early, or when a quantity is too large to count, and then lists the number's own notices below the offers.
-- The stock and other clerks' orders are as they were at the last load. Their unplaced lines hold nothing here. A reload, which placing also does, keeps the call. If it fails, the earlier catalog stays in use, and the title row says so until one succeeds.
+- The stock and other clerks' orders are as they were at the last load. Their unplaced lines hold nothing here. A reload, which placing also does, keeps the call, less the answers that rule 23 has it forget. If it fails, the earlier catalog stays in use, and the title row says so until one succeeds.
 - A line knows its numbers and notices as the catalog does, so a number that's punctuated anew is the same part, and a notice that's punctuated anew has gone.
 - If the same parts are added to a line that's "no longer offered", as when their notice has been renamed, the line follows the notices of the offer that was just chosen. So it's offered again.
 - A line's part that has left the catalog has no fitting data and no stock, so it's `?` and short too. It comes last in the pick list.

@@ -64,6 +64,11 @@ Within each of the first two groups, names for which that also holds with the pu
 
 So a listed name that's typed in full is always the one recorded. Part of a name can't always settle which is meant: `1.6` highlights 1.6 8V, though the car may be a 1.6 16V. Look at the highlight before you press Enter, or type the rest.
 
+## When a name changes during a call
+A reload that succeeds, placing's too, forgets a vehicle that the catalog no longer names, and a value that it no longer gives that detail for any vehicle. Case and spaces don't count, and the new name is never guessed. The screen names each such answer, as in `Ask again: Engine`. Forgetting the vehicle forgets the rest. Otherwise every other answer stays, "something else" too. Lines stay, and are judged by the answers that are left, before anything is saved.
+
+A name that's changed in only some rows isn't noticed. The catalog then has both names, and takes them for different things, so a wrong part can fit.
+
 ## Orders
 Your lines hold their parts, and so do placed orders that haven't shipped. Every stock and number of sets on the screen is what they leave. Another clerk's orders count from your next reload, and their unplaced lines don't count.
 
@@ -101,14 +106,15 @@ The figure for how many can ship only counts the offers on the page. The search 
 ## What's proved
 The proofs start from the rows as they were read and the answer that was chosen, and stop at the values that the screen is drawn from. Drawing those values and their warnings, and that a key acts on what's highlighted, are only tested.
 
-They also take two different names to mean two different things. So what's proved about fitting, for a part, a kit or an order, needs the catalog to have one name for each vehicle and value. If one is renamed during a call, even by a hyphen or an accent, the car keeps the old name and a wrong part can fit. Give that answer again after the reload.
+They also take two different names to mean two different things. So what's proved about fitting, for a part, a kit or an order, needs the catalog to have one name for each vehicle and value.
 
 **Loading**
 - If any row is found to have a mistake, the catalog doesn't load. In one that loads, each number leads to its own part. Reading a row, telling what's a mistake, and that a good catalog loads with all of its rows, are only tested. So is refusing two spellings, a list read as one name, or notices that differ only in punctuation.
 
 **The car**
 - A vehicle or value in a list is its first choice when it's typed in full, whatever else is listed. Which spellings count as the same name is only tested.
-- An answer changes only its own detail, except that changing or clearing the vehicle forgets the rest. A search or a reload keeps the car, and a new call forgets it. "Something else" rules out just the values in its list.
+- An answer changes only its own detail, except that changing or clearing the vehicle forgets the rest. A search keeps the car, and a new call forgets it. "Something else" rules out just the values in its list.
+- A reload forgets just the vehicle and values that the new catalog doesn't name, or the whole car if the vehicle is among them. An order is only saved if it fits by the answers that are left. Collecting the catalog's names from its rows, and "Ask again", are only tested.
 
 **Fitting**
 - A part only fits if every condition of one of its rows is answered and met. However the missing details turn out, neither "fits" nor "doesn't fit" was wrong. An exact answer always settles its condition.
@@ -147,7 +153,7 @@ They also take two different names to mean two different things. So what's prove
 ## What's checked as it runs
 Any write to a file other than orders.csv is denied, by the limits in package.stet.
 
-A notice is only applied to a kit that has its old number, no kit is empty, and one notice's quantities are never too large to count. If any of those failed, the key would be undone and the last row would say so.
+The catalog names the vehicle and every value that parts are judged by. A notice is only applied to a kit that has its old number, no kit is empty, and one notice's quantities are never too large to count. If any of those failed, the key would be undone and the last row would say so.
 
 ## What's only tested
 Catalogs of up to 12 parts are drawn at random, and saved in the ways that spreadsheets do. These are compared with slow models that share no code with the program:

@@ -38,6 +38,9 @@ pub data App {
   choice: Size = 0,           // selected in a dialog
   problems: List<Text> = [],  // why the last reload failed, until one succeeds
   is_reloaded: Bool = false,  // for a moment after one succeeds
+
+  // The details whose answers a reload forgot, with their spellings, which it may have lost too.
+  to_ask_again: Map<Name, Text> = Map(),
 }
 
 pub fn App.new(take catalog: Catalog) -> App {
@@ -130,7 +133,13 @@ pub fn App.set_detail(edit self, name: Name, answer: Answer?) {
   claim identical(@lookup.car, questions.with_answer(old @lookup.car, name, answer))
   claim @holds_the_same_as(old self)
 
+  if questions.is_another_car(@lookup.car, name, answer) { @to_ask_again.clear() }
   @set_car(questions.with_answer(@lookup.car, name, answer))
+
+  // A detail that has left the list can't be answered, so its reminder goes with any answer.
+  @to_ask_again.retain((detail, _) => {
+    detail != name and questions.all(@lookup.catalog.value, @lookup.car).has(:detail(detail))
+  })
 
   // With no number typed, another vehicle brings another list, which starts at its top.
   if name == fit.vehicle and @lookup.typed.is_empty() { @selected = 0 }
@@ -139,11 +148,17 @@ pub fn App.set_detail(edit self, name: Name, answer: Answer?) {
 fn App.set_car(edit self, take car: Car) { @search_again(@lookup.catalog, car) }
 
 pub fn App.replace_catalog(edit self, take catalog: Catalog) {
-  claim identical(@catalog.value, catalog) and identical(@lookup.car, old @lookup.car)
+  claim identical(@catalog.value, catalog)
+  claim identical(@lookup.car, questions.known_to(catalog, old @lookup.car))
   claim @shows_free_stock() and identical(@order, old @order)
 
+  for detail, answer in @lookup.car.answers {
+    if not catalog.knows(detail, answer) { @to_ask_again[detail] = @catalog.spellings.of(detail) }
+  }
+
+  known = questions.known_to(catalog, @lookup.car)
   @catalog = Frozen.of(catalog)
-  @count_free_stock()
+  @search_again(@with_free_stock(), known)
   @problems.clear()
   @is_reloaded = true
 }
@@ -189,7 +204,8 @@ pub fn App.remove_line(edit self) {
 pub fn App.ask_for_caller(edit self) { @open_dialog(:caller(is_refused: false)) }
 
 pub fn App.finish_placing(edit self, take attempt: Attempt) {
-  claim @shows_free_stock() and identical(@lookup.car, old @lookup.car)
+  claim @shows_free_stock()
+  claim identical(@lookup.car, questions.known_to(attempt.catalog, old @lookup.car))
   claim if attempt.outcome.is_placed() {
     @order.lines.is_empty()
   } else {
@@ -214,15 +230,11 @@ spec fn App.holds_the_same_as(self, other: App) -> Bool {
     and identical(@lookup.catalog, other.lookup.catalog)
 }
 
-fn App.count_free_stock(edit self) {
-  free = if @order.lines.is_empty() {
-    @catalog
-  } else {
-    Frozen.of(@catalog.without(@order.totals()))
-  }
-
-  @search_again(free, @lookup.car)
+fn App.with_free_stock(self) -> Frozen<Catalog> {
+  if @order.lines.is_empty() { @catalog } else { Frozen.of(@catalog.without(@order.totals())) }
 }
+
+fn App.count_free_stock(edit self) { @search_again(@with_free_stock(), @lookup.car) }
 
 // The selection follows its part into whichever group that now belongs to. Parts are matched by
 // number, since an id only has a meaning in its own catalog.

@@ -60,6 +60,7 @@ fn tally_for(catalog: Catalog, car: Car, part: PartId) -> Tally {
 }
 
 pub fn Lookup.new(take catalog: Frozen<Catalog>, take car: Car, take typed: Text) -> Lookup {
+  require catalog.knows_car(car)
   claim identical(result.catalog, catalog) and identical(result.car, car) and result.typed == typed
   claim result.opened is none
 

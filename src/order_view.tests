@@ -534,3 +534,45 @@ test "a vehicle that the catalog has respelled is forgotten with its details, an
   expect screen.contains("|Car Vehicle not known|Ask again: Vehicle|")
   expect clerk.shows("p").contains("|✓ 2 sets for BT 12.40|")
 }
+
+test "each forgotten answer is named until it's given, or the car or the call changes" {
+  run_as_written()
+  var clerk = Counter()
+  _ = clerk.shows("{diesel_pump}/wb6150\rayes\r")
+  samples.rewrite("fitment.csv", "2.0 diesel", "2.0 TDI")
+  samples.rewrite("fitment.csv", "ABS = yes", "ABS = fitted")
+  expect clerk.shows("rrb{erase_line}2016\rv\r").contains("|Ask again: Engine, ABS|")
+  expect clerk.shows(each("afitted\r", "a\r")).contains("|Ask again: Engine|")
+  expect not clerk.shows(each("/wp3020\ratdi\r", "vkite\r", "n")).contains("Ask again")
+}
+
+test "an engine that's renamed along with the vehicle is still to ask once that's given" {
+  run_as_written()
+  var clerk = Counter()
+  _ = clerk.shows("d{down.repeat(3)}\r2.0 diesel\rvvela\r")
+  samples.rewrite("fitment.csv", "2.0 diesel", "2.0 TDI")
+  samples.rewrite("fitment.csv", "Norda Vela", "Norda Véla")
+  expect clerk.shows("r").contains("|Ask again: Vehicle, Engine|")
+  expect clerk.shows("vvela\r").contains("|Car Norda Véla|Ask again: Engine|")
+}
+
+test "a renamed detail is named as it was, until the next answer" {
+  run_as_written()
+  var clerk = Counter()
+  _ = clerk.shows(diesel_pump)
+  samples.rewrite("fitment.csv", "Engine", "Motor")
+  screen = clerk.shows("r")
+  expect screen.contains("|Ask again: Engine|") and screen.contains("might fit: needs Motor.|")
+  expect not clerk.shows("a2.0 diesel\r").contains("Ask again")
+}
+
+test "something else stays, and so does a value that only another vehicle still has" {
+  run_as_written()
+  var clerk = Counter()
+  _ = clerk.shows("{diesel_pump}/wb6150\ra{down.repeat(3)}\r")
+  samples.rewrite("fitment.csv", "2.0 diesel", "2.0 TDI")
+  samples.rewrite("fitment.csv", "Gearbox = manual", "Engine = 2.0 diesel")
+  samples.rewrite("fitment.csv", "ABS = yes", "ABS = fitted")
+  expect clerk.shows("r").contains(" · Engine: 2.0 diesel · ABS: something else|Number ")
+  expect clerk.highlighted().starts_with("? WB-6150")
+}

@@ -7,6 +7,7 @@ import ./fit { Car }
 import ./judgment
 import ./load
 import ./order { Order }
+import ./questions
 import ./sheet { Sheet }
 
 // Another clerk only has the file for a moment, unless their program is suspended just then.
@@ -36,17 +37,19 @@ pub data Attempt { outcome: Outcome, catalog: Catalog }
 pub fn place(folder: Path, wanted: Order, car: Car, caller: Str) -> Attempt {
   claim never uses files except [files.read, save]
 
-  // Nothing is saved unless every part fits and is free, by the very orders that it's added to.
+  // Nothing is saved unless every part fits and is free, by the very orders that it's added to, and
+  // by just the answers that these files know.
   claim before save(_, was, _, _) {
     last load.from_files(files) returned loaded
       and files.orders == was
-      and can_be_filled(wanted, loaded, car)
+      and can_be_filled(wanted, loaded, questions.known_to(loaded, car))
   }
 
   loop {
     files = load.read_files(folder)
     catalog = load.from_files(files)
-    if refusal(wanted, catalog, car) is some(outcome) { return Attempt { outcome, catalog } }
+    known = questions.known_to(catalog, car)
+    if refusal(wanted, catalog, known) is some(outcome) { return Attempt { outcome, catalog } }
     number = catalog.last_order.checked_add(1)
       else return Attempt { outcome: :not_saved("no order number is left"), catalog }
 
@@ -67,6 +70,7 @@ spec fn can_be_filled(wanted: Order, catalog: Catalog, car: Car) -> Bool {
 }
 
 fn refusal(wanted: Order, catalog: Catalog, car: Car) -> Outcome? {
+  proved require catalog.knows_car(car)
   claim if result is none { can_be_filled(wanted, catalog, car) }
 
   if wanted.lines.is_empty() { return :no_lines }

@@ -104,6 +104,10 @@ fn rank(answer: Answer?, typed: Forms) -> Rank {
   if listed.bare.contains(typed.bare) { :piece } else { :scattered }
 }
 
+pub fn is_another_car(car: Car, detail: Name, answer: Answer?) -> Bool {
+  detail == fit.vehicle and car.answers.get(detail) is some(was) and answer != was
+}
+
 // Returns the car with this answer. Another vehicle is another car, so nothing else is carried
 // over.
 pub fn with_answer(car: Car, detail: Name, answer: Answer?) -> Car {
@@ -116,8 +120,7 @@ pub fn with_answer(car: Car, detail: Name, answer: Answer?) -> Car {
     }
   }
 
-  is_another_car = detail == fit.vehicle and car.answers.get(detail) is some(was) and answer != was
-  var next = if is_another_car { Car {} } else { car }
+  var next = if is_another_car(car, detail, answer) { Car {} } else { car }
   if answer is some(given) {
     next.answers[detail] = given
   } else {
@@ -125,4 +128,30 @@ pub fn with_answer(car: Car, detail: Name, answer: Answer?) -> Car {
   }
 
   next
+}
+
+// Returns the car without the answers that the catalog doesn't know.
+pub fn known_to(catalog: Catalog, car: Car) -> Car {
+  claim catalog.knows_car(result)
+
+  // Forgetting the vehicle forgets the rest. Otherwise every other answer stays.
+  claim if car.answers.get(fit.vehicle) is some(:exactly(was))
+      and not catalog.gives(fit.vehicle, was) {
+    result.built is none and result.answers.is_empty()
+  } else {
+    result.built == car.built and every detail: Name {
+      result.answers.get(detail) == match car.answers.get(detail) {
+        some(:exactly(value)) if not catalog.gives(detail, value) => none
+        else => car.answers.get(detail)
+      }
+    }
+  }
+
+  if car.answers.get(fit.vehicle) is some(given) and not catalog.knows(fit.vehicle, given) {
+    return Car {}
+  }
+
+  var known = car
+  known.answers.retain((detail, answer) => catalog.knows(detail, answer))
+  known
 }

@@ -402,7 +402,7 @@ fn rename(edit written: Paper, changed: [Text]) {
 
 fn asked_again(screen: [Text]) -> List<Text> {
   line = screen.first_where(each => each.starts_with("Ask again: ")) else return []
-  line.trim_prefix("Ask again: ").split_text(", ").map(detail => "{detail}")
+  line.trim_prefix("Ask again: ").split_text(", ").map(paper.plain)
 }
 
 test "whichever names change, all is judged by the answers that the catalog still names" (
@@ -438,5 +438,5 @@ test "whichever names change, all is judged by the answers that the catalog stil
   if is_placed { (written, lines) = (left_by(lines, written), []) }
   _ = check_order(screen, lines, written, asking)
   check_results(counter.press("\x1b/\r"), left_by(lines, written), asking, "")
-  expect asked_again(screen).sorted() == lost.sorted()
+  expect asked_again(screen).sorted() == lost.map(paper.plain).sorted()
 }

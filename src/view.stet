@@ -21,6 +21,10 @@ pub fn show(edit app: App, folder: Path) {
     ui.text(car, style: looks.strong, width: :fill)
   })
 
+  if not app.to_ask_again.is_empty() {
+    ui.text(wording.ask_again(app.to_ask_again), style: Style { color: :yellow, bold: true })
+  }
+
   search_line(edit app)
   if app.is_order_shown {
     order_view.show(edit app)

@@ -59,6 +59,12 @@ pub fn whole_car(spellings: Spellings, car: Car) -> Text {
   facts.join(" · ")
 }
 
+// The vehicle comes first, since it decides what the others can be.
+pub fn ask_again(details: Map<Name, Text>) -> Text {
+  in_order = details.keys().sorted_by(name => name != fit.vehicle)
+  "Ask again: {in_order.map(name => details[name]).join(", ")}"
+}
+
 pub fn needs(spellings: Spellings, car: Car, questions: [Question]) -> Text {
   names: List<Text> = questions.map(question => match question {
     :build_date => if car.built is none { "build date" } else { "day of build" }

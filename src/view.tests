@@ -506,3 +506,18 @@ test "whatever else is listed, Enter opens a number that's typed as it's printed
     expect lines_with(catalog, "vvela\r/{typed.join("")}\r\r")[3] == number
   }
 }
+
+test "a year that no car has leaves the box open, and records nothing" {
+  typed = each("0314", "1403", "1899", "2100", "2104-03", "03/2104", "0314-03-20")
+  lines = lines_after("vvela\rb{typed}\r")
+  expect lines.has("Car Norda Vela") and lines.any(line => line.contains("Enter record"))
+}
+
+test "the first and last days that a car can have are recorded" {
+  expect selected_after("vvela\rb1900\r/bp4410\r").starts_with("✓ BP-4410")
+
+  var files = samples.demo_files()
+  files.fitment = files.fitment.replace("2014-03-17,,", "2014-03-17,{each("", "9999-12-31")},")
+  expect lines_with(load.from_files(files), "vvela\rb2099-12-31\r/bp4520\r")
+    .has("✓ BP-4520 Front brake pads, 300 mm 7 in stock")
+}

@@ -7,6 +7,9 @@ const separators = ascii_set("-/. ")
 // Reads 2014, 2014-03, 03/2014 or 2014-03-17. A date such as 3/4/2014 or 03/14 is refused, since
 // people mean different things by it.
 pub fn read(typed: Str) -> Period? {
+  // However it's written, no day of it is one that no car was built on.
+  claim if result is some(period) { 1900 <= period.first.year and period.last.year <= 2099 }
+
   fields = typed.split_in(separators).filter(field => not field.is_empty())
   match fields {
     [year] => Period { first: try day(year, "1", "1"), last: try day(year, "12", "31") }

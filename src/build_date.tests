@@ -33,3 +33,11 @@ test "a typed date means every day that the car could have been built on" (year:
     expect days("{year}{mark}{number}{mark}{length + 1}") is none
   }
 }
+
+test "in any form, a date is read just if its year is one that a car can have" {
+  for number in 0..=9999 {
+    year = number.zero_pad(4)
+    forms: List<Text> = [year, "{year}-03", "3/{year}", "{year}.12.31"]
+    for typed in forms { expect (read(typed) is not none) == (1900 <= number <= 2099) }
+  }
+}

@@ -51,7 +51,7 @@
 - A number or a notice's name that has both a line break and the file's separator is refused, as rows that stray quotes have joined. So is any cell of orders.csv that has a line break and a whole row's worth of separators.
 - A second stock row for a part, or a second row for it in one kit, is a mistake and isn't added up. So is a notice that replaces a number by itself.
 - fitment.csv and replacements.csv can't have extra columns, which could hold conditions. The other three files can.
-- A build date such as 3/4/2014 or 03/14 is refused as ambiguous.
+- A build date such as 3/4/2014 or 03/14 is refused as ambiguous. The limit on its year doesn't apply to the catalog's dates.
 - Changing or clearing the vehicle forgets the car's other details.
 - "Ask again" names a detail until it's answered, even by "not known", or until the vehicle is changed or the call ends. One that's no longer in the list of details goes with the next vehicle or value that's given. An answer that was only forgotten along with the vehicle isn't named.
 - "Something else" rules out only the values that were listed when it was chosen.

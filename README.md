@@ -36,6 +36,8 @@ Go on with that call.
 | `p` | Show the order. There the arrows select a line, PgUp and PgDn scroll, `x` removes the line, Enter places the order and Esc goes back. `v`, `b` and `d` still work. |
 | `n`, `r`, `q` | New call, reload the files, quit. With unplaced lines, `n` and `q` ask first, and `y` drops the lines. |
 
+A build date's year has to be from 1900 to 2099, so `0314` is refused, as `03/14` is. Four digits always mean a year: `1903` isn't March 2019.
+
 `→` marks a number that has been replaced. `≈` marks one that only looks like what was typed (0/O/Q, 1/I/L, 2/Z, 5/S, 6/G, 8/B).
 
 ## How many can ship
@@ -113,6 +115,7 @@ They also take two different names to mean two different things. So what's prove
 
 **The car**
 - A vehicle or value in a list is its first choice when it's typed in full, whatever else is listed. Which spellings count as the same name is only tested.
+- A typed build date is only accepted if it's within 1900 to 2099. That every such date is accepted, and means the right days, is only tested.
 - An answer changes only its own detail, except that changing or clearing the vehicle forgets the rest. A search keeps the car, and a new call forgets it. "Something else" rules out just the values in its list.
 - A reload forgets just the vehicle and values that the new catalog doesn't name, or the whole car if the vehicle is among them. An order is only saved if it fits by the answers that are left. Collecting the catalog's names from its rows, and "Ask again", are only tested.
 

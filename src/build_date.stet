@@ -4,6 +4,9 @@ import ./fit { Period }
 
 const separators = ascii_set("-/. ")
 
+// Any other four digits are a slip, such as 0314 for March 2014.
+type Year = Int where 1900 <= it <= 2099
+
 // Reads 2014, 2014-03, 03/2014 or 2014-03-17. A date such as 3/4/2014 or 03/14 is refused, since
 // people mean different things by it.
 pub fn read(typed: Str) -> Period? {
@@ -25,7 +28,8 @@ pub fn read(typed: Str) -> Period? {
 
 fn day(year: Str, month: Str, number: Str) -> Date? {
   if year.size != 4 { return none }
-  Date.of(try year.parse_digits(10), try month.parse_digits(10), try number.parse_digits(10))
+  built_in = try Year.of(try year.parse_digits(10))
+  Date.of(built_in, try month.parse_digits(10), try number.parse_digits(10))
 }
 
 fn whole_month(first: Date) -> Period { Period { first, last: first.year_month().last_day() } }

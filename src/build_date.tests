@@ -19,8 +19,6 @@ test "a date is shown as exactly as it was given" {
   expect read(typed).map(text) == typed
 }
 
-type Year = Int where 1886 <= it <= 9999
-
 test "a typed date means every day that the car could have been built on" (year: Year) {
   mark = each("-", "/", ".", " ")
   is_leap = year % 4 == 0 and (year % 100 != 0 or year % 400 == 0)

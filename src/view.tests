@@ -521,3 +521,34 @@ test "the first and last days that a car can have are recorded" {
   expect lines_with(load.from_files(files), "vvela\rb2099-12-31\r/bp4520\r")
     .has("✓ BP-4520 Front brake pads, 300 mm 7 in stock")
 }
+
+// The Vela's rows only name the turbo.
+fn turbo_and_plain() -> load.Files {
+  samples.files_with(["TURBO,Turbo,", "PLAIN,Plain,", "K,,"], fitment: [
+    "TURBO,Vela,,,Engine = 1.6 turbo",
+    "PLAIN,Vela,,,Engine != 1.6 turbo",
+    "K,Kite,,,Engine = 1.6",
+  ])
+}
+
+test "another vehicle's engine is only in the list while it's typed in full" {
+  (typed, expected): (Text, List<Text>) = each(
+    ("1.6", ["1.6", "1.6 turbo"]),
+    ("16", ["1.6", "1.6 turbo"]),
+    ("1", ["1.6 turbo"]),
+    ("1.6 t", ["1.6 turbo"]),
+    ("", ["not known", "1.6 turbo", "something else"]),
+  )
+
+  lines = lines_with(load.from_files(turbo_and_plain()), "vvela\ra{typed}")
+  dialog = lines.filter_map(line => line.split_text("│").get(1).map(squeezed))
+  expect dialog[1..dialog.size - 1] == expected
+}
+
+test "Enter records another vehicle's engine that's typed in full, and a reload keeps it" {
+  run_as_written()
+  samples.save(turbo_and_plain())
+  lines = lines_with(load.from_folder("shop"), "vvela\ra1.6\r{each("", "r")}")
+  expect lines.has("Car Vela · Engine: 1.6") and lines.has("✓ PLAIN Plain out of stock")
+  expect lines.any(line => line.starts_with("✗ TURBO "))
+}

@@ -161,6 +161,27 @@ test "whatever is listed, each name that's typed in full is recorded" (drawn: Li
   }
 }
 
+test "whichever vehicles have it, each value that's typed in full is recorded" (
+  drawn: List<Spelled>,
+  seed: u64,
+) {
+  var rng = random.new(seed)
+  engines = spell_all(drawn.first_items(6))
+  fitment = engines.map(engine => {
+    vehicle = paper.one_of(edit rng, ["Vela", "Kite", "Kite", "*"])
+    "A,{vehicle},,,Engine {paper.one_of(edit rng, ["=", "!="])} {engine}"
+  })
+
+  catalog = load.from_files(
+    samples.files_with(["A,,"], fitment: fitment + ["A,Vela,,,Engine = 1.1 e turbo"])
+  )
+
+  for engine in engines {
+    first = engines.first_where(each => plain(each) == plain(engine)) else panic("it's listed")
+    expect outcome(catalog, "vvela\ra{engine}\r").0 == "Vela · Engine: {first.trim()}"
+  }
+}
+
 type Press = letter(Letter) | backspace | up | down | page_down | enter
 
 fn keys_of(press: Press) -> Str {

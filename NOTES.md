@@ -12,7 +12,7 @@
 5. The quantity that I'm promised is the number of complete sets in stock, even when two branches of a kit need the same part.
 6. Spaces and punctuation never stop me from finding a number or a vehicle.
 7. A catalog with a mistake in it is refused whole, so a lost line can't make a part fit or a kit look complete.
-8. If I type a listed vehicle or value in full and press Enter, that is the one recorded, whatever else the catalog lists.
+8. If I type in full a vehicle, or a value that the catalog gives that detail for any vehicle, Enter records that one, whatever else the catalog lists.
 9. The answer recorded is always the one that was highlighted.
 10. A part that matches my search is never left out. Nor is a kit that's in stock, unless the screen says that the list was cut short.
 11. The offers on a page are those of the number that I opened.
@@ -44,6 +44,7 @@
 - A vehicle, a detail or a value is refused if it looks like a list or a pattern: if it has `*`, `=` or `;`, or a line break, a tab or the word "or" in its middle. `*` is only for a whole vehicle cell.
 - A piece of a name between its commas or slashes is matched without its accents, hyphens and apostrophes. So "Škoda Fabia/Octavia" is refused beside "Skoda Fabia".
 - Punctuation alone, such as `?` or `+`, leaves a list of vehicles or values whole. "Not known" is highlighted unless a name has that punctuation, or has no letter or digit itself.
+- A list opens on the current answer. If that isn't in it, as another vehicle's value isn't until it's typed, it opens on "not known".
 - A vehicle that the catalog doesn't name stays "not known", so only parts for any vehicle fit.
 - Accents don't count in what's typed into the list of vehicles or values.
 - Wherever accents are set aside, ø and ł count as o and l, æ and œ as ae and oe, and a full-width character as the plain one. In telling two spellings, ´ and ` count as apostrophes.

@@ -64,7 +64,9 @@ Typing narrows the list to the names that have each word you typed. Case and spa
 
 Within each of the first two groups, names for which that also holds with the punctuation counted come first. Remaining ties go to the shorter name, and then by the alphabet. The first name is highlighted, and Enter records the highlighted one.
 
-So a listed name that's typed in full is always the one recorded. Part of a name can't always settle which is meant: `1.6` highlights 1.6 8V, though the car may be a 1.6 16V. Look at the highlight before you press Enter, or type the rest.
+A detail's list has the values in this vehicle's rows. A value that the catalog only gives that detail for other vehicles joins the list while it's typed in full, as the first group means that, and takes its place in the same order.
+
+So a name in the catalog that's typed in full is always the one recorded. One that the catalog lacks altogether can still highlight a near one, as `1.6` does 1.6 turbo if no vehicle has a plain 1.6. Part of a name can't always settle which is meant: `1.6` highlights 1.6 8V, though the car may be a 1.6 16V. Look at the highlight before you press Enter, or type the rest.
 
 ## When a name changes during a call
 A reload that succeeds, placing's too, forgets a vehicle that the catalog no longer names, and a value that it no longer gives that detail for any vehicle. Case and spaces don't count, and the new name is never guessed. The screen names each such answer, as in `Ask again: Engine`. Forgetting the vehicle forgets the rest. Otherwise every other answer stays, "something else" too. Lines stay, and are judged by the answers that are left, before anything is saved.
@@ -114,7 +116,7 @@ They also take two different names to mean two different things. So what's prove
 - If any row is found to have a mistake, the catalog doesn't load. In one that loads, each number leads to its own part. Reading a row, telling what's a mistake, and that a good catalog loads with all of its rows, are only tested. So is refusing two spellings, a list read as one name, or notices that differ only in punctuation.
 
 **The car**
-- A vehicle or value in a list is its first choice when it's typed in full, whatever else is listed. Which spellings count as the same name is only tested.
+- A vehicle, or a value that the catalog gives that detail for any vehicle, is its list's first choice when it's typed in full, whatever else is listed. Which spellings count as the same name, and typing it with other punctuation, are only tested.
 - A typed build date is only accepted if it's within 1900 to 2099. That every such date is accepted, and means the right days, is only tested.
 - An answer changes only its own detail, except that changing or clearing the vehicle forgets the rest. A search keeps the car, and a new call forgets it. "Something else" rules out just the values in its list.
 - A reload forgets just the vehicle and values that the new catalog doesn't name, or the whole car if the vehicle is among them. An order is only saved if it fits by the answers that are left. Collecting the catalog's names from its rows, and "Ask again", are only tested.

@@ -99,7 +99,8 @@ pub fn App.ask(edit self, question: Question) {
     }
     :detail(name) => {
       values = questions.values(@lookup.catalog.value, @lookup.car, name)
-      current = questions.choices(name, values, "").find(@lookup.car.answers.get(name))
+      choices = questions.choices(@lookup.catalog.value, name, values, "")
+      current = choices.find(@lookup.car.answers.get(name))
       @open_dialog(:detail(name, Frozen.of(values)))
 
       // Starting on the current answer means that a stray Enter changes nothing.

@@ -48,7 +48,7 @@ fn detail_dialog(edit app: App, name: Name, take values: Frozen<List<Name>>) {
   ui.dialog("detail {Text(name)}", catalog.spellings.of(name), () => {
     is_entered = ui.text_input("filter", edit app.draft, placeholder: "type to narrow the list")
     if ui.has_changed("filter text", app.draft) { app.choice = 0 }
-    choices = questions.choices(name, values.value, app.draft)
+    choices = questions.choices(catalog.value, name, values.value, app.draft)
     app.choice =
       pick(app.choice, choices.size, row => wording.answer(catalog.spellings, choices[row]))
     if choices.is_empty() {

@@ -39,9 +39,11 @@ pub fn values(catalog: Catalog, car: Car, detail: Name) -> List<Name> {
 
 // The choices to show for what has been typed, best first, where none is "not known". With nothing
 // typed that one comes first, so that a stray Enter answers nothing.
-pub fn choices(detail: Name, listed: [Name], typed: Str) -> List<Answer?> {
-  // A name that's typed in full is the first choice, whatever else is listed.
-  claim if name_of(typed) != Name("") and listed.has(name_of(typed)) {
+pub fn choices(catalog: Catalog, detail: Name, listed: [Name], typed: Str) -> List<Answer?> {
+  // A name that's typed in full is the first choice, whichever vehicle it's for and whatever else
+  // is listed.
+  claim if name_of(typed) != Name("")
+      and (listed.has(name_of(typed)) or catalog.gives(detail, name_of(typed))) {
     result.size > 0 and result[0] == some(:exactly(name_of(typed)))
   }
 
@@ -59,6 +61,11 @@ pub fn choices(detail: Name, listed: [Name], typed: Str) -> List<Answer?> {
     value == typed_name or words.all(word => key.contains(word))
   })
 
+  if typed_name != Name("") {
+    matching += unlisted_whole_matches(catalog, detail, listed, Forms(typed_name))
+    matching.sort()
+  }
+
   var answers = List<Answer?>()
   if words.is_empty() {
     answers.push(none)
@@ -67,16 +74,34 @@ pub fn choices(detail: Name, listed: [Name], typed: Str) -> List<Answer?> {
     matching.sort_by(value => Text(value).size)
   }
 
-  prove if listed.has(typed_name) { matching.has(typed_name) }
+  spec is_in_full =
+    typed_name != Name("") and (listed.has(typed_name) or catalog.gives(detail, typed_name))
+  prove if is_in_full { matching.has(typed_name) }
   answers.append(matching.map(value => some(:exactly(value))))
   if words.is_empty() and detail != fit.vehicle { answers.push(:other_than(copy listed)) }
-  prove if listed.has(typed_name) { answers.has(some(:exactly(typed_name))) }
+  prove if is_in_full { answers.has(some(:exactly(typed_name))) }
   if typed_name != Name("") {
     typed_forms = Forms(typed_name)
     answers.sort_by(answer => Int(rank(answer, typed_forms)))
   }
 
   answers
+}
+
+// The other vehicles' values that were typed in full. Without them, Enter would record a near one.
+fn unlisted_whole_matches(
+  catalog: Catalog,
+  detail: Name,
+  listed: [Name],
+  typed: Forms,
+) -> List<Name> {
+  claim if catalog.gives(detail, typed.name) { listed.has(typed.name) or result.has(typed.name) }
+
+  given = catalog.values.get(detail) else return []
+  in_list = Set.of(listed)
+  given.keys().filter(value => {
+    not in_list.has(value) and Int(rank(:exactly(value), typed)) <= Int(Rank.whole)
+  })
 }
 
 // A name, then the same without its accents, and then without its punctuation too.

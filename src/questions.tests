@@ -36,18 +36,18 @@ test "every value that a row for the vehicle allows or excludes can be chosen" (
 test "a vehicle is found whatever the spaces, punctuation and order of words" {
   vehicles = values(demo(), Car {}, fit.vehicle)
   typed = each("t40", "T 40", "nordat40van", "van, norda", "t.4-0")
-  expect choices(fit.vehicle, vehicles, typed) == [:exactly(name_of("Norda T-40 Van"))]
+  expect choices(demo(), fit.vehicle, vehicles, typed) == [:exactly(name_of("Norda T-40 Van"))]
 }
 
 test "the closest name is the first choice" {
   vehicles = ["Astor Kadett", "Ka+", "Ka"].map(name_of)
-  expect choices(fit.vehicle, vehicles, "ka")[0] == :exactly(Name("ka"))
+  expect choices(Catalog {}, fit.vehicle, vehicles, "ka")[0] == :exactly(Name("ka"))
 }
 
 // The list as the clerk reads it, on a call about a Renault Clio.
 fn list_for(catalog: Catalog, detail: Name, typed: Str) -> List<Text> {
   listed = values(catalog, samples.car([("Vehicle", "Renault Clio")]), detail)
-  choices(detail, listed, typed).map(answer => wording.answer(catalog.spellings, answer))
+  choices(catalog, detail, listed, typed).map(answer => wording.answer(catalog.spellings, answer))
 }
 
 fn vehicles_for(typed: Str) -> List<Text> { list_for(samples.similar_names(), fit.vehicle, typed) }
@@ -104,23 +104,33 @@ fn model_order(names: [Text], typed: Str) -> List<Text> {
   Set.of(groups).keys()
 }
 
-test "the names and their order agree with a slow model" (drawn: List<Spelled>, other: Spelled) {
+test "the names and their order agree with a slow model" (
+  drawn: List<Spelled>,
+  other: Spelled,
+  seed: u64,
+) {
+  var rng = random.new(seed)
   texts = drawn.first_items(12).map(letters => spell(letters)).filter(text => not text.is_blank())
   names = Set.of(texts.map(text => model_name(text))).keys().sorted()
+  catalog = Catalog { values: Map.of_pairs([(engine, Set.of(names.map(name => Name(name))))]) }
+
+  // Those that aren't listed are other vehicles' engines.
+  listed = each(names, names.filter(_ => rng.chance(0.5)))
   for typed in texts + [spell(other)] {
     if typed.is_blank() { continue }
     var shown = List<Text>()
-    for answer in choices(engine, names.map(name => Name(name)), typed) {
+    for answer in choices(catalog, engine, listed.map(name => Name(name)), typed) {
       if answer is some(:exactly(name)) { shown.push(Text(name)) }
     }
 
-    expect shown == model_order(names, typed)
+    offered = names.filter(name => listed.has(name) or model_bare(name) == model_bare(typed))
+    expect shown == model_order(offered, typed)
   }
 }
 
 test "a detail can be unknown, or something that isn't listed" {
   diesel = name_of("diesel")
-  expect choices(engine, [diesel], "") == [none, :exactly(diesel), :other_than([diesel])]
+  expect choices(demo(), engine, [diesel], "") == [none, :exactly(diesel), :other_than([diesel])]
 }
 
 test "changing the vehicle forgets the other details, but giving it for the first time doesn't" {

@@ -36,6 +36,27 @@ test "other punctuation makes two names, case and spaces make one, and each deta
   expect value_count("Trim", [("*", "Trim = S-Line"), ("*", "Suspension = S Line")]) == 1
 }
 
+fn cylinders(fitting: [Text]) -> Files {
+  samples.files_with(["SMALL,,", "LARGE,,"], fitment: fitting)
+}
+
+test "two sizes that differ by a space between digits are refused" {
+  (small, large) = ("SMALL,*,,,Bore = 11/16", "LARGE,*,,,Bore = 1 1/16")
+  rows: List<Text> = each([small, large], [large, small])
+  expect problems_in(cylinders(rows)) is [problem]
+    and problem.starts_with("fitment.csv, line 3: ")
+    and problem.contains(`"11/16"`)
+    and problem.contains(`"1 1/16"`)
+}
+
+test "they load if one is written another way, and other spaces still don't count" {
+  catalog = load.from_files(cylinders(["SMALL,*,,,Bore = 11/16", "LARGE,*,,,Bore = 1.0625"]))
+  expect catalog.parts.map(part => fit.verdict(part.listings, samples.car([("Bore", "11/16")])))
+    == [:fits, :does_not_fit]
+  expect value_count("Engine", [("*", "Engine = 1.6 16V"), ("*", "Engine = 1.6  16 v")]) == 1
+  expect value_count("Bore", [("*", "Bore = 1 ½"), ("*", "Bore = 1½")]) == 1
+}
+
 test "a list that would be read as one name is refused, at its own line" {
   (list, single, piece): ((Text, Text), (Text, Text), Text) = each(
     (("*", "Engine != diesel/hybrid"), ("*", "Engine = Diesel"), `"Diesel"`),

@@ -344,6 +344,12 @@ test "a notice's case and spaces don't count, and nor do another old number's no
   expect problems_in(with_notices(["1.12,OLD,B,1", "11.2,OTHER,C,1"])) == []
 }
 
+test "two notices for one old number that differ by a space between digits are refused" {
+  expect problems_in(with_notices(["SB 1 12,OLD,B,1", "SB 11 2,OLD,C,1"])) is [problem]
+    and problem.starts_with("replacements.csv, line 3: ")
+    and problem.contains(`"SB 1 12" and "SB 11 2"`)
+}
+
 // Each list has names that differ only in punctuation. A bar parts the ways of writing one name.
 const notice_names: List<List<Text>> = [
   ["N-1|n - 1|N–1\u{200b}|Ñ-1", "N1|n 1", "N.1", "-N1", "N1+"],

@@ -576,3 +576,10 @@ test "something else stays, and so does a value that only another vehicle still 
   expect clerk.shows("r").contains(" · Engine: 2.0 diesel · ABS: something else|Number ")
   expect clerk.highlighted().starts_with("? WB-6150")
 }
+
+test "notices that differ by any other space are one kit" {
+  run_as_written()
+  publish([("OLD", 0), ("A", 3), ("B", 5)], ["SB112,OLD,A,1", "SB 112,OLD,B,1"])
+  var clerk = Counter()
+  expect clerk.stock_of("OLD") == "3 can ship"
+}

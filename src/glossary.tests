@@ -103,7 +103,7 @@ test "these mistakes are reported among the others, in order of line" {
 const spellings: List<List<Text>> = [
   ["Škoda T-40|ŠKODA  t–40|S\u{30c}kodaT-40", "Skoda T-40", "Škoda T40|škoda t 40", "Skoda T40"],
   ["cee'd|CEE’D", "Ceed|cee d", "cee-d", "cee´d", "cee`d"],
-  ["1.6-16V|1.6 - 16v", "1.6 16V|1.616V\u{200b}"],
+  ["1.6-16V|1.6 - 16v", "1.6 16V|1.6  16 v", "1.616V|1.6\u{200b}16V\u{200b}"],
   ["16 16V"],
   ["Ka|KA", "Kà"],
   ["Ka+"],
@@ -191,5 +191,49 @@ test "in any order of the rows, just the names that could be misread are reporte
       expect problems[at].starts_with("fitment.csv, line {line}: ")
       expect words.all(word => problems[at].contains(word))
     }
+  }
+}
+
+// Writes the characters with drawn spaces. Also returns which digits have one since the digit
+// before.
+fn spaced(edit rng: Rng, chars: [Text]) -> (Text, List<Int>) {
+  var text = copy chars[0], parted = List<Int>()
+  for at in 1..chars.size {
+    if rng.chance(0.4) {
+      text += one_of(edit rng, [" ", "  ", "\u{a0}", "\u{202f}", "\u{200b} \u{200b}"])
+      if "16１".contains(chars[at - 1]) and "16１".contains(chars[at]) { parted.push(at) }
+    } else {
+      text += one_of(edit rng, ["", "", "\u{200b}"])
+    }
+
+    text += chars[at]
+  }
+
+  (text, parted)
+}
+
+test "two spacings of any name are refused just if they part its digits differently" (seed: u64) {
+  var rng = random.new(seed), chars = List<Text>()
+  for _ in 0..rng.below(6) {
+    chars.push(one_of(edit rng, ["1", "1", "6", "１", ".", "V"]))
+  }
+
+  chars.push("1")
+  (one, parted) = spaced(edit rng, chars)
+  (other, other_parted) = spaced(edit rng, chars)
+  files = each(
+    fitment([(one, ""), (other, "")]),
+    fitment([("*", "{one} = yes"), ("*", "{other} = no")]),
+    fitment([("Vela", "Bore = {one}"), ("Kite", "Bore != {other}")]),
+    samples.files_with(["A,,", "B,,", "C,,"], replacements: ["{one},A,B,1", "{other},A,C,1"]),
+  )
+
+  if parted == other_parted {
+    expect problems_in(files) == []
+  } else {
+    expect problems_in(files) is [problem]
+      and problem.contains(", line 3: ")
+      and problem.contains("\"{one}\"")
+      and problem.contains("\"{other}\"")
   }
 }

@@ -350,10 +350,11 @@ test "two notices for one old number that differ by a space between digits are r
     and problem.contains(`"SB 1 12" and "SB 11 2"`)
 }
 
-// Each list has names that differ only in punctuation. A bar parts the ways of writing one name.
+// Each list has names that differ only in punctuation, or in a space between digits. A bar parts
+// the ways of writing one name.
 const notice_names: List<List<Text>> = [
   ["N-1|n - 1|N–1\u{200b}|Ñ-1", "N1|n 1", "N.1", "-N1", "N1+"],
-  ["1.12|1. 12", "11.2", "112", "1/12", "1½"],
+  ["1.12|1. 12", "11.2", "112", "1 12|1  12", "11 2", "1/12", "1½"],
   ["N-IV|n-Ⅳ"],
 ]
 

@@ -28,6 +28,7 @@
 21. The list and the opened page give the same figure for how many can ship for a number.
 22. That figure is never left over from an earlier car, catalog or order.
 23. No part is judged, and no order is placed, by a recorded vehicle or value that the loaded catalog doesn't name.
+24. Two names that differ by a space between digits are never loaded as one.
 
 ## Other rules
 - Only the parts that ship have to fit. If A is replaced by B and B by C, then C is judged by its own conditions, whatever those of A and B say.
@@ -41,6 +42,7 @@
 - A number's own `?` or `*` may be typed in its place, or left out. Its other punctuation still doesn't count (rule 6), so `ab?12` selects AB-?12.
 - Two numbers that differ only in case, accents, spaces or punctuation are the same part, and can't both be in parts.csv. ½ counts as 1/2, and Ⅳ as IV.
 - In fitment.csv, vehicles, details and values ignore case, spaces and invisible characters, but not punctuation: a 1.6 isn't a 16. A typeset dash or apostrophe counts as the plain one.
+- In rule 24, a no-break space is a space, an invisible character isn't, and ½ isn't a digit: 1 ½ and 1½ are one name. A space between digits doesn't count in a part number, in what's typed, or between one load and the next.
 - A vehicle, a detail or a value is refused if it looks like a list or a pattern: if it has `*`, `=` or `;`, or a line break, a tab or the word "or" in its middle. `*` is only for a whole vehicle cell.
 - A piece of a name between its commas or slashes is matched without its accents, hyphens and apostrophes. So "Škoda Fabia/Octavia" is refused beside "Skoda Fabia".
 - Punctuation alone, such as `?` or `+`, leaves a list of vehicles or values whole. "Not known" is highlighted unless a name has that punctuation, or has no letter or digit itself.

@@ -94,12 +94,12 @@ The folder has four UTF-8 CSV files, which the program only reads, and demo/ has
 | parts.csv | number, description, status | Every number, old ones too. The status is `current`, `discontinued` or blank. |
 | stock.csv | number, quantity | A part that's left out has none. |
 | fitment.csv | number, vehicle, built from, built to, conditions | A part fits if all of one row is met. With no row, it might fit: "no fitting data". The vehicle is a name, several joined by `\|`, or `*` for any. Dates are days such as `2014-03-17`, are included, and may be blank. Conditions look like `ABS = yes; Engine = 1.2 \| 1.6; Gearbox != manual`. |
-| replacements.csv | notice, old, new, quantity | Rows with the same notice and old number make one kit. Different notices are alternatives. Two for one old number whose names differ only in punctuation, such as 1.12 and 11.2, are refused at the later line. |
+| replacements.csv | notice, old, new, quantity | Rows with the same notice and old number make one kit. Different notices are alternatives. Two for one old number whose names differ only in punctuation or a space between digits, such as 1.12 and 11.2, or SB 1 12 and SB 11 2, are refused at the later line. |
 | orders.csv | order, caller, number, quantity, shipped | A row for each part of each order. `order` and `quantity` are whole numbers from 1, and a new order's number is one more than the largest. `shipped` is blank, or `yes` in any case. A row that has shipped holds nothing, and its part needn't be listed. Holding more than the stock isn't a mistake. |
 
 There's no file of allowed names, so the names in fitment.csv are only checked against each other.
 
-- **Two spellings.** The catalog is refused if two vehicles, two details, or two values of one detail differ only in accents, hyphens or apostrophes, as Škoda Fabia and Skoda Fabia do. Both are named, at the line where the second first appears. That goes even for two that really differ, such as -5 and 5, so write one of them another way. Case and spaces never count. Any other difference makes two names, each with only its own parts, and isn't reported: Ka and Ka+, but also VW and Volkswagen, or diesel and deisel.
+- **Two spellings.** The catalog is refused if two vehicles, two details, or two values of one detail differ only in accents, hyphens or apostrophes, as Škoda Fabia and Skoda Fabia do, or in a space between two digits, as 11/16 and 1 1/16 do. Both are named, at the line where the second first appears. That goes even for two that really differ, such as those sizes or -5 and 5, so write one of them another way, as in 1.0625. Case, other spaces and the number of spaces never count. Any other difference makes two names, each with only its own parts, and isn't reported: Ka and Ka+, but also VW and Volkswagen, or diesel and deisel.
 - **A list read as one name.** A vehicle or a value is cut at its commas and slashes. If a piece is, in any such spelling, another vehicle or another value of that detail, the catalog is refused at the line where the longer name first appears. Write `|` between the names, or rename a real one that's caught, such as C/K 1500 beside K 1500. Otherwise it stays one name, as 205/55 R16 should. So `Engine != diesel/hybrid` isn't caught if neither engine is listed by itself, and nor is a list that's joined by "and" or `+`, or one of names that all have slashes of their own. A comma in the conditions is always refused.
 
 ## When there are too many combinations
@@ -113,7 +113,7 @@ The proofs start from the rows as they were read and the answer that was chosen,
 They also take two different names to mean two different things. So what's proved about fitting, for a part, a kit or an order, needs the catalog to have one name for each vehicle and value.
 
 **Loading**
-- If any row is found to have a mistake, the catalog doesn't load. In one that loads, each number leads to its own part. Reading a row, telling what's a mistake, and that a good catalog loads with all of its rows, are only tested. So is refusing two spellings, a list read as one name, or notices that differ only in punctuation.
+- If any row is found to have a mistake, the catalog doesn't load. In one that loads, each number leads to its own part. Reading a row, telling what's a mistake, and that a good catalog loads with all of its rows, are only tested. So is refusing two spellings, a list read as one name, or notices that differ only in punctuation or a space between digits.
 
 **The car**
 - A vehicle, or a value that the catalog gives that detail for any vehicle, is its list's first choice when it's typed in full, whatever else is listed. Which spellings count as the same name, and typing it with other punctuation, are only tested.

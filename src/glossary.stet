@@ -3,20 +3,20 @@
 import text_search
 import ./fit { Name }
 import ./sheet { Problem, Sheet }
-import ./spelling { Spellings, loose_key }
+import ./spelling { Spellings, digit_gaps, loose_key }
 
 const list_signs = ascii_set(",/")
 
 // Only names with the same role can be mistaken for each other.
 pub type Role = detail | value_of(Name)
 
-// Where a name first appears in its role, and how it's written there.
-data Mention { line: Size, text: Text }
+// Where a name first appears in its role, written just so.
+data Mention { line: Size, name: Name, text: Text }
 
 pub type Glossary {
   pub readonly spellings: Spellings,
   pub line: Size,  // the one that's being read
-  mentions: Map<Role, Map<Name, Mention>>,
+  mentions: Map<Role, Map<Text, Mention>>,
 }
 
 pub fn Glossary.new() -> Glossary {
@@ -24,16 +24,16 @@ pub fn Glossary.new() -> Glossary {
 }
 
 pub fn Glossary.add(edit self, role: Role, name: Name, text: Str) {
-  edit names = @mentions.get_or_insert(role, Map())
-  if names.has(name) { return }
-  names[name] = Mention { line: @line, text }
+  edit by_text = @mentions.get_or_insert(role, Map())
+  if by_text.has(text) { return }
+  by_text[text] = Mention { line: @line, name, text }
   _ = @spellings.add(text)
 }
 
 pub fn Glossary.values(self) -> Map<Name, Set<Name>> {
   var values = Map<Name, Set<Name>>()
-  for role, names in @mentions {
-    if role is :value_of(detail) { values[detail] = Set.of(names.keys()) }
+  for role, by_text in @mentions {
+    if role is :value_of(detail) { values[detail] = Set.of(by_text.map((_, each) => each.name)) }
   }
 
   values
@@ -41,14 +41,27 @@ pub fn Glossary.values(self) -> Map<Name, Set<Name>> {
 
 pub fn Glossary.problems(self) -> List<Problem> {
   var problems = List<Problem>()
-  for role, names in @mentions { problems += problems_among(names, role) }
+  for role, by_text in @mentions {
+    problems += problems_among(one_for_each_spelling(by_text), role)
+  }
+
   problems
 }
 
-fn problems_among(names: Map<Name, Mention>, role: Role) -> List<Problem> {
+// Case and spaces don't make another spelling, except for a space between digits.
+fn one_for_each_spelling(by_text: Map<Text, Mention>) -> List<Mention> {
+  var firsts = Map<(Name, List<Size>), Mention>()
+  for text, mention in by_text {
+    _ = firsts.get_or_insert((mention.name, digit_gaps(text)), mention)
+  }
+
+  firsts.values()
+}
+
+fn problems_among(mentions: [Mention], role: Role) -> List<Problem> {
   var problems = List<Problem>(), firsts = Map<Text, Mention>()
-  for name, mention in names {
-    key = loose_key(Text(name))
+  for mention in mentions {
+    key = loose_key(Text(mention.name))
     if firsts.get(key) is some(first) {
       problems.push(mention.problem("is another spelling of {first.cited()}: use just one"))
     } else {
@@ -57,8 +70,8 @@ fn problems_among(names: Map<Name, Mention>, role: Role) -> List<Problem> {
   }
 
   if role == :detail { return problems }
-  for name, mention in names {
-    piece = pieces_of(name).first_where(key => firsts.has(key)) else continue
+  for mention in mentions {
+    piece = pieces_of(mention.name).first_where(key => firsts.has(key)) else continue
     problems.push(
       mention.problem("looks like a list that has {firsts[piece].cited()}: use | between names")
     )

@@ -37,6 +37,24 @@ pub fn name_of(text: Str) -> Name {
   Name(unicode.name_key(seen))
 }
 
+// Counts the digits ahead of each space that's between two digits. A Name loses those spaces,
+// though 1 1/16 isn't 11/16.
+pub fn digit_gaps(text: Str) -> List<Size> {
+  var gaps = List<Size>(), digits = 0, is_after_digit = false, is_after_space = false
+  for char in text.chars {
+    if char.is_space() {
+      is_after_space = true
+    } else if not unicode.is_default_ignorable(char) {
+      is_digit = unicode.category(char) is :decimal_number
+      if is_digit and is_after_digit and is_after_space { gaps.push(digits) }
+      if is_digit { digits += 1 }
+      (is_after_digit, is_after_space) = (is_digit, false)
+    }
+  }
+
+  gaps
+}
+
 // Word processors change dashes and apostrophes without being asked.
 table as_typed(char: Char) -> Char {
   '\u{2010}'..='\u{2015}' or '\u{2212}' => '-'

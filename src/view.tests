@@ -139,14 +139,21 @@ test "an odd value that's typed in full is recorded" {
     == ("Renault Clio · Engine: {engine}", ["Belt for {engine}"])
 }
 
-// Leaves out a name that differs from an earlier one only in accents, which would be refused.
+// Leaves out a name that differs from an earlier one only in accents or a space between digits,
+// which would be refused.
 fn spell_all(drawn: [Spelled]) -> List<Text> {
   texts = drawn.map(letters => spell(letters)).filter(text => not text.is_blank())
   texts.filter(text => {
     first =
       texts.first_where(each => unaccented(each) == unaccented(text)) else panic("it's listed")
-    plain(first) == plain(text)
+    plain(first) == plain(text) and runs_of_digits(first) == runs_of_digits(text)
   })
+}
+
+const not_digits = ascii_set_where(byte => byte != '1')
+
+fn runs_of_digits(text: Str) -> List<Int> {
+  text.replace("é", "e").split_in(not_digits).map(run => run.size).filter(size => size > 0)
 }
 
 fn unaccented(text: Str) -> Text { plain(text).replace("é", "e") }

@@ -580,3 +580,13 @@ test "Enter records another vehicle's engine that's typed in full, and a reload 
   expect lines.has("Car Vela · Engine: 1.6") and lines.has("✓ PLAIN Plain out of stock")
   expect lines.any(line => line.starts_with("✗ TURBO "))
 }
+
+test "a size isn't shown as another detail's that differs by a space between digits" {
+  (front, rear) = each(("11/16", "1 1/16"), ("1 1/16", "11/16"))
+  fitment: List<Text> = ["F,*,,,Front bore = {front}", "R,*,,,Rear bore = {rear}"]
+  catalog = load.from_files(samples.files_with(["F,,", "R,,"], fitment: fitment))
+  expect squeezed(ui.highlighted_text(frame_after(catalog, "/r\r\ra{down}"))) == rear
+
+  lines = lines_with(catalog, "/r\r\ra{down}\r")
+  expect lines.has("Car Vehicle not known · Rear bore: {rear}") and lines.has("✓ Rear bore: {rear}")
+}

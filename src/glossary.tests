@@ -5,6 +5,7 @@ import ./paper { one_of }
 import ./questions
 import ./samples { problems_in }
 import ./spelling { name_of }
+import ./wording
 
 // Each row has a vehicle and conditions.
 fn fitment(rows: [(Text, Text)]) -> Files {
@@ -194,6 +195,15 @@ test "in any order of the rows, just the names that could be misread are reporte
   }
 }
 
+fn draw_chars(edit rng: Rng) -> List<Text> {
+  var chars = List<Text>()
+  for _ in 0..rng.below(6) {
+    chars.push(one_of(edit rng, ["1", "1", "6", "１", ".", "V"]))
+  }
+
+  chars + ["1"]
+}
+
 // Writes the characters with drawn spaces. Also returns which digits have one since the digit
 // before.
 fn spaced(edit rng: Rng, chars: [Text]) -> (Text, List<Int>) {
@@ -213,12 +223,8 @@ fn spaced(edit rng: Rng, chars: [Text]) -> (Text, List<Int>) {
 }
 
 test "two spacings of any name are refused just if they part its digits differently" (seed: u64) {
-  var rng = random.new(seed), chars = List<Text>()
-  for _ in 0..rng.below(6) {
-    chars.push(one_of(edit rng, ["1", "1", "6", "１", ".", "V"]))
-  }
-
-  chars.push("1")
+  var rng = random.new(seed)
+  chars = draw_chars(edit rng)
   (one, parted) = spaced(edit rng, chars)
   (other, other_parted) = spaced(edit rng, chars)
   files = each(
@@ -236,4 +242,24 @@ test "two spacings of any name are refused just if they part its digits differen
       and problem.contains("\"{one}\"")
       and problem.contains("\"{other}\"")
   }
+}
+
+test "wherever else a name is used, it's shown with its digits parted as they were" (seed: u64) {
+  var rng = random.new(seed)
+  chars = draw_chars(edit rng)
+  written = List.filled_by(4, _ => spaced(edit rng, chars))
+  catalog = load.from_files(fitment([
+    (written[0].0, "{written[1].0} = {written[2].0}; Bore != {written[3].0}"),
+  ]))
+
+  // Of those that are parted alike, the first is shown.
+  shown = written.map(((_, parted)) => written.filter(each => each.1 == parted)[0].0)
+  conditions = catalog.parts[0].listings[0].conditions
+  expect conditions.map(each => wording.condition(catalog.spellings, each))
+    == [shown[0], "{shown[1]}: {shown[2]}", "Bore: not {shown[3]}"]
+
+  name = chars.join("")
+  car = samples.car([("Vehicle", name), (name, name), ("Bore", name)])
+  expect wording.whole_car(catalog.spellings, car)
+    == "{shown[0]} · {shown[1]}: {shown[2]} · Bore: {shown[3]}"
 }

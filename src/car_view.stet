@@ -50,7 +50,7 @@ fn detail_dialog(edit app: App, name: Name, take values: Frozen<List<Name>>) {
     if ui.has_changed("filter text", app.draft) { app.choice = 0 }
     choices = questions.choices(catalog.value, name, values.value, app.draft)
     app.choice =
-      pick(app.choice, choices.size, row => wording.answer(catalog.spellings, choices[row]))
+      pick(app.choice, choices.size, row => wording.answer(catalog.spellings, name, choices[row]))
     if choices.is_empty() {
       ui.label("Nothing in the catalog matches.", style: looks.muted)
     }

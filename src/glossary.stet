@@ -3,12 +3,9 @@
 import text_search
 import ./fit { Name }
 import ./sheet { Problem, Sheet }
-import ./spelling { Spellings, digit_gaps, loose_key }
+import ./spelling { Role, Spellings, digit_gaps, loose_key }
 
 const list_signs = ascii_set(",/")
-
-// Only names with the same role can be mistaken for each other.
-pub type Role = detail | value_of(Name)
 
 // Where a name first appears in its role, written just so.
 data Mention { line: Size, name: Name, text: Text }
@@ -27,7 +24,7 @@ pub fn Glossary.add(edit self, role: Role, name: Name, text: Str) {
   edit by_text = @mentions.get_or_insert(role, Map())
   if by_text.has(text) { return }
   by_text[text] = Mention { line: @line, name, text }
-  _ = @spellings.add(text)
+  _ = @spellings.add(role, text)
 }
 
 pub fn Glossary.values(self) -> Map<Name, Set<Name>> {

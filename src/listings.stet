@@ -3,9 +3,9 @@
 import time { Date }
 import unicode
 import ./fit { Condition, Listing, Name, Period, vehicle }
-import ./glossary { Glossary, Role }
+import ./glossary { Glossary }
 import ./sheet { Mistake }
-import ./spelling { name_of }
+import ./spelling { Role, name_of }
 
 const any_vehicle = "*"
 

@@ -47,7 +47,8 @@ test "the closest name is the first choice" {
 // The list as the clerk reads it, on a call about a Renault Clio.
 fn list_for(catalog: Catalog, detail: Name, typed: Str) -> List<Text> {
   listed = values(catalog, samples.car([("Vehicle", "Renault Clio")]), detail)
-  choices(catalog, detail, listed, typed).map(answer => wording.answer(catalog.spellings, answer))
+  choices(catalog, detail, listed, typed)
+    .map(answer => wording.answer(catalog.spellings, detail, answer))
 }
 
 fn vehicles_for(typed: Str) -> List<Text> { list_for(samples.similar_names(), fit.vehicle, typed) }

@@ -78,18 +78,31 @@ pub fn loose_key(name: Str) -> Text {
   key
 }
 
-// How the catalog first spelled each Name.
-pub type Spellings { by_name: Map<Name, Text> }
+// Only names with the same role can be mistaken for each other.
+pub type Role = detail | value_of(Name)
+
+// How the catalog first spelled each Name. That depends on its role, since one detail's 11/16 may
+// be another's 1 1/16.
+pub type Spellings { by_gaps: Map<(Name, List<Size>), Text>, by_role: Map<(Role, Name), Text> }
 
 pub fn Spellings.new() -> Spellings {
-  Spellings { by_name: Map.of_pairs([(fit.vehicle, "Vehicle")]) }
+  var spellings = Spellings { by_gaps: Map(), by_role: Map() }
+  _ = spellings.add(:detail, "Vehicle")
+  spellings
 }
 
-pub fn Spellings.add(edit self, text: Str) -> Name {
+pub fn Spellings.add(edit self, role: Role, text: Str) -> Name {
   name = name_of(text)
-  if not @by_name.has(name) { @by_name[name] = text }
+  first = @by_gaps.get_or_insert((name, digit_gaps(text)), text)
+  _ = @by_role.get_or_insert((role, name), first)
   name
 }
 
-// An answer can outlast the catalog that spelled it, and is then shown in its plain form.
-pub fn Spellings.of(self, name: Name) -> Text { @by_name.get(name) else Text(name) }
+// "Something else" can outlast its detail, which is then shown in its plain form.
+pub fn Spellings.of(self, detail: Name) -> Text {
+  @by_role.get((:detail, detail)) else Text(detail)
+}
+
+pub fn Spellings.of_value(self, detail: Name, value: Name) -> Text {
+  @by_role.get((:value_of(detail), value)) else panic("only the catalog's own values are shown")
+}

@@ -11,8 +11,8 @@ expect name_of("1.6") != name_of("16") and name_of("Ka+") != name_of("Ka")
 
 test "a name is shown as it was first spelled" {
   var spellings = Spellings.new()
-  _ = spellings.add("Rear brakes")
-  name = spellings.add("REARBRAKES")
+  _ = spellings.add(:detail, "Rear brakes")
+  name = spellings.add(:detail, "REARBRAKES")
   expect spellings.of(name) == "Rear brakes"
 }
 

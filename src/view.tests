@@ -162,7 +162,7 @@ test "whatever is listed, each name that's typed in full is recorded" (drawn: Li
   names = spell_all(drawn.first_items(6))
   catalog = samples.pads_and_belts(names, names)
   for name in names {
-    shown = catalog.spellings.of(name_of(name))
+    shown = catalog.spellings.of_value(fit.vehicle, name_of(name))
     expect outcome(catalog, "v{name}\r").0 == shown
     expect outcome(catalog, "vclio\r/belt\ra{name}\r").0 == "Renault Clio · Engine: {shown}"
   }
@@ -220,7 +220,8 @@ test "Enter records the highlighted answer, however fast the keys come" (
     _ = render(edit session, edit app)
     expect (app.prompt is :closed) == (press == :enter and not highlighted.is_empty())
     if app.prompt is :closed {
-      recorded = wording.answer(catalog.spellings, app.lookup.car.answers.get(name_of("Engine")))
+      engine = name_of("Engine")
+      recorded = wording.answer(catalog.spellings, engine, app.lookup.car.answers.get(engine))
       expect squeezed(recorded) == highlighted
       expect outcome(catalog, keys).0 == wording.whole_car(catalog.spellings, app.lookup.car)
       session.send_keys(reopen, uses_alt: false)

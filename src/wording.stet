@@ -11,14 +11,16 @@ pub const cut_short = "The count was cut short by too many combinations, so ther
 pub fn condition(spellings: Spellings, stated: Condition) -> Text {
   match stated {
     :built(period) => "built {limits(period)}"
-    :detail(name, :one_of(values)) if name == fit.vehicle => alternatives(spellings, values)
-    :detail(name, :one_of(values)) => "{spellings.of(name)}: {alternatives(spellings, values)}"
-    :detail(name, :none_of(values)) => "{spellings.of(name)}: not {alternatives(spellings, values)}"
+    :detail(name, :one_of(values)) if name == fit.vehicle => alternatives(spellings, name, values)
+    :detail(name, :one_of(values)) =>
+      "{spellings.of(name)}: {alternatives(spellings, name, values)}"
+    :detail(name, :none_of(values)) =>
+      "{spellings.of(name)}: not {alternatives(spellings, name, values)}"
   }
 }
 
-fn alternatives(spellings: Spellings, values: [Name]) -> Text {
-  values.map(value => spellings.of(value)).join(" or ")
+fn alternatives(spellings: Spellings, detail: Name, values: [Name]) -> Text {
+  values.map(value => spellings.of_value(detail, value)).join(" or ")
 }
 
 fn limits(period: Period) -> Text {
@@ -27,10 +29,10 @@ fn limits(period: Period) -> Text {
   "{period.first} to {period.last}"
 }
 
-pub fn answer(spellings: Spellings, given: Answer?) -> Text {
+pub fn answer(spellings: Spellings, detail: Name, given: Answer?) -> Text {
   match given {
     none => "not known"
-    some(:exactly(value)) => spellings.of(value)
+    some(:exactly(value)) => spellings.of_value(detail, value)
     some(:other_than(_)) => "something else"
   }
 }
@@ -39,7 +41,7 @@ pub fn answer(spellings: Spellings, given: Answer?) -> Text {
 pub fn known(spellings: Spellings, car: Car, question: Question) -> Text {
   match question {
     :build_date => "Built: {car.built.map(build_date.text) else "not known"}"
-    :detail(name) => "{spellings.of(name)}: {answer(spellings, car.answers.get(name))}"
+    :detail(name) => "{spellings.of(name)}: {answer(spellings, name, car.answers.get(name))}"
   }
 }
 
@@ -47,7 +49,7 @@ pub fn whole_car(spellings: Spellings, car: Car) -> Text {
   var facts: List<Text> = [
     match car.answers.get(fit.vehicle) {
       none => "Vehicle not known"
-      some(given) => answer(spellings, given)
+      some(given) => answer(spellings, fit.vehicle, given)
     },
   ]
 

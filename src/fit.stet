@@ -1,4 +1,5 @@
 // Decides whether a part fits a car, of which only some details may be known.
+import cost
 import time { Date }
 
 // A detail, such as the engine, or one of its values. Different spellings have the same Name.
@@ -61,6 +62,11 @@ fn choice_verdict(choice: Choice, answer: Answer) -> Verdict {
 
 // Returns none if the answer doesn't say.
 fn Answer.is_among(self, values: [Name]) -> Bool? {
+  // The work depends on the condition alone, and not on how many values the answer ruled out.
+  claim if self is :other_than(_) {
+    cost.steps() <= 100 + values.sum(value => 100 + Text(value).size)
+  }
+
   match self {
     :exactly(value) => values.has(value)
     :other_than(ruled_out) => if values.all(value => ruled_out.has(value)) { false } else { none }

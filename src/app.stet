@@ -12,6 +12,10 @@ import ./search { Hit }
 // The ways to leave a call.
 pub type Leaving = new_call | quit
 
+// `untyped` has the choices with nothing typed. They're kept, since it can take hundreds of keys to
+// page down to "something else".
+pub data ValueList { detail: Name, values: List<Name>, untyped: List<Answer?> }
+
 // What is taking the clerk's keys.
 pub type Prompt =
   | closed
@@ -19,7 +23,7 @@ pub type Prompt =
   | problems
   | details(List<Question>)
   | build_date
-  | detail(Name, values: Frozen<List<Name>>)
+  | detail(Frozen<ValueList>)
   | sets(refusal: Text)
   | caller(is_refused: Bool)
   | drop_lines(Leaving)
@@ -99,9 +103,9 @@ pub fn App.ask(edit self, question: Question) {
     }
     :detail(name) => {
       values = questions.values(@lookup.catalog.value, @lookup.car, name)
-      choices = questions.choices(@lookup.catalog.value, name, values, "")
-      current = choices.find(@lookup.car.answers.get(name))
-      @open_dialog(:detail(name, Frozen.of(values)))
+      untyped = questions.choices(@lookup.catalog.value, name, values, "")
+      current = untyped.find(@lookup.car.answers.get(name))
+      @open_dialog(:detail(Frozen.of(ValueList { detail: name, values, untyped })))
 
       // Starting on the current answer means that a stray Enter changes nothing.
       @choice = current else 0

@@ -1,9 +1,9 @@
 // The dialogs in which the clerk describes the car.
 import extra/term_ui as ui
 import extra/tui { Style }
-import ./app { App }
+import ./app { App, ValueList }
 import ./build_date
-import ./fit { Name, Question }
+import ./fit { Answer, Name, Question }
 import ./looks
 import ./questions
 import ./wording
@@ -15,7 +15,7 @@ pub fn show(edit app: App) {
     :closed | :number | :problems | :sets(_) | :caller(_) | :drop_lines(_) => {}
     :details(asked) => details_dialog(edit app, asked)
     :build_date => build_date_dialog(edit app)
-    :detail(name, values) => detail_dialog(edit app, name, copy values)
+    :detail(list) => detail_dialog(edit app, copy list)
   }
 }
 
@@ -43,21 +43,31 @@ fn build_date_dialog(edit app: App) {
   })
 }
 
-fn detail_dialog(edit app: App, name: Name, take values: Frozen<List<Name>>) {
-  catalog = app.lookup.catalog
+fn detail_dialog(edit app: App, take list: Frozen<ValueList>) {
+  (catalog, name) = (app.lookup.catalog, list.detail)
   ui.dialog("detail {Text(name)}", catalog.spellings.of(name), () => {
     is_entered = ui.text_input("filter", edit app.draft, placeholder: "type to narrow the list")
     if ui.has_changed("filter text", app.draft) { app.choice = 0 }
-    choices = questions.choices(catalog.value, name, values.value, app.draft)
-    app.choice =
-      pick(app.choice, choices.size, row => wording.answer(catalog.spellings, name, choices[row]))
-    if choices.is_empty() {
-      ui.label("Nothing in the catalog matches.", style: looks.muted)
+    if app.draft.is_empty() {
+      pick_answer(edit app, name, list.untyped, is_entered)
+    } else {
+      narrowed = questions.choices(catalog.value, name, list.values, app.draft)
+      pick_answer(edit app, name, narrowed, is_entered)
     }
 
-    if is_entered and choices.get(app.choice) is some(answer) { app.set_detail(name, answer) }
     cancel_key(edit app, "↑↓ choose  Enter record")
   })
+}
+
+fn pick_answer(edit app: App, name: Name, choices: [Answer?], is_entered: Bool) {
+  catalog = app.lookup.catalog
+  app.choice =
+    pick(app.choice, choices.size, row => wording.answer(catalog.spellings, name, choices[row]))
+  if choices.is_empty() {
+    ui.label("Nothing in the catalog matches.", style: looks.muted)
+  }
+
+  if is_entered and choices.get(app.choice) is some(answer) { app.set_detail(name, answer) }
 }
 
 fn pick(selected: Size, count: Size, text: fn(Size) -> Text) -> Size {

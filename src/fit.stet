@@ -23,7 +23,7 @@ pub type Condition = built(Period) | detail(Name, Choice)
 pub data Listing { conditions: List<Condition> }
 
 // "Something else" keeps the values that it ruled out, since a later catalog may ask about others.
-pub type Answer = exactly(Name) | other_than(List<Name>)
+pub type Answer = exactly(Name) | other_than(Frozen<Set<Name>>)
 
 // What the caller has said so far. The car was built on some day in `built`.
 pub data Car { built: Period? = none, answers: Map<Name, Answer> = Map() }
@@ -192,7 +192,7 @@ spec fn could_be(car: Car, real: RealCar) -> Bool {
     and every name, answer in car.answers {
       match answer {
         :exactly(value) => real.details.get(name) == some(value)
-        :other_than(values) => not has_one_of(real, name, values)
+        :other_than(values) => not (real.details.get(name) is some(value) and values.has(value))
       }
     }
 }

@@ -44,7 +44,7 @@ test "an exclusion is unanswered until the detail is given" {
 }
 
 test "something else only answers for the values that it ruled out" {
-  car = with_engine(:other_than([petrol, diesel]))
+  car = with_engine(:other_than(Frozen.of(Set.of([petrol, diesel]))))
   expect Condition.detail(engine, :one_of([petrol])).verdict(car) == :does_not_fit
   expect Condition.detail(engine, :none_of([petrol])).verdict(car) == :fits
   expect Condition.detail(engine, :one_of([petrol, hybrid])).verdict(car) == :depends

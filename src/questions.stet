@@ -49,7 +49,9 @@ pub fn choices(catalog: Catalog, detail: Name, listed: [Name], typed: Str) -> Li
 
   // "Something else" rules out the values that were listed, and no others.
   claim every answer in result {
-    if answer is some(:other_than(ruled_out)) { ruled_out == listed }
+    if answer is some(:other_than(ruled_out)) {
+      every value: Name { ruled_out.has(value) == listed.has(value) }
+    }
   }
 
   typed_name = name_of(typed)
@@ -78,7 +80,10 @@ pub fn choices(catalog: Catalog, detail: Name, listed: [Name], typed: Str) -> Li
     typed_name != Name("") and (listed.has(typed_name) or catalog.gives(detail, typed_name))
   prove if is_in_full { matching.has(typed_name) }
   answers.append(matching.map(value => some(:exactly(value))))
-  if words.is_empty() and detail != fit.vehicle { answers.push(:other_than(copy listed)) }
+  if words.is_empty() and detail != fit.vehicle {
+    answers.push(:other_than(Frozen.of(Set.of(listed))))
+  }
+
   prove if is_in_full { answers.has(some(:exactly(typed_name))) }
   if typed_name != Name("") {
     typed_forms = Forms(typed_name)

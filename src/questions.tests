@@ -131,7 +131,8 @@ test "the names and their order agree with a slow model" (
 
 test "a detail can be unknown, or something that isn't listed" {
   diesel = name_of("diesel")
-  expect choices(demo(), engine, [diesel], "") == [none, :exactly(diesel), :other_than([diesel])]
+  expect choices(demo(), engine, [diesel], "")
+    == [none, :exactly(diesel), :other_than(Frozen.of(Set.of([diesel])))]
 }
 
 test "changing the vehicle forgets the other details, but giving it for the first time doesn't" {

@@ -1,8 +1,7 @@
 # Notes
 
 ## Open questions about the spec
-- **Do offers that draw on the same stock each count in full towards "how many can ship"?** The ticket says both "how many I can send for it today in all" and "everything under Can ship today", and none of its cases has two such offers. Taken as: no, by rule 5. Two kits that each have 3 sets, but need the same 3 carriers, are `3 can ship`.
-- **What should a row say if its page was cut short?** Taken as: the ticket's words, for the offers that the page has. By rule 10, a line below the row says that there may be more.
+- **Should a reload ask again if a name gains or loses a space between digits?** If every 11/16 becomes 1 1/16 during a call, so does the caller's answer, though one catalog can't have both. Taken as: no, since the ticket says of a reload that "case and spaces still don't count".
 
 ## Rules that must always hold
 1. I'm never told that a part fits while one of its conditions is unanswered. A car built in the month of a change isn't put on either side of it.
@@ -42,7 +41,7 @@
 - A number's own `?` or `*` may be typed in its place, or left out. Its other punctuation still doesn't count (rule 6), so `ab?12` selects AB-?12.
 - Two numbers that differ only in case, accents, spaces or punctuation are the same part, and can't both be in parts.csv. ½ counts as 1/2, and Ⅳ as IV.
 - In fitment.csv, vehicles, details and values ignore case, spaces and invisible characters, but not punctuation: a 1.6 isn't a 16. A typeset dash or apostrophe counts as the plain one.
-- In rule 24, a no-break space is a space, an invisible character isn't, and ½ isn't a digit: 1 ½ and 1½ are one name. A space between digits doesn't count in a part number, in what's typed, or between one load and the next.
+- In rule 24, a no-break space is a space, an invisible character isn't, and ½ isn't a digit: 1 ½ and 1½ are one name. A space between digits doesn't count in a part number, or in what's typed.
 - A vehicle, a detail or a value is refused if it looks like a list or a pattern: if it has `*`, `=` or `;`, or a line break, a tab or the word "or" in its middle. `*` is only for a whole vehicle cell.
 - A piece of a name between its commas or slashes is matched without its accents, hyphens and apostrophes. So "Škoda Fabia/Octavia" is refused beside "Skoda Fabia".
 - Punctuation alone, such as `?` or `+`, leaves a list of vehicles or values whole. "Not known" is highlighted unless a name has that punctuation, or has no letter or digit itself.
@@ -58,11 +57,12 @@
 - Changing or clearing the vehicle forgets the car's other details.
 - "Ask again" names a detail until it's answered, even by "not known", or until the vehicle is changed or the call ends. One that's no longer in the list of details goes with the next vehicle or value that's given. An answer that was only forgotten along with the vehicle isn't named.
 - "Something else" rules out only the values that were listed when it was chosen.
-- Offers are alternatives that may share stock, so their quantities don't add up. A replaced number's figure is the most sets that its offers under "Can ship today" can make at once.
+- Offers are alternatives that may share stock, so their quantities don't add up. A replaced number's figure is the most sets that its offers under "Can ship today" can make at once. Two kits that each have 3 sets, but need the same 3 carriers, are `3 can ship`.
+- A row whose page was cut short has the usual words, for the offers that the page has. A line below the row says that there may be more.
 - Each replaced number's figure is worked out as if it alone were ordered, so two rows may count the same stock.
 - Among offers in one group, those reached by fewer notices come first, and then those with more sets.
 - An opened number's description and its own verdict are each cut at three rows. Its conditions are listed in full below the offers.
-- A replaced number with too little stock only shows in the trail of notices.
+- A replaced number with too little stock only shows in the trail of notices, unless it's in a loop of them. If A and B replace each other, with no stock, A's page has B under "Not in stock".
 - Notices may form a loop. One that would bring a number back from its own replacements isn't followed. If it leads to a number that another branch of the kit has replaced, that number is replaced in the same way.
 - Nested alternatives multiply, so the search stops at 100 offers or 20,000 steps, trying first what looks most shippable. A second route to the same parts, which only matters in some loops, is tried last. The screen says so when it stops early, or when a quantity is too large to count, and then lists the number's own notices below the offers.
 - The stock and other clerks' orders are as they were at the last load. Their unplaced lines hold nothing here. A reload, which placing also does, keeps the call, less the answers that rule 23 has it forget. If it fails, the earlier catalog stays in use, and the title row says so until one succeeds.

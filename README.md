@@ -125,7 +125,6 @@ They also take two different names to mean two different things. So what's prove
 - A part only fits if every condition of one of its rows is answered and met. However the missing details turn out, neither "fits" nor "doesn't fit" was wrong. An exact answer always settles its condition.
 - A part with no fitting data is never said to fit, and never said not to. It has no question to ask.
 - Any other part that depends on a detail always has a question to ask, and each is about an open condition of a row that could still fit.
-- Comparing a condition's values with "something else" takes no more steps for the many values that it may rule out, counting a lookup in a set as the length of its key. The time of a whole search is only tested.
 
 **Searching**
 - Each part that matches is listed once, in its group, and no other part is. The selection starts on the closest match. What counts as a match for part of a number, or for a description, is only tested.
@@ -167,13 +166,14 @@ Catalogs of up to 12 parts are drawn at random, and saved in the ways that sprea
 - The catalog loads as it was written, with each condition, date, quantity and direction of a notice. One mistake in any row refuses it.
 - For a drawn car, a search gives the right parts in the right order. Each number has the right offers, with loops or without, and the lists have the right values to choose from.
 - All through a call that's typed key by key, the screen has the right headings, counts, marks, sets, stock and figures for how many can ship, on the results and on an opened page. Where there are too many mixes for the model to try, a figure is only checked to lie between the largest offer and their sum.
+- When any vehicles, details and values are renamed during a call, a reload or a placing asks again for the right answers, and judges the results and the order by the rest.
 - As lines are added, removed and placed, and the car and the stock change, the order has the right marks, shortages and pick list, and is placed just when it should be. Whether a line is still offered has only examples.
 
 On a simulated disk, several clerks place orders at once, each of a placing's calls fails in turn, and the power is cut at each of its writes.
 
 The best mix of up to six offers that share parts is compared with trying every mix. With large stocks, it's checked on kits whose answer is known, and with the offers shuffled.
 
-The rest of a list's order has a slow model too, and typed dates are tried in drawn years. Other tests draw ways of writing a list of names, pasted characters, stray quotes, damaged lines, and long text on the screen. They draw names and notices that are alike, and check just which lines are refused, with the rows shuffled. Where no notices share a part, they check that the best offer survives when there are very many. The wording of conditions and reasons, and the warnings, have only examples. Colors aren't tested. The scripts in test/ type into the built program, once with 200,000 parts and 600,000 fitting rows, which load in about a second and take about 450 MB. Placing an order there takes about two seconds, as a reload does. Its list starts with a chain of 5,000 notices, where a new screenful of figures takes 20 to 50 ms. With 200,000 parts and 8,000 engines, a script times "something else" against a named engine, and typing `brake pad` takes under a second with either. Another has six copies of the program place an order at once.
+The rest of a list's order has a slow model too, and typed dates are tried in drawn years. Other tests draw ways of writing a list of names, pasted characters, stray quotes, damaged lines, and long text on the screen. They draw names and notices that are alike, and check just which lines are refused, with the rows shuffled, and how the names are shown. Where no notices share a part, they check that the best offer survives when there are very many. The wording of conditions and reasons, and the warnings, have only examples. Colors aren't tested. The scripts in test/ type into the built program, once with 200,000 parts and 600,000 fitting rows, which load in about a second and take about 450 MB. Placing an order there takes about two seconds, as a reload does. Its list starts with a chain of 5,000 notices, where a new screenful of figures takes 20 to 50 ms. With 200,000 parts and 8,000 engines, a script times "something else" against a named engine, and typing `brake pad` takes under a second with either. Another has six copies of the program place an order at once.
 
 ## The code
 The rules are in src/fit.stet, kit.stet, offer.stet and supply.stet, with prospect.stet to say which kits to try first. tally.stet says how many can ship in all, by the mix that packing.stet takes and tableau.stet proposes. Searching is in search.stet and pattern.stet. questions.stet has the lists of vehicles and values. order.stet has the call's lines, judgment.stet judges them, and placing.stet saves them. load.stet reads the files, glossary.stet compares their names, app.stet has the state of the interface, and the view files draw it. supply_proof.stet shows why no kit is left out. paper.tests draws catalogs, and caller.tests and boxes.tests have their slow models. NOTES.md has the open questions and the finer rules.

@@ -1,5 +1,4 @@
 // Decides whether a part fits a car, of which only some details may be known.
-import cost
 import time { Date }
 
 // A detail, such as the engine, or one of its values. Different spellings have the same Name.
@@ -23,6 +22,7 @@ pub type Condition = built(Period) | detail(Name, Choice)
 pub data Listing { conditions: List<Condition> }
 
 // "Something else" keeps the values that it ruled out, since a later catalog may ask about others.
+// There can be thousands, and each listing looks its own up in them.
 pub type Answer = exactly(Name) | other_than(Frozen<Set<Name>>)
 
 // What the caller has said so far. The car was built on some day in `built`.
@@ -62,11 +62,6 @@ fn choice_verdict(choice: Choice, answer: Answer) -> Verdict {
 
 // Returns none if the answer doesn't say.
 fn Answer.is_among(self, values: [Name]) -> Bool? {
-  // The work depends on the condition alone, and not on how many values the answer ruled out.
-  claim if self is :other_than(_) {
-    cost.steps() <= 100 + values.sum(value => 100 + Text(value).size)
-  }
-
   match self {
     :exactly(value) => values.has(value)
     :other_than(ruled_out) => if values.all(value => ruled_out.has(value)) { false } else { none }

@@ -71,7 +71,7 @@ So a name in the catalog that's typed in full is always the one recorded. One th
 ## When a name changes during a call
 A reload that succeeds, placing's too, forgets a vehicle that the catalog no longer names, and a value that it no longer gives that detail for any vehicle. Case and spaces don't count, and the new name is never guessed. The screen names each such answer, as in `Ask again: Engine`. Forgetting the vehicle forgets the rest. Otherwise every other answer stays, "something else" too. Lines stay, and are judged by the answers that are left, before anything is saved.
 
-A name that's changed in only some rows isn't noticed. The catalog then has both names, and takes them for different things, so a wrong part can fit.
+A name that's changed in only some rows isn't noticed. The catalog then has both names, and takes them for different things, so a wrong part can fit. If every `11/16` becomes `1 1/16`, the answer follows, and isn't asked again.
 
 ## Orders
 Your lines hold their parts, and so do placed orders that haven't shipped. Every stock and number of sets on the screen is what they leave. Another clerk's orders count from your next reload, and their unplaced lines don't count.

@@ -1,12 +1,7 @@
 // Takes orders by keys, on a screen of 80 by 24.
 import ./counter { Counter }
+import ./keyboard { down, erase_line, escape, page_down, up }
 import ./samples { publish }
-
-const up = "\x1b[A"
-const down = "\x1b[B"
-const page_down = "\x1b[6~"
-const escape = "\x1b"
-const erase_line = "\x15"
 
 const vela = "vvela\rb2014-03-20\r/wb6150\rayes\r"
 const calipers = "/ca1180\r\r"

@@ -2,12 +2,9 @@
 import random
 import ./build_date
 import ./counter { Counter }
+import ./keyboard { down, erase_line, escape }
 import ./paper
 import ./samples { publish, rewrite }
-
-const down = "\x1b[B"
-const escape = "\x1b"
-const erase_line = "\x15"
 
 const vela = "vvela\rb2014-03-20\r/wb6150\rayes\r/\r"
 

@@ -40,6 +40,20 @@ pub fn files_with(
   }
 }
 
+// Every part is for any vehicle.
+fn files_of(stock: [(Text, Int)], replacements: [Text]) -> Files {
+  files_with(
+    stock.map(((number, _)) => "{number},,"),
+    stock.map(((number, count)) => "{number},{count}"),
+    stock.map(((number, _)) => "{number},*,,,"),
+    replacements,
+  )
+}
+
+pub fn catalog_of(stock: [(Text, Int)], replacements: [Text]) -> Catalog {
+  load.from_files(files_of(stock, replacements))
+}
+
 pub fn problems_in(files: Files) -> List<Text> {
   _ = load.from_files(files) catch refused { return refused.problems }
   []
@@ -132,17 +146,7 @@ pub fn save(files: Files) {
   if files.orders is some(orders) { Fs.write_file("shop/orders.csv", orders) }
 }
 
-// Every part is for any vehicle.
-pub fn publish(stock: [(Text, Int)], replacements: [Text]) {
-  save(
-    files_with(
-      stock.map(((number, _)) => "{number},,"),
-      stock.map(((number, count)) => "{number},{count}"),
-      stock.map(((number, _)) => "{number},*,,,"),
-      replacements,
-    )
-  )
-}
+pub fn publish(stock: [(Text, Int)], replacements: [Text]) { save(files_of(stock, replacements)) }
 
 pub fn rewrite(file: Str, from: Str, to: Str) {
   Fs.write_file("shop/{file}", Fs.files["shop/{file}"].replace(from, to))

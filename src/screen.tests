@@ -3,11 +3,9 @@ import random { Rng }
 import ./boxes { Packed }
 import ./caller { Built, Caller }
 import ./counter { Counter }
+import ./keyboard { down, erase_line, escape }
 import ./paper { Demand, Item, Paper, Row, one_of }
 import ./samples
-
-const down = "\x1b[B"
-const erase_line = "\x15"
 
 // These follow the order of the verdicts.
 const marks: List<Text> = ["✓", "?", "✗"]
@@ -18,7 +16,7 @@ const own_verdicts: List<Text> = ["fits.", "might fit:", "doesn't fit:"]
 with Fs, Disk, FileInfo, FileControl = samples.disk_with_demo()
 
 // Draws a catalog and saves it. Its last part puts every vehicle and value in the dialogs' lists.
-fn publish(edit rng: Rng) -> Paper {
+fn save_drawn_catalog(edit rng: Rng) -> Paper {
   var written = paper.draw(edit rng, has_loops: false)
   demands = paper.details.map(((detail, values)) => Demand { detail, is_excluded: false, values })
   written.parts.push(Item {
@@ -110,12 +108,12 @@ test "the headings, marks and stock in the results are the model's, all through 
   seed: u64,
 ) {
   run_as_written()
-  var rng = random.new(seed), written = publish(edit rng), asking = Caller {}, typed = ""
+  var rng = random.new(seed), written = save_drawn_catalog(edit rng), asking = Caller {}, typed = ""
   var counter = Counter()
   for _ in 0..12 {
     var keys = ""
     match rng.below(12) {
-      0 => (written, keys) = (publish(edit rng), "r")
+      0 => (written, keys) = (save_drawn_catalog(edit rng), "r")
       1 => (asking, typed, keys) = (Caller {}, "", "n")
       2 | 3 | 4 => {
         typed = caller.smudged_number(edit rng, written)
@@ -234,7 +232,7 @@ fn check_page(lines: [Text], written: Paper, asking: Caller, opened: Int) {
 
 test "an opened number's headings, sets and parts are the model's, all through a call" (seed: u64) {
   run_as_written()
-  var rng = random.new(seed), written = publish(edit rng), asking = Caller {}, opened = 0
+  var rng = random.new(seed), written = save_drawn_catalog(edit rng), asking = Caller {}, opened = 0
   var counter = Counter()
   for step in 0..10 {
     var keys = ""
@@ -353,14 +351,14 @@ fn check_order(screen: [Text], lines: [Wanted], written: Paper, asking: Caller) 
 
 test "the offers, the order and what's placed are the model's, all through a day" (seed: u64) {
   run_as_written()
-  var rng = random.new(seed), written = publish(edit rng), asking = Caller {}
+  var rng = random.new(seed), written = save_drawn_catalog(edit rng), asking = Caller {}
   var counter = Counter(), lines = List<Wanted>()
   for _ in 0..20 {
     match rng.below(8) {
       0 | 1 => _ = counter.press(answer(edit rng, edit asking))
       2 if not lines.is_empty() => {
         at = rng.below(lines.size)
-        _ = (lines.remove(at), counter.press("p{down.repeat(at)}x\x1b"))
+        _ = (lines.remove(at), counter.press("p{down.repeat(at)}x{escape}"))
       }
       3 => {
         for edit item in written.parts { item.stock = rng.below(30) }
@@ -379,7 +377,7 @@ test "the offers, the order and what's placed are the model's, all through a day
     }
 
     reload = one_of(edit rng, ["", "r"])
-    check_results(counter.press("\x1b/\r{reload}"), left_by(lines, written), asking, "")
+    check_results(counter.press("{escape}/\r{reload}"), left_by(lines, written), asking, "")
   }
 }
 
@@ -409,7 +407,7 @@ test "whichever names change, all is judged by the answers that the catalog stil
   seed: u64,
 ) {
   run_as_written()
-  var rng = random.new(seed), written = publish(edit rng), asking = Caller {}
+  var rng = random.new(seed), written = save_drawn_catalog(edit rng), asking = Caller {}
   var counter = Counter(), lines = List<Wanted>()
   for _ in 0..8 {
     _ = counter.press(answer(edit rng, edit asking))
@@ -437,6 +435,6 @@ test "whichever names change, all is judged by the answers that the catalog stil
   expect (Fs.files["shop/orders.csv"] != before) == is_placed
   if is_placed { (written, lines) = (left_by(lines, written), []) }
   _ = check_order(screen, lines, written, asking)
-  check_results(counter.press("\x1b/\r"), left_by(lines, written), asking, "")
+  check_results(counter.press("{escape}/\r"), left_by(lines, written), asking, "")
   expect asked_again(screen).sorted() == lost.map(paper.plain).sorted()
 }

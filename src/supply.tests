@@ -4,7 +4,7 @@ import ./build_date
 import ./caller
 import ./load
 import ./paper { Paper }
-import ./samples { demo, id_of, vela }
+import ./samples { catalog_of, demo, id_of, vela }
 
 fn describe(catalog: Catalog, offer: Offer) -> Text {
   parts = offer.kit.parts.map((id, quantity) => "{quantity} {catalog.parts[id].number}").sorted()
@@ -15,18 +15,6 @@ fn offers_for(catalog: Catalog, car: Car, number: Str) -> List<Text> {
   supply = follow(catalog, car, id_of(catalog, number))
   expect supply.is_complete
   supply.offers.map(offer => describe(catalog, offer))
-}
-
-// Every part in this catalog fits any car.
-fn catalog_of(stock: [(Text, Int)], replacements: [Text]) -> Catalog {
-  load.from_files(
-    samples.files_with(
-      stock.map(((number, _)) => "{number},,"),
-      stock.map(((number, count)) => "{number},{count}"),
-      stock.map(((number, _)) => "{number},*,,,"),
-      replacements,
-    )
-  )
 }
 
 test "a replacement has to fit the car itself, though the old number fits every car" {

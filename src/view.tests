@@ -3,15 +3,12 @@ import random
 import unicode
 import extra/tui { Frame }
 import ./catalog { Catalog }
+import ./keyboard { backspace, down, erase_line, escape, page_down, up }
 import ./paper { plain }
 import ./samples { Letter, Spelled, rewrite, spell }
 import ./spelling { name_of }
 
-const up = "\x1b[A"
-const down = "\x1b[B"
 const scrollbar = "┃"
-const escape = "\x1b"
-const erase_line = "\x15"
 
 with Fs, Disk = samples.disk_with_demo()
 
@@ -194,10 +191,10 @@ type Press = letter(Letter) | backspace | up | down | page_down | enter
 fn keys_of(press: Press) -> Str {
   match press {
     :letter(letter) => letter.text
-    :backspace => "\x7f"
+    :backspace => backspace
     :up => up
     :down => down
-    :page_down => "\x1b[6~"
+    :page_down => page_down
     :enter => "\r"
   }
 }
@@ -466,7 +463,7 @@ test "the rest of that kit is still asked about, and can rule it out" {
   (catalog, call) = (kit_with_unlisted_bolt("ABS = yes"), "vvela\r/old\r\ra")
   (keys, answer, heading) = each(
     ("yes", "yes", "In stock, but depends on a detail"),
-    ("\x1b[B\x1b[B", "something else", "Doesn't fit"),
+    ("{down}{down}", "something else", "Doesn't fit"),
   )
 
   lines = lines_with(catalog, "{call}{keys}\r")

@@ -1,33 +1,42 @@
-// A clerk's screen with no terminal, on the catalog in the folder shop.
+// A clerk's screen with no terminal. It reloads from the folder shop, and saves orders there.
 import extra/term_ui as ui
 import extra/tui { Frame }
 import ./app { App }
+import ./catalog { Catalog }
 import ./load
 import ./looks
 import ./view
 
-pub data Counter { app: App, session: ui.Session }
+const scrollbar = "┃"
 
-pub fn Counter.new() -> Counter {
-  Counter { app: App.new(load.from_folder("shop")), session: ui.Session.new((80, 40), looks.theme) }
+pub data Counter { app: App, session: ui.Session, columns: Int, rows: Int }
+
+pub fn Counter.new() -> Counter { Counter.on(load.from_folder("shop"), rows: 40) }
+
+pub fn Counter.on(catalog: Catalog, columns: Int = 80, rows: Int = 24) -> Counter {
+  session = ui.Session.new((columns, rows), looks.theme)
+  Counter { app: App.new(catalog), session, columns, rows }
 }
 
-// Returns the lines on the screen after these keys, without their padding.
-pub fn Counter.press(edit self, keys: Str, rows: Int = 40) -> List<Text> {
+// Returns the lines on the screen after these keys, without their padding. `rows` gives the screen
+// another height until the next press.
+pub fn Counter.press(edit self, keys: Str, rows: Int? = none) -> List<Text> {
   @session.send_keys(keys, uses_alt: false)
-  @session.resize((80, rows))
-  @render().text().lines().map(line => line.words().list().join(" "))
-}
-
-pub fn Counter.highlighted(edit self) -> Text { ui.highlighted_text(@render()) }
-
-fn Counter.render(edit self) -> Frame {
-  @session.render((edit provider) => with ui.View = edit provider { view.show(edit @app, "shop") })
+  @session.resize((@columns, rows else @rows))
+  @render().text().lines().map(squeezed)
 }
 
 // The same, on a screen that's tall enough to need no scroll bar.
 pub fn Counter.read_whole(edit self, keys: Str) -> List<Text> {
   var lines = @press(keys)
-  while lines.any(line => line.ends_with("┃")) { lines = @press("", rows: lines.size * 3) }
+  while @render().text().contains(scrollbar) { lines = @press("", rows: lines.size * 3) }
   lines
 }
+
+pub fn Counter.highlighted(edit self) -> Text { ui.highlighted_text(@render()) }
+
+pub fn Counter.render(edit self) -> Frame {
+  @session.render((edit provider) => with ui.View = edit provider { view.show(edit @app, "shop") })
+}
+
+pub fn squeezed(line: Str) -> Text { line.trim_suffix(scrollbar).words().list().join(" ") }

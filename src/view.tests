@@ -1,38 +1,24 @@
-// A Session runs the view with no terminal.
+// Takes calls by keys, on a screen of 80 by 24.
 import random
 import unicode
-import extra/tui { Frame }
 import ./catalog { Catalog }
+import ./counter { Counter, squeezed }
 import ./keyboard { backspace, down, erase_line, escape, page_down, up }
 import ./paper { plain }
 import ./samples { Letter, Spelled, rewrite, spell }
 import ./spelling { name_of }
 
-const scrollbar = "┃"
-
 with Fs, Disk = samples.disk_with_demo()
 
-fn render(edit session: ui.Session, edit app: App) -> Frame {
-  session.render((edit provider) => with ui.View = edit provider { show(edit app, "shop") })
-}
-
-fn frame_after(catalog: Catalog, keys: Str) -> Frame {
-  var app = App.new(catalog), session = ui.Session.new((80, 24), looks.theme)
-  session.send_keys(keys, uses_alt: false)
-  render(edit session, edit app)
-}
-
-fn squeezed(line: Str) -> Text { line.trim_suffix(scrollbar).words().list().join(" ") }
-
 // Returns the lines on the screen after these keys are typed, without their padding.
-fn lines_with(catalog: Catalog, keys: Str) -> List<Text> {
-  frame_after(catalog, keys).text().lines().map(squeezed)
-}
+fn lines_with(catalog: Catalog, keys: Str) -> List<Text> { Counter.on(catalog).press(keys) }
 
 fn lines_after(keys: Str) -> List<Text> { lines_with(samples.demo(), keys) }
 
 fn selected_after(keys: Str) -> Text {
-  squeezed(ui.highlighted_text(frame_after(samples.demo(), keys)))
+  var clerk = Counter.on(samples.demo())
+  _ = clerk.press(keys)
+  squeezed(clerk.highlighted())
 }
 
 test "the results narrow as a number is typed" {
@@ -93,12 +79,11 @@ test "a stray Enter keeps an answer that was already given" {
 
 // Returns the car, and the descriptions of the parts that fit it, after these keys are typed.
 fn outcome(catalog: Catalog, keys: Str) -> (Text, List<Text>) {
-  var app = App.new(catalog), session = ui.Session.new((80, 24), looks.theme)
-  session.send_keys(keys, uses_alt: false)
-  _ = render(edit session, edit app)
-  fitting = app.lookup.hits.filter(hit => hit.verdict == :fits)
+  var clerk = Counter.on(catalog)
+  _ = clerk.press(keys)
+  fitting = clerk.app.lookup.hits.filter(hit => hit.verdict == :fits)
   (
-    wording.whole_car(catalog.spellings, app.lookup.car),
+    wording.whole_car(catalog.spellings, clerk.app.lookup.car),
     fitting.map(hit => catalog.parts[hit.part].description),
   )
 }
@@ -207,21 +192,20 @@ test "Enter records the highlighted answer, however fast the keys come" (
   engines = spell_all(drawn.first_items(6)) + List.filled_by(12, at => "{at}.1 e")
   catalog = samples.pads_and_belts([], engines)
   reopen = "d{down}{down}\r"
-  var app = App.new(catalog), session = ui.Session.new((80, 24), looks.theme)
+  var clerk = Counter.on(catalog)
   var keys = "vclio\r/no such part\r{reopen}"  // No result is highlighted behind the list.
-  session.send_keys(keys, uses_alt: false)
+  _ = clerk.press(keys)
   for press in presses.first_items(12) + [:enter] {
-    highlighted = squeezed(ui.highlighted_text(render(edit session, edit app)))
-    session.send_keys(keys_of(press), uses_alt: false)
+    highlighted = squeezed(clerk.highlighted())
+    _ = clerk.press(keys_of(press))
     keys.add(keys_of(press))
-    _ = render(edit session, edit app)
-    expect (app.prompt is :closed) == (press == :enter and not highlighted.is_empty())
-    if app.prompt is :closed {
+    expect (clerk.app.prompt is :closed) == (press == :enter and not highlighted.is_empty())
+    if clerk.app.prompt is :closed {
       engine = name_of("Engine")
-      recorded = wording.answer(catalog.spellings, engine, app.lookup.car.answers.get(engine))
+      recorded = wording.answer(catalog.spellings, engine, clerk.app.lookup.car.answers.get(engine))
       expect squeezed(recorded) == highlighted
-      expect outcome(catalog, keys).0 == wording.whole_car(catalog.spellings, app.lookup.car)
-      session.send_keys(reopen, uses_alt: false)
+      expect outcome(catalog, keys).0 == wording.whole_car(catalog.spellings, clerk.app.lookup.car)
+      _ = clerk.press(reopen)
       keys.add(reopen)
     }
   }
@@ -325,14 +309,12 @@ test "a reload that fails changes nothing, and goes on saying so" {
 
 test "the warning of a failed reload goes once one succeeds" {
   run_as_written()
-  var app = App.new(samples.demo()), session = ui.Session.new((80, 24), looks.theme)
+  var clerk = Counter.on(samples.demo())
   rewrite("stock.csv", "BP-4410,12", "BP-4410,many")
-  session.send_keys("r{escape}", uses_alt: false)
-  expect render(edit session, edit app).text().contains("Reload failed")
+  expect clerk.press("r{escape}").join("|").contains("Reload failed")
 
   rewrite("stock.csv", "many", "12")
-  session.send_keys("r", uses_alt: false)
-  expect not render(edit session, edit app).text().contains("Reload failed")
+  expect not clerk.press("r").join("|").contains("Reload failed")
 }
 
 test "any keys on any screen leave the interface working" (
@@ -340,25 +322,23 @@ test "any keys on any screen leave the interface working" (
   columns: u8,
   rows: u8,
 ) {
-  var app = App.new(samples.demo()), session = ui.Session.new((80, 24), looks.theme)
-  _ = render(edit session, edit app)
+  var clerk = Counter.on(samples.demo())
+  _ = clerk.render()
   for choice in choices.first_items(40) {
-    events = session.active_events()
-    session.send_event(events[choice % events.size])
-    _ = render(edit session, edit app)
-    expect app.lookup.hits.is_empty() or app.selected_hit() is not none
+    events = clerk.session.active_events()
+    clerk.session.send_event(events[choice % events.size])
+    _ = clerk.render()
+    expect clerk.app.lookup.hits.is_empty() or clerk.app.selected_hit() is not none
   }
 
-  session.resize((Int(columns), Int(rows)))
-  _ = render(edit session, edit app)
+  clerk.session.resize((Int(columns), Int(rows)))
+  _ = clerk.render()
 }
 
 test "two vehicles whose long names differ at the end can be told apart" {
   van = "Mercedes-Benz Sprinter 3.5-t Platform/Chassis (B906) 313 CDI"
-  var app = App.new(samples.pads_and_belts(["{van} 4x4", "{van} RWD"], []))
-  var session = ui.Session.new((80, 24), looks.theme)
-  session.send_keys("vsprinter", uses_alt: false)
-  screen = render(edit session, edit app).text()
+  catalog = samples.pads_and_belts(["{van} 4x4", "{van} RWD"], [])
+  screen = lines_with(catalog, "vsprinter").join("|")
   expect screen.contains("4x4") and screen.contains("RWD")
 }
 
@@ -374,13 +354,12 @@ test "on any usable screen, the name that Enter records can be read in full" (
 ) {
   name = "Long wheelbase ".repeat(7).first_bytes(length)
   catalog = samples.pads_and_belts(List.filled_by(15, at => "{name}{at}"), [])
-  var app = App.new(catalog), session = ui.Session.new((columns, rows), looks.theme)
-  session.send_keys("/no such part\rv{down.repeat(1 + Int(moves) % 15)}", uses_alt: false)
-  highlighted = ui.highlighted_text(render(edit session, edit app))
+  var clerk = Counter.on(catalog, columns, rows)
+  _ = clerk.press("/no such part\rv{down.repeat(1 + Int(moves) % 15)}")
+  highlighted = clerk.highlighted()
 
-  session.send_keys("\r", uses_alt: false)
-  _ = render(edit session, edit app)
-  expect squeezed(highlighted) == wording.whole_car(catalog.spellings, app.lookup.car)
+  _ = clerk.press("\r")
+  expect squeezed(highlighted) == wording.whole_car(catalog.spellings, clerk.app.lookup.car)
 }
 
 // OLD is for this many engines, none of them the caller's, and NEW replaces it.
@@ -395,9 +374,7 @@ fn page_of_old_number(description: Str, engines: Size) -> List<Text> {
     )
   )
 
-  var app = App.new(catalog), session = ui.Session.new((80, 24), looks.theme)
-  session.send_keys("/new\rav8\r/old\r\r", uses_alt: false)
-  render(edit session, edit app).text().lines().map(squeezed)
+  lines_with(catalog, "/new\rav8\r/old\r\r")
 }
 
 test "sixty reasons why the old number doesn't fit leave room for its replacement" {
@@ -583,7 +560,9 @@ test "a size isn't shown as another detail's that differs by a space between dig
   (front, rear) = each(("11/16", "1 1/16"), ("1 1/16", "11/16"))
   fitment: List<Text> = ["F,*,,,Front bore = {front}", "R,*,,,Rear bore = {rear}"]
   catalog = load.from_files(samples.files_with(["F,,", "R,,"], fitment: fitment))
-  expect squeezed(ui.highlighted_text(frame_after(catalog, "/r\r\ra{down}"))) == rear
+  var clerk = Counter.on(catalog)
+  _ = clerk.press("/r\r\ra{down}")
+  expect squeezed(clerk.highlighted()) == rear
 
   lines = lines_with(catalog, "/r\r\ra{down}\r")
   expect lines.has("Car Vehicle not known · Rear bore: {rear}") and lines.has("✓ Rear bore: {rear}")

@@ -5,6 +5,7 @@ import ./app { App }
 import ./catalog { Catalog }
 import ./load
 import ./looks
+import ./samples
 import ./view
 
 const scrollbar = "┃"
@@ -33,6 +34,23 @@ pub fn Counter.read_whole(edit self, keys: Str) -> List<Text> {
   lines
 }
 
+// Returns the screen after these keys, with a bar around each row, and without a dialog's frame or
+// what's beside it.
+pub fn Counter.shows(edit self, keys: Str) -> Text {
+  rows: List<Text> = @press(keys, rows: 24).map(row => {
+    copy (row.split_text("│").get(1) else row).trim_suffix("┃").trim()
+  })
+
+  "|{rows.join("|")}|"
+}
+
+// What the results say of a number's stock.
+pub fn Counter.stock_of(edit self, number: Str) -> Text {
+  row = @press("/{number}\r").first_where(each => each.contains(" {number} "))
+    else panic("{number} isn't listed")
+  row.words().list().last_items(3).join(" ")
+}
+
 pub fn Counter.highlighted(edit self) -> Text { ui.highlighted_text(@render()) }
 
 pub fn Counter.render(edit self) -> Frame {
@@ -40,3 +58,15 @@ pub fn Counter.render(edit self) -> Frame {
 }
 
 pub fn squeezed(line: Str) -> Text { line.trim_suffix(scrollbar).words().list().join(" ") }
+
+// Returns the lines on the screen after these keys are typed, without their padding.
+pub fn lines_with(catalog: Catalog, keys: Str) -> List<Text> { Counter.on(catalog).press(keys) }
+
+// These two are on the demo.
+pub fn lines_after(keys: Str) -> List<Text> { lines_with(samples.demo(), keys) }
+
+pub fn selected_after(keys: Str) -> Text {
+  var clerk = Counter.on(samples.demo())
+  _ = clerk.press(keys)
+  squeezed(clerk.highlighted())
+}

@@ -1,4 +1,5 @@
 import random
+import ./counter { Counter }
 import ./fit { Listing, Name }
 import ./paper { Item, Paper, Row, plain }
 import ./samples { files_with, problems_in }
@@ -348,6 +349,13 @@ test "two notices for one old number that differ by a space between digits are r
   expect problems_in(with_notices(["SB 1 12,OLD,B,1", "SB 11 2,OLD,C,1"])) is [problem]
     and problem.starts_with("replacements.csv, line 3: ")
     and problem.contains(`"SB 1 12" and "SB 11 2"`)
+}
+
+test "notices that differ by any other space are one kit" {
+  run_as_written()
+  samples.publish([("OLD", 0), ("A", 3), ("B", 5)], ["SB112,OLD,A,1", "SB 112,OLD,B,1"])
+  var clerk = Counter()
+  expect clerk.stock_of("OLD") == "3 can ship"
 }
 
 // Each list has names that differ only in punctuation, or in a space between digits. A bar parts

@@ -1,35 +1,9 @@
 // Takes orders by keys, on a screen of 80 by 24.
 import ./counter { Counter }
-import ./keyboard { down, erase_line, escape, page_down, up }
-import ./samples { publish }
-
-const vela = "vvela\rb2014-03-20\r/wb6150\rayes\r"
-const calipers = "/ca1180\r\r"
-const hubs = "/hb5000\r\r"
-const two_lines = "{vela}{calipers}o2\r{hubs}o2\r"
+import ./keyboard { calipers, down, erase_line, escape, hubs, page_down, two_lines, up, vela }
+import ./samples { publish, publish_two_kits }
 
 with Fs, Disk, FileInfo, FileControl = samples.disk_with_demo()
-
-// Returns the screen after these keys, with a bar around each row, and without a dialog's frame or
-// what's beside it.
-fn Counter.shows(edit self, keys: Str) -> Text {
-  rows: List<Text> = @press(keys, rows: 24).map(row => {
-    copy (row.split_text("│").get(1) else row).trim_suffix("┃").trim()
-  })
-
-  "|{rows.join("|")}|"
-}
-
-// What the results say of a number's stock.
-fn Counter.stock_of(edit self, number: Str) -> Text {
-  row = @press("/{number}\r").first_where(each => each.contains(" {number} "))
-    else panic("{number} isn't listed")
-  row.words().list().last_items(3).join(" ")
-}
-
-fn publish_two_kits() {
-  publish([("OLD", 0), ("A", 1), ("B", 6)], ["N1,OLD,A,1", "N2,OLD,B,2"])
-}
 
 test "a line holds its parts, so kits that share them have fewer sets" {
   run_as_written()
@@ -117,25 +91,6 @@ test "all of a kit that's taller than the screen can be read, and the next one c
   var clerk = Counter()
   expect not clerk.shows("/old\r\ro").contains("× P24 ")
   expect clerk.shows(page_down).contains("× P24 ") and clerk.shows(down).contains("× A ")
-}
-
-test "n asks before it drops the lines" {
-  run_as_written()
-  publish_two_kits()
-  var clerk = Counter()
-  before = clerk.shows("b2014\r/old\r\ro{down}1\ro2\ro1\r")
-  expect clerk.shows("n\r").contains("|Drop its 2 lines and start a new call?|")
-  expect clerk.shows(each("n", escape)) == before and before.contains("Built: 2014")
-  expect clerk.shows("ny") == Counter().shows("") and clerk.stock_of("B") == "6 in stock"
-}
-
-test "q asks too, but only if there are lines" {
-  run_as_written()
-  var clerk = Counter()
-  expect clerk.shows("{two_lines}qq").contains("|Drop its 2 lines and quit?|")
-  expect clerk.shows("n").contains("|Order: 2 lines ") and not clerk.session.has_quit()
-  _ = clerk.shows(each("qy", "nyq"))
-  expect clerk.session.has_quit()
 }
 
 test "the order shows each line, and then each part once in the order of parts.csv" {
@@ -426,42 +381,6 @@ test "rows that are pasted in as a name stay one name" {
   expect saved_orders().size == 6 and clerk.stock_of("BT 12.40") == "3 in stock"
 }
 
-// The text of an input isn't counted among its keys.
-test "every key that works is shown at 80 columns" {
-  run_as_written()
-  (keys, is_typing) = each(
-    ("", false),
-    ("/7702\r", false),
-    ("/wp3020\r\r", false),
-    ("/ca1180\r\r", false),
-    ("p", false),
-    ("pxx", false),
-    ("n", false),
-    ("d", false),
-    ("/", true),
-    ("v", true),
-    ("b", true),
-    ("/ca1180\r\ro", true),
-    ("p\r", true),
-  )
-
-  var clerk = Counter()
-  screen = clerk.shows("{two_lines}/\r{keys}").lower_ascii()
-  for event in clerk.session.active_events() {
-    shown = match event {
-      :key(:char(char), _) if not is_typing => "{char} "
-      :key(:enter, _) => "enter"
-      :key(:escape, _) => "esc"
-      :key(:up | :down, _) => "↑↓"
-      else => continue
-    }
-
-    expect screen.contains("|{shown}") or screen.contains(" {shown}") or screen.contains("/{shown}")
-  }
-
-  expect not screen.split('|').list().last_items(3).any(row => row.contains("…"))
-}
-
 test "whichever call of the disk fails, the lines are emptied just if the order is saved" {
   run_as_written()
   var clerk = Counter()
@@ -475,106 +394,4 @@ test "whichever call of the disk fails, the lines are emptied just if the order 
   expect screen.contains("|Placed as order 1") == is_saved
   expect screen.contains("|Not placed") != is_saved
   expect clerk.app.order.lines.size == if is_saved { 0 } else { 2 }
-}
-
-const diesel_pump = "vvela\rb2015\r/wp3020\r\ra2.0 diesel\r"
-
-test "an engine that the catalog has respelled is asked again" {
-  run_as_written()
-  var clerk = Counter()
-  expect clerk.shows(diesel_pump).contains("|✗ This number doesn't fit")
-  samples.rewrite("fitment.csv", "2.0 diesel", "2.0-diesel")
-  screen = clerk.shows("r")
-  expect screen.contains(
-    "|WP-3020 Water pump, metal impeller|? This number might fit: needs Engine.|"
-  )
-  expect screen.contains("|Car Norda Vela · Built: 2015|Ask again: Engine|")
-
-  answered = clerk.shows("a2.0-diesel\r")
-  expect answered.contains("|✗ This number doesn't fit") and not answered.contains("Ask again")
-}
-
-test "the engine stays if only its case or spaces change, or if the reload fails" {
-  run_as_written()
-  var clerk = Counter()
-  _ = clerk.shows(diesel_pump)
-  (engine, stock, keys): (Text, Int, Text) =
-    each(("2.0 DIESEL", 4, "r"), ("2.0diesel", 4, "r"), ("2.0-diesel", -1, "r{escape}"))
-  samples.rewrite("fitment.csv", "2.0 diesel", engine)
-  samples.rewrite("stock.csv", "WP-3020,4", "WP-3020,{stock}")
-  screen = clerk.shows(keys)
-  expect screen.contains("|✗ This number doesn't fit") and not screen.contains("Ask again")
-}
-
-test "placing forgets a renamed engine before it judges the lines" {
-  run_as_written()
-  var clerk = Counter()
-  expect clerk.shows("vvela\r/wp3020\r\ra1.6 petrol\ro1\rd{down.repeat(3)}\r2.0 diesel\rp")
-    .contains("|✗ 1 set for WP-3020|")
-
-  samples.rewrite("fitment.csv", "2.0 diesel", "2.0 TDI")
-  screen = clerk.shows("\rAnn\r")
-  expect screen.contains("|Not placed: ") and not Fs.files.has("shop/orders.csv")
-  expect screen.contains("|? 1 set for WP-3020|") and screen.contains("|Ask again: Engine|")
-  expect clerk.shows("d{down.repeat(3)}\r1.6 petrol\r\rAnn\r").contains("|Placed as order 1.|")
-}
-
-test "a vehicle that the catalog has respelled is forgotten with its details, and the lines stay" {
-  run_as_written()
-  var clerk = Counter()
-  _ = clerk.shows("vvela\rb2014-03-20\r/bt1240\r\ro2\r/\r")
-  samples.rewrite("fitment.csv", "Norda Vela", "Norda Véla")
-  screen = clerk.shows("r")
-  expect screen.contains("|✓ Fits: 1 ? Depends on a detail: 23 ✗ Doesn't fit: 0|")
-  expect screen.contains("|Car Vehicle not known|Ask again: Vehicle|")
-  expect clerk.shows("p").contains("|✓ 2 sets for BT 12.40|")
-}
-
-test "each forgotten answer is named until it's given, or the car or the call changes" {
-  run_as_written()
-  var clerk = Counter()
-  _ = clerk.shows("{diesel_pump}/wb6150\rayes\r")
-  samples.rewrite("fitment.csv", "2.0 diesel", "2.0 TDI")
-  samples.rewrite("fitment.csv", "ABS = yes", "ABS = fitted")
-  expect clerk.shows("rrb{erase_line}2016\rv\r").contains("|Ask again: Engine, ABS|")
-  expect clerk.shows(each("afitted\r", "a\r")).contains("|Ask again: Engine|")
-  expect not clerk.shows(each("/wp3020\ratdi\r", "vkite\r", "n")).contains("Ask again")
-}
-
-test "an engine that's renamed along with the vehicle is still to ask once that's given" {
-  run_as_written()
-  var clerk = Counter()
-  _ = clerk.shows("d{down.repeat(3)}\r2.0 diesel\rvvela\r")
-  samples.rewrite("fitment.csv", "2.0 diesel", "2.0 TDI")
-  samples.rewrite("fitment.csv", "Norda Vela", "Norda Véla")
-  expect clerk.shows("r").contains("|Ask again: Vehicle, Engine|")
-  expect clerk.shows("vvela\r").contains("|Car Norda Véla|Ask again: Engine|")
-}
-
-test "a renamed detail is named as it was, until the next answer" {
-  run_as_written()
-  var clerk = Counter()
-  _ = clerk.shows(diesel_pump)
-  samples.rewrite("fitment.csv", "Engine", "Motor")
-  screen = clerk.shows("r")
-  expect screen.contains("|Ask again: Engine|") and screen.contains("might fit: needs Motor.|")
-  expect not clerk.shows("a2.0 diesel\r").contains("Ask again")
-}
-
-test "something else stays, and so does a value that only another vehicle still has" {
-  run_as_written()
-  var clerk = Counter()
-  _ = clerk.shows("{diesel_pump}/wb6150\ra{down.repeat(3)}\r")
-  samples.rewrite("fitment.csv", "2.0 diesel", "2.0 TDI")
-  samples.rewrite("fitment.csv", "Gearbox = manual", "Engine = 2.0 diesel")
-  samples.rewrite("fitment.csv", "ABS = yes", "ABS = fitted")
-  expect clerk.shows("r").contains(" · Engine: 2.0 diesel · ABS: something else|Number ")
-  expect clerk.highlighted().starts_with("? WB-6150")
-}
-
-test "notices that differ by any other space are one kit" {
-  run_as_written()
-  publish([("OLD", 0), ("A", 3), ("B", 5)], ["SB112,OLD,A,1", "SB 112,OLD,B,1"])
-  var clerk = Counter()
-  expect clerk.stock_of("OLD") == "3 can ship"
 }

@@ -2,11 +2,11 @@
 import random
 import ./build_date
 import ./counter { Counter }
-import ./keyboard { down, erase_line, escape }
+import ./keyboard { down, erase_line, escape, vela }
 import ./paper
 import ./samples { publish, rewrite }
 
-const vela = "vvela\rb2014-03-20\r/wb6150\rayes\r/\r"
+const vela_parts = "{vela}/\r"
 
 with Fs, Disk, FileInfo, FileControl = samples.disk_with_demo()
 
@@ -30,7 +30,7 @@ fn check_demo(edit clerk: Counter) {
 test "only a replaced number says how many can ship, in the list and on its page" {
   run_as_written()
   var clerk = Counter()
-  _ = clerk.press(vela)
+  _ = clerk.press(vela_parts)
   check_demo(edit clerk)
   expect clerk.press("/ca1180\r\r").has("Can ship today: 3 in all")
   expect clerk.press("/ca2300\r\r").has("Can ship today")
@@ -39,7 +39,7 @@ test "only a replaced number says how many can ship, in the list and on its page
 test "the figure follows the car, and the mark is still the old number's" {
   run_as_written()
   var clerk = Counter()
-  expect clerk.reads("CA-1180", "{vela}b{erase_line}2014-03\r") == "✓ may ship"
+  expect clerk.reads("CA-1180", "{vela_parts}b{erase_line}2014-03\r") == "✓ may ship"
   expect clerk.reads("CA-1180", "b-10\r") == "✓ 2 can ship"
   expect clerk.reads("CA-1180", "n") == "? may ship"
 }
@@ -47,7 +47,7 @@ test "the figure follows the car, and the mark is still the old number's" {
 test "leftover stock and its replacements are counted together" {
   run_as_written()
   var clerk = Counter()
-  expect clerk.reads("WP-3010", "{vela}/wp3010\ra1.6 petrol\r") == "✓ 1 can ship"
+  expect clerk.reads("WP-3010", "{vela_parts}/wp3010\ra1.6 petrol\r") == "✓ 1 can ship"
 
   rewrite("stock.csv", "GK-3021,0", "GK-3021,3")
   expect clerk.reads("WP-3010", "r") == "✓ 4 can ship"
@@ -69,14 +69,14 @@ test "leftover stock and its replacements are counted together" {
 test "the figures follow the order's lines" {
   run_as_written()
   var clerk = Counter()
-  expect clerk.press("{vela}/ca1180\r\ro2\r").has("Can ship today: 1 in all")
+  expect clerk.press("{vela_parts}/ca1180\r\ro2\r").has("Can ship today: 1 in all")
   expect clerk.reads("CA-1180", "/\r") == "✓ 1 can ship"
   expect clerk.reads("HB-5000") == "✓ 2 can ship" and clerk.reads("WB-6100") == "✓ 8 can ship"
 
   expect clerk.reads("HB-5000", "/hb5000\r\ro2\r/\r") == "✓ none to ship"
   expect clerk.reads("WB-6100") == "✓ 3 can ship" and clerk.reads("CA-1180") == "✓ 1 can ship"
 
-  _ = clerk.press(each("pxx{escape}", "ny{vela}"))
+  _ = clerk.press(each("pxx{escape}", "ny{vela_parts}"))
   check_demo(edit clerk)
 }
 
@@ -138,7 +138,7 @@ test "the list and the page both say so if the offers couldn't be mixed in every
 test "a row that there was no time to count shows no earlier figure, and is counted next" {
   run_as_written()
   var clerk = Counter()
-  expect clerk.reads("CA-1180", vela) == "✓ 3 can ship"
+  expect clerk.reads("CA-1180", vela_parts) == "✓ 3 can ship"
   clerk.app.counting_time = max_counting_time
   clerk.app.set_build_date(build_date.read("2014-03-10"))
   expect clerk.press("").has("✓ CA-1180 → Front caliper counting…")

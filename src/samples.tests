@@ -137,7 +137,7 @@ pub fn disk_with_demo() -> FakeDisk {
 
 with Fs = disk_with_demo()
 
-// These three change the disk of the test that calls them.
+// These change the disk of the test that calls them.
 pub fn save(files: Files) {
   Fs.write_file("shop/parts.csv", files.parts)
   Fs.write_file("shop/stock.csv", files.stock)
@@ -147,6 +147,10 @@ pub fn save(files: Files) {
 }
 
 pub fn publish(stock: [(Text, Int)], replacements: [Text]) { save(files_of(stock, replacements)) }
+
+pub fn publish_two_kits() {
+  publish([("OLD", 0), ("A", 1), ("B", 6)], ["N1,OLD,A,1", "N2,OLD,B,2"])
+}
 
 pub fn rewrite(file: Str, from: Str, to: Str) {
   Fs.write_file("shop/{file}", Fs.files["shop/{file}"].replace(from, to))

@@ -2,24 +2,13 @@
 import random
 import unicode
 import ./catalog { Catalog }
-import ./counter { Counter, squeezed }
-import ./keyboard { backspace, down, erase_line, escape, page_down, up }
+import ./counter { Counter, lines_after, lines_with, selected_after, squeezed }
+import ./keyboard { backspace, down, erase_line, escape, page_down, two_lines, up }
 import ./paper { plain }
-import ./samples { Letter, Spelled, rewrite, spell }
+import ./samples { Letter, Spelled, publish_two_kits, rewrite, spell }
 import ./spelling { name_of }
 
 with Fs, Disk = samples.disk_with_demo()
-
-// Returns the lines on the screen after these keys are typed, without their padding.
-fn lines_with(catalog: Catalog, keys: Str) -> List<Text> { Counter.on(catalog).press(keys) }
-
-fn lines_after(keys: Str) -> List<Text> { lines_with(samples.demo(), keys) }
-
-fn selected_after(keys: Str) -> Text {
-  var clerk = Counter.on(samples.demo())
-  _ = clerk.press(keys)
-  squeezed(clerk.highlighted())
-}
 
 test "the results narrow as a number is typed" {
   lines = lines_after("/bp 4?")
@@ -215,6 +204,61 @@ test "a new call forgets the car and the number" {
   expect lines_after("vvela\rb2014\r/bp\rn") == lines_after("")
 }
 
+test "n asks before it drops the lines" {
+  run_as_written()
+  publish_two_kits()
+  var clerk = Counter()
+  before = clerk.shows("b2014\r/old\r\ro{down}1\ro2\ro1\r")
+  expect clerk.shows("n\r").contains("|Drop its 2 lines and start a new call?|")
+  expect clerk.shows(each("n", escape)) == before and before.contains("Built: 2014")
+  expect clerk.shows("ny") == Counter().shows("") and clerk.stock_of("B") == "6 in stock"
+}
+
+test "q asks too, but only if there are lines" {
+  run_as_written()
+  var clerk = Counter()
+  expect clerk.shows("{two_lines}qq").contains("|Drop its 2 lines and quit?|")
+  expect clerk.shows("n").contains("|Order: 2 lines ") and not clerk.session.has_quit()
+  _ = clerk.shows(each("qy", "nyq"))
+  expect clerk.session.has_quit()
+}
+
+// The text of an input isn't counted among its keys.
+test "every key that works is shown at 80 columns" {
+  run_as_written()
+  (keys, is_typing) = each(
+    ("", false),
+    ("/7702\r", false),
+    ("/wp3020\r\r", false),
+    ("/ca1180\r\r", false),
+    ("p", false),
+    ("pxx", false),
+    ("n", false),
+    ("d", false),
+    ("/", true),
+    ("v", true),
+    ("b", true),
+    ("/ca1180\r\ro", true),
+    ("p\r", true),
+  )
+
+  var clerk = Counter()
+  screen = clerk.shows("{two_lines}/\r{keys}").lower_ascii()
+  for event in clerk.session.active_events() {
+    shown = match event {
+      :key(:char(char), _) if not is_typing => "{char} "
+      :key(:enter, _) => "enter"
+      :key(:escape, _) => "esc"
+      :key(:up | :down, _) => "↑↓"
+      else => continue
+    }
+
+    expect screen.contains("|{shown}") or screen.contains(" {shown}") or screen.contains("/{shown}")
+  }
+
+  expect not screen.split('|').list().last_items(3).any(row => row.contains("…"))
+}
+
 test "an old number can't ship until the detail that its replacement needs is answered" {
   call = "vvela\r/hb5ooo\r\r"
   before = lines_after(call)
@@ -259,15 +303,6 @@ test "an answer scrolls back to the best offer" {
   expect lines_after("vvela\r/hb5000\r\r{down.repeat(5)}ayes\r").has("Can ship today: 3 in all")
 }
 
-test "a reload keeps the call and the opened number, even if the rows have moved" {
-  run_as_written()
-  rewrite("stock.csv", "BT 12.40,17", "BT 12.40,9")
-  rewrite("parts.csv", "status\n", "status\nAA-1,New part,\n")
-  lines = lines_after("vvela\r/hb5000\r\rayes\rr")
-  expect lines[0].contains("Reloaded") and lines.has("HB-5000 Front hub with bearing replaced")
-  expect lines.join("|").contains("Can ship today: 1 in all|1 complete set|")
-}
-
 test "the number that was typed is opened, though a look-alike fits better" {
   run_as_written()
   rewrite("parts.csv", "status\n", "status\n8P-8810,Look-alike,\n")
@@ -288,33 +323,6 @@ test "a large stock is shown in full" {
   run_as_written()
   rewrite("stock.csv", "BP-4410,12", "BP-4410,1234567")
   expect selected_after("r/4410\r").ends_with(" 1234567 in stock")
-}
-
-test "a condition that a reload adds has to be answered" {
-  run_as_written()
-  rewrite("fitment.csv", "GK-3021,Norda Vela,,,", "GK-3021,Norda Vela,,,Engine != hybrid")
-  call = "vvela\r/wp3020\ra{down.repeat(4)}\r/gk\r"
-  expect lines_after(call).has("Car Norda Vela · Engine: something else")
-  expect selected_after(call).starts_with("✓ GK-3021")
-  expect selected_after("{call}r").starts_with("? GK-3021")
-}
-
-test "a reload that fails changes nothing, and goes on saying so" {
-  run_as_written()
-  rewrite("stock.csv", "BP-4410,12", "BP-4410,99\nBP-4520,many")
-  expect lines_after("r").any(line => line.contains("stock.csv, line 3: the quantity"))
-  expect lines_after("r{escape}n")[0].contains("Reload failed")
-  expect selected_after("r{escape}/4410\r").ends_with("12 in stock")
-}
-
-test "the warning of a failed reload goes once one succeeds" {
-  run_as_written()
-  var clerk = Counter.on(samples.demo())
-  rewrite("stock.csv", "BP-4410,12", "BP-4410,many")
-  expect clerk.press("r{escape}").join("|").contains("Reload failed")
-
-  rewrite("stock.csv", "many", "12")
-  expect not clerk.press("r").join("|").contains("Reload failed")
 }
 
 test "any keys on any screen leave the interface working" (

@@ -1,14 +1,110 @@
-// How many can ship for a replaced number, on a screen that's 80 columns wide.
+// The results, and how many can ship for a replaced number, on a screen that's 80 columns wide.
 import random
+import unicode
 import ./build_date
-import ./counter { Counter }
+import ./counter { Counter, lines_after, lines_with, selected_after }
 import ./keyboard { down, erase_line, escape, vela }
+import ./load
 import ./paper
 import ./samples { publish, rewrite }
 
 const vela_parts = "{vela}/\r"
 
 with Fs, Disk, FileInfo, FileControl = samples.disk_with_demo()
+
+test "the results narrow as a number is typed" {
+  lines = lines_after("/bp 4?")
+  expect lines.has("✓ Fits: 0 ? Depends on a detail: 2 ✗ Doesn't fit: 0")
+  expect lines.has("? BP-4410 Front brake pads, 280 mm needs Vehicle, build date 12 in stock")
+}
+
+test "a look-alike is marked" {
+  expect lines_after("/8P44IO").any(line => line.starts_with("? BP-4410 ≈"))
+}
+
+test "the arrows move the selection, and Tab goes to the next group" {
+  expect selected_after("/bp\r{down}").starts_with("? BP-4520")
+  expect selected_after("\t").starts_with("? BP-4410")
+  expect selected_after("\t\t").starts_with("✓ BT 12.40")
+}
+
+test "a car built in the month that its brakes changed needs the day" {
+  call = "vvela\rb03/2014\r/bp4\r"
+  expect lines_after(call).has("Car Norda Vela · Built: 2014-03")
+  expect lines_after(call).has("✓ Fits: 0 ? Depends on a detail: 2 ✗ Doesn't fit: 0")
+  expect selected_after(call).contains("needs day of build")
+
+  lines = lines_after("{call}a-17\r")
+  expect lines.has("✓ BP-4520 Front brake pads, 300 mm 7 in stock")
+  expect lines.any(line => line.starts_with("✗ BP-4410") and line.contains("up to 2014-03-16"))
+}
+
+test "the selection follows its part to another group" {
+  expect selected_after("vvela\r/bp4\ra2015\r").starts_with("✗ BP-4410")
+}
+
+test "Enter opens the highlighted number" {
+  keys = "vvela\r{down.repeat(each(0..20))}"
+  number = selected_after(keys).split(' ').get(1) else panic("nothing is highlighted")
+  expect lines_after("{keys}\r")[3].starts_with("{number} ")
+}
+
+test "Escape goes back to the same results" {
+  expect selected_after("/bp\r{down}\r{escape}").starts_with("? BP-4520")
+}
+
+test "the number that was typed is opened, though a look-alike fits better" {
+  run_as_written()
+  rewrite("parts.csv", "status\n", "status\n8P-8810,Look-alike,\n")
+  rewrite("fitment.csv", "conditions\n", "conditions\n8P-8810,*,,,\n")
+  expect lines_after("rvvela\r/bp8810\r\r")[3] == "BP-8810 Front brake pads"
+}
+
+test "a large stock is shown in full" {
+  run_as_written()
+  rewrite("stock.csv", "BP-4410,12", "BP-4410,1234567")
+  expect selected_after("r/4410\r").ends_with(" 1234567 in stock")
+}
+
+test "a number that's printed with a ? or a * is found, and opened, when it's typed so" {
+  numbers: List<Text> = ["AB512", "AB?12", "M8X40", "M8*40"]
+  (parts, fitment) = (numbers.map(number => "{number},,"), numbers.map(number => "{number},*,,,"))
+  catalog = load.from_files(samples.files_with(parts, fitment: fitment))
+  (typed, listed): (Text, List<Text>) =
+    each(("ab?12", ["AB?12", "AB512"]), ("ab12", ["AB?12"]), ("m8*40", ["M8*40", "M8X40"]))
+
+  expect lines_with(catalog, "/{typed}\r").filter(line => line.ends_with("out of stock"))
+    == listed.map(number => "✓ {number} out of stock")
+  expect lines_with(catalog, "/{typed}\r\r")[3] == listed[0]
+}
+
+test "whatever else is listed, Enter opens a number that's typed as it's printed" (seed: u64) {
+  var rng = random.new(seed), numbers = Map<Text, Text>()
+  for _ in 0..8 {
+    var number = "", bare = ""
+    for _ in 0..rng.between(1, 4) {
+      char = paper.one_of(edit rng, ["B", "8", "É", "?", "?", "*", "-"])
+      number += char
+      if not "?*-".contains(char) { bare += char }
+    }
+
+    if not bare.is_empty() { numbers[bare] = number }
+  }
+
+  parts = numbers.map((_, number) => "{number},,")
+  fitment = numbers.map((_, number) => {
+    "{number},{paper.one_of(edit rng, ["Vela,,,", "Vela,,,ABS = yes", "Kite,,,"])}"
+  })
+
+  catalog = load.from_files(samples.files_with(parts + ["X,,"], fitment: fitment + ["X,Vela,,,"]))
+  for _, number in numbers {
+    typed = number.char_list().map(char => {
+      paper.one_of(edit rng, ["{char}", " {char}", "{unicode.lower_char(char)}"])
+    })
+
+    expect lines_with(catalog, "vvela\r/{typed.join("")}\r\r")[3] == number
+  }
+}
 
 // Returns a number's mark and its last column, after these keys.
 fn Counter.reads(edit self, number: Str, keys: Str = "") -> Text {

@@ -215,6 +215,12 @@ fn turbo_and_plain() -> load.Files {
   ])
 }
 
+// The dialog's rows between its input and its keys.
+fn choices_in(lines: [Text]) -> List<Text> {
+  dialog = lines.filter_map(line => line.split_text("│").get(1).map(squeezed))
+  dialog[1..dialog.size - 1]
+}
+
 test "another vehicle's engine is only in the list while it's typed in full" {
   (typed, expected): (Text, List<Text>) = each(
     ("1.6", ["1.6", "1.6 turbo"]),
@@ -225,8 +231,7 @@ test "another vehicle's engine is only in the list while it's typed in full" {
   )
 
   lines = lines_with(load.from_files(turbo_and_plain()), "vvela\ra{typed}")
-  dialog = lines.filter_map(line => line.split_text("│").get(1).map(squeezed))
-  expect dialog[1..dialog.size - 1] == expected
+  expect choices_in(lines) == expected
 }
 
 test "Enter records another vehicle's engine that's typed in full, and a reload keeps it" {
@@ -235,6 +240,18 @@ test "Enter records another vehicle's engine that's typed in full, and a reload 
   lines = lines_with(load.from_folder("shop"), "vvela\ra1.6\r{each("", "r")}")
   expect lines.has("Car Vela · Engine: 1.6") and lines.has("✓ PLAIN Plain out of stock")
   expect lines.any(line => line.starts_with("✗ TURBO "))
+}
+
+test "the list then opens on not known, so Escape keeps that engine and Enter clears it" {
+  var clerk = Counter.on(load.from_files(turbo_and_plain()))
+  lines = clerk.press("vvela\ra1.6\rd{down}{down}\r")
+  expect choices_in(lines) == ["not known", "1.6 turbo", "something else"]
+  expect clerk.press(escape).has("Car Vela · Engine: 1.6")
+
+  cleared = clerk.press("d{down}{down}\r\r")
+  expect cleared.has("Car Vela")
+  expect cleared.has("? TURBO Turbo needs Engine out of stock")
+  expect cleared.has("? PLAIN Plain needs Engine out of stock")
 }
 
 test "a size isn't shown as another detail's that differs by a space between digits" {

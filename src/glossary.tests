@@ -1,5 +1,6 @@
 // Which vehicles, details and values can be in one catalog together.
 import random { Rng }
+import ./counter
 import ./load { Files }
 import ./paper { one_of }
 import ./questions
@@ -24,6 +25,17 @@ test "two spellings of one name are refused, at the line of the second" {
   expect problems_in(fitment(each([one, other], [other, one]))) is [problem]
     and problem.starts_with("fitment.csv, line 3: ")
     and names.all(name => problem.contains(name))
+}
+
+test "æ and ø count as ae and o, in what's typed and in telling two spellings" {
+  (parts, first): (List<Text>, Text) = (["A,,", "B,,"], "A,Cæsar Sør,,,")
+  catalog = load.from_files(samples.files_with(parts, fitment: [first, "B,Vela,,,"]))
+  lines = counter.lines_with(catalog, "vcaesar sor\r")
+  expect lines.has("Car Cæsar Sør") and lines.has("✓ A out of stock")
+
+  expect problems_in(samples.files_with(parts, fitment: [first, "B,Caesar Sor,,,"])) == [
+    `fitment.csv, line 3: "Caesar Sor" is another spelling of "Cæsar Sør" (line 2): use just one`,
+  ]
 }
 
 fn value_count(detail: Str, rows: [(Text, Text)]) -> Int {

@@ -2,6 +2,7 @@
 import sockets { FakeSignals }
 import system { FakeEnv, FakeLog, FakeStdin, FakeStdout }
 import unix { FakeTerminal }
+import ./counter { Counter }
 import ./keyboard { ctrl_c }
 import ./samples
 
@@ -25,6 +26,17 @@ test "Ctrl-C isn't a success" {
   run_as_written()
   Stdin.after(1s, ctrl_c)
   expect main() == 130
+}
+
+test "Ctrl-C drops the lines without asking, and they hold nothing" {
+  run_as_written()
+  Stdin.after(1s, "/bt1240\r\ro2\r")
+  Stdin.after(2s, ctrl_c)
+  expect main() == 130 and not Fs.files.has("shop/orders.csv")
+  expect Stdout.out.contains("15 in stock") and not Stdout.out.contains("Drop")
+
+  var clerk = Counter()
+  expect clerk.stock_of("BT 12.40") == "17 in stock"
 }
 
 test "the terminal is put back after SIGTERM" {

@@ -278,6 +278,18 @@ test "a placed order holds its parts until it has shipped" {
   expect clerk.shows("\ro1\rp\rAnn\r").contains("|Placed as order 2.|")
 }
 
+test "a line follows a part that's punctuated and described anew" {
+  run_as_written()
+  var clerk = Counter()
+  _ = clerk.shows("vvela\rb2014-03-20\r{calipers}o1\r")
+  samples.rewrite("parts.csv", "BT 12.40,Flange bolt M12 x 40", "bt-1240,Bolt")
+  screen = clerk.shows("rp")
+  expect screen.contains("|✓ 1 set for CA-1180|✓ 1 × CA-2300 ")
+  expect screen.contains("|✓ 2 × bt-1240 Bolt|")
+  expect clerk.shows("\rAnn\r").contains("|Placed as order 1.|")
+  expect saved_orders().last() == "1,Ann,bt-1240,2,"
+}
+
 test "nothing is placed with no name, or no lines" {
   run_as_written()
   var clerk = Counter()
@@ -319,6 +331,21 @@ test "placing reloads the files, and is refused by what they now say" {
   changed = clerk.shows("p\rAnn\r")
   expect changed.contains("|Not placed: the line for CA-1180 is no longer offered.|")
   expect changed.contains("|✓ 2 × BT 12.40 ") and changed.contains("|✓ 2 sets for HB-5000|✓ 1 × ")
+  expect not Fs.files.has("shop/orders.csv")
+}
+
+test "a line with several faults has them all named" {
+  run_as_written()
+  var clerk = Counter()
+  _ = clerk.shows("vvela\rb2014-03-20\r{calipers}o2\rb{erase_line}2013\r")
+  samples.rewrite("stock.csv", "BR-2210,3", "BR-2210,1")
+  samples.rewrite("replacements.csv", "N-141", "N-142")
+  lines = clerk.press("p\rAnn\r")
+  report = "Not placed: the line for CA-1180 doesn't fit and is short and is no longer offered."
+  expect lines.join(" ").contains(report)
+  expect lines.join("|").contains(
+    "|✗ 2 sets for CA-1180|no longer offered: notice N-141 has gone|short by 1 × BR-2210|"
+  )
   expect not Fs.files.has("shop/orders.csv")
 }
 
@@ -370,6 +397,16 @@ test "an order goes on the end of a file that a spreadsheet saved in its own way
 
   clerk = Counter()
   expect clerk.stock_of("BP-4520") == "6 in stock" and clerk.stock_of("BT 12.40") == "out of stock"
+}
+
+test "a bar can be the separator, and is then quoted in a caller's name" {
+  run_as_written()
+  samples.rewrite("stock.csv", ",", "|")
+  Fs.write_file("shop/orders.csv", "order|caller|number|quantity|shipped\n4|Cy|BT 12.40|10|\n")
+  var clerk = Counter()
+  expect clerk.stock_of("BT 12.40") == "7 in stock"
+  expect clerk.shows("\ro2\rp\rA|B\r").contains("|Placed as order 5.|")
+  expect saved_orders()[2..] == [`5|"A|B"|BT 12.40|2|`]
 }
 
 test "rows that are pasted in as a name stay one name" {

@@ -36,6 +36,16 @@ test "a number with no replacement says so, and marks each of its conditions" {
   expect lines.join("|").contains("✓ Astor Kite|✗ built up to 2009-06-30|? Gearbox: manual|")
 }
 
+test "the reasons and the conditions are those of the car's own vehicle" {
+  fitment: List<Text> = ["A,Vela,,2012-12-31,", "A,Vela,,,ABS = yes", "A,Kite,,,ABS = no"]
+  catalog = load.from_files(samples.files_with(["A,,"], fitment: fitment))
+  page = lines_with(catalog, "vvela\rb2014\rano\r\r").join("|")
+  expect page.contains("|Car Vela · Built: 2014 · ABS: no|")
+  expect page.contains("|✗ This number doesn't fit: for cars up to 2012-12-31, or ABS: yes.|")
+  expect page.contains("|A is listed for|✓ Vela|✗ built up to 2012-12-31|or|✓ Vela|✗ ABS: yes||")
+  expect not page.contains("Kite")
+}
+
 test "an answer scrolls back to the best offer" {
   expect lines_after("vvela\r/hb5000\r\r{down.repeat(5)}ayes\r").has("Can ship today: 3 in all")
 }

@@ -1,9 +1,8 @@
 // Collects the names in the fitment file, and finds those that could be misread. That depends on
 // which other names there are, so it can't be told from one row.
-import text_search
 import ./fit { Name }
 import ./sheet { Problem, Sheet }
-import ./spelling { Role, Spellings, digit_gaps, loose_key }
+import ./spelling { Role, Spelling, Spellings, loose_key, unaccented }
 
 const list_signs = ascii_set(",/")
 
@@ -45,12 +44,9 @@ pub fn Glossary.problems(self) -> List<Problem> {
   problems
 }
 
-// Case and spaces don't make another spelling, except for a space between digits.
 fn one_for_each_spelling(by_text: Map<Text, Mention>) -> List<Mention> {
-  var firsts = Map<(Name, List<Size>), Mention>()
-  for text, mention in by_text {
-    _ = firsts.get_or_insert((mention.name, digit_gaps(text)), mention)
-  }
+  var firsts = Map<Spelling, Mention>()
+  for text, mention in by_text { _ = firsts.get_or_insert(Spelling.of_name(text), mention) }
 
   firsts.values()
 }
@@ -79,7 +75,7 @@ fn problems_among(mentions: [Mention], role: Role) -> List<Problem> {
 
 // The `loose_key` of each name in it, if it were a list. Folding makes a full-width comma plain.
 fn pieces_of(name: Name) -> List<Text> {
-  folded = text_search.fold(Text(name))
+  folded = unaccented(name)
   if folded.find_in(list_signs) is none { return [] }
   folded.split_in(list_signs).filter(piece => not piece.is_empty()).map(loose_key)
 }

@@ -2,7 +2,7 @@
 import ./catalog { Amounts, Catalog, Quantity }
 import ./fit { Car, Verdict }
 import ./order { Followed, Line, Order }
-import ./spelling { punctuated_key }
+import ./spelling { notice_key }
 
 // Why a line is no longer offered. A number is given by its key, and a notice by its name.
 pub type Withdrawal = number_gone(Text) | notice_gone(Text) | notice_changed(Text)
@@ -83,7 +83,7 @@ fn withdrawals(line: Line, catalog: Catalog) -> List<Withdrawal> {
 fn change_to(followed: Followed, catalog: Catalog) -> Withdrawal? {
   replaced = catalog.find(followed.replaced) else return :notice_gone(followed.name)
   notice = replaced.notices.first_where(each => {
-    each.name == followed.name or punctuated_key(each.name) == punctuated_key(followed.name)
+    each.name == followed.name or notice_key(each.name) == notice_key(followed.name)
   }) else return :notice_gone(followed.name)
 
   is_same = order.by_key(catalog, notice.new_parts) == followed.new_parts

@@ -4,7 +4,7 @@ import ./catalog { Catalog, Notice, Part, PartId, Quantity, Stock }
 import ./glossary { Glossary }
 import ./listings
 import ./sheet { Mistake, Problem, Sheet }
-import ./spelling { digit_gaps, punctuated_key, search_key }
+import ./spelling { notice_difference, search_key }
 
 // The text of each file. There's none for the orders until the first is placed.
 pub data Files { parts: Text, stock: Text, fitment: Text, replacements: Text, orders: Text? = none }
@@ -166,7 +166,7 @@ fn add_replacement(edit catalog: Catalog, cells: [Text]) {
     at = notices.find_where(each => search_key(each.name) == key) else notices.size
     if at == notices.size {
       notices.push(Frozen.of(Notice { name, replaced, new_parts: Map() }))
-    } else if difference(notices[at].name, name) is some(what) {
+    } else if notice_difference(notices[at].name, name) is some(what) {
       both = "\"{notices[at].name}\" and \"{name}\""
       fail Mistake { message: "notices {both} for {old_number} differ only in {what}" }
     }
@@ -177,13 +177,6 @@ fn add_replacement(edit catalog: Catalog, cells: [Text]) {
 
     notices[at].edit_value(notice => notice.new_parts[new_part] = quantity)
   })
-}
-
-// What could make two notices of names that have the same `search_key`.
-fn difference(one: Str, other: Str) -> Text? {
-  if one == other { return none }
-  if punctuated_key(one) != punctuated_key(other) { return "punctuation" }
-  if digit_gaps(one) != digit_gaps(other) { "a space between digits" } else { none }
 }
 
 // A row holds its parts until it has shipped, by when the warehouse has lowered the stock itself.

@@ -1,8 +1,7 @@
 // What the clerk can ask about a car, and the answers to choose from.
-import text_search
 import ./catalog { Catalog }
 import ./fit { Answer, Car, Name, Question }
-import ./spelling { name_of, search_key }
+import ./spelling { name_of, search_key, unaccented }
 
 // Calls `visit` with each detail and its values, in the listings for the car's vehicle.
 fn each_detail(catalog: Catalog, car: Car, visit: fn(Name, [Name])) {
@@ -110,10 +109,10 @@ fn unlisted_whole_matches(
 }
 
 // A name, then the same without its accents, and then without its punctuation too.
-data Forms { name: Name, punctuated: Text, bare: Text }
+data Forms { name: Name, unaccented: Text, bare: Text }
 
 fn Forms.new(name: Name) -> Forms {
-  Forms { name, punctuated: text_search.fold(Text(name)), bare: search_key(Text(name)) }
+  Forms { name, unaccented: unaccented(name), bare: search_key(Text(name)) }
 }
 
 // How well a name matches what was typed, from best to worst.
@@ -128,9 +127,9 @@ fn rank(answer: Answer?, typed: Forms) -> Rank {
   if name == typed.name { return :same_name }
 
   listed = Forms(name)
-  if listed.punctuated == typed.punctuated { return :whole_with_punctuation }
+  if listed.unaccented == typed.unaccented { return :whole_with_punctuation }
   if listed.bare == typed.bare { return :whole }
-  if listed.punctuated.contains(typed.punctuated) { return :piece_with_punctuation }
+  if listed.unaccented.contains(typed.unaccented) { return :piece_with_punctuation }
   if listed.bare.contains(typed.bare) { :piece } else { :scattered }
 }
 

@@ -1,4 +1,12 @@
-// When two pieces of text count as the same thing.
+// When two pieces of text count as the same thing. Case and spaces never count in these keys.
+//
+// Key         It also ignores                   Texts with the same key
+// name_of     nothing that can be seen          are one vehicle, detail or value
+// notice_key  accents                           are one notice
+// loose_key   accents, hyphens and apostrophes  could be meant as one vehicle, detail or value
+// search_key  accents and all punctuation       are one part, or could be meant as one notice
+//
+// Names that could be meant as one have to have the same Spelling, or the catalog is refused.
 import text_search
 import unicode
 import ./fit { Name }
@@ -37,9 +45,41 @@ pub fn name_of(text: Str) -> Name {
   Name(unicode.name_key(seen))
 }
 
-// Counts the digits ahead of each space that's between two digits. A Name loses those spaces,
-// though 1 1/16 isn't 11/16.
-pub fn digit_gaps(text: Str) -> List<Size> {
+// Word processors change dashes and apostrophes without being asked.
+table as_typed(char: Char) -> Char {
+  '\u{2010}'..='\u{2015}' or '\u{2212}' => '-'
+  '\u{2018}' or '\u{2019}'              => '\''
+  else                                  => char
+}
+
+pub fn unaccented(name: Name) -> Text { text_search.fold(Text(name)) }
+
+pub fn notice_key(text: Str) -> Text { text_search.fold(unicode.nfkc(Text(name_of(text)))) }
+
+// The last two are often typed for an apostrophe.
+const optional_marks: List<Char> = ['-', '\'', '`', '´']
+
+// Drops the accents, hyphens and apostrophes of a Name, which people write or leave out at will.
+pub fn loose_key(name: Str) -> Text {
+  var key = ""
+  for char in text_search.fold(name).chars {
+    if not optional_marks.has(char) { key.push_char(char) }
+  }
+
+  key
+}
+
+// A name's key, and the spaces between its digits. The key loses those, though 1 1/16 isn't 11/16.
+pub type Spelling { key: Text, digit_gaps: List<Size> }
+
+pub fn Spelling.of_name(text: Str) -> Spelling { Spelling(Text(name_of(text)), text) }
+
+fn Spelling.new(take key: Text, text: Str) -> Spelling {
+  Spelling { key, digit_gaps: digit_gaps(text) }
+}
+
+// Counts the digits ahead of each space that's between two digits.
+fn digit_gaps(text: Str) -> List<Size> {
   var gaps = List<Size>(), digits = 0, is_after_digit = false, is_after_space = false
   for char in text.chars {
     if char.is_space() {
@@ -55,27 +95,12 @@ pub fn digit_gaps(text: Str) -> List<Size> {
   gaps
 }
 
-// Word processors change dashes and apostrophes without being asked.
-table as_typed(char: Char) -> Char {
-  '\u{2010}'..='\u{2015}' or '\u{2212}' => '-'
-  '\u{2018}' or '\u{2019}'              => '\''
-  else                                  => char
-}
-
-// Ignores what `search_key` does, except for punctuation.
-pub fn punctuated_key(text: Str) -> Text { text_search.fold(unicode.nfkc(Text(name_of(text)))) }
-
-// The last two are often typed for an apostrophe.
-const optional_marks: List<Char> = ['-', '\'', '`', '´']
-
-// Drops the accents, hyphens and apostrophes of a Name, which people write or leave out at will.
-pub fn loose_key(name: Str) -> Text {
-  var key = ""
-  for char in text_search.fold(name).chars {
-    if not optional_marks.has(char) { key.push_char(char) }
-  }
-
-  key
+// How two notices' names that have the same `search_key` are spelled differently, if they are.
+pub fn notice_difference(one: Str, other: Str) -> Text? {
+  if one == other { return none }
+  (first, second) = (Spelling(notice_key(one), one), Spelling(notice_key(other), other))
+  if first == second { return none }
+  if first.key == second.key { "a space between digits" } else { "punctuation" }
 }
 
 // Only names with the same role can be mistaken for each other.
@@ -83,17 +108,17 @@ pub type Role = detail | value_of(Name)
 
 // How the catalog first spelled each Name. That depends on its role, since one detail's 11/16 may
 // be another's 1 1/16.
-pub type Spellings { by_gaps: Map<(Name, List<Size>), Text>, by_role: Map<(Role, Name), Text> }
+pub type Spellings { firsts: Map<Spelling, Text>, by_role: Map<(Role, Name), Text> }
 
 pub fn Spellings.new() -> Spellings {
-  var spellings = Spellings { by_gaps: Map(), by_role: Map() }
+  var spellings = Spellings { firsts: Map(), by_role: Map() }
   _ = spellings.add(:detail, "Vehicle")
   spellings
 }
 
 pub fn Spellings.add(edit self, role: Role, text: Str) -> Name {
   name = name_of(text)
-  first = @by_gaps.get_or_insert((name, digit_gaps(text)), text)
+  first = @firsts.get_or_insert(Spelling.of_name(text), text)
   _ = @by_role.get_or_insert((role, name), first)
   name
 }

@@ -158,7 +158,7 @@ pub fn App.replace_catalog(edit self, take catalog: Catalog) {
   claim @shows_free_stock() and identical(@order, old @order)
 
   for detail, answer in @lookup.car.answers {
-    if not catalog.knows(detail, answer) { @to_ask_again[detail] = @catalog.spellings.of(detail) }
+    if not catalog.knows(detail, answer) { @to_ask_again[detail] = @catalog.names.of(detail) }
   }
 
   known = questions.known_to(catalog, @lookup.car)

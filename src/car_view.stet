@@ -24,7 +24,7 @@ fn details_dialog(edit app: App, asked: [Question]) {
     app.choice = pick(
       app.choice,
       asked.size,
-      row => wording.known(app.lookup.catalog.spellings, app.lookup.car, asked[row]),
+      row => wording.known(app.lookup.catalog.names, app.lookup.car, asked[row]),
     )
     if ui.is_pressed(:enter) { app.ask(asked[app.choice]) }
     cancel_key(edit app, "↑↓ choose  Enter change")
@@ -45,7 +45,7 @@ fn build_date_dialog(edit app: App) {
 
 fn detail_dialog(edit app: App, take list: Frozen<ValueList>) {
   (catalog, name) = (app.lookup.catalog, list.detail)
-  ui.dialog("detail {Text(name)}", catalog.spellings.of(name), () => {
+  ui.dialog("detail {Text(name)}", catalog.names.of(name), () => {
     is_entered = ui.text_input("filter", edit app.draft, placeholder: "type to narrow the list")
     if ui.has_changed("filter text", app.draft) { app.choice = 0 }
     if app.draft.is_empty() {
@@ -62,7 +62,7 @@ fn detail_dialog(edit app: App, take list: Frozen<ValueList>) {
 fn pick_answer(edit app: App, name: Name, choices: [Answer?], is_entered: Bool) {
   catalog = app.lookup.catalog
   app.choice =
-    pick(app.choice, choices.size, row => wording.answer(catalog.spellings, name, choices[row]))
+    pick(app.choice, choices.size, row => wording.answer(catalog.names, name, choices[row]))
   if choices.is_empty() {
     ui.label("Nothing in the catalog matches.", style: looks.muted)
   }

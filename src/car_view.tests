@@ -51,7 +51,7 @@ fn outcome(catalog: Catalog, keys: Str) -> (Text, List<Text>) {
   _ = clerk.press(keys)
   fitting = clerk.app.lookup.hits.filter(hit => hit.verdict == :fits)
   (
-    wording.whole_car(catalog.spellings, clerk.app.lookup.car),
+    wording.whole_car(catalog.names, clerk.app.lookup.car),
     fitting.map(hit => catalog.parts[hit.part].description),
   )
 }
@@ -112,7 +112,7 @@ test "whatever is listed, each name that's typed in full is recorded" (drawn: Li
   names = spell_all(drawn.first_items(6))
   catalog = samples.pads_and_belts(names, names)
   for name in names {
-    shown = catalog.spellings.of_value(fit.vehicle, name_of(name))
+    shown = catalog.names.of_value(fit.vehicle, name_of(name))
     expect outcome(catalog, "v{name}\r").0 == shown
     expect outcome(catalog, "vclio\r/belt\ra{name}\r").0 == "Renault Clio · Engine: {shown}"
   }
@@ -170,9 +170,9 @@ test "Enter records the highlighted answer, however fast the keys come" (
     expect (clerk.app.prompt is :closed) == (press == :enter and not highlighted.is_empty())
     if clerk.app.prompt is :closed {
       engine = name_of("Engine")
-      recorded = wording.answer(catalog.spellings, engine, clerk.app.lookup.car.answers.get(engine))
+      recorded = wording.answer(catalog.names, engine, clerk.app.lookup.car.answers.get(engine))
       expect squeezed(recorded) == highlighted
-      expect outcome(catalog, keys).0 == wording.whole_car(catalog.spellings, clerk.app.lookup.car)
+      expect outcome(catalog, keys).0 == wording.whole_car(catalog.names, clerk.app.lookup.car)
       _ = clerk.press(reopen)
       keys.add(reopen)
     }
@@ -203,7 +203,7 @@ test "on any usable screen, the name that Enter records can be read in full" (
   highlighted = clerk.highlighted()
 
   _ = clerk.press("\r")
-  expect squeezed(highlighted) == wording.whole_car(catalog.spellings, clerk.app.lookup.car)
+  expect squeezed(highlighted) == wording.whole_car(catalog.names, clerk.app.lookup.car)
 }
 
 // The Vela's rows only name the turbo.

@@ -1,6 +1,7 @@
 // What the distributor knows about its parts.
 import ./fit { Answer, Car, Listing, Name }
-import ./spelling { Spellings, search_key }
+import ./names { Names }
+import ./spelling { search_key }
 
 pub type PartId = index of Catalog.parts
 
@@ -34,8 +35,7 @@ pub spec fn Part.is_printed_as(self, text: Str) -> Bool {
 pub data Catalog {
   parts: List<Frozen<Part>> = [],  // shared, so that a copy with other stock is cheap
   ids_by_key: Map<Text, PartId> = Map(),
-  values: Map<Name, Set<Name>> = Map(),  // that the listings give each detail, for any vehicle
-  spellings: Spellings = Spellings.new(),
+  names: Names = Names {},
   last_order: Int = 0,  // the largest number of a placed order
 }
 
@@ -48,7 +48,7 @@ pub spec fn Catalog.is_indexed(self) -> Bool {
 pub fn Catalog.find(self, key: Str) -> read Part? { @parts[try @ids_by_key.get(key)].value }
 
 pub fn Catalog.gives(self, detail: Name, value: Name) -> Bool {
-  @values.get(detail) is some(given) and given.has(value)
+  @names.values.get(detail) is some(given) and given.has(value)
 }
 
 // A value that the catalog doesn't give may be one of its own under another name, so nothing can be

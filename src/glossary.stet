@@ -1,54 +1,53 @@
 // Collects the names in the fitment file, and finds those that could be misread. That depends on
 // which other names there are, so it can't be told from one row.
 import ./fit { Name }
+import ./listings { Role }
+import ./names { Names }
 import ./sheet { Problem, Sheet }
-import ./spelling { Role, Spelling, Spellings, loose_key, unaccented }
+import ./spelling { Spelling, loose_key, name_of, unaccented }
 
 const list_signs = ascii_set(",/")
 
-// Where a name first appears in its role, written just so.
-data Mention { line: Size, name: Name, text: Text }
+// This only lasts while the file is read. A catalog keeps its `names`.
+pub type Glossary { first_lines: Map<(Role, Text), Size> }
 
-pub type Glossary {
-  pub readonly spellings: Spellings,
-  pub line: Size,  // the one that's being read
-  mentions: Map<Role, Map<Text, Mention>>,
+pub fn Glossary.new() -> Glossary { Glossary { first_lines: Map() } }
+
+pub fn Glossary.add(edit self, line: Size, role: Role, text: Str) {
+  _ = @first_lines.get_or_insert((role, text), line)
 }
 
-pub fn Glossary.new() -> Glossary {
-  Glossary { spellings: Spellings.new(), line: 1, mentions: Map() }
-}
+// Where a Spelling first appears in its role.
+data Mention { line: Size, role: Role, name: Name, text: Text }
 
-pub fn Glossary.add(edit self, role: Role, name: Name, text: Str) {
-  edit by_text = @mentions.get_or_insert(role, Map())
-  if by_text.has(text) { return }
-  by_text[text] = Mention { line: @line, name, text }
-  _ = @spellings.add(role, text)
-}
-
-pub fn Glossary.values(self) -> Map<Name, Set<Name>> {
-  var values = Map<Name, Set<Name>>()
-  for role, by_text in @mentions {
-    if role is :value_of(detail) { values[detail] = Set.of(by_text.map((_, each) => each.name)) }
+fn Glossary.mentions(self) -> List<Mention> {
+  var firsts = Map<(Role, Spelling), Mention>()
+  for (role, text), line in @first_lines {
+    mention = Mention { line, role, name: name_of(text), text }
+    _ = firsts.get_or_insert((role, Spelling.of_name(text)), mention)
   }
 
-  values
+  firsts.values()
+}
+
+// Each name is shown as its Spelling was first written, in any role.
+pub fn Glossary.names(self) -> Names {
+  var found = Names {}
+  var firsts = Map.of(found.details.values(), text => (Spelling.of_name(text), text))
+  for (role, text), _ in @first_lines {
+    shown = firsts.get_or_insert(Spelling.of_name(text), text)
+    match role {
+      :detail => found.details[name_of(text)] = shown
+      :value_of(detail) => found.values.get_or_insert(detail, Map())[name_of(text)] = shown
+    }
+  }
+
+  found
 }
 
 pub fn Glossary.problems(self) -> List<Problem> {
-  var problems = List<Problem>()
-  for role, by_text in @mentions {
-    problems += problems_among(one_for_each_spelling(by_text), role)
-  }
-
-  problems
-}
-
-fn one_for_each_spelling(by_text: Map<Text, Mention>) -> List<Mention> {
-  var firsts = Map<Spelling, Mention>()
-  for text, mention in by_text { _ = firsts.get_or_insert(Spelling.of_name(text), mention) }
-
-  firsts.values()
+  by_role = @mentions().group_by(mention => mention.role)
+  by_role.map((role, mentions) => problems_among(mentions, role)).flatten()
 }
 
 fn problems_among(mentions: [Mention], role: Role) -> List<Problem> {

@@ -5,7 +5,6 @@ import ./load { Files }
 import ./paper { one_of }
 import ./questions
 import ./samples { problems_in }
-import ./spelling { name_of }
 import ./wording
 
 // Each row has a vehicle and conditions.
@@ -256,6 +255,13 @@ test "two spacings of any name are refused just if they part its digits differen
   }
 }
 
+test "a name is shown as it was first spelled" {
+  var glossary = Glossary()
+  glossary.add(2, :detail, "Rear brakes")
+  glossary.add(3, :detail, "REARBRAKES")
+  expect glossary.names().of(name_of("REARBRAKES")) == "Rear brakes"
+}
+
 test "wherever else a name is used, it's shown with its digits parted as they were" (seed: u64) {
   var rng = random.new(seed)
   chars = draw_chars(edit rng)
@@ -267,11 +273,11 @@ test "wherever else a name is used, it's shown with its digits parted as they we
   // Of those that are parted alike, the first is shown.
   shown = written.map(((_, parted)) => written.filter(each => each.1 == parted)[0].0)
   conditions = catalog.parts[0].listings[0].conditions
-  expect conditions.map(each => wording.condition(catalog.spellings, each))
+  expect conditions.map(each => wording.condition(catalog.names, each))
     == [shown[0], "{shown[1]}: {shown[2]}", "Bore: not {shown[3]}"]
 
   name = chars.join("")
   car = samples.car([("Vehicle", name), (name, name), ("Bore", name)])
-  expect wording.whole_car(catalog.spellings, car)
+  expect wording.whole_car(catalog.names, car)
     == "{shown[0]} · {shown[1]}: {shown[2]} · Bore: {shown[3]}"
 }

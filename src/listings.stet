@@ -3,9 +3,8 @@
 import time { Date }
 import unicode
 import ./fit { Condition, Listing, Name, Period, vehicle }
-import ./glossary { Glossary }
 import ./sheet { Mistake }
-import ./spelling { Role, name_of }
+import ./spelling { name_of }
 
 const any_vehicle = "*"
 
@@ -15,19 +14,23 @@ const reserved = ascii_set("=<>!,")
 // A vehicle's name may have the other reserved signs, as the VW up! does.
 const never_in_name = ascii_set("=;*")
 
-pub fn read(edit glossary: Glossary, vehicles: Str, from: Str, to: Str, details: Str) -> Listing {
+// Only names with the same role can be mistaken for each other.
+pub type Role = detail | value_of(Name)
+
+// Calls `note` with each name, as it's written.
+pub fn read(vehicles: Str, from: Str, to: Str, details: Str, note: fn(Role, Str)) -> Listing {
   var conditions = List<Condition>()
   if vehicles.is_empty() {
     fail Mistake { message: "name a vehicle, or write * for any" }
   }
 
   if vehicles != any_vehicle {
-    conditions.push(:detail(vehicle, :one_of(read_values(edit glossary, vehicle, vehicles))))
+    conditions.push(:detail(vehicle, :one_of(read_values(vehicle, vehicles, note))))
   }
 
   if not (from.is_empty() and to.is_empty()) { conditions.push(:built(read_period(from, to))) }
   for text in details.split(';') {
-    if not text.is_blank() { conditions.push(read_detail(edit glossary, text.trim())) }
+    if not text.is_blank() { conditions.push(read_detail(text.trim(), note)) }
   }
 
   Listing { conditions }
@@ -48,7 +51,7 @@ fn read_day(text: Str) -> Date {
 }
 
 // Reads "Engine = 1.2 | 1.6" or "Engine != 2.0".
-fn read_detail(edit glossary: Glossary, text: Str) -> Condition {
+fn read_detail(text: Str, note: fn(Role, Str)) -> Condition {
   (before, after) = text.cut('=')
   name = before.trim_suffix("!")
   if after is not some(listed)
@@ -57,16 +60,16 @@ fn read_detail(edit glossary: Glossary, text: Str) -> Condition {
     fail Mistake { message: "\"{text}\" isn't like \"Engine = 1.2 | 1.6\" or \"Engine != 2.0\"" }
   }
 
-  detail = read_name(edit glossary, :detail, name)
-  values = read_values(edit glossary, detail, listed)
+  detail = read_name(:detail, name, note)
+  values = read_values(detail, listed, note)
   :detail(detail, if before.ends_with("!") { :none_of(values) } else { :one_of(values) })
 }
 
-fn read_values(edit glossary: Glossary, detail: Name, text: Str) -> List<Name> {
-  text.split('|').map(value => read_name(edit glossary, :value_of(detail), value))
+fn read_values(detail: Name, text: Str, note: fn(Role, Str)) -> List<Name> {
+  text.split('|').map(value => read_name(:value_of(detail), value, note))
 }
 
-fn read_name(edit glossary: Glossary, role: Role, text: Str) -> Name {
+fn read_name(role: Role, text: Str, note: fn(Role, Str)) -> Name {
   written = unicode.trim(text)
   name = name_of(written)
   if name == Name("") {
@@ -77,14 +80,14 @@ fn read_name(edit glossary: Glossary, role: Role, text: Str) -> Name {
     fail Mistake { message: "\"{written}\" isn't one name: spell out each, with | between them" }
   }
 
-  glossary.add(role, name, written)
+  note(role, written)
   name
 }
 
 // A list or a pattern that was taken for a name would match no car, and so exclude none.
 fn is_one_name(text: Str) -> Bool {
   text.find_in(never_in_name) is none
-    and not text.char_list().any(is_break)
+    and not text.chars.any(is_break)
     and not unicode.words(text).join(" ").lower_ascii().contains(" or ")
 }
 

@@ -8,8 +8,7 @@ fn conditions(
   to: Str = "",
   details: Str = "",
 ) -> List<Condition> {
-  var glossary = Glossary()
-  read(edit glossary, vehicles, from, to, details).conditions
+  read(vehicles, from, to, details, (_, _) => {}).conditions
 }
 
 test "a listing has its vehicles, its dates and each of its details" {

@@ -75,8 +75,7 @@ pub fn from_files(files: Files) -> Catalog {
 
   var glossary = Glossary()
   Sheet.fitment.each_row(files.fitment, edit problems, (cells, line) => {
-    glossary.line = line
-    add_listing(edit catalog, edit glossary, cells)
+    add_listing(edit catalog, edit glossary, cells, line)
   })
 
   problems += glossary.problems()
@@ -91,8 +90,7 @@ pub fn from_files(files: Files) -> Catalog {
   }
 
   if not problems.is_empty() { fail Refused(problems) }
-  catalog.values = glossary.values()
-  catalog.spellings = glossary.spellings
+  catalog.names = glossary.names()
   catalog
 }
 
@@ -142,10 +140,11 @@ fn add_stock(edit catalog: Catalog, edit counted: Set<PartId>, cells: [Text]) {
   catalog.parts[id].edit_value(part => part.stock = stock)
 }
 
-fn add_listing(edit catalog: Catalog, edit glossary: Glossary, cells: [Text]) {
+fn add_listing(edit catalog: Catalog, edit glossary: Glossary, cells: [Text], line: Size) {
   [number, vehicles, from, to, details] = cells else panic("a row has a cell for each column")
   id = find_part(catalog, number)
-  listing = listings.read(edit glossary, vehicles, from, to, details)
+  listing =
+    listings.read(vehicles, from, to, details, (role, text) => glossary.add(line, role, text))
   catalog.parts[id].edit_value(part => part.listings.push(listing))
 }
 

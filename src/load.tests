@@ -187,7 +187,8 @@ test "a catalog gives each detail just the values that its rows allow or exclude
     }
   }
 
-  expect from_files(written.files(edit rng)).values == expected
+  given = from_files(written.files(edit rng)).names.values
+  expect Map.of(given.keys(), detail => (detail, Set.of(given[detail].keys()))) == expected
 }
 
 // Each has a column's position, and something that mustn't be written there.

@@ -90,7 +90,7 @@ fn part_rows(app: App, key: Str, quantity: Int) -> Block {
   ]
   if verdict == :fits { return [row] }
   reason = if app.catalog.find(key) is some(part) {
-    wording.reason(app.catalog.spellings, app.lookup.car, part)
+    wording.reason(app.catalog.names, app.lookup.car, part)
   } else {
     wording.no_fitting_data
   }

@@ -34,7 +34,7 @@ pub fn show(catalog: Catalog, car: Car, part: Part, found: Supply, tally: Tally)
   ui.scroll_list("part", lines.size, row => ui.styled_text(lines[row]))
 
   // An answer reorders the offers, and the best are at the top.
-  if ui.has_changed("car", wording.whole_car(catalog.spellings, car)) { ui.scroll_to("part", 0) }
+  if ui.has_changed("car", wording.whole_car(catalog.names, car)) { ui.scroll_to("part", 0) }
 }
 
 // This doesn't scroll, so it's cut short to leave room for the offers.
@@ -55,7 +55,7 @@ fn status(part: Part) -> Str {
 
 fn own_verdict(catalog: Catalog, car: Car, part: Part) -> Line {
   verdict = fit.verdict(part.listings, car)
-  reason = wording.reason(catalog.spellings, car, part)
+  reason = wording.reason(catalog.names, car, part)
   [
     marked(verdict, match verdict {
       :fits => "This number fits."
@@ -115,7 +115,7 @@ pub fn offer_lines(catalog: Catalog, car: Car, offered: Offer) -> List<Line> {
       marked(fit.verdict(part.listings, car), "{quantity} × {unicode.pad_end(part.number, 11)}"),
       run(" {unicode.pad_end(part.description, 30)} {wording.stock(part)}"),
     ])
-    reason = wording.reason(catalog.spellings, car, part)
+    reason = wording.reason(catalog.names, car, part)
     if not reason.is_empty() {
       lines.push([
         run("          {reason}", Style { color: looks.color(fit.verdict(part.listings, car)) }),
@@ -147,7 +147,7 @@ fn condition_lines(catalog: Catalog, car: Car, part: Part) -> List<Line> {
     if lines.size > 1 { lines.push([run("or", looks.muted)]) }
     if listing.conditions.is_empty() { lines.push([run("  "), marked(:fits, "any vehicle")]) }
     for condition in listing.conditions {
-      text = wording.condition(catalog.spellings, condition)
+      text = wording.condition(catalog.names, condition)
       lines.push([run("  "), marked(condition.verdict(car), text)])
     }
   }

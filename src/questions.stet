@@ -101,7 +101,7 @@ fn unlisted_whole_matches(
 ) -> List<Name> {
   claim if catalog.gives(detail, typed.name) { listed.has(typed.name) or result.has(typed.name) }
 
-  given = catalog.values.get(detail) else return []
+  given = catalog.names.values.get(detail) else return []
   in_list = Set.of(listed)
   given.keys().filter(value => {
     not in_list.has(value) and Int(rank(:exactly(value), typed)) <= Int(Rank.whole)

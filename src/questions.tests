@@ -48,7 +48,7 @@ test "the closest name is the first choice" {
 fn list_for(catalog: Catalog, detail: Name, typed: Str) -> List<Text> {
   listed = values(catalog, samples.car([("Vehicle", "Renault Clio")]), detail)
   choices(catalog, detail, listed, typed)
-    .map(answer => wording.answer(catalog.spellings, detail, answer))
+    .map(answer => wording.answer(catalog.names, detail, answer))
 }
 
 fn vehicles_for(typed: Str) -> List<Text> { list_for(samples.similar_names(), fit.vehicle, typed) }
@@ -113,7 +113,8 @@ test "the names and their order agree with a slow model" (
   var rng = random.new(seed)
   texts = drawn.first_items(12).map(letters => spell(letters)).filter(text => not text.is_blank())
   names = Set.of(texts.map(text => model_name(text))).keys().sorted()
-  catalog = Catalog { values: Map.of_pairs([(engine, Set.of(names.map(name => Name(name))))]) }
+  var catalog = Catalog {}
+  catalog.names.values[engine] = Map.of(names, name => (Name(name), name))
 
   // Those that aren't listed are other vehicles' engines.
   listed = each(names, names.filter(_ => rng.chance(0.5)))

@@ -66,7 +66,7 @@ fn heading(verdict: Verdict, is_first: Bool) {
 
 fn hit_row(lookup: Lookup, hit: Hit, is_selected: Bool) {
   part = lookup.catalog.parts[hit.part]
-  reason = wording.reason(lookup.catalog.spellings, lookup.car, part)
+  reason = wording.reason(lookup.catalog.names, lookup.car, part)
   tally = lookup.tallies.get(hit.part)
   stock = if part.notices.is_empty() { wording.stock(part) } else { wording.shipping(tally) }
   tint = if is_selected { looks.plain } else { Style { color: looks.color(hit.verdict) } }

@@ -102,32 +102,3 @@ pub fn notice_difference(one: Str, other: Str) -> Text? {
   if first == second { return none }
   if first.key == second.key { "a space between digits" } else { "punctuation" }
 }
-
-// Only names with the same role can be mistaken for each other.
-pub type Role = detail | value_of(Name)
-
-// How the catalog first spelled each Name. That depends on its role, since one detail's 11/16 may
-// be another's 1 1/16.
-pub type Spellings { firsts: Map<Spelling, Text>, by_role: Map<(Role, Name), Text> }
-
-pub fn Spellings.new() -> Spellings {
-  var spellings = Spellings { firsts: Map(), by_role: Map() }
-  _ = spellings.add(:detail, "Vehicle")
-  spellings
-}
-
-pub fn Spellings.add(edit self, role: Role, text: Str) -> Name {
-  name = name_of(text)
-  first = @firsts.get_or_insert(Spelling.of_name(text), text)
-  _ = @by_role.get_or_insert((role, name), first)
-  name
-}
-
-// "Something else" can outlast its detail, which is then shown in its plain form.
-pub fn Spellings.of(self, detail: Name) -> Text {
-  @by_role.get((:detail, detail)) else Text(detail)
-}
-
-pub fn Spellings.of_value(self, detail: Name, value: Name) -> Text {
-  @by_role.get((:value_of(detail), value)) else panic("only the catalog's own values are shown")
-}

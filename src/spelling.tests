@@ -9,13 +9,6 @@ expect search_key("-/ .") == ""
 expect name_of("4 WD") == name_of("4wd")
 expect name_of("1.6") != name_of("16") and name_of("Ka+") != name_of("Ka")
 
-test "a name is shown as it was first spelled" {
-  var spellings = Spellings.new()
-  _ = spellings.add(:detail, "Rear brakes")
-  name = spellings.add(:detail, "REARBRAKES")
-  expect spellings.of(name) == "Rear brakes"
-}
-
 // Nobody who reads the catalog can see these.
 const unseen = "\u{ad}\u{200b}\u{200d}\u{200e}\u{202c}\u{2060}\u{fe0f}\u{feff}"
 

@@ -17,7 +17,7 @@ const news_time = 3s
 pub fn show(edit app: App, folder: Path) {
   title_row(edit app)
   field("Car", () => {
-    car = wording.whole_car(app.lookup.catalog.spellings, app.lookup.car)
+    car = wording.whole_car(app.lookup.catalog.names, app.lookup.car)
     ui.text(car, style: looks.strong, width: :fill)
   })
 

@@ -2,25 +2,23 @@
 import ./build_date
 import ./catalog { Part }
 import ./fit { Answer, Car, Condition, Name, Period, Question }
-import ./spelling { Spellings }
+import ./names { Names }
 import ./tally { Tally }
 
 pub const no_fitting_data = "no fitting data"
 pub const cut_short = "The count was cut short by too many combinations, so there may be more."
 
-pub fn condition(spellings: Spellings, stated: Condition) -> Text {
+pub fn condition(names: Names, stated: Condition) -> Text {
   match stated {
     :built(period) => "built {limits(period)}"
-    :detail(name, :one_of(values)) if name == fit.vehicle => alternatives(spellings, name, values)
-    :detail(name, :one_of(values)) =>
-      "{spellings.of(name)}: {alternatives(spellings, name, values)}"
-    :detail(name, :none_of(values)) =>
-      "{spellings.of(name)}: not {alternatives(spellings, name, values)}"
+    :detail(name, :one_of(values)) if name == fit.vehicle => alternatives(names, name, values)
+    :detail(name, :one_of(values)) => "{names.of(name)}: {alternatives(names, name, values)}"
+    :detail(name, :none_of(values)) => "{names.of(name)}: not {alternatives(names, name, values)}"
   }
 }
 
-fn alternatives(spellings: Spellings, detail: Name, values: [Name]) -> Text {
-  values.map(value => spellings.of_value(detail, value)).join(" or ")
+fn alternatives(names: Names, detail: Name, values: [Name]) -> Text {
+  values.map(value => names.of_value(detail, value)).join(" or ")
 }
 
 fn limits(period: Period) -> Text {
@@ -29,33 +27,33 @@ fn limits(period: Period) -> Text {
   "{period.first} to {period.last}"
 }
 
-pub fn answer(spellings: Spellings, detail: Name, given: Answer?) -> Text {
+pub fn answer(names: Names, detail: Name, given: Answer?) -> Text {
   match given {
     none => "not known"
-    some(:exactly(value)) => spellings.of_value(detail, value)
+    some(:exactly(value)) => names.of_value(detail, value)
     some(:other_than(_)) => "something else"
   }
 }
 
 // What the caller has said in answer to a question.
-pub fn known(spellings: Spellings, car: Car, question: Question) -> Text {
+pub fn known(names: Names, car: Car, question: Question) -> Text {
   match question {
     :build_date => "Built: {car.built.map(build_date.text) else "not known"}"
-    :detail(name) => "{spellings.of(name)}: {answer(spellings, name, car.answers.get(name))}"
+    :detail(name) => "{names.of(name)}: {answer(names, name, car.answers.get(name))}"
   }
 }
 
-pub fn whole_car(spellings: Spellings, car: Car) -> Text {
+pub fn whole_car(names: Names, car: Car) -> Text {
   var facts: List<Text> = [
     match car.answers.get(fit.vehicle) {
       none => "Vehicle not known"
-      some(given) => answer(spellings, fit.vehicle, given)
+      some(given) => answer(names, fit.vehicle, given)
     },
   ]
 
-  if car.built is not none { facts.push(known(spellings, car, :build_date)) }
+  if car.built is not none { facts.push(known(names, car, :build_date)) }
   for name, _ in car.answers {
-    if name != fit.vehicle { facts.push(known(spellings, car, :detail(name))) }
+    if name != fit.vehicle { facts.push(known(names, car, :detail(name))) }
   }
 
   facts.join(" · ")
@@ -67,36 +65,32 @@ pub fn ask_again(details: Map<Name, Text>) -> Text {
   "Ask again: {in_order.map(name => details[name]).join(", ")}"
 }
 
-pub fn needs(spellings: Spellings, car: Car, questions: [Question]) -> Text {
-  names: List<Text> = questions.map(question => match question {
+pub fn needs(names: Names, car: Car, questions: [Question]) -> Text {
+  missing: List<Text> = questions.map(question => match question {
     :build_date => if car.built is none { "build date" } else { "day of build" }
-    :detail(name) => spellings.of(name)
+    :detail(name) => names.of(name)
   })
 
-  "needs {names.join(", ")}"
+  "needs {missing.join(", ")}"
 }
 
 // Says what's missing or what's wrong. It's empty for a part that fits.
-pub fn reason(spellings: Spellings, car: Car, part: Part) -> Text {
+pub fn reason(names: Names, car: Car, part: Part) -> Text {
   match fit.verdict(part.listings, car) {
     :fits => ""
     :depends if part.listings.is_empty() => no_fitting_data
-    :depends => needs(spellings, car, fit.open_questions(part.listings, car))
-    :does_not_fit => objection(spellings, car, part)
+    :depends => needs(names, car, fit.open_questions(part.listings, car))
+    :does_not_fit => objection(names, car, part)
   }
 }
 
-fn objection(spellings: Spellings, car: Car, part: Part) -> Text {
+fn objection(names: Names, car: Car, part: Part) -> Text {
   var failed = Set<Text>()
   for listing in part.listings {
     if not listing.allows_vehicle(car) { continue }
     unmet = listing.conditions.first_where(each => each.verdict(car) == :does_not_fit)
       else panic("each listing of a part that doesn't fit has a condition that fails")
-    text = if unmet is :built(period) {
-      "cars {limits(period)}"
-    } else {
-      condition(spellings, unmet)
-    }
+    text = if unmet is :built(period) { "cars {limits(period)}" } else { condition(names, unmet) }
 
     _ = failed.add(text)
   }

@@ -4,7 +4,7 @@ import ./samples { vela }
 
 fn reason_for(number: Str, car: Car) -> Text {
   catalog = samples.demo()
-  reason(catalog.spellings, car, catalog.parts[samples.id_of(catalog, number)])
+  reason(catalog.names, car, catalog.parts[samples.id_of(catalog, number)])
 }
 
 expect reason_for("GK-3021", vela()) == ""
@@ -20,8 +20,8 @@ test "nothing is asked for a listing that's already ruled out" {
 
 fn worded(vehicles: Str, from: Str, to: Str, details: Str) -> List<Text> {
   var glossary = Glossary()
-  listing = listings.read(edit glossary, vehicles, from, to, details)
-  listing.conditions.map(stated => condition(glossary.spellings, stated))
+  listing = listings.read(vehicles, from, to, details, (role, text) => glossary.add(2, role, text))
+  listing.conditions.map(stated => condition(glossary.names(), stated))
 }
 
 test "a condition is put to the clerk as the catalog states it" {

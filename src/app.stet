@@ -107,7 +107,8 @@ pub fn App.ask(edit self, question: Question) {
       current = untyped.find(@lookup.car.answers.get(name))
       @open_dialog(:detail(Frozen.of(ValueList { detail: name, values, untyped })))
 
-      // Starting on the current answer means that a stray Enter changes nothing.
+      // The list starts on the current answer. If it lacks that, as it does another vehicle's
+      // value, it starts on "not known", where Enter clears the answer.
       @choice = current else 0
     }
   }

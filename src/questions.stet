@@ -53,42 +53,16 @@ pub fn choices(catalog: Catalog, detail: Name, listed: [Name], typed: Str) -> Li
     }
   }
 
-  typed_name = name_of(typed)
-  words = typed.words().map(search_key).filter(word => not word.is_empty())
-  var matching = listed.filter(value => {
-    key = search_key(Text(value))
-
-    // The words can miss a name that's typed in full, since a Name turns ϑ into θ and they don't.
-    value == typed_name or words.all(word => key.contains(word))
-  })
-
-  if typed_name != Name("") {
-    matching += unlisted_whole_matches(catalog, detail, listed, Forms(typed_name))
-    matching.sort()
-  }
-
-  var answers = List<Answer?>()
-  if words.is_empty() {
+  filter = Filter(typed)
+  names = listed.filter(value => filter.keeps(value))
+    + unlisted_whole_matches(catalog, detail, listed, filter)
+  var answers: List<Answer?> = names.map(value => some(:exactly(value)))
+  if filter.words.is_empty() {
     answers.push(none)
-  } else {
-    // Someone who types "Ka" is likelier to mean the Ford Ka than the Astor Kadett.
-    matching.sort_by(value => Text(value).size)
+    if detail != fit.vehicle { answers.push(:other_than(Frozen.of(Set.of(listed)))) }
   }
 
-  spec is_in_full =
-    typed_name != Name("") and (listed.has(typed_name) or catalog.gives(detail, typed_name))
-  prove if is_in_full { matching.has(typed_name) }
-  answers.append(matching.map(value => some(:exactly(value))))
-  if words.is_empty() and detail != fit.vehicle {
-    answers.push(:other_than(Frozen.of(Set.of(listed))))
-  }
-
-  prove if is_in_full { answers.has(some(:exactly(typed_name))) }
-  if typed_name != Name("") {
-    typed_forms = Forms(typed_name)
-    answers.sort_by(answer => Int(rank(answer, typed_forms)))
-  }
-
+  answers.sort_by(answer => filter.position(answer))
   answers
 }
 
@@ -97,14 +71,17 @@ fn unlisted_whole_matches(
   catalog: Catalog,
   detail: Name,
   listed: [Name],
-  typed: Forms,
+  filter: Filter,
 ) -> List<Name> {
-  claim if catalog.gives(detail, typed.name) { listed.has(typed.name) or result.has(typed.name) }
+  claim if not filter.is_blank() and catalog.gives(detail, filter.typed.name) {
+    listed.has(filter.typed.name) or result.has(filter.typed.name)
+  }
 
+  if filter.is_blank() { return [] }
   given = catalog.names.values.get(detail) else return []
   in_list = Set.of(listed)
   given.keys().filter(value => {
-    not in_list.has(value) and Int(rank(:exactly(value), typed)) <= Int(Rank.whole)
+    not in_list.has(value) and Int(filter.rank(value)) <= Int(Rank.whole)
   })
 }
 
@@ -115,22 +92,58 @@ fn Forms.new(name: Name) -> Forms {
   Forms { name, unaccented: unaccented(name), bare: search_key(Text(name)) }
 }
 
-// How well a name matches what was typed, from best to worst.
-type Rank = same_name | whole_with_punctuation | whole | piece_with_punctuation | piece | scattered
+// What has been typed into a list. `words` has the `search_key` of each word that has one.
+data Filter { typed: Forms, words: List<Text> }
 
-fn rank(answer: Answer?, typed: Forms) -> Rank {
-  claim (result == :same_name) == (answer == some(:exactly(typed.name)))
+fn Filter.new(typed: Str) -> Filter {
+  words = typed.words().map(search_key).filter(word => not word.is_empty())
+  Filter { typed: Forms(name_of(typed)), words }
+}
 
-  // The other answers are only listed if no letter or digit was typed, and then every name is at
-  // least a `piece`. The tie keeps "not known" ahead of names that lack the typed punctuation.
-  some(:exactly(name)) = answer else return :piece
-  if name == typed.name { return :same_name }
+fn Filter.is_blank(self) -> Bool { @typed.name == Name("") }
+
+fn Filter.keeps(self, name: Name) -> Bool {
+  key = search_key(Text(name))
+
+  // The words can miss a name that's typed in full, since a Name turns ϑ into θ and they don't.
+  name == @typed.name or @words.all(word => key.contains(word))
+}
+
+// The groups of a list, from its top to its bottom.
+type Rank =
+  | same_name
+  | whole_with_punctuation
+  | whole
+  | piece_with_punctuation
+  | not_known
+  | piece
+  | something_else
+  | scattered
+
+// A list is in order of rank, then of length, and then of the alphabet.
+fn Filter.position(self, answer: Answer?) -> (Int, Size, Text) {
+  match answer {
+    none => (Int(Rank.not_known), 0, "")
+    some(:other_than(_)) => (Int(Rank.something_else), 0, "")
+    some(:exactly(name)) => {
+      // Someone who types "Ka" is likelier to mean the Ford Ka than the Astor Kadett.
+      length = if @words.is_empty() { 0 } else { Text(name).size }
+      (Int(@rank(name)), length, Text(name))
+    }
+  }
+}
+
+fn Filter.rank(self, name: Name) -> Rank {
+  claim (result == :same_name) == (name == @typed.name)
+
+  if name == @typed.name { return :same_name }
+  if @is_blank() { return :piece }
 
   listed = Forms(name)
-  if listed.unaccented == typed.unaccented { return :whole_with_punctuation }
-  if listed.bare == typed.bare { return :whole }
-  if listed.unaccented.contains(typed.unaccented) { return :piece_with_punctuation }
-  if listed.bare.contains(typed.bare) { :piece } else { :scattered }
+  if listed.unaccented == @typed.unaccented { return :whole_with_punctuation }
+  if listed.bare == @typed.bare { return :whole }
+  if listed.unaccented.contains(@typed.unaccented) { return :piece_with_punctuation }
+  if listed.bare.contains(@typed.bare) { :piece } else { :scattered }
 }
 
 pub fn is_another_car(car: Car, detail: Name, answer: Answer?) -> Bool {

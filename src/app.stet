@@ -155,16 +155,13 @@ fn App.set_car(edit self, take car: Car) { @search_again(@lookup.catalog, car) }
 
 pub fn App.replace_catalog(edit self, take catalog: Catalog) {
   claim identical(@catalog.value, catalog)
-  claim identical(@lookup.car, questions.known_to(catalog, old @lookup.car))
+  claim identical(@lookup.car, questions.carry_over(catalog, old @lookup.car).car)
   claim @shows_free_stock() and identical(@order, old @order)
 
-  for detail, answer in @lookup.car.answers {
-    if not catalog.knows(detail, answer) { @to_ask_again[detail] = @catalog.names.of(detail) }
-  }
-
-  known = questions.known_to(catalog, @lookup.car)
+  carried = questions.carry_over(catalog, @lookup.car)
+  for detail in carried.lost { @to_ask_again[detail] = @catalog.names.of(detail) }
   @catalog = Frozen.of(catalog)
-  @search_again(@with_free_stock(), known)
+  @search_again(@with_free_stock(), carried.car)
   @problems.clear()
   @is_reloaded = true
 }
@@ -211,7 +208,7 @@ pub fn App.ask_for_caller(edit self) { @open_dialog(:caller(is_refused: false)) 
 
 pub fn App.finish_placing(edit self, take attempt: Attempt) {
   claim @shows_free_stock()
-  claim identical(@lookup.car, questions.known_to(attempt.catalog, old @lookup.car))
+  claim identical(@lookup.car, questions.carry_over(attempt.catalog, old @lookup.car).car)
   claim if attempt.outcome.is_placed() {
     @order.lines.is_empty()
   } else {

@@ -42,13 +42,13 @@ pub fn place(folder: Path, wanted: Order, car: Car, caller: Str) -> Attempt {
   claim before save(_, was, _, _) {
     last load.from_files(files) returned loaded
       and files.orders == was
-      and can_be_filled(wanted, loaded, questions.known_to(loaded, car))
+      and can_be_filled(wanted, loaded, questions.carry_over(loaded, car).car)
   }
 
   loop {
     files = load.read_files(folder)
     catalog = load.from_files(files)
-    known = questions.known_to(catalog, car)
+    known = questions.carry_over(catalog, car).car
     if refusal(wanted, catalog, known) is some(outcome) { return Attempt { outcome, catalog } }
     number = catalog.last_order.checked_add(1)
       else return Attempt { outcome: :not_saved("no order number is left"), catalog }

@@ -172,28 +172,27 @@ pub fn with_answer(car: Car, detail: Name, answer: Answer?) -> Car {
   next
 }
 
-// Returns the car without the answers that the catalog doesn't know.
-pub fn known_to(catalog: Catalog, car: Car) -> Car {
-  claim catalog.knows_car(result)
+// What's left of a car under another catalog. `lost` has the details whose answers it doesn't know.
+pub data CarriedOver { car: Car, lost: List<Name> }
+
+pub fn carry_over(catalog: Catalog, car: Car) -> CarriedOver {
+  claim catalog.knows_car(result.car)
 
   // Forgetting the vehicle forgets the rest. Otherwise every other answer stays.
   claim if car.answers.get(fit.vehicle) is some(:exactly(was))
       and not catalog.gives(fit.vehicle, was) {
-    result.built is none and result.answers.is_empty()
+    result.car.built is none and result.car.answers.is_empty()
   } else {
-    result.built == car.built and every detail: Name {
-      result.answers.get(detail) == match car.answers.get(detail) {
+    result.car.built == car.built and every detail: Name {
+      result.car.answers.get(detail) == match car.answers.get(detail) {
         some(:exactly(value)) if not catalog.gives(detail, value) => none
         else => car.answers.get(detail)
       }
     }
   }
 
-  if car.answers.get(fit.vehicle) is some(given) and not catalog.knows(fit.vehicle, given) {
-    return Car {}
-  }
-
-  var known = car
-  known.answers.retain((detail, answer) => catalog.knows(detail, answer))
-  known
+  lost = car.answers.filter((detail, answer) => not catalog.knows(detail, answer)).keys()
+  var kept = if lost.has(fit.vehicle) { Car {} } else { car }
+  kept.answers.retain((detail, _) => not lost.has(detail))
+  CarriedOver { car: kept, lost }
 }

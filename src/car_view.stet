@@ -1,6 +1,5 @@
 // The dialogs in which the clerk describes the car.
 import extra/term_ui as ui
-import extra/tui { Style }
 import ./app { App, ValueList }
 import ./build_date
 import ./fit { Answer, Name, Question }
@@ -36,7 +35,7 @@ fn build_date_dialog(edit app: App) {
     is_entered = ui.text_input("date", edit app.draft, placeholder: "not known")
     built = build_date.read(app.draft)
     is_valid = built is not none or app.draft.is_blank()
-    style = if is_valid { looks.muted } else { Style { color: :yellow } }
+    style = if is_valid { looks.muted } else { looks.caution }
     ui.text("Type 2014, 2014-03 or 2014-03-17: as much as the caller is sure of.", style: style)
     if is_entered and is_valid { app.set_build_date(built) }
     cancel_key(edit app, "Enter record")

@@ -9,6 +9,9 @@ pub const theme = ui.Theme { selection: Style {}, inactive_selection: Style {} }
 pub const plain = Style {}
 pub const strong = Style { bold: true }
 pub const muted = Style { dim: true }
+pub const success = Style { color: :green }
+pub const caution = Style { color: :yellow }
+pub const reminder = Style { ..caution, bold: true }
 pub const warning = Style { color: :red }
 pub const selected = Style { reverse: true }
 
@@ -23,6 +26,8 @@ pub table color(verdict: Verdict) -> Color {
   :depends      => :yellow
   :does_not_fit => :red
 }
+
+pub fn tint(verdict: Verdict) -> Style { Style { color: color(verdict) } }
 
 pub table title(verdict: Verdict) -> Str {
   :fits         => "Fits"

@@ -95,7 +95,7 @@ fn part_rows(app: App, key: Str, quantity: Int) -> Block {
     wording.no_fitting_data
   }
 
-  [row, [run("          {reason}", Style { color: looks.color(verdict) })]]
+  [row, [run("          {reason}", looks.tint(verdict))]]
 }
 
 fn number_of(app: App, key: Str) -> Text { app.order.label(app.catalog, key).number }

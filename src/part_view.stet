@@ -45,7 +45,7 @@ fn summary(take line: Line) {
 pub fn run(text: Str, style: Style = looks.plain) -> Run { Run { text, style } }
 
 pub fn marked(verdict: fit.Verdict, text: Str) -> Run {
-  run("{looks.mark(verdict)} {text}", Style { color: looks.color(verdict) })
+  run("{looks.mark(verdict)} {text}", looks.tint(verdict))
 }
 
 fn status(part: Part) -> Str {
@@ -69,9 +69,9 @@ fn supply_lines(catalog: Catalog, car: Car, part: Part, found: Supply, tally: Ta
   var lines = List<Line>()
   if not found.is_complete {
     warning = "There are too many combinations to list. Open a newer number to see more."
-    lines += [[run(warning, Style { color: :yellow })], [run("")]]
+    lines += [[run(warning, looks.caution)], [run("")]]
   } else if tally.is_cut_short {
-    lines += [[run(wording.cut_short, Style { color: :yellow })], [run("")]]
+    lines += [[run(wording.cut_short, looks.caution)], [run("")]]
   } else if not found.offers.any(each => each.standing() is :ready | :to_confirm) {
     lines += [[run("Nothing that fits can be shipped today.", looks.strong)], [run("")]]
   }
@@ -117,9 +117,7 @@ pub fn offer_lines(catalog: Catalog, car: Car, offered: Offer) -> List<Line> {
     ])
     reason = wording.reason(catalog.names, car, part)
     if not reason.is_empty() {
-      lines.push([
-        run("          {reason}", Style { color: looks.color(fit.verdict(part.listings, car)) }),
-      ])
+      lines.push([run("          {reason}", looks.tint(fit.verdict(part.listings, car)))])
     }
   }
 

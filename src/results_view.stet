@@ -20,7 +20,7 @@ pub fn show(edit app: App) {
     gap: 3,
     () => for verdict in Verdict.all {
       count = group_end(hits.value, Int(verdict)) - group_end(hits.value, Int(verdict) - 1)
-      style = if count == 0 { looks.muted } else { Style { color: looks.color(verdict) } }
+      style = if count == 0 { looks.muted } else { looks.tint(verdict) }
       ui.label("{looks.mark(verdict)} {looks.title(verdict)}: {count.with_commas()}", style: style)
     },
   )
@@ -69,7 +69,7 @@ fn hit_row(lookup: Lookup, hit: Hit, is_selected: Bool) {
   reason = wording.reason(lookup.catalog.names, lookup.car, part)
   tally = lookup.tallies.get(hit.part)
   stock = if part.notices.is_empty() { wording.stock(part) } else { wording.shipping(tally) }
-  tint = if is_selected { looks.plain } else { Style { color: looks.color(hit.verdict) } }
+  tint = if is_selected { looks.plain } else { looks.tint(hit.verdict) }
   var number = copy part.number
   if hit.closeness == :look_alike { number += " ≈" }
   if not part.notices.is_empty() { number += " →" }
@@ -82,6 +82,6 @@ fn hit_row(lookup: Lookup, hit: Hit, is_selected: Bool) {
   })
 
   if tally is some(counted) and counted.is_cut_short {
-    ui.label("  {wording.cut_short}", style: Style { color: :yellow })
+    ui.label("  {wording.cut_short}", style: looks.caution)
   }
 }

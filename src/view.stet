@@ -1,6 +1,5 @@
 // The frame of the screen, and the keys that work on it.
 import extra/term_ui as ui
-import extra/tui { Style }
 import ./app { App, Leaving }
 import ./car_view
 import ./fit
@@ -22,7 +21,7 @@ pub fn show(edit app: App, folder: Path) {
   })
 
   if not app.to_ask_again.is_empty() {
-    ui.text(wording.ask_again(app.to_ask_again), style: Style { color: :yellow, bold: true })
+    ui.text(wording.ask_again(app.to_ask_again), style: looks.reminder)
   }
 
   search_line(edit app)
@@ -47,12 +46,10 @@ pub fn show(edit app: App, folder: Path) {
 fn title_row(edit app: App) {
   ui.row(gap: 2, () => {
     ui.label("Will This Part Fit", style: looks.strong)
-    if not app.problems.is_empty() {
-      ui.label("Reload failed: data is old", style: Style { color: :red })
-    }
+    if not app.problems.is_empty() { ui.label("Reload failed: data is old", style: looks.warning) }
 
     if app.is_reloaded {
-      ui.label("Reloaded", style: Style { color: :green })
+      ui.label("Reloaded", style: looks.success)
       if ui.after("reloaded", news_time) { app.is_reloaded = false }
     }
 

@@ -1,10 +1,12 @@
-// The marks and colors that the screens share. No verdict is shown by its color alone.
+// The marks, colors and widths that the screens share. No verdict is shown by its color alone.
 import extra/term_ui as ui
 import extra/tui { Color, Style }
 import ./fit { Verdict }
 
 // Lists draw their own selection, so that a group's heading isn't highlighted with its first part.
 pub const theme = ui.Theme { selection: Style {}, inactive_selection: Style {} }
+
+pub const number_width = 11
 
 pub const plain = Style {}
 pub const strong = Style { bold: true }

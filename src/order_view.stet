@@ -1,22 +1,20 @@
 // The call's order, and the dialogs in which the clerk takes it.
 import unicode
 import extra/term_ui as ui
-import extra/tui { Run, Style }
+import extra/tui { Style }
 import ./app { App }
 import ./car_view { cancel_key }
 import ./fit { Name }
 import ./judgment { Judgment }
 import ./looks
-import ./order { Label, Line }
-import ./part_view { marked, run }
+import ./order { Line }
 import ./placing { Outcome }
+import ./rows { Row, counted, marked, run }
 import ./spelling { name_of }
 import ./wording
 
 const max_offer_rows = 14
-
-// The rows that show one thing.
-type Block = List<List<Run>>
+const total_width = 7
 
 pub fn show(edit app: App) {
   judgments = judgment.of_lines(app.order, app.catalog, app.lookup.car)
@@ -61,9 +59,9 @@ fn faults(judged: Judgment) -> Text {
   found.join(" and ")
 }
 
-fn line_rows(app: App, line: Line, judged: Judgment) -> Block {
+fn line_rows(app: App, line: Line, judged: Judgment) -> List<Row> {
   sets = line.sets.with_noun("set", "sets")
-  var rows: Block = [[marked(judged.verdict, "{sets} for {number_of(app, line.opened)}")]]
+  var shown: List<Row> = [[marked(judged.verdict, "{sets} for {number_of(app, line.opened)}")]]
   for withdrawal in judged.withdrawals {
     why = match withdrawal {
       :number_gone(key) => "{number_of(app, key)} has left the catalog"
@@ -71,46 +69,41 @@ fn line_rows(app: App, line: Line, judged: Judgment) -> Block {
       :notice_changed(name) => "notice {name} has other parts or quantities"
     }
 
-    rows.push([run("  no longer offered: {why}", looks.warning)])
+    shown.push([run("  no longer offered: {why}", looks.warning)])
   }
 
   for key, count in judged.shortages {
-    rows.push([run("  short by {count} × {number_of(app, key)}", looks.warning)])
+    shown.push([run("  short by {count} × {number_of(app, key)}", looks.warning)])
   }
 
-  for key, quantity in line.parts { rows += part_rows(app, key, quantity) }
-  rows + [[run("")]]
+  for key, quantity in line.parts { shown += part_rows(app, key, quantity) }
+  shown + [[run("")]]
 }
 
-fn part_rows(app: App, key: Str, quantity: Int) -> Block {
+fn part_rows(app: App, key: Str, quantity: Int) -> List<Row> {
   verdict = judgment.verdict_on_part(key, app.catalog, app.lookup.car)
-  row: List<Run> = [
-    run("    "),
-    marked(verdict, counted("{quantity}", app.order.label(app.catalog, key))),
-  ]
-  if verdict == :fits { return [row] }
+  label = app.order.label(app.catalog, key)
+  about = run(" {label.description}", looks.tint(verdict))
   reason = if app.catalog.find(key) is some(part) {
     wording.reason(app.catalog.names, app.lookup.car, part)
   } else {
     wording.no_fitting_data
   }
 
-  [row, [run("          {reason}", looks.tint(verdict))]]
+  rows.of_part(verdict, quantity, label.number, about, reason)
 }
 
 fn number_of(app: App, key: Str) -> Text { app.order.label(app.catalog, key).number }
 
-fn pick_list(app: App) -> Block {
-  var rows: Block = [[run("Pick list", looks.strong)]]
+fn pick_list(app: App) -> List<Row> {
+  var shown: List<Row> = [[run("Pick list", looks.strong)]]
   for (key, total) in app.order.pick_list(app.catalog) {
-    rows.push([run(counted("{total}".pad_start(7), app.order.label(app.catalog, key)))])
+    label = app.order.label(app.catalog, key)
+    quantity = "{total}".pad_start(total_width)
+    shown.push([run("{counted(quantity, label.number)} {label.description}")])
   }
 
-  rows
-}
-
-fn counted(quantity: Str, label: Label) -> Text {
-  "{quantity} × {unicode.pad_end(label.number, 11)} {label.description}"
+  shown
 }
 
 pub fn dialogs(edit app: App, folder: Path) {
@@ -120,7 +113,7 @@ pub fn dialogs(edit app: App, folder: Path) {
 
 fn sets_dialog(edit app: App, refusal: Str) {
   offers = app.ready_offers()
-  blocks = offers.map(each => part_view.offer_lines(app.lookup.catalog, app.lookup.car, each))
+  blocks = offers.map(each => rows.of_offer(app.lookup.catalog, app.lookup.car, each))
   ui.dialog("sets", "Add to the order", width: :percent(95), () => {
     choice = choose("offers", blocks, app.choice, height: :at_most(max_offer_rows))
     if choice != app.choice { (app.choice, app.prompt) = (choice, :sets(refusal: "")) }
@@ -174,20 +167,20 @@ fn place(edit app: App, folder: Path, caller: Text) {
 // block can be read even if it's taller than the screen.
 fn choose(
   name: Str,
-  blocks: [Block],
+  blocks: [List<Row>],
   selected: Size,
   height: ui.Length,
-  below: Block = [],
+  below: List<Row> = [],
 ) -> Size {
   var choice = selected
   if ui.is_pressed(:up) { choice = max(choice - 1, 0) }
   if ui.is_pressed(:down) and choice + 1 < blocks.size { choice += 1 }
 
-  rows = blocks.flat_map(block => block) + below
+  shown = blocks.flat_map(block => block) + below
   first = blocks[..choice].sum(block => block.size)
-  ui.scroll_list(name, rows.size, takes_focus: false, height: height, row => {
+  ui.scroll_list(name, shown.size, takes_focus: false, height: height, row => {
     style = if row == first { looks.selected } else { looks.plain }
-    ui.row(style: style, () => ui.styled_text(rows[row]))
+    ui.row(style: style, () => ui.styled_text(shown[row]))
   })
 
   if ui.has_changed("{name} choice", "{choice} of {blocks.size}") { ui.scroll_to(name, first) }

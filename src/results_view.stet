@@ -75,7 +75,7 @@ fn hit_row(lookup: Lookup, hit: Hit, is_selected: Bool) {
   if not part.notices.is_empty() { number += " →" }
   ui.row(gap: 1, style: if is_selected { looks.selected } else { looks.plain }, () => {
     ui.label(looks.mark(hit.verdict), style: tint)
-    ui.label(unicode.pad_end(number, 11), style: looks.strong)
+    ui.label(unicode.pad_end(number, looks.number_width), style: looks.strong)
     ui.label(part.description, width: :fill)
     if not reason.is_empty() { ui.label(reason, style: tint, width: :percent(35)) }
     ui.label(stock, align: :right, width: :fixed(max(stock.size, 12)))

@@ -5,20 +5,10 @@ import ./build_date
 import ./fit { Answer, Name, Question }
 import ./looks
 import ./questions
+import ./widgets { cancel_key, pick }
 import ./wording
 
-const max_list_rows = 10
-
-pub fn show(edit app: App) {
-  match app.prompt {
-    :closed | :number | :problems | :sets(_) | :caller(_) | :drop_lines(_) => {}
-    :details(asked) => details_dialog(edit app, asked)
-    :build_date => build_date_dialog(edit app)
-    :detail(list) => detail_dialog(edit app, copy list)
-  }
-}
-
-fn details_dialog(edit app: App, asked: [Question]) {
+pub fn details_dialog(edit app: App, asked: [Question]) {
   ui.dialog("details", "Build details", () => {
     app.choice = pick(
       app.choice,
@@ -30,7 +20,7 @@ fn details_dialog(edit app: App, asked: [Question]) {
   })
 }
 
-fn build_date_dialog(edit app: App) {
+pub fn build_date_dialog(edit app: App) {
   ui.dialog("built", "Build date", () => {
     is_entered = ui.text_input("date", edit app.draft, placeholder: "not known")
     built = build_date.read(app.draft)
@@ -42,7 +32,7 @@ fn build_date_dialog(edit app: App) {
   })
 }
 
-fn detail_dialog(edit app: App, take list: Frozen<ValueList>) {
+pub fn detail_dialog(edit app: App, take list: Frozen<ValueList>) {
   (catalog, name) = (app.lookup.catalog, list.detail)
   ui.dialog("detail {Text(name)}", catalog.names.of(name), () => {
     is_entered = ui.text_input("filter", edit app.draft, placeholder: "type to narrow the list")
@@ -67,16 +57,4 @@ fn pick_answer(edit app: App, name: Name, choices: [Answer?], is_entered: Bool) 
   }
 
   if is_entered and choices.get(app.choice) is some(answer) { app.set_detail(name, answer) }
-}
-
-fn pick(selected: Size, count: Size, text: fn(Size) -> Text) -> Size {
-  ui.list("choices", count, selected, takes_focus: false, height: :at_most(max_list_rows), row => {
-    ui.text(text(row), style: if row == selected { looks.selected } else { looks.plain })
-  })
-}
-
-// `ui.key_help` wouldn't list the keys that a dialog's input and list take for themselves.
-pub fn cancel_key(edit app: App, other_keys: Str) {
-  if ui.is_pressed(:escape) { app.prompt = :closed }
-  ui.label("{other_keys}  Esc cancel", style: looks.muted)
 }

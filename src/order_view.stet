@@ -3,7 +3,6 @@ import unicode
 import extra/term_ui as ui
 import extra/tui { Style }
 import ./app { App }
-import ./car_view { cancel_key }
 import ./fit { Name }
 import ./judgment { Judgment }
 import ./looks
@@ -11,6 +10,7 @@ import ./order { Line }
 import ./placing { Outcome }
 import ./rows { Row, counted, marked, run }
 import ./spelling { name_of }
+import ./widgets { cancel_key, choose }
 import ./wording
 
 const max_offer_rows = 14
@@ -106,12 +106,7 @@ fn pick_list(app: App) -> List<Row> {
   shown
 }
 
-pub fn dialogs(edit app: App, folder: Path) {
-  if app.prompt is :sets(refusal) { sets_dialog(edit app, copy refusal) }
-  if app.prompt is :caller(is_refused) { caller_dialog(edit app, is_refused, folder) }
-}
-
-fn sets_dialog(edit app: App, refusal: Str) {
+pub fn sets_dialog(edit app: App, refusal: Str) {
   offers = app.ready_offers()
   blocks = offers.map(each => rows.of_offer(app.lookup.catalog, app.lookup.car, each))
   ui.dialog("sets", "Add to the order", width: :percent(95), () => {
@@ -136,7 +131,7 @@ fn sets_dialog(edit app: App, refusal: Str) {
   })
 }
 
-fn caller_dialog(edit app: App, is_refused: Bool, folder: Path) {
+pub fn caller_dialog(edit app: App, is_refused: Bool, folder: Path) {
   ui.dialog("caller", "Place the order", () => {
     if ui.text_input("caller", edit app.draft, placeholder: "the caller's name") {
       if name_of(app.draft) == Name("") {
@@ -161,28 +156,4 @@ fn place(edit app: App, folder: Path, caller: Text) {
   }
 
   app.finish_placing(attempt)
-}
-
-// Returns the block that the arrows have selected. The page keys scroll by rows, so that all of a
-// block can be read even if it's taller than the screen.
-fn choose(
-  name: Str,
-  blocks: [List<Row>],
-  selected: Size,
-  height: ui.Length,
-  below: List<Row> = [],
-) -> Size {
-  var choice = selected
-  if ui.is_pressed(:up) { choice = max(choice - 1, 0) }
-  if ui.is_pressed(:down) and choice + 1 < blocks.size { choice += 1 }
-
-  shown = blocks.flat_map(block => block) + below
-  first = blocks[..choice].sum(block => block.size)
-  ui.scroll_list(name, shown.size, takes_focus: false, height: height, row => {
-    style = if row == first { looks.selected } else { looks.plain }
-    ui.row(style: style, () => ui.styled_text(shown[row]))
-  })
-
-  if ui.has_changed("{name} choice", "{choice} of {blocks.size}") { ui.scroll_to(name, first) }
-  choice
 }

@@ -37,10 +37,20 @@ pub fn show(edit app: App, folder: Path) {
   ui.separator()
   order_row(edit app)
   if app.prompt is :number { typing_keys(edit app) } else { commands(edit app, folder) }
-  car_view.show(edit app)
-  order_view.dialogs(edit app, folder)
-  if app.prompt is :problems { problems_dialog(edit app) }
-  if app.prompt is :drop_lines(leaving) { drop_lines_dialog(edit app, leaving) }
+  dialog(edit app, folder)
+}
+
+fn dialog(edit app: App, folder: Path) {
+  match app.prompt {
+    :closed | :number => {}
+    :problems => problems_dialog(edit app)
+    :details(asked) => car_view.details_dialog(edit app, asked)
+    :build_date => car_view.build_date_dialog(edit app)
+    :detail(list) => car_view.detail_dialog(edit app, copy list)
+    :sets(refusal) => order_view.sets_dialog(edit app, copy refusal)
+    :caller(is_refused) => order_view.caller_dialog(edit app, is_refused, folder)
+    :drop_lines(leaving) => drop_lines_dialog(edit app, leaving)
+  }
 }
 
 fn title_row(edit app: App) {

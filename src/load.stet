@@ -21,31 +21,22 @@ pub fn from_folder(folder: Path) -> Catalog { from_files(read_files(folder)) }
 // The orders are read before the stock. If one ships in between, its parts are then taken off twice
 // until the next load, where the other way round they'd be offered again.
 pub fn read_files(folder: Path) -> Files {
-  orders = read_orders(folder)
-  Files {
-    parts: read_sheet(folder, :parts),
-    stock: read_sheet(folder, :stock),
-    fitment: read_sheet(folder, :fitment),
-    replacements: read_sheet(folder, :replacements),
-    orders,
-  }
-}
-
-fn read_orders(folder: Path) -> Text? {
-  bytes = io.read("{folder}/{Sheet.orders.file}") catch e {
-    if e.reason is :missing { return none }
+  {
+    orders = some(read_sheet(folder, :orders)) catch io.Error { reason: :missing, .. } { none }
+    Files {
+      parts: read_sheet(folder, :parts),
+      stock: read_sheet(folder, :stock),
+      fitment: read_sheet(folder, :fitment),
+      replacements: read_sheet(folder, :replacements),
+      orders,
+    }
+  } catch io.Error(e) {
     fail Refused { problems: [e.unquoted()] }
   }
-
-  text_of(:orders, bytes)
 }
 
 fn read_sheet(folder: Path, sheet: Sheet) -> Text {
-  bytes = io.read("{folder}/{sheet.file}") catch e { fail Refused { problems: [e.unquoted()] } }
-  text_of(sheet, bytes)
-}
-
-fn text_of(sheet: Sheet, bytes: [u8]) -> Text {
+  bytes = io.read("{folder}/{sheet.file}")
   if bytes.utf8() is some(text) { return text }
   at = bytes.split('\n').list().find_where(line => line.utf8() is none)
     else panic("no character spans two lines")

@@ -4,17 +4,17 @@ import unicode
 import ./spelling { search_key }
 
 // `columns` are the headings that a file must have. A strict file may have no others, since they
-// could hold conditions that would be ignored.
-pub table Sheet | file: Str          | is_strict: Bool | columns: List<Text> {
-  parts         | "parts.csv"        | false           | ["number", "description", "status"]
-  stock         | "stock.csv"        | false           | ["number", "quantity"]
-  fitment       | "fitment.csv"      | true            | ["number", "vehicle", "built from", "built to", "conditions"]
-  replacements  | "replacements.csv" | true            | ["notice", "old", "new", "quantity"]
-  orders        | "orders.csv"       | false           | ["order", "caller", "number", "quantity", "shipped"]
+// could hold conditions that would be ignored. A file `checks_every_cell` for joined rows if losing
+// a row would free parts that are held.
+pub table Sheet | file: Str          | is_strict: Bool | checks_every_cell: Bool | columns: List<Text> {
+  parts         | "parts.csv"        | false           | false                   | ["number", "description", "status"]
+  stock         | "stock.csv"        | false           | false                   | ["number", "quantity"]
+  fitment       | "fitment.csv"      | true            | false                   | ["number", "vehicle", "built from", "built to", "conditions"]
+  replacements  | "replacements.csv" | true            | false                   | ["notice", "old", "new", "quantity"]
+  orders        | "orders.csv"       | false           | true                    | ["order", "caller", "number", "quantity", "shipped"]
 }
 
 const separators: List<csv.Separator> = [',', ';', '\t', '|']
-const joined_rows = "a quote joins this row to the next"
 
 // What's wrong with one row.
 pub data Mistake { message: Text }
@@ -42,12 +42,12 @@ pub fn Sheet.each_row(
     separator = @separator_in(text)
     var reader = csv.reader(text, separator)
     headings = read_headings(edit reader)
-    positions = @find_columns(headings) catch mistake {
+    positions = {
+      found = @find_columns(headings)
+      @check_not_joined(reader.row, separator)
+      found
+    } catch mistake {
       return problems.push(@problem(reader.line, mistake.message))
-    }
-
-    if self == :orders and hides_a_row(reader.row, separator) {
-      return problems.push(@problem(reader.line, joined_rows))
     }
 
     while reader.next() {
@@ -57,17 +57,11 @@ pub fn Sheet.each_row(
 
       if reader.row.all(cell => cell.is_blank()) { continue }
 
-      // Two stray quotes, such as ditto marks, make the rows between them into a number or a name.
-      // In the orders they could be in any cell, and would free the parts that those rows hold.
-      name = reader.row[positions[0]]
-      if (name.has('\n') and name.has(separator))
-          or (self == :orders and hides_a_row(reader.row, separator)) {
-        problems.push(@problem(reader.line, joined_rows))
-        continue
-      }
-
       cells: List<Text> = positions.map(position => copy unicode.trim(reader.row[position]))
-      read_row(cells, reader.line, read) catch mistake {
+      {
+        @check_not_joined(reader.row, separator, name: reader.row[positions[0]])
+        read_row(cells, reader.line, read)
+      } catch mistake {
         problems.push(@problem(reader.line, mistake.message))
       }
     }
@@ -76,8 +70,17 @@ pub fn Sheet.each_row(
   }
 }
 
-fn hides_a_row(row: [Text], separator: csv.Separator) -> Bool {
-  row.any(cell => cell.has('\n') and cell.bytes.count(byte => byte == separator) >= row.size - 1)
+// Two stray quotes, such as ditto marks, make the rows between them into one cell. Any file is
+// checked for that in a row's number or `name`, which the headings don't have.
+fn Sheet.check_not_joined(self, row: [Text], separator: csv.Separator, name: Str = "") {
+  if spans_rows(name, separator, 1)
+      or (@checks_every_cell and row.any(cell => spans_rows(cell, separator, row.size - 1))) {
+    fail Mistake { message: "a quote joins this row to the next" }
+  }
+}
+
+fn spans_rows(cell: Str, separator: csv.Separator, min_separators: Int) -> Bool {
+  cell.has('\n') and cell.bytes.count(byte => byte == separator) >= min_separators
 }
 
 // This only gives the call a name, so that claims can speak of a row that was refused.

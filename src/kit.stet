@@ -94,3 +94,12 @@ pub fn sets_from(stock: Stock, quantity: Quantity) -> Int {
 
   stock / quantity
 }
+
+// A kit in which the numbers in `kept` will be shipped as they are, and the rest are undecided.
+pub data Draft { kit: Kit, kept: List<PartId> = [] }
+
+pub spec fn Draft.is_final(self, catalog: Catalog) -> Bool {
+  every id: PartId, part in catalog.parts {
+    not @kit.parts.has(id) or @kept.has(id) or part.notices.is_empty()
+  }
+}

@@ -9,7 +9,7 @@ part supply_proof
 
 import ./catalog { Catalog, Notice, PartId, Quantity }
 import ./fit { Car }
-import ./kit { Kit, count_of, needed }
+import ./kit { Draft, Kit, count_of, needed }
 import ./offer { Offer, Standing }
 import ./prospect { Prospect, either, hopeless, unlimited }
 
@@ -52,24 +52,24 @@ pub fn follow(catalog: Catalog, car: Car, opened: PartId) -> Supply {
   }
 
   survey = Survey(catalog, car, opened)
-  first = Kit(opened)
+  first = Draft { kit: Kit(opened) }
   spec start = first
   var agenda = Agenda {}, offers = List<Offer>(), has_overflowed = false, steps = 0
-  agenda.add(survey, first, [])
+  agenda.add(survey, first)
   while offers.size < max_offers and steps < max_steps {
     invariant agenda.comes_from(catalog, opened)
     invariant every each in offers {
       offer.is_honest(each, catalog, car) and comes_from(each.kit, catalog, opened)
     }
 
-    invariant agenda.has_seen(start, [])
+    invariant agenda.has_seen(start)
     invariant agenda.is_tangled or has_overflowed or agenda.loses_nothing(offers, catalog)
     invariant if is_newest(catalog, opened) {
       not agenda.is_tangled
         and not has_overflowed
         and steps == offers.size
         and steps + agenda.drafts.items().size == 1
-        and every each in agenda.drafts.items() { each.kit.notices.is_empty() }
+        and every each in agenda.drafts.items() { each.draft.kit.notices.is_empty() }
     }
 
     steps += 1
@@ -91,12 +91,11 @@ pub fn follow(catalog: Catalog, car: Car, opened: PartId) -> Supply {
     }
 
     spec undecided = draft
-    kept = copy draft.kept
-    decision = decide(catalog, draft, part, survey.closes_loop(part), survey.has_loop)
+    decision = decide(survey, draft, part)
     has_overflowed = has_overflowed or decision.is_too_large
     spec taken = agenda
     spec decided = decision
-    agenda.add_choices(survey, decision, kept)
+    agenda.add_choices(survey, decision)
     proof if not agenda.is_tangled and not has_overflowed {
       after_decision(earlier, taken, agenda, undecided, part, decided, offers, catalog)
     }
@@ -215,9 +214,6 @@ proof fn stays_as_opened(kit: Kit, catalog: Catalog) {
   prove if not kit.notices.is_empty() { kit.notices[0].replaced == kit.opened }
 }
 
-// A kit in which the numbers in `kept` will be shipped as they are, and the rest are undecided.
-type Draft { kit: Kit, kept: List<PartId>, outlook: Standing, serial: Size }
-
 // What a draft has come to, by whatever route.
 data Contents { parts: List<(PartId, Quantity)>, kept: List<PartId> }
 
@@ -227,8 +223,11 @@ fn Contents.new(kit: Kit, kept: [PartId]) -> Contents {
   Contents { parts: kit.parts.map((id, quantity) => (id, quantity)).sorted(), kept: kept.sorted() }
 }
 
+// A draft on the agenda, with the best standing that it could end up with.
+type Waiting { draft: Draft, outlook: Standing, serial: Size }
+
 // Of equally promising drafts the newest goes first, so that one is finished before others begin.
-fn goes_first(a: Draft, b: Draft) -> Bool {
+fn goes_first(a: Waiting, b: Waiting) -> Bool {
   (Int(a.outlook), -a.serial) < (Int(b.outlook), -b.serial)
 }
 
@@ -237,44 +236,46 @@ fn goes_first(a: Draft, b: Draft) -> Bool {
 // Several routes can lead to the same contents. The later ones are `repeats`, which only matter in
 // a tangle, where a notice that would take one route round a loop may be open to another.
 type Agenda {
-  drafts: Heap<Draft> = Heap(),
-  repeats: Heap<Draft> = Heap(),
+  drafts: Heap<Waiting> = Heap(),
+  repeats: Heap<Waiting> = Heap(),
   seen: Set<Contents> = Set(),
   is_tangled: Bool = false,
   serial: Size = 0,
 }
 
 spec fn Agenda.comes_from(self, catalog: Catalog, opened: PartId) -> Bool {
-  (every each in @drafts.items() { comes_from(each.kit, catalog, opened) })
-    and every each in @repeats.items() { comes_from(each.kit, catalog, opened) }
+  (every each in @drafts.items() { comes_from(each.draft.kit, catalog, opened) })
+    and every each in @repeats.items() { comes_from(each.draft.kit, catalog, opened) }
 }
 
-fn Agenda.add(edit self, survey: Survey, take kit: Kit, take kept: List<PartId>) {
-  claim @grew_from(old self) and @has_seen(kit, kept) and @is_tangled == old @is_tangled
+fn Agenda.add(edit self, survey: Survey, take draft: Draft) {
+  claim @grew_from(old self) and @has_seen(draft) and @is_tangled == old @is_tangled
 
   @serial += 1
-  draft = Draft { outlook: survey.outlook(kit.parts, kept), kit, kept, serial: @serial }
+  outlook = survey.outlook(draft)
   if @seen.add(Contents(draft.kit, draft.kept)) {
-    @drafts.push(draft, goes_first)
+    @drafts.push(Waiting { draft, outlook, serial: @serial }, goes_first)
   } else if survey.next_to_decide(draft) is not none {
-    @repeats.push(draft, goes_first)
+    @repeats.push(Waiting { draft, outlook, serial: @serial }, goes_first)
   }
 }
 
-// `kept` is that of the draft that the decision was about.
-fn Agenda.add_choices(edit self, survey: Survey, take decision: Decision, kept: [PartId]) {
+fn Agenda.add_choices(edit self, survey: Survey, take decision: Decision) {
   claim @grew_from(old self)
   claim every opened: PartId {
     if (old self).comes_from(survey.catalog, opened)
-        and (every choice in decision.choices { comes_from(choice.0, survey.catalog, opened) }) {
+        and (every choice in decision.choices { comes_from(choice.kit, survey.catalog, opened) }) {
       @comes_from(survey.catalog, opened)
     }
   }
 
-  claim @is_tangled or (not old @is_tangled and @has_seen_all(decision, kept))
+  claim @is_tangled or (not old @is_tangled and @has_seen_all(decision))
 
-  if decision.passed_over.any(kit => not @seen.has(Contents(kit, kept))) { @is_tangled = true }
-  for (kit, its_kept) in take decision.choices { @add(survey, kit, its_kept) }
+  if decision.passed_over.any(each => not @seen.has(Contents(each.kit, each.kept))) {
+    @is_tangled = true
+  }
+
+  for choice in take decision.choices { @add(survey, choice) }
 }
 
 fn Agenda.next(edit self) -> Draft? {
@@ -285,11 +286,14 @@ fn Agenda.next(edit self) -> Draft? {
     identical(@drafts.items(), old @drafts.items())
   }
 
-  if @drafts.is_empty() and @is_tangled {
+  popped = if @drafts.is_empty() and @is_tangled {
     @repeats.pop(goes_first)
   } else {
     @drafts.pop(goes_first)
   }
+
+  waiting = try popped
+  waiting.draft
 }
 
 fn Agenda.is_finished(self) -> Bool {
@@ -298,34 +302,28 @@ fn Agenda.is_finished(self) -> Bool {
 
 // Each way to deal with one number in a draft.
 type Decision {
-  choices: List<(Kit, List<PartId>)> = [],
-  // What each notice that leads back to a replaced number would have made of the kit.
-  passed_over: List<Kit> = [],
+  choices: List<Draft> = [],
+  // What each notice that leads back to a replaced number would have made of the draft.
+  passed_over: List<Draft> = [],
   is_too_large: Bool = false,
 }
 
-fn decide(
-  catalog: Catalog,
-  take draft: Draft,
-  id: PartId,
-  closes_loop: Bool,
-  has_loop: Bool,
-) -> Decision {
-  claim if comes_from(draft.kit, catalog, draft.kit.opened) {
-    every choice in result.choices { comes_from(choice.0, catalog, draft.kit.opened) }
+fn decide(survey: Survey, take draft: Draft, id: PartId) -> Decision {
+  claim if comes_from(draft.kit, survey.catalog, draft.kit.opened) {
+    every choice in result.choices { comes_from(choice.kit, survey.catalog, draft.kit.opened) }
   }
 
-  claim result.is_too_large or result.is_thorough(draft, id, catalog)
+  claim result.is_too_large or result.is_thorough(draft, id, survey.catalog)
 
-  part = catalog.parts[id]
+  part = survey.catalog.parts[id]
   is_in_stock = part.stock >= draft.kit.parts[id]
 
   // Along a plain chain the kit is handed on, since copying its notices at each link is slow.
-  if part.notices is [only] and not is_in_stock and not has_loop {
-    Draft { kit, kept, .. } = take draft
+  if part.notices is [only] and not is_in_stock and not survey.has_any_loop {
+    Draft { kit, kept } = take draft
     next = kit.following(only) else return Decision { is_too_large: true }
     var only_way = Decision {}
-    only_way.choices.push((next, kept))
+    only_way.choices.push(Draft { kit: next, kept })
     return only_way
   }
 
@@ -336,21 +334,23 @@ fn decide(
 
     var next = draft.kit.following(notice)
     if next is some(kit) and leads_back(draft.kit, notice.value) {
-      decision.passed_over.push(kit)
+      decision.passed_over.push(Draft { kit, kept: draft.kept })
       route = route_through(draft.kit, notice) else continue
       next = Kit.along(draft.kit.opened, route)
     }
 
     if next is some(kit) {
-      decision.choices.push((kit, draft.kept))
+      decision.choices.push(Draft { kit, kept: draft.kept })
     } else {
       decision.is_too_large = true
     }
   }
 
-  // A number that's out of stock is still listed if the trail ends there.
+  // A number that's out of stock is still listed if the trail ends there, or turns back.
   is_end = decision.choices.is_empty() and not decision.is_too_large
-  if is_end or closes_loop or is_in_stock { decision.choices.push((draft.kit, draft.kept + [id])) }
+  if is_in_stock or is_end or survey.closes_loop(id) {
+    decision.choices.push(Draft { kit: draft.kit, kept: draft.kept + [id] })
+  }
 
   decision
 }
@@ -381,7 +381,7 @@ fn route_through(kit: Kit, notice: Frozen<Notice>) -> List<Frozen<Notice>>? {
 }
 
 // What's known in advance about each number that the opened one leads to.
-type Survey { catalog: read Catalog, numbers: Map<PartId, Surveyed>, has_loop: Bool = false }
+type Survey { catalog: read Catalog, numbers: Map<PartId, Surveyed>, has_any_loop: Bool = false }
   claim every id, number in @numbers {
     Int(id) < @catalog.parts.size
       and (number.if_replaced is none) == @catalog.parts[id].notices.is_empty()
@@ -405,7 +405,7 @@ fn Survey.new(catalog: Catalog, car: Car, opened: PartId) -> Survey {
     survey.numbers[id] = Surveyed { height, verdict: fit.verdict(part.listings, car), if_replaced }
   }
 
-  survey.has_loop = survey.numbers.any((id, _) => survey.closes_loop(id))
+  survey.has_any_loop = survey.numbers.any((id, _) => survey.closes_loop(id))
   survey
 }
 
@@ -471,11 +471,11 @@ fn Survey.prospect(self, id: PartId, is_kept: Bool) -> Prospect {
   if stock == 0 { replaced } else { either(as_it_is, replaced) }
 }
 
-// The best standing that these parts could end up with.
-fn Survey.outlook(self, parts: Map<PartId, Quantity>, kept: [PartId]) -> Standing {
+// The best standing that the draft could end up with.
+fn Survey.outlook(self, draft: Draft) -> Standing {
   var worst = Standing.ready
-  for id, quantity in parts {
-    best = @prospect(id, kept.has(id)).standing(quantity)
+  for id, quantity in draft.kit.parts {
+    best = @prospect(id, draft.kept.has(id)).standing(quantity)
     if Int(best) > Int(worst) { worst = best }
   }
 

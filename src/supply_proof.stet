@@ -25,10 +25,11 @@ spec fn exchanged(notice: Notice, part: PartId, had: Int, times: Int) -> Int {
   (if part == notice.replaced { 0 } else { had }) + times * count_of(notice.new_parts, part)
 }
 
-spec fn is_followed(next: Kit, kit: Kit, notice: Notice) -> Bool {
-  every part: PartId {
-    count_of(next.parts, part)
-      == exchanged(notice, part, count_of(kit.parts, part), count_of(kit.parts, notice.replaced))
+spec fn is_followed(next: Draft, from: Draft, notice: Notice) -> Bool {
+  had = from.kit.parts
+  next.kept == from.kept and every part: PartId {
+    count_of(next.kit.parts, part)
+      == exchanged(notice, part, count_of(had, part), count_of(had, notice.replaced))
   }
 }
 
@@ -200,12 +201,12 @@ proof fn gets_there(
   if from.is_final(catalog) { nothing_to_replace(from, route) }
 }
 
-spec fn Agenda.has_seen(self, kit: Kit, kept: [PartId]) -> Bool {
-  any each in @seen { each.describes(kit, kept) }
+spec fn Agenda.has_seen(self, draft: Draft) -> Bool {
+  any each in @seen { each.describes(draft.kit, draft.kept) }
 }
 
 spec fn Agenda.has_waiting(self, contents: Contents) -> Bool {
-  any draft in @drafts.items() { contents.describes(draft.kit, draft.kept) }
+  any each in @drafts.items() { contents.describes(each.draft.kit, each.draft.kept) }
 }
 
 // Nothing was taken off, and whatever is newly seen is waiting.
@@ -232,9 +233,8 @@ spec fn Agenda.loses_nothing(self, offers: [Offer], catalog: Catalog) -> Bool {
 }
 
 spec fn Decision.has_followed(self, draft: Draft, notice: Notice) -> Bool {
-  (any choice in @choices {
-    is_followed(choice.0, draft.kit, notice) and choice.1 == draft.kept
-  }) or any kit in @passed_over { is_followed(kit, draft.kit, notice) }
+  (any choice in @choices { is_followed(choice, draft, notice) })
+    or any each in @passed_over { is_followed(each, draft, notice) }
 }
 
 // It has each of the number's notices, and the number itself if there's enough in stock.
@@ -242,19 +242,13 @@ spec fn Decision.is_thorough(self, draft: Draft, id: PartId, catalog: Catalog) -
   Int(id) < catalog.parts.size
     and (every notice in catalog.parts[id].notices { @has_followed(draft, notice.value) })
     and (catalog.parts[id].stock < count_of(draft.kit.parts, id) or any choice in @choices {
-      identical(choice.0, draft.kit) and choice.1 == draft.kept + [id]
+      identical(choice.kit, draft.kit) and choice.kept == draft.kept + [id]
     })
 }
 
-spec fn Agenda.has_seen_all(self, decision: Decision, kept: [PartId]) -> Bool {
-  (every choice in decision.choices { @has_seen(choice.0, choice.1) })
-    and every kit in decision.passed_over { @has_seen(kit, kept) }
-}
-
-spec fn Draft.is_final(self, catalog: Catalog) -> Bool {
-  every id: PartId, part in catalog.parts {
-    not @kit.parts.has(id) or @kept.has(id) or part.notices.is_empty()
-  }
+spec fn Agenda.has_seen_all(self, decision: Decision) -> Bool {
+  (every choice in decision.choices { @has_seen(choice) })
+    and every each in decision.passed_over { @has_seen(each) }
 }
 
 proof fn after_offer(
@@ -279,14 +273,14 @@ proof fn is_now_decided(
   catalog: Catalog,
 ) {
   require contents.describes(draft.kit, draft.kept), draft.kit.parts.has(id), not draft.kept.has(id)
-  require decision.is_thorough(draft, id, catalog), agenda.has_seen_all(decision, draft.kept)
+  require decision.is_thorough(draft, id, catalog), agenda.has_seen_all(decision)
   claim contents.is_decided(id, agenda.seen, catalog)
 
   prove every notice in catalog.parts[id].notices {
     any next in agenda.seen { next.follows(contents, notice.value) }
   } by {
-    prove every kit: Kit {
-      if is_followed(kit, draft.kit, notice.value) and agenda.has_seen(kit, draft.kept) {
+    prove every choice: Draft {
+      if is_followed(choice, draft, notice.value) and agenda.has_seen(choice) {
         any next in agenda.seen { next.follows(contents, notice.value) }
       }
     }
@@ -318,7 +312,7 @@ proof fn after_decision(
     taken.is_without(earlier, draft),
     agenda.grew_from(taken)
   require draft.kit.parts.has(id), not draft.kept.has(id)
-  require decision.is_thorough(draft, id, catalog), agenda.has_seen_all(decision, draft.kept)
+  require decision.is_thorough(draft, id, catalog), agenda.has_seen_all(decision)
   claim agenda.loses_nothing(offers, catalog)
 
   prove every each in agenda.seen {
@@ -332,16 +326,18 @@ proof fn after_decision(
   }
 }
 
-proof fn all_are_offered(agenda: Agenda, start: Kit, offers: [Offer], catalog: Catalog) {
+proof fn all_are_offered(agenda: Agenda, start: Draft, offers: [Offer], catalog: Catalog) {
   require agenda.loses_nothing(offers, catalog), agenda.drafts.items().is_empty()
-  require start.notices.is_empty(), agenda.has_seen(start, [])
+  require start.kit.notices.is_empty(), start.kept.is_empty(), agenda.has_seen(start)
   claim every wanted: Kit {
-    if wanted.opened == start.opened and can_ship(wanted, catalog) { is_offered(wanted, offers) }
+    if wanted.opened == start.kit.opened and can_ship(wanted, catalog) {
+      is_offered(wanted, offers)
+    }
   } by {
     prove every each in agenda.seen {
-      if each.describes(start, []) { is_offered(wanted, offers) }
+      if each.describes(start.kit, start.kept) { is_offered(wanted, offers) }
     } by {
-      starts_on_course(each, start.opened, wanted.notices)
+      starts_on_course(each, start.kit.opened, wanted.notices)
       gets_there(each, wanted, agenda.seen, offers, catalog)
     }
   }

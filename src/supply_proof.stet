@@ -342,3 +342,18 @@ proof fn all_are_offered(agenda: Agenda, start: Draft, offers: [Offer], catalog:
     }
   }
 }
+
+// The rest is for another claim: a number that no notice replaces is only offered as itself.
+spec fn is_as_opened(kit: Kit, catalog: Catalog) -> Bool {
+  (any part in catalog.parts {
+    any notice in part.notices { notice.replaced == kit.opened }
+  }) or every id, _ in kit.parts { id == kit.opened }
+}
+
+// A kit's first notice could only have replaced the opened number.
+proof fn stays_as_opened(kit: Kit, catalog: Catalog) {
+  require comes_from(kit, catalog, kit.opened)
+  claim is_as_opened(kit, catalog)
+
+  prove if not kit.notices.is_empty() { kit.notices[0].replaced == kit.opened }
+}

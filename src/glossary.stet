@@ -8,37 +8,34 @@ import ./spelling { Spelling, loose_key, name_of, unaccented }
 
 const list_signs = ascii_set(",/")
 
+// Where a name first appears in its role, written just so.
+data Mention { line: Size, role: Role, text: Text, name: Name, spelling: Spelling }
+
 // This only lasts while the file is read. A catalog keeps its `names`.
-pub type Glossary { first_lines: Map<(Role, Text), Size> }
-
-pub fn Glossary.new() -> Glossary { Glossary { first_lines: Map() } }
-
-pub fn Glossary.add(edit self, line: Size, role: Role, text: Str) {
-  _ = @first_lines.get_or_insert((role, text), line)
+pub type Glossary {
+  mentions: List<Mention>,     // in the file's order
+  seen: Map<Role, Set<Text>>,  // only for passing over repeats, which most of a file's names are
 }
 
-// Where a Spelling first appears in its role.
-data Mention { line: Size, role: Role, name: Name, text: Text }
+pub fn Glossary.new() -> Glossary { Glossary { mentions: [], seen: Map() } }
 
-fn Glossary.mentions(self) -> List<Mention> {
-  var firsts = Map<(Role, Spelling), Mention>()
-  for (role, text), line in @first_lines {
-    mention = Mention { line, role, name: name_of(text), text }
-    _ = firsts.get_or_insert((role, Spelling.of_name(text)), mention)
-  }
-
-  firsts.values()
+pub fn Glossary.add(edit self, line: Size, role: Role, text: Str) {
+  edit texts = @seen.get_or_insert(role, Set())
+  if texts.has(text) { return }
+  _ = texts.add(text)
+  (name, spelling) = (name_of(text), Spelling.of_name(text))
+  @mentions.push(Mention { line, role, text, name, spelling })
 }
 
 // Each name is shown as its Spelling was first written, in any role.
 pub fn Glossary.names(self) -> Names {
   var found = Names {}
   var firsts = Map.of(found.details.values(), text => (Spelling.of_name(text), text))
-  for (role, text), _ in @first_lines {
-    shown = firsts.get_or_insert(Spelling.of_name(text), text)
-    match role {
-      :detail => found.details[name_of(text)] = shown
-      :value_of(detail) => found.values.get_or_insert(detail, Map())[name_of(text)] = shown
+  for mention in @mentions {
+    shown = firsts.get_or_insert(mention.spelling, mention.text)
+    match mention.role {
+      :detail => found.details[mention.name] = shown
+      :value_of(detail) => found.values.get_or_insert(detail, Map())[mention.name] = shown
     }
   }
 
@@ -46,8 +43,12 @@ pub fn Glossary.names(self) -> Names {
 }
 
 pub fn Glossary.problems(self) -> List<Problem> {
-  by_role = @mentions().group_by(mention => mention.role)
-  by_role.map((role, mentions) => problems_among(mentions, role)).flatten()
+  var firsts = Map<Role, Map<Spelling, Mention>>()
+  for mention in @mentions {
+    _ = firsts.get_or_insert(mention.role, Map()).get_or_insert(mention.spelling, mention)
+  }
+
+  firsts.map((role, by_spelling) => problems_among(by_spelling.values(), role)).flatten()
 }
 
 fn problems_among(mentions: [Mention], role: Role) -> List<Problem> {

@@ -23,24 +23,31 @@
 ### The files
 - fitment.csv and replacements.csv can't have extra columns, which could hold conditions. The other three files can.
 - A file with no headings is a mistake, even an empty orders.csv.
+- A file's separator is a comma, a semicolon, a tab or `|`, as its headings show.
 - The catalog gives changeover dates to the day, in any year, so "up to March 2014" is refused.
 - A second stock row for a part, or a second row for it in one kit, is a mistake and isn't added up. So is a notice that replaces a number by itself.
+- A row of orders.csv that has shipped needn't have a listed part. Holding more than the stock isn't a mistake.
 - A number or a notice's name that has both a line break and the file's separator is refused, as rows that stray quotes have joined. So is any cell of orders.csv that has a line break and a whole row's worth of separators.
 
 ### Numbers and names
 - Two numbers that differ only in case, accents, spaces or punctuation are the same part, and can't both be in parts.csv. ½ counts as 1/2, and Ⅳ as IV.
-- The name of a vehicle, a detail, a value or a notice ignores case, spaces and invisible characters, and a typeset dash or apostrophe counts as the plain one. A notice's name ignores accents too.
+- The name of a vehicle, a detail, a value or a notice ignores case, spaces and invisible characters, and a typeset dash or apostrophe counts as the plain one. A notice's name ignores accents too. Punctuation counts: a 1.6 isn't a 16, and a Ka+ isn't a Ka.
 - In rule 3, a no-break space is a space, an invisible character isn't, and ½ isn't a digit: 1 ½ and 1½ are one name.
 - Wherever accents are set aside, ø and ł count as o and l, æ and œ as ae and oe, and a full-width character as the plain one. In telling two spellings, ´ and ` count as apostrophes.
 - A vehicle, a detail or a value is refused if it looks like a list or a pattern: if it has `*`, `=` or `;`, or a line break, a tab or the word "or" in its middle. `*` is only for a whole vehicle cell.
+- To find a list for rule 3, a vehicle or a value is cut at its commas and slashes, and each piece is matched without its accents, hyphens and apostrophes. So "Škoda Fabia/Octavia" is refused beside "Skoda Fabia".
+- A list is reported at the line where it first appears, and a pair of spellings or notices where the second does. Both names are given.
 
 ### The car
 - A build date such as 3/4/2014 or 03/14 is refused as ambiguous.
-- A list of vehicles or values opens on the current answer. If that isn't in it, as another vehicle's value isn't until it's typed, it opens on "not known", and Enter then clears the answer.
+- A detail's list has the values in this vehicle's rows. Another vehicle's value joins it while it's typed in full, ignoring punctuation.
+- A list of vehicles or values opens on the current answer. If that isn't in it, as another vehicle's value isn't, it opens on "not known", and Enter then clears the answer.
+- Once something is typed, the list starts with any name that is, whole, what was typed. Then come those that have it in one piece, and then the other matches, all ignoring punctuation. In the first two groups, names that also match with their punctuation come first. Other ties go to the shorter name, and then by the alphabet.
 - Accents don't count in what's typed there. Punctuation alone, such as `?` or `+`, leaves the list whole. "Not known" is then highlighted unless a name has that punctuation, or has no letter or digit itself.
 - A vehicle that the catalog doesn't name stays "not known", so only parts for any vehicle fit.
 - Changing or clearing the vehicle forgets the car's other details.
 - "Something else" rules out only the values that were listed when it was chosen.
+- A reload that succeeds, placing's too, forgets a vehicle that the catalog no longer names, with the rest of the car, or a value that it no longer gives that detail for any vehicle. The new name is never guessed. The rest of the call stays, "something else" too, and so does an opened number that's still listed.
 - "Ask again" names a detail until it's answered, even by "not known", or until the vehicle is changed or the call ends. One that's no longer in the list of details goes with the next vehicle or value that's given. An answer that was only forgotten along with the vehicle isn't named.
 - If a reload fails, the earlier catalog stays in use, and the title row says so until one succeeds.
 
@@ -49,7 +56,8 @@
 - With no number typed, the results are the parts listed for the vehicle, or every part until one is chosen. A typed number also finds parts for other vehicles, and those with no fitting data.
 - The closest number is selected whichever group it's in, so that Enter doesn't open a look-alike.
 - A number's own `?` or `*` may be typed in its place, or left out: `ab?12` selects AB-?12.
-- Each replaced number's figure is worked out as if it alone were ordered, so two rows may count the same stock.
+- A replaced number's figure only counts the offers on its page. It's worked out as if that number alone were ordered, so two rows may count the same stock.
+- A row that's slow to work out reads `counting…` for a moment, and the keys go on working.
 
 ### An opened number
 - Only the parts that ship have to fit. If A is replaced by B and B by C, then C is judged by its own conditions, whatever those of A and B say.
@@ -65,8 +73,8 @@
 - A line knows its numbers and notices as the catalog does, so a number that's punctuated anew is the same part, and a notice that's punctuated anew has gone.
 - If the same parts are added to a line that's "no longer offered", as when their notice has been renamed, the line follows the notices of the offer that was just chosen. So it's offered again.
 - A line's part that has left the catalog has no fitting data and no stock, so it's `?` and short too. It comes last in the pick list.
-- A new order's rows follow the file's own separator, columns and line ends, with any extra columns blank. The earlier rows stay byte for byte.
+- A new order's number is one more than the largest. Its rows follow the file's own separator, columns and line ends, with any extra columns blank. The earlier rows stay byte for byte.
 - The caller's name is saved as it's typed, without the spaces around it. One that has only invisible characters is blank.
 - Placing waits up to 30 seconds for another clerk's placing to end, and is then refused.
-- If the disk reports a failure once the order is already in orders.csv, it counts as placed, with a warning, so that it isn't placed twice.
+- If the disk reports a failure once the order is already in orders.csv, it counts as placed, with a warning, so that it isn't placed twice. If the program can't tell whether it was saved, it says which number to look for.
 - Ctrl-C and signals don't ask before they drop the lines.

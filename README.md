@@ -1,179 +1,149 @@
 # Will This Part Fit
 
-A full-screen terminal program for a parts counter. It sorts parts into those that fit a car, those that don't, and those that depend on a detail the caller hasn't given yet. Opening an old number follows its replacements to what can be shipped today, and ordering that holds its stock.
+This is a full-screen terminal program for the clerk at a parts counter. It sorts parts into those that fit a caller's car, those that don't, and those that depend on a detail that the caller hasn't given yet. Opening an old number follows its replacements to what can be shipped today, and ordering that holds its stock.
+
+## Take a call
+Build the program, and start it on a copy of the demo catalog, so that your orders stay out of demo/.
 
     stet build
     cp -R demo tmp/shop
     tmp/main tmp/shop
 
-The copy keeps your orders out of demo/.
+A mechanic has a Norda Vela built in March 2014, and a caliper stamped something like "CA 1I8…".
 
-## A call to try
-The mechanic has a Norda Vela built in March 2014, and a caliper stamped something like "CA 1I8…".
-
-1. Press `v`, type `vela` and Enter. Press `b`, type `2014-03` and Enter.
-2. Press `/`, type `ca 1i8?` and Enter. Press Enter again to open CA-1180.
-3. Both of its replacements need the day of build, since the brakes changed on the 17th. Press `a`, add `-20` and Enter: 3 complete sets can ship today.
-
-## An order to try
-Go on with that call.
-
-1. Press `o`, type `2` and Enter. That makes a line of two sets, and the page now has 1 left.
-2. Press `/`, type `hb5000` and Enter twice. Press `a`, type `yes` for ABS and Enter. There are 2 sets and not 3, since the calipers hold four of the bolts. Press `o`, type `2` and Enter.
-3. Press `p`. Both lines are `✓`, and the pick list below them has 14 bolts.
-4. Press Enter, type the caller's name and Enter. It's placed as order 1, and is in tmp/shop/orders.csv.
-5. Press Esc, and then `n`. The next caller is offered only the 3 bolts that are left.
+1. Press `v`, type `vela` and press Enter. Press `b`, type `2014-03` and press Enter.
+2. Press `/`, type `ca 1i8?` and press Enter twice, which opens CA-1180.
+3. Its replacements need the day of build, since the brakes changed on the 17th. Press `a`, add `-20` and press Enter. The page says `Can ship today: 3 in all`.
+4. Press `o`, type `2` and press Enter. That adds a line of two sets to the order, and leaves 1.
+5. Press `p` to see the order. Press Enter, type `Ann` and press Enter. The screen says `Placed as order 1.`, and the order is in tmp/shop/orders.csv.
+6. Press `q` to quit.
 
 ## Keys
-| Key | |
+| Key | What it does |
 |-|-|
-| `/` | Search by number or description, ignoring case, spaces and punctuation. `?` is one unreadable character and `*` is several. A number that's printed with one of those signs is selected when it's typed so. |
-| `v`, `b`, `d` | Choose the vehicle, give the build date (year, month or day), or change any detail |
-| `a` | Answer what the selected or opened part depends on |
-| Arrows, Tab | Move, or go to the next group |
-| Enter, Esc | Open a number, and go back |
-| `o` | On an opened number, choose an offer that can ship today with the arrows, and type how many sets to order |
-| `p` | Show the order. There the arrows select a line, PgUp and PgDn scroll, `x` removes the line, Enter places the order and Esc goes back. `v`, `b` and `d` still work. |
-| `n`, `r`, `q` | New call, reload the files, quit. With unplaced lines, `n` and `q` ask first, and `y` drops the lines. |
+| `/` | Searches by number or description, ignoring case, spaces and punctuation. `?` stands for one unreadable character, and `*` for several. |
+| `v`, `b`, `d` | Choose the vehicle, give the build date (a year, a month or a day), or change any detail. |
+| `a` | Answers what the selected or opened part depends on. |
+| Arrows, Tab | Move, or go to the next group. |
+| Enter, Esc | Open a number, and go back. |
+| `o` | Orders from an opened number. Choose an offer with the arrows, and type how many sets. |
+| `p` | Shows the order. There the arrows select a line, PgUp and PgDn scroll, `x` removes the line and Enter places the order. `v`, `b` and `d` still work. |
+| `n`, `r`, `q` | Start a new call, reload the files, and quit. With unplaced lines, `n` and `q` ask first, and `y` drops the lines. |
 
-A build date's year has to be from 1900 to 2099, so `0314` is refused, as `03/14` is. Four digits always mean a year: `1903` isn't March 2019.
+In a list of vehicles or values, typing narrows it to the names that have each word, and Enter records the highlighted one. A name from the catalog that's typed in full is always first. If the caller's value isn't there, choose "something else" at the end of the whole list.
 
-`→` marks a number that has been replaced. `≈` marks one that only looks like what was typed (0/O/Q, 1/I/L, 2/Z, 5/S, 6/G, 8/B).
+## The screen
+`✓` fits, `?` depends on a detail, and `✗` doesn't fit. `→` marks a number that has been replaced, and `≈` one that only looks like what was typed (0/O/Q, 1/I/L, 2/Z, 5/S, 6/G, 8/B).
 
-## How many can ship
-The last column of the results is a part's own stock. For a number marked `→`, it answers "how many can you send me?" instead:
+The last column of the results is a part's own stock. For a number marked `→`, it says how many you can send instead. The row's mark is still about the old number itself, so a `✗` row can read `3 can ship`.
 
-| Column | |
-|-|-|
-| `4 can ship` | The most that you can send today, from its leftover stock and its replacements together. One set counts as one. Its page is headed "Can ship today: 4 in all". |
-| `may ship` | Nothing can ship yet, but its page has an offer under "In stock, but depends on a detail". |
-| `none to ship` | Neither. |
+- `4 can ship` is the most sets that its leftover stock and its replacements can make together. Offers may share parts, so that can be less than their sum.
+- `may ship` means that nothing can ship yet, but something in stock depends on a detail.
+- `none to ship` means neither.
 
-The row's group, mark and reason are still about the old number itself, so a `✗` row can read `3 can ship`.
-
-A part that several offers need is only counted once, so the figure can be less than their sum. Two kits of 3 sets each, with bolts for only 4 sets between them, read `4 can ship`. The figure takes the best mix of offers, and the page doesn't say which that is. If ordering a set lowers the figure by more than one, it used parts that other offers needed: remove the line, and take fewer of that offer.
-
-A row that's slow to work out reads `counting…` for a moment, and the keys go on working.
-
-## Choosing a vehicle or a detail
-Typing narrows the list to the names that have each word you typed. Case and spaces never count. The order is:
-
-1. A name that is, whole, what you typed, ignoring punctuation.
-2. Names that contain what you typed in one piece, ignoring punctuation.
-3. The other matches.
-
-Within each of the first two groups, names for which that also holds with the punctuation counted come first. Remaining ties go to the shorter name, and then by the alphabet. The first name is highlighted, and Enter records the highlighted one.
-
-A detail's list has the values in this vehicle's rows. A value that the catalog only gives that detail for other vehicles joins the list while it's typed in full, as the first group means that, and takes its place in the same order.
-
-So a name in the catalog that's typed in full is always the one recorded. One that the catalog lacks altogether can still highlight a near one, as `1.6` does 1.6 turbo if no vehicle has a plain 1.6. Part of a name can't always settle which is meant: `1.6` highlights 1.6 8V, though the car may be a 1.6 16V. Look at the highlight before you press Enter, or type the rest.
-
-## When a name changes during a call
-A reload that succeeds, placing's too, forgets a vehicle that the catalog no longer names, and a value that it no longer gives that detail for any vehicle. Case and spaces don't count, and the new name is never guessed. The screen names each such answer, as in `Ask again: Engine`. Forgetting the vehicle forgets the rest. Otherwise every other answer stays, "something else" too. Lines stay, and are judged by the answers that are left, before anything is saved.
-
-A name that's changed in only some rows isn't noticed. The catalog then has both names, and takes them for different things, so a wrong part can fit. If every `11/16` becomes `1 1/16`, the answer follows, and isn't asked again.
+If a reloaded catalog no longer names the caller's vehicle or one of their values, the answer is forgotten, and the screen says so, as in `Ask again: Engine`.
 
 ## Orders
-Your lines hold their parts, and so do placed orders that haven't shipped. Every stock and number of sets on the screen is what they leave. Another clerk's orders count from your next reload, and their unplaced lines don't count.
+Your lines hold their parts, and so do placed orders that haven't shipped. All the stock on the screen is what they leave. Lines stay through a reload or a change to the car, and each is marked `✓`, `?` or `✗` again.
 
-Lines stay through any change to the car and through a reload. Their parts never change, but each is judged again:
-
-- It's marked `✓`, `?` or `✗` as its kit now would be.
-- It's *short* if the whole order needs more of one of its parts than placed orders leave.
+- A line is *short* if the whole order needs more of one of its parts than placed orders leave.
 - It's *no longer offered* if one of its numbers has left the catalog, or a notice that it followed has gone or has other parts or quantities.
 
-Placing reloads the files, and only goes ahead if every line is `✓`, not short and still offered. Otherwise the screen says why, and the lines stay. If the disk fails so badly that the program can't tell whether the order was saved, it says which number to look for in orders.csv.
+Placing reloads the files, and only goes ahead if every line is `✓`, not short and still offered. Otherwise the screen says why, and the lines stay.
 
-When an order ships, the warehouse should lower stock.csv first, and then write `yes` in orders.csv. The other way round, its parts look free in between. Clerks' programs take turns by a file lock, which has only been tried on one machine. A spreadsheet takes no turn, so saving a copy of orders.csv that was opened before an order was placed loses that order.
+When an order ships, the warehouse should lower stock.csv first, and then write `yes` in orders.csv. The other way round, its parts look free in between.
 
-## The catalog
-The folder has four UTF-8 CSV files, which the program only reads, and demo/ has an example of each. The first order makes a fifth, orders.csv. A mistake is reported with its file and line.
+## The files
+A catalog is a folder of four UTF-8 CSV files, which the program only reads, and demo/ has an example of each. The first order makes a fifth, orders.csv. Any mistake refuses the whole catalog, and is reported with its file and line.
 
-| File | Columns | |
+| File | Columns | What it has |
 |-|-|-|
-| parts.csv | number, description, status | Every number, old ones too. The status is `current`, `discontinued` or blank. |
+| parts.csv | number, description, status | It lists every number, old ones too. The status is `current`, `discontinued` or blank. |
 | stock.csv | number, quantity | A part that's left out has none. |
-| fitment.csv | number, vehicle, built from, built to, conditions | A part fits if all of one row is met. With no row, it might fit: "no fitting data". The vehicle is a name, several joined by `\|`, or `*` for any. Dates are days such as `2014-03-17`, are included, and may be blank. Conditions look like `ABS = yes; Engine = 1.2 \| 1.6; Gearbox != manual`. |
-| replacements.csv | notice, old, new, quantity | Rows with the same notice and old number make one kit. Different notices are alternatives. Two for one old number whose names differ only in punctuation or a space between digits, such as 1.12 and 11.2, or SB 1 12 and SB 11 2, are refused at the later line. |
-| orders.csv | order, caller, number, quantity, shipped | A row for each part of each order. `order` and `quantity` are whole numbers from 1, and a new order's number is one more than the largest. `shipped` is blank, or `yes` in any case. A row that has shipped holds nothing, and its part needn't be listed. Holding more than the stock isn't a mistake. |
+| fitment.csv | number, vehicle, built from, built to, conditions | A part fits if all of any one row is met. With no row, it has "no fitting data", and might fit. The vehicle is a name, several joined by `\|`, or `*` for any. Dates are days such as `2014-03-17`, are included, and may be blank. Conditions look like `ABS = yes; Engine = 1.2 \| 1.6; Gearbox != manual`, and can't have a comma. |
+| replacements.csv | notice, old, new, quantity | Rows with the same notice and old number make one kit. Different notices are alternatives. |
+| orders.csv | order, caller, number, quantity, shipped | It has a row for each part of each order. `order` and `quantity` are whole numbers from 1. `shipped` is blank, or `yes` in any case. |
 
-There's no file of allowed names, so the names in fitment.csv are only checked against each other.
+Write each name in just one way. The catalog is refused in these cases, even if the names really do mean different things:
 
-- **Two spellings.** The catalog is refused if two vehicles, two details, or two values of one detail differ only in accents, hyphens or apostrophes, as Škoda Fabia and Skoda Fabia do, or in a space between two digits, as 11/16 and 1 1/16 do. Both are named, at the line where the second first appears. That goes even for two that really differ, such as those sizes or -5 and 5, so write one of them another way, as in 1.0625. Case, other spaces and the number of spaces never count. Any other difference makes two names, each with only its own parts, and isn't reported: Ka and Ka+, but also VW and Volkswagen, or diesel and deisel.
-- **A list read as one name.** A vehicle or a value is cut at its commas and slashes. If a piece is, in any such spelling, another vehicle or another value of that detail, the catalog is refused at the line where the longer name first appears. Write `|` between the names, or rename a real one that's caught, such as C/K 1500 beside K 1500. Otherwise it stays one name, as 205/55 R16 should. So `Engine != diesel/hybrid` isn't caught if neither engine is listed by itself, and nor is a list that's joined by "and" or `+`, or one of names that all have slashes of their own. A comma in the conditions is always refused.
+- Two vehicles, two details or two values of one detail differ only in accents, hyphens, apostrophes or a space between digits, as Škoda and Skoda do, or 11/16 and 1 1/16.
+- A vehicle or a value looks like a list that has another one in it, as `diesel/hybrid` does beside `diesel`. Write `|` between names.
+- Two notices for one old number differ only in punctuation or a space between digits, as 1.12 and 11.2 do.
 
-## When there are too many combinations
-The search for an opened number stops at 100 offers or 20,000 steps, and the page then says so. Each of the number's own notices that can ship just as it's written, with no further replacing, is still under "Can ship today", as far as the 100 have room. Anything else may be missed, even if it's in stock: a kit that takes a second notice, or one that depends on a detail. Open the newer numbers, or give the detail, to see more.
+## Limits
+**Names and answers**
+- Names are only checked against each other. VW and Volkswagen are two names, each with its own parts, and so are diesel and deisel. So if a name is changed in only some rows, a wrong part can fit.
+- Brackets count as part of a name, so `Engine != (diesel | hybrid)` lets a diesel fit. A list is also taken for one name if it's joined by "and" or `+`, or if no piece between its slashes is listed by itself.
+- If every `11/16` becomes `1 1/16` during a call, the caller's answer follows, and isn't asked again.
+- Typing part of a name, or one that the catalog lacks, can highlight the wrong one, as `1.6` may 1.6 turbo. Look before you press Enter.
+- A build date has to be from 1900 to 2099. Four digits always mean a year, so `1903` isn't March 2019.
 
-The figure for how many can ship only counts the offers on the page. The search for their best mix stops too, at 1,000 steps or if its numbers grow too large, which is rare, but has been seen with 15 offers that share 8 parts, and with enormous quantities. In either case the figure can still be sent, and both the row and the page warn that there may be more.
+**Offers and figures**
+- The search for a number's offers stops at 100 offers or 20,000 steps, and its page then says so. The number's own notices that can ship as they're written are still offered, as far as the 100 have room. Anything else may be missed, and the figure for how many can ship may be far too low. Open the newer numbers, or give a missing detail, to see more.
+- The search for the best mix of offers stops at 1,000 steps, or if its numbers grow too large, which is rare. The figure can still be sent, and the page warns that there may be more.
+- In both cases the list has a warning below the row. But its bottom row can hide that warning until it's selected.
+- The page doesn't say which mix reaches its figure. If ordering a set lowers the figure by more than one, remove the line, and take fewer of that offer.
+- `o` orders the selected offer, even if it has been scrolled out of sight.
+
+**Files**
+- A file that's cut short but still valid is trusted. Two ditto marks in parts.csv or stock.csv can join two rows unnoticed.
+- Another clerk's orders count from your next reload, and their unplaced lines don't count. Clerks' programs take turns by a file lock, which has only been tried on one machine.
+- A spreadsheet takes no turn, so saving a copy of orders.csv that was opened before an order was placed loses that order. It may also read a caller's name such as `=1+1` as a formula.
+- An order can't be saved if orders.csv is a symbolic link.
+- A catalog of 200,000 parts and 600,000 fitting rows takes about 450 MB. Loading it, or placing an order, takes a second or two.
 
 ## What's proved
-The proofs start from the rows as they were read and the answer that was chosen, and stop at the values that the screen is drawn from. Drawing those values and their warnings, and that a key acts on what's highlighted, are only tested.
+The proofs start from the rows as they were read and the answers as they were chosen, and stop at the values that the screen is drawn from. They take two different names to mean two different things.
 
-They also take two different names to mean two different things. So what's proved about fitting, for a part, a kit or an order, needs the catalog to have one name for each vehicle and value.
+**The catalog and the car**
+- If any row is found to have a mistake, the catalog doesn't load. In one that loads, each number leads to its own part.
+- A vehicle, or a value that the catalog gives that detail for any vehicle, is its list's first choice when it's typed in full. A build date outside 1900 to 2099 is never accepted.
+- An answer changes only its own detail, except that changing or clearing the vehicle forgets the rest. "Something else" rules out just the values in its list. A search keeps the car, and a new call forgets it.
+- A reload forgets just the values that the new catalog doesn't name, or the whole car if it doesn't name the vehicle.
 
-**Loading**
-- If any row is found to have a mistake, the catalog doesn't load. In one that loads, each number leads to its own part. Reading a row, telling what's a mistake, and that a good catalog loads with all of its rows, are only tested. So is refusing two spellings, a list read as one name, or notices that differ only in punctuation or a space between digits.
-
-**The car**
-- A vehicle, or a value that the catalog gives that detail for any vehicle, is its list's first choice when it's typed in full, whatever else is listed. Which spellings count as the same name, and typing it with other punctuation, are only tested.
-- A typed build date is only accepted if it's within 1900 to 2099. That every such date is accepted, and means the right days, is only tested.
-- An answer changes only its own detail, except that changing or clearing the vehicle forgets the rest. A search keeps the car, and a new call forgets it. "Something else" rules out just the values in its list.
-- A reload forgets just the vehicle and values that the new catalog doesn't name, or the whole car if the vehicle is among them. An order is only saved if it fits by the answers that are left. Collecting the catalog's names from its rows, and "Ask again", are only tested.
-
-**Fitting**
-- A part only fits if every condition of one of its rows is answered and met. However the missing details turn out, neither "fits" nor "doesn't fit" was wrong. An exact answer always settles its condition.
-- A part with no fitting data is never said to fit, and never said not to. It has no question to ask.
-- Any other part that depends on a detail always has a question to ask, and each is about an open condition of a row that could still fit.
-
-**Searching**
-- Each part that matches is listed once, in its group, and no other part is. The selection starts on the closest match. What counts as a match for part of a number, or for a description, is only tested.
-- With no number typed, no part that fits or might fit is hidden, except that a chosen vehicle's list leaves out the parts with no fitting data.
-- A number that's typed just as it's printed is listed, whatever the car. If it has a `?` or a `*`, it's selected ahead of the numbers that those signs match. That case, spaces and punctuation don't count is only tested.
+**Fitting and searching**
+- A part only fits if every condition of one of its rows is answered and met. However the missing details turn out, neither "fits" nor "doesn't fit" was wrong.
+- A part with no fitting data is never said to fit, and never said not to. Any other part that depends on a detail has a question to ask, about a row that could still fit. An exact answer always settles its condition.
+- Each part that matches a search is listed once, in its group, and no other is. The selection starts on the closest match. A number that's typed as it's printed is listed, whatever the car.
+- With no number typed, no part that might fit is hidden, except that a chosen vehicle's list leaves out those with no fitting data.
+- No result, offer or figure is left over from an earlier car, catalog or order.
 
 **Replacements**
-- An offered kit is reached from the opened number by the catalog's notices, each followed from old to new. A number that no notice replaces is only offered as itself.
-- A kit has every part that its notices call for. Quantities multiply along a chain, and add up for a shared part. A kit's quantity is exactly the number of complete sets in stock.
-- A kit fits exactly when all of its parts fit, whatever the old number does. It can ship today exactly when it fits and a whole set is in stock, and is only ruled out if one of its parts is. If it depends on a detail, it has a question to ask, unless all that it lacks is fitting data.
-- Every kit that the notices lead to and that's in stock is offered. That doesn't count a set that mixes old and new stock of one part, or that goes back to a number that it has replaced. The proof leaves out two cases, and neither can happen to a number that has no notices:
-  - A list that was cut short, which may miss kits. That this only happens at the limits above is only tested.
-  - A *tangle*: a loop of notices that gives new kits, as when two parts of one kit stand in for each other. Its offers are only tested, and so is that nothing but a loop counts as one.
-- If one of the opened number's own notices can ship as it's written, the first offer can ship today, even in a tangle or a list that was cut short. That every such notice is then among the offers is only tested.
-- The offers on an opened page are those of its own number, which stays open through an answer, or a reload that still lists it.
-- The results and offers that the screen is drawn from are never left over from an earlier car or catalog.
-
-**How many can ship**
-- The list and the opened page have the same figure for a number, and it's never left over from an earlier car, catalog or order.
-- The figure is never too high: that many sets, from the page's offers that can ship today, can all be taken from the free stock at once. It's 0 if there's no such offer.
-- It's at least as large as the largest of those offers. That it adds them up to their best mix is only tested, as is the choice between `may ship` and `none to ship`. If the page was cut short, the figure can be far too low.
+- An offered kit is reached from the opened number by the catalog's notices, each followed from old to new. It has every part that they call for, and its quantity is exactly the number of complete sets in stock.
+- A kit fits exactly when all of its parts fit, and can ship today exactly when a whole set is in stock too. It's only ruled out if one of its parts is.
+- Every kit that's in stock is offered, unless the list was cut short or there's a *tangle*, which is a loop of notices that gives new kits. That doesn't count a set that mixes old and new stock of one part, or goes back to a number that it has replaced.
+- If one of the number's own notices can ship as it's written, the first offer can ship today, even in those two cases.
+- The list and the page have the same figure for how many can ship. That many sets can all be taken from the free stock at once, and no single offer on the page can ship more.
 
 **Orders**
-- Results and offers only use the stock that your own lines leave, which is never below 0. That holds after a line is added or removed, a search, an answer, a reload or a placing. A new call frees the lines' parts.
-- That placed orders hold their parts is only tested, both for those in orders.csv and for the one that you've just placed. The stock in these rules is what the program finds that they leave.
-- Adding to the order, a search, an answer, a reload and a refused placing never change a line's parts, and removing a line leaves the others as they were. The pick list has each part that the lines need, once, with its total.
-- A line is `✓` and not short exactly when each of its parts is listed, fits, and has enough stock for the whole order. By how many it's short, and whether it's still offered, are only tested.
-- An order is only saved if it has a line, and each of its parts fits and has enough stock in the files as they were just loaded. That a good order is placed, and that its rows are the pick list, are only tested.
-- Placing only asks to save an orders.csv that starts with all of the one it loaded, and only if that file hasn't changed since. No other code writes a file. That the save is then whole, and keeps two clerks apart, is only tested.
+- Results and offers only use the stock that your own lines leave, and a new call frees it.
+- Adding to the order, removing another line, a search, an answer, a reload and a refused placing never change a line's parts. The pick list has each part once, with its total.
+- A line is `✓` and not short exactly when each of its parts is listed, fits, and has enough stock for the whole order. An order is only saved if it has lines, and that holds for all of them, by the files as they were just loaded and the answers that those still name.
+- Placing only asks to save an orders.csv that starts with all of the one it loaded, and only if that file hasn't changed since. No other code writes a file.
 
-## What's checked as it runs
-Any write to a file other than orders.csv is denied, by the limits in package.stet.
-
-The catalog names the vehicle and every value that parts are judged by. A notice is only applied to a kit that has its old number, no kit is empty, and one notice's quantities are never too large to count. If any of those failed, the key would be undone and the last row would say so.
+A few more rules are checked as the program runs. package.stet denies a write to any file but orders.csv. The catalog has to name each value that parts are judged by, a notice is only applied to a kit that has its old number, no kit is empty, and one notice's quantities can be counted. If one of those four failed, the key would be undone, and the last row would say so.
 
 ## What's only tested
-Catalogs of up to 12 parts are drawn at random, and saved in the ways that spreadsheets do. These are compared with slow models that share no code with the program:
+- **Loading.** Tests cover reading a row, telling what's a mistake, which names count as the same, and that a good catalog loads with all of its rows and names. Some use catalogs of up to 12 parts, drawn at random and saved in the ways that spreadsheets do.
+- **The car and the search.** Slow models check what matches part of a number or a description, the rest of a list's order, and "Ask again". Drawn dates check that a good build date is accepted, and means the right days.
+- **Replacements.** Slow models check the offers in a tangle, that only a loop counts as one, that a figure is the best mix, and the choice between `may ship` and `none to ship`. Examples check that a list is only cut short at its limits, and still has the number's own notices.
+- **Orders.** Tests cover that placed orders hold their parts, by how many a line is short, whether it's still offered, and that a good order is placed, with the pick list as its rows. On a simulated disk, several clerks place orders at once, each call fails in turn, and the power is cut at each write.
+- **The screen.** Drawn calls are typed key by key, and the screen is compared with the models. Other tests check that a key acts on what's highlighted. The wording and the warnings have only examples, and colors aren't tested.
+- **The built program.** The scripts in test/ take calls on 200,000 parts, time "something else" among 8,000 engines, and have six copies place an order at once.
 
-- The catalog loads as it was written, with each condition, date, quantity and direction of a notice. One mistake in any row refuses it.
-- For a drawn car, a search gives the right parts in the right order. Each number has the right offers, with loops or without, and the lists have the right values to choose from.
-- All through a call that's typed key by key, the screen has the right headings, counts, marks, sets, stock and figures for how many can ship, on the results and on an opened page. Where there are too many mixes for the model to try, a figure is only checked to lie between the largest offer and their sum.
-- When any vehicles, details and values are renamed during a call, a reload or a placing asks again for the right answers, and judges the results and the order by the rest.
-- As lines are added, removed and placed, and the car and the stock change, the order has the right marks, shortages and pick list, and is placed just when it should be. Whether a line is still offered has only examples.
-
-On a simulated disk, several clerks place orders at once, each of a placing's calls fails in turn, and the power is cut at each of its writes.
-
-The best mix of up to six offers that share parts is compared with trying every mix. With large stocks, it's checked on kits whose answer is known, and with the offers shuffled.
-
-The rest of a list's order has a slow model too, and typed dates are tried in drawn years. Other tests draw ways of writing a list of names, pasted characters, stray quotes, damaged lines, and long text on the screen. They draw names and notices that are alike, and check just which lines are refused, with the rows shuffled, and how the names are shown. Where no notices share a part, they check that the best offer survives when there are very many. The wording of conditions and reasons, and the warnings, have only examples. Colors aren't tested. The scripts in test/ type into the built program, once with 200,000 parts and 600,000 fitting rows, which load in about a second and take about 450 MB. Placing an order there takes about two seconds, as a reload does. Its list starts with a chain of 5,000 notices, where a new screenful of figures takes 20 to 50 ms. With 200,000 parts and 8,000 engines, a script times "something else" against a named engine, and typing `brake pad` takes under a second with either. Another has six copies of the program place an order at once.
+`stet prove --thorough` runs the proofs, and `stet test --thorough --scripts` runs the tests.
 
 ## The code
-The rules are in src/fit.stet, kit.stet, offer.stet and supply.stet, with prospect.stet to say which kits to try first. tally.stet says how many can ship in all, by the mix that packing.stet takes and tableau.stet proposes. Searching is in search.stet and pattern.stet. questions.stet has the lists of vehicles and values. order.stet has the call's lines, judgment.stet judges them, and placing.stet saves them. load.stet reads the files, glossary.stet compares their names, app.stet has the state of the interface, and the view files draw it. supply_proof.stet shows why no kit is left out. paper.tests draws catalogs, and caller.tests and boxes.tests have their slow models. NOTES.md has the open questions and the finer rules.
+NOTES.md has the rules that must always hold, and the finer ones. The modules are in src/, with their tests.
+
+| Job | Modules |
+|-|-|
+| Loading the catalog | load, sheet, listings, catalog |
+| Comparing and keeping names | spelling, glossary, names |
+| Describing the car, and judging a part | questions, build_date, fit |
+| Searching | search, pattern, lookup |
+| Following replacements | supply, supply_proof, survey, prospect, kit, offer |
+| Counting how many can ship | tally, packing, tableau |
+| Taking and placing an order | order, judgment, placing |
+| The screen | app, view and the other views, rows, widgets, looks, wording |
+| Helping the tests | counter, keyboard, samples, paper, and the slow models caller and boxes |

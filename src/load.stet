@@ -59,6 +59,9 @@ pub fn from_files(files: Files) -> Catalog {
   if not problems.is_empty() { fail Refused(problems) }
 
   prove catalog.is_indexed()
+
+  // Without this, the claim on the keys takes a long search.
+  prove every part in catalog.parts { part.key == search_key(part.number) }
   var counted = Set<PartId>()
   Sheet.stock.each_row(files.stock, edit problems, (cells, _) => {
     add_stock(edit catalog, edit counted, cells)
